@@ -1,0 +1,46 @@
+# Notes
+
+## Open questions
+The brief is silent on these. Each has today's answer.
+
+- **Does a step that a moderator has struck earn credit?** No. The brief says that credit counts *only* unretracted steps by others, and not that it counts all of them. A step that only has a moderator's note still counts.
+- **Who may complain?** Any member but the asker, who can simply fix the answer. A reader may notice a dangerous misquote long after its author has left. The moderator is told if it's the author who complains.
+- **Is a share measured in steps or in words?** In steps. Each percentage is rounded by itself, so equal helpers always get equal figures, and three of them show 33% each.
+- **May visitors read the forum?** No, but anyone may join.
+- **Who removes spam?** Nobody yet. A moderator can disable the account, but what it wrote stays.
+
+## Rules that must always hold
+
+### Who may see and do what
+| Who | May |
+|-|-|
+| A visitor | Join, sign in and reset their password. They see nothing of the forum |
+| A member | Read every thread, answer and share, ask, reply, retract their own replies, complain about a borrowed step, and follow their own complaints |
+| The asker | Also edit their question, and build, publish, revise and withdraw its answer |
+| A moderator | Also read and decide the complaints that they have no part in, lift a ruling, and invite and disable members |
+| An admin | Also give out roles |
+
+### Questions and replies
+1. Nobody writes in someone else's name.
+2. Only its asker can edit or delete a question, and it can't be deleted once someone has replied.
+3. A reply is never reworded, deleted or given to another author, by anyone.
+4. Only its author can retract a reply, and a retraction is final.
+
+### The answer
+5. Only the asker can build, publish or withdraw the answer, and nobody else sees their draft.
+6. A borrowed step is one whole sentence of a reply in the same thread, shown in its exact wording and under its author's name.
+7. No sentence is in an answer twice.
+8. Every step that's taken from a retracted reply shows a warning.
+9. A sentence that has been retracted or struck can't be newly put in an answer.
+
+### Credit
+10. Credit counts only the published steps that are unretracted, aren't struck, and were written by someone other than the asker.
+11. The asker never gets credit in their own thread, even for a sentence from their own reply.
+12. Helpers with as many steps get the same share, and more steps never get a smaller one.
+
+### Complaints
+13. Only a moderator can decide a complaint or change a ruling, and never one who asked the question, wrote the sentence or complained about it.
+14. Nobody can reword or delete a complaint, and it's decided only once.
+15. A complaint is seen only by whoever made it, and by moderators who have no part in it.
+
+## Other rules that a user would notice
