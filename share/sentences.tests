@@ -1,0 +1,67 @@
+fn words_of(reply: Str) -> List<Text> { split(reply).map(sentence => sentence.words) }
+
+test "a sentence ends at a full stop, a question mark, an exclamation mark or a line break" {
+  expect words_of("Is it stuck? Soak it.  don't force it!\r\nWait a day\n\nGood luck")
+    == ["Is it stuck?", "Soak it.", "don't force it!", "Wait a day", "Good luck"]
+}
+
+test "measures, part numbers and abbreviations stay in one piece" {
+  sentence = each(
+    "Set the gap to 0.4 mm.",
+    "Order part 108.782.00.98 first.",
+    "Use a creeping oil, e.g. Caramba, approx. twice a day.",
+    "Warm it (ca. 60 °C) and pull lead No. 3.",
+    "Nimm z.B. Kriechöl für die Führung.",
+  )
+  expect words_of("{sentence} Then rest.") == [sentence, "Then rest."]
+}
+
+test "a word that's only short before a number can end a sentence" {
+  expect words_of("No. Turn it to max. Then wait.") == ["No.", "Turn it to max.", "Then wait."]
+}
+
+test "closing quotes and brackets stay with their sentence" {
+  expect words_of(`It says "never oil." (He means it.) Use wax.`)
+    == [`It says "never oil."`, "(He means it.)", "Use wax."]
+}
+
+test "a list's marks aren't part of its sentences" {
+  expect split("1. Drain it.\n2) Refill it.\n- Test it. 5. It's fine") == [
+    Sentence { lead: "1. ", words: "Drain it." },
+    Sentence { lead: "\n2) ", words: "Refill it." },
+    Sentence { lead: "\n- ", words: "Test it." },
+    Sentence { lead: " ", words: "5." },
+    Sentence { lead: " ", words: "It's fine" },
+  ]
+  expect words_of("1972. That's the year.\n-") == ["1972.", "That's the year.", "-"]
+}
+
+expect split(" \n\u{a0}").is_empty()
+
+const pieces: List<Text> = [
+  " ",
+  " ",
+  "\n",
+  "\r",
+  "\t",
+  "\u{a0}",
+  ".",
+  "?",
+  "1",
+  "-",
+  "•",
+  ")",
+  "”",
+  "ö",
+  "no",
+  "e.g",
+  "Oil",
+]
+
+test "no sentence is empty, has spaces round it, or runs over two lines" (picks: List<u8>) {
+  reply = picks.map(pick => pieces[Int(pick) % pieces.size]).join("")
+  for sentence in split(reply) {
+    expect not sentence.words.is_empty() and not sentence.words.has('\n')
+    expect unicode.trim(sentence.words) == sentence.words
+  }
+}
