@@ -1,6 +1,28 @@
 // Who may see and do what. Queries and mutations get their rows from these functions, and don't
 // test the user themselves.
+import calls
 import server/backend { User }
+import ./forum { Question, Reply }
 import ./roles { Role }
+import ./state { State }
 
 pub fn is_moderator(user: User) -> Bool { user.role >= Role.moderator.rank() }
+pub fn is_asker(user: User, asked: Question) -> Bool { asked.asker_id == user.id }
+pub fn is_author(user: User, written: Reply) -> Bool { written.author_id == user.id }
+
+// ## Threads
+// Every member may read every thread.
+
+pub fn question(db: State, id: Str) -> Question {
+  db.questions.get(id) else fail calls.not_found("That question isn't here any more.")
+}
+
+pub fn reply(db: State, id: Str, number: Int) -> Reply {
+  db.replies.get((id, number)) else fail calls.not_found("There's no such reply.")
+}
+
+pub fn own_reply(db: State, user: User, id: Str, number: Int) -> Reply {
+  found = reply(db, id, number)
+  if not is_author(user, found) { fail calls.forbidden("Only its author can retract a reply.") }
+  found
+}

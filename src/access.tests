@@ -13,6 +13,8 @@ test "each route keeps users apart" with scenarios {
     :shared("/_calls/account/join"),
     :shared("/_calls/reset/*"),
     :shared("/_calls/questions/list"),
+    :shared("/_calls/threads/get"),
+    :shared("/_calls/threads/reply"),
   ])
 }
 

@@ -19,6 +19,7 @@ test "a member asks a question, and is told what's missing first" with scenarios
     expect tab.is_visible("Enter a year with four digits, such as 1972.")
     tab.type("Year", "1973")
     tab.click("Post question")
+    expect tab.texts(css("h1")) == ["Why does it stall when warm?"] and tab.is_visible("0 replies")
 
     tab.visit("/")
     expect tab.texts(css(".listing h2")) == ["Why does it stall when warm?"]

@@ -1,8 +1,22 @@
 // The rules that every change to the saved data has to follow. state.stet enforces each one, and
 // state.tests breaks each one on purpose.
+import ./forum { Reply }
 import ./state { State }
 
 pub fn only_asker_changes_question(before: State, after: State, user_id: Str) -> Bool {
   after.questions.all_old_rows(before.questions, question => question.asker_id == user_id)
     and after.questions.all_new_values(before.questions, it => it.asker_id, id => id == user_id)
+}
+
+pub fn only_author_changes_reply(before: State, after: State, user_id: Str) -> Bool {
+  after.replies.all_old_rows(before.replies, reply => reply.author_id == user_id)
+    and after.replies.all_new_values(before.replies, reply => reply.author_id, id => id == user_id)
+}
+
+pub fn replies_stay_as_written(before: State, after: State) -> Bool {
+  after.replies.all_changes(before.replies, (_, old_reply, new_reply) => {
+    written = old_reply else return true
+    reply = new_reply else return false
+    reply == Reply { ..written, retraction: written.retraction else reply.retraction }
+  })
 }

@@ -1,5 +1,7 @@
 // The questions and replies that tests share.
+import server/scenarios { TestClient }
 import ./forum { Problem }
+import ./questions
 
 pub fn sunroof() -> Problem {
   Problem {
@@ -11,3 +13,6 @@ pub fn sunroof() -> Problem {
     area: :body,
   }
 }
+
+// Has the member ask about the sunroof, and returns the question's id.
+pub fn asked(asker: TestClient) -> Text { asker.send(Server.questions.ask(sunroof())) }

@@ -3,7 +3,7 @@
 import server/members
 import server/saved_state
 import server/store
-import ./forum { Question }
+import ./forum { Question, Reply }
 import ./roles { Role }
 import ./rules
 
@@ -15,6 +15,9 @@ pub type State {
   // By user id. Show these to others, and not email addresses.
   pub names: store.Table<Text, UserName> = store.Table(),
   pub questions: store.Table<Text, Question> = store.Table(),  // by id
+
+  // By the question's id, and the reply's number in that thread, which starts at 1.
+  pub replies: store.Table<(Text, Int), Reply> = store.Table(),
 }
 
 pub State is store.Tables
@@ -41,7 +44,7 @@ pub State is saved_state.Stored {
   // nothing is saved, and `stet prove` shows that no mutation gets that far.
   fn rules(before: State, after: State, edit tx: saved_state.Tx) {
     // A new table won't compile until it's listed here, as a reminder to give it a rule.
-    State { names, questions: _ } = after
+    State { names, questions: _, replies: _ } = after
 
     only_own_name = names.all_changes(before.names, (member_id, _, _) => member_id == tx.user_id)
     tx.guard_rule(
@@ -54,5 +57,17 @@ pub State is saved_state.Stored {
       rules.only_asker_changes_question(before, after, tx.user_id),
     )
     proved require questions_kept
+
+    authors_kept = tx.keeps_rule(
+      "only its author can write or retract a reply",
+      rules.only_author_changes_reply(before, after, tx.user_id),
+    )
+    proved require authors_kept
+
+    wording_kept = tx.keeps_rule(
+      "a reply keeps its wording and author, and a retraction is final",
+      rules.replies_stay_as_written(before, after),
+    )
+    proved require wording_kept
   }
 }

@@ -1,16 +1,28 @@
 // These tests break each rule on purpose. The mutations never do, so nothing else would notice if a
 // rule were weakened or removed.
+import ../share/sentences
+import ./forum { Retraction }
 import ./samples
 
-// Ann has asked a question.
+// Ann has asked a question. Bo and Cy have replied, and Cy has retracted his reply.
 fn sample_state() -> State {
   var sample = State {}
   sample.questions.insert("roof", question_by("ann"))
+  sample.replies.insert(("roof", 1), reply_by("bo"))
+  sample.replies.insert(("roof", 2), retracted(reply_by("cy")))
   sample
 }
 
 fn question_by(asker_id: Str) -> Question {
   Question { asker_id, asked_at: Moment.epoch(), problem: samples.sunroof() }
+}
+
+fn reply_by(author_id: Str, text: Str = "Soak it. Wait. Push it.") -> Reply {
+  Reply { author_id, posted_at: Moment.epoch(), sentences: sentences.split(text) }
+}
+
+fn retracted(reply: Reply, reason: Str = "It was wrong.") -> Reply {
+  Reply { ..reply, retraction: Retraction { reason, retracted_at: Moment.epoch() } }
 }
 
 // Returns whether the rules let `user_id` make this edit. Anyone whose id starts with "mod" is a
@@ -36,4 +48,19 @@ test "only its asker can write, edit or delete a question" {
   expect not is_allowed(other, db => db.questions.put("roof", question_by(other)))
   expect not is_allowed("ann", db => db.questions.put("roof", question_by("bo")))
   expect not is_allowed(other, db => db.questions.remove("roof"))
+}
+
+test "only its author can write or retract a reply" {
+  other = each("ann", "mod")
+  expect is_allowed("bo", db => db.replies.put(("roof", each(1, 3)), retracted(reply_by("bo"))))
+  expect not is_allowed(other, db => db.replies.put(("roof", 3), reply_by("bo")))
+  expect not is_allowed(other, db => db.replies.put(("roof", 1), retracted(reply_by("bo"))))
+}
+
+test "a reply keeps its wording and author, and a retraction is final" {
+  expect not is_allowed("bo", db => db.replies.put(("roof", 1), reply_by("bo", "Burn it.")))
+  expect not is_allowed("bo", db => db.replies.put(("roof", 1), reply_by("cy")))
+  expect not is_allowed("bo", db => db.replies.remove(("roof", 1)))
+  expect not is_allowed("cy", db => db.replies.put(("roof", 2), reply_by("cy")))
+  expect not is_allowed("cy", db => db.replies.put(("roof", 2), retracted(reply_by("cy"), "Oh.")))
 }

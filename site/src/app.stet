@@ -1,13 +1,14 @@
 // The page. Each screen is a view with an address, in one of the files that are imported here.
 import calls { CallError }
 import site
-import ./layout { Brand, Layout }
 import ./account_screen
 import ./ask_screen
+import ./layout { Brand, Layout }
 import ./people_screen
 import ./questions_screen
 import ./reset_screens
 import ./sign_in { SignInForm }
+import ./thread_screen
 
 const config = site.Config {}
 

@@ -20,9 +20,9 @@ view AskScreen() at "/ask" in Shell {
       edits={edit @draft}
       key={1}
       on.submit={
-        _ = await Server.questions.ask(form)
+        id = await Server.questions.ask(form)
         form.reset()
-        router.push("/")
+        router.push("/questions/{id}")
       }
     >
       <ProblemFields problem={edit @draft}/>

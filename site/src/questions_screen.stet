@@ -36,7 +36,7 @@ view QuestionsScreen(before: Text? = none) at "/" in Shell {
 view ListingRow(listing: Listing) {
   <li class="listing">
     <div class="stack">
-      <h2>{listing.problem.title}</h2>
+      <h2><a href="/questions/{listing.id}">{listing.problem.title}</a></h2>
       <CarTags problem={listing.problem}/>
       <small class="muted">
         "{listing.asker.name} asked "

@@ -1,0 +1,70 @@
+// One reply in a thread.
+import avatar { Avatar }
+import icons { Icon }
+import widgets/dialog
+import widgets/relative_time { RelativeTime }
+import ../../src/threads { Post, Thread }
+
+pub view PostCard(thread: Thread, post: Post) {
+  var is_retracting = false
+
+  <article id="reply-{post.number}" class="post" class.retracted={post.retraction is not none}>
+    <header class="row">
+      <Avatar name={post.author.name}/>
+      <strong>{post.author.name}</strong>
+      if post.author.id == thread.asker.id {
+        <span class="badge">"Asker"</span>
+      }
+      <RelativeTime class="muted" at={post.posted_at} is_past={true}/>
+      <a class="end muted" href="#reply-{post.number}">"#{post.number}"</a>
+      if post.may_retract {
+        <button
+          class="ghost small"
+          aria-label="Retract reply {post.number}"
+          on.click={@is_retracting = true}
+        >
+          "Retract"
+        </button>
+      }
+    </header>
+    if post.retraction is some(retraction) {
+      <p class="notice warning">
+        <Icon name={icons.triangle_alert}/>
+        <span>
+          <strong>"{post.author.name} retracted this reply. "</strong> {retraction.reason}
+        </span>
+      </p>
+    }
+    <p class="prose">
+      for i, sentence in post.sentences key i { "{sentence.lead}{sentence.words}" }
+    </p>
+    if @is_retracting {
+      <RetractDialog id={thread.id} number={post.number} on.close={@is_retracting = false}/>
+    }
+  </article>
+}
+
+view RetractDialog(id: Str, number: Int, on.close) {
+  <dialog.Dialog aria-label="Retract your reply" on.close={on.close()}>
+    <form
+      on.submit={
+        await Server.threads.retract(id, number, form)
+        on.close()
+      }
+    >
+      <h2>"Retract your reply?"</h2>
+      <p>
+        "It stays in the thread, marked as retracted. Every step that's taken from it shows a warning with your reason, and stops earning you credit. This can't be undone."
+      </p>
+      <div>
+        <label>
+          "What was wrong with it?" <textarea name="reason" required autofocus></textarea>
+        </label>
+      </div>
+      <footer>
+        <button type="button" on.click={on.close()}>"Keep it"</button>
+        <button class="danger">"Retract it"</button>
+      </footer>
+    </form>
+  </dialog.Dialog>
+}

@@ -1,0 +1,33 @@
+// A question, with its replies below it.
+import widgets/relative_time { RelativeTime }
+import ../../src/threads { Thread }
+import ./layout { Shell }
+import ./parts { CarTags }
+import ./posts { PostCard }
+import ./reply_form { ReplyForm }
+
+view ThreadScreen(id: Text) at "/questions/{id}" in Shell {
+  live thread = await Server.threads.get(id)
+
+  <title>{@thread.problem.title}</title>
+  <main class="flow">
+    <QuestionHeader thread={@thread}/>
+    <section class="thread stack" aria-label="Replies">
+      <h2>{@thread.posts.size.with_noun("reply", "replies")}</h2>
+      for post in @thread.posts { <PostCard thread={@thread} post={post}/> }
+      <ReplyForm id={id}/>
+    </section>
+  </main>
+}
+
+view QuestionHeader(thread: Thread) {
+  <div class="question stack">
+    <CarTags problem={thread.problem}/>
+    <h1>{thread.problem.title}</h1>
+    <p class="muted">
+      "{thread.asker.name} asked "
+      <RelativeTime at={thread.asked_at} is_past={true}/>
+    </p>
+    <p class="prose">{thread.problem.story.trim()}</p>
+  </div>
+}

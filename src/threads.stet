@@ -1,0 +1,74 @@
+// A question with its replies, and posting and retracting those.
+import calls
+import server/backend { Tx, User }
+import ../share/sentences { Sentence }
+import ./access
+import ./account { Member }
+import ./forum { Problem, Reason, Reply, ReplyText, Retraction }
+import ./state { State }
+
+pub data Post {
+  key number: Int,
+  author: Member,
+  posted_at: Moment,
+  sentences: List<Sentence>,
+  retraction: Retraction?,
+  may_retract: Bool,
+}
+
+pub data Thread {
+  id: Text,
+  problem: Problem,
+  asker: Member,
+  asked_at: Moment,
+  is_mine: Bool,
+  posts: List<Post>,
+}
+
+export query get(user: User, db: State, id: Text) -> Thread {
+  question = access.question(db, id)
+  replies = db.replies.all().under(id).to_list()
+  Thread {
+    id,
+    problem: question.problem,
+    asker: account.member(db, question.asker_id),
+    asked_at: question.asked_at,
+    is_mine: access.is_asker(user, question),
+    posts: replies.map(((key, reply)) => Post {
+      number: key.1,
+      author: account.member(db, reply.author_id),
+      posted_at: reply.posted_at,
+      sentences: reply.sentences,
+      retraction: reply.retraction,
+      may_retract: access.is_author(user, reply) and reply.retraction is none,
+    }),
+  }
+}
+
+// Returns the reply's number in its thread.
+export mutation reply(user: User, edit db: State, edit tx: Tx, id: Text, text: ReplyText) -> Int {
+  _ = access.question(db, id)
+  number = db.replies.count_under(id) + 1
+  db.replies.insert((id, number), Reply {
+    author_id: user.id,
+    posted_at: tx.now,
+    sentences: sentences.split(text),
+  })
+
+  number
+}
+
+// A reply's wording can't have changed since its author saw it, so this needs no `Seen`.
+export mutation retract(
+  user: User,
+  edit db: State,
+  edit tx: Tx,
+  id: Text,
+  number: Int,
+  reason: Reason,
+) {
+  var own = access.own_reply(db, user, id, number)
+  if own.retraction is not none { fail calls.invalid("You've already retracted this reply.") }
+  own.retraction = Retraction { reason, retracted_at: tx.now }
+  db.replies.put((id, number), own)
+}

@@ -1,0 +1,88 @@
+import tasks
+import test_tabs { css }
+import server/scenarios { becomes_true, wait }
+import ./account { joined }
+import ./main { play }
+import ./people { invited }
+import ./samples { asked }
+
+with scenarios
+
+test "a reply is previewed in sentences, and reaches the asker's open page" with test_tabs {
+  play(() => {
+    ann = joined("ann")
+    address = "/questions/{asked(ann)}"
+    (asker, helper) = (ann.open_tab(address), joined("bo").open_tab(address))
+    helper.type("Your reply", "Soak the rails. Wait approx. two days.")
+    expect helper.texts(css(".pieces li")) == ["Soak the rails.", "Wait approx. two days."]
+    helper.click("Post reply")
+    expect helper.value("Your reply") == "" and helper.count(css(".pieces")) == 0
+
+    expect becomes_true(5s, () => asker.is_visible("1 reply"))
+    expect asker.texts(css(".post .prose")) == ["Soak the rails. Wait approx. two days."]
+    expect asker.texts(css(".post header strong")) == ["bo"]
+    expect not asker.is_visible("Retract reply 1")
+  })
+}
+
+test "a reply is posted once, whatever the network does" with test_tabs {
+  play(() => {
+    ann = joined("ann")
+    id = asked(ann)
+    tab = joined("bo").open_tab("/questions/{id}")
+    tab.type("Your reply", "Soak the rails.")
+    tab.set_network(each(:lost_request(1), :lost_reply(1), :repeat(5s)))
+    tab.click("Post reply")
+    wait(45s)
+    expect ann.send(Server.threads.get(id)).posts.size == 1
+  })
+}
+
+test "replies that are posted at once each get a number of their own" {
+  play(() => {
+    simulate(only: [], () => {
+      members = ["ann", "bo", "cy"].map(name => joined(name))
+      id = asked(members[0])
+      numbers = tasks.map_index(3, i => members[i].send(Server.threads.reply(id, "Tip {i}.")))
+      expect numbers.sorted() == [1, 2, 3]
+    })
+  })
+}
+
+test "a reply needs words, and a question" with test_tabs {
+  play(() => {
+    ann = joined("ann")
+    tab = ann.open_tab("/questions/{asked(ann)}")
+    tab.type("Your reply", " \u{a0}")
+    tab.click("Post reply")
+    expect tab.is_visible("Write a reply of up to 6,000 characters.")
+    expect ann.send(Server.threads.reply("no-such-id", "Hello.")) fails e and e.kind is :not_found
+  })
+}
+
+test "a retracted reply keeps its words, and shows its author's reason" with test_tabs {
+  play(() => {
+    (id, bo) = (asked(joined("ann")), joined("bo"))
+    _ = bo.send(Server.threads.reply(id, "Use a hammer."))
+    tab = bo.open_tab("/questions/{id}")
+    tab.click("Retract reply 1")
+    tab.type("What was wrong with it?", "That dents the panel.")
+    tab.click("Retract it")
+    expect tab.texts(css(".post .notice")) == ["bo retracted this reply. That dents the panel."]
+    expect tab.texts(css(".post .prose")) == ["Use a hammer."]
+    expect not tab.is_visible("Retract reply 1")
+    expect bo.send(Server.threads.retract(id, 1, "Another reason.")) fails e
+      and e.message == "You've already retracted this reply."
+  })
+}
+
+test "neither the asker nor a moderator can retract someone's reply" {
+  play(() => {
+    ann = joined("ann")
+    id = asked(ann)
+    _ = joined("bo").send(Server.threads.reply(id, "Use a hammer."))
+    for other in [ann, invited("mo", :moderator).0] {
+      expect other.send(Server.threads.retract(id, 1, "No.")) fails e and e.kind is :forbidden
+    }
+  })
+}
