@@ -17,6 +17,15 @@ pub fn question(db: State, id: Str) -> Question {
   db.questions.get(id) else fail calls.not_found("That question isn't here any more.")
 }
 
+pub fn own_question(db: State, user: User, id: Str) -> Question {
+  found = question(db, id)
+  if not is_asker(user, found) {
+    fail calls.forbidden("Only the person who asked can do that.")
+  }
+
+  found
+}
+
 pub fn reply(db: State, id: Str, number: Int) -> Reply {
   db.replies.get((id, number)) else fail calls.not_found("There's no such reply.")
 }

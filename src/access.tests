@@ -1,9 +1,14 @@
+import calls { Edit }
 import server/access_test { Customer }
-import server/scenarios { anonymous }
+import server/scenarios { TestClient, anonymous }
 import server/two_worlds
 import ./account { joined, signed_in }
+import ./forum { Problem }
 import ./main { play }
 import ./people { invited }
+import ./samples
+import ./questions
+import ./threads
 
 // This fails if a user can see or change what's another's, or use what's only for staff. It finds
 // each export by itself. What every member is meant to share is listed here.
@@ -46,6 +51,7 @@ fn set_up_users(name: Str) -> Customer {
   expect signed_out.post("/_calls/sign_out", "").status() == 204
   ((clerk, _), (leaver, leaver_id)) =
     (invited("clerk-{name}", :moderator), invited("left-{name}", :moderator))
+  take_part(user, name)
   Customer {
     people: [user],
     staff: [copy admin, copy clerk],  // They may see every user's data.
@@ -53,4 +59,16 @@ fn set_up_users(name: Str) -> Customer {
     refused: [(signed_out, "/_calls/account/me"), (clerk, only_for_admins)],
     leavers: [(leaver, admin.new_call(Server.people.set_disabled(leaver_id, true)))],
   }
+}
+
+// Makes the calls that the test can't make up by itself.
+fn take_part(user: TestClient, name: Str) {
+  problem = Problem { ..samples.sunroof(), title: "The sunroof of {name}" }
+  id = user.send(Server.questions.ask(problem))
+  _ = user.send(Server.questions.update(id, Edit.of(problem, Problem { ..problem, year: 1971 })))
+  for _ in 0..2 {
+    _ = user.send(Server.threads.reply(id, "Ask {name}. Then wait. Then push."))
+  }
+
+  user.send(Server.threads.retract(id, 2, "It was a slip of {name}."))
 }

@@ -19,7 +19,7 @@ pub type Year = Int where 1886 <= it <= 2100, "Enter a year with four digits, su
 // What the asker writes.
 pub data Problem { title: Title, story: Story, make: Make, model: Model, year: Year?, area: Area }
 
-pub data Question { asker_id: Text, asked_at: Moment, problem: Problem }
+pub data Question { asker_id: Text, asked_at: Moment, problem: Problem, is_edited: Bool = false }
 
 // ## Replies
 

@@ -1,5 +1,7 @@
 // Asking questions, and finding them.
+import calls { Edit, Seen }
 import server/backend { Tx, User }
+import ./access
 import ./account { Member }
 import ./forum { Problem, Question }
 import ./state { State }
@@ -28,4 +30,27 @@ export mutation ask(user: User, edit db: State, edit tx: Tx, problem: Problem) -
   id = tx.new_id()
   db.questions.insert(id, Question { asker_id: user.id, asked_at: tx.now, problem })
   id
+}
+
+export query to_edit(user: User, db: State, id: Text) -> Problem {
+  access.own_question(db, user, id).problem
+}
+
+export mutation update(user: User, edit db: State, id: Text, change: Edit<Problem>) -> Problem {
+  saved = access.own_question(db, user, id)
+  problem = change.over(saved.problem)
+  if problem != saved.problem {
+    db.questions.put(id, Question { ..saved, problem, is_edited: true })
+  }
+
+  problem
+}
+
+export mutation delete(user: User, edit db: State, id: Text, seen: Seen<Problem>) {
+  seen.check_unchanged(access.own_question(db, user, id).problem)
+  if db.replies.count_under(id) > 0 {
+    fail calls.invalid("Someone has replied, so the question has to stay.")
+  }
+
+  db.questions.remove(id)
 }

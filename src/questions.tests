@@ -2,7 +2,9 @@ import test_tabs { css }
 import server/scenarios { anonymous, kill, start }
 import ./account { joined }
 import ./main { play }
-import ./samples
+import ./people { invited }
+import ./samples { asked }
+import ./threads
 
 test "a member asks a question, and is told what's missing first" with scenarios, test_tabs {
   play(() => {
@@ -51,5 +53,45 @@ test "the second page starts where the first one ends" with scenarios, test_tabs
     expect tab.texts(css(".listing h2")) == List.filled_by(25, i => "Job {27 - i}")
     tab.click("Older questions")
     expect tab.texts(css(".listing h2")) == ["Job 2", "Job 1"]
+  })
+}
+
+test "the asker edits their question, and then deletes it" with scenarios, test_tabs {
+  play(() => {
+    ann = joined("ann")
+    tab = ann.open_tab("/questions/{asked(ann)}")
+    expect not tab.has_text(css(".question"), "(edited)")
+    tab.click("Edit question")
+    tab.type("Model", "280 SEL")
+    tab.click("Save")
+    expect tab.texts(css(".plate")) == ["1970 Mercedes-Benz 280 SEL"]
+    expect tab.has_text(css(".question"), "(edited)")
+
+    tab.click("Delete question")
+    tab.click("Delete")
+    expect tab.is_visible("No questions yet")
+  })
+}
+
+test "a question stays if a reply arrives before it's deleted" with scenarios {
+  play(() => {
+    ann = joined("ann")
+    id = asked(ann)
+    _ = joined("bo").send(Server.threads.reply(id, "Soak the rails."))
+    expect ann.send(Server.questions.delete(id, Seen.of(samples.sunroof()))) fails e
+      and e.message == "Someone has replied, so the question has to stay."
+  })
+}
+
+test "nobody else can edit or delete a question" with scenarios, test_tabs {
+  play(() => {
+    (id, problem) = (asked(joined("ann")), samples.sunroof())
+    change = Edit.of(problem, Problem { ..problem, title: "Mine now" })
+    for other in [joined("bo"), invited("mo", :moderator).0] {
+      expect not other.open_tab("/questions/{id}").is_visible("Edit question")
+      expect other.send(Server.questions.update(id, change)) fails e and e.kind is :forbidden
+      expect other.send(Server.questions.delete(id, Seen.of(problem))) fails e
+        and e.kind is :forbidden
+    }
   })
 }

@@ -20,3 +20,13 @@ pub fn replies_stay_as_written(before: State, after: State) -> Bool {
     reply == Reply { ..written, retraction: written.retraction else reply.retraction }
   })
 }
+
+// This takes two tests, since it can be broken by saving a reply or by removing a question.
+pub fn replies_have_a_question(before: State, after: State) -> Bool {
+  after.replies.all_changes(before.replies, (key, old_reply, _) => {
+    old_reply is not none or after.questions.has(key.0)
+  })
+    and after.questions.all_changes(before.questions, (id, _, _) => {
+      after.questions.has(id) or after.replies.count_under(id) == 0
+    })
+}

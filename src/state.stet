@@ -70,4 +70,13 @@ pub State is saved_state.Stored {
     )
     proved require wording_kept
   }
+
+  // These run after every change too, and a new release tests them on all the rows it starts with.
+  fn invariants(before: State, after: State, edit checks: saved_state.Checks) {
+    threads_kept = checks.keeps_rule(
+      "a question that has replies stays",
+      rules.replies_have_a_question(before, after),
+    )
+    proved require threads_kept
+  }
 }

@@ -4,9 +4,10 @@ import ../share/sentences
 import ./forum { Retraction }
 import ./samples
 
-// Ann has asked a question. Bo and Cy have replied, and Cy has retracted his reply.
+// Ann has asked two questions. Bo and Cy have replied to one, and Cy has retracted his reply.
 fn sample_state() -> State {
   var sample = State {}
+  sample.questions.insert("quiet", question_by("ann"))
   sample.questions.insert("roof", question_by("ann"))
   sample.replies.insert(("roof", 1), reply_by("bo"))
   sample.replies.insert(("roof", 2), retracted(reply_by("cy")))
@@ -47,7 +48,7 @@ test "only its asker can write, edit or delete a question" {
   expect not is_allowed(other, db => db.questions.put("new", question_by("ann")))
   expect not is_allowed(other, db => db.questions.put("roof", question_by(other)))
   expect not is_allowed("ann", db => db.questions.put("roof", question_by("bo")))
-  expect not is_allowed(other, db => db.questions.remove("roof"))
+  expect not is_allowed(other, db => db.questions.remove("quiet"))
 }
 
 test "only its author can write or retract a reply" {
@@ -63,4 +64,10 @@ test "a reply keeps its wording and author, and a retraction is final" {
   expect not is_allowed("bo", db => db.replies.remove(("roof", 1)))
   expect not is_allowed("cy", db => db.replies.put(("roof", 2), reply_by("cy")))
   expect not is_allowed("cy", db => db.replies.put(("roof", 2), retracted(reply_by("cy"), "Oh.")))
+}
+
+test "a question that has replies stays" {
+  expect is_allowed("ann", db => db.questions.remove("quiet"))
+  expect not is_allowed("ann", db => db.questions.remove("roof"))
+  expect not is_allowed("bo", db => db.replies.put(("missing", 1), reply_by("bo")))
 }

@@ -21,6 +21,7 @@ pub data Thread {
   problem: Problem,
   asker: Member,
   asked_at: Moment,
+  is_edited: Bool,
   is_mine: Bool,
   posts: List<Post>,
 }
@@ -33,6 +34,7 @@ export query get(user: User, db: State, id: Text) -> Thread {
     problem: question.problem,
     asker: account.member(db, question.asker_id),
     asked_at: question.asked_at,
+    is_edited: question.is_edited,
     is_mine: access.is_asker(user, question),
     posts: replies.map(((key, reply)) => Post {
       number: key.1,

@@ -1,4 +1,4 @@
-// The form that asks a question.
+// The forms that ask a question and edit one.
 import editing { Draft }
 import router
 import ../../share/cars { Area, Make }
@@ -27,6 +27,31 @@ view AskScreen() at "/ask" in Shell {
     >
       <ProblemFields problem={edit @draft}/>
       <footer><button class="primary">"Post question"</button></footer>
+    </form>
+  </main>
+}
+
+view EditScreen(id: Text) at "/questions/{id}/edit" in Shell {
+  live problem = await Server.questions.to_edit(id)
+  var draft = Draft.of(@problem)
+
+  <title>"Edit your question"</title>
+  <main class="flow narrow">
+    <h1>"Edit your question"</h1>
+    <form
+      class="card"
+      edits={edit @draft}
+      key={id}
+      on.submit={
+        await Server.questions.update(id, form)
+        router.push("/questions/{id}")
+      }
+    >
+      <ProblemFields problem={edit @draft}/>
+      <footer>
+        <button type="button" on.click={router.push("/questions/{id}")}>"Cancel"</button>
+        <button class="primary">"Save"</button>
+      </footer>
     </form>
   </main>
 }

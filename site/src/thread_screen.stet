@@ -1,5 +1,9 @@
 // A question, with its replies below it.
+import calls
+import router
+import widgets/dialog
 import widgets/relative_time { RelativeTime }
+import ../../src/questions
 import ../../src/threads { Thread }
 import ./layout { Shell }
 import ./parts { CarTags }
@@ -24,10 +28,33 @@ view QuestionHeader(thread: Thread) {
   <div class="question stack">
     <CarTags problem={thread.problem}/>
     <h1>{thread.problem.title}</h1>
-    <p class="muted">
-      "{thread.asker.name} asked "
-      <RelativeTime at={thread.asked_at} is_past={true}/>
-    </p>
+    <div class="row">
+      <p class="muted">
+        "{thread.asker.name} asked "
+        <RelativeTime at={thread.asked_at} is_past={true}/>
+        if thread.is_edited { " (edited)" }
+      </p>
+      if thread.is_mine { <QuestionButtons thread={thread}/> }
+    </div>
     <p class="prose">{thread.problem.story.trim()}</p>
   </div>
+}
+
+view QuestionButtons(thread: Thread) {
+  live decision = calls.deciding_on(thread.problem)
+
+  <a class="button ghost small" href="/questions/{thread.id}/edit">"Edit question"</a>
+  if thread.posts.is_empty() {
+    <button
+      class="ghost small"
+      on.click={
+        if await dialog.confirm("Delete this question?", accept: "Delete", is_destructive: true) {
+          await Server.questions.delete(thread.id, @decision.seen)
+          router.push("/")
+        }
+      }
+    >
+      "Delete question"
+    </button>
+  }
 }
