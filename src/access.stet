@@ -2,7 +2,8 @@
 // test the user themselves.
 import calls
 import server/backend { User }
-import ./forum { Question, Reply }
+import server/private_rows
+import ./forum { Question, Reply, Step }
 import ./roles { Role }
 import ./state { State }
 
@@ -34,4 +35,15 @@ pub fn own_reply(db: State, user: User, id: Str, number: Int) -> Reply {
   found = reply(db, id, number)
   if not is_author(user, found) { fail calls.forbidden("Only its author can retract a reply.") }
   found
+}
+
+// ## Drafts
+
+// The steps of the user's draft for this question. No other function can look inside a draft.
+pub fn draft(db: State, user: User, id: Str) -> List<Step> {
+  claim if succeeds { db.questions.row(id)?.asker_id == some(user.id) }
+
+  _ = own_question(db, user, id)
+  stored = db.drafts.get(id) else return []
+  (stored.read(private_rows.read_as(user.id)) else panic("a draft is its asker's")).steps
 }

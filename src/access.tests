@@ -9,6 +9,7 @@ import ./people { invited }
 import ./samples
 import ./questions
 import ./threads
+import ./workbench
 
 // This fails if a user can see or change what's another's, or use what's only for staff. It finds
 // each export by itself. What every member is meant to share is listed here.
@@ -35,6 +36,17 @@ test "only staff can tell what a member's email address is" with scenarios {
       () => admin.post_call(Server.people.invite("Ann", "ann@example.com", :member)),
       () => admin.post_call(Server.people.invite("Ann", "amy@example.com", :member)),
     )
+  })
+}
+
+test "nobody else can tell what's in a draft, or that there is one" with scenarios {
+  set_time_limit(5m)
+  two_worlds.run(play, worlds => {
+    (id, ann, bo, _) = samples.sunroof_thread()
+    _ = worlds.secretly(owner: ann, outsiders: [bo, signed_in("admin")], () => {
+      ann.send(samples.pick(id, 1, 0))
+      ann.post_call(Server.workbench.add(id, "Swear at it."))
+    })
   })
 }
 
@@ -71,4 +83,9 @@ fn take_part(user: TestClient, name: Str) {
   }
 
   user.send(Server.threads.retract(id, 2, "It was a slip of {name}."))
+
+  user.send(samples.pick(id, 1, 0))
+  user.send(Server.workbench.add(id, "Thank {name}."))
+  step_id = copy user.send(Server.workbench.get(id)).steps[1].id
+  _ = user.send(Server.workbench.reword(id, step_id, Edit.of("Thank {name}.", "Pay {name}.")))
 }

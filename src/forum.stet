@@ -38,3 +38,32 @@ pub data Reply {
   sentences: List<Sentence>,
   retraction: Retraction? = none,
 }
+
+// ## Answers
+
+// A sentence in a thread, by its reply's number and its index in that reply.
+pub data Source { reply: Int, sentence: Int }
+
+pub type StepText = Text
+  where not it.is_blank() and it.char_count() <= 600, "Write a step of up to 600 characters."
+
+// A borrowed step has no words of its own, so there's nothing in it for the asker to rewrite.
+pub type Content = borrowed(Source) | added(StepText)
+
+pub data Step { id: Text, content: Content }
+
+pub fn Step.source(self) -> Source? {
+  if @content is :borrowed(source) { source } else { none }
+}
+
+pub const max_steps = 60
+
+// A sentence that was there twice would earn twice.
+pub type Steps = List<Step> where has_no_repeats(it)
+
+fn has_no_repeats(steps: [Step]) -> Bool {
+  sources = steps.filter_map(step => step.source())
+  Set.of(sources).size == sources.size
+}
+
+pub data DraftAnswer { steps: Steps }

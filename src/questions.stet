@@ -52,5 +52,6 @@ export mutation delete(user: User, edit db: State, id: Text, seen: Seen<Problem>
     fail calls.invalid("Someone has replied, so the question has to stay.")
   }
 
+  db.drafts.remove(id)
   db.questions.remove(id)
 }

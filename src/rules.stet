@@ -21,6 +21,12 @@ pub fn replies_stay_as_written(before: State, after: State) -> Bool {
   })
 }
 
+pub fn only_asker_changes_draft(before: State, after: State, user_id: Str) -> Bool {
+  after.drafts.all_changes(before.drafts, (id, _, draft) => {
+    before.questions.get(id)?.asker_id == user_id and (draft is none or draft?.owner == user_id)
+  })
+}
+
 // This takes two tests, since it can be broken by saving a reply or by removing a question.
 pub fn replies_have_a_question(before: State, after: State) -> Bool {
   after.replies.all_changes(before.replies, (key, old_reply, _) => {

@@ -1,7 +1,11 @@
 // The questions and replies that tests share.
+import calls { ExportCall }
 import server/scenarios { TestClient }
-import ./forum { Problem }
+import ./account { joined }
+import ./forum { Problem, Source }
 import ./questions
+import ./threads
+import ./workbench
 
 pub fn sunroof() -> Problem {
   Problem {
@@ -16,3 +20,16 @@ pub fn sunroof() -> Problem {
 
 // Has the member ask about the sunroof, and returns the question's id.
 pub fn asked(asker: TestClient) -> Text { asker.send(Server.questions.ask(sunroof())) }
+
+// Ann asks, and Bo and Cy reply. Returns the question's id, and those three.
+pub fn sunroof_thread() -> (Text, TestClient, TestClient, TestClient) {
+  (ann, bo, cy) = (joined("ann"), joined("bo"), joined("cy"))
+  id = asked(ann)
+  _ = bo.send(Server.threads.reply(id, "Soak the rails. Wait two days. Only then use heat."))
+  _ = cy.send(Server.threads.reply(id, "Pull the fuse. Turn the crank by hand."))
+  (id, ann, bo, cy)
+}
+
+pub fn pick(id: Str, reply: Int, sentence: Int) -> ExportCall<()> {
+  Server.workbench.borrow(id, Source { reply, sentence })
+}

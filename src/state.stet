@@ -1,9 +1,10 @@
 // What the server saves, and the rules that it follows. Rows are held in memory, and each change is
 // synced to a log on disk before the reply is sent.
 import server/members
+import server/private_rows { Private }
 import server/saved_state
 import server/store
-import ./forum { Question, Reply }
+import ./forum { DraftAnswer, Question, Reply }
 import ./roles { Role }
 import ./rules
 
@@ -18,6 +19,9 @@ pub type State {
 
   // By the question's id, and the reply's number in that thread, which starts at 1.
   pub replies: store.Table<(Text, Int), Reply> = store.Table(),
+
+  // By the question's id. The asker owns the row.
+  pub drafts: store.Table<Text, Private<DraftAnswer>> = store.Table(),
 }
 
 pub State is store.Tables
@@ -44,7 +48,7 @@ pub State is saved_state.Stored {
   // nothing is saved, and `stet prove` shows that no mutation gets that far.
   fn rules(before: State, after: State, edit tx: saved_state.Tx) {
     // A new table won't compile until it's listed here, as a reminder to give it a rule.
-    State { names, questions: _, replies: _ } = after
+    State { names, questions: _, replies: _, drafts: _ } = after
 
     only_own_name = names.all_changes(before.names, (member_id, _, _) => member_id == tx.user_id)
     tx.guard_rule(
@@ -69,6 +73,12 @@ pub State is saved_state.Stored {
       rules.replies_stay_as_written(before, after),
     )
     proved require wording_kept
+
+    drafts_kept = tx.keeps_rule(
+      "only the asker has a draft, and only they can change it",
+      rules.only_asker_changes_draft(before, after, tx.user_id),
+    )
+    proved require drafts_kept
   }
 
   // These run after every change too, and a new release tests them on all the rows it starts with.

@@ -1,7 +1,7 @@
 // These tests break each rule on purpose. The mutations never do, so nothing else would notice if a
 // rule were weakened or removed.
 import ../share/sentences
-import ./forum { Retraction }
+import ./forum { Retraction, Source, Step, Steps }
 import ./samples
 
 // Ann has asked two questions. Bo and Cy have replied to one, and Cy has retracted his reply.
@@ -70,4 +70,24 @@ test "a question that has replies stays" {
   expect is_allowed("ann", db => db.questions.remove("quiet"))
   expect not is_allowed("ann", db => db.questions.remove("roof"))
   expect not is_allowed("bo", db => db.replies.put(("missing", 1), reply_by("bo")))
+}
+
+fn borrowed(reply: Int, sentence: Int) -> Step {
+  Step { id: "{reply}-{sentence}", content: :borrowed(Source { reply, sentence }) }
+}
+
+fn draft_by(owner: Str) -> Private<DraftAnswer> {
+  Private(owner, DraftAnswer { steps: [borrowed(1, 0)] })
+}
+
+test "only the asker has a draft, and only they can change it" {
+  expect is_allowed("ann", db => db.drafts.put("roof", draft_by("ann")))
+  expect not is_allowed("ann", db => db.drafts.put("roof", draft_by("bo")))
+  expect not is_allowed("bo", db => db.drafts.put("roof", draft_by(each("ann", "bo"))))
+}
+
+test "no sentence is in a list of steps twice" {
+  added = Step { id: "a", content: :added("Repeat on the other side.") }
+  expect Steps.of([borrowed(1, 0), added, borrowed(1, 1), added, borrowed(2, 0)]) is not none
+  expect Steps.of([borrowed(1, 0), added, Step { ..borrowed(1, 0), id: "other" }]) is none
 }

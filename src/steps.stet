@@ -1,0 +1,65 @@
+// Turns saved steps into what a reader sees. A borrowed step is saved as just the place of its
+// sentence, so its wording, its author and its warning all come from the reply.
+import ./account { Member }
+import ./forum { Retraction, Source, Step }
+import ./state { State }
+
+// `source` is none for a step that the asker added.
+pub data ShownStep {
+  key id: Text,
+  words: Text,
+  author: Member,
+  source: Source? = none,
+  retraction: Retraction? = none,
+}
+
+// A borrowed step has its sentence's exact words and author, and carries the retraction just when
+// its reply has one. An added step is under the asker's name, and can't pass for a borrowed one.
+pub spec fn is_faithful(db: State, id: Str, asker_id: Str, step: Step, shown: ShownStep) -> Bool {
+  match step.content {
+    :added(text) => shown.words == text
+      and shown.author.id == asker_id
+      and shown.source is none
+      and shown.retraction is none
+    :borrowed(source) => db.replies.row((id, source.reply)) is some(reply)
+      and reply.sentences.get(source.sentence)?.words == some(shown.words)
+      and shown.author.id == reply.author_id
+      and shown.source == some(source)
+      and shown.retraction == reply.retraction
+  }
+}
+
+// `id` is the question's.
+pub fn show_all(db: State, id: Str, asker_id: Str, saved: [Step]) -> List<ShownStep> {
+  claim result.size == saved.size
+  claim every i in 0..saved.size { is_faithful(db, id, asker_id, saved[i], result[i]) }
+
+  saved.map(step => show(db, id, asker_id, step))
+}
+
+pub fn show(db: State, id: Str, asker_id: Str, step: Step) -> ShownStep {
+  claim is_faithful(db, id, asker_id, step, result)
+
+  match step.content {
+    :added(text) => ShownStep { id: step.id, words: text, author: account.member(db, asker_id) }
+    :borrowed(source) => {
+      reply = db.replies.get((id, source.reply)) else panic("a reply is never removed")
+      sentence = reply.sentences.get(source.sentence) else panic("a reply is never reworded")
+      ShownStep {
+        id: step.id,
+        words: sentence.words,
+        author: account.member(db, reply.author_id),
+        source,
+        retraction: reply.retraction,
+      }
+    }
+  }
+}
+
+// Says why a sentence can't be put in an answer, or gives none if it can.
+pub fn borrowing_refusal(db: State, id: Str, source: Source) -> Str? {
+  reply = db.replies.get((id, source.reply)) else return "There's no such reply."
+  if reply.sentences.get(source.sentence) is none { return "There's no such sentence." }
+  if reply.retraction is not none { return "Its author has retracted that reply." }
+  none
+}

@@ -1,0 +1,91 @@
+// The asker's private draft of the answer. Each export's `id` is the question's.
+import calls { Edit, Seen }
+import unicode
+import extra/sortable/moves { Move }
+import server/backend { Tx, User }
+import server/private_rows { Private }
+import ./access
+import ./account
+import ./forum { DraftAnswer, Source, Step, StepText, Steps, max_steps }
+import ./state { State }
+import ./steps { ShownStep }
+
+pub data Workbench { steps: List<ShownStep> }
+
+export query get(user: User, db: State, id: Text) -> Workbench {
+  Workbench { steps: steps.show_all(db, id, user.id, access.draft(db, user, id)) }
+}
+
+// Picking a sentence that's already there changes nothing, as when it's picked in two tabs.
+export mutation borrow(user: User, edit db: State, edit tx: Tx, id: Text, source: Source) {
+  draft = access.draft(db, user, id)
+  if draft.any(step => step.source() == source) { return }
+  if steps.borrowing_refusal(db, id, source) is some(reason) { fail calls.invalid(reason) }
+  save(edit db, user, id, draft + [Step { id: tx.new_id(), content: :borrowed(source) }])
+}
+
+export mutation add(user: User, edit db: State, edit tx: Tx, id: Text, text: StepText) {
+  draft = access.draft(db, user, id)
+  check_not_copied(db, user, id, text)
+  save(edit db, user, id, draft + [Step { id: tx.new_id(), content: :added(text) }])
+}
+
+export mutation reword(
+  user: User,
+  edit db: State,
+  id: Text,
+  step_id: Text,
+  change: Edit<StepText>,
+) -> StepText {
+  var draft = access.draft(db, user, id)
+  at = draft.find_where(step => step.id == step_id)
+    else fail calls.not_found("That step has been removed.")
+  :added(saved) =
+    draft[at].content else fail calls.forbidden("A borrowed sentence keeps its exact wording.")
+
+  text = change.over(saved)
+  if text != saved { check_not_copied(db, user, id, text) }
+  draft[at].content = :added(text)
+  save(edit db, user, id, draft)
+  text
+}
+
+export mutation move(user: User, edit db: State, id: Text, moved: Move<Text>) {
+  var draft = access.draft(db, user, id)
+  moved.apply(edit draft, step => step.id)
+  save(edit db, user, id, draft)
+}
+
+export mutation remove(user: User, edit db: State, id: Text, seen: Seen<ShownStep>) {
+  var draft = access.draft(db, user, id)
+  at = draft.find_where(step => step.id == seen.value.id) else return
+  seen.check_unchanged(steps.show(db, id, user.id, draft[at]))
+  _ = draft.remove(at)
+  save(edit db, user, id, draft)
+}
+
+fn save(edit db: State, user: User, id: Str, draft: List<Step>) {
+  if draft.size > max_steps {
+    fail calls.invalid("An answer can have up to {max_steps} steps.")
+  }
+
+  checked = Steps.of(draft) else panic("`borrow` never adds a sentence twice")
+  db.drafts.put(id, Private(user.id, DraftAnswer { steps: checked }))
+}
+
+// Typing out a helper's sentence would lose them their credit, and lose the reader any warning.
+fn check_not_copied(db: State, user: User, id: Str, text: Str) {
+  typed = comparable(text)
+  for reply in db.replies.all().under(id).values() {
+    if access.is_author(user, reply) { continue }
+    if reply.sentences.any(sentence => comparable(sentence.words) == typed) {
+      author = account.name_of(db, reply.author_id)
+      fail calls.invalid("{author} wrote that. Pick it from their reply, or use your own words.")
+    }
+  }
+}
+
+fn comparable(sentence: Str) -> Text {
+  lower = unicode.lower(unicode.trim(sentence))
+  lower.strip_suffix(".") else lower
+}
