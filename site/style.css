@@ -37,6 +37,7 @@ textarea.tall { min-height: 9rem }
 .thread > * { max-width: 48rem }
 .post { display: grid; gap: 0.6rem; padding: 0.9rem 1.25rem 1.1rem; border: 1px solid var(--border); border-radius: var(--radius); background: var(--card); scroll-margin-block: 6rem }
 .post > header { --gap: 0.6rem; font-size: 0.9rem }
+.post > p, .step-body > p { margin: 0 }
 .post.retracted { border-style: dashed; background: none }
 .post.retracted .prose { color: var(--muted-foreground) }
 .notice { display: flex; gap: 0.5rem; padding: 0.5rem 0.75rem; border-radius: 6px; background: var(--secondary); font-size: 0.9rem; overflow-wrap: anywhere }
@@ -44,6 +45,46 @@ textarea.tall { min-height: 9rem }
 .notice.warning { background: var(--warning-soft); color: var(--warning) }
 .pieces ul { display: flex; flex-wrap: wrap; gap: 0.35rem; margin: 0.35rem 0 0; padding: 0; list-style: none }
 .pieces li { margin: 0; padding: 0.15rem 0.55rem; border: 1px dashed var(--input); border-radius: 6px; font-size: 0.875rem; overflow-wrap: anywhere }
+
+/* A helper's color ties their replies, their steps and their share together. */
+.color-0 { --tint: var(--secondary); --ink: var(--muted-foreground) }
+.color-1 { --tint: var(--tint-1); --ink: var(--ink-1) }
+.color-2 { --tint: var(--tint-2); --ink: var(--ink-2) }
+.color-3 { --tint: var(--tint-3); --ink: var(--ink-3) }
+.color-4 { --tint: var(--tint-4); --ink: var(--ink-4) }
+.color-5 { --tint: var(--tint-5); --ink: var(--ink-5) }
+.color-6 { --tint: var(--tint-6); --ink: var(--ink-6) }
+.post .avatar { background: var(--tint); color: var(--ink) }
+.sentence { padding-block: 0.15em; border-radius: 3px; -webkit-box-decoration-break: clone; box-decoration-break: clone; scroll-margin-block: 40vh }
+.sentence.used { background: var(--tint) }
+.marker { display: inline-block; min-width: 1.5em; margin-inline-end: 0.3em; border-radius: 1em; background: var(--ink); color: var(--card); font-size: 0.75em; font-weight: 700; line-height: 1.5; text-align: center; text-decoration: none; vertical-align: 0.1em; user-select: none }
+
+/* Steps */
+.step { display: flex; flex: 1; gap: 0.85rem; min-width: 0; border-radius: 6px; scroll-margin-block: 30vh }
+.step-number { display: grid; flex: none; place-items: center; width: 1.9rem; height: 1.9rem; border-radius: 50%; background: var(--tint); color: var(--ink); font-weight: 700 }
+.step-body { display: grid; flex: 1; gap: 0.25rem; min-width: 0 }
+.step-words { padding-block-start: 0.15rem; font-size: 1.05rem; overflow-wrap: anywhere }
+.step.doubtful .step-words { color: var(--muted-foreground) }
+.step-credit { --gap: 0.25rem; min-height: 1.75rem; font-size: 0.85rem }
+.source { display: inline-flex; align-items: center; gap: 0.35rem; color: var(--ink); text-decoration: none }
+a.source:hover { text-decoration: underline }
+
+/* The workbench */
+.workbench { display: grid; grid-template-columns: 1fr 1fr; align-items: start; gap: 2rem }
+.workbench > section { min-width: 0; margin: 0; padding: 0; border: 0 }
+.pickable { cursor: pointer; text-decoration: underline dotted var(--input); text-underline-offset: 0.3em }
+.pickable:hover { background: var(--tint); text-decoration: underline solid var(--ink) }
+.pickable.used { text-decoration: none }
+.workbench > .draft { display: flex; flex-direction: column; position: sticky; top: 4.5rem; max-height: calc(100dvh - 5.5rem); padding: 1.25rem; border: 1px solid var(--border); border-radius: var(--radius); background: var(--muted) }
+.draft > ul { min-height: 6rem; overflow-y: auto }
+.draft .step { padding-block-start: 0.35rem }
+.draft .step-words { font-size: 1rem }
+.step-editor, .add-step > div { flex: 1 }
+
+@media (max-width: 56rem) {
+  .workbench { grid-template-columns: 1fr }
+  .workbench > .draft { position: static; max-height: none; padding: 0.75rem }
+}
 
 /* Signing in */
 .sign-in { width: 100%; max-width: 24rem; margin-inline: auto }

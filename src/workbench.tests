@@ -1,6 +1,7 @@
 import tasks
+import test_tabs { css }
 import extra/sortable/moves { Place }
-import server/scenarios { TestClient }
+import server/scenarios { TestClient, becomes_true }
 import ./main { play }
 import ./people { invited }
 import ./samples { pick, sunroof_thread }
@@ -100,5 +101,48 @@ test "nobody else can see or change the draft" {
         expect other.send(call) fails e and e.kind is :forbidden
       }
     }
+  })
+}
+
+// ## Through the page
+
+test "the asker picks sentences, orders them and fills the gaps" with test_tabs {
+  play(() => {
+    (id, ann, ..) = sunroof_thread()
+    tab = ann.open_tab("/questions/{id}")
+    tab.click("Piece the answer together")
+    expect tab.is_visible("No steps yet")
+    tab.click("Soak the rails.")
+    tab.click("Only then use heat.")
+    tab.press_in("Pull the fuse.", "enter")
+    tab.type("A missing step", "Open it.")
+    tab.click("Add step")
+    expect not tab.is_visible("Edit step 3")
+    tab.click("Edit step 4")
+    tab.type("Your step", "Open it wide.")
+    tab.click("Save step")
+
+    // A second click puts a sentence back.
+    tab.click("Only then use heat.")
+    tab.focus("Move Pull the fuse.")
+    for key in ["space", "arrowup", "space"] { tab.press(key) }
+    tab.reload()
+    expect tab.texts(css(".step-words")) == ["Pull the fuse.", "Soak the rails.", "Open it wide."]
+    expect tab.texts(css(".source")) == ["cy, reply #2", "bo, reply #1", "Added by ann"]
+    expect tab.texts(css(".marker")) == ["2", "1"]
+
+    tab.click("Remove step 1")
+    expect tab.texts(css(".step-words")) == ["Soak the rails.", "Open it wide."]
+  })
+}
+
+test "a retraction reaches an open workbench, and its sentences can't be picked" with test_tabs {
+  play(() => {
+    (id, ann, bo, _) = sunroof_thread()
+    tab = ann.open_tab("/questions/{id}/workbench")
+    tab.click("Only then use heat.")
+    bo.send(Server.threads.retract(id, 1, "Heat blisters paint."))
+    expect becomes_true(5s, () => tab.count(css(".pickable")) == 2)
+    expect tab.texts(css(".step .notice")) == ["bo retracted this reply. Heat blisters paint."]
   })
 }

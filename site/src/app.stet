@@ -9,6 +9,7 @@ import ./questions_screen
 import ./reset_screens
 import ./sign_in { SignInForm }
 import ./thread_screen
+import ./workbench_screen
 
 const config = site.Config {}
 

@@ -1,6 +1,8 @@
 // Small views that several screens use.
 import icons { Icon }
+import ../../src/account { Member }
 import ../../src/forum { Problem }
+import ../../src/threads { Thread }
 
 // The car, drawn as a number plate, and the part of it that the question is about.
 pub view CarTags(problem: Problem) {
@@ -17,4 +19,21 @@ pub view CarTags(problem: Problem) {
 // What a list shows while it has nothing in it.
 pub view Empty(icon: icons.Drawing, title: Str, children: view()) {
   <div class="empty"><Icon name={icon}/><h3>{title}</h3><p>children()</p></div>
+}
+
+// A remark about the reply or the step that it's in.
+pub view Notice(icon: icons.Drawing, title: Str, children: view(), ...p) {
+  <p class="notice" ...><Icon name={icon}/><span><strong>{title}</strong> " " children()</span></p>
+}
+
+// Each helper has one of six colors throughout a thread, in the order that they first replied. The
+// asker's is 0, which is gray.
+pub fn color_of(thread: Thread, member: Member) -> Int {
+  var helpers = List<Text>()
+  for post in thread.posts {
+    id = post.author.id
+    if id != thread.asker.id and not helpers.has(id) { helpers.push(id) }
+  }
+
+  helpers.find(member.id).map(index => index % 6 + 1) else 0
 }

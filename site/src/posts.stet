@@ -1,14 +1,21 @@
 // One reply in a thread.
 import avatar { Avatar }
-import icons { Icon }
+import icons
 import widgets/dialog
 import widgets/relative_time { RelativeTime }
+import ../../src/forum { Source }
 import ../../src/threads { Post, Thread }
+import ./parts { Notice, color_of }
 
-pub view PostCard(thread: Thread, post: Post) {
+// `sentence` draws one sentence, given its place and its words.
+pub view PostCard(thread: Thread, post: Post, sentence: view(Source, Text)) {
   var is_retracting = false
 
-  <article id="reply-{post.number}" class="post" class.retracted={post.retraction is not none}>
+  <article
+    id="reply-{post.number}"
+    class="post color-{color_of(thread, post.author)}"
+    class.retracted={post.retraction is not none}
+  >
     <header class="row">
       <Avatar name={post.author.name}/>
       <strong>{post.author.name}</strong>
@@ -28,15 +35,19 @@ pub view PostCard(thread: Thread, post: Post) {
       }
     </header>
     if post.retraction is some(retraction) {
-      <p class="notice warning">
-        <Icon name={icons.triangle_alert}/>
-        <span>
-          <strong>"{post.author.name} retracted this reply. "</strong> {retraction.reason}
-        </span>
-      </p>
+      <Notice
+        class="warning"
+        icon={icons.triangle_alert}
+        title="{post.author.name} retracted this reply."
+      >
+        {retraction.reason}
+      </Notice>
     }
     <p class="prose">
-      for i, sentence in post.sentences key i { "{sentence.lead}{sentence.words}" }
+      for index, piece in post.sentences key index {
+        {piece.lead}
+        sentence(Source { reply: post.number, sentence: index }, piece.words)
+      }
     </p>
     if @is_retracting {
       <RetractDialog id={thread.id} number={post.number} on.close={@is_retracting = false}/>

@@ -16,9 +16,16 @@ view ThreadScreen(id: Text) at "/questions/{id}" in Shell {
   <title>{@thread.problem.title}</title>
   <main class="flow">
     <QuestionHeader thread={@thread}/>
+    if @thread.is_mine {
+      <a class="button primary" href="/questions/{id}/workbench">"Piece the answer together"</a>
+    }
     <section class="thread stack" aria-label="Replies">
       <h2>{@thread.posts.size.with_noun("reply", "replies")}</h2>
-      for post in @thread.posts { <PostCard thread={@thread} post={post}/> }
+      for post in @thread.posts {
+        <PostCard thread={@thread} post={post}>
+          view sentence(_, words) { {words} }
+        </PostCard>
+      }
       <ReplyForm id={id}/>
     </section>
   </main>
