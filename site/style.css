@@ -69,6 +69,17 @@ textarea.tall { min-height: 9rem }
 .source { display: inline-flex; align-items: center; gap: 0.35rem; color: var(--ink); text-decoration: none }
 a.source:hover { text-decoration: underline }
 
+/* The answer */
+.flow > .answer { padding: 0; border: 1px solid var(--primary); border-radius: var(--radius); background: var(--card) }
+.answer > header { margin: 0; padding: 0.9rem 1.5rem; border-radius: var(--radius) var(--radius) 0 0; background: var(--selected) }
+.answer > header > svg { width: 1.75rem; height: 1.75rem; color: var(--primary-text) }
+.answer h2 { font: 700 1.35rem var(--font-heading) }
+.steps { display: grid; gap: 1rem; margin: 0; padding: 1.5rem; list-style: none }
+.steps > li { margin: 0 }
+.step:target, .sentence:target { outline: 2px solid var(--ink); outline-offset: 2px }
+.no-answer { max-width: 48rem; padding: 0.9rem 1.25rem; border: 1px dashed var(--input); border-radius: var(--radius); color: var(--muted-foreground) }
+.no-answer > p { flex: 1 1 14rem }
+
 /* The workbench */
 .workbench { display: grid; grid-template-columns: 1fr 1fr; align-items: start; gap: 2rem }
 .workbench > section { min-width: 0; margin: 0; padding: 0; border: 0 }

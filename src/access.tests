@@ -1,4 +1,4 @@
-import calls { Edit }
+import calls { Edit, Seen }
 import server/access_test { Customer }
 import server/scenarios { TestClient, anonymous }
 import server/two_worlds
@@ -88,4 +88,6 @@ fn take_part(user: TestClient, name: Str) {
   user.send(Server.workbench.add(id, "Thank {name}."))
   step_id = copy user.send(Server.workbench.get(id)).steps[1].id
   _ = user.send(Server.workbench.reword(id, step_id, Edit.of("Thank {name}.", "Pay {name}.")))
+  user.send(samples.publishing(user, id))
+  user.send(Server.workbench.discard(id, Seen.of(user.send(Server.workbench.get(id)).steps)))
 }

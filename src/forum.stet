@@ -67,3 +67,4 @@ fn has_no_repeats(steps: [Step]) -> Bool {
 }
 
 pub data DraftAnswer { steps: Steps }
+pub data Answer { steps: Steps, published_at: Moment }

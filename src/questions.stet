@@ -52,6 +52,7 @@ export mutation delete(user: User, edit db: State, id: Text, seen: Seen<Problem>
     fail calls.invalid("Someone has replied, so the question has to stay.")
   }
 
+  db.answers.remove(id)
   db.drafts.remove(id)
   db.questions.remove(id)
 }

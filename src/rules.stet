@@ -1,6 +1,6 @@
 // The rules that every change to the saved data has to follow. state.stet enforces each one, and
 // state.tests breaks each one on purpose.
-import ./forum { Reply }
+import ./forum { Reply, Source }
 import ./state { State }
 
 pub fn only_asker_changes_question(before: State, after: State, user_id: Str) -> Bool {
@@ -25,6 +25,29 @@ pub fn only_asker_changes_draft(before: State, after: State, user_id: Str) -> Bo
   after.drafts.all_changes(before.drafts, (id, _, draft) => {
     before.questions.get(id)?.asker_id == user_id and (draft is none or draft?.owner == user_id)
   })
+}
+
+pub fn only_asker_changes_answer(before: State, after: State, user_id: Str) -> Bool {
+  after.answers.all_changes(before.answers, (id, _, _) => {
+    before.questions.get(id)?.asker_id == user_id
+  })
+}
+
+pub fn new_steps_stand(before: State, after: State) -> Bool {
+  after.answers.all_changes(before.answers, (id, old_answer, new_answer) => {
+    answer = new_answer else return true
+    answer.steps.all(step => {
+      :borrowed(source) = step.content else return true
+      stands(after, id, source)
+        or (old_answer is some(earlier) and earlier.steps.any(kept => kept.content == step.content))
+    })
+  })
+}
+
+fn stands(db: State, id: Str, source: Source) -> Bool {
+  db.replies.get((id, source.reply)) is some(reply)
+    and 0 <= source.sentence < reply.sentences.size
+    and reply.retraction is none
 }
 
 // This takes two tests, since it can be broken by saving a reply or by removing a question.

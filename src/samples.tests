@@ -1,7 +1,8 @@
 // The questions and replies that tests share.
-import calls { ExportCall }
+import calls { ExportCall, Seen }
 import server/scenarios { TestClient }
 import ./account { joined }
+import ./answers
 import ./forum { Problem, Source }
 import ./questions
 import ./threads
@@ -32,4 +33,21 @@ pub fn sunroof_thread() -> (Text, TestClient, TestClient, TestClient) {
 
 pub fn pick(id: Str, reply: Int, sentence: Int) -> ExportCall<()> {
   Server.workbench.borrow(id, Source { reply, sentence })
+}
+
+// The call that publishes the draft as it is now.
+pub fn publishing(asker: TestClient, id: Str) -> ExportCall<()> {
+  Server.answers.publish(id, Seen.of(asker.send(Server.workbench.get(id)).steps))
+}
+
+// The same thread, with an answer. Step 1 is Cy's, step 3 is Ann's, and the other three are Bo's.
+pub fn solved_thread() -> (Text, TestClient, TestClient, TestClient) {
+  (id, ann, bo, cy) = sunroof_thread()
+  own_step = Server.workbench.add(id, "Cover the seats.")
+  for call in [pick(id, 2, 0), pick(id, 1, 0), own_step, pick(id, 1, 1), pick(id, 1, 2)] {
+    ann.send(call)
+  }
+
+  ann.send(publishing(ann, id))
+  (id, ann, bo, cy)
 }

@@ -4,7 +4,7 @@ import server/members
 import server/private_rows { Private }
 import server/saved_state
 import server/store
-import ./forum { DraftAnswer, Question, Reply }
+import ./forum { Answer, DraftAnswer, Question, Reply }
 import ./roles { Role }
 import ./rules
 
@@ -22,6 +22,7 @@ pub type State {
 
   // By the question's id. The asker owns the row.
   pub drafts: store.Table<Text, Private<DraftAnswer>> = store.Table(),
+  pub answers: store.Table<Text, Answer> = store.Table(),  // by the question's id
 }
 
 pub State is store.Tables
@@ -48,7 +49,7 @@ pub State is saved_state.Stored {
   // nothing is saved, and `stet prove` shows that no mutation gets that far.
   fn rules(before: State, after: State, edit tx: saved_state.Tx) {
     // A new table won't compile until it's listed here, as a reminder to give it a rule.
-    State { names, questions: _, replies: _, drafts: _ } = after
+    State { names, questions: _, replies: _, drafts: _, answers: _ } = after
 
     only_own_name = names.all_changes(before.names, (member_id, _, _) => member_id == tx.user_id)
     tx.guard_rule(
@@ -79,6 +80,18 @@ pub State is saved_state.Stored {
       rules.only_asker_changes_draft(before, after, tx.user_id),
     )
     proved require drafts_kept
+
+    answers_kept = tx.keeps_rule(
+      "only the asker can publish or withdraw the answer",
+      rules.only_asker_changes_answer(before, after, tx.user_id),
+    )
+    proved require answers_kept
+
+    sources_kept = tx.keeps_rule(
+      "an answer only takes in sentences that are in its thread, and still stand",
+      rules.new_steps_stand(before, after),
+    )
+    proved require sources_kept
   }
 
   // These run after every change too, and a new release tests them on all the rows it starts with.

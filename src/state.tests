@@ -4,13 +4,15 @@ import ../share/sentences
 import ./forum { Retraction, Source, Step, Steps }
 import ./samples
 
-// Ann has asked two questions. Bo and Cy have replied to one, and Cy has retracted his reply.
+// Ann has asked two questions. Bo and Cy have replied to one, and Cy has retracted his reply. Ann's
+// answer has a sentence from each.
 fn sample_state() -> State {
   var sample = State {}
   sample.questions.insert("quiet", question_by("ann"))
   sample.questions.insert("roof", question_by("ann"))
   sample.replies.insert(("roof", 1), reply_by("bo"))
   sample.replies.insert(("roof", 2), retracted(reply_by("cy")))
+  sample.answers.insert("roof", answer_of([borrowed(1, 0), borrowed(2, 0)]))
   sample
 }
 
@@ -90,4 +92,22 @@ test "no sentence is in a list of steps twice" {
   added = Step { id: "a", content: :added("Repeat on the other side.") }
   expect Steps.of([borrowed(1, 0), added, borrowed(1, 1), added, borrowed(2, 0)]) is not none
   expect Steps.of([borrowed(1, 0), added, Step { ..borrowed(1, 0), id: "other" }]) is none
+}
+
+fn answer_of(steps: Steps) -> Answer { Answer { steps, published_at: Moment.epoch() } }
+
+test "only the asker can publish or withdraw the answer" {
+  user = each("ann", "bo", "mod")
+  expect is_allowed(user, db => db.answers.put("roof", answer_of([borrowed(1, 1)])))
+    == (user == "ann")
+  expect is_allowed(user, db => db.answers.remove("roof")) == (user == "ann")
+}
+
+test "an answer only takes in sentences that are in its thread, and still stand" {
+  expect is_allowed("ann", db => db.answers.put("roof", answer_of([
+    borrowed(2, 0), borrowed(1, 2),
+  ])))
+  unfit = each(borrowed(2, 1), borrowed(1, 3), borrowed(1, -1), borrowed(3, 0))
+  expect not is_allowed("ann", db => db.answers.put("roof", answer_of([borrowed(1, 0), unfit])))
+  expect not is_allowed("ann", db => db.answers.put("quiet", answer_of([borrowed(1, 0)])))
 }

@@ -4,6 +4,7 @@ import server/backend { Tx, User }
 import ../share/sentences { Sentence }
 import ./access
 import ./account { Member }
+import ./answers { Procedure }
 import ./forum { Problem, Reason, Reply, ReplyText, Retraction }
 import ./state { State }
 
@@ -23,6 +24,7 @@ pub data Thread {
   asked_at: Moment,
   is_edited: Bool,
   is_mine: Bool,
+  answer: Procedure?,
   posts: List<Post>,
 }
 
@@ -36,6 +38,7 @@ export query get(user: User, db: State, id: Text) -> Thread {
     asked_at: question.asked_at,
     is_edited: question.is_edited,
     is_mine: access.is_asker(user, question),
+    answer: answers.procedure(db, id, question.asker_id),
     posts: replies.map(((key, reply)) => Post {
       number: key.1,
       author: account.member(db, reply.author_id),

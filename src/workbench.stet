@@ -6,15 +6,28 @@ import server/backend { Tx, User }
 import server/private_rows { Private }
 import ./access
 import ./account
-import ./forum { DraftAnswer, Source, Step, StepText, Steps, max_steps }
+import ./forum { Content, DraftAnswer, Source, Step, StepText, Steps, max_steps }
 import ./state { State }
 import ./steps { ShownStep }
 
-pub data Workbench { steps: List<ShownStep> }
+// How the draft compares with the published answer.
+pub type Progress = unpublished | revised | published
+
+pub data Workbench { steps: List<ShownStep>, progress: Progress }
 
 export query get(user: User, db: State, id: Text) -> Workbench {
-  Workbench { steps: steps.show_all(db, id, user.id, access.draft(db, user, id)) }
+  draft = access.draft(db, user, id)
+  Workbench {
+    steps: steps.show_all(db, id, user.id, draft),
+    progress: match db.answers.get(id) {
+      none => :unpublished
+      some(answer) if contents(answer.steps) == contents(draft) => :published
+      some(_) => :revised
+    },
+  }
 }
+
+fn contents(list: [Step]) -> List<Content> { list.map(step => step.content) }
 
 // Picking a sentence that's already there changes nothing, as when it's picked in two tabs.
 export mutation borrow(user: User, edit db: State, edit tx: Tx, id: Text, source: Source) {
@@ -62,6 +75,13 @@ export mutation remove(user: User, edit db: State, id: Text, seen: Seen<ShownSte
   seen.check_unchanged(steps.show(db, id, user.id, draft[at]))
   _ = draft.remove(at)
   save(edit db, user, id, draft)
+}
+
+// Puts the draft back to what's published.
+export mutation discard(user: User, edit db: State, id: Text, seen: Seen<List<ShownStep>>) {
+  seen.check_unchanged(steps.show_all(db, id, user.id, access.draft(db, user, id)))
+  answer = db.answers.get(id) else fail calls.invalid("There's no published answer to go back to.")
+  save(edit db, user, id, answer.steps)
 }
 
 fn save(edit db: State, user: User, id: Str, draft: List<Step>) {

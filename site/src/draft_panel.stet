@@ -2,7 +2,11 @@
 import calls
 import editing { Draft }
 import icons { Icon }
+import router
 import extra/sortable { Sortable }
+import widgets/dialog
+import widgets/toasts
+import ../../src/answers
 import ../../src/forum { StepText }
 import ../../src/steps { ShownStep }
 import ../../src/threads { Thread }
@@ -43,6 +47,7 @@ pub view DraftPanel(thread: Thread, bench: Workbench) {
       </Sortable>
     }
     <AddStepForm id={thread.id}/>
+    <PublishBar id={thread.id} bench={bench}/>
   </section>
 }
 
@@ -110,4 +115,39 @@ view AddStepForm(id: Str) {
     </div>
     <button><Icon name={icons.plus}/>"Add step"</button>
   </form>
+}
+
+view PublishBar(id: Str, bench: Workbench) {
+  live decision = calls.deciding_on(bench.steps)
+
+  <div class="row publish">
+    if bench.progress is :published { <small class="muted">"This is what readers see now."</small> }
+    if bench.progress is :revised {
+      <button
+        class="ghost"
+        on.click={
+          if await dialog.confirm(
+            "Discard your changes?",
+            accept: "Discard them",
+            is_destructive: true,
+          ) {
+            await Server.workbench.discard(id, @decision.seen)
+          }
+        }
+      >
+        "Discard changes"
+      </button>
+    }
+    <button
+      class="primary end"
+      disabled={bench.steps.is_empty() or bench.progress is :published}
+      on.click={
+        await Server.answers.publish(id, @decision.seen)
+        toasts.show("Your answer is published.", kind: :success)
+        router.push("/questions/{id}")
+      }
+    >
+      if bench.progress is :unpublished { "Publish answer" } else { "Publish changes" }
+    </button>
+  </div>
 }

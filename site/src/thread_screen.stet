@@ -1,14 +1,17 @@
-// A question, with its replies below it.
+// A question, its answer, and below that the replies that the answer came from.
 import calls
 import router
 import widgets/dialog
 import widgets/relative_time { RelativeTime }
+import ../../src/forum { Source }
 import ../../src/questions
 import ../../src/threads { Thread }
+import ./answer_panel { AnswerPanel, NoAnswerYet }
 import ./layout { Shell }
 import ./parts { CarTags }
 import ./posts { PostCard }
 import ./reply_form { ReplyForm }
+import ./step_card { step_number }
 
 view ThreadScreen(id: Text) at "/questions/{id}" in Shell {
   live thread = await Server.threads.get(id)
@@ -16,19 +19,39 @@ view ThreadScreen(id: Text) at "/questions/{id}" in Shell {
   <title>{@thread.problem.title}</title>
   <main class="flow">
     <QuestionHeader thread={@thread}/>
-    if @thread.is_mine {
-      <a class="button primary" href="/questions/{id}/workbench">"Piece the answer together"</a>
+    if @thread.answer is some(answer) {
+      <AnswerPanel thread={@thread} answer={answer}/>
+    } else {
+      <NoAnswerYet thread={@thread}/>
     }
     <section class="thread stack" aria-label="Replies">
       <h2>{@thread.posts.size.with_noun("reply", "replies")}</h2>
       for post in @thread.posts {
         <PostCard thread={@thread} post={post}>
-          view sentence(_, words) { {words} }
+          view sentence(source, words) {
+            <LinkedSentence thread={@thread} source={source} words={words}/>
+          }
         </PostCard>
       }
       <ReplyForm id={id}/>
     </section>
   </main>
+}
+
+// A sentence that's in the answer is marked with its step's number, which links back to that step.
+view LinkedSentence(thread: Thread, source: Source, words: Str) {
+  live number = if thread.answer is some(answer) { step_number(answer.steps, source) } else { none }
+
+  <span
+    id="sentence-{source.reply}-{source.sentence}"
+    class="sentence"
+    class.used={@number is not none}
+  >
+    if @number is some(step) {
+      <a class="marker" href="#step-{step}" aria-label="Step {step}">{step}</a>
+    }
+    <span class="words">{words}</span>
+  </span>
 }
 
 view QuestionHeader(thread: Thread) {

@@ -1,0 +1,61 @@
+// The published answer, which everyone sees above the thread. Each `id` is the question's.
+import calls { Seen }
+import server/backend { Tx, User }
+import ./access
+import ./forum { Answer, Source, Step, Steps }
+import ./state { State }
+import ./steps { ShownStep }
+
+pub data Procedure { steps: List<ShownStep>, published_at: Moment }
+
+// Every screen that shows an answer gets it from here.
+pub fn procedure(db: State, id: Str, asker_id: Str) -> Procedure? {
+  claim (result is none) == (db.answers.row(id) is none)
+  claim if result is some(shown) and db.answers.row(id) is some(saved) {
+    shown.steps.size == saved.steps.size and every i in 0..saved.steps.size {
+      steps.is_faithful(db, id, asker_id, saved.steps[i], shown.steps[i])
+    }
+  }
+
+  answer = try db.answers.get(id)
+  shown = steps.show_all(db, id, asker_id, answer.steps)
+  Procedure { steps: shown, published_at: answer.published_at }
+}
+
+// `seen` is the draft as the asker saw it, so they can't publish what another tab has changed, or
+// miss a warning that has just appeared.
+export mutation publish(
+  user: User,
+  edit db: State,
+  edit tx: Tx,
+  id: Text,
+  seen: Seen<List<ShownStep>>,
+) {
+  draft = access.draft(db, user, id)
+  seen.check_unchanged(steps.show_all(db, id, user.id, draft))
+  if draft.is_empty() { fail calls.invalid("Add at least one step first.") }
+  if draft.find_where(step => not is_publishable(db, id, step)) is some(at) {
+    fail calls.invalid("Step {at + 1} can't be borrowed any more. Remove it, and then publish.")
+  }
+
+  checked = Steps.of(draft) else panic("a draft has no sentence twice")
+  db.answers.put(id, Answer { steps: checked, published_at: tx.now })
+}
+
+// A step that's already published may stay, with its warning, until the asker has a better one.
+fn is_publishable(db: State, id: Str, step: Step) -> Bool {
+  source = step.source() else return true
+  is_published(db, id, source) or steps.borrowing_refusal(db, id, source) is none
+}
+
+pub fn is_published(db: State, id: Str, source: Source) -> Bool {
+  db.answers.get(id) is some(answer) and answer.steps.any(step => step.source() == source)
+}
+
+// The question is open again, and the draft stays as it is.
+export mutation withdraw(user: User, edit db: State, id: Text, seen: Seen<Moment>) {
+  _ = access.own_question(db, user, id)
+  answer = db.answers.get(id) else return
+  seen.check_unchanged(answer.published_at)
+  db.answers.remove(id)
+}

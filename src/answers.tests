@@ -1,0 +1,117 @@
+import test_tabs { css }
+import server/scenarios { becomes_true, kill, start, wait }
+import ./main { play }
+import ./people { invited }
+import ./samples { pick, publishing, solved_thread, sunroof_thread }
+import ./threads
+
+with scenarios
+
+test "an answer appears above the thread only once it's published" with test_tabs {
+  play(() => {
+    (id, ann, bo, _) = sunroof_thread()
+    (bench, reader) = (ann.open_tab("/questions/{id}/workbench"), bo.open_tab("/questions/{id}"))
+    expect bench.is_disabled("Publish answer")
+    bench.click("Pull the fuse.")
+    bench.click("Wait two days.")
+    wait(5s)
+    expect reader.count(css(".step")) == 0 and reader.count(css(".marker")) == 0
+
+    bench.click("Publish answer")
+    expect bench.address() == "/questions/{id}"
+    expect becomes_true(5s, () => reader.is_visible("Accepted answer"))
+    expect reader.texts(css(".step-words")) == ["Pull the fuse.", "Wait two days."]
+    expect not reader.is_visible("Revise") and not reader.is_visible("Withdraw")
+  })
+}
+
+test "each step links to its sentence, which links back" with test_tabs {
+  play(() => {
+    (id, _, bo, _) = solved_thread()
+    tab = bo.open_tab("/questions/{id}")
+    for number in [1, 2, 4, 5] {
+      source = tab.attribute(css("#step-{number} a.source"), "href") else never
+      expect tab.texts(css("{source} .words")) == tab.texts(css("#step-{number} .step-words"))
+      expect tab.attribute(css("{source} .marker"), "href") == "#step-{number}"
+    }
+
+    expect tab.texts(css("#step-3 .source")) == ["Added by ann"]
+    expect tab.count(css(".marker")) == 4
+  })
+}
+
+test "a retraction puts a warning on every step from that reply, and no other" with test_tabs {
+  play(() => {
+    (id, ann, bo, _) = solved_thread()
+    tab = ann.open_tab("/questions/{id}")
+    expect tab.count(css(".answer .warning")) == 0
+    bo.send(Server.threads.retract(id, 1, "It scorches."))
+    expect becomes_true(5s, () => tab.count(css(".step .warning")) == 3)
+    for number in [2, 4, 5] {
+      expect tab.texts(css("#step-{number} .warning")) == ["bo retracted this reply. It scorches."]
+    }
+
+    kill()
+    start([])
+    tab.reload()
+    expect tab.texts(css(".doubtful .step-words"))
+      == ["Soak the rails.", "Wait two days.", "Only then use heat."]
+  })
+}
+
+test "a sentence that's retracted while it's only in the draft can't be published" {
+  play(() => {
+    (id, ann, bo, _) = sunroof_thread()
+    expect ann.send(publishing(ann, id)) fails e and e.message == "Add at least one step first."
+    for call in [pick(id, 2, 0), pick(id, 1, 0)] { ann.send(call) }
+    from_old_screen = publishing(ann, id)
+    bo.send(Server.threads.retract(id, 1, "It scorches."))
+    expect ann.send(from_old_screen) fails e and e.code == "changed_elsewhere"
+    expect ann.send(publishing(ann, id)) fails e and e.message.starts_with("Step 2 can't be")
+  })
+}
+
+test "a revision is private until it's published, and a warned step keeps its warning" {
+  play(() => {
+    (id, ann, bo, _) = solved_thread()
+    bo.send(Server.threads.retract(id, 1, "It scorches."))
+    ann.send(pick(id, 2, 1))
+    expect bo.send(Server.threads.get(id)).answer?.steps.size == 5
+    ann.send(publishing(ann, id))
+    revised = bo.send(Server.threads.get(id)).answer else never
+    expect revised.steps.map(step => step.retraction is not none)
+      == [false, true, false, true, true, false]
+  })
+}
+
+test "the asker discards a revision, and then withdraws the answer" with test_tabs {
+  play(() => {
+    (id, ann, ..) = solved_thread()
+    tab = ann.open_tab("/questions/{id}")
+    tab.click("Revise")
+    expect tab.is_disabled("Publish changes") and not tab.is_visible("Discard changes")
+    tab.click("Remove step 1")
+    tab.click("Discard changes")
+    tab.click("Discard them")
+    expect tab.texts(css("#step-1 .step-words")) == ["Pull the fuse."]
+
+    tab.click("Back to the thread")
+    tab.click("Withdraw")
+    tab.click("Withdraw it")
+    expect not tab.is_visible("Accepted answer")
+    tab.click("Piece the answer together")
+    expect tab.count(css(".step")) == 5 and tab.is_enabled("Publish answer")
+  })
+}
+
+test "nobody else can publish or withdraw the answer" {
+  play(() => {
+    (id, ann, bo, _) = solved_thread()
+    published_at = (bo.send(Server.threads.get(id)).answer else never).published_at
+    for other in [bo, invited("mo", :moderator).0] {
+      for call in [publishing(ann, id), Server.answers.withdraw(id, Seen.of(published_at))] {
+        expect other.send(call) fails e and e.kind is :forbidden
+      }
+    }
+  })
+}
