@@ -54,7 +54,7 @@ textarea.tall { min-height: 9rem }
 .color-4 { --tint: var(--tint-4); --ink: var(--ink-4) }
 .color-5 { --tint: var(--tint-5); --ink: var(--ink-5) }
 .color-6 { --tint: var(--tint-6); --ink: var(--ink-6) }
-.post .avatar { background: var(--tint); color: var(--ink) }
+.post .avatar, .share .avatar { background: var(--tint); color: var(--ink) }
 .sentence { padding-block: 0.15em; border-radius: 3px; -webkit-box-decoration-break: clone; box-decoration-break: clone; scroll-margin-block: 40vh }
 .sentence.used { background: var(--tint) }
 .marker { display: inline-block; min-width: 1.5em; margin-inline-end: 0.3em; border-radius: 1em; background: var(--ink); color: var(--card); font-size: 0.75em; font-weight: 700; line-height: 1.5; text-align: center; text-decoration: none; vertical-align: 0.1em; user-select: none }
@@ -70,15 +70,33 @@ textarea.tall { min-height: 9rem }
 a.source:hover { text-decoration: underline }
 
 /* The answer */
-.flow > .answer { padding: 0; border: 1px solid var(--primary); border-radius: var(--radius); background: var(--card) }
-.answer > header { margin: 0; padding: 0.9rem 1.5rem; border-radius: var(--radius) var(--radius) 0 0; background: var(--selected) }
+.flow > .answer { display: grid; grid-template-columns: minmax(0, 1fr) 20rem; gap: 0; padding: 0; border: 1px solid var(--primary); border-radius: var(--radius); background: var(--card) }
+.answer > header { grid-column: 1 / -1; margin: 0; padding: 0.9rem 1.5rem; border-radius: var(--radius) var(--radius) 0 0; background: var(--selected) }
 .answer > header > svg { width: 1.75rem; height: 1.75rem; color: var(--primary-text) }
 .answer h2 { font: 700 1.35rem var(--font-heading) }
-.steps { display: grid; gap: 1rem; margin: 0; padding: 1.5rem; list-style: none }
+.steps { display: grid; align-content: start; gap: 1rem; margin: 0; padding: 1.5rem; list-style: none }
 .steps > li { margin: 0 }
 .step:target, .sentence:target { outline: 2px solid var(--ink); outline-offset: 2px }
 .no-answer { max-width: 48rem; padding: 0.9rem 1.25rem; border: 1px dashed var(--input); border-radius: var(--radius); color: var(--muted-foreground) }
 .no-answer > p { flex: 1 1 14rem }
+
+/* Credit */
+.credit { align-content: start; margin: 0; padding: 1.5rem; border-inline-start: 1px solid var(--border) }
+.credit ul { margin: 0; padding: 0; list-style: none }
+.share { display: flex; align-items: center; gap: 0.7rem; margin: 0; padding-block: 0.4rem }
+.share > div { display: grid; flex: 1; min-width: 0; line-height: 1.3; overflow-wrap: anywhere }
+.percent { color: var(--ink); font: 700 1.35rem var(--font-heading) }
+.share-bar { display: flex; gap: 2px; height: 0.6rem; overflow: hidden; border-radius: 0.3rem; print-color-adjust: exact }
+.share-bar > span { background: color-mix(in oklab, var(--ink) 70%, var(--tint)) }
+.share-line { display: grid; gap: 0.25rem; overflow-wrap: anywhere }
+.uncounted { padding-block-start: 0.75rem; border-block-start: 1px solid var(--border); font-size: 0.875rem }
+.uncounted li { margin: 0 }
+
+@media (max-width: 56rem) {
+  .flow > .answer { grid-template-columns: minmax(0, 1fr) }
+  .answer > header, .steps, .credit { padding: 1rem }
+  .credit { border-inline-start: 0; border-block-start: 1px solid var(--border) }
+}
 
 /* The workbench */
 .workbench { display: grid; grid-template-columns: 1fr 1fr; align-items: start; gap: 2rem }

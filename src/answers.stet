@@ -2,11 +2,12 @@
 import calls { Seen }
 import server/backend { Tx, User }
 import ./access
+import ./credit { Share }
 import ./forum { Answer, Source, Step, Steps }
 import ./state { State }
 import ./steps { ShownStep }
 
-pub data Procedure { steps: List<ShownStep>, published_at: Moment }
+pub data Procedure { steps: List<ShownStep>, shares: List<Share>, published_at: Moment }
 
 // Every screen that shows an answer gets it from here.
 pub fn procedure(db: State, id: Str, asker_id: Str) -> Procedure? {
@@ -17,9 +18,15 @@ pub fn procedure(db: State, id: Str, asker_id: Str) -> Procedure? {
     }
   }
 
+  claim if result is some(shown) { credit.is_fair(shown.steps, asker_id, shown.shares) }
+
   answer = try db.answers.get(id)
   shown = steps.show_all(db, id, asker_id, answer.steps)
-  Procedure { steps: shown, published_at: answer.published_at }
+  Procedure {
+    steps: shown,
+    shares: credit.shares(shown, asker_id),
+    published_at: answer.published_at,
+  }
 }
 
 // `seen` is the draft as the asker saw it, so they can't publish what another tab has changed, or

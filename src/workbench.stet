@@ -6,6 +6,7 @@ import server/backend { Tx, User }
 import server/private_rows { Private }
 import ./access
 import ./account
+import ./credit { Share }
 import ./forum { Content, DraftAnswer, Source, Step, StepText, Steps, max_steps }
 import ./state { State }
 import ./steps { ShownStep }
@@ -13,12 +14,15 @@ import ./steps { ShownStep }
 // How the draft compares with the published answer.
 pub type Progress = unpublished | revised | published
 
-pub data Workbench { steps: List<ShownStep>, progress: Progress }
+// `shares` is the credit that the draft would give if it were published.
+pub data Workbench { steps: List<ShownStep>, shares: List<Share>, progress: Progress }
 
 export query get(user: User, db: State, id: Text) -> Workbench {
   draft = access.draft(db, user, id)
+  shown = steps.show_all(db, id, user.id, draft)
   Workbench {
-    steps: steps.show_all(db, id, user.id, draft),
+    steps: shown,
+    shares: credit.shares(shown, user.id),
     progress: match db.answers.get(id) {
       none => :unpublished
       some(answer) if contents(answer.steps) == contents(draft) => :published

@@ -5,6 +5,7 @@ import widgets/dialog
 import widgets/relative_time { RelativeTime }
 import ../../src/answers { Procedure }
 import ../../src/threads { Thread }
+import ./credit_panel { CreditPanel }
 import ./step_card { StepCard }
 
 pub view AnswerPanel(thread: Thread, answer: Procedure) {
@@ -27,6 +28,7 @@ pub view AnswerPanel(thread: Thread, answer: Procedure) {
         <li><StepCard thread={thread} step={step} number={index + 1}/></li>
       }
     </ol>
+    <CreditPanel thread={thread} answer={answer}/>
   </section>
 }
 

@@ -11,6 +11,7 @@ import ../../src/forum { StepText }
 import ../../src/steps { ShownStep }
 import ../../src/threads { Thread }
 import ../../src/workbench { Workbench }
+import ./credit_panel { ShareLine, colors_of }
 import ./parts { Empty }
 import ./step_card { StepCard }
 
@@ -47,6 +48,7 @@ pub view DraftPanel(thread: Thread, bench: Workbench) {
       </Sortable>
     }
     <AddStepForm id={thread.id}/>
+    <ShareLine shares={bench.shares} colors={colors_of(thread, bench.shares)}/>
     <PublishBar id={thread.id} bench={bench}/>
   </section>
 }
