@@ -115,6 +115,11 @@ a.source:hover { text-decoration: underline }
   .workbench > .draft { position: static; max-height: none; padding: 0.75rem }
 }
 
+/* Complaints */
+.complain { font-size: 0.8rem }
+blockquote { margin: 0; overflow-wrap: anywhere }
+blockquote > p { margin: 0; color: var(--foreground) }
+
 /* Signing in */
 .sign-in { width: 100%; max-width: 24rem; margin-inline: auto }
 .signed-out { visibility: hidden }

@@ -3,7 +3,7 @@
 import calls
 import server/backend { User }
 import server/private_rows
-import ./forum { Question, Reply, Step }
+import ./forum { Complaint, ComplaintKey, Question, Reply, Step }
 import ./roles { Role }
 import ./state { State }
 
@@ -46,4 +46,26 @@ pub fn draft(db: State, user: User, id: Str) -> List<Step> {
   _ = own_question(db, user, id)
   stored = db.drafts.get(id) else return []
   (stored.read(private_rows.read_as(user.id)) else panic("a draft is its asker's")).steps
+}
+
+// ## Complaints
+
+pub fn check_may_complain(db: State, user: User, id: Str) {
+  if is_asker(user, question(db, id)) {
+    fail calls.forbidden("It's your answer, so you can change it yourself.")
+  }
+}
+
+// Gives the oldest first.
+pub fn own_complaints(db: State, user: User) -> List<(ComplaintKey, Complaint)> {
+  keys = db.complaints.all_with_key(it => it.owner, user.id).keys()
+  keys.filter_map(key => (key, try complaint(db, user, key)))
+}
+
+// Gives none if the user may not read it. No other function can look inside a complaint.
+pub fn complaint(db: State, user: User, key: ComplaintKey) -> Complaint? {
+  claim if result is not none { db.complaints.row(key)?.owner == some(user.id) }
+
+  stored = try db.complaints.get(key)
+  stored.read(private_rows.read_as(user.id))
 }

@@ -21,6 +21,7 @@ test "each route keeps users apart" with scenarios {
     :shared("/_calls/questions/list"),
     :shared("/_calls/threads/get"),
     :shared("/_calls/threads/reply"),
+    :shared_input("/_calls/complaints/make", "id"),
   ])
 }
 
@@ -50,6 +51,18 @@ test "nobody else can tell what's in a draft, or that there is one" with scenari
   })
 }
 
+test "the asker and other members can't tell that someone has complained" with scenarios {
+  set_time_limit(5m)
+  two_worlds.run(play, worlds => {
+    (id, ann, bo, cy) = samples.solved_thread()
+    _ = worlds.secretly(owner: cy, outsiders: [ann, bo], () => {
+      cy.post_call(samples.complaining(id, 1, 2))
+    })
+
+    bo.send(samples.complaining(id, 1, 2))
+  })
+}
+
 // List what a lower role may use after `except`, so that a route that's added later is refused too.
 const only_for_admins = """
   /_calls/people/* except /_calls/people/list /_calls/people/invite /_calls/people/withdraw
@@ -64,6 +77,7 @@ fn set_up_users(name: Str) -> Customer {
   ((clerk, _), (leaver, leaver_id)) =
     (invited("clerk-{name}", :moderator), invited("left-{name}", :moderator))
   take_part(user, name)
+  complain(user, clerk)
   Customer {
     people: [user],
     staff: [copy admin, copy clerk],  // They may see every user's data.
@@ -90,4 +104,12 @@ fn take_part(user: TestClient, name: Str) {
   _ = user.send(Server.workbench.reword(id, step_id, Edit.of("Thank {name}.", "Pay {name}.")))
   user.send(samples.publishing(user, id))
   user.send(Server.workbench.discard(id, Seen.of(user.send(Server.workbench.get(id)).steps)))
+}
+
+fn complain(user: TestClient, asker: TestClient) {
+  id = samples.asked(asker)
+  _ = user.send(Server.threads.reply(id, "Soak it. Then wait."))
+  for sentence in 0..2 { asker.send(samples.pick(id, 1, sentence)) }
+  asker.send(samples.publishing(asker, id))
+  user.send(samples.complaining(id, 1, 0))
 }

@@ -44,6 +44,12 @@ pub data Reply {
 // A sentence in a thread, by its reply's number and its index in that reply.
 pub data Source { reply: Int, sentence: Int }
 
+// The same among all the threads, with the question's id first.
+pub type SentenceKey = (Text, Int, Int)
+
+pub fn Source.key(self, question_id: Str) -> SentenceKey { (question_id, @reply, @sentence) }
+pub fn Source.at(key: SentenceKey) -> Source { Source { reply: key.1, sentence: key.2 } }
+
 pub type StepText = Text
   where not it.is_blank() and it.char_count() <= 600, "Write a step of up to 600 characters."
 
@@ -68,3 +74,14 @@ fn has_no_repeats(steps: [Step]) -> Bool {
 
 pub data DraftAnswer { steps: Steps }
 pub data Answer { steps: Steps, published_at: Moment }
+
+// ## Complaints
+
+// The id comes first, so that complaints are in the order that they were made.
+pub data ComplaintKey { id: Text, question_id: Text, reply: Int, sentence: Int }
+
+pub ComplaintKey is Ordered
+
+pub fn ComplaintKey.about(self) -> SentenceKey { (@question_id, @reply, @sentence) }
+
+pub data Complaint { reason: Reason, made_at: Moment }

@@ -18,7 +18,7 @@ import ./routes
 import ./state { database }
 
 // Only these functions can look inside a private row, and each claims whom it does that for.
-claim never uses private_rows.read_as except [access.draft]
+claim never uses private_rows.read_as except [access.draft, access.complaint]
 
 fn main() {
   system.private_file_modes()  // so that this machine's other users can't read what it saves

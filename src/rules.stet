@@ -50,6 +50,12 @@ fn stands(db: State, id: Str, source: Source) -> Bool {
     and reply.retraction is none
 }
 
+pub fn complaints_stay_as_made(before: State, after: State, user_id: Str) -> Bool {
+  after.complaints.all_changes(before.complaints, (_, old_row, new_row) => {
+    old_row is none and new_row?.owner == user_id
+  })
+}
+
 // This takes two tests, since it can be broken by saving a reply or by removing a question.
 pub fn replies_have_a_question(before: State, after: State) -> Bool {
   after.replies.all_changes(before.replies, (key, old_reply, _) => {

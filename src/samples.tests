@@ -3,6 +3,7 @@ import calls { ExportCall, Seen }
 import server/scenarios { TestClient }
 import ./account { joined }
 import ./answers
+import ./complaints
 import ./forum { Problem, Source }
 import ./questions
 import ./threads
@@ -50,4 +51,8 @@ pub fn solved_thread() -> (Text, TestClient, TestClient, TestClient) {
 
   ann.send(publishing(ann, id))
   (id, ann, bo, cy)
+}
+
+pub fn complaining(id: Str, reply: Int, sentence: Int) -> ExportCall<()> {
+  Server.complaints.make(id, Source { reply, sentence }, "That's not what was meant.")
 }

@@ -4,7 +4,7 @@ import server/members
 import server/private_rows { Private }
 import server/saved_state
 import server/store
-import ./forum { Answer, DraftAnswer, Question, Reply }
+import ./forum { Answer, Complaint, ComplaintKey, DraftAnswer, Question, Reply }
 import ./roles { Role }
 import ./rules
 
@@ -23,9 +23,21 @@ pub type State {
   // By the question's id. The asker owns the row.
   pub drafts: store.Table<Text, Private<DraftAnswer>> = store.Table(),
   pub answers: store.Table<Text, Answer> = store.Table(),  // by the question's id
+
+  // Whoever complained owns the row.
+  pub complaints: store.Table<ComplaintKey, Private<Complaint>, store.InMemory, ComplaintIndexes> =
+    store.Table(),
 }
 
 pub State is store.Tables
+
+pub data ComplaintIndexes { owner: store.Index<Text> }
+
+pub ComplaintIndexes is store.Indexes<ComplaintKey, Private<Complaint>> {
+  fn add_keys(edit self, _key: ComplaintKey, stored: Private<Complaint>) {
+    @owner.add(stored.owner)
+  }
+}
 
 pub const database = saved_state.Database<State>.new()
 
@@ -49,7 +61,7 @@ pub State is saved_state.Stored {
   // nothing is saved, and `stet prove` shows that no mutation gets that far.
   fn rules(before: State, after: State, edit tx: saved_state.Tx) {
     // A new table won't compile until it's listed here, as a reminder to give it a rule.
-    State { names, questions: _, replies: _, drafts: _, answers: _ } = after
+    State { names, questions: _, replies: _, drafts: _, answers: _, complaints: _ } = after
 
     only_own_name = names.all_changes(before.names, (member_id, _, _) => member_id == tx.user_id)
     tx.guard_rule(
@@ -92,6 +104,12 @@ pub State is saved_state.Stored {
       rules.new_steps_stand(before, after),
     )
     proved require sources_kept
+
+    complaints_kept = tx.keeps_rule(
+      "a complaint is made in one's own name, and stays as it was made",
+      rules.complaints_stay_as_made(before, after, tx.user_id),
+    )
+    proved require complaints_kept
   }
 
   // These run after every change too, and a new release tests them on all the rows it starts with.

@@ -5,7 +5,7 @@ import ./forum { Retraction, Source, Step, Steps }
 import ./samples
 
 // Ann has asked two questions. Bo and Cy have replied to one, and Cy has retracted his reply. Ann's
-// answer has a sentence from each.
+// answer has a sentence from each, and Di has complained about Bo's.
 fn sample_state() -> State {
   var sample = State {}
   sample.questions.insert("quiet", question_by("ann"))
@@ -13,6 +13,7 @@ fn sample_state() -> State {
   sample.replies.insert(("roof", 1), reply_by("bo"))
   sample.replies.insert(("roof", 2), retracted(reply_by("cy")))
   sample.answers.insert("roof", answer_of([borrowed(1, 0), borrowed(2, 0)]))
+  sample.complaints.insert(complaint_key("1"), complaint_by("di"))
   sample
 }
 
@@ -110,4 +111,23 @@ test "an answer only takes in sentences that are in its thread, and still stand"
   unfit = each(borrowed(2, 1), borrowed(1, 3), borrowed(1, -1), borrowed(3, 0))
   expect not is_allowed("ann", db => db.answers.put("roof", answer_of([borrowed(1, 0), unfit])))
   expect not is_allowed("ann", db => db.answers.put("quiet", answer_of([borrowed(1, 0)])))
+}
+
+fn complaint_key(id: Str) -> ComplaintKey {
+  ComplaintKey { id, question_id: "roof", reply: 1, sentence: 0 }
+}
+
+fn complaint_by(owner: Str, reason: Str = "It misleads.") -> Private<Complaint> {
+  Private(owner, Complaint { reason, made_at: Moment.epoch() })
+}
+
+test "a complaint is made in one's own name, and stays as it was made" {
+  expect is_allowed("cy", db => db.complaints.put(complaint_key("2"), complaint_by("cy")))
+  expect not is_allowed("cy", db => db.complaints.put(complaint_key("2"), complaint_by("bo")))
+  user = each("di", "ann", "mod")
+  expect not is_allowed(
+    user,
+    db => db.complaints.put(complaint_key("1"), complaint_by("di", "Eh.")),
+  )
+  expect not is_allowed(user, db => db.complaints.remove(complaint_key("1")))
 }

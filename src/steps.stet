@@ -1,7 +1,7 @@
 // Turns saved steps into what a reader sees. A borrowed step is saved as just the place of its
 // sentence, so its wording, its author and its warning all come from the reply.
 import ./account { Member }
-import ./forum { Retraction, Source, Step }
+import ./forum { Reply, Retraction, Source, Step }
 import ./state { State }
 
 // `source` is none for a step that the asker added.
@@ -43,17 +43,23 @@ pub fn show(db: State, id: Str, asker_id: Str, step: Step) -> ShownStep {
   match step.content {
     :added(text) => ShownStep { id: step.id, words: text, author: account.member(db, asker_id) }
     :borrowed(source) => {
-      reply = db.replies.get((id, source.reply)) else panic("a reply is never removed")
-      sentence = reply.sentences.get(source.sentence) else panic("a reply is never reworded")
+      (reply, words) = look_up(db, id, source)
       ShownStep {
         id: step.id,
-        words: sentence.words,
+        words,
         author: account.member(db, reply.author_id),
         source,
         retraction: reply.retraction,
       }
     }
   }
+}
+
+// The reply and the words at a place that was checked when it was saved.
+pub fn look_up(db: State, id: Str, source: Source) -> (Reply, Text) {
+  reply = db.replies.get((id, source.reply)) else panic("a reply is never removed")
+  sentence = reply.sentences.get(source.sentence) else panic("a reply is never reworded")
+  (reply, sentence.words)
 }
 
 // Says why a sentence can't be put in an answer, or gives none if it can.

@@ -5,7 +5,8 @@ import ../share/sentences { Sentence }
 import ./access
 import ./account { Member }
 import ./answers { Procedure }
-import ./forum { Problem, Reason, Reply, ReplyText, Retraction }
+import ./complaints
+import ./forum { Problem, Reason, Reply, ReplyText, Retraction, Source }
 import ./state { State }
 
 pub data Post {
@@ -25,6 +26,7 @@ pub data Thread {
   is_edited: Bool,
   is_mine: Bool,
   answer: Procedure?,
+  complained_of: List<Source>,  // Only the reader's own complaints, and only those that wait.
   posts: List<Post>,
 }
 
@@ -39,6 +41,7 @@ export query get(user: User, db: State, id: Text) -> Thread {
     is_edited: question.is_edited,
     is_mine: access.is_asker(user, question),
     answer: answers.procedure(db, id, question.asker_id),
+    complained_of: complaints.waiting_in(db, user, id),
     posts: replies.map(((key, reply)) => Post {
       number: key.1,
       author: account.member(db, reply.author_id),

@@ -5,6 +5,7 @@ import widgets/dialog
 import widgets/relative_time { RelativeTime }
 import ../../src/answers { Procedure }
 import ../../src/threads { Thread }
+import ./complaint_button { ComplaintButton }
 import ./credit_panel { CreditPanel }
 import ./step_card { StepCard }
 
@@ -25,7 +26,18 @@ pub view AnswerPanel(thread: Thread, answer: Procedure) {
     </header>
     <ol class="steps">
       for index, step in answer.steps {
-        <li><StepCard thread={thread} step={step} number={index + 1}/></li>
+        <li>
+          <StepCard thread={thread} step={step} number={index + 1}>
+            if step.source is some(source) and not thread.is_mine {
+              <ComplaintButton
+                thread={thread}
+                step={step}
+                source={source}
+                label="Step {index + 1} is out of context"
+              />
+            }
+          </StepCard>
+        </li>
       }
     </ol>
     <CreditPanel thread={thread} answer={answer}/>

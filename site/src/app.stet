@@ -3,6 +3,7 @@ import calls { CallError }
 import site
 import ./account_screen
 import ./ask_screen
+import ./complaints_screen
 import ./layout { Brand, Layout }
 import ./people_screen
 import ./questions_screen

@@ -36,6 +36,10 @@ pub view Shell(children: view()) in Layout {
           <Icon name={icons.messages_square}/>
           "Questions"
         </a>
+        <a href="/complaints" aria-current={if @section == "complaints" { "page" }}>
+          <Icon name={icons.flag}/>
+          "Complaints"
+        </a>
       </nav>
       <div class="row">
         <a class="me" href="/account" aria-label="Your account">

@@ -1,0 +1,46 @@
+// A member's own complaints, and what became of each.
+import icons
+import widgets/relative_time { RelativeTime }
+import ../../src/complaints { OwnComplaint, Quotation }
+import ./layout { Shell }
+import ./parts { Empty }
+
+view ComplaintsScreen() at "/complaints" in Shell {
+  live mine = await Server.complaints.mine()
+
+  <title>"Your complaints"</title>
+  <main class="flow narrow">
+    <h1>"Your complaints"</h1>
+    if @mine.is_empty() {
+      <Empty icon={icons.flag} title="You haven't complained about anything">
+        "If a step gives the wrong idea of the reply that it came from, press “Out of context?” beside it."
+      </Empty>
+    }
+    for complaint in @mine { <ComplaintCard complaint={complaint}/> }
+  </main>
+}
+
+view ComplaintCard(complaint: OwnComplaint) {
+  <article class="card stack complaint">
+    <Quoted about={complaint.about}/>
+    <p class="prose">{complaint.reason}</p>
+    <div class="row">
+      <span class="badge warning">"Waiting for a moderator"</span>
+      <RelativeTime class="muted end" at={complaint.made_at} is_past={true}/>
+    </div>
+  </article>
+}
+
+pub view Quoted(about: Quotation) {
+  live source = about.source
+
+  <blockquote>
+    <p>{about.words}</p>
+    <small class="muted">
+      "{about.author.name}, in "
+      <a href="/questions/{about.question_id}#sentence-{@source.reply}-{@source.sentence}">
+        {about.title}
+      </a>
+    </small>
+  </blockquote>
+}

@@ -1,0 +1,72 @@
+// Complaining that a sentence was taken out of context, and following one's own complaints.
+import calls
+import server/backend { Tx, User }
+import server/private_rows { Private }
+import ./access
+import ./account { Member }
+import ./answers
+import ./forum { Complaint, ComplaintKey, Reason, SentenceKey, Source }
+import ./state { State }
+import ./steps
+
+// The sentence that a complaint is about.
+pub data Quotation { question_id: Text, title: Text, source: Source, words: Text, author: Member }
+
+pub fn quotation(db: State, sentence: SentenceKey) -> Quotation {
+  (id, source) = (sentence.0, Source.at(sentence))
+  (reply, words) = steps.look_up(db, id, source)
+  Quotation {
+    question_id: id,
+    title: access.question(db, id).problem.title,
+    source,
+    words,
+    author: account.member(db, reply.author_id),
+  }
+}
+
+pub data OwnComplaint { key id: Text, about: Quotation, reason: Text, made_at: Moment }
+
+// Gives the newest first.
+export query mine(user: User, db: State) -> List<OwnComplaint> {
+  access.own_complaints(db, user).reversed().map(((key, complaint)) => OwnComplaint {
+    id: key.id,
+    about: quotation(db, key.about()),
+    reason: complaint.reason,
+    made_at: complaint.made_at,
+  })
+}
+
+// The sentences in a thread that the user is waiting for a decision on.
+pub fn waiting_in(db: State, user: User, id: Str) -> List<Source> {
+  access.own_complaints(db, user).filter_map(((key, _)) => {
+    if key.question_id == id { Source.at(key.about()) } else { none }
+  })
+}
+
+export mutation make(
+  user: User,
+  edit db: State,
+  edit tx: Tx,
+  id: Text,
+  source: Source,
+  reason: Reason,
+) {
+  access.check_may_complain(db, user, id)
+  if not answers.is_published(db, id, source) {
+    fail calls.invalid("That sentence isn't in the answer now.")
+  }
+
+  if waiting_in(db, user, id).has(source) {
+    fail calls.invalid("You've already complained about this step. A moderator will look at it.")
+  }
+
+  db.complaints.insert(
+    ComplaintKey {
+      id: tx.new_id(),
+      question_id: id,
+      reply: source.reply,
+      sentence: source.sentence,
+    },
+    Private(user.id, Complaint { reason, made_at: tx.now }),
+  )
+}
