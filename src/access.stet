@@ -3,8 +3,9 @@
 import calls
 import server/backend { User }
 import server/private_rows
-import ./forum { Complaint, ComplaintKey, Question, Reply, Step }
+import ./forum { Complaint, ComplaintKey, Question, Reply, SentenceKey, Step }
 import ./roles { Role }
+import ./rules
 import ./state { State }
 
 pub fn is_moderator(user: User) -> Bool { user.role >= Role.moderator.rank() }
@@ -50,6 +51,10 @@ pub fn draft(db: State, user: User, id: Str) -> List<Step> {
 
 // ## Complaints
 
+pub fn check_moderator(user: User) {
+  if not is_moderator(user) { fail calls.forbidden("Only a moderator can see that.") }
+}
+
 pub fn check_may_complain(db: State, user: User, id: Str) {
   if is_asker(user, question(db, id)) {
     fail calls.forbidden("It's your answer, so you can change it yourself.")
@@ -59,13 +64,45 @@ pub fn check_may_complain(db: State, user: User, id: Str) {
 // Gives the oldest first.
 pub fn own_complaints(db: State, user: User) -> List<(ComplaintKey, Complaint)> {
   keys = db.complaints.all_with_key(it => it.owner, user.id).keys()
-  keys.filter_map(key => (key, try complaint(db, user, key)))
+  keys.filter_map(key => (key, (try complaint(db, user, key)).1))
 }
 
-// Gives none if the user may not read it. No other function can look inside a complaint.
-pub fn complaint(db: State, user: User, key: ComplaintKey) -> Complaint? {
-  claim if result is not none { db.complaints.row(key)?.owner == some(user.id) }
+// Gives the id of whoever complained, and the complaint, or none if the user may not read it.
+pub fn complaint(db: State, user: User, key: ComplaintKey) -> (Text, Complaint)? {
+  claim if result is not none {
+    db.complaints.row(key)?.owner == some(user.id)
+      or rules.is_impartial(db, user.id, user.role, key.about())
+  }
 
   stored = try db.complaints.get(key)
-  stored.read(private_rows.read_as(user.id))
+  if stored.owner != user.id and not may_rule(db, user, key.about()) { return none }
+  (stored.owner, try stored.read(private_rows.read_as(stored.owner)))
+}
+
+pub fn may_rule(db: State, user: User, sentence: SentenceKey) -> Bool {
+  claim result == rules.is_impartial(db, user.id, user.role, sentence)
+
+  ruling_refusal(db, user, sentence) is none
+}
+
+pub fn check_may_rule(db: State, user: User, sentence: SentenceKey) {
+  if ruling_refusal(db, user, sentence) is some(reason) { fail calls.forbidden(reason) }
+}
+
+fn ruling_refusal(db: State, user: User, sentence: SentenceKey) -> Str? {
+  (id, number, _) = sentence
+  if not is_moderator(user) { return "Only a moderator can do that." }
+  if db.questions.get(id) is some(asked) and is_asker(user, asked) {
+    return "It's your answer, so it's for another moderator."
+  }
+
+  if db.replies.get((id, number)) is some(written) and is_author(user, written) {
+    return "It's your sentence, so it's for another moderator."
+  }
+
+  if db.has_complained(user.id, sentence) {
+    return "You've complained about it, so it's for another moderator."
+  }
+
+  none
 }

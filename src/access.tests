@@ -10,6 +10,7 @@ import ./samples
 import ./questions
 import ./threads
 import ./workbench
+import ./moderation
 
 // This fails if a user can see or change what's another's, or use what's only for staff. It finds
 // each export by itself. What every member is meant to share is listed here.
@@ -77,11 +78,14 @@ fn set_up_users(name: Str) -> Customer {
   ((clerk, _), (leaver, leaver_id)) =
     (invited("clerk-{name}", :moderator), invited("left-{name}", :moderator))
   take_part(user, name)
-  complain(user, clerk)
+  complain(user, clerk, admin)
   Customer {
     people: [user],
     staff: [copy admin, copy clerk],  // They may see every user's data.
-    staff_only: ["/_calls/people/*"],
+    staff_only: [
+      "/_calls/people/*",
+      "/_calls/moderation/* except /_calls/moderation/waiting_count",
+    ],
     refused: [(signed_out, "/_calls/account/me"), (clerk, only_for_admins)],
     leavers: [(leaver, admin.new_call(Server.people.set_disabled(leaver_id, true)))],
   }
@@ -106,10 +110,16 @@ fn take_part(user: TestClient, name: Str) {
   user.send(Server.workbench.discard(id, Seen.of(user.send(Server.workbench.get(id)).steps)))
 }
 
-fn complain(user: TestClient, asker: TestClient) {
+fn complain(user: TestClient, asker: TestClient, moderator: TestClient) {
   id = samples.asked(asker)
-  _ = user.send(Server.threads.reply(id, "Soak it. Then wait."))
-  for sentence in 0..2 { asker.send(samples.pick(id, 1, sentence)) }
+  _ = user.send(Server.threads.reply(id, "Soak it. Then wait. Push."))
+  for sentence in 0..3 { asker.send(samples.pick(id, 1, sentence)) }
   asker.send(samples.publishing(asker, id))
-  user.send(samples.complaining(id, 1, 0))
+  for sentence in 0..3 { user.send(samples.complaining(id, 1, sentence)) }
+  for case in moderator.send(Server.moderation.docket()).cases[..2] {
+    moderator.send(Server.moderation.decide(Seen.of(case), :noted, "Gently."))
+  }
+
+  ruling = copy moderator.send(Server.moderation.docket()).rulings[0]
+  moderator.send(Server.moderation.lift(Seen.of(ruling)))
 }

@@ -5,12 +5,14 @@ import server/private_rows { Private }
 import ./access
 import ./account { Member }
 import ./answers
-import ./forum { Complaint, ComplaintKey, Reason, SentenceKey, Source }
+import ./forum { Complaint, ComplaintKey, Reason, SentenceKey, Source, Verdict }
 import ./state { State }
 import ./steps
 
 // The sentence that a complaint is about.
 pub data Quotation { question_id: Text, title: Text, source: Source, words: Text, author: Member }
+
+pub fn Quotation.key(self) -> SentenceKey { @source.key(@question_id) }
 
 pub fn quotation(db: State, sentence: SentenceKey) -> Quotation {
   (id, source) = (sentence.0, Source.at(sentence))
@@ -24,7 +26,15 @@ pub fn quotation(db: State, sentence: SentenceKey) -> Quotation {
   }
 }
 
-pub data OwnComplaint { key id: Text, about: Quotation, reason: Text, made_at: Moment }
+pub data Outcome { verdict: Verdict, note: Text, moderator: Member }
+
+pub data OwnComplaint {
+  key id: Text,
+  about: Quotation,
+  reason: Text,
+  made_at: Moment,
+  outcome: Outcome?,
+}
 
 // Gives the newest first.
 export query mine(user: User, db: State) -> List<OwnComplaint> {
@@ -33,13 +43,18 @@ export query mine(user: User, db: State) -> List<OwnComplaint> {
     about: quotation(db, key.about()),
     reason: complaint.reason,
     made_at: complaint.made_at,
+    outcome: complaint.decision.map(decision => Outcome {
+      verdict: decision.verdict,
+      note: decision.note,
+      moderator: account.member(db, decision.moderator_id),
+    }),
   })
 }
 
 // The sentences in a thread that the user is waiting for a decision on.
 pub fn waiting_in(db: State, user: User, id: Str) -> List<Source> {
-  access.own_complaints(db, user).filter_map(((key, _)) => {
-    if key.question_id == id { Source.at(key.about()) } else { none }
+  access.own_complaints(db, user).filter_map(((key, complaint)) => {
+    if key.question_id == id and complaint.decision is none { Source.at(key.about()) } else { none }
   })
 }
 
@@ -56,6 +71,7 @@ export mutation make(
     fail calls.invalid("That sentence isn't in the answer now.")
   }
 
+  if steps.is_struck(db, id, source) { fail calls.invalid("A moderator has already struck it.") }
   if waiting_in(db, user, id).has(source) {
     fail calls.invalid("You've already complained about this step. A moderator will look at it.")
   }

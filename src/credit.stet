@@ -7,8 +7,9 @@ import ./steps { ShownStep }
 pub data Share { helper: Member, steps: Int, percent: Int }
 
 // The forum's rule: credit counts only unretracted steps that someone other than the asker wrote.
+// A step that a moderator has struck no longer counts either.
 spec fn counts(step: ShownStep, asker_id: Str) -> Bool {
-  step.retraction is none and step.author.id != asker_id
+  step.retraction is none and step.author.id != asker_id and step.ruling?.is_struck != some(true)
 }
 
 pub spec fn is_fair(steps: [ShownStep], asker_id: Str, found: [Share]) -> Bool {
@@ -64,7 +65,7 @@ pub fn shares(steps: [ShownStep], asker_id: Str) -> List<Share> {
 
 pub fn earns_credit(step: ShownStep, asker_id: Str) -> Bool {
   if step.author.id == asker_id { return false }
-  step.retraction is none
+  step.retraction is none and not step.is_struck()
 }
 
 fn percent(part: Int, whole: Int) -> Int { (200 * part + whole) / (2 * whole) }

@@ -84,4 +84,13 @@ pub ComplaintKey is Ordered
 
 pub fn ComplaintKey.about(self) -> SentenceKey { (@question_id, @reply, @sentence) }
 
-pub data Complaint { reason: Reason, made_at: Moment }
+pub data Complaint { reason: Reason, made_at: Moment, decision: Decision? = none }
+
+// A moderator can leave the step as it is, put a note on it that gives the context, or strike it.
+pub type Verdict = dismissed | noted | struck
+
+pub data Decision { verdict: Verdict, note: Reason, moderator_id: Text, decided_at: Moment }
+
+// What everyone sees of a complaint that's upheld. It's on the sentence and not the step, so the
+// asker can't be rid of it by picking the sentence again.
+pub data Ruling { is_struck: Bool, note: Reason, moderator_id: Text, ruled_at: Moment }

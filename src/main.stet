@@ -17,8 +17,9 @@ import ./people
 import ./routes
 import ./state { database }
 
-// Only these functions can look inside a private row, and each claims whom it does that for.
-claim never uses private_rows.read_as except [access.draft, access.complaint]
+// Only these functions can look inside a private row. The first two claim whom they do that for,
+// and the rules show it to nobody.
+claim never uses private_rows.read_as except [access.draft, access.complaint, state.State.rules]
 
 fn main() {
   system.private_file_modes()  // so that this machine's other users can't read what it saves

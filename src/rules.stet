@@ -1,6 +1,8 @@
 // The rules that every change to the saved data has to follow. state.stet enforces each one, and
 // state.tests breaks each one on purpose.
-import ./forum { Reply, Source }
+import server/private_rows { Private }
+import ./forum { Complaint, Reply, SentenceKey, Source }
+import ./roles { Role }
 import ./state { State }
 
 pub fn only_asker_changes_question(before: State, after: State, user_id: Str) -> Bool {
@@ -48,12 +50,36 @@ fn stands(db: State, id: Str, source: Source) -> Bool {
   db.replies.get((id, source.reply)) is some(reply)
     and 0 <= source.sentence < reply.sentences.size
     and reply.retraction is none
+    and db.rulings.get((id, source.reply, source.sentence))?.is_struck != true
 }
 
 pub fn complaints_stay_as_made(before: State, after: State, user_id: Str) -> Bool {
   after.complaints.all_changes(before.complaints, (_, old_row, new_row) => {
-    old_row is none and new_row?.owner == user_id
+    row = new_row else return false
+    complaint = contents(row) else return false
+    earlier = old_row else return row.owner == user_id and complaint.decision is none
+    made = contents(earlier) else return false
+    row.owner == earlier.owner
+      and complaint == Complaint { ..made, decision: made.decision else complaint.decision }
   })
+}
+
+fn contents(row: Private<Complaint>) -> Complaint? { row.read(private_rows.read_as(row.owner)) }
+
+pub fn only_impartial_rule(before: State, after: State, user_id: Str, role: Int) -> Bool {
+  after.complaints.all_changes(before.complaints, (key, old_row, _) => {
+    old_row is none or is_impartial(before, user_id, role, key.about())
+  })
+    and after.rulings.all_changes(before.rulings, (sentence, _, _) => {
+      is_impartial(before, user_id, role, sentence)
+    })
+}
+
+pub fn is_impartial(db: State, user_id: Str, role: Int, sentence: SentenceKey) -> Bool {
+  role >= Role.moderator.rank()
+    and db.questions.get(sentence.0)?.asker_id != user_id
+    and db.replies.get((sentence.0, sentence.1))?.author_id != user_id
+    and not db.has_complained(user_id, sentence)
 }
 
 // This takes two tests, since it can be broken by saving a reply or by removing a question.

@@ -4,7 +4,9 @@ import server/members
 import server/private_rows { Private }
 import server/saved_state
 import server/store
-import ./forum { Answer, Complaint, ComplaintKey, DraftAnswer, Question, Reply }
+import ./forum {
+  Answer, Complaint, ComplaintKey, DraftAnswer, Question, Reply, Ruling, SentenceKey,
+}
 import ./roles { Role }
 import ./rules
 
@@ -24,18 +26,32 @@ pub type State {
   pub drafts: store.Table<Text, Private<DraftAnswer>> = store.Table(),
   pub answers: store.Table<Text, Answer> = store.Table(),  // by the question's id
 
-  // Whoever complained owns the row.
-  pub complaints: store.Table<ComplaintKey, Private<Complaint>, store.InMemory, ComplaintIndexes> =
-    store.Table(),
+  pub complaints: Complaints = store.Table(),  // Whoever complained owns the row.
+  pub rulings: store.Table<SentenceKey, Ruling> = store.Table(),
 }
 
 pub State is store.Tables
 
-pub data ComplaintIndexes { owner: store.Index<Text> }
+// Whether they have ever complained about this sentence.
+pub fn State.has_complained(self, user_id: Str, sentence: SentenceKey) -> Bool {
+  (id, reply, index) = sentence
+  @complaints.count_by(it => it.sentence_and_owner, (id, reply, index, user_id)) > 0
+}
+
+pub type Complaints =
+  store.Table<ComplaintKey, Private<Complaint>, store.InMemory, ComplaintIndexes>
+
+pub data ComplaintIndexes {
+  owner: store.Index<Text>,
+  sentence_and_owner: store.Index<(Text, Int, Int, Text)>,
+  waiting: store.Index<SentenceKey>,
+}
 
 pub ComplaintIndexes is store.Indexes<ComplaintKey, Private<Complaint>> {
-  fn add_keys(edit self, _key: ComplaintKey, stored: Private<Complaint>) {
+  fn add_keys(edit self, key: ComplaintKey, stored: Private<Complaint>) {
     @owner.add(stored.owner)
+    @sentence_and_owner.add((key.question_id, key.reply, key.sentence, stored.owner))
+    if stored.read_for_index(@waiting).decision is none { @waiting.add(key.about()) }
   }
 }
 
@@ -61,7 +77,8 @@ pub State is saved_state.Stored {
   // nothing is saved, and `stet prove` shows that no mutation gets that far.
   fn rules(before: State, after: State, edit tx: saved_state.Tx) {
     // A new table won't compile until it's listed here, as a reminder to give it a rule.
-    State { names, questions: _, replies: _, drafts: _, answers: _, complaints: _ } = after
+    State { names, questions: _, replies: _, drafts: _, answers: _, complaints: _, rulings: _ } =
+      after
 
     only_own_name = names.all_changes(before.names, (member_id, _, _) => member_id == tx.user_id)
     tx.guard_rule(
@@ -106,10 +123,16 @@ pub State is saved_state.Stored {
     proved require sources_kept
 
     complaints_kept = tx.keeps_rule(
-      "a complaint is made in one's own name, and stays as it was made",
+      "a complaint is made in one's own name, stays as it was made, and is decided once",
       rules.complaints_stay_as_made(before, after, tx.user_id),
     )
     proved require complaints_kept
+
+    verdicts_kept = tx.keeps_rule(
+      "only a moderator who has no part in it can decide a complaint or change a ruling",
+      rules.only_impartial_rule(before, after, tx.user_id, tx.role),
+    )
+    proved require verdicts_kept
   }
 
   // These run after every change too, and a new release tests them on all the rows it starts with.

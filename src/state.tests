@@ -1,7 +1,7 @@
 // These tests break each rule on purpose. The mutations never do, so nothing else would notice if a
 // rule were weakened or removed.
 import ../share/sentences
-import ./forum { Retraction, Source, Step, Steps }
+import ./forum { Decision, Retraction, Source, Step, Steps }
 import ./samples
 
 // Ann has asked two questions. Bo and Cy have replied to one, and Cy has retracted his reply. Ann's
@@ -32,8 +32,11 @@ fn retracted(reply: Reply, reason: Str = "It was wrong.") -> Reply {
 // Returns whether the rules let `user_id` make this edit. Anyone whose id starts with "mod" is a
 // moderator.
 fn is_allowed(user_id: Str, make_edit: fn(edit State)) -> Bool {
-  before = sample_state()
   role = if user_id.starts_with("mod") { Role.moderator } else { Role.member }
+  is_allowed_from(sample_state(), user_id, role, make_edit)
+}
+
+fn is_allowed_from(before: State, user_id: Str, role: Role, make_edit: fn(edit State)) -> Bool {
   var after = copy before, tx = saved_state.fake_tx(user_id, Moment.epoch(), role.rank())
   make_edit(edit after)
   saved_state.run_rules(before, after, edit tx)
@@ -130,4 +133,49 @@ test "a complaint is made in one's own name, and stays as it was made" {
     db => db.complaints.put(complaint_key("1"), complaint_by("di", "Eh.")),
   )
   expect not is_allowed(user, db => db.complaints.remove(complaint_key("1")))
+}
+
+fn decided(owner: Str, verdict: forum.Verdict) -> Private<Complaint> {
+  decision = Decision { verdict, note: "So.", moderator_id: "mod", decided_at: Moment.epoch() }
+  Private(owner, Complaint { reason: "It misleads.", made_at: Moment.epoch(), decision })
+}
+
+fn strike() -> Ruling {
+  Ruling { is_struck: true, note: "So.", moderator_id: "mod", ruled_at: Moment.epoch() }
+}
+
+test "a complaint starts undecided, keeps its owner, and is decided once" {
+  expect not is_allowed("cy", db => db.complaints.put(complaint_key("2"), decided("cy", :struck)))
+  expect not is_allowed("mod", db => db.complaints.put(complaint_key("1"), decided("cy", :struck)))
+
+  var before = sample_state()
+  before.complaints.put(complaint_key("1"), decided("di", :struck))
+  changed = each(decided("di", :dismissed), complaint_by("di"))
+  expect not is_allowed_from(before, "mod", :moderator, db => {
+    db.complaints.put(complaint_key("1"), changed)
+  })
+}
+
+test "only a moderator who has no part in it can decide a complaint or change a ruling" {
+  (user, role) = (each("ann", "bo", "cy", "di"), each(Role.member, Role.moderator, Role.admin))
+  is_impartial = user == "cy" and role is not :member
+  var before = sample_state()
+  expect is_impartial == is_allowed_from(before, user, role, db => {
+    db.complaints.put(complaint_key("1"), decided("di", :dismissed))
+  })
+
+  expect is_impartial
+    == is_allowed_from(before, user, role, db => db.rulings.put(("roof", 1, 0), strike()))
+
+  before.rulings.put(("roof", 1, 0), strike())
+  expect is_impartial
+    == is_allowed_from(before, user, role, db => db.rulings.remove(("roof", 1, 0)))
+}
+
+test "an answer doesn't take in a sentence that's struck" {
+  var before = sample_state()
+  before.rulings.put(("roof", 1, 1), strike())
+  expect not is_allowed_from(before, "ann", :member, db => {
+    db.answers.put("roof", answer_of([borrowed(1, 1)]))
+  })
 }

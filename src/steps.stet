@@ -1,7 +1,7 @@
 // Turns saved steps into what a reader sees. A borrowed step is saved as just the place of its
 // sentence, so its wording, its author and its warning all come from the reply.
 import ./account { Member }
-import ./forum { Reply, Retraction, Source, Step }
+import ./forum { Reply, Retraction, Ruling, Source, Step }
 import ./state { State }
 
 // `source` is none for a step that the asker added.
@@ -11,21 +11,34 @@ pub data ShownStep {
   author: Member,
   source: Source? = none,
   retraction: Retraction? = none,
+  ruling: ShownRuling? = none,
 }
 
-// A borrowed step has its sentence's exact words and author, and carries the retraction just when
-// its reply has one. An added step is under the asker's name, and can't pass for a borrowed one.
+pub fn ShownStep.is_struck(self) -> Bool { @ruling?.is_struck == true }
+
+pub data ShownRuling { is_struck: Bool, note: Text, moderator: Member, ruled_at: Moment }
+
+pub fn show_ruling(db: State, ruling: Ruling) -> ShownRuling {
+  Ruling { is_struck, note, moderator_id, ruled_at } = ruling
+  ShownRuling { is_struck, note, moderator: account.member(db, moderator_id), ruled_at }
+}
+
+// A borrowed step has its sentence's exact words and author, and carries a retraction or a ruling
+// just when there is one. An added step is under the asker's name, and can't pass for borrowed.
 pub spec fn is_faithful(db: State, id: Str, asker_id: Str, step: Step, shown: ShownStep) -> Bool {
   match step.content {
     :added(text) => shown.words == text
       and shown.author.id == asker_id
       and shown.source is none
       and shown.retraction is none
+      and shown.ruling is none
     :borrowed(source) => db.replies.row((id, source.reply)) is some(reply)
       and reply.sentences.get(source.sentence)?.words == some(shown.words)
       and shown.author.id == reply.author_id
       and shown.source == some(source)
       and shown.retraction == reply.retraction
+      and shown.ruling?.is_struck == db.rulings.row((id, source.reply, source.sentence))?.is_struck
+      and shown.ruling?.note == db.rulings.row((id, source.reply, source.sentence))?.note
   }
 }
 
@@ -50,6 +63,7 @@ pub fn show(db: State, id: Str, asker_id: Str, step: Step) -> ShownStep {
         author: account.member(db, reply.author_id),
         source,
         retraction: reply.retraction,
+        ruling: db.rulings.get(source.key(id)).map(ruling => show_ruling(db, ruling)),
       }
     }
   }
@@ -67,5 +81,10 @@ pub fn borrowing_refusal(db: State, id: Str, source: Source) -> Str? {
   reply = db.replies.get((id, source.reply)) else return "There's no such reply."
   if reply.sentences.get(source.sentence) is none { return "There's no such sentence." }
   if reply.retraction is not none { return "Its author has retracted that reply." }
+  if is_struck(db, id, source) { return "A moderator has struck that sentence." }
   none
+}
+
+pub fn is_struck(db: State, id: Str, source: Source) -> Bool {
+  db.rulings.get(source.key(id))?.is_struck == true
 }

@@ -1,0 +1,149 @@
+// What moderators do about complaints. All the complaints about one sentence make one case.
+import calls { Seen }
+import server/backend { Tx, User }
+import server/private_rows { Private }
+import ../share/sentences { Sentence }
+import ./access
+import ./account { Member }
+import ./answers
+import ./complaints { Quotation }
+import ./forum { Complaint, ComplaintKey, Decision, Reason, Ruling, SentenceKey, Source, Verdict }
+import ./state { Complaints, State }
+import ./steps { ShownRuling }
+
+pub data Objection { key id: Text, by: Member, reason: Text, made_at: Moment }
+
+// All that a decision rests on. `reply` is the context that the sentence came from, and `steps` is
+// the answer that it's in now. `step` is its index there, or none if the asker has taken it out.
+pub data Case {
+  about: Quotation,
+  asker: Member,
+  objections: List<Objection>,
+  reply: List<Sentence>,
+  steps: List<Text>,
+  step: Int?,
+  ruling: ShownRuling?,
+}
+
+pub data Standing { about: Quotation, ruling: ShownRuling }
+
+// `for_others` counts the cases that this moderator has a part in, so that they can find another.
+pub data Docket { cases: List<Case>, for_others: Int, rulings: List<Standing> }
+
+// Gives the case that has waited longest first, and the newest ruling first.
+export query docket(user: User, db: State) -> Docket {
+  access.check_moderator(user)
+  waiting = waiting_sentences(db)
+  mine = waiting.filter(sentence => access.may_rule(db, user, sentence))
+  var rulings = db.rulings.all().to_list()
+  rulings.retain(((sentence, _)) => access.may_rule(db, user, sentence))
+  rulings.sort_by(((_, ruling)) => -ruling.ruled_at.ms())
+  Docket {
+    cases: mine.map(sentence => case_about(db, user, sentence)),
+    for_others: waiting.size - mine.size,
+    rulings: rulings.map(((sentence, ruling)) => standing(db, sentence, ruling)),
+  }
+}
+
+// How many cases the user could decide, which is 0 unless they're a moderator.
+export query waiting_count(user: User, db: State) -> Int {
+  waiting_sentences(db).count(sentence => access.may_rule(db, user, sentence))
+}
+
+fn waiting_sentences(db: State) -> List<SentenceKey> {
+  var found = Set<SentenceKey>()
+  for key in db.complaints.all_by(it => it.waiting).keys().sorted() { found.add(key.about()) }
+  found.keys()
+}
+
+fn waiting_keys(db: State, sentence: SentenceKey) -> List<ComplaintKey> {
+  db.complaints.all_with_key(it => it.waiting, sentence).keys()
+}
+
+fn case_about(db: State, user: User, sentence: SentenceKey) -> Case {
+  (id, number, _) = sentence
+  asker_id = access.question(db, id).asker_id
+  answer = answers.procedure(db, id, asker_id)?.steps else []
+  Case {
+    about: complaints.quotation(db, sentence),
+    asker: account.member(db, asker_id),
+    objections: waiting_keys(db, sentence).filter_map(key => {
+      (owner, complaint) = try access.complaint(db, user, key)
+      by = account.member(db, owner)
+      Objection { id: key.id, by, reason: complaint.reason, made_at: complaint.made_at }
+    }),
+    reply: access.reply(db, id, number).sentences,
+    steps: answer.map(step => step.words),
+    step: answer.find_where(step => step.source == Source.at(sentence)),
+    ruling: db.rulings.get(sentence).map(ruling => steps.show_ruling(db, ruling)),
+  }
+}
+
+fn standing(db: State, sentence: SentenceKey, ruling: Ruling) -> Standing {
+  Standing { about: complaints.quotation(db, sentence), ruling: steps.show_ruling(db, ruling) }
+}
+
+// Answers every complaint in the case. Unless they're dismissed, `note` is also shown on the step,
+// in place of any earlier one.
+export mutation decide(
+  user: User,
+  edit db: State,
+  edit tx: Tx,
+  seen: Seen<Case>,
+  verdict: Verdict,
+  note: Reason,
+) {
+  sentence = seen.value.about.key()
+  access.check_may_rule(db, user, sentence)
+  keys = waiting_keys(db, sentence)
+  if keys.is_empty() { fail calls.invalid("That has already been decided.") }
+  seen.check_unchanged(case_about(db, user, sentence))
+
+  decision = Decision { verdict, note, moderator_id: user.id, decided_at: tx.now }
+  put_all(edit db.complaints, keys.map(key => decided(db, user, sentence, key, decision)))
+  if verdict is not :dismissed {
+    is_struck = verdict is :struck
+    db.rulings.put(sentence, Ruling { is_struck, note, moderator_id: user.id, ruled_at: tx.now })
+  }
+}
+
+type Row = (ComplaintKey, Private<Complaint>)
+
+fn decided(
+  db: State,
+  user: User,
+  sentence: SentenceKey,
+  key: ComplaintKey,
+  decision: Decision,
+) -> Row {
+  (owner, complaint) = access.complaint(db, user, key) else panic("they may rule on it")
+  if key.about() != sentence or complaint.decision is not none { panic("the index is wrong") }
+  (key, Private(owner, Complaint { ..complaint, decision }))
+}
+
+// The rules' proofs can't follow this loop without its claim.
+fn put_all(edit table: Complaints, rows: [Row]) {
+  claim differs_only_by(rows, old table, table)
+
+  for (key, row) in rows {
+    invariant differs_only_by(rows, old table, table)
+
+    table.put(key, row)
+  }
+}
+
+spec fn differs_only_by(rows: [Row], before: Complaints, after: Complaints) -> Bool {
+  every key: ComplaintKey {
+    identical(after.row(key), before.row(key))
+      or any row in rows { row.0 == key and identical(after.row(key), some(row.1)) }
+  }
+}
+
+// Takes a note off a step, or restores one that was struck, along with its credit.
+export mutation lift(user: User, edit db: State, seen: Seen<Standing>) {
+  sentence = seen.value.about.key()
+  access.check_may_rule(db, user, sentence)
+  ruling = db.rulings.get(sentence) else return
+  seen.check_unchanged(standing(db, sentence, ruling))
+  db.rulings.remove(sentence)
+}

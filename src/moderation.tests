@@ -1,0 +1,127 @@
+import tasks
+import server/scenarios { TestClient }
+import ./account { joined, signed_in }
+import ./main { play }
+import ./people { invited }
+import ./samples { complaining, pick, publishing, solved_thread }
+import ./threads
+import ./workbench
+
+with scenarios
+
+fn cases_of(moderator: TestClient) -> List<Case> {
+  moderator.send(Server.moderation.docket()).cases
+}
+
+fn deciding(moderator: TestClient, verdict: Verdict) -> calls.ExportCall<()> {
+  Server.moderation.decide(Seen.of(cases_of(moderator)[0]), verdict, "Use a hair dryer.")
+}
+
+fn answer_of(reader: TestClient, id: Str) -> answers.Procedure {
+  reader.send(Server.threads.get(id)).answer else never
+}
+
+fn verdicts_of(member: TestClient) -> List<Verdict?> {
+  member.send(Server.complaints.mine()).map(complaint => complaint.outcome?.verdict)
+}
+
+test "a decision answers each complaint about its sentence, and only a strike costs credit" {
+  play(() => {
+    ((id, _, bo, cy), (mo, _)) = (solved_thread(), invited("mo", :moderator))
+    for member in [copy bo, copy cy] { member.send(complaining(id, 1, 2)) }
+    cy.send(complaining(id, 1, 0))
+    expect cases_of(mo).map(case => case.objections.size) == [2, 1]
+
+    verdict = each(Verdict.dismissed, Verdict.noted, Verdict.struck)
+    mo.send(deciding(mo, verdict))
+    expect verdicts_of(bo) == [some(verdict)] and verdicts_of(cy) == [none, some(verdict)]
+    answer = answer_of(bo, id)
+    expect answer.steps[4].words == "Only then use heat."
+    expect answer.steps.count(step => step.ruling is not none) == Int(verdict is not :dismissed)
+    expect answer.shares.map(share => share.percent)
+      == if verdict is :struck { [67, 33] } else { [75, 25] }
+  })
+}
+
+test "the asker can't shake off a ruling by removing the step and picking it again" {
+  play(() => {
+    ((id, ann, bo, _), (mo, _)) = (solved_thread(), invited("mo", :moderator))
+    for (sentence, verdict) in [(1, Verdict.noted), (2, Verdict.struck)] {
+      bo.send(complaining(id, 1, sentence))
+      mo.send(deciding(mo, verdict))
+    }
+
+    expect bo.send(complaining(id, 1, 2)) fails e and e.message.contains("already struck")
+    for step in answer_of(ann, id).steps[3..] {
+      ann.send(Server.workbench.remove(id, Seen.of(step)))
+    }
+
+    ann.send(publishing(ann, id))
+    expect ann.send(pick(id, 1, 2)) fails e and e.message == "A moderator has struck that sentence."
+    ann.send(pick(id, 1, 1))
+    ann.send(publishing(ann, id))
+    expect answer_of(bo, id).steps[3].ruling?.note == "Use a hair dryer."
+  })
+}
+
+test "a moderator who asked, wrote the sentence or complained has no say, and sees no complaint" {
+  play(() => {
+    [asker, author, objector, other] =
+      ["al", "bo", "cy", "di"].map(it => invited(it, :moderator).0) else never
+    id = samples.asked(asker)
+    _ = author.send(Server.threads.reply(id, "Use heat."))
+    asker.send(pick(id, 1, 0))
+    asker.send(publishing(asker, id))
+    for member in [copy objector, joined("ed")] { member.send(complaining(id, 1, 0)) }
+
+    parties = [asker, author, objector]
+    for party in parties {
+      expect party.send(Server.moderation.docket())
+        == Docket { cases: [], for_others: 1, rulings: [] }
+      expect party.send(Server.moderation.waiting_count()) == 0
+      expect party.send(deciding(other, :dismissed)) fails e
+        and e.message.ends_with("so it's for another moderator.")
+    }
+
+    other.send(deciding(other, :struck))
+    lifting = Server.moderation.lift(Seen.of(other.send(Server.moderation.docket()).rulings[0]))
+    for party in parties { expect party.send(lifting) fails e and e.kind is :forbidden }
+    other.send(lifting)
+    expect answer_of(other, id).shares.map(share => share.helper.name) == ["bo"]
+  })
+}
+
+test "a member can't see or decide a case" {
+  play(() => {
+    (id, _, bo, cy) = solved_thread()
+    bo.send(complaining(id, 1, 2))
+    expect cy.send(Server.moderation.waiting_count()) == 0
+    expect cy.send(Server.moderation.docket()) fails e and e.kind is :forbidden
+    expect cy.send(deciding(signed_in("admin"), :struck)) fails e and e.kind is :forbidden
+  })
+}
+
+test "a case isn't decided from a screen that lacks its latest complaint" {
+  play(() => {
+    ((id, _, bo, cy), admin) = (solved_thread(), signed_in("admin"))
+    cy.send(complaining(id, 1, 2))
+    from_old_screen = deciding(admin, :dismissed)
+    bo.send(complaining(id, 1, 2))
+    expect admin.send(from_old_screen) fails e and e.code == "changed_elsewhere"
+  })
+}
+
+test "of two moderators who decide at once, one has the say" {
+  play(() => {
+    simulate(only: [], () => {
+      (id, _, bo, _) = solved_thread()
+      bo.send(complaining(id, 1, 2))
+      moderators = [signed_in("admin"), invited("mo", :moderator).0]
+      decisions = [deciding(moderators[0], :struck), deciding(moderators[1], :dismissed)]
+      is_taken = tasks.map_index(2, i => moderators[i].post_call(decisions[i]).status() == 200)
+      expect is_taken[0] != is_taken[1]
+      expect verdicts_of(bo) == [some(if is_taken[0] { Verdict.struck } else { Verdict.dismissed })]
+      expect answer_of(bo, id).steps[4].is_struck() == is_taken[0]
+    })
+  })
+}
