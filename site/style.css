@@ -34,15 +34,16 @@ textarea.tall { min-height: 9rem }
 .question h1 { font-size: clamp(1.6rem, 4vw, 2.2rem); overflow-wrap: anywhere }
 .prose { line-height: 1.7; white-space: pre-wrap; overflow-wrap: anywhere }
 .thread { --gap: 1rem }
-.thread > * { max-width: 48rem }
+.thread > * { max-width: max(48rem, 100% - 20rem); margin: 0 }
 .post { display: grid; gap: 0.6rem; padding: 0.9rem 1.25rem 1.1rem; border: 1px solid var(--border); border-radius: var(--radius); background: var(--card); scroll-margin-block: 6rem }
-.post > header { --gap: 0.6rem; font-size: 0.9rem }
+.post > header { --gap: 0.6rem; margin: 0; font-size: 0.9rem }
 .post > p, .step-body > p { margin: 0 }
 .post.retracted { border-style: dashed; background: none }
 .post.retracted .prose { color: var(--muted-foreground) }
-.notice { display: flex; gap: 0.5rem; padding: 0.5rem 0.75rem; border-radius: 6px; background: var(--secondary); font-size: 0.9rem; overflow-wrap: anywhere }
+.notice { display: flex; max-width: none; gap: 0.5rem; padding: 0.5rem 0.75rem; border-radius: 6px; background: var(--secondary); font-size: 0.9rem; overflow-wrap: anywhere }
 .notice > svg { flex: none; margin-block-start: 0.15em }
 .notice.warning { background: var(--warning-soft); color: var(--warning) }
+.notice.danger { background: var(--destructive-soft); color: var(--destructive) }
 .pieces ul { display: flex; flex-wrap: wrap; gap: 0.35rem; margin: 0.35rem 0 0; padding: 0; list-style: none }
 .pieces li { margin: 0; padding: 0.15rem 0.55rem; border: 1px dashed var(--input); border-radius: 6px; font-size: 0.875rem; overflow-wrap: anywhere }
 
@@ -65,6 +66,7 @@ textarea.tall { min-height: 9rem }
 .step-body { display: grid; flex: 1; gap: 0.25rem; min-width: 0 }
 .step-words { padding-block-start: 0.15rem; font-size: 1.05rem; overflow-wrap: anywhere }
 .step.doubtful .step-words { color: var(--muted-foreground) }
+.step.struck .step-words, .sentence.struck { color: var(--muted-foreground); text-decoration: line-through }
 .step-credit { --gap: 0.25rem; min-height: 1.75rem; font-size: 0.85rem }
 .source { display: inline-flex; align-items: center; gap: 0.35rem; color: var(--ink); text-decoration: none }
 a.source:hover { text-decoration: underline }
@@ -116,9 +118,21 @@ a.source:hover { text-decoration: underline }
 }
 
 /* Complaints */
-.complain { font-size: 0.8rem }
+.complain { color: var(--muted-foreground); font-size: 0.8rem }
 blockquote { margin: 0; overflow-wrap: anywhere }
 blockquote > p { margin: 0; color: var(--foreground) }
+.case form { max-width: none }
+.case h2 a { color: inherit }
+.case h3 { color: var(--muted-foreground); font-size: 0.8rem; letter-spacing: 0.05em; text-transform: uppercase }
+.contexts, .verdicts { display: grid; grid-template-columns: repeat(auto-fit, minmax(15rem, 1fr)); gap: 0.75rem }
+.contexts > div { padding: 0.9rem 1.1rem; border-radius: var(--radius); background: var(--muted); overflow-wrap: anywhere }
+.contexts :is(p, ol), .objection > p { margin-block: 0.4rem 0 }
+.objection { padding-inline-start: 1rem; border-inline-start: 3px solid var(--warning-mark) }
+.verdicts { margin: 0; padding: 0; border: 0 }
+.verdicts > label { align-content: start; padding: 0.7rem 0.9rem; border: 1px solid var(--border); border-radius: var(--radius); cursor: pointer }
+.verdicts > label:has(:checked) { border-color: var(--ring); background: var(--selected) }
+.verdicts small { display: block }
+.standing > .stack { flex: 1 1 18rem }
 
 /* Signing in */
 .sign-in { width: 100%; max-width: 24rem; margin-inline: auto }

@@ -1,5 +1,6 @@
 import tasks
-import server/scenarios { TestClient }
+import test_tabs { css }
+import server/scenarios { TestClient, becomes_true }
 import ./account { joined, signed_in }
 import ./main { play }
 import ./people { invited }
@@ -123,5 +124,70 @@ test "of two moderators who decide at once, one has the say" {
       expect verdicts_of(bo) == [some(if is_taken[0] { Verdict.struck } else { Verdict.dismissed })]
       expect answer_of(bo, id).steps[4].is_struck() == is_taken[0]
     })
+  })
+}
+
+// ## Through the page
+
+test "a moderator reads a case in both contexts, strikes the step, and lifts that" with test_tabs {
+  play(() => {
+    ((id, ann, bo, cy), (mo, _)) = (solved_thread(), invited("mo", :moderator))
+    for member in [copy bo, copy cy] { member.send(complaining(id, 1, 2)) }
+    (desk, reader) = (mo.open_tab("/moderation"), cy.open_tab("/questions/{id}"))
+    expect desk.texts(css("nav .badge")) == ["1"] and not reader.is_visible("Moderation")
+    expect desk.texts(css(".contexts p")) == ["Soak the rails. Wait two days. Only then use heat."]
+    expect desk.texts(css(".contexts li"))
+      == ["Cover the seats.", "Wait two days.", "Only then use heat."]
+    expect desk.texts(css(".contexts .used")) == ["Only then use heat.", "Only then use heat."]
+    expect desk.texts(css(".objection strong")) == ["bo complained", "cy complained"]
+    expect desk.count(css(".objection .badge")) == 1
+
+    desk.click("Strike it")
+    desk.type("Your note or reason", "Not near the headliner.")
+    desk.click("Decide")
+    expect desk.is_visible("Nothing for you to decide") and desk.count(css("nav .badge")) == 0
+    expect becomes_true(
+      5s,
+      () => reader.texts(css(".struck .step-words")) == ["Only then use heat."],
+    )
+    expect reader.texts(css("#step-5 .notice"))
+      == ["Struck as out of context by moderator mo. Not near the headliner."]
+    expect reader.texts(css(".share .percent")) == ["67%", "33%"]
+    expect reader.texts(css(".uncounted li")) == ["1 step by ann, who asked", "1 struck step"]
+    expect bo.open_tab("/complaints").is_visible("The step was struck")
+    expect ann.open_tab("/questions/{id}/workbench").count(css(".pickable")) == 4
+
+    desk.click("Lift the ruling on “Only then use heat.”")
+    desk.click("Lift it")
+    expect becomes_true(5s, () => reader.texts(css(".share .percent")) == ["75%", "25%"])
+    expect reader.count(css(".step .notice")) == 0
+  })
+}
+
+test "everyone reads a note, and only whoever complained reads a dismissal" with test_tabs {
+  play(() => {
+    ((id, _, bo, cy), (mo, _)) = (solved_thread(), invited("mo", :moderator))
+    for sentence in [0, 2] { bo.send(complaining(id, 1, sentence)) }
+    mo.send(Server.moderation.decide(Seen.of(cases_of(mo)[0]), :dismissed, "It's fair."))
+    mo.send(deciding(mo, :noted))
+
+    (reader, own) = (cy.open_tab("/questions/{id}"), bo.open_tab("/complaints"))
+    expect reader.texts(css(".step .notice")) == ["Context from moderator mo: Use a hair dryer."]
+    expect not reader.received_text().contains("It's fair.")
+    expect own.texts(css(".complaint .badge"))
+      == ["Context was added", "The step was left as it is"]
+    expect own.texts(css(".notice"))
+      == ["Moderator mo: Use a hair dryer.", "Moderator mo: It's fair."]
+    expect bo.open_tab("/questions/{id}").is_visible("Step 2 is out of context")
+  })
+}
+
+test "a moderator is told of a case that needs someone else" with test_tabs {
+  play(() => {
+    ((id, ..), admin) = (solved_thread(), signed_in("admin"))
+    admin.send(complaining(id, 1, 2))
+    tab = admin.open_tab("/moderation")
+    expect tab.has_text(css(".notice"), "You have a part in 1 waiting case,")
+    expect tab.count(css(".case")) == 0
   })
 }

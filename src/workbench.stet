@@ -14,8 +14,12 @@ import ./steps { ShownStep }
 // How the draft compares with the published answer.
 pub type Progress = unpublished | revised | published
 
-// `shares` is the credit that the draft would give if it were published.
-pub data Workbench { steps: List<ShownStep>, shares: List<Share>, progress: Progress }
+pub data Workbench {
+  steps: List<ShownStep>,
+  shares: List<Share>,  // the credit that the draft would give if it were published
+  progress: Progress,
+  struck: List<Source>,  // the thread's sentences that a moderator has ruled out
+}
 
 export query get(user: User, db: State, id: Text) -> Workbench {
   draft = access.draft(db, user, id)
@@ -28,6 +32,9 @@ export query get(user: User, db: State, id: Text) -> Workbench {
       some(answer) if contents(answer.steps) == contents(draft) => :published
       some(_) => :revised
     },
+    struck: db.rulings.all().under(id).to_list().filter_map(((key, ruling)) => {
+      if ruling.is_struck { Source.at(key) } else { none }
+    }),
   }
 }
 

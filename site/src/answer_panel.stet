@@ -28,7 +28,9 @@ pub view AnswerPanel(thread: Thread, answer: Procedure) {
       for index, step in answer.steps {
         <li>
           <StepCard thread={thread} step={step} number={index + 1}>
-            if step.source is some(source) and not thread.is_mine {
+            if step.source is some(source)
+                and not thread.is_mine
+                and step.ruling?.is_struck != true {
               <ComplaintButton
                 thread={thread}
                 step={step}

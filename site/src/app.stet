@@ -5,6 +5,7 @@ import ./account_screen
 import ./ask_screen
 import ./complaints_screen
 import ./layout { Brand, Layout }
+import ./moderation_screen
 import ./people_screen
 import ./questions_screen
 import ./reset_screens

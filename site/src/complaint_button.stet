@@ -11,9 +11,9 @@ pub view ComplaintButton(thread: Thread, step: ShownStep, source: Source, label:
   var is_open = false
 
   if thread.complained_of.has(source) {
-    <a class="end muted complain" href="/complaints">"Your complaint is waiting"</a>
+    <a class="end complain" href="/complaints">"Your complaint is waiting"</a>
   } else {
-    <button class="ghost small end muted complain" aria-label={label} on.click={@is_open = true}>
+    <button class="ghost small end complain" aria-label={label} on.click={@is_open = true}>
       <Icon name={icons.flag}/>
       "Out of context?"
     </button>

@@ -3,7 +3,7 @@ import icons
 import widgets/relative_time { RelativeTime }
 import ../../src/complaints { OwnComplaint, Quotation }
 import ./layout { Shell }
-import ./parts { Empty }
+import ./parts { Empty, Notice }
 
 view ComplaintsScreen() at "/complaints" in Shell {
   live mine = await Server.complaints.mine()
@@ -25,9 +25,17 @@ view ComplaintCard(complaint: OwnComplaint) {
     <Quoted about={complaint.about}/>
     <p class="prose">{complaint.reason}</p>
     <div class="row">
-      <span class="badge warning">"Waiting for a moderator"</span>
+      match complaint.outcome?.verdict {
+        none => <span class="badge warning">"Waiting for a moderator"</span>
+        some(:dismissed) => <span class="badge">"The step was left as it is"</span>
+        some(:noted) => <span class="badge success">"Context was added"</span>
+        some(:struck) => <span class="badge success">"The step was struck"</span>
+      }
       <RelativeTime class="muted end" at={complaint.made_at} is_past={true}/>
     </div>
+    if complaint.outcome is some(outcome) {
+      <Notice icon={icons.scale} title="Moderator {outcome.moderator.name}:">{outcome.note}</Notice>
+    }
   </article>
 }
 

@@ -36,6 +36,8 @@ view Uncounted(thread: Thread, answer: Procedure) {
   live by_helpers = answer.steps.filter(step => step.author.id != thread.asker.id)
   live by_asker = answer.steps.size - @by_helpers.size
   live retracted = @by_helpers.count(step => step.retraction is not none)
+  live struck =
+    @by_helpers.count(step => step.retraction is none and step.ruling?.is_struck == true)
 
   <div class="uncounted muted">
     "Not counted:"
@@ -45,6 +47,9 @@ view Uncounted(thread: Thread, answer: Procedure) {
       }
       if @retracted > 0 {
         <li>{@retracted.with_noun("retracted step", "retracted steps")}</li>
+      }
+      if @struck > 0 {
+        <li>{@struck.with_noun("struck step", "struck steps")}</li>
       }
     </ul>
   </div>

@@ -5,6 +5,7 @@ import router
 import widgets/dialog
 import widgets/toasts
 import ../../src/account
+import ../../src/moderation
 import ./sign_in { SignInAgain }
 
 // Goes around every screen, including the sign-in form.
@@ -40,6 +41,9 @@ pub view Shell(children: view()) in Layout {
           <Icon name={icons.flag}/>
           "Complaints"
         </a>
+        if @me.is_moderator {
+          <ModerationLink is_current={@section is "moderation" | "people"}/>
+        }
       </nav>
       <div class="row">
         <a class="me" href="/account" aria-label="Your account">
@@ -52,6 +56,16 @@ pub view Shell(children: view()) in Layout {
     </header>
     children()
   </div>
+}
+
+view ModerationLink(is_current: Bool) {
+  live waiting = Server.moderation.waiting_count()
+
+  <a href="/moderation" aria-current={if is_current { "page" }}>
+    <Icon name={icons.scale}/>
+    "Moderation"
+    if @waiting is some(count) and count > 0 { <span class="badge warning">{count}</span> }
+  </a>
 }
 
 // Goes around the screens that need no account.

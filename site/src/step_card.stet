@@ -1,7 +1,7 @@
 // One step of an answer or a draft.
 import icons { Icon }
 import ../../src/forum { Source }
-import ../../src/steps { ShownStep }
+import ../../src/steps { ShownRuling, ShownStep }
 import ../../src/threads { Thread }
 import ./parts { Notice, color_of }
 
@@ -11,6 +11,7 @@ pub view StepCard(thread: Thread, step: ShownStep, number: Int, children: view()
     id="step-{number}"
     class="step color-{color_of(thread, step.author)}"
     class.doubtful={step.retraction is not none}
+    class.struck={step.ruling?.is_struck == true}
   >
     <span class="step-number">{number}</span>
     <div class="step-body">
@@ -24,6 +25,7 @@ pub view StepCard(thread: Thread, step: ShownStep, number: Int, children: view()
           {retraction.reason}
         </Notice>
       }
+      if step.ruling is some(ruling) { <RulingNotice ruling={ruling}/> }
       <div class="row step-credit">
         if step.source is some(source) {
           <a class="source" href="#sentence-{source.reply}-{source.sentence}">
@@ -37,6 +39,22 @@ pub view StepCard(thread: Thread, step: ShownStep, number: Int, children: view()
       </div>
     </div>
   </div>
+}
+
+pub view RulingNotice(ruling: ShownRuling) {
+  live moderator = ruling.moderator.name
+
+  if ruling.is_struck {
+    <Notice
+      class="danger"
+      icon={icons.ban}
+      title="Struck as out of context by moderator {@moderator}."
+    >
+      {ruling.note}
+    </Notice>
+  } else {
+    <Notice icon={icons.info} title="Context from moderator {@moderator}:">{ruling.note}</Notice>
+  }
 }
 
 // The number of the step that's taken from this sentence, if there is one.

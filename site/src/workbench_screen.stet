@@ -39,10 +39,20 @@ view WorkbenchScreen(id: Text) at "/questions/{id}/workbench" in Shell {
         for post in @thread.posts {
           <PostCard thread={@thread} post={post}>
             view sentence(source, words) {
-              if post.retraction is none {
+              is_struck = @bench.struck.has(source)
+              if post.retraction is none and not is_struck {
                 <Pickable thread={@thread} draft={@bench.steps} source={source} words={words}/>
               } else {
-                <span id="sentence-{source.reply}-{source.sentence}" class="sentence">{words}</span>
+                <span
+                  id="sentence-{source.reply}-{source.sentence}"
+                  class="sentence"
+                  class.struck={is_struck}
+                >
+                  {words}
+                </span>
+                if is_struck {
+                  " " <span class="badge danger">"Struck by a moderator"</span>
+                }
               }
             }
           </PostCard>

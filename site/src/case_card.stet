@@ -1,0 +1,85 @@
+// One case, which shows a sentence where it was written beside where it was put.
+import calls
+import widgets/relative_time { RelativeTime }
+import widgets/toasts
+import ../../src/forum { Verdict }
+import ../../src/moderation { Case }
+import ./step_card { RulingNotice }
+
+pub view CaseCard(case: Case) {
+  live about = case.about
+
+  <article class="card stack case">
+    <h2><a href="/questions/{@about.question_id}">{@about.title}</a></h2>
+    <div class="contexts color-2">
+      <div>
+        <h3>"As {@about.author.name} wrote it"</h3>
+        <p class="prose">
+          for index, piece in case.reply key index {
+            {piece.lead}
+            <span class="sentence" class.used={index == @about.source.sentence}>{piece.words}</span>
+          }
+        </p>
+      </div>
+      <div>
+        <h3>"As {case.asker.name} used it"</h3>
+        <AnswerContext case={case}/>
+      </div>
+    </div>
+    if case.ruling is some(ruling) { <RulingNotice ruling={ruling}/> }
+    for objection in case.objections {
+      <div class="objection">
+        <div class="row">
+          <strong>"{objection.by.name} complained"</strong>
+          if objection.by.id == @about.author.id { <span class="badge">"Wrote the sentence"</span> }
+          <RelativeTime class="muted" at={objection.made_at} is_past={true}/>
+        </div>
+        <p class="prose">{objection.reason}</p>
+      </div>
+    }
+    <DecisionForm case={case}/>
+  </article>
+}
+
+// The step, with the two before it and the two after.
+view AnswerContext(case: Case) {
+  if case.step is some(at) {
+    <ol>
+      for index, words in case.steps key index {
+        if (index - at).abs() > 2 { continue }
+        <li value={index + 1}><span class="sentence" class.used={index == at}>{words}</span></li>
+      }
+    </ol>
+  } else {
+    <p class="muted">"It's no longer in the answer. A ruling would still apply if it came back."</p>
+  }
+}
+
+table choice(verdict: Verdict) -> (Str, Str) {
+  :dismissed => ("Leave it", "Only those who complained read your reason.")
+  :noted     => ("Add context", "Your note goes on the step, which still earns credit.")
+  :struck    => ("Strike it", "The step is crossed out with your reason, and earns nothing.")
+}
+
+view DecisionForm(case: Case) {
+  live decision = calls.deciding_on(case)
+
+  <form
+    on.submit={
+      await Server.moderation.decide(@decision.seen, form)
+      toasts.show("Your decision is saved.", kind: :success)
+    }
+  >
+    <fieldset name="verdict" class="verdicts" aria-label="Your decision">
+      for verdict in Verdict.all {
+        (title, effect) = choice(verdict)
+        <label>
+          <input type="radio" name="verdict" value={verdict.name} aria-label={title} required/>
+          <span><strong>{title}</strong> <small class="muted">{effect}</small></span>
+        </label>
+      }
+    </fieldset>
+    <div><label>"Your note or reason" <textarea name="note" required></textarea></label></div>
+    <footer><button class="primary">"Decide"</button></footer>
+  </form>
+}

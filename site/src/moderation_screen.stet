@@ -1,0 +1,71 @@
+// The moderators' desk: the cases that wait, and the rulings that are in force.
+import calls
+import icons
+import widgets/dialog
+import ../../src/complaints { Quotation }
+import ../../src/moderation { Standing }
+import ./case_card { CaseCard }
+import ./complaints_screen { Quoted }
+import ./layout { Shell }
+import ./parts { Empty, Notice }
+import ./step_card { RulingNotice }
+
+view ModerationScreen() at "/moderation" in Shell {
+  live docket = await Server.moderation.docket()
+
+  <title>"Moderation"</title>
+  <main class="flow">
+    <header>
+      <hgroup>
+        <h1>"Moderation"</h1>
+        <p>"Does the step still say what its author meant?"</p>
+      </hgroup>
+      <a class="button" href="/people">"People"</a>
+    </header>
+    if @docket.for_others > 0 {
+      <Notice icon={icons.users} title="Another moderator is needed.">
+        "You have a part in {@docket.for_others.with_noun("waiting case", "waiting cases")}, which you can't read or decide."
+      </Notice>
+    }
+    if @docket.cases.is_empty() {
+      <Empty icon={icons.scale} title="Nothing for you to decide">
+        "When a member says that a step is out of context, it comes here."
+      </Empty>
+    }
+    for case in @docket.cases key key_of(case.about) { <CaseCard case={case}/> }
+    if not @docket.rulings.is_empty() {
+      <section class="stack">
+        <h2>"Rulings in force"</h2>
+        for standing in @docket.rulings key key_of(standing.about) {
+          <StandingCard standing={standing}/>
+        }
+      </section>
+    }
+  </main>
+}
+
+fn key_of(about: Quotation) -> Text {
+  "{about.question_id} {about.source.reply} {about.source.sentence}"
+}
+
+view StandingCard(standing: Standing) {
+  live decision = calls.deciding_on(standing)
+
+  <article class="card row standing">
+    <div class="stack">
+      <Quoted about={standing.about}/>
+      <RulingNotice ruling={standing.ruling}/>
+    </div>
+    <button
+      aria-label="Lift the ruling on “{standing.about.words}”"
+      on.click={
+        detail = "The step will be shown as the asker published it, and count as it did before."
+        if await dialog.confirm("Lift this ruling?", detail, accept: "Lift it") {
+          await Server.moderation.lift(@decision.seen)
+        }
+      }
+    >
+      "Lift"
+    </button>
+  </article>
+}
