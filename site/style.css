@@ -23,6 +23,9 @@ textarea.tall { min-height: 9rem }
 .listing h2 { font-size: 1.2rem; overflow-wrap: anywhere }
 .listing h2 a { color: inherit; text-decoration: none }
 .listing h2 a::after { content: ""; position: absolute; inset: 0 }
+.outcome { display: grid; flex: 0 1 19rem; gap: 0.5rem }
+.filters > input { flex: 0 1 18rem }
+.filters > select { width: auto }
 .listing:hover { border-color: var(--ring) }
 
 @media (max-width: 40rem) {

@@ -19,7 +19,7 @@ test "each route keeps users apart" with scenarios {
   access_test.run(play, set_up_users, [
     :shared("/_calls/account/join"),
     :shared("/_calls/reset/*"),
-    :shared("/_calls/questions/list"),
+    :shared("/_calls/listings/find"),
     :shared("/_calls/threads/get"),
     :shared("/_calls/threads/reply"),
     :shared_input("/_calls/complaints/make", "id"),

@@ -1,29 +1,9 @@
-// Asking questions, and finding them.
+// Asking a question, and editing or deleting it.
 import calls { Edit, Seen }
 import server/backend { Tx, User }
 import ./access
-import ./account { Member }
 import ./forum { Problem, Question }
 import ./state { State }
-
-pub data Listing { key id: Text, problem: Problem, asker: Member, asked_at: Moment }
-
-// `next` is what to pass as `before` for the following page, if there is one.
-pub data ListingPage { listings: List<Listing>, next: Text? }
-
-const page_size = 25
-
-// Gives the newest questions first.
-export query list(_user: User, db: State, before: Text?) -> ListingPage {
-  page = db.questions.all().reversed().page(before else "", page_size, (id, question) => Listing {
-    id,
-    problem: question.problem,
-    asker: account.member(db, question.asker_id),
-    asked_at: question.asked_at,
-  })
-
-  ListingPage { listings: page.items, next: page.next }
-}
 
 // Returns the new question's id.
 export mutation ask(user: User, edit db: State, edit tx: Tx, problem: Problem) -> Text {

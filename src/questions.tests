@@ -1,6 +1,7 @@
 import test_tabs { css }
 import server/scenarios { anonymous, kill, start }
 import ./account { joined }
+import ./listings { Filter }
 import ./main { play }
 import ./people { invited }
 import ./samples { asked }
@@ -37,22 +38,8 @@ test "a question is asked once, even if it's sent again after a restart" with sc
     kill()
     start([])
     _ = same_call.send(Server.questions.ask(samples.sunroof()))
-    expect ann.send(Server.questions.list(none)).listings.size == 1
-    expect anonymous().send(Server.questions.list(none)) fails e and e.kind is :signed_out
-  })
-}
-
-test "the second page starts where the first one ends" with scenarios, test_tabs {
-  play(() => {
-    ann = joined("ann")
-    for number in 1..=27 {
-      _ = ann.send(Server.questions.ask(Problem { ..samples.sunroof(), title: "Job {number}" }))
-    }
-
-    tab = ann.open_tab("/")
-    expect tab.texts(css(".listing h2")) == List.filled_by(25, i => "Job {27 - i}")
-    tab.click("Older questions")
-    expect tab.texts(css(".listing h2")) == ["Job 2", "Job 1"]
+    expect ann.send(Server.listings.find(Filter {}, none)).listings.size == 1
+    expect anonymous().send(Server.listings.find(Filter {}, none)) fails e and e.kind is :signed_out
   })
 }
 

@@ -5,6 +5,7 @@ import ./account
 import ./account_mail
 import ./answers
 import ./complaints
+import ./listings
 import ./moderation
 import ./people
 import ./questions
@@ -25,6 +26,7 @@ pub fn add(edit router: backend.Router) {
   account.add_routes(edit router)
   answers.add_routes(edit router)
   complaints.add_routes(edit router)
+  listings.add_routes(edit router)
   moderation.add_routes(edit router)
   people.add_routes(edit router)
   questions.add_routes(edit router)
