@@ -10,7 +10,7 @@
 }
 
 .brand { display: inline-flex; align-items: center; gap: 0.5rem; font: 700 1.2rem var(--font-heading); color: var(--primary-text); text-decoration: none }
-.me { display: flex; align-items: center; gap: 0.5rem; color: inherit; text-decoration: none }
+.person { display: flex; align-items: center; gap: 0.5rem; color: inherit; text-decoration: none }
 textarea.tall { min-height: 9rem }
 
 /* Questions */
@@ -136,6 +136,14 @@ blockquote > p { margin: 0; color: var(--foreground) }
 .verdicts > label:has(:checked) { border-color: var(--ring); background: var(--selected) }
 .verdicts small { display: block }
 .standing > .stack { flex: 1 1 18rem }
+
+/* Members */
+.member { color: inherit; text-decoration: none }
+.member:hover { text-decoration: underline }
+.profile { gap: 1rem; overflow-wrap: anywhere }
+.profile .avatar { width: 3.25rem; height: 3.25rem; font-size: 1.3rem }
+.contribution { --ink: var(--primary-text) }
+.quote { overflow-wrap: anywhere }
 
 /* Signing in */
 .sign-in { width: 100%; max-width: 24rem; margin-inline: auto }

@@ -20,6 +20,7 @@ test "each route keeps users apart" with scenarios {
     :shared("/_calls/account/join"),
     :shared("/_calls/reset/*"),
     :shared("/_calls/listings/find"),
+    :shared("/_calls/helpers/*"),
     :shared("/_calls/threads/get"),
     :shared("/_calls/threads/reply"),
     :shared_input("/_calls/complaints/make", "id"),

@@ -17,10 +17,11 @@ pub type UserName = Text
 pub type State {
   // By user id. Show these to others, and not email addresses.
   pub names: store.Table<Text, UserName> = store.Table(),
-  pub questions: store.Table<Text, Question> = store.Table(),  // by id
+  // by id
+  pub questions: store.Table<Text, Question, store.InMemory, QuestionIndexes> = store.Table(),
 
   // By the question's id, and the reply's number in that thread, which starts at 1.
-  pub replies: store.Table<(Text, Int), Reply> = store.Table(),
+  pub replies: store.Table<(Text, Int), Reply, store.InMemory, ReplyIndexes> = store.Table(),
 
   // By the question's id. The asker owns the row.
   pub drafts: store.Table<Text, Private<DraftAnswer>> = store.Table(),
@@ -36,6 +37,18 @@ pub State is store.Tables
 pub fn State.has_complained(self, user_id: Str, sentence: SentenceKey) -> Bool {
   (id, reply, index) = sentence
   @complaints.count_by(it => it.sentence_and_owner, (id, reply, index, user_id)) > 0
+}
+
+pub data QuestionIndexes { asker: store.Index<Text> }
+
+pub QuestionIndexes is store.Indexes<Text, Question> {
+  fn add_keys(edit self, _id: Text, question: Question) { @asker.add(question.asker_id) }
+}
+
+pub data ReplyIndexes { author: store.Index<Text> }
+
+pub ReplyIndexes is store.Indexes<(Text, Int), Reply> {
+  fn add_keys(edit self, _key: (Text, Int), reply: Reply) { @author.add(reply.author_id) }
 }
 
 pub type Complaints =

@@ -4,7 +4,9 @@ import site
 import ./account_screen
 import ./ask_screen
 import ./complaints_screen
+import ./helpers_screen
 import ./layout { Brand, Layout }
+import ./member_screen
 import ./moderation_screen
 import ./people_screen
 import ./questions_screen

@@ -3,7 +3,7 @@ import avatar { Avatar }
 import ../../src/answers { Procedure }
 import ../../src/credit { Share }
 import ../../src/threads { Thread }
-import ./parts { color_of }
+import ./parts { MemberLink, color_of }
 
 pub view CreditPanel(thread: Thread, answer: Procedure) {
   live counted = answer.shares.sum(share => share.steps)
@@ -20,7 +20,7 @@ pub view CreditPanel(thread: Thread, answer: Procedure) {
         <li class="share color-{color_of(thread, share.helper)}">
           <Avatar name={share.helper.name}/>
           <div>
-            <strong>{share.helper.name}</strong>
+            <strong><MemberLink member={share.helper}/></strong>
             <small class="muted">"{share.steps} of {@counted.with_noun("step", "steps")}"</small>
           </div>
           <span class="percent">"{share.percent}%"</span>

@@ -37,6 +37,17 @@ pub view Shell(children: view()) in Layout {
           <Icon name={icons.messages_square}/>
           "Questions"
         </a>
+        <a href="/helpers" aria-current={if @section == "helpers" { "page" }}>
+          <Icon name={icons.award}/>
+          "Helpers"
+        </a>
+        <a
+          href="/members/{@me.member.id}"
+          aria-current={if router.segments().get(1) == @me.member.id { "page" }}
+        >
+          <Icon name={icons.wrench}/>
+          "Your threads"
+        </a>
         <a href="/complaints" aria-current={if @section == "complaints" { "page" }}>
           <Icon name={icons.flag}/>
           "Complaints"
@@ -46,7 +57,7 @@ pub view Shell(children: view()) in Layout {
         }
       </nav>
       <div class="row">
-        <a class="me" href="/account" aria-label="Your account">
+        <a class="person" href="/account" aria-label="Your account">
           <Avatar name={@me.member.name}/>
           <span class="wide-only">{@me.member.name}</span>
         </a>

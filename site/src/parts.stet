@@ -4,6 +4,10 @@ import ../../src/account { Member }
 import ../../src/forum { Problem }
 import ../../src/threads { Thread }
 
+pub view MemberLink(member: Member) {
+  <a class="member" href="/members/{member.id}">{member.name}</a>
+}
+
 // The car, drawn as a number plate, and the part of it that the question is about.
 pub view CarTags(problem: Problem) {
   <div class="row car-tags">

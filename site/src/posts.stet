@@ -5,7 +5,7 @@ import widgets/dialog
 import widgets/relative_time { RelativeTime }
 import ../../src/forum { Source }
 import ../../src/threads { Post, Thread }
-import ./parts { Notice, color_of }
+import ./parts { MemberLink, Notice, color_of }
 
 // `sentence` draws one sentence, given its place and its words.
 pub view PostCard(thread: Thread, post: Post, sentence: view(Source, Text)) {
@@ -18,7 +18,7 @@ pub view PostCard(thread: Thread, post: Post, sentence: view(Source, Text)) {
   >
     <header class="row">
       <Avatar name={post.author.name}/>
-      <strong>{post.author.name}</strong>
+      <strong><MemberLink member={post.author}/></strong>
       if post.author.id == thread.asker.id {
         <span class="badge">"Asker"</span>
       }

@@ -8,7 +8,7 @@ import ../../src/questions
 import ../../src/threads { Thread }
 import ./answer_panel { AnswerPanel, NoAnswerYet }
 import ./layout { Shell }
-import ./parts { CarTags }
+import ./parts { CarTags, MemberLink }
 import ./posts { PostCard }
 import ./reply_form { ReplyForm }
 import ./step_card { step_number }
@@ -60,7 +60,8 @@ view QuestionHeader(thread: Thread) {
     <h1>{thread.problem.title}</h1>
     <div class="row">
       <p class="muted">
-        "{thread.asker.name} asked "
+        <MemberLink member={thread.asker}/>
+        " asked "
         <RelativeTime at={thread.asked_at} is_past={true}/>
         if thread.is_edited { " (edited)" }
       </p>
