@@ -11,6 +11,7 @@
 
 .brand { display: inline-flex; align-items: center; gap: 0.5rem; font: 700 1.2rem var(--font-heading); color: var(--primary-text); text-decoration: none }
 .person { display: flex; align-items: center; gap: 0.5rem; color: inherit; text-decoration: none }
+.narrow > form.card { max-width: none }
 textarea.tall { min-height: 9rem }
 
 /* Questions */
@@ -30,6 +31,8 @@ textarea.tall { min-height: 9rem }
 
 @media (max-width: 40rem) {
   .car-fields { grid-template-columns: 1fr }
+  .filters > [role=tablist] { flex-basis: 100% }
+  .filters > input { flex: 1 1 8rem }
 }
 
 /* Threads */
@@ -76,12 +79,14 @@ a.source:hover { text-decoration: underline }
 
 /* The answer */
 .flow > .answer { display: grid; grid-template-columns: minmax(0, 1fr) 20rem; gap: 0; padding: 0; border: 1px solid var(--primary); border-radius: var(--radius); background: var(--card) }
-.answer > header { grid-column: 1 / -1; margin: 0; padding: 0.9rem 1.5rem; border-radius: var(--radius) var(--radius) 0 0; background: var(--selected) }
+.answer > header { --gap: 0.85rem; grid-column: 1 / -1; margin: 0; padding: 0.9rem 1.5rem; border-radius: var(--radius) var(--radius) 0 0; background: var(--selected) }
+.answer hgroup { flex: 1 1 12rem }
 .answer > header > svg { width: 1.75rem; height: 1.75rem; color: var(--primary-text) }
 .answer h2 { font: 700 1.35rem var(--font-heading) }
 .steps { display: grid; align-content: start; gap: 1rem; margin: 0; padding: 1.5rem; list-style: none }
 .steps > li { margin: 0 }
-.step:target, .sentence:target { outline: 2px solid var(--ink); outline-offset: 2px }
+.step:target { outline: 2px solid var(--ink); outline-offset: 6px }
+.sentence:target { outline: 2px solid var(--ink) }
 .no-answer { max-width: 48rem; padding: 0.9rem 1.25rem; border: 1px dashed var(--input); border-radius: var(--radius); color: var(--muted-foreground) }
 .no-answer > p { flex: 1 1 14rem }
 
@@ -109,7 +114,7 @@ a.source:hover { text-decoration: underline }
 .pickable { cursor: pointer; text-decoration: underline dotted var(--input); text-underline-offset: 0.3em }
 .pickable:hover { background: var(--tint); text-decoration: underline solid var(--ink) }
 .pickable.used { text-decoration: none }
-.workbench > .draft { display: flex; flex-direction: column; position: sticky; top: 4.5rem; max-height: calc(100dvh - 5.5rem); padding: 1.25rem; border: 1px solid var(--border); border-radius: var(--radius); background: var(--muted) }
+.workbench > .draft { display: flex; flex-direction: column; position: sticky; top: 4.5rem; max-height: max(28rem, 100dvh - 11.5rem); padding: 1.25rem; border: 1px solid var(--border); border-radius: var(--radius); background: var(--muted) }
 .draft > ul { min-height: 6rem; overflow-y: auto }
 .draft .step { padding-block-start: 0.35rem }
 .draft .step-words { font-size: 1rem }
@@ -122,7 +127,8 @@ a.source:hover { text-decoration: underline }
 
 /* Complaints */
 .complain { color: var(--muted-foreground); font-size: 0.8rem }
-blockquote { margin: 0; overflow-wrap: anywhere }
+.complaint > p { margin: 0 }
+blockquote { margin: 0; padding-inline-start: 0.9rem; border-inline-start: 3px solid var(--border); overflow-wrap: anywhere }
 blockquote > p { margin: 0; color: var(--foreground) }
 .case form { max-width: none }
 .case h2 a { color: inherit }
@@ -141,11 +147,24 @@ blockquote > p { margin: 0; color: var(--foreground) }
 .member { color: inherit; text-decoration: none }
 .member:hover { text-decoration: underline }
 .profile { gap: 1rem; overflow-wrap: anywhere }
+.profile h1 { margin: 0 }
 .profile .avatar { width: 3.25rem; height: 3.25rem; font-size: 1.3rem }
+.tally-bar { display: inline-block; height: 0.6rem; margin-inline-end: 0.6rem; border-radius: 0.3rem; background: var(--chart-1) }
 .contribution { --ink: var(--primary-text) }
 .quote { overflow-wrap: anywhere }
 
 /* Signing in */
+.welcome { display: grid; grid-template-columns: minmax(0, 34rem) 24rem; align-content: center; justify-content: center; gap: 2rem 5rem; min-height: 100dvh; padding: 2rem 1.25rem }
+.welcome h1 { font-size: clamp(1.9rem, 5vw, 2.8rem); line-height: 1.1 }
+.welcome .sign-in { grid-area: 1 / 2 / 3; align-self: center }
+.pitch > p { font-size: 1.1rem }
+.example { margin: 0 }
+
+@media (max-width: 60rem) {
+  .welcome { grid-template-columns: minmax(0, 30rem) }
+  .welcome .sign-in { grid-area: auto; max-width: none }
+}
+
 .sign-in { width: 100%; max-width: 24rem; margin-inline: auto }
 .signed-out { visibility: hidden }
 .sign-in-again { width: 26rem; border: 0; background: none; box-shadow: none }
@@ -153,3 +172,11 @@ blockquote > p { margin: 0; color: var(--foreground) }
 .sign-in-again > .row { order: -1 }
 .sign-in-again::backdrop { background: var(--background) }
 fieldset[name=code] { display: contents }
+
+/* On paper, an answered thread is a sheet for the workshop: the job, the steps and their warnings. */
+@media print {
+  .answer ~ .thread, .reply-form, .complain, .question :is(button, .button), .answer > header > .end { display: none }
+  .flow > .answer { grid-template-columns: minmax(0, 1fr) }
+  .steps > li, .credit { break-inside: avoid }
+  .notice { border: 1px solid }
+}

@@ -22,6 +22,7 @@ pub view AnswerPanel(thread: Thread, answer: Procedure) {
       </hgroup>
       <div class="row end">
         if thread.is_mine { <AskerButtons id={thread.id} answer={answer}/> }
+        <button class="small" on.click={Window.print()}><Icon name={icons.printer}/>"Print"</button>
       </div>
     </header>
     <ol class="steps">

@@ -11,8 +11,8 @@ import ./moderation_screen
 import ./people_screen
 import ./questions_screen
 import ./reset_screens
-import ./sign_in { SignInForm }
 import ./thread_screen
+import ./welcome { Welcome }
 import ./workbench_screen
 
 const config = site.Config {}
@@ -20,14 +20,14 @@ const config = site.Config {}
 // This takes a screen's place if there's no such address, or if a query that the screen awaits is
 // refused.
 view ErrorPage(error: CallError) at else in Layout {
-  <main class="flow narrow">
-    <Brand/>
-    // If a session has just ended, the layout is already offering a sign-in.
-    if error.kind is :signed_out and not Server.session_ended {
-      <SignInForm/>
-    } else {
+  // If a session has just ended, the layout is already offering a sign-in.
+  if error.kind is :signed_out and not Server.session_ended {
+    <Welcome/>
+  } else {
+    <main class="flow narrow">
+      <Brand/>
       <h1>{error.message}</h1>
       <a href="/">"Go to the questions"</a>
-    }
-  </main>
+    </main>
+  }
 }

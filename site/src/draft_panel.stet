@@ -23,6 +23,18 @@ pub view DraftPanel(thread: Thread, bench: Workbench) {
     steps
   }
 
+  // The list scrolls to a new step, but stays put when one is removed.
+  live size = bench.steps.size
+  var last_size = bench.steps.size
+  var additions = 0
+
+  task count_additions {
+    restart on @size
+
+    if @size > @last_size { @additions += 1 }
+    @last_size = @size
+  }
+
   <section class="draft stack" aria-label="Your draft">
     <hgroup>
       <h2>"Put them in working order"</h2>
@@ -39,6 +51,7 @@ pub view DraftPanel(thread: Thread, bench: Workbench) {
         name={step => step.words}
         label="Steps"
         by_handle_only
+        follow={@additions}
         on.move={Server.workbench.move(thread.id, value)}
       >
         view row(step) {
@@ -61,19 +74,20 @@ view DraftStep(thread: Thread, step: ShownStep, number: Int) {
     <StepEditor id={thread.id} step={step} on.close={@is_editing = false}/>
   } else {
     <StepCard thread={thread} step={step} number={number}>
-      <span class="end"></span>
-      if step.source is none {
-        <button class="ghost small" aria-label="Edit step {number}" on.click={@is_editing = true}>
-          "Edit"
+      <div class="end">
+        if step.source is none {
+          <button class="ghost small" aria-label="Edit step {number}" on.click={@is_editing = true}>
+            "Edit"
+          </button>
+        }
+        <button
+          class="ghost small"
+          aria-label="Remove step {number}"
+          on.click={await Server.workbench.remove(thread.id, @decision.seen)}
+        >
+          "Remove"
         </button>
-      }
-      <button
-        class="ghost small"
-        aria-label="Remove step {number}"
-        on.click={await Server.workbench.remove(thread.id, @decision.seen)}
-      >
-        "Remove"
-      </button>
+      </div>
     </StepCard>
   }
 }

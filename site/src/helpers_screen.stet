@@ -11,6 +11,7 @@ view HelpersScreen() at "/helpers" in Shell {
     data_table.column("steps", "Credited steps"),
     data_table.column("answers", "Answers"),
   ]
+  live most = max(1, @tallies.first()?.steps else 1)
   live table = data_table.table(@tallies, tally => tally.id, @columns, default_sort: "-steps")
 
   <title>"Helpers"</title>
@@ -26,6 +27,10 @@ view HelpersScreen() at "/helpers" in Shell {
             <Avatar name={tally.name}/>
             <span>{tally.name}</span>
           </a>
+          "steps" => {
+            <span class="tally-bar wide-only" style.width="{tally.steps * 140 / @most}px"></span>
+            {tally.steps}
+          }
           else => "{@table.cell_text(tally, field)}"
         }
       }

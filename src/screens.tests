@@ -1,0 +1,55 @@
+// Looks at whole screens in a real browser.
+import test_tabs { css, open_tab }
+import server/scenarios
+import ./main { play }
+import ./people { invited }
+import ./samples { complaining, pick, publishing, solved_thread }
+import ./threads
+import ./account
+
+with scenarios
+
+test "a visitor who follows a link learns what the forum is, and nothing that's in it"
+    with test_tabs {
+  play(() => {
+    tab = open_tab("/questions/{solved_thread().0}")
+    expect tab.is_visible("Create an account") and tab.has_text(css("h1"), "the whole answer")
+    expect not tab.received_text().contains("Soak the rails.")
+  })
+}
+
+test "every screen fits a phone, even with a very long word" with test_tabs {
+  set_time_limit(3m)
+  play(() => {
+    ((id, ann, _, cy), (mo, _)) = (solved_thread(), invited("mo", :moderator))
+    _ = cy.send(Server.threads.reply(id, "Schiebedachführungsschiene".repeat(8)))
+    ann.send(pick(id, 3, 0))
+    ann.send(publishing(ann, id))
+    cy.send(complaining(id, 3, 0))
+
+    for (member, addresses) in [
+      (ann, "/ /ask /questions/{id} /questions/{id}/workbench /helpers /account"),
+      (cy, "/complaints /members/{cy.send(Server.account.me()).member.id}"),
+      (mo, "/moderation /people"),
+    ] {
+      tab = member.open_tab("/")
+      tab.resize(360, 740)
+      for address in addresses.words() {
+        tab.visit(address)
+        expect not tab.overflows_horizontally(css("main"))
+      }
+    }
+  })
+}
+
+test "a printed answer keeps its warnings and its credit, and leaves out the thread"
+    with test_tabs {
+  play(() => {
+    (id, _, bo, cy) = solved_thread()
+    cy.send(Server.threads.retract(id, 2, "There's no fuse."))
+    tab = bo.open_tab("/questions/{id}")
+    tab.set_printing(true)
+    expect tab.bounding_box(css("#step-1 .notice")).height > 0.0
+    expect tab.is_visible("Who helped") and not tab.is_visible("2 replies")
+  })
+}
