@@ -19,7 +19,7 @@ pub fn split(reply: Str) -> List<Sentence> {
   while at < text.size {
     invariant 0 <= at <= text.size and joined(sentences) == text.bytes[..at]
 
-    start = at + lead_size(text[at..], is_first: at == 0)
+    start = at + lead_size(text[at..])
     end = start + words_size(text[start..])
     sentences.push(Sentence { lead: text[at..start], words: text[start..end] })
     at = end
@@ -29,11 +29,10 @@ pub fn split(reply: Str) -> List<Sentence> {
 }
 
 // `rest` has no spaces at its end, so all that `trim` takes is from its start.
-fn lead_size(rest: Str, is_first: Bool) -> Int {
+fn lead_size(rest: Str) -> Int {
   words = unicode.trim(rest)
-  starts_line = is_first or rest[..rest.size - words.size].has('\n')
   (first_word, after) = words.cut('\n').0.cut(' ')
-  if starts_line and is_list_mark(first_word) and not unicode.trim(after else "").is_empty() {
+  if is_list_mark(first_word) and not unicode.trim(after else "").is_empty() {
     return rest.size - unicode.trim(words[first_word.size..]).size
   }
 

@@ -25,13 +25,12 @@ test "closing quotes and brackets stay with their sentence" {
     == [`It says "never oil."`, "(He means it.)", "Use wax."]
 }
 
-test "a list's marks aren't part of its sentences" {
-  expect split("1. Drain it.\n2) Refill it.\n- Test it. 5. It's fine") == [
+test "a list's marks aren't part of its sentences, even if it's all on one line" {
+  expect split("1. Drain it. 2. Flush it.\n3) Refill it.\n- Test it") == [
     Sentence { lead: "1. ", words: "Drain it." },
-    Sentence { lead: "\n2) ", words: "Refill it." },
-    Sentence { lead: "\n- ", words: "Test it." },
-    Sentence { lead: " ", words: "5." },
-    Sentence { lead: " ", words: "It's fine" },
+    Sentence { lead: " 2. ", words: "Flush it." },
+    Sentence { lead: "\n3) ", words: "Refill it." },
+    Sentence { lead: "\n- ", words: "Test it" },
   ]
   expect words_of("1972. That's the year.\n-") == ["1972.", "That's the year.", "-"]
 }
