@@ -9,19 +9,20 @@ import ./answers
 import ./complaints { Quotation }
 import ./forum { Complaint, ComplaintKey, Decision, Reason, Ruling, SentenceKey, Source, Verdict }
 import ./state { Complaints, State }
-import ./steps { ShownRuling }
+import ./steps { ShownRuling, ShownStep }
 
 pub data Objection { key id: Text, by: Member, reason: Text, made_at: Moment }
 
+pub data Neighbor { key number: Int, words: Text, is_disputed: Bool, is_retracted: Bool }
+
 // All that a decision rests on. `reply` is the context that the sentence came from, and `steps` is
-// the answer that it's in now. `step` is its index there, or none if the asker has taken it out.
+// the one that it's in now, which is empty if the asker has taken it out.
 pub data Case {
   about: Quotation,
   asker: Member,
   objections: List<Objection>,
   reply: List<Sentence>,
-  steps: List<Text>,
-  step: Int?,
+  steps: List<Neighbor>,
   ruling: ShownRuling?,
 }
 
@@ -73,10 +74,25 @@ fn case_about(db: State, user: User, sentence: SentenceKey) -> Case {
       Objection { id: key.id, by, reason: complaint.reason, made_at: complaint.made_at }
     }),
     reply: access.reply(db, id, number).sentences,
-    steps: answer.map(step => step.words),
-    step: answer.find_where(step => step.source == Source.at(sentence)),
+    steps: neighbors(answer, Source.at(sentence)),
     ruling: db.rulings.get(sentence).map(ruling => steps.show_ruling(db, ruling)),
   }
+}
+
+// The disputed step, with the two before it and the two after.
+fn neighbors(answer: [ShownStep], source: Source) -> List<Neighbor> {
+  at = answer.find_where(step => step.source == source) else return []
+  var found = List<Neighbor>()
+  for index in max(0, Int(at) - 2)..min(answer.size, at + 3) {
+    found.push(Neighbor {
+      number: index + 1,
+      words: answer[index].words,
+      is_disputed: index == at,
+      is_retracted: answer[index].retraction is not none,
+    })
+  }
+
+  found
 }
 
 fn standing(db: State, sentence: SentenceKey, ruling: Ruling) -> Standing {

@@ -191,3 +191,21 @@ test "a moderator is told of a case that needs someone else" with test_tabs {
     expect tab.count(css(".case")) == 0
   })
 }
+
+test "a case shows a retraction, and can be decided after the step has gone" with test_tabs {
+  play(() => {
+    ((id, ann, bo, cy), admin) = (solved_thread(), signed_in("admin"))
+    bo.send(complaining(id, 1, 0))
+    cy.send(Server.threads.retract(id, 2, "There's no fuse."))
+    tab = admin.open_tab("/moderation")
+    expect tab.texts(css(".contexts li"))
+      == ["Pull the fuse. Retracted", "Soak the rails.", "Cover the seats.", "Wait two days."]
+
+    ann.send(Server.answers.withdraw(id, Seen.of(answer_of(ann, id).published_at)))
+    expect becomes_true(5s, () => tab.has_text(css(".contexts"), "It's no longer in the answer."))
+    admin.send(deciding(admin, :struck))
+    expect ann.send(publishing(ann, id)) fails e and e.message.starts_with("Step 1 can't be")
+    ann.send(Server.workbench.remove(id, Seen.of(ann.send(Server.workbench.get(id)).steps[0])))
+    expect ann.send(publishing(ann, id)) fails e and e.message.starts_with("Step 1 can't be")
+  })
+}

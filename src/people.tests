@@ -57,3 +57,12 @@ test "an admin can disable another, even the first, but not themselves" with sce
     expect ann.send(Server.people.set_disabled(ann_id, true)) fails e and e.kind is :forbidden
   })
 }
+
+test "inviting someone who has already joined doesn't rename them" with scenarios {
+  play(() => {
+    ann = account.joined("ann")
+    renaming = Server.people.invite("Someone else", "ann@example.com", :member)
+    expect signed_in("admin").send(renaming) fails _
+    expect ann.send(Server.account.me()).member.name == "ann"
+  })
+}

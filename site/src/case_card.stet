@@ -41,17 +41,18 @@ pub view CaseCard(case: Case) {
   </article>
 }
 
-// The step, with the two before it and the two after.
 view AnswerContext(case: Case) {
-  if case.step is some(at) {
+  if case.steps.is_empty() {
+    <p class="muted">"It's no longer in the answer. A ruling would still apply if it came back."</p>
+  } else {
     <ol>
-      for index, words in case.steps key index {
-        if (index - at).abs() > 2 { continue }
-        <li value={index + 1}><span class="sentence" class.used={index == at}>{words}</span></li>
+      for step in case.steps {
+        <li value={step.number}>
+          <span class="sentence" class.used={step.is_disputed}>{step.words}</span>
+          if step.is_retracted { " " <span class="badge warning">"Retracted"</span> }
+        </li>
       }
     </ol>
-  } else {
-    <p class="muted">"It's no longer in the answer. A ruling would still apply if it came back."</p>
   }
 }
 
