@@ -10,23 +10,29 @@ import ./steps { ShownStep }
 pub data Procedure { steps: List<ShownStep>, shares: List<Share>, published_at: Moment }
 
 // Every screen that shows an answer gets it from here.
-pub fn procedure(db: State, id: Str, asker_id: Str) -> Procedure? {
+pub fn procedure(db: State, id: Str) -> Procedure? {
   claim (result is none) == (db.answers.row(id) is none)
-  claim if result is some(shown) and db.answers.row(id) is some(saved) {
-    shown.steps.size == saved.steps.size and every i in 0..saved.steps.size {
-      steps.is_faithful(db, id, asker_id, saved.steps[i], shown.steps[i])
-    }
-  }
-
-  claim if result is some(shown) { credit.is_fair(shown.steps, asker_id, shown.shares) }
+  claim if result is some(shown) { is_true_to_thread(db, id, shown) }
 
   answer = try db.answers.get(id)
+  asker_id = (db.questions.get(id) else panic("an answer goes when its question does")).asker_id
   shown = steps.show_all(db, id, asker_id, answer.steps)
   Procedure {
     steps: shown,
     shares: credit.shares(shown, asker_id),
     published_at: answer.published_at,
   }
+}
+
+// It has each saved step, in order, and the shares are right for those steps and this asker.
+spec fn is_true_to_thread(db: State, id: Str, shown: Procedure) -> Bool {
+  saved = db.answers.row(id) else return false
+  question = db.questions.row(id) else return false
+  shown.steps.size == saved.steps.size
+    and credit.is_fair(shown.steps, question.asker_id, shown.shares)
+    and every i in 0..saved.steps.size {
+      steps.is_faithful(db, id, question.asker_id, saved.steps[i], shown.steps[i])
+    }
 }
 
 // `seen` is the draft as the asker saw it, so they can't publish what another tab has changed, or

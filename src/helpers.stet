@@ -14,7 +14,7 @@ import ./steps { ShownStep }
 export query ranking(_user: User, db: State) -> List<Tally> {
   var tallies = Map<Text, Tally>()
   for id in db.answers.all().keys() {
-    for share in answers.procedure(db, id, access.question(db, id).asker_id)?.shares else [] {
+    for share in answers.procedure(db, id)?.shares else [] {
       Member { id: helper_id, name } = share.helper
       edit tally = tallies.get_or_insert(helper_id, Tally { id: helper_id, name })
       tally.steps += share.steps
@@ -63,7 +63,7 @@ fn first<T>(items: [T], limit: Size) -> [T] { items[..min(limit, items.size)] }
 fn contribution(db: State, member_id: Str, id: Str) -> Contribution? {
   question = access.question(db, id)
   if question.asker_id == member_id { return none }
-  answer = answers.procedure(db, id, question.asker_id)
+  answer = answers.procedure(db, id)
   Contribution {
     id,
     title: question.problem.title,

@@ -27,7 +27,7 @@ pub fn listing(db: State, id: Str, question: Question) -> Listing {
     asker: account.member(db, question.asker_id),
     asked_at: question.asked_at,
     replies: db.replies.count_under(id),
-    answer: answers.procedure(db, id, question.asker_id).map(answer => Summary {
+    answer: answers.procedure(db, id).map(answer => Summary {
       steps: answer.steps.size,
       doubtful: answer.steps.count(step => step.retraction is not none or step.is_struck()),
       shares: answer.shares,
@@ -66,7 +66,7 @@ export query find(_user: User, db: State, filter: Filter, before: Text?) -> List
 
 fn searchable_text(db: State, id: Str, question: Question) -> Text {
   Problem { title, story, make, model, year, area } = question.problem
-  steps = answers.procedure(db, id, question.asker_id)?.steps else []
+  steps = answers.procedure(db, id)?.steps else []
   car: Text = "{year.map(it => "{it}") else ""} {make.label} {model} {area.label}"
   "{car} {title} {story} {steps.map(step => step.words).join(" ")}"
 }

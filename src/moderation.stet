@@ -64,7 +64,7 @@ fn waiting_keys(db: State, sentence: SentenceKey) -> List<ComplaintKey> {
 fn case_about(db: State, user: User, sentence: SentenceKey) -> Case {
   (id, number, _) = sentence
   asker_id = access.question(db, id).asker_id
-  answer = answers.procedure(db, id, asker_id)?.steps else []
+  answer = answers.procedure(db, id)?.steps else []
   Case {
     about: complaints.quotation(db, sentence),
     asker: account.member(db, asker_id),

@@ -6,6 +6,8 @@ import ./main { play }
 import ./people { invited }
 import ./samples { asked }
 import ./threads
+import ./workbench
+import ./helpers
 
 test "a member asks a question, and is told what's missing first" with scenarios, test_tabs {
   play(() => {
@@ -80,5 +82,17 @@ test "nobody else can edit or delete a question" with scenarios, test_tabs {
       expect other.send(Server.questions.delete(id, Seen.of(problem))) fails e
         and e.kind is :forbidden
     }
+  })
+}
+
+test "deleting a question that its asker answered alone takes the answer too" with scenarios {
+  play(() => {
+    ann = joined("ann")
+    id = asked(ann)
+    ann.send(Server.workbench.add(id, "It was the fuse."))
+    ann.send(samples.publishing(ann, id))
+    ann.send(Server.questions.delete(id, Seen.of(samples.sunroof())))
+    expect ann.send(Server.helpers.ranking()).is_empty()
+    expect ann.send(Server.workbench.get(id)) fails e and e.kind is :not_found
   })
 }

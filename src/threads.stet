@@ -40,7 +40,7 @@ export query get(user: User, db: State, id: Text) -> Thread {
     asked_at: question.asked_at,
     is_edited: question.is_edited,
     is_mine: access.is_asker(user, question),
-    answer: answers.procedure(db, id, question.asker_id),
+    answer: answers.procedure(db, id),
     complained_of: complaints.waiting_in(db, user, id),
     posts: replies.map(((key, reply)) => Post {
       number: key.1,
