@@ -5,12 +5,12 @@ import server/two_worlds
 import ./account { joined, signed_in }
 import ./forum { Problem }
 import ./main { play }
+import ./moderation
 import ./people { invited }
-import ./samples
 import ./questions
+import ./samples
 import ./threads
 import ./workbench
-import ./moderation
 
 // This fails if a user can see or change what's another's, or use what's only for staff. It finds
 // each export by itself. What every member is meant to share is listed here.
@@ -78,8 +78,8 @@ fn set_up_users(name: Str) -> Customer {
   expect signed_out.post("/_calls/sign_out", "").status() == 204
   ((clerk, _), (leaver, leaver_id)) =
     (invited("clerk-{name}", :moderator), invited("left-{name}", :moderator))
-  take_part(user, name)
   complain(user, clerk, admin)
+  take_part(user, name)
   Customer {
     people: [user],
     staff: [copy admin, copy clerk],  // They may see every user's data.

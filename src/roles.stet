@@ -1,5 +1,5 @@
 // Each account has one role, which is saved as its rank (`user.role`). An export that takes `Staff`
-// in place of `User` refuses anyone whose rank is below the staff's.
+// in place of `User` refuses anyone whose rank is below a moderator's.
 import calls
 
 pub type Role = member | moderator | admin

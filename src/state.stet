@@ -17,7 +17,8 @@ pub type UserName = Text
 pub type State {
   // By user id. Show these to others, and not email addresses.
   pub names: store.Table<Text, UserName> = store.Table(),
-  // by id
+
+  // By id, which is the order that they were asked in.
   pub questions: store.Table<Text, Question, store.InMemory, QuestionIndexes> = store.Table(),
 
   // By the question's id, and the reply's number in that thread, which starts at 1.
@@ -76,7 +77,7 @@ pub const store_options: saved_state.Options = saved_state.Options {
     token_transport: :cookie,
     names: :confirmed_emails,
     // So that an admin who leaves can be removed by another. Any admin can then demote or disable
-    // the rest, so say that in your README.
+    // the rest.
     top_role: Role.admin.rank(),
   },
 }
