@@ -209,3 +209,24 @@ test "a case shows a retraction, and can be decided after the step has gone" wit
     expect ann.send(publishing(ann, id)) fails e and e.message.starts_with("Step 1 can't be")
   })
 }
+
+test "a strike counts as a warning but a note doesn't, and no step is counted twice"
+    with test_tabs {
+  play(() => {
+    ((id, ann, bo, _), admin) = (solved_thread(), signed_in("admin"))
+    for (sentence, verdict) in [(1, Verdict.noted), (2, Verdict.struck)] {
+      bo.send(complaining(id, 1, sentence))
+      admin.send(deciding(admin, verdict))
+    }
+
+    tab = ann.open_tab("/")
+    expect tab.is_visible("1 warning")
+    tab.visit("/questions/{id}/workbench")
+    expect tab.texts(css(".sentence.struck")) == ["Only then use heat."]
+
+    bo.send(Server.threads.retract(id, 1, "It scorches."))
+    tab.visit("/questions/{id}")
+    expect tab.texts(css(".uncounted li")) == ["1 step by ann, who asked", "3 retracted steps"]
+    expect tab.count(css("#step-5 .notice")) == 2
+  })
+}
