@@ -44,3 +44,16 @@ The brief is silent on these. Each has today's answer.
 15. A complaint is seen only by whoever made it, and by moderators who have no part in it.
 
 ## Other rules that a user would notice
+- A sentence ends at a full stop, a question mark, an exclamation mark or a line break, but not at a common abbreviation such as "e.g." or "z.B.". A list's numbers and bullets aren't part of it. The author sees the cuts before posting.
+- A retraction needs a reason, which everyone sees. The reply stays readable.
+- Changes to an answer stay in the draft until they're published. Withdrawing an answer takes away its credit, and keeps the draft.
+- A published step that's later retracted or struck stays, marked, until the asker removes it. After that it can't come back while it's retracted or struck.
+- An added step is refused if it's just a helper's sentence typed out, whatever its capitals. A paraphrase isn't caught, and nobody can complain about an added step.
+- A complaint has to be about a published step that isn't struck. A member can have one waiting for each sentence, and can complain again once it's decided.
+- One decision answers all the waiting complaints about a sentence. The moderator leaves the step, adds a note or strikes it, and always gives a reason. Only those who complained read the reason for leaving it.
+- A ruling stays with its sentence through any revision, until another replaces it or a moderator lifts it.
+- A moderator is told how many waiting cases they have a part in, so that they can find someone else to decide them, but not which those are.
+- The search finds questions that have all the words, in the car, the question or the published answer. It ignores capitals and accents.
+- An answer has up to 60 steps. A question's text or a reply has up to 6,000 characters, and an added step, a reason or a note has up to 600.
+- Two members may have the same name. Credit goes by account, and a name in a thread links to its member's page.
+- Nobody is mailed about replies or rulings. Members follow them under Your threads and Complaints.
