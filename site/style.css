@@ -11,8 +11,14 @@
 
 .brand { display: inline-flex; align-items: center; gap: 0.5rem; font: 700 1.2rem var(--font-heading); color: var(--primary-text); text-decoration: none }
 .person { display: flex; align-items: center; gap: 0.5rem; color: inherit; text-decoration: none }
+.person > .wide-only { max-width: 8rem; overflow: hidden; text-overflow: ellipsis; white-space: nowrap }
 .narrow > form.card { max-width: none }
 textarea.tall { min-height: 9rem }
+
+/* A tablet has the links in its top bar, which leaves no room for the names. */
+@media (48rem <= width < 72rem) {
+  .shell > header :is(.brand > span, .wide-only, nav svg) { display: none }
+}
 
 /* Questions */
 .plate { padding: 0.05rem 0.5rem; border: 1.5px solid var(--foreground); border-radius: 4px; background: var(--card); font-size: 0.78rem; font-weight: 700; letter-spacing: 0.06em; text-transform: uppercase; overflow-wrap: anywhere }

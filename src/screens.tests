@@ -42,6 +42,17 @@ test "every screen fits a phone, even with a very long word" with test_tabs {
   })
 }
 
+test "a moderator's top bar fits a window of any width" with test_tabs {
+  play(() => {
+    tab = invited("mo", :moderator).0.open_tab("/")
+    for width in [360, 640, 700, 768, 820, 1024, 1152] {
+      tab.resize(width, 740)
+      button = tab.bounding_box("Sign out")
+      expect button.x + button.width <= F64(width)
+    }
+  })
+}
+
 test "a printed answer keeps its warnings and its credit, and leaves out the thread"
     with test_tabs {
   play(() => {

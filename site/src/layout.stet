@@ -85,7 +85,9 @@ pub view Lobby(children: view()) in Layout {
 }
 
 pub view Brand() {
-  <a class="brand" href="/"><Icon name={icons.puzzle}/>"Pieced Together"</a>
+  <a class="brand" href="/" aria-label="Pieced Together">
+    <Icon name={icons.puzzle}/><span>"Pieced Together"</span>
+  </a>
 }
 
 // An input and its label. If what's typed is refused, Stet puts the reason after the label, inside
