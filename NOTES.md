@@ -1,13 +1,7 @@
 # Notes
 
 ## Open questions
-The brief is silent on these. Each has today's answer.
-
-- **Does a step that a moderator has struck earn credit?** No. The brief says that credit counts *only* unretracted steps by others, and not that it counts all of them. A step that only has a moderator's note still counts.
-- **Who may complain?** Any member but the asker, who can simply fix the answer. A reader may notice a dangerous misquote long after its author has left. The moderator is told if it's the author who complains.
-- **Is a share measured in steps or in words?** In steps. Each percentage is rounded by itself, so equal helpers always get equal figures, and three of them show 33% each.
-- **May visitors read the forum?** No, but anyone may join.
-- **Who removes spam?** Nobody yet. A moderator can disable the account, but what it wrote stays.
+None.
 
 ## Rules that must always hold
 
@@ -45,10 +39,15 @@ The brief is silent on these. Each has today's answer.
 
 ## Other rules that a user would notice
 - A sentence ends at a full stop, a question mark, an exclamation mark or a line break, but not at a common abbreviation such as "e.g." or "z.B.". A list's numbers and bullets aren't part of it. The author sees the cuts before posting.
+- Anyone may join, though only members can read the forum.
+- Nobody can remove spam. A moderator can disable the account, but what it wrote stays.
 - A retraction needs a reason, which everyone sees. The reply stays readable.
 - Changes to an answer stay in the draft until they're published. Withdrawing an answer takes away its credit, and keeps the draft.
 - A published step that's later retracted or struck stays, marked, until the asker removes it. After that it can't come back while it's retracted or struck.
 - An added step is refused if it's just a helper's sentence typed out, whatever its capitals. A paraphrase isn't caught, and nobody can complain about an added step.
+- A share is measured in steps, and not in words. Each percentage is rounded by itself, so three equal helpers show 33% each.
+- A struck step earns no credit, but one that only has a moderator's note still counts.
+- Any member may complain but the asker, who can simply fix the answer. The moderator is told if it's the sentence's author who complains.
 - A complaint has to be about a published step that isn't struck. A member can have one waiting for each sentence, and can complain again once it's decided.
 - One decision answers all the waiting complaints about a sentence. The moderator leaves the step, adds a note or strikes it, and always gives a reason. Only those who complained read the reason for leaving it.
 - A ruling stays with its sentence through any revision, until another replaces it or a moderator lifts it.
