@@ -1,8 +1,9 @@
 import test_tabs { css }
 import server/scenarios { becomes_true }
+import ./account { joined }
 import ./forum { Retraction }
 import ./main { play }
-import ./samples { pick, publishing, solved_thread }
+import ./samples { asked, pick, publishing, solved_thread }
 import ./threads
 
 // Each letter is a step's author, and a capital is a step that's retracted. The asker is "a".
@@ -47,6 +48,21 @@ test "the shares follow the answer, its retractions and its revisions" with scen
 
     cy.send(Server.threads.retract(id, 2, "There's no fuse."))
     expect becomes_true(5s, () => tab.is_visible("No step here earns credit."))
+  })
+}
+
+test "a sentence counts once, however many abbreviations it has" with scenarios, test_tabs {
+  play(() => {
+    ann = joined("ann")
+    id = asked(ann)
+    _ = joined("bo").send(Server.threads.reply(id, "Tighten to 18 ft. lbs. and no more."))
+    _ = joined("cy").send(Server.threads.reply(id, "Pull the fuse."))
+    tab = ann.open_tab("/questions/{id}/workbench")
+    for piece in tab.texts(css(".pickable")) { tab.click(piece) }
+    tab.click("Publish answer")
+    expect tab.texts(css(".share .percent")) == ["50%", "50%"]
+    expect tab.texts(css(".step-words"))
+      == ["Tighten to 18 ft. lbs. and no more.", "Pull the fuse."]
   })
 }
 

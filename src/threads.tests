@@ -25,6 +25,51 @@ test "a reply is previewed in sentences, and reaches the asker's open page" with
   })
 }
 
+test "the preview shows just the pieces that the asker can then borrow" with test_tabs {
+  play(() => {
+    (reply, pieces) = each(cut_replies)
+    ann = joined("ann")
+    address = "/questions/{asked(ann)}"
+    helper = joined("bo").open_tab(address)
+    helper.type("Your reply", reply)
+    expect helper.texts(css(".pieces li")) == pieces
+    helper.click("Post reply")
+    expect ann.open_tab("{address}/workbench").texts(css(".pickable")) == pieces
+  })
+}
+
+const cut_replies: List<(Text, List<Text>)> = [
+  (
+    "Wait 10 min. before you crank it. Then pull the fuse.",
+    ["Wait 10 min. before you crank it.", "Then pull the fuse."],
+  ),
+  (
+    "Tighten to 18 ft. lbs. and no more. Use Caramba, WD-40 etc. on the rails, but not on the felt.",
+    [
+      "Tighten to 18 ft. lbs. and no more.",
+      "Use Caramba, WD-40 etc. on the rails, but not on the felt.",
+    ],
+  ),
+  (
+    "Nimm z. B. Kriechöl, d. h. Caramba. Dann evtl. über Nacht warten.",
+    ["Nimm z. B. Kriechöl, d. h. Caramba.", "Dann evtl. über Nacht warten."],
+  ),
+  (
+    "Wait 10 min. (or longer) before you crank it. (It will smoke.) Turn it to max. Then wait.",
+    [
+      "Wait 10 min. (or longer) before you crank it.",
+      "(It will smoke.)",
+      "Turn it to max.",
+      "Then wait.",
+    ],
+  ),
+  (
+    "soak it. wait a day.\nstill stuck? use heat",
+    ["soak it. wait a day.", "still stuck?", "use heat"],
+  ),
+  ("1. drain it. 2. flush it.", ["drain it.", "flush it."]),
+]
+
 test "a reply is posted once, whatever the network does" with test_tabs {
   play(() => {
     ann = joined("ann")
