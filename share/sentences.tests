@@ -64,3 +64,87 @@ test "no sentence is empty, has spaces round it, or runs over two lines" (picks:
     expect unicode.trim(sentence.words) == sentence.words
   }
 }
+
+// ## Replies that are built from whole sentences, so that the right cuts are known
+
+type Letter = Char where it is 'a'..='z' | 'ä' | 'ö' | 'ü' | 'ß' | 'é' | 'µ'
+
+table Space | text: Str {
+  single    | " "
+  double    | "  "
+  tabbed    | " \t"
+  no_break  | " \u{a0}"
+}
+
+table Marks     | open: Str | close: Str {
+  bare          | ""        | ""
+  round         | "("       | ")"
+  padded        | "( "      | " )"
+  square        | "["       | "]"
+  curly         | "\{"      | "}"
+  angled        | "<"       | ">"
+  straight      | "\""      | "\""
+  apostrophes   | "'"       | "'"
+  english       | "“"       | "”"
+  english_inner | "‘"       | "’"
+  german        | "„"       | "“"
+  german_inner  | "‚"       | "‘"
+  guillemets    | "»"       | "«"
+  nested        | "(‹"      | "›)"
+}
+
+table TwoLetters  | first: Str | second: Str {
+  for_example     | "z."       | "B."
+  for_example_cap | "Z."       | "B."
+  that_is         | "d."       | "h."
+  that_is_cap     | "D."       | "H."
+}
+
+// Words that have a full stop among them, and yet go on with the sentence.
+type Phrase =
+  | shortened(word: List<Letter>, space: Space, marks: Marks, initial: Letter)
+  | two_letters(letters: TwoLetters, space: Space)
+
+fn Phrase.text(self) -> Text {
+  match self {
+    :shortened(word, space, marks, initial) => {
+      short = word.map(letter => "{letter}").join("")
+      " {short}.{space.text}{marks.open}{initial}l{marks.close}"
+    }
+    :two_letters(letters, space) => " {letters.first}{space.text}{letters.second} Caramba"
+  }
+}
+
+// How one sentence ends, what comes before the next, and the word that begins that one.
+table Boundary   | last: Str | between: Str | first: Str {
+  capital        | "it."     | " "          | "Oil"
+  umlaut         | "min."    | " "          | "Öl"
+  number         | "it."     | " "          | "20"
+  bracket        | "(it.)"   | " "          | "(Oil)"
+  quotation      | "it."     | " "          | "„Öl“"
+  symbol         | "it."     | " "          | "ⓑ"
+  plan_b         | "B."      | " "          | "Oil"
+  gear           | "D."      | " "          | "Heat"
+  question       | "it?"     | " "          | "oil"
+  exclamation    | "(it!)"   | " "          | "oil"
+  line           | "it."     | "\n"         | "oil"
+  windows_line   | "it."     | " \r\n"      | "oil"
+  broken_letters | "z."      | "\n"         | "B"
+  numbered       | "it."     | " 2. "       | "oil"
+  bullet         | "it."     | " - "        | "oil"
+}
+
+test "a reply is cut between its sentences, and nowhere else" (
+  parts: List<(List<Phrase>, Boundary)>,
+) {
+  var reply = "", written = List<Text>(), first = "Soak"
+  for (phrases, boundary) in parts {
+    middle = phrases.map(phrase => phrase.text()).join("")
+    sentence = "{first}{middle} {boundary.last}"
+    reply += sentence + boundary.between
+    written.push(sentence)
+    first = boundary.first
+  }
+
+  expect words_of(reply + first) == written + [first]
+}
