@@ -17,12 +17,12 @@ None.
 ### Questions and replies
 1. Nobody writes in someone else's name.
 2. Only its asker can edit or delete a question, and it can't be deleted once someone has replied.
-3. A reply is never reworded, deleted or given to another author, by anyone.
+3. A reply is never reworded, deleted or given to another author, by anyone. It keeps the cuts that it was posted with, so a new rule for cutting never changes a step's wording, author or credit.
 4. Only its author can retract a reply, and a retraction is final.
 
 ### The answer
 5. Only the asker can build, publish or withdraw the answer, and nobody else sees their draft.
-6. A borrowed step is one whole sentence of a reply in the same thread, shown in its exact wording and under its author's name.
+6. A borrowed step is one whole sentence of a reply in the same thread, shown in its exact wording and under its author's name. The preview shows that author exactly the pieces that can be borrowed. README.md says where a reply is cut.
 7. No sentence is in an answer twice.
 8. Every step that's taken from a retracted reply shows a warning.
 9. A sentence that has been retracted or struck can't be newly put in an answer.
@@ -38,7 +38,6 @@ None.
 15. A complaint is seen only by whoever made it, and by moderators who have no part in it.
 
 ## Other rules that a user would notice
-- A sentence ends at a full stop, a question mark, an exclamation mark or a line break, but not at a common abbreviation such as "e.g." or "z.B.". A list's numbers and bullets aren't part of it. The author sees the cuts before posting.
 - Anyone may join, though only members can read the forum.
 - Nobody can remove spam. A moderator can disable the account, but what it wrote stays.
 - A retraction needs a reason, which everyone sees. The reply stays readable.

@@ -51,22 +51,52 @@ fn words_size(rest: Str) -> Int {
   var size = 0
   for word in line.split(' ') {
     size += word.size
-    if ends_sentence(word, following: line[size..].trim()) { break }
+    if ends_sentence(word, so_far: line[..size], following: line[size..].trim()) { break }
     size = min(size + 1, line.size)
   }
 
   unicode.trim(line[..size]).size
 }
 
-fn ends_sentence(word: Str, following: Str) -> Bool {
+// `so_far` is the sentence up to the end of `word`, and `following` is the rest of its line.
+fn ends_sentence(word: Str, so_far: Str, following: Str) -> Bool {
   bare = without_brackets(word)
   if bare.ends_with("!") or bare.ends_with("?") { return true }
   stem = (bare.strip_suffix(".") else return false).lower_ascii()
-  if abbreviations.has(stem) { return false }
+  if abbreviations.has(stem) or begins_with_small_letter(following) { return false }
+  if is_in_spaced_abbreviation(so_far, following) { return false }
 
   // "No. 3" and "max. 20" go on, but "Turn it to max. Then wait." doesn't.
   is_before_number = following.bytes.first()?.is_digit() == true
   not (is_before_number and before_numbers.has(stem))
+}
+
+fn begins_with_small_letter(text: Str) -> Bool {
+  var words = unicode.split_prefix_where(text, c => c.is_space() or can_open(c)).1
+  words.next_char() is some(first) and unicode.category(first) is :lowercase_letter
+}
+
+// Any quotation mark can open, since German writes »so« where French writes «so».
+fn can_open(c: Char) -> Bool {
+  c is '"' | '\'' | '<'
+    or unicode.category(c) is :open_punctuation | :initial_punctuation | :final_punctuation
+}
+
+// Whether `so_far` ends at either full stop of "z. B." or "d. h.".
+fn is_in_spaced_abbreviation(so_far: Str, following: Str) -> Bool {
+  (earlier, word) = unicode.split_suffix_where(so_far, c => not c.is_space())
+  previous = unicode.split_suffix_where(unicode.trim(earlier), c => not c.is_space()).1
+  next = unicode.split_prefix_where(unicode.trim(following), c => not c.is_space()).0
+  are_abbreviation(previous, word) or are_abbreviation(word, next)
+}
+
+fn are_abbreviation(first: Str, second: Str) -> Bool {
+  (letter_and_stop(first), letter_and_stop(second)) is ("z.", "b.") | ("d.", "h.")
+}
+
+// This drops what's round it, as in "(z." or "h.,".
+fn letter_and_stop(word: Str) -> Text {
+  unicode.trim_where(word, c => c != '.' and unicode.is_punctuation_or_symbol(c)).lower_ascii()
 }
 
 const abbreviations: List<Text> = [

@@ -1,8 +1,8 @@
 fn words_of(reply: Str) -> List<Text> { split(reply).map(sentence => sentence.words) }
 
 test "a sentence ends at a full stop, a question mark, an exclamation mark or a line break" {
-  expect words_of("Is it stuck? Soak it.  don't force it!\r\nWait a day\n\nGood luck")
-    == ["Is it stuck?", "Soak it.", "don't force it!", "Wait a day", "Good luck"]
+  expect words_of("Is it stuck? Soak it.  Don't force it!\r\nWait a day\n\nGood luck")
+    == ["Is it stuck?", "Soak it.", "Don't force it!", "Wait a day", "Good luck"]
 }
 
 test "measures, part numbers and abbreviations stay in one piece" {
@@ -18,6 +18,22 @@ test "measures, part numbers and abbreviations stay in one piece" {
 
 test "a word that's only short before a number can end a sentence" {
   expect words_of("No. Turn it to max. Then wait.") == ["No.", "Turn it to max.", "Then wait."]
+}
+
+test "z. B. and d. h. go on, however they're spaced or punctuated" {
+  sentence = each(
+    "Nimm Kriechöl (z. B. Caramba).",
+    "Nimm z.\u{202f}B. Caramba.",
+    "D.\u{a0}h. Caramba hilft.",
+    "D. H., Caramba hilft.",
+  )
+  expect words_of("{sentence} Then rest.") == [sentence, "Then rest."]
+}
+
+test "a full stop before a capital or a number is a cut, even if the sentence goes on" {
+  expect words_of("Am 3. Zylinder") == ["Am 3.", "Zylinder"]
+  expect words_of("Add 2 oz. ATF.") == ["Add 2 oz.", "ATF."]
+  expect words_of("Use 18 ft. lbs. (24 Nm).") == ["Use 18 ft. lbs.", "(24 Nm)."]
 }
 
 test "closing quotes and brackets stay with their sentence" {
@@ -54,6 +70,8 @@ const pieces: List<Text> = [
   "ö",
   "no",
   "e.g",
+  "z.",
+  "B.",
   "Oil",
 ]
 
