@@ -1,9 +1,14 @@
 import test_tabs { css }
+import server/backend { fake_user }
+import server/private_rows { Private }
 import server/scenarios { becomes_true, kill, start, wait }
+import ../share/sentences { Sentence }
+import ./forum { DraftAnswer, Question, Reply }
 import ./main { play }
 import ./people { invited }
 import ./samples { pick, publishing, solved_thread, sunroof_thread }
 import ./threads
+import ./workbench
 
 with scenarios
 
@@ -114,4 +119,31 @@ test "nobody else can publish or withdraw the answer" {
       }
     }
   })
+}
+
+test "a reply that was cut by an earlier rule keeps its pieces, its steps and its credit" {
+  var db = State {}
+  saved_at = Moment.epoch()
+  pieces = [
+    Sentence { lead: "", words: "Wait 10 min." },
+    Sentence { lead: " ", words: "before you crank it." },
+  ]
+  first = Step { id: "1", content: :borrowed(Source { reply: 1, sentence: 0 }) }
+  second = Step { id: "2", content: :borrowed(Source { reply: 1, sentence: 1 }) }
+  question = Question { asker_id: "ann", asked_at: saved_at, problem: samples.sunroof() }
+  db.questions.insert("roof", question)
+  db.replies.insert(("roof", 1), Reply { author_id: "bo", posted_at: saved_at, sentences: pieces })
+  db.answers.insert("roof", Answer { steps: [first], published_at: saved_at })
+  db.drafts.insert("roof", Private("ann", DraftAnswer { steps: [first, second] }))
+
+  thread = threads.get(fake_user("ann"), db, "roof")
+  answer = thread.answer else never
+  expect thread.posts[0].sentences == pieces
+  expect answer.steps.map(step => "{step.author.id}: {step.words}") == ["bo: Wait 10 min."]
+  expect answer.shares.map(share => "{share.helper.id} {share.percent}%") == ["bo 100%"]
+
+  draft = workbench.get(fake_user("ann"), db, "roof")
+  expect draft.steps.map(step => "{step.author.id}: {step.words}")
+    == ["bo: Wait 10 min.", "bo: before you crank it."]
+  expect draft.shares.map(share => "{share.helper.id} {share.steps}") == ["bo 2"]
 }
