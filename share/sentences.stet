@@ -62,7 +62,7 @@ fn words_size(rest: Str) -> Int {
 fn ends_sentence(word: Str, so_far: Str, following: Str) -> Bool {
   bare = without_brackets(word)
   if bare.ends_with("!") or bare.ends_with("?") { return true }
-  stem = (bare.strip_suffix(".") else return false).lower_ascii()
+  stem = unicode.trim(bare.strip_suffix(".") else return false).lower_ascii()
   if abbreviations.has(stem) or begins_with_small_letter(following) { return false }
   if is_in_spaced_abbreviation(so_far, following) { return false }
 

@@ -30,6 +30,11 @@ test "z. B. and d. h. go on, however they're spaced or punctuated" {
   expect words_of("{sentence} Then rest.") == [sentence, "Then rest."]
 }
 
+test "a tab or a no-break space doesn't hide the abbreviation that follows it" {
+  sentence = "Use oil etc. {each("\t", "\u{a0}")}e.g. Caramba."
+  expect words_of(sentence) == [sentence]
+}
+
 test "a full stop before a capital or a number is a cut, even if the sentence goes on" {
   expect words_of("Am 3. Zylinder") == ["Am 3.", "Zylinder"]
   expect words_of("Add 2 oz. ATF.") == ["Add 2 oz.", "ATF."]
