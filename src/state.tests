@@ -1,5 +1,6 @@
 // These tests break each rule on purpose. The mutations never do, so nothing else would notice if a
-// rule were weakened or removed.
+// rule were weakened or removed. Each names the rule that has to refuse, so that another rule can't
+// cover for it.
 import ../share/sentences
 import ./forum { Decision, Retraction, Source, Step, Steps }
 import ./samples
@@ -29,53 +30,65 @@ fn retracted(reply: Reply, reason: Str = "It was wrong.") -> Reply {
   Reply { ..reply, retraction: Retraction { reason, retracted_at: Moment.epoch() } }
 }
 
-// Returns whether the rules let `user_id` make this edit. Anyone whose id starts with "mod" is a
-// moderator.
-fn is_allowed(user_id: Str, make_edit: fn(edit State)) -> Bool {
+// Gives the name of the first rule that `user_id` would break by this edit, or none if it's
+// allowed. Anyone whose id starts with "mod" is a moderator.
+fn broken_by(user_id: Str, make_edit: fn(edit State)) -> Text? {
   role = if user_id.starts_with("mod") { Role.moderator } else { Role.member }
-  is_allowed_from(sample_state(), user_id, role, make_edit)
+  broken_from(sample_state(), user_id, role, make_edit)
 }
 
-fn is_allowed_from(before: State, user_id: Str, role: Role, make_edit: fn(edit State)) -> Bool {
+fn broken_from(before: State, user_id: Str, role: Role, make_edit: fn(edit State)) -> Text? {
   var after = copy before, tx = saved_state.fake_tx(user_id, Moment.epoch(), role.rank())
   make_edit(edit after)
   saved_state.run_rules(before, after, edit tx)
-  tx.broken_rule is none
+  tx.broken_rule.map(broken => "{broken.text()}")
 }
 
 test "only a moderator can set someone else's name" {
-  expect is_allowed(each("ann", "mod"), db => db.names.put("ann", "Ann"))
-  expect not is_allowed("bo", db => db.names.put("ann", "Ann"))
+  rule = "only a moderator can set someone else's name"
+  expect broken_by(each("ann", "mod"), db => db.names.put("ann", "Ann")) is none
+  expect broken_by("bo", db => db.names.put("ann", "Ann")) == rule
 }
 
 test "only its asker can write, edit or delete a question" {
+  rule = "only its asker can write, edit or delete a question"
   other = each("bo", "mod")
-  expect is_allowed("ann", db => db.questions.put("new", question_by("ann")))
-  expect not is_allowed(other, db => db.questions.put("new", question_by("ann")))
-  expect not is_allowed(other, db => db.questions.put("roof", question_by(other)))
-  expect not is_allowed("ann", db => db.questions.put("roof", question_by("bo")))
-  expect not is_allowed(other, db => db.questions.remove("quiet"))
+  expect broken_by("ann", db => db.questions.put("new", question_by("ann"))) is none
+  expect broken_by(other, db => db.questions.put("new", question_by("ann"))) == rule
+  expect broken_by(other, db => db.questions.put("roof", question_by(other))) == rule
+  expect broken_by("ann", db => db.questions.put("roof", question_by("bo"))) == rule
+  expect broken_by(other, db => db.questions.remove("quiet")) == rule
 }
 
 test "only its author can write or retract a reply" {
+  rule = "only its author can write or retract a reply"
   other = each("ann", "mod")
-  expect is_allowed("bo", db => db.replies.put(("roof", each(1, 3)), retracted(reply_by("bo"))))
-  expect not is_allowed(other, db => db.replies.put(("roof", 3), reply_by("bo")))
-  expect not is_allowed(other, db => db.replies.put(("roof", 1), retracted(reply_by("bo"))))
+  expect broken_by("bo", db => db.replies.put(("roof", each(1, 3)), retracted(reply_by("bo"))))
+    is none
+  expect broken_by(other, db => db.replies.put(("roof", 3), reply_by("bo"))) == rule
+  expect broken_by("bo", db => db.replies.put(("roof", 1), reply_by("cy"))) == rule
+  expect broken_by(other, db => db.replies.put(("roof", 1), retracted(reply_by("bo")))) == rule
 }
 
 test "a reply keeps its wording and author, and a retraction is final" {
-  expect not is_allowed("bo", db => db.replies.put(("roof", 1), reply_by("bo", "Burn it.")))
-  expect not is_allowed("bo", db => db.replies.put(("roof", 1), reply_by("cy")))
-  expect not is_allowed("bo", db => db.replies.remove(("roof", 1)))
-  expect not is_allowed("cy", db => db.replies.put(("roof", 2), reply_by("cy")))
-  expect not is_allowed("cy", db => db.replies.put(("roof", 2), retracted(reply_by("cy"), "Oh.")))
+  rule = "a reply keeps its wording and author, and a retraction is final"
+  expect broken_by("bo", db => db.replies.put(("roof", 1), reply_by("bo", "Burn it."))) == rule
+  expect broken_by("bo", db => db.replies.remove(("roof", 1))) == rule
+  expect broken_by("cy", db => db.replies.put(("roof", 2), reply_by("cy"))) == rule
+  expect broken_by("cy", db => db.replies.put(("roof", 2), retracted(reply_by("cy"), "Oh.")))
+    == rule
+
+  // The rule above is the first to refuse a new author, so this one is asked directly.
+  var handed_over = sample_state()
+  handed_over.replies.put(("roof", 1), reply_by("cy"))
+  expect not rules.replies_stay_as_written(sample_state(), handed_over)
 }
 
 test "a question that has replies stays" {
-  expect is_allowed("ann", db => db.questions.remove("quiet"))
-  expect not is_allowed("ann", db => db.questions.remove("roof"))
-  expect not is_allowed("bo", db => db.replies.put(("missing", 1), reply_by("bo")))
+  rule = "a question that has replies stays"
+  expect broken_by("ann", db => db.questions.remove("quiet")) is none
+  expect broken_by("ann", db => db.questions.remove("roof")) == rule
+  expect broken_by("bo", db => db.replies.put(("missing", 1), reply_by("bo"))) == rule
 }
 
 fn borrowed(reply: Int, sentence: Int) -> Step {
@@ -87,9 +100,10 @@ fn draft_by(owner: Str) -> Private<DraftAnswer> {
 }
 
 test "only the asker has a draft, and only they can change it" {
-  expect is_allowed("ann", db => db.drafts.put("roof", draft_by("ann")))
-  expect not is_allowed("ann", db => db.drafts.put("roof", draft_by("bo")))
-  expect not is_allowed("bo", db => db.drafts.put("roof", draft_by(each("ann", "bo"))))
+  rule = "only the asker has a draft, and only they can change it"
+  expect broken_by("ann", db => db.drafts.put("roof", draft_by("ann"))) is none
+  expect broken_by("ann", db => db.drafts.put("roof", draft_by("bo"))) == rule
+  expect broken_by("bo", db => db.drafts.put("roof", draft_by(each("ann", "bo")))) == rule
 }
 
 test "no sentence is in a list of steps twice" {
@@ -101,19 +115,20 @@ test "no sentence is in a list of steps twice" {
 fn answer_of(steps: Steps) -> Answer { Answer { steps, published_at: Moment.epoch() } }
 
 test "only the asker can publish or withdraw the answer" {
+  rule = "only the asker can publish or withdraw the answer"
   user = each("ann", "bo", "mod")
-  expect is_allowed(user, db => db.answers.put("roof", answer_of([borrowed(1, 1)])))
-    == (user == "ann")
-  expect is_allowed(user, db => db.answers.remove("roof")) == (user == "ann")
+  refusal: Text? = if user == "ann" { none } else { rule }
+  expect broken_by(user, db => db.answers.put("roof", answer_of([borrowed(1, 1)]))) == refusal
+  expect broken_by(user, db => db.answers.remove("roof")) == refusal
 }
 
 test "an answer only takes in sentences that are in its thread, and still stand" {
-  expect is_allowed("ann", db => db.answers.put("roof", answer_of([
-    borrowed(2, 0), borrowed(1, 2),
-  ])))
+  rule = "an answer only takes in sentences that are in its thread, and still stand"
+  expect broken_by("ann", db => db.answers.put("roof", answer_of([borrowed(2, 0), borrowed(1, 2)])))
+    is none
   unfit = each(borrowed(2, 1), borrowed(1, 3), borrowed(1, -1), borrowed(3, 0))
-  expect not is_allowed("ann", db => db.answers.put("roof", answer_of([borrowed(1, 0), unfit])))
-  expect not is_allowed("ann", db => db.answers.put("quiet", answer_of([borrowed(1, 0)])))
+  expect broken_by("ann", db => db.answers.put("roof", answer_of([borrowed(1, 0), unfit]))) == rule
+  expect broken_by("ann", db => db.answers.put("quiet", answer_of([borrowed(1, 0)]))) == rule
 }
 
 fn complaint_key(id: Str) -> ComplaintKey {
@@ -125,14 +140,13 @@ fn complaint_by(owner: Str, reason: Str = "It misleads.") -> Private<Complaint> 
 }
 
 test "a complaint is made in one's own name, and stays as it was made" {
-  expect is_allowed("cy", db => db.complaints.put(complaint_key("2"), complaint_by("cy")))
-  expect not is_allowed("cy", db => db.complaints.put(complaint_key("2"), complaint_by("bo")))
+  rule = "a complaint is made in one's own name, stays as it was made, and is decided once"
+  expect broken_by("cy", db => db.complaints.put(complaint_key("2"), complaint_by("cy"))) is none
+  expect broken_by("cy", db => db.complaints.put(complaint_key("2"), complaint_by("bo"))) == rule
   user = each("di", "ann", "mod")
-  expect not is_allowed(
-    user,
-    db => db.complaints.put(complaint_key("1"), complaint_by("di", "Eh.")),
-  )
-  expect not is_allowed(user, db => db.complaints.remove(complaint_key("1")))
+  expect broken_by(user, db => db.complaints.put(complaint_key("1"), complaint_by("di", "Eh.")))
+    == rule
+  expect broken_by(user, db => db.complaints.remove(complaint_key("1"))) == rule
 }
 
 fn decided(owner: Str, verdict: forum.Verdict) -> Private<Complaint> {
@@ -145,37 +159,40 @@ fn strike() -> Ruling {
 }
 
 test "a complaint starts undecided, keeps its owner, and is decided once" {
-  expect not is_allowed("cy", db => db.complaints.put(complaint_key("2"), decided("cy", :struck)))
-  expect not is_allowed("mod", db => db.complaints.put(complaint_key("1"), decided("cy", :struck)))
+  rule = "a complaint is made in one's own name, stays as it was made, and is decided once"
+  expect broken_by("cy", db => db.complaints.put(complaint_key("2"), decided("cy", :struck)))
+    == rule
+  expect broken_by("mod", db => db.complaints.put(complaint_key("1"), decided("cy", :struck)))
+    == rule
 
   var before = sample_state()
   before.complaints.put(complaint_key("1"), decided("di", :struck))
   changed = each(decided("di", :dismissed), complaint_by("di"))
-  expect not is_allowed_from(before, "mod", :moderator, db => {
+  expect broken_from(before, "mod", :moderator, db => {
     db.complaints.put(complaint_key("1"), changed)
-  })
+  }) == rule
 }
 
 test "only a moderator who has no part in it can decide a complaint or change a ruling" {
+  rule = "only a moderator who has no part in it can decide a complaint or change a ruling"
   (user, role) = (each("ann", "bo", "cy", "di"), each(Role.member, Role.moderator, Role.admin))
-  is_impartial = user == "cy" and role is not :member
+  refusal: Text? = if user == "cy" and role is not :member { none } else { rule }
   var before = sample_state()
-  expect is_impartial == is_allowed_from(before, user, role, db => {
+  expect refusal == broken_from(before, user, role, db => {
     db.complaints.put(complaint_key("1"), decided("di", :dismissed))
   })
 
-  expect is_impartial
-    == is_allowed_from(before, user, role, db => db.rulings.put(("roof", 1, 0), strike()))
+  expect refusal == broken_from(before, user, role, db => db.rulings.put(("roof", 1, 0), strike()))
 
   before.rulings.put(("roof", 1, 0), strike())
-  expect is_impartial
-    == is_allowed_from(before, user, role, db => db.rulings.remove(("roof", 1, 0)))
+  expect refusal == broken_from(before, user, role, db => db.rulings.remove(("roof", 1, 0)))
 }
 
 test "an answer doesn't take in a sentence that's struck" {
+  rule = "an answer only takes in sentences that are in its thread, and still stand"
   var before = sample_state()
   before.rulings.put(("roof", 1, 1), strike())
-  expect not is_allowed_from(before, "ann", :member, db => {
+  expect broken_from(before, "ann", :member, db => {
     db.answers.put("roof", answer_of([borrowed(1, 1)]))
-  })
+  }) == rule
 }
