@@ -25,7 +25,7 @@ Proved for every mutation, and checked again at each save (src/rules.stet):
 - A reply is never reworded, deleted or given to another author. Only its author can retract it, and that's final.
 - Only the asker can change their question, their draft or their answer, and a question that has replies stays.
 - An answer only takes in sentences that are in its thread, and aren't retracted or struck.
-- A complaint is never reworded or deleted, and is decided once. Only a moderator can do that or change a ruling, and not one who asked, wrote the sentence or complained. Finding who has complained is only tested.
+- A complaint is never reworded or deleted, and is decided once. Only a moderator can do that or change a ruling, and not one who asked, wrote the sentence or complained.
 
 Proved of the functions that the screens get their data from:
 - Cutting a reply into sentences loses, adds and moves nothing, but for the spaces at its ends. Where the cuts fall is only tested.

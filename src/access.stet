@@ -71,7 +71,7 @@ pub fn own_complaints(db: State, user: User) -> List<(ComplaintKey, Complaint)> 
 pub fn complaint(db: State, user: User, key: ComplaintKey) -> (Text, Complaint)? {
   claim if result is not none {
     db.complaints.row(key)?.owner == some(user.id)
-      or rules.is_impartial(db, user.id, user.role, key.about())
+      or rules.is_impartial(db, user.id, user.role, rules.sentence_of(key))
   }
 
   stored = try db.complaints.get(key)

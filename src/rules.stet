@@ -1,7 +1,7 @@
 // The rules that every change to the saved data has to follow. state.stet enforces each one, and
 // state.tests breaks each one on purpose.
 import server/private_rows { Private }
-import ./forum { Complaint, Reply, SentenceKey, Source }
+import ./forum { Complaint, ComplaintKey, Reply, SentenceKey, Source }
 import ./roles { Role }
 import ./state { State }
 
@@ -68,12 +68,14 @@ fn contents(row: Private<Complaint>) -> Complaint? { row.read(private_rows.read_
 
 pub fn only_impartial_rule(before: State, after: State, user_id: Str, role: Int) -> Bool {
   after.complaints.all_changes(before.complaints, (key, old_row, _) => {
-    old_row is none or is_impartial(before, user_id, role, key.about())
+    old_row is none or is_impartial(before, user_id, role, sentence_of(key))
   })
     and after.rulings.all_changes(before.rulings, (sentence, _, _) => {
       is_impartial(before, user_id, role, sentence)
     })
 }
+
+pub fn sentence_of(key: ComplaintKey) -> SentenceKey { (key.question_id, key.reply, key.sentence) }
 
 pub fn is_impartial(db: State, user_id: Str, role: Int, sentence: SentenceKey) -> Bool {
   role >= Role.moderator.rank()

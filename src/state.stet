@@ -34,8 +34,14 @@ pub type State {
 
 pub State is store.Tables
 
-// Whether they have ever complained about this sentence.
+// Whether they have ever complained about this sentence. Both access.stet and the rule that judges
+// it rely on this, so its claim reads the rows themselves, and not the index.
 pub fn State.has_complained(self, user_id: Str, sentence: SentenceKey) -> Bool {
+  claim result == any key: ComplaintKey {
+    (key.question_id, key.reply, key.sentence) == sentence
+      and @complaints.row(key)?.owner == some(user_id)
+  }
+
   (id, reply, index) = sentence
   @complaints.count_by(it => it.sentence_and_owner, (id, reply, index, user_id)) > 0
 }

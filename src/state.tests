@@ -188,6 +188,18 @@ test "only a moderator who has no part in it can decide a complaint or change a 
   expect refusal == broken_from(before, user, role, db => db.rulings.remove(("roof", 1, 0)))
 }
 
+test "a complaint bars its maker from that very sentence, even once it's decided" {
+  rule = "only a moderator who has no part in it can decide a complaint or change a ruling"
+  (question_id, reply, sentence) = (each("roof", "quiet"), each(1, 2), each(0, 1))
+  var before = sample_state()
+  before.rulings.put(("roof", 1, 0), strike())
+  key = ComplaintKey { id: "2", question_id, reply, sentence }
+  before.complaints.put(key, each(complaint_by("mod"), decided("mod", :dismissed)))
+
+  refusal: Text? = if (question_id, reply, sentence) == ("roof", 1, 0) { rule } else { none }
+  expect broken_from(before, "mod", :moderator, db => db.rulings.remove(("roof", 1, 0))) == refusal
+}
+
 test "an answer doesn't take in a sentence that's struck" {
   rule = "an answer only takes in sentences that are in its thread, and still stand"
   var before = sample_state()
