@@ -44,6 +44,16 @@ export mutation publish(
   id: Text,
   seen: Seen<List<ShownStep>>,
 ) {
+  // Readers get just the steps that were on the asker's screen, in that order.
+  claim if succeeds { is_published_as(db, id, user.id, seen.value) }
+  claim db.answers.differs_only_at(old db.answers, id)
+
+  // It's accepted if the asker has seen their draft as it is, and no step is retracted or struck.
+  claim if db.questions.row(id)?.asker_id == some(user.id)
+      and is_ready(old db, id, user.id, seen.value) {
+    succeeds
+  }
+
   draft = access.draft(db, user, id)
   seen.check_unchanged(steps.show_all(db, id, user.id, draft))
   if draft.is_empty() { fail calls.invalid("Add at least one step first.") }
@@ -53,6 +63,19 @@ export mutation publish(
 
   checked = Steps.of(draft) else panic("a draft has no sentence twice")
   db.answers.put(id, Answer { steps: checked, published_at: tx.now })
+}
+
+spec fn is_published_as(db: State, id: Str, asker_id: Str, seen: [ShownStep]) -> Bool {
+  saved = db.answers.row(id) else return false
+  seen.size == saved.steps.size
+    and every i in 0..seen.size { steps.is_faithful(db, id, asker_id, saved.steps[i], seen[i]) }
+}
+
+spec fn is_ready(db: State, id: Str, asker_id: Str, seen: [ShownStep]) -> Bool {
+  draft = access.saved_draft(db, id)
+  seen == steps.show_all(db, id, asker_id, draft)
+    and seen.size > 0
+    and seen.all(step => step.retraction is none and step.ruling?.is_struck != some(true))
 }
 
 // A step that's already published may stay, with its warning, until the asker has a better one.
@@ -67,6 +90,9 @@ pub fn is_published(db: State, id: Str, source: Source) -> Bool {
 
 // The question is open again, and the draft stays as it is.
 export mutation withdraw(user: User, edit db: State, id: Text, seen: Seen<Moment>) {
+  claim if succeeds { db.answers.row(id) is none }
+  claim db.answers.differs_only_at(old db.answers, id) and identical(db.drafts, old db.drafts)
+
   _ = access.own_question(db, user, id)
   answer = db.answers.get(id) else return
   seen.check_unchanged(answer.published_at)

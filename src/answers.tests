@@ -76,6 +76,18 @@ test "a sentence that's retracted while it's only in the draft can't be publishe
   })
 }
 
+test "a draft that another tab has changed isn't published unseen" {
+  play(() => {
+    (id, ann, bo, _) = sunroof_thread()
+    ann.send(Server.workbench.add(id, "Open it."))
+    from_old_screen = publishing(ann, id)
+    step_id = copy ann.send(Server.workbench.get(id)).steps[0].id
+    _ = ann.send(Server.workbench.reword(id, step_id, calls.Edit.of("Open it.", "Kick it.")))
+    expect ann.send(from_old_screen) fails e and e.code == "changed_elsewhere"
+    expect bo.send(Server.threads.get(id)).answer is none
+  })
+}
+
 test "a revision is private until it's published, and a warned step keeps its warning" {
   play(() => {
     (id, ann, bo, _) = solved_thread()

@@ -35,6 +35,13 @@ pub fn only_asker_changes_answer(before: State, after: State, user_id: Str) -> B
   })
 }
 
+pub fn only_draft_is_published(before: State, after: State) -> Bool {
+  after.answers.all_changes(before.answers, (id, _, new_answer) => {
+    answer = new_answer else return true
+    before.drafts.get(id) is some(draft) and contents(draft)?.steps == some(answer.steps)
+  })
+}
+
 pub fn new_steps_stand(before: State, after: State) -> Bool {
   after.answers.all_changes(before.answers, (id, old_answer, new_answer) => {
     answer = new_answer else return true
@@ -64,7 +71,7 @@ pub fn complaints_stay_as_made(before: State, after: State, user_id: Str) -> Boo
   })
 }
 
-fn contents(row: Private<Complaint>) -> Complaint? { row.read(private_rows.read_as(row.owner)) }
+fn contents<T: Copy>(row: Private<T>) -> T? { row.read(private_rows.read_as(row.owner)) }
 
 pub fn only_impartial_rule(before: State, after: State, user_id: Str, role: Int) -> Bool {
   after.complaints.all_changes(before.complaints, (key, old_row, _) => {

@@ -142,6 +142,12 @@ pub State is saved_state.Stored {
     )
     proved require sources_kept
 
+    publishing_kept = tx.keeps_rule(
+      "what's published is the asker's draft, step for step",
+      rules.only_draft_is_published(before, after),
+    )
+    proved require publishing_kept
+
     complaints_kept = tx.keeps_rule(
       "a complaint is made in one's own name, stays as it was made, and is decided once",
       rules.complaints_stay_as_made(before, after, tx.user_id),

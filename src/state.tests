@@ -2,7 +2,7 @@
 // rule were weakened or removed. Each names the rule that has to refuse, so that another rule can't
 // cover for it.
 import ../share/sentences
-import ./forum { Decision, Retraction, Source, Step, Steps }
+import ./forum { Decision, Retraction, Source, Step, StepText, Steps }
 import ./samples
 
 // Ann has asked two questions. Bo and Cy have replied to one, and Cy has retracted his reply. Ann's
@@ -107,28 +107,65 @@ test "only the asker has a draft, and only they can change it" {
 }
 
 test "no sentence is in a list of steps twice" {
-  added = Step { id: "a", content: :added("Repeat on the other side.") }
-  expect Steps.of([borrowed(1, 0), added, borrowed(1, 1), added, borrowed(2, 0)]) is not none
-  expect Steps.of([borrowed(1, 0), added, Step { ..borrowed(1, 0), id: "other" }]) is none
+  own = added("Repeat on the other side.")
+  expect Steps.of([borrowed(1, 0), own, borrowed(1, 1), own, borrowed(2, 0)]) is not none
+  expect Steps.of([borrowed(1, 0), own, Step { ..borrowed(1, 0), id: "other" }]) is none
 }
 
 fn answer_of(steps: Steps) -> Answer { Answer { steps, published_at: Moment.epoch() } }
+
+fn drafted(steps: Steps, id: Str = "roof") -> State {
+  var sample = sample_state()
+  sample.drafts.put(id, Private("ann", DraftAnswer { steps }))
+  sample
+}
+
+// Gives the rule that's broken if this user publishes Ann's draft of these steps.
+fn broken_by_publishing(user_id: Str, steps: Steps, id: Str = "roof") -> Text? {
+  role = if user_id == "mod" { Role.moderator } else { Role.member }
+  broken_from(drafted(steps, id: id), user_id, role, db => db.answers.put(id, answer_of(steps)))
+}
 
 test "only the asker can publish or withdraw the answer" {
   rule = "only the asker can publish or withdraw the answer"
   user = each("ann", "bo", "mod")
   refusal: Text? = if user == "ann" { none } else { rule }
-  expect broken_by(user, db => db.answers.put("roof", answer_of([borrowed(1, 1)]))) == refusal
+  expect broken_by_publishing(user, [borrowed(1, 1)]) == refusal
   expect broken_by(user, db => db.answers.remove("roof")) == refusal
 }
 
 test "an answer only takes in sentences that are in its thread, and still stand" {
   rule = "an answer only takes in sentences that are in its thread, and still stand"
-  expect broken_by("ann", db => db.answers.put("roof", answer_of([borrowed(2, 0), borrowed(1, 2)])))
-    is none
+  expect broken_by_publishing("ann", [borrowed(2, 0), borrowed(1, 2)]) is none
   unfit = each(borrowed(2, 1), borrowed(1, 3), borrowed(1, -1), borrowed(3, 0))
-  expect broken_by("ann", db => db.answers.put("roof", answer_of([borrowed(1, 0), unfit]))) == rule
-  expect broken_by("ann", db => db.answers.put("quiet", answer_of([borrowed(1, 0)]))) == rule
+  expect broken_by_publishing("ann", [borrowed(1, 0), unfit]) == rule
+  expect broken_by_publishing("ann", [borrowed(1, 0)], id: "quiet") == rule
+}
+
+fn added(text: StepText) -> Step { Step { id: "a", content: :added(text) } }
+
+test "what's published is the asker's draft, step for step" {
+  rule = "what's published is the asker's draft, step for step"
+  (first, second) = (borrowed(1, 1), added("Open it."))
+  others: List<Steps> = [
+    [first],
+    [second, first],
+    [first, added("Shut it.")],
+    [borrowed(1, 2), second],
+    [first, second, borrowed(1, 2)],
+  ]
+  for steps in others {
+    publish = answer_of(steps)
+    expect broken_from(
+      drafted([first, second]),
+      "ann",
+      :member,
+      db => db.answers.put("roof", publish),
+    ) == rule
+  }
+
+  expect broken_by_publishing("ann", [first, second]) is none
+  expect broken_by("ann", db => db.answers.put("roof", answer_of([first]))) == rule
 }
 
 fn complaint_key(id: Str) -> ComplaintKey {
@@ -202,7 +239,7 @@ test "a complaint bars its maker from that very sentence, even once it's decided
 
 test "an answer doesn't take in a sentence that's struck" {
   rule = "an answer only takes in sentences that are in its thread, and still stand"
-  var before = sample_state()
+  var before = drafted([borrowed(1, 1)])
   before.rulings.put(("roof", 1, 1), strike())
   expect broken_from(before, "ann", :member, db => {
     db.answers.put("roof", answer_of([borrowed(1, 1)]))
