@@ -6,6 +6,7 @@ import server/private_rows
 import ./forum { Complaint, ComplaintKey, Question, Reply, SentenceKey, Step }
 import ./roles { Role }
 import ./rules
+import ./saved_rows
 import ./state { State }
 
 pub fn is_moderator(user: User) -> Bool { user.role >= Role.moderator.rank() }
@@ -43,17 +44,11 @@ pub fn own_reply(db: State, user: User, id: Str, number: Int) -> Reply {
 // The steps of the user's draft for this question. No other function can look inside a draft.
 pub fn draft(db: State, user: User, id: Str) -> List<Step> {
   claim succeeds == (db.questions.row(id)?.asker_id == some(user.id))
-  claim if succeeds { result == saved_draft(db, id) }
+  claim if succeeds { result == saved_rows.draft(db, id) }
 
   _ = own_question(db, user, id)
   stored = db.drafts.get(id) else return []
   (stored.read(private_rows.read_as(user.id)) else panic("a draft is its asker's")).steps
-}
-
-// What's in a draft, for claims alone.
-pub spec fn saved_draft(db: State, id: Str) -> [Step] {
-  stored = db.drafts.row(id) else return []
-  stored.read(private_rows.read_as(stored.owner))?.steps else []
 }
 
 // ## Complaints

@@ -4,6 +4,7 @@ import server/backend { Tx, User }
 import ./access
 import ./credit { Share }
 import ./forum { Answer, Source, Step, Steps }
+import ./saved_rows
 import ./state { State }
 import ./steps { ShownStep }
 
@@ -72,7 +73,7 @@ spec fn is_published_as(db: State, id: Str, asker_id: Str, seen: [ShownStep]) ->
 }
 
 spec fn is_ready(db: State, id: Str, asker_id: Str, seen: [ShownStep]) -> Bool {
-  draft = access.saved_draft(db, id)
+  draft = saved_rows.draft(db, id)
   seen == steps.show_all(db, id, asker_id, draft)
     and seen.size > 0
     and seen.all(step => step.retraction is none and step.ruling?.is_struck != some(true))

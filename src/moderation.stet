@@ -8,6 +8,8 @@ import ./account { Member }
 import ./answers
 import ./complaints { Quotation }
 import ./forum { Complaint, ComplaintKey, Decision, Reason, Ruling, SentenceKey, Source, Verdict }
+import ./rules
+import ./saved_rows
 import ./state { Complaints, State }
 import ./steps { ShownRuling, ShownStep }
 
@@ -58,6 +60,8 @@ fn waiting_sentences(db: State) -> List<SentenceKey> {
 }
 
 fn waiting_keys(db: State, sentence: SentenceKey) -> List<ComplaintKey> {
+  claim every key: ComplaintKey { result.has(key) == saved_rows.is_waiting(db, key, sentence) }
+
   db.complaints.all_with_key(it => it.waiting, sentence).keys()
 }
 
@@ -109,6 +113,24 @@ export mutation decide(
   verdict: Verdict,
   note: Reason,
 ) {
+  spec about = seen.value.about
+  spec disputed = (about.question_id, about.source.reply, about.source.sentence)
+  spec given = Decision { verdict, note, moderator_id: user.id, decided_at: (old tx).now }
+
+  // The step shows the verdict and the note that were given, and no other step is touched.
+  claim if succeeds {
+    db.rulings.row(disputed)
+      == if verdict is :dismissed {
+        (old db).rulings.row(disputed)
+      } else {
+        some(rules.ruling_for(given))
+      }
+  }
+
+  claim db.rulings.differs_only_at(old db.rulings, disputed)
+
+  claim if succeeds { is_case_closed(old db, db, disputed, given) }
+
   sentence = seen.value.about.key()
   access.check_may_rule(db, user, sentence)
   keys = waiting_keys(db, sentence)
@@ -116,11 +138,41 @@ export mutation decide(
   seen.check_unchanged(case_about(db, user, sentence))
 
   decision = Decision { verdict, note, moderator_id: user.id, decided_at: tx.now }
-  put_all(edit db.complaints, keys.map(key => decided(db, user, sentence, key, decision)))
+  rows = keys.map(key => decided(db, user, sentence, key, decision))
+  prove every i, key in keys { rows[i].0 == key }
+  prove every row in rows {
+    saved_rows.is_waiting(db, row.0, sentence)
+      and some(row.1.owner) == db.complaints.row(row.0)?.owner
+      and saved_rows.opened(row.1) == with_decision(db, row.0, decision)
+  }
+
+  put_all(edit db.complaints, rows)
   if verdict is not :dismissed {
     is_struck = verdict is :struck
     db.rulings.put(sentence, Ruling { is_struck, note, moderator_id: user.id, ruled_at: tx.now })
   }
+}
+
+// A complaint was waiting, each one that was has this decision, and no other is touched.
+spec fn is_case_closed(
+  before: State,
+  after: State,
+  sentence: SentenceKey,
+  given: Decision,
+) -> Bool {
+  (any key: ComplaintKey { saved_rows.is_waiting(before, key, sentence) })
+    and every key: ComplaintKey {
+      if saved_rows.is_waiting(before, key, sentence) {
+        saved_rows.complaint(after, key) == with_decision(before, key, given)
+          and after.complaints.row(key)?.owner == before.complaints.row(key)?.owner
+      } else {
+        identical(after.complaints.row(key), before.complaints.row(key))
+      }
+    }
+}
+
+spec fn with_decision(db: State, key: ComplaintKey, decision: Decision) -> Complaint? {
+  Complaint { ..try saved_rows.complaint(db, key), decision }
 }
 
 type Row = (ComplaintKey, Private<Complaint>)
@@ -137,26 +189,34 @@ fn decided(
   (key, Private(owner, Complaint { ..complaint, decision }))
 }
 
-// The rules' proofs can't follow this loop without its claim.
+// The proofs can't follow this loop without its claim.
 fn put_all(edit table: Complaints, rows: [Row]) {
-  claim differs_only_by(rows, old table, table)
+  claim has_taken_in(rows, old table, table)
 
-  for (key, row) in rows {
-    invariant differs_only_by(rows, old table, table)
+  for done, (key, row) in rows {
+    invariant has_taken_in(rows[..done], old table, table)
 
     table.put(key, row)
   }
 }
 
-spec fn differs_only_by(rows: [Row], before: Complaints, after: Complaints) -> Bool {
+spec fn has_taken_in(rows: [Row], before: Complaints, after: Complaints) -> Bool {
   every key: ComplaintKey {
-    identical(after.row(key), before.row(key))
-      or any row in rows { row.0 == key and identical(after.row(key), some(row.1)) }
+    if any row in rows { row.0 == key } {
+      any row in rows { row.0 == key and identical(after.row(key), some(row.1)) }
+    } else {
+      identical(after.row(key), before.row(key))
+    }
   }
 }
 
 // Takes a note off a step, or restores one that was struck, along with its credit.
 export mutation lift(user: User, edit db: State, seen: Seen<Standing>) {
+  spec about = seen.value.about
+  spec disputed = (about.question_id, about.source.reply, about.source.sentence)
+  claim if succeeds { db.rulings.row(disputed) is none }
+  claim db.rulings.differs_only_at(old db.rulings, disputed)
+
   sentence = seen.value.about.key()
   access.check_may_rule(db, user, sentence)
   ruling = db.rulings.get(sentence) else return

@@ -1,8 +1,9 @@
 // The rules that every change to the saved data has to follow. state.stet enforces each one, and
 // state.tests breaks each one on purpose.
 import server/private_rows { Private }
-import ./forum { Complaint, ComplaintKey, Reply, SentenceKey, Source }
+import ./forum { Complaint, ComplaintKey, Decision, Reply, Ruling, SentenceKey, Source }
 import ./roles { Role }
+import ./saved_rows
 import ./state { State }
 
 pub fn only_asker_changes_question(before: State, after: State, user_id: Str) -> Bool {
@@ -80,6 +81,44 @@ pub fn only_impartial_rule(before: State, after: State, user_id: Str, role: Int)
     and after.rulings.all_changes(before.rulings, (sentence, _, _) => {
       is_impartial(before, user_id, role, sentence)
     })
+}
+
+// A decision is in its maker's name, and goes on the step. A dismissal leaves the step as it was.
+pub fn decisions_take_effect(before: State, after: State, user_id: Str) -> Bool {
+  after.complaints.all_changes(before.complaints, (key, old_row, new_row) => {
+    (some(_), some(row)) = (old_row, new_row) else return true
+    decision = contents(row)?.decision else return true
+    ruling = after.rulings.get(sentence_of(key))
+    decision.moderator_id == user_id
+      and if decision.verdict is :dismissed {
+        ruling == before.rulings.get(sentence_of(key))
+      } else {
+        ruling == some(ruling_for(decision))
+      }
+  })
+}
+
+// A ruling can be lifted, but is only ever made by deciding a complaint that was waiting.
+pub fn rulings_are_decided(before: State, after: State) -> Bool {
+  after.rulings.all_changes(before.rulings, (sentence, _, ruling) => {
+    ruling is none or has_new_decision(before, after, sentence)
+  })
+}
+
+fn has_new_decision(before: State, after: State, sentence: SentenceKey) -> Bool {
+  claim result == any key: ComplaintKey {
+    saved_rows.is_waiting(before, key, sentence)
+      and saved_rows.complaint(after, key)?.decision is not none
+  }
+
+  before.complaints.all_with_key(it => it.waiting, sentence).keys().any(key => {
+    after.complaints.get(key) is some(row) and contents(row)?.decision is not none
+  })
+}
+
+pub fn ruling_for(decision: Decision) -> Ruling {
+  Decision { verdict, note, moderator_id, decided_at } = decision
+  Ruling { is_struck: verdict is :struck, note, moderator_id, ruled_at: decided_at }
 }
 
 pub fn sentence_of(key: ComplaintKey) -> SentenceKey { (key.question_id, key.reply, key.sentence) }

@@ -159,6 +159,18 @@ pub State is saved_state.Stored {
       rules.only_impartial_rule(before, after, tx.user_id, tx.role),
     )
     proved require verdicts_kept
+
+    effects_kept = tx.keeps_rule(
+      "a decision is in its moderator's name, and its step shows that verdict",
+      rules.decisions_take_effect(before, after, tx.user_id),
+    )
+    proved require effects_kept
+
+    rulings_kept = tx.keeps_rule(
+      "a ruling is only made by deciding a complaint",
+      rules.rulings_are_decided(before, after),
+    )
+    proved require rulings_kept
   }
 
   // These run after every change too, and a new release tests them on all the rows it starts with.

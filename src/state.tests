@@ -186,8 +186,8 @@ test "a complaint is made in one's own name, and stays as it was made" {
   expect broken_by(user, db => db.complaints.remove(complaint_key("1"))) == rule
 }
 
-fn decided(owner: Str, verdict: forum.Verdict) -> Private<Complaint> {
-  decision = Decision { verdict, note: "So.", moderator_id: "mod", decided_at: Moment.epoch() }
+fn decided(owner: Str, verdict: forum.Verdict, by: Str = "mod") -> Private<Complaint> {
+  decision = Decision { verdict, note: "So.", moderator_id: by, decided_at: Moment.epoch() }
   Private(owner, Complaint { reason: "It misleads.", made_at: Moment.epoch(), decision })
 }
 
@@ -216,13 +216,68 @@ test "only a moderator who has no part in it can decide a complaint or change a 
   refusal: Text? = if user == "cy" and role is not :member { none } else { rule }
   var before = sample_state()
   expect refusal == broken_from(before, user, role, db => {
-    db.complaints.put(complaint_key("1"), decided("di", :dismissed))
+    db.complaints.put(complaint_key("1"), decided("di", :dismissed, by: user))
   })
 
-  expect refusal == broken_from(before, user, role, db => db.rulings.put(("roof", 1, 0), strike()))
+  expect refusal == broken_from(before, user, role, db => {
+    db.complaints.put(complaint_key("1"), decided("di", :struck, by: user))
+    db.rulings.put(("roof", 1, 0), Ruling { ..strike(), moderator_id: user })
+  })
 
   before.rulings.put(("roof", 1, 0), strike())
   expect refusal == broken_from(before, user, role, db => db.rulings.remove(("roof", 1, 0)))
+}
+
+// Gives the rule that's broken if a moderator decides Di's complaint, and saves this ruling with
+// it.
+fn broken_by_deciding(complaint: Private<Complaint>, ruling: Ruling?) -> Text? {
+  broken_by("mod", db => {
+    db.complaints.put(complaint_key("1"), complaint)
+    if ruling is some(made) { db.rulings.put(("roof", 1, 0), made) }
+  })
+}
+
+test "a decision is in its moderator's name, and its step shows that verdict" {
+  rule = "a decision is in its moderator's name, and its step shows that verdict"
+  note = Ruling { ..strike(), is_struck: false }
+  fitting: List<(forum.Verdict, Ruling?)> = [
+    (:dismissed, none),
+    (:noted, note),
+    (:struck, strike()),
+  ]
+  for (verdict, right) in fitting {
+    for (_, ruling) in fitting {
+      refusal: Text? = if ruling == right { none } else { rule }
+      expect broken_by_deciding(decided("di", verdict), ruling) == refusal
+    }
+  }
+
+  expect broken_by_deciding(decided("di", :dismissed, by: "mod2"), none) == rule
+  altered = each(Ruling { ..strike(), note: "No." }, Ruling { ..strike(), moderator_id: "mod2" })
+  expect broken_by_deciding(decided("di", :struck), altered) == rule
+
+  // A dismissal doesn't lift an earlier ruling.
+  var before = sample_state()
+  before.rulings.put(("roof", 1, 0), note)
+  expect rule == broken_from(before, "mod", :moderator, db => {
+    db.complaints.put(complaint_key("1"), decided("di", :dismissed))
+    db.rulings.remove(("roof", 1, 0))
+  })
+}
+
+test "a ruling is only made by deciding a complaint" {
+  rule = "a ruling is only made by deciding a complaint"
+  expect broken_by("mod", db => db.rulings.put(("roof", 1, each(0, 1)), strike())) == rule
+  expect rule == broken_by("mod", db => {
+    db.complaints.put(complaint_key("1"), decided("di", :struck))
+    for sentence in [0, 1] { db.rulings.put(("roof", 1, sentence), strike()) }
+  })
+
+  var before = sample_state()
+  before.complaints.put(complaint_key("1"), decided("di", :noted))
+  before.rulings.put(("roof", 1, 0), Ruling { ..strike(), is_struck: false })
+  expect broken_from(before, "mod", :moderator, db => db.rulings.put(("roof", 1, 0), strike()))
+    == rule
 }
 
 test "a complaint bars its maker from that very sentence, even once it's decided" {
