@@ -116,7 +116,8 @@ fn check_not_copied(db: State, user: User, id: Str, text: Str) {
   }
 }
 
+// Lower case alone wouldn't do, since "schließen" is "SCHLIESSEN" in capitals.
 fn comparable(sentence: Str) -> Text {
-  lower = unicode.lower(unicode.trim(sentence))
-  lower.strip_suffix(".") else lower
+  folded = unicode.words(unicode.name_key(sentence)).join(" ")
+  folded.strip_suffix(".") else folded
 }

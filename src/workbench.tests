@@ -53,6 +53,24 @@ test "the asker can't rewrite a borrowed sentence, or type one out as their own"
   })
 }
 
+test "a typed-out sentence is recognized in any capitals and spacing" {
+  play(() => {
+    (id, ann, bo, _) = sunroof_thread()
+    _ = bo.send(Server.threads.reply(id, "Das Dach schließen. Nimm z.\u{a0}B. Öl."))
+    for typed in [
+      "DAS DACH SCHLIESSEN.",
+      "Das  Dach\nschließen",
+      "Nimm z. B. Öl.",
+      "nimm z.\u{a0}b. o\u{308}l.",
+    ] {
+      expect ann.send(Server.workbench.add(id, typed)) fails e
+        and e.message.starts_with("bo wrote that.")
+    }
+
+    ann.send(Server.workbench.add(id, "Das Dach ganz schließen."))
+  })
+}
+
 test "only a sentence that's in this thread, and isn't retracted, can be borrowed" {
   play(() => {
     (id, ann, bo, _) = sunroof_thread()
