@@ -1,7 +1,9 @@
 // The rules that every change to the saved data has to follow. state.stet enforces each one, and
 // state.tests breaks each one on purpose.
 import server/private_rows { Private }
-import ./forum { Complaint, ComplaintKey, Decision, Reply, Ruling, SentenceKey, Source }
+import ./forum {
+  Complaint, ComplaintKey, Decision, Reply, Ruling, SentenceKey, Source, Step, comparable,
+}
 import ./roles { Role }
 import ./saved_rows
 import ./state { State }
@@ -27,6 +29,50 @@ pub fn replies_stay_as_written(before: State, after: State) -> Bool {
 pub fn only_asker_changes_draft(before: State, after: State, user_id: Str) -> Bool {
   after.drafts.all_changes(before.drafts, (id, _, draft) => {
     before.questions.get(id)?.asker_id == user_id and (draft is none or draft?.owner == user_id)
+  })
+}
+
+// A step is only judged when it comes in. Otherwise a helper could block the asker's next save, by
+// retracting a reply or by posting the asker's own words.
+pub fn new_draft_steps_are_fair(before: State, after: State, user_id: Str) -> Bool {
+  after.drafts.all_changes(before.drafts, (id, _, new_row) => {
+    row = new_row else return true
+    draft = contents(row) else return false
+    draft.steps.all(step => may_be_in_draft(before, id, user_id, step))
+  })
+}
+
+fn may_be_in_draft(db: State, id: Str, asker_id: Str, step: Step) -> Bool {
+  if db.drafts.get(id) is some(row)
+      and contents(row) is some(draft)
+      and has_like(draft.steps, step) {
+    return true
+  }
+
+  if db.answers.get(id) is some(answer) and has_like(answer.steps, step) { return true }
+  match step.content {
+    :borrowed(source) => stands(db, id, source)
+    :added(text) => not is_typed_out(db, id, asker_id, text)
+  }
+}
+
+fn has_like(steps: [Step], step: Step) -> Bool { steps.any(other => other.content == step.content) }
+
+pub spec fn is_helpers_sentence(db: State, id: Str, asker_id: Str, text: Str) -> Bool {
+  any key: (Text, Int) {
+    key.0 == id
+      and db.replies.row(key) is some(reply)
+      and reply.author_id != asker_id
+      and any sentence in reply.sentences { comparable(sentence.words) == comparable(text) }
+  }
+}
+
+fn is_typed_out(db: State, id: Str, asker_id: Str, text: Str) -> Bool {
+  claim result == is_helpers_sentence(db, id, asker_id, text)
+
+  typed = comparable(text)
+  db.replies.all().under(id).to_list().any(((_, reply)) => {
+    reply.author_id != asker_id and reply.sentences.any(it => comparable(it.words) == typed)
   })
 }
 

@@ -130,6 +130,12 @@ pub State is saved_state.Stored {
     )
     proved require drafts_kept
 
+    fairness_kept = tx.keeps_rule(
+      "a draft only takes in sentences that still stand, and none that's typed out",
+      rules.new_draft_steps_are_fair(before, after, tx.user_id),
+    )
+    proved require fairness_kept
+
     answers_kept = tx.keeps_rule(
       "only the asker can publish or withdraw the answer",
       rules.only_asker_changes_answer(before, after, tx.user_id),

@@ -106,6 +106,33 @@ test "only the asker has a draft, and only they can change it" {
   expect broken_by("bo", db => db.drafts.put("roof", draft_by(each("ann", "bo")))) == rule
 }
 
+// Gives the rule that's broken if Ann saves a draft of these steps.
+fn broken_by_drafting(before: State, steps: Steps) -> Text? {
+  broken_from(before, "ann", :member, db => db.drafts.put("roof", Private("ann", DraftAnswer {
+    steps,
+  })))
+}
+
+test "a draft only takes in sentences that still stand, and none that's typed out" {
+  rule = "a draft only takes in sentences that still stand, and none that's typed out"
+  var before = sample_state()
+  before.rulings.put(("roof", 1, 1), strike())
+  before.replies.put(("roof", 3), reply_by("ann", "Thank everyone."))
+  before.replies.put(("quiet", 1), reply_by("bo", "Kick it."))
+  for unfit in [
+    borrowed(2, 1), borrowed(1, 1), borrowed(1, 3), added("Wait."), added(" PUSH  it"),
+  ] {
+    expect broken_by_drafting(before, [borrowed(1, 0), unfit]) == rule
+  }
+
+  for fit in [borrowed(1, 2), added("Wait a day."), added("Thank everyone."), added("Kick it.")] {
+    expect broken_by_drafting(before, [borrowed(1, 0), fit]) is none
+  }
+
+  // What's already in the draft or the answer may stay.
+  expect broken_by_drafting(drafted([added("Wait.")]), [borrowed(2, 0), added("Wait.")]) is none
+}
+
 test "no sentence is in a list of steps twice" {
   own = added("Repeat on the other side.")
   expect Steps.of([borrowed(1, 0), own, borrowed(1, 1), own, borrowed(2, 0)]) is not none

@@ -1,13 +1,14 @@
 // The asker's private draft of the answer. Each export's `id` is the question's.
 import calls { Edit, Seen }
-import unicode
 import extra/sortable/moves { Move }
 import server/backend { Tx, User }
 import server/private_rows { Private }
 import ./access
 import ./account
 import ./credit { Share }
-import ./forum { Content, DraftAnswer, Source, Step, StepText, Steps, max_steps }
+import ./forum { Content, DraftAnswer, Source, Step, StepText, Steps, comparable, max_steps }
+import ./rules
+import ./saved_rows
 import ./state { State }
 import ./steps { ShownStep }
 
@@ -61,6 +62,15 @@ export mutation reword(
   step_id: Text,
   change: Edit<StepText>,
 ) -> StepText {
+  // Only an added step gets new words, and never a helper's.
+  claim if succeeds {
+    every step in saved_rows.draft(db, id) {
+      was_there(old db, id, step)
+        or (step.content == :added(result)
+          and not rules.is_helpers_sentence(old db, id, user.id, result))
+    }
+  }
+
   var draft = access.draft(db, user, id)
   at = draft.find_where(step => step.id == step_id)
     else fail calls.not_found("That step has been removed.")
@@ -70,6 +80,7 @@ export mutation reword(
   text = change.over(saved)
   if text != saved { check_not_copied(db, user, id, text) }
   draft[at].content = :added(text)
+  prove every i, step in draft { i == at or was_there(db, id, step) }
   save(edit db, user, id, draft)
   text
 }
@@ -81,11 +92,17 @@ export mutation move(user: User, edit db: State, id: Text, moved: Move<Text>) {
 }
 
 export mutation remove(user: User, edit db: State, id: Text, seen: Seen<ShownStep>) {
+  claim every step in saved_rows.draft(db, id) { was_there(old db, id, step) }
+
   var draft = access.draft(db, user, id)
   at = draft.find_where(step => step.id == seen.value.id) else return
   seen.check_unchanged(steps.show(db, id, user.id, draft[at]))
   _ = draft.remove(at)
   save(edit db, user, id, draft)
+}
+
+spec fn was_there(before: State, id: Str, step: Step) -> Bool {
+  any kept in saved_rows.draft(before, id) { kept.content == step.content }
 }
 
 // Puts the draft back to what's published.
@@ -96,6 +113,8 @@ export mutation discard(user: User, edit db: State, id: Text, seen: Seen<List<Sh
 }
 
 fn save(edit db: State, user: User, id: Str, draft: List<Step>) {
+  claim if succeeds { saved_rows.draft(db, id) == draft }
+
   if draft.size > max_steps {
     fail calls.invalid("An answer can have up to {max_steps} steps.")
   }
@@ -106,18 +125,17 @@ fn save(edit db: State, user: User, id: Str, draft: List<Step>) {
 
 // Typing out a helper's sentence would lose them their credit, and lose the reader any warning.
 fn check_not_copied(db: State, user: User, id: Str, text: Str) {
-  typed = comparable(text)
-  for reply in db.replies.all().under(id).values() {
-    if access.is_author(user, reply) { continue }
-    if reply.sentences.any(sentence => comparable(sentence.words) == typed) {
-      author = account.name_of(db, reply.author_id)
-      fail calls.invalid("{author} wrote that. Pick it from their reply, or use your own words.")
-    }
-  }
-}
+  claim fails == rules.is_helpers_sentence(db, id, user.id, text)
 
-// Lower case alone wouldn't do, since "schließen" is "SCHLIESSEN" in capitals.
-fn comparable(sentence: Str) -> Text {
-  folded = unicode.words(unicode.name_key(sentence)).join(" ")
-  folded.strip_suffix(".") else folded
+  typed = comparable(text)
+  replies = db.replies.all().under(id).to_list()
+  at = replies.find_where(((_, reply)) => {
+    not access.is_author(user, reply)
+      and reply.sentences.any(sentence => comparable(sentence.words) == typed)
+  }) else return
+
+  (key, reply) = replies[at]
+  prove key.0 == id and db.replies.row(key) is some(saved) and identical(saved, reply)
+  author = account.name_of(db, reply.author_id)
+  fail calls.invalid("{author} wrote that. Pick it from their reply, or use your own words.")
 }

@@ -71,6 +71,18 @@ test "a typed-out sentence is recognized in any capitals and spacing" {
   })
 }
 
+test "a helper can't block the answer by posting the asker's own step afterward" {
+  play(() => {
+    (id, ann, bo, _) = sunroof_thread()
+    ann.send(Server.workbench.add(id, "Open it."))
+    _ = bo.send(Server.threads.reply(id, "Open it."))
+    ann.send(pick(id, 1, 0))
+    ann.send(samples.publishing(ann, id))
+    expect draft_words(ann, id) == ["ann: Open it.", "bo: Soak the rails."]
+    expect ann.send(Server.workbench.get(id)).progress is :published
+  })
+}
+
 test "only a sentence that's in this thread, and isn't retracted, can be borrowed" {
   play(() => {
     (id, ann, bo, _) = sunroof_thread()
