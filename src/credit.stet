@@ -8,13 +8,15 @@ pub data Share { helper: Member, steps: Int, percent: Int }
 
 // The forum's rule: credit counts only unretracted steps that someone other than the asker wrote.
 // A step that a moderator has struck no longer counts either.
-spec fn counts(step: ShownStep, asker_id: Str) -> Bool {
+pub spec fn counts(step: ShownStep, asker_id: Str) -> Bool {
   step.retraction is none and step.author.id != asker_id and step.ruling?.is_struck != some(true)
 }
 
 pub spec fn is_fair(steps: [ShownStep], asker_id: Str, found: [Share]) -> Bool {
   counted = steps.filter(step => counts(step, asker_id))
-  counted.all(step => is_listed(step, found)) and found.all(share => is_right(share, counted))
+  counted.all(step => is_listed(step, found))
+    and found.all(share => is_right(share, counted))
+    and has_nobody_twice(found)
 }
 
 spec fn is_listed(step: ShownStep, found: [Share]) -> Bool {
@@ -29,7 +31,7 @@ spec fn is_right(share: Share, counted: [ShownStep]) -> Bool {
     and -counted.size < 2 * error <= counted.size
 }
 
-spec fn has_nobody_twice(found: [Share]) -> Bool {
+pub spec fn has_nobody_twice(found: [Share]) -> Bool {
   every i, a in found {
     every j, b in found { i == j or a.helper.id != b.helper.id }
   }
@@ -39,9 +41,8 @@ spec fn has_nobody_twice(found: [Share]) -> Bool {
 pub fn shares(steps: [ShownStep], asker_id: Str) -> List<Share> {
   claim is_fair(steps, asker_id, result)
 
-  // The asker never profits, nobody is listed twice, and nobody gets less for doing as much.
+  // The asker never profits, and nobody gets less for doing as much.
   claim every share in result { share.helper.id != asker_id }
-  claim has_nobody_twice(result)
   claim every a in result {
     every b in result { a.steps < b.steps or a.percent >= b.percent }
   }

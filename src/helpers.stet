@@ -9,20 +9,26 @@ import ./credit { Share }
 import ./listings { Listing }
 import ./state { State }
 import ./steps { ShownStep }
+import ./totals
 
 // Gives everyone who has credit, with the most steps first.
 export query ranking(_user: User, db: State) -> List<Tally> {
-  var tallies = Map<Text, Tally>()
-  for id in db.answers.all().keys() {
-    for share in answers.procedure(db, id)?.shares else [] {
-      Member { id: helper_id, name } = share.helper
-      edit tally = tallies.get_or_insert(helper_id, Tally { id: helper_id, name })
-      tally.steps += share.steps
-      tally.answers += 1
-    }
-  }
+  claim succeeds and is_ranking(db, db.answers.entries().map(entry => entry.0), result)
 
-  tallies.values().sorted_by(tally => (-tally.steps, -tally.answers))
+  totals.tallies(db, db.answers.all().keys())
+    .values()
+    .sorted_by(tally => (-tally.steps, -tally.answers))
+}
+
+spec fn is_ranking(db: State, ids: [Text], ranked: [Tally]) -> Bool {
+  (every tally in ranked { tally.steps > 0 and totals.is_total(db, ids, tally) })
+    and (every member_id: Text {
+      (every id in ids { totals.earned(db, id, member_id) == 0 })
+        or any tally in ranked { tally.id == member_id }
+    })
+    and every i, a in ranked {
+      every j, b in ranked { j <= i or (a.id != b.id and a.steps >= b.steps) }
+    }
 }
 
 // A thread that someone has replied in. `steps` is what its answer has borrowed from them, whether
