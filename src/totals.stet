@@ -34,6 +34,8 @@ pub fn shares_in(db: State, id: Str) -> List<Share> {
   answers.procedure(db, id)?.shares else []
 }
 
+pub spec fn answered(db: State) -> [Text] { db.answers.entries().map(entry => entry.0) }
+
 pub spec fn is_total(db: State, ids: [Text], tally: Tally) -> Bool {
   tally.steps == ids.sum(id => earned(db, id, tally.id))
     and tally.answers == ids.count(id => earned(db, id, tally.id) > 0)
@@ -88,4 +90,35 @@ spec fn are_added(shares: [Share], before: Map<Text, Tally>, after: Map<Text, Ta
       (any share in shares { share.helper.id == member_id })
         or after.get(member_id) == before.get(member_id)
     }
+}
+
+pub spec fn has_no_id_twice(ids: [Text]) -> Bool {
+  every i, a in ids {
+    every j, b in ids { i == j or a != b }
+  }
+}
+
+pub proof fn other_threads_add_nothing(db: State, member_id: Str, ids: [Text]) {
+  require has_no_id_twice(ids)
+  require every id: Text { earned(db, id, member_id) == 0 or ids.has(id) }
+  claim ids.sum(id => earned(db, id, member_id))
+    == answered(db).sum(id => earned(db, id, member_id))
+  claim ids.count(id => earned(db, id, member_id) > 0)
+    == answered(db).count(id => earned(db, id, member_id) > 0)
+
+  same_totals(ids, answered(db), id => earned(db, id, member_id))
+}
+
+proof fn same_totals(a: [Text], b: [Text], amount: fn(Text) -> Int) {
+  require has_no_id_twice(a) and has_no_id_twice(b)
+  require every id: Text { amount(id) == 0 or a.has(id) == b.has(id) }
+  claim a.sum(amount) == b.sum(amount)
+  claim a.count(id => amount(id) > 0) == b.count(id => amount(id) > 0)
+
+  if a.is_empty() { return }
+  if b.find(a[0]) is some(at) {
+    same_totals(a[1..], b.without(at), amount)
+  } else {
+    same_totals(a[1..], b, amount)
+  }
 }
