@@ -65,8 +65,19 @@ pub fn check_may_complain(db: State, user: User, id: Str) {
 
 // Gives the oldest first.
 pub fn own_complaints(db: State, user: User) -> List<(ComplaintKey, Complaint)> {
-  keys = db.complaints.all_with_key(it => it.owner, user.id).keys()
-  keys.filter_map(key => (key, (try complaint(db, user, key)).1))
+  keys = own_complaint_keys(db, user)
+  keys.map(key => (key, (complaint(db, user, key) else panic("it's their own")).1))
+}
+
+// The index has them in this order already, but privacy.stet's proof can't tell that.
+pub fn own_complaint_keys(db: State, user: User) -> List<ComplaintKey> {
+  claim every key: ComplaintKey {
+    result.has(key) == (db.complaints.row(key)?.owner == some(user.id))
+  }
+
+  claim result.strictly_sorted((a, b) => a < b)
+
+  db.complaints.all_with_key(it => it.owner, user.id).keys().sorted()
 }
 
 // Gives the id of whoever complained, and the complaint, or none if the user may not read it.
