@@ -12,8 +12,7 @@ pub data Procedure { steps: List<ShownStep>, shares: List<Share>, published_at: 
 
 // Every screen that shows an answer gets it from here.
 pub fn procedure(db: State, id: Str) -> Procedure? {
-  claim (result is none) == (db.answers.row(id) is none)
-  claim if result is some(shown) { is_true_to_thread(db, id, shown) }
+  claim is_the_answer(db, id, result)
 
   answer = try db.answers.get(id)
   asker_id = (db.questions.get(id) else panic("an answer goes when its question does")).asker_id
@@ -25,15 +24,16 @@ pub fn procedure(db: State, id: Str) -> Procedure? {
   }
 }
 
+pub spec fn is_the_answer(db: State, id: Str, found: Procedure?) -> Bool {
+  if found is some(shown) { is_true_to_thread(db, id, shown) } else { db.answers.row(id) is none }
+}
+
 // It has each saved step, in order, and the shares are right for those steps and this asker.
 spec fn is_true_to_thread(db: State, id: Str, shown: Procedure) -> Bool {
   saved = db.answers.row(id) else return false
   question = db.questions.row(id) else return false
-  shown.steps.size == saved.steps.size
+  steps.are_faithful(db, id, question.asker_id, saved.steps, shown.steps)
     and credit.is_fair(shown.steps, question.asker_id, shown.shares)
-    and every i in 0..saved.steps.size {
-      steps.is_faithful(db, id, question.asker_id, saved.steps[i], shown.steps[i])
-    }
 }
 
 // `seen` is the draft as the asker saw it, so they can't publish what another tab has changed, or
@@ -67,9 +67,7 @@ export mutation publish(
 }
 
 spec fn is_published_as(db: State, id: Str, asker_id: Str, seen: [ShownStep]) -> Bool {
-  saved = db.answers.row(id) else return false
-  seen.size == saved.steps.size
-    and every i in 0..seen.size { steps.is_faithful(db, id, asker_id, saved.steps[i], seen[i]) }
+  db.answers.row(id) is some(saved) and steps.are_faithful(db, id, asker_id, saved.steps, seen)
 }
 
 spec fn is_ready(db: State, id: Str, asker_id: Str, seen: [ShownStep]) -> Bool {

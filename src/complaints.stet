@@ -6,6 +6,7 @@ import ./access
 import ./account { Member }
 import ./answers
 import ./forum { Complaint, ComplaintKey, Reason, SentenceKey, Source, Verdict }
+import ./saved_rows
 import ./state { State }
 import ./steps
 
@@ -53,6 +54,10 @@ export query mine(user: User, db: State) -> List<OwnComplaint> {
 
 // The sentences in a thread that the user is waiting for a decision on.
 pub fn waiting_in(db: State, user: User, id: Str) -> List<Source> {
+  claim every source: Source {
+    result.has(source) == has_one_waiting(db, user.id, id, source)
+  }
+
   access.own_complaints(db, user).filter_map(((key, complaint)) => {
     if key.question_id == id and complaint.decision is none { Source.at(key.about()) } else { none }
   })
@@ -66,6 +71,9 @@ export mutation make(
   source: Source,
   reason: Reason,
 ) {
+  // Other people's complaints have no say in this, so a refusal can't give one away.
+  claim succeeds == may_complain(old db, user.id, id, source)
+
   access.check_may_complain(db, user, id)
   if not answers.is_published(db, id, source) {
     fail calls.invalid("That sentence isn't in the answer now.")
@@ -85,4 +93,20 @@ export mutation make(
     },
     Private(user.id, Complaint { reason, made_at: tx.now }),
   )
+}
+
+spec fn may_complain(db: State, user_id: Str, id: Str, source: Source) -> Bool {
+  db.questions.row(id) is some(question)
+    and question.asker_id != user_id
+    and db.answers.row(id) is some(answer)
+    and (any step in answer.steps { step.content == :borrowed(source) })
+    and db.rulings.row((id, source.reply, source.sentence))?.is_struck != some(true)
+    and not has_one_waiting(db, user_id, id, source)
+}
+
+spec fn has_one_waiting(db: State, user_id: Str, id: Str, source: Source) -> Bool {
+  any key: ComplaintKey {
+    db.complaints.row(key)?.owner == some(user_id)
+      and saved_rows.is_waiting(db, key, (id, source.reply, source.sentence))
+  }
 }

@@ -15,75 +15,119 @@ import ./state { State }
 import ./threads
 import ./workbench
 
-// Every query that reads the forum, with its arguments. Add a case for each new one.
-pub type Query =
-  | me
-  | own_complaints
-  | ranking
-  | profile(member_id: Text, limit: Size)
-  | find(filter: Filter, before: Text?)
-  | docket
-  | waiting_count
-  | question_to_edit(id: Text)
-  | thread(id: Text)
-  | workbench(id: Text)
+// A row to save in place of whatever is under its key, or none to remove that.
+pub type Secret =
+  | draft(id: Text, row: Private<DraftAnswer>?)
+  | complaint(key: ComplaintKey, row: Private<Complaint>?)
 
-// Starting, changing or removing a draft makes no difference to anyone but the asker.
-pub fn draft_is_hidden(
-  edit db: State,
-  user: User,
-  query: Query,
-  id: Text,
-  draft: Private<DraftAnswer>?,
-) -> ProofOnly<Bool> fails nothing {
-  claim result
-
-  if db.questions.get(id)?.asker_id == user.id { return proof_only(true) }
-  before = copy db
-  if draft is some(row) { db.drafts.put(id, row) } else { db.drafts.remove(id) }
-  is_answered_alike(before, db, user, query)
-}
-
-// Making, changing or removing a complaint makes no difference to anyone else, but for what a
-// moderator is sent by the two queries that are there for cases.
-pub fn complaint_is_hidden(
-  edit db: State,
-  user: User,
-  query: Query,
-  key: ComplaintKey,
-  complaint: Private<Complaint>?,
-) -> ProofOnly<Bool> fails nothing {
-  claim result
-
-  is_own = db.complaints.get(key)?.owner == user.id or complaint?.owner == user.id
-  is_on_duty = user.role >= Role.moderator.rank() and query is :docket | :waiting_count
-  if is_own or is_on_duty { return proof_only(true) }
-  before = copy db
-  if complaint is some(row) { db.complaints.put(key, row) } else { db.complaints.remove(key) }
-
-  // Two queries walk the user's own complaints, so the proof first shows that those are the same.
-  (keys_before, keys) =
-    (access.own_complaint_keys(before, user), access.own_complaint_keys(db, user))
-  proof same_members_sorted(keys_before, keys, (a, b) => a < b)
-  (own_before, own) = (access.own_complaints(before, user), access.own_complaints(db, user))
-  prove identical(own_before, own)
-  is_answered_alike(before, db, user, query)
-}
-
-fn is_answered_alike(one: State, other: State, user: User, query: Query) -> ProofOnly<Bool> {
-  match query {
-    :me => agree(one, other, db => account.me(user, db))
-    :own_complaints => agree(one, other, db => complaints.mine(user, db))
-    :ranking => agree(one, other, db => helpers.ranking(user, db))
-    :profile(id, limit) => agree(one, other, db => helpers.profile(user, db, id, limit))
-    :find(filter, before) => agree(one, other, db => listings.find(user, db, filter, before))
-    :docket => agree(one, other, db => moderation.docket(user, db))
-    :waiting_count => agree(one, other, db => moderation.waiting_count(user, db))
-    :question_to_edit(id) => agree(one, other, db => questions.to_edit(user, db, id))
-    :thread(id) => agree(one, other, db => threads.get(user, db, id))
-    :workbench(id) => agree(one, other, db => workbench.get(user, db, id))
+// Makes that change, unless it's to the user's own draft or complaint.
+fn changed(db: State, user: User, secret: Secret) -> State {
+  var other = copy db
+  match secret {
+    :draft(id, row) => if db.questions.get(id)?.asker_id != user.id {
+      if row is some(draft) { other.drafts.put(id, draft) } else { other.drafts.remove(id) }
+    }
+    :complaint(key, row) => if db.complaints.get(key)?.owner != user.id and row?.owner != user.id {
+      if row is some(made) { other.complaints.put(key, made) } else { other.complaints.remove(key) }
+    }
   }
+
+  other
 }
+
+// ## One proof for each query that reads the forum
+
+pub fn me(db: State, user: User, secret: Secret) -> ProofOnly<Bool> fails nothing {
+  claim result
+
+  agree(db, changed(db, user, secret), it => account.me(user, it))
+}
+
+pub fn ranking(db: State, user: User, secret: Secret) -> ProofOnly<Bool> fails nothing {
+  claim result
+
+  agree(db, changed(db, user, secret), it => helpers.ranking(user, it))
+}
+
+pub fn profile(db: State, user: User, secret: Secret, id: Text, limit: Size) -> ProofOnly<Bool>
+    fails nothing {
+  claim result
+
+  agree(db, changed(db, user, secret), it => helpers.profile(user, it, id, limit))
+}
+
+pub fn search(
+  db: State,
+  user: User,
+  secret: Secret,
+  filter: Filter,
+  before: Text?,
+) -> ProofOnly<Bool> fails nothing {
+  claim result
+
+  agree(db, changed(db, user, secret), it => listings.find(user, it, filter, before))
+}
+
+pub fn question_to_edit(db: State, user: User, secret: Secret, id: Text) -> ProofOnly<Bool>
+    fails nothing {
+  claim result
+
+  agree(db, changed(db, user, secret), it => questions.to_edit(user, it, id))
+}
+
+pub fn draft(db: State, user: User, secret: Secret, id: Text) -> ProofOnly<Bool> fails nothing {
+  claim result
+
+  agree(db, changed(db, user, secret), it => workbench.get(user, it, id))
+}
+
+// These two walk the user's own complaints, so each first shows that those are the same.
+pub fn thread(db: State, user: User, secret: Secret, id: Text) -> ProofOnly<Bool> fails nothing {
+  claim result
+
+  if secret is :draft(..) {
+    return agree(db, changed(db, user, secret), it => threads.get(user, it, id))
+  }
+
+  other = changed(db, user, secret)
+  (keys, other_keys) = (access.own_complaint_keys(db, user), access.own_complaint_keys(other, user))
+  proof same_members_sorted(keys, other_keys, (a, b) => a < b)
+  (own, other_own) = (access.own_complaints(db, user), access.own_complaints(other, user))
+  prove identical(own, other_own)
+  agree(db, other, it => threads.get(user, it, id))
+}
+
+pub fn own_complaints(db: State, user: User, secret: Secret) -> ProofOnly<Bool> fails nothing {
+  claim result
+
+  if secret is :draft(..) {
+    return agree(db, changed(db, user, secret), it => complaints.mine(user, it))
+  }
+
+  other = changed(db, user, secret)
+  (keys, other_keys) = (access.own_complaint_keys(db, user), access.own_complaint_keys(other, user))
+  proof same_members_sorted(keys, other_keys, (a, b) => a < b)
+  (own, other_own) = (access.own_complaints(db, user), access.own_complaints(other, user))
+  prove identical(own, other_own)
+  agree(db, other, it => complaints.mine(user, it))
+}
+
+// These two are meant to tell a moderator about complaints.
+pub fn docket(db: State, user: User, secret: Secret) -> ProofOnly<Bool> fails nothing {
+  claim result
+
+  if user.role >= Role.moderator.rank() and secret is :complaint(..) { return proof_only(true) }
+  agree(db, changed(db, user, secret), it => moderation.docket(user, it))
+}
+
+pub fn waiting_count(db: State, user: User, secret: Secret) -> ProofOnly<Bool> fails nothing {
+  claim result
+
+  if user.role >= Role.moderator.rank() and secret is :complaint(..) { return proof_only(true) }
+  agree(db, changed(db, user, secret), it => moderation.waiting_count(user, it))
+}
+
+// ## Comparing
 
 // A refusal can give a secret away too, so it's compared like a reply.
 type Outcome<T, E> = replied(T) | refused(E)

@@ -25,7 +25,7 @@ pub fn show_ruling(db: State, ruling: Ruling) -> ShownRuling {
 
 // A borrowed step has its sentence's exact words and author, and carries a retraction or a ruling
 // just when there is one. An added step is under the asker's name, and can't pass for borrowed.
-pub spec fn is_faithful(db: State, id: Str, asker_id: Str, step: Step, shown: ShownStep) -> Bool {
+spec fn is_faithful(db: State, id: Str, asker_id: Str, step: Step, shown: ShownStep) -> Bool {
   match step.content {
     :added(text) => shown.words == text
       and shown.author.id == asker_id
@@ -35,6 +35,7 @@ pub spec fn is_faithful(db: State, id: Str, asker_id: Str, step: Step, shown: Sh
     :borrowed(source) => db.replies.row((id, source.reply)) is some(reply)
       and reply.sentences.get(source.sentence)?.words == some(shown.words)
       and shown.author.id == reply.author_id
+      and shown.author.name == (db.names.row(reply.author_id) else "")
       and shown.source == some(source)
       and shown.retraction == reply.retraction
       and shown.ruling?.is_struck == db.rulings.row((id, source.reply, source.sentence))?.is_struck
@@ -42,10 +43,20 @@ pub spec fn is_faithful(db: State, id: Str, asker_id: Str, step: Step, shown: Sh
   }
 }
 
+pub spec fn are_faithful(
+  db: State,
+  id: Str,
+  asker_id: Str,
+  saved: [Step],
+  shown: [ShownStep],
+) -> Bool {
+  shown.size == saved.size
+    and every i in 0..saved.size { is_faithful(db, id, asker_id, saved[i], shown[i]) }
+}
+
 // `id` is the question's.
 pub fn show_all(db: State, id: Str, asker_id: Str, saved: [Step]) -> List<ShownStep> {
-  claim result.size == saved.size
-  claim every i in 0..saved.size { is_faithful(db, id, asker_id, saved[i], result[i]) }
+  claim are_faithful(db, id, asker_id, saved, result)
 
   saved.map(step => show(db, id, asker_id, step))
 }

@@ -53,8 +53,20 @@ export query get(user: User, db: State, id: Text) -> Thread {
   }
 }
 
+// As a claim on `get` itself, this would stop privacy.stet's proof from looking inside that.
+pub proof fn thread_has_the_answer(user: User, db: State, id: Text) {
+  claim if get(user, db, id) returns thread { answers.is_the_answer(db, id, thread.answer) }
+}
+
 // Returns the reply's number in its thread.
 export mutation reply(user: User, edit db: State, edit tx: Tx, id: Text, text: ReplyText) -> Int {
+  // It's saved in the pieces that the preview showed, since that calls `split` too.
+  claim succeeds == (db.questions.row(id) is not none)
+  claim if succeeds {
+    db.replies.row((id, result))
+      == some(Reply { author_id: user.id, posted_at: tx.now, sentences: sentences.split(text) })
+  }
+
   _ = access.question(db, id)
   number = db.replies.count_under(id) + 1
   db.replies.insert((id, number), Reply {
@@ -75,6 +87,15 @@ export mutation retract(
   number: Int,
   reason: Reason,
 ) {
+  // Nothing can stop its author, even once the reply is in an answer.
+  spec was = (old db).replies.row((id, number))
+  claim succeeds == (was?.author_id == some(user.id) and was?.retraction is none)
+  claim if succeeds {
+    db.replies.row((id, number))?.retraction?.reason == some(reason)
+  }
+
+  claim db.replies.differs_only_at(old db.replies, (id, number))
+
   var own = access.own_reply(db, user, id, number)
   if own.retraction is not none { fail calls.invalid("You've already retracted this reply.") }
   own.retraction = Retraction { reason, retracted_at: tx.now }
