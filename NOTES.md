@@ -1,7 +1,7 @@
 # Notes
 
 ## Open questions
-None.
+- A moderator is told how many waiting cases they have a part in. One who wrote several sentences of an answer can therefore find out which is disputed, by complaining about one and seeing whether the count rises. That doesn't show who complained or why, and their own complaint goes to another moderator under their name. Any exact count allows it, so it stays. Should they only be told that there's at least one?
 
 ## Rules that must always hold
 

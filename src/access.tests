@@ -2,13 +2,16 @@ import calls { Edit, Seen }
 import server/access_test { Customer }
 import server/scenarios { TestClient, anonymous }
 import server/two_worlds
-import ./account { joined, signed_in }
-import ./forum { Problem }
+import ../share/cars { Area, Make }
+import ./account { Member, joined, signed_in }
+import ./complaints { Quotation }
+import ./forum { Problem, Source }
 import ./main { play }
-import ./moderation
+import ./moderation { Case, Standing }
 import ./people { invited }
 import ./questions
 import ./samples
+import ./steps { ShownRuling }
 import ./threads
 import ./workbench
 
@@ -39,17 +42,26 @@ test "only staff can tell what a member's email address is" with scenarios {
       () => admin.post_call(Server.people.invite("Ann", "ann@example.com", :member)),
       () => admin.post_call(Server.people.invite("Ann", "amy@example.com", :member)),
     )
+
+    probe([bo, anonymous()], "no-such-id")
   })
 }
 
 test "nobody else can tell what's in a draft, or that there is one" with scenarios {
   set_time_limit(5m)
   two_worlds.run(play, worlds => {
-    (id, ann, bo, _) = samples.sunroof_thread()
-    _ = worlds.secretly(owner: ann, outsiders: [bo, signed_in("admin")], () => {
+    (solved, ann, bo, _) = samples.solved_thread()
+    (id, admin) = (samples.asked(ann), signed_in("admin"))
+    _ = bo.send(Server.threads.reply(id, "Soak the rails."))
+    show_rare_writes(solved, ann, bo)
+    outsiders = [bo, admin]
+    _ = worlds.secretly(owner: ann, outsiders: outsiders, () => {
       ann.send(samples.pick(id, 1, 0))
       ann.post_call(Server.workbench.add(id, "Swear at it."))
     })
+
+    probe(outsiders, id)
+    for outsider in outsiders { _ = outsider.post_call(samples.complaining(id, 1, 0)) }
   })
 }
 
@@ -57,12 +69,81 @@ test "the asker and other members can't tell that someone has complained" with s
   set_time_limit(5m)
   two_worlds.run(play, worlds => {
     (id, ann, bo, cy) = samples.solved_thread()
+    show_rare_writes(id, ann, bo)
     _ = worlds.secretly(owner: cy, outsiders: [ann, bo], () => {
       cy.post_call(samples.complaining(id, 1, 2))
     })
 
     bo.send(samples.complaining(id, 1, 2))
+    probe([ann, bo], id)
   })
+}
+
+test "a moderator who has a part in a case can't tell which it is, or who complained"
+    with scenarios {
+  set_time_limit(5m)
+  two_worlds.run(play, worlds => {
+    (asker, author) = (invited("al", :moderator).0, invited("bo", :moderator).0)
+    (cy, di, id) = (joined("cy"), joined("di"), samples.asked(asker))
+    _ = author.send(Server.threads.reply(id, "Soak it. Then wait. Push."))
+    for sentence in 0..3 { asker.send(samples.pick(id, 1, sentence)) }
+    asker.send(samples.publishing(asker, id))
+    show_rare_writes(id, asker, author)
+    _ = worlds.secretly_either(
+      owner: cy,
+      outsiders: [asker, author],
+      () => cy.post_call(samples.complaining(id, 1, 2)),
+      () => di.post_call(Server.complaints.make(id, Source { reply: 1, sentence: 1 }, "It's cut.")),
+    )
+
+    // Complaining about either of those two would tell the author, by the count (NOTES.md).
+    author.send(samples.complaining(id, 1, 0))
+    probe([asker, author], id)
+  })
+}
+
+test "the asker and other members can't tell that a complaint was dismissed" with scenarios {
+  set_time_limit(5m)
+  two_worlds.run(play, worlds => {
+    ((id, ann, bo, cy), admin) = (samples.solved_thread(), signed_in("admin"))
+    show_rare_writes(id, ann, bo)
+    cy.send(samples.complaining(id, 1, 2))
+    case = copy admin.send(Server.moderation.docket()).cases[0]
+    _ = worlds.secretly(owner: admin, outsiders: [ann, bo], () => {
+      admin.post_call(Server.moderation.decide(Seen.of(case), :dismissed, "It's fair."))
+    })
+
+    probe([ann, bo], id)
+  })
+}
+
+// Sends a working example of each write that two_worlds can't make up by itself.
+fn show_rare_writes(solved_id: Str, asker: TestClient, helper: TestClient) {
+  moderator = invited("mo", :moderator).0
+  helper.send(samples.complaining(solved_id, 1, 0))
+  case = copy moderator.send(Server.moderation.docket()).cases[0]
+  moderator.send(Server.moderation.decide(Seen.of(case), :noted, "Gently."))
+  draft = asker.send(Server.workbench.get(solved_id)).steps
+  asker.send(Server.workbench.discard(solved_id, Seen.of(draft)))
+  asker.send(Server.questions.delete(samples.asked(asker), Seen.of(samples.sunroof())))
+}
+
+// Has each outsider send the writes whose inputs have to agree, aimed at the third sentence of
+// the thread's first reply. They may be refused, as long as that's the same in both worlds.
+fn probe(outsiders: [TestClient], id: Str) {
+  (nobody, source) = (Member { id: "", name: "" }, Source { reply: 1, sentence: 2 })
+  about = Quotation { question_id: id, title: "", source, words: "", author: nobody }
+  case = Case { about, asker: nobody, objections: [], reply: [], steps: [], ruling: none }
+  ruling = ShownRuling { is_struck: true, note: "", moderator: nobody, ruled_at: Moment.epoch() }
+  for outsider in outsiders {
+    for call in [
+      Server.moderation.decide(Seen.of(case), :struck, "A guess."),
+      Server.moderation.lift(Seen.of(Standing { about, ruling })),
+      Server.workbench.discard(id, Seen.of([])),
+    ] {
+      _ = outsider.post_call(call)
+    }
+  }
 }
 
 // List what a lower role may use after `except`, so that a route that's added later is refused too.
@@ -78,8 +159,9 @@ fn set_up_users(name: Str) -> Customer {
   expect signed_out.post("/_calls/sign_out", "").status() == 204
   ((clerk, _), (leaver, leaver_id)) =
     (invited("clerk-{name}", :moderator), invited("left-{name}", :moderator))
-  complain(user, clerk, admin)
+  complain(user, clerk)
   take_part(user, name)
+  moderate(admin)
   Customer {
     people: [user],
     staff: [copy admin, copy clerk],  // They may see every user's data.
@@ -94,9 +176,13 @@ fn set_up_users(name: Str) -> Customer {
 
 // Makes the calls that the test can't make up by itself.
 fn take_part(user: TestClient, name: Str) {
-  problem = Problem { ..samples.sunroof(), title: "The sunroof of {name}" }
+  var problem = Problem { ..samples.sunroof(), title: "The sunroof of {name}" }
   id = user.send(Server.questions.ask(problem))
-  _ = user.send(Server.questions.update(id, Edit.of(problem, Problem { ..problem, year: 1971 })))
+  for index, make in Make.all {
+    edited = Problem { ..problem, year: 1971, make, area: Area.all[index % Area.all.size] }
+    problem = user.send(Server.questions.update(id, Edit.of(problem, edited)))
+  }
+
   for _ in 0..2 {
     _ = user.send(Server.threads.reply(id, "Ask {name}. Then wait. Then push."))
   }
@@ -111,16 +197,16 @@ fn take_part(user: TestClient, name: Str) {
   user.send(Server.workbench.discard(id, Seen.of(user.send(Server.workbench.get(id)).steps)))
 }
 
-fn complain(user: TestClient, asker: TestClient, moderator: TestClient) {
+fn complain(user: TestClient, asker: TestClient) {
   id = samples.asked(asker)
   _ = user.send(Server.threads.reply(id, "Soak it. Then wait. Push."))
   for sentence in 0..3 { asker.send(samples.pick(id, 1, sentence)) }
   asker.send(samples.publishing(asker, id))
   for sentence in 0..3 { user.send(samples.complaining(id, 1, sentence)) }
-  for case in moderator.send(Server.moderation.docket()).cases[..2] {
-    moderator.send(Server.moderation.decide(Seen.of(case), :noted, "Gently."))
-  }
+}
 
-  ruling = copy moderator.send(Server.moderation.docket()).rulings[0]
-  moderator.send(Server.moderation.lift(Seen.of(ruling)))
+// A decision only works once, so this comes last, where the test can have the others try it first.
+fn moderate(moderator: TestClient) {
+  case = copy moderator.send(Server.moderation.docket()).cases[0]
+  moderator.send(Server.moderation.decide(Seen.of(case), :noted, "Gently."))
 }
