@@ -121,6 +121,17 @@ test "the asker discards a revision, and then withdraws the answer" with test_ta
   })
 }
 
+test "an answer that's been revised isn't withdrawn from an old screen" {
+  play(() => {
+    (id, ann, bo, _) = solved_thread()
+    seen = Seen.of((ann.send(Server.threads.get(id)).answer else never).published_at)
+    ann.send(pick(id, 2, 1))
+    ann.send(publishing(ann, id))
+    expect ann.send(Server.answers.withdraw(id, seen)) fails e and e.code == "changed_elsewhere"
+    expect bo.send(Server.threads.get(id)).answer?.steps.size == 6
+  })
+}
+
 test "nobody else can publish or withdraw the answer" {
   play(() => {
     (id, ann, bo, _) = solved_thread()

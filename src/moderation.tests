@@ -2,6 +2,7 @@ import tasks
 import test_tabs { css }
 import server/scenarios { TestClient, becomes_true }
 import ./account { joined, signed_in }
+import ./helpers
 import ./main { play }
 import ./people { invited }
 import ./samples { complaining, pick, publishing, solved_thread }
@@ -86,7 +87,11 @@ test "a moderator who asked, wrote the sentence or complained has no say, and se
 
     other.send(deciding(other, :struck))
     lifting = Server.moderation.lift(Seen.of(other.send(Server.moderation.docket()).rulings[0]))
-    for party in parties { expect party.send(lifting) fails e and e.kind is :forbidden }
+    for party in parties {
+      expect party.send(Server.moderation.docket()).rulings.is_empty()
+      expect party.send(lifting) fails e and e.kind is :forbidden
+    }
+
     other.send(lifting)
     expect answer_of(other, id).shares.map(share => share.helper.name) == ["bo"]
   })
@@ -109,6 +114,28 @@ test "a case isn't decided from a screen that lacks its latest complaint" {
     from_old_screen = deciding(admin, :dismissed)
     bo.send(complaining(id, 1, 2))
     expect admin.send(from_old_screen) fails e and e.code == "changed_elsewhere"
+  })
+}
+
+test "a strike replaces a note, and isn't lifted from a screen that shows the note" {
+  play(() => {
+    ((id, _, bo, _), admin) = (solved_thread(), signed_in("admin"))
+    for sentence in [2, 0] {
+      bo.send(complaining(id, 1, sentence))
+      admin.send(deciding(admin, :noted))
+    }
+
+    notes = admin.send(Server.moderation.docket()).rulings
+    expect notes.map(note => note.about.words) == ["Soak the rails.", "Only then use heat."]
+    bo.send(complaining(id, 1, 2))
+    admin.send(deciding(admin, :struck))
+    expect admin.send(Server.moderation.lift(Seen.of(notes[1]))) fails e
+      and e.code == "changed_elsewhere"
+    expect answer_of(bo, id).steps[4].is_struck()
+
+    page = bo.send(Server.helpers.profile(bo.send(Server.account.me()).member.id, 9))
+    expect page.credited_steps == 2
+    expect page.contributions[0].steps.map(step => step.is_struck()) == [false, false, true]
   })
 }
 

@@ -105,6 +105,26 @@ test "picks from several tabs at once are all kept, and none twice" {
   })
 }
 
+test "an old screen can't reword, remove or discard what another tab has written" {
+  play(() => {
+    (id, ann, ..) = samples.solved_thread()
+    seen = draft_of(ann, id)
+    own = copy seen[2]
+    _ = ann.send(Server.workbench.reword(id, own.id, Edit.of("Cover the seats.", "Cover it all.")))
+
+    rewording = Server.workbench.reword(id, own.id, Edit.of("Cover the seats.", "Skip this."))
+    expect ann.send(rewording) fails e and e.code == "changed_elsewhere"
+    for call in [
+      Server.workbench.remove(id, Seen.of(own)),
+      Server.workbench.discard(id, Seen.of(seen)),
+    ] {
+      expect ann.send(call) fails e and e.code == "changed_elsewhere"
+    }
+
+    expect draft_words(ann, id)[2] == "ann: Cover it all."
+  })
+}
+
 test "a draft holds sixty steps and no more" {
   play(() => {
     (id, ann, ..) = sunroof_thread()
