@@ -76,6 +76,10 @@ pub const max_steps = 60
 pub type Steps = List<Step> where has_no_repeats(it)
 
 fn has_no_repeats(steps: [Step]) -> Bool {
+  claim result == every i, a in steps {
+    every j, b in steps { i == j or a.content is :added(_) or a.content != b.content }
+  }
+
   sources = steps.filter_map(step => step.source())
   Set.of(sources).size == sources.size
 }

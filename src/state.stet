@@ -186,5 +186,11 @@ pub State is saved_state.Stored {
       rules.replies_have_a_question(before, after),
     )
     proved require threads_kept
+
+    leftovers_kept = checks.keeps_rule(
+      "a draft or an answer goes when its question does",
+      rules.answers_have_a_question(before, after),
+    )
+    proved require leftovers_kept
   }
 }

@@ -195,6 +195,23 @@ test "what's published is the asker's draft, step for step" {
   expect broken_by("ann", db => db.answers.put("roof", answer_of([first]))) == rule
 }
 
+test "a draft or an answer goes when its question does" {
+  var before = drafted([added("Open it.")], id: "quiet")
+  before.answers.put("quiet", answer_of([added("Open it.")]))
+  (is_draft_left, is_answer_left) = (each(true, false), each(true, false))
+  refusal: Text? = if is_draft_left or is_answer_left {
+    "a draft or an answer goes when its question does"
+  } else {
+    none
+  }
+
+  expect refusal == broken_from(before, "ann", :member, db => {
+    db.questions.remove("quiet")
+    if not is_draft_left { db.drafts.remove("quiet") }
+    if not is_answer_left { db.answers.remove("quiet") }
+  })
+}
+
 fn complaint_key(id: Str) -> ComplaintKey {
   ComplaintKey { id, question_id: "roof", reply: 1, sentence: 0 }
 }
