@@ -21,7 +21,7 @@
 4. Only its author can retract a reply, and a retraction is final.
 
 ### The answer
-5. Only the asker can build, publish or withdraw the answer, and nobody else sees their draft.
+5. Only the asker can build, publish or withdraw the answer, and nobody else sees their draft. What's published is the draft as they saw it.
 6. A borrowed step is one whole sentence of a reply in the same thread, shown in its exact wording and under its author's name. The preview shows that author exactly the pieces that can be borrowed. README.md says where a reply is cut.
 7. No sentence is in an answer twice.
 8. Every step that's taken from a retracted reply shows a warning.
@@ -34,7 +34,7 @@
 
 ### Complaints
 13. Only a moderator can decide a complaint or change a ruling, and never one who asked the question, wrote the sentence or complained about it.
-14. Nobody can reword or delete a complaint, and it's decided only once.
+14. Nobody can reword or delete a complaint, and it's decided only once. A ruling is the verdict and the note that its moderator gave.
 15. A complaint is seen only by whoever made it, and by moderators who have no part in it.
 
 ## Other rules that a user would notice

@@ -23,22 +23,42 @@ No rule can always tell where a sentence ends, and this one has limits:
 Proved for every mutation, and checked again at each save (src/rules.stet):
 - Nobody writes a question, a reply or a complaint in someone else's name.
 - A reply is never reworded, deleted or given to another author. Only its author can retract it, and that's final.
-- Only the asker can change their question, their draft or their answer, and a question that has replies stays.
-- An answer only takes in sentences that are in its thread, and aren't retracted or struck.
-- A complaint is never reworded or deleted, and is decided once. Only a moderator can do that or change a ruling, and not one who asked, wrote the sentence or complained.
+- Only the asker can change their question, their draft or their answer. A question that has replies stays, and a deleted one leaves no draft or answer behind.
+- What's published is the asker's draft, step for step.
+- An answer only takes in sentences that are in its thread, and aren't retracted or struck. So does a draft, apart from steps that are already published.
+- A step that the asker writes, and that wasn't in their draft or answer before, is never the same as a sentence that a helper has posted in that thread by then. What counts as the same, whatever the capitals and spacing, is only tested.
+- A complaint is never reworded or deleted, and is decided once. Only a moderator can do that or change a ruling, and not one who asked, wrote the sentence or has ever complained about it.
+- A ruling is only made by deciding a complaint, and has that decision's verdict, note and moderator. A dismissal leaves the step as it was.
+
+Those are about changes, so rows that an earlier release saved aren't tested against them. The exception is that each reply, draft and answer has a question, which a new release checks as it starts.
+
+Proved of single mutations:
+- Publishing saves just the steps that the asker's page sent as seen, in that order. It's accepted if those are still the draft, there's at least one, and none is retracted or struck.
+- Deciding gives the moderator's verdict and note to every waiting complaint about that sentence and, unless it's a dismissal, to the step. It touches no other complaint or ruling.
+- Withdrawing removes just that answer and keeps the draft. Lifting removes just that ruling.
+- A member's reply to any question is accepted if it fits the limit, and is saved in the pieces that the preview's splitter gives. Its author can always retract it, once.
+- A complaint is accepted just when NOTES.md allows it, whatever anyone else's complaints say.
 
 Proved of the functions that the screens get their data from:
 - Cutting a reply into sentences loses, adds and moves nothing, but for the spaces at its ends. Where the cuts fall is only tested.
-- An answer has each published step, in order. A borrowed one has its sentence's exact words and author's account, and carries a retraction or a ruling just when there is one.
+- A thread's answer has each published step, in order. A borrowed one has its sentence's exact words and its author's account and name, and carries a retraction or a ruling just when there is one.
 - An answer's shares count exactly the steps that are unretracted, unstruck and not the asker's. Nobody who has one is left out or listed twice, each percentage is the nearest whole number, and more steps never get less.
+- The table of helpers lists everyone who has credit, once, with the most steps first. Its numbers of steps and answers, and those on a member's page, are the totals over all the threads.
 - Only the asker can open a draft. Only whoever complained, or a moderator with no part in it, can open a complaint.
+- No query's reply or refusal depends on someone else's draft or complaint, or on whether there is one (src/privacy.stet). That leaves out what a moderator's docket and count of cases tell them of complaints, and the list of people, which only reads names and accounts. A new query needs a proof of its own.
 
-That no sentence is in an answer twice is checked at each save.
+The proofs say nothing of a call that panics, and take Stet's store and sign-in on trust. Those of privacy don't cover how long a reply takes, or that open pages refresh after every save, so someone who watches their traffic can tell that something was saved.
 
-Everything else is only tested. That includes all that the page draws, such as the warnings and people's names, the totals across threads, the search, that the server accepts what it should, and that other members can't tell that a draft or a complaint exists. The tests also cover stale screens, people acting at once, lost replies and restarts.
+Two rules are checked at each save, and not proved: that no sentence is in a draft or an answer twice, and that only a moderator sets someone else's name.
+
+Everything else is only tested. That includes:
+- all that the page draws and sends, such as the warnings, and that Publish and Decide send what's on the screen.
+- the search, the lists of threads, the docket, editing a draft, accounts and roles, and that the other mutations accept what they should.
+- that no mutation's reply gives away a draft or a complaint, and that a moderator who has a part in a case is only told how many there are. NOTES.md says what that count can reveal.
+- old screens, people acting at once, lost replies and restarts.
 
 ## Finding your way
-- src/ is the server. Start with forum.stet, which has the saved rows, and then rules.stet, access.stet, steps.stet and credit.stet. Most other files export what the screens call.
+- src/ is the server. Start with forum.stet, which has the saved rows, and then rules.stet, access.stet, steps.stet, credit.stet and totals.stet. privacy.stet and saved_rows.stet are only for proofs, and most other files export what the screens call.
 - site/src/ is the page, and share/ is what both sides use.
 - The .tests files are the tests. `stet test --scripts` also runs the built server, with the largest answer that it allows.
 - After changing a saved type, run `stet accept` and commit saved/.
