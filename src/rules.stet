@@ -189,8 +189,14 @@ pub fn replies_have_a_question(before: State, after: State) -> Bool {
 // An answer with no question would stop the table of helpers from loading, and nobody could ever
 // remove a draft that was left behind.
 pub fn answers_have_a_question(before: State, after: State) -> Bool {
-  after.answers.all_changes(before.answers, (id, _, answer) => answer is none or after.questions.has(id))
-    and after.drafts.all_changes(before.drafts, (id, _, draft) => draft is none or after.questions.has(id))
+  after.answers.all_changes(
+    before.answers,
+    (id, _, answer) => answer is none or after.questions.has(id),
+  )
+    and after.drafts.all_changes(
+      before.drafts,
+      (id, _, draft) => draft is none or after.questions.has(id),
+    )
     and after.questions.all_changes(before.questions, (id, _, _) => {
       after.questions.has(id) or not (after.answers.has(id) or after.drafts.has(id))
     })
