@@ -71,6 +71,27 @@ test "a typed-out sentence is recognized in any capitals and spacing" {
   })
 }
 
+test "a helper's sentences can't be pasted in as one step, or with their list's marks" {
+  play(() => {
+    (id, ann, bo, _) = sunroof_thread()
+    _ = bo.send(Server.threads.reply(id, "1. Drain it\n2. Flush it!"))
+    bo.send(Server.threads.retract(id, 1, "It scorches."))
+    for pasted in [
+      "Wait two days. Only then use heat.",
+      "1. Drain it",
+      "1. Drain it 2. Flush it!",
+      "Flush it",
+    ] {
+      expect ann.send(Server.workbench.add(id, pasted)) fails e
+        and e.message.starts_with("bo wrote that.")
+    }
+
+    for own in ["Only then use heat. Keep it low.", "Wait two", "Drain it 2"] {
+      ann.send(Server.workbench.add(id, own))
+    }
+  })
+}
+
 test "a helper can't block the answer by posting the asker's own step afterward" {
   play(() => {
     (id, ann, bo, _) = sunroof_thread()
