@@ -1,6 +1,7 @@
 // These tests break each rule on purpose. The mutations never do, so nothing else would notice if a
 // rule were weakened or removed. Each names the rule that has to refuse, so that another rule can't
 // cover for it.
+import unicode
 import ../share/sentences
 import ./forum { Decision, Retraction, Source, Step, StepText, Steps }
 import ./samples
@@ -131,6 +132,46 @@ test "a draft only takes in sentences that still stand, and none that's typed ou
 
   // What's already in the draft or the answer may stay.
   expect broken_by_drafting(drafted([added("Wait.")]), [borrowed(2, 0), added("Wait.")]) is none
+}
+
+table Lead | text: Str {
+  space    | " "
+  line     | "\n"
+  bullet   | "\n- "
+  number   | "\n2. "
+}
+
+table Tip   | text: Str {
+  plain     | "Soak it."
+  longer    | "Soak it twice."
+  shouted   | "Straße frei!"
+  asked     | "Is it 0.4 mm?"
+  open      | "Then wait"
+  shortened | "Nimm z. B. Öl."
+}
+
+test "no run of a helper's sentences is the asker's step, unless they add words of their own" (
+  first: Tip,
+  others: List<(Lead, Tip)>,
+  start: u8,
+  length: u8,
+  has_lead: Bool,
+  is_shouted: Bool,
+) {
+  reply = reply_by("bo", first.text + others.map(((lead, tip)) => lead.text + tip.text).join(""))
+  var before = sample_state()
+  before.replies.put(("roof", 3), reply)
+
+  from = Int(start) % reply.sentences.size
+  run = reply.sentences[from..min(from + 1 + Int(length) % 8, reply.sentences.size)]
+  whole = run.map(sentence => sentence.lead + sentence.words).join("")
+  copied = if has_lead { whole[..] } else { whole[run[0].lead.size..] }
+  pasted = (if is_shouted { unicode.upper(copied) } else { copied }).replace("\n", " ")
+  expect broken_by_drafting(before, [added(pasted)])
+    == "a draft only takes in sentences that still stand, and none that's typed out"
+  for own in ["Never {pasted}", "{pasted} Gently."] {
+    expect broken_by_drafting(before, [added(own)]) is none
+  }
 }
 
 test "no sentence is in a list of steps twice" {
