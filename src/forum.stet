@@ -1,5 +1,4 @@
 // The rows that the forum saves. A form shows the message that follows each `where`.
-import unicode
 import ../share/cars { Area, Make }
 import ../share/sentences { Sentence }
 
@@ -53,13 +52,6 @@ pub fn Source.at(key: SentenceKey) -> Source { Source { reply: key.1, sentence: 
 
 pub type StepText = Text
   where not it.is_blank() and it.char_count() <= 600, "Write a step of up to 600 characters."
-
-// Two texts are the same sentence if this makes them equal. Lower case alone wouldn't do, since
-// "schließen" is "SCHLIESSEN" in capitals.
-pub fn comparable(sentence: Str) -> Text {
-  folded = unicode.words(unicode.name_key(sentence)).join(" ")
-  folded.strip_suffix(".") else folded
-}
 
 // A borrowed step has no words of its own, so there's nothing in it for the asker to rewrite.
 pub type Content = borrowed(Source) | added(StepText)

@@ -1,9 +1,8 @@
 // The rules that every change to the saved data has to follow. state.stet enforces each one, and
 // state.tests breaks each one on purpose.
 import server/private_rows { Private }
-import ./forum {
-  Complaint, ComplaintKey, Decision, Reply, Ruling, SentenceKey, Source, Step, comparable,
-}
+import ./copying
+import ./forum { Complaint, ComplaintKey, Decision, Reply, Ruling, SentenceKey, Source, Step }
 import ./roles { Role }
 import ./saved_rows
 import ./state { State }
@@ -58,21 +57,20 @@ fn may_be_in_draft(db: State, id: Str, asker_id: Str, step: Step) -> Bool {
 
 fn has_like(steps: [Step], step: Step) -> Bool { steps.any(other => other.content == step.content) }
 
-pub spec fn is_helpers_sentence(db: State, id: Str, asker_id: Str, text: Str) -> Bool {
+pub spec fn is_helpers_text(db: State, id: Str, asker_id: Str, text: Str) -> Bool {
   any key: (Text, Int) {
     key.0 == id
       and db.replies.row(key) is some(reply)
       and reply.author_id != asker_id
-      and any sentence in reply.sentences { comparable(sentence.words) == comparable(text) }
+      and copying.is_passage(text, reply.sentences)
   }
 }
 
 fn is_typed_out(db: State, id: Str, asker_id: Str, text: Str) -> Bool {
-  claim result == is_helpers_sentence(db, id, asker_id, text)
+  claim result == is_helpers_text(db, id, asker_id, text)
 
-  typed = comparable(text)
   db.replies.all().under(id).to_list().any(((_, reply)) => {
-    reply.author_id != asker_id and reply.sentences.any(it => comparable(it.words) == typed)
+    reply.author_id != asker_id and copying.is_passage(text, reply.sentences)
   })
 }
 

@@ -5,8 +5,9 @@ import server/backend { Tx, User }
 import server/private_rows { Private }
 import ./access
 import ./account
+import ./copying
 import ./credit { Share }
-import ./forum { Content, DraftAnswer, Source, Step, StepText, Steps, comparable, max_steps }
+import ./forum { Content, DraftAnswer, Source, Step, StepText, Steps, max_steps }
 import ./rules
 import ./saved_rows
 import ./state { State }
@@ -67,7 +68,7 @@ export mutation reword(
     every step in saved_rows.draft(db, id) {
       was_there(old db, id, step)
         or (step.content == :added(result)
-          and not rules.is_helpers_sentence(old db, id, user.id, result))
+          and not rules.is_helpers_text(old db, id, user.id, result))
     }
   }
 
@@ -125,13 +126,11 @@ fn save(edit db: State, user: User, id: Str, draft: List<Step>) {
 
 // Typing out a helper's sentence would lose them their credit, and lose the reader any warning.
 fn check_not_copied(db: State, user: User, id: Str, text: Str) {
-  claim fails == rules.is_helpers_sentence(db, id, user.id, text)
+  claim fails == rules.is_helpers_text(db, id, user.id, text)
 
-  typed = comparable(text)
   replies = db.replies.all().under(id).to_list()
   at = replies.find_where(((_, reply)) => {
-    not access.is_author(user, reply)
-      and reply.sentences.any(sentence => comparable(sentence.words) == typed)
+    not access.is_author(user, reply) and copying.is_passage(text, reply.sentences)
   }) else return
 
   (key, reply) = replies[at]
