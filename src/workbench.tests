@@ -92,6 +92,17 @@ test "a helper's sentences can't be pasted in as one step, or with their list's 
   })
 }
 
+test "the asker can't take a helper's sentence by repeating it in a reply of their own" {
+  play(() => {
+    (id, ann, bo, _) = sunroof_thread()
+    _ = ann.send(Server.threads.reply(id, "This worked. Only then use heat. Wipe it."))
+    _ = bo.send(Server.threads.reply(id, "Wipe it."))
+    expect ann.send(pick(id, 3, 1)) fails e and e.message.starts_with("bo wrote that.")
+    ann.send(pick(id, 3, 2))
+    expect draft_words(ann, id) == ["ann: Wipe it."]
+  })
+}
+
 test "a helper can't block the answer by posting the asker's own step afterward" {
   play(() => {
     (id, ann, bo, _) = sunroof_thread()
