@@ -50,29 +50,41 @@ fn may_be_in_draft(db: State, id: Str, asker_id: Str, step: Step) -> Bool {
 
   if db.answers.get(id) is some(answer) and has_like(answer.steps, step) { return true }
   match step.content {
-    :borrowed(source) => stands(db, id, source)
-    :added(text) => not is_typed_out(db, id, asker_id, text)
+    :borrowed(source) => stands(db, id, source) and not is_repeated(db, id, asker_id, source)
+    :added(text) => not is_typed_out(db, id, asker_id, text, none)
   }
+}
+
+// Whether this is the asker's own sentence, and a helper had posted it first.
+fn is_repeated(db: State, id: Str, asker_id: Str, source: Source) -> Bool {
+  db.replies.get((id, source.reply)) is some(reply)
+    and reply.author_id == asker_id
+    and reply.sentences.get(source.sentence) is some(sentence)
+    and is_typed_out(db, id, asker_id, sentence.words, source.reply)
 }
 
 fn has_like(steps: [Step], step: Step) -> Bool { steps.any(other => other.content == step.content) }
 
-pub spec fn is_helpers_text(db: State, id: Str, asker_id: Str, text: Str) -> Bool {
+// With `before`, only the replies that have a lower number count.
+pub spec fn is_helpers_text(db: State, id: Str, asker_id: Str, text: Str, before: Int?) -> Bool {
   any key: (Text, Int) {
     key.0 == id
+      and is_earlier(key.1, before)
       and db.replies.row(key) is some(reply)
       and reply.author_id != asker_id
       and copying.is_passage(text, reply.sentences)
   }
 }
 
-fn is_typed_out(db: State, id: Str, asker_id: Str, text: Str) -> Bool {
-  claim result == is_helpers_text(db, id, asker_id, text)
+fn is_typed_out(db: State, id: Str, asker_id: Str, text: Str, before: Int?) -> Bool {
+  claim result == is_helpers_text(db, id, asker_id, text, before)
 
-  db.replies.all().under(id).to_list().any(((_, reply)) => {
-    reply.author_id != asker_id and copying.is_passage(text, reply.sentences)
+  db.replies.all().under(id).to_list().any(((key, reply)) => {
+    is_earlier(key.1, before) and reply.author_id != asker_id and copying.is_passage(text, reply.sentences)
   })
 }
+
+fn is_earlier(number: Int, before: Int?) -> Bool { before.map(limit => number < limit) else true }
 
 pub fn only_asker_changes_answer(before: State, after: State, user_id: Str) -> Bool {
   after.answers.all_changes(before.answers, (id, _, _) => {

@@ -118,15 +118,20 @@ test "a draft only takes in sentences that still stand, and none that's typed ou
   rule = "a draft only takes in sentences that still stand, and none that's typed out"
   var before = sample_state()
   before.rulings.put(("roof", 1, 1), strike())
-  before.replies.put(("roof", 3), reply_by("ann", "Thank everyone."))
+  before.replies.put(("roof", 3), reply_by("ann", "Thank everyone. Push it. Dry it."))
+  before.replies.put(("roof", 4), reply_by("cy", "Dry it. Push it."))
   before.replies.put(("quiet", 1), reply_by("bo", "Kick it."))
   for unfit in [
-    borrowed(2, 1), borrowed(1, 1), borrowed(1, 3), added("Wait."), added(" PUSH  it"),
+    borrowed(2, 1), borrowed(1, 1), borrowed(1, 3), borrowed(3, 1), added("Wait."),
+    added(" PUSH  it"),
   ] {
     expect broken_by_drafting(before, [borrowed(1, 0), unfit]) == rule
   }
 
-  for fit in [borrowed(1, 2), added("Wait a day."), added("Thank everyone."), added("Kick it.")] {
+  for fit in [
+    borrowed(1, 2), borrowed(3, 2), borrowed(4, 1), added("Wait a day."), added("Thank everyone."),
+    added("Kick it."),
+  ] {
     expect broken_by_drafting(before, [borrowed(1, 0), fit]) is none
   }
 

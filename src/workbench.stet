@@ -68,7 +68,7 @@ export mutation reword(
     every step in saved_rows.draft(db, id) {
       was_there(old db, id, step)
         or (step.content == :added(result)
-          and not rules.is_helpers_text(old db, id, user.id, result))
+          and not rules.is_helpers_text(old db, id, user.id, result, none))
     }
   }
 
@@ -126,7 +126,7 @@ fn save(edit db: State, user: User, id: Str, draft: List<Step>) {
 
 // Typing out a helper's sentence would lose them their credit, and lose the reader any warning.
 fn check_not_copied(db: State, user: User, id: Str, text: Str) {
-  claim fails == rules.is_helpers_text(db, id, user.id, text)
+  claim fails == rules.is_helpers_text(db, id, user.id, text, none)
 
   replies = db.replies.all().under(id).to_list()
   at = replies.find_where(((_, reply)) => {
