@@ -43,7 +43,7 @@
 - A retraction needs a reason, which everyone sees. The reply stays readable.
 - Changes to an answer stay in the draft until they're published. Withdrawing an answer takes away its credit, and keeps the draft.
 - A published step that's later retracted or struck stays, marked, until the asker removes it. After that it can't come back while it's retracted or struck.
-- An added step is refused if it's just a helper's sentence typed out, or several in a row, whatever its capitals, spacing, full stops and exclamation marks. One that the asker wrote first stays theirs, even if a helper then posts the same words. A paraphrase isn't caught, and nobody can complain about an added step.
+- An added step is refused if it's just a helper's sentence typed out, or several in a row, whatever its capitals, spacing, full stops and exclamation marks. So is a sentence from the asker's own reply that a helper had posted first. One that the asker wrote first stays theirs, even if a helper then posts the same words. A paraphrase isn't caught, and nobody can complain about an added step.
 - A share is measured in steps, and not in words. Each percentage is rounded by itself, so three equal helpers show 33% each.
 - A struck step earns no credit, but one that only has a moderator's note still counts.
 - Any member may complain but the asker, who can simply fix the answer. The moderator is told if it's the sentence's author who complains.

@@ -26,7 +26,7 @@ Proved for every mutation, and checked again at each save (src/rules.stet):
 - Only the asker can change their question, their draft or their answer. A question that has replies stays, and a deleted one leaves no draft or answer behind.
 - What's published is the asker's draft, step for step.
 - An answer only takes in sentences that are in its thread, and aren't retracted or struck. So does a draft, apart from steps that are already published.
-- A step that the asker writes, and that wasn't in their draft or answer before, is never the same as a sentence that a helper has posted in that thread by then, or a run of them. Recognizing a run, and what counts as the same, are only tested.
+- A step that the asker writes, and that wasn't in their draft or answer before, is never the same as a sentence that a helper has posted in that thread by then, or a run of them. Nor is a sentence that they pick from their own reply, if the helper's came first. Recognizing a run, and what counts as the same, are only tested.
 - A complaint is never reworded or deleted, and is decided once. Only a moderator can do that or change a ruling, and not one who asked, wrote the sentence or has ever complained about it.
 - A ruling is only made by deciding a complaint, and has that decision's verdict, note and moderator. A dismissal leaves the step as it was.
 

@@ -47,6 +47,8 @@ export mutation borrow(user: User, edit db: State, edit tx: Tx, id: Text, source
   draft = access.draft(db, user, id)
   if draft.any(step => step.source() == source) { return }
   if steps.borrowing_refusal(db, id, source) is some(reason) { fail calls.invalid(reason) }
+  (reply, words) = steps.look_up(db, id, source)
+  if access.is_author(user, reply) { check_not_copied(db, user, id, words, before: source.reply) }
   save(edit db, user, id, draft + [Step { id: tx.new_id(), content: :borrowed(source) }])
 }
 
@@ -125,12 +127,15 @@ fn save(edit db: State, user: User, id: Str, draft: List<Step>) {
 }
 
 // Typing out a helper's sentence would lose them their credit, and lose the reader any warning.
-fn check_not_copied(db: State, user: User, id: Str, text: Str) {
-  claim fails == rules.is_helpers_text(db, id, user.id, text, none)
+// With `before`, it only looks at the replies that came before that one.
+fn check_not_copied(db: State, user: User, id: Str, text: Str, before: Int? = none) {
+  claim fails == rules.is_helpers_text(db, id, user.id, text, before)
 
   replies = db.replies.all().under(id).to_list()
-  at = replies.find_where(((_, reply)) => {
-    not access.is_author(user, reply) and copying.is_passage(text, reply.sentences)
+  at = replies.find_where(((key, reply)) => {
+    not (before is some(number) and key.1 >= number)
+      and not access.is_author(user, reply)
+      and copying.is_passage(text, reply.sentences)
   }) else return
 
   (key, reply) = replies[at]
