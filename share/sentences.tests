@@ -56,6 +56,22 @@ test "a list's marks aren't part of its sentences, even if it's all on one line"
   expect words_of("1972. That's the year.\n-") == ["1972.", "That's the year.", "-"]
 }
 
+test "text from a word processor is cut like any other" {
+  reply = each(
+    "1.\tDrain it.\n2.\tFlush it.",
+    "•\tDrain it.\n•\tFlush it.",
+    "1.\u{a0}\u{a0} Drain it.\n2.\u{a0}\u{a0} Flush it.",
+    "Drain it.\u{a0} Flush it.",
+    "Drain it.\tFlush it.",
+  )
+  expect words_of(reply) == ["Drain it.", "Flush it."]
+}
+
+expect words_of("Es heißt ‚nie ölen.‘ Nimm Wachs.") == ["Es heißt ‚nie ölen.‘", "Nimm Wachs."]
+
+// A no-break space by itself keeps two words together, which is what it's for.
+expect words_of("Am 3.\u{a0}Zylinder") == ["Am 3.\u{a0}Zylinder"]
+
 expect split(" \n\u{a0}").is_empty()
 
 const pieces: List<Text> = [
