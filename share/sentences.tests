@@ -113,6 +113,8 @@ table Space | text: Str {
   double    | "  "
   tabbed    | " \t"
   no_break  | " \u{a0}"
+  tab       | "\t"
+  doubled   | "\u{a0} "
 }
 
 table Marks     | open: Str | close: Str {
@@ -130,6 +132,7 @@ table Marks     | open: Str | close: Str {
   german_inner  | "‚"       | "‘"
   guillemets    | "»"       | "«"
   nested        | "(‹"      | "›)"
+  single_angles | "›"       | "‹"
 }
 
 table TwoLetters  | first: Str | second: Str {
@@ -143,6 +146,7 @@ table TwoLetters  | first: Str | second: Str {
 type Phrase =
   | shortened(word: List<Letter>, space: Space, marks: Marks, initial: Letter)
   | two_letters(letters: TwoLetters, space: Space)
+  | numbered(space: Space)
 
 fn Phrase.text(self) -> Text {
   match self {
@@ -150,7 +154,9 @@ fn Phrase.text(self) -> Text {
       short = word.map(letter => "{letter}").join("")
       " {short}.{space.text}{marks.open}{initial}l{marks.close}"
     }
-    :two_letters(letters, space) => " {letters.first}{space.text}{letters.second} Caramba"
+    :two_letters(letters, space) =>
+      " {letters.first}{space.text}{letters.second}{space.text}Caramba"
+    :numbered(space) => " No.{space.text}3"
   }
 }
 
@@ -174,13 +180,13 @@ table Boundary   | last: Str | between: Str | first: Str {
 }
 
 test "a reply is cut between its sentences, and nowhere else" (
-  parts: List<(List<Phrase>, Boundary)>,
+  parts: List<(List<Phrase>, Boundary, Marks, Space)>,
 ) {
   var reply = "", written = List<Text>(), first = "Soak"
-  for (phrases, boundary) in parts {
+  for (phrases, boundary, marks, space) in parts {
     middle = phrases.map(phrase => phrase.text()).join("")
-    sentence = "{first}{middle} {boundary.last}"
-    reply += sentence + boundary.between
+    sentence = "{first}{middle} {marks.open.trim()}{boundary.last}{marks.close.trim()}"
+    reply += sentence + boundary.between.replace(" ", space.text)
     written.push(sentence)
     first = boundary.first
   }
