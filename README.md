@@ -9,7 +9,7 @@ A forum for restorers of old German cars, where the accepted answer is assembled
 Those need Node 22.15 or later. To have a moderator, start it with ADMIN_EMAIL and ADMIN_PASSWORD set. That admin moderates, and appoints others under Moderation, People. Appoint at least one more, since nobody can decide a case that they have a part in. Admins can demote or disable each other.
 
 ## Where a reply is cut
-A reply is cut into sentences once, when it's posted, and keeps those cuts. Its author sees them beforehand, in a preview. A sentence ends at a line break, or at a word that ends in a full stop, a question mark or an exclamation mark. A list's numbers and bullets aren't part of it. But a full stop doesn't end one:
+A reply is cut into sentences once, when it's posted, and keeps those cuts. Its author sees them beforehand, in a preview. A sentence ends at a line break, or at a word that ends in a full stop, a question mark or an exclamation mark, looking past any closing bracket or quotation mark. A tab counts as a space, but a no-break space by itself keeps two words together. A list's numbers and bullets aren't part of it. But a full stop doesn't end one:
 - when the next word on the same line begins with a small letter, such as b or ü, looking past any opening bracket or quotation mark. So "Wait 10 min. (or longer) before you crank it." is one sentence.
 - in a few common abbreviations, such as "e.g.", "ca.", "z.B." and "d.h.". The last two may also be written "z. B." and "d. h.".
 - in a few more when a number follows, such as "No. 3" and "max. 20".

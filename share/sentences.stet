@@ -15,12 +15,13 @@ pub fn split(reply: Str) -> List<Sentence> {
   claim joined(result) == unicode.trim(reply).bytes
 
   text = unicode.trim(reply)
+  spaced = text.replace("\t", " ")  // A word processor puts a tab after a list's mark.
   var sentences = List<Sentence>(), at = 0
   while at < text.size {
     invariant 0 <= at <= text.size and joined(sentences) == text.bytes[..at]
 
-    start = at + lead_size(text[at..])
-    end = start + words_size(text[start..])
+    start = at + lead_size(spaced[at..])
+    end = start + words_size(spaced[start..])
     sentences.push(Sentence { lead: text[at..start], words: text[start..end] })
     at = end
   }
@@ -32,7 +33,7 @@ pub fn split(reply: Str) -> List<Sentence> {
 fn lead_size(rest: Str) -> Int {
   words = unicode.trim(rest)
   (first_word, after) = words.cut('\n').0.cut(' ')
-  if is_list_mark(first_word) and not unicode.trim(after else "").is_empty() {
+  if is_list_mark(unicode.trim(first_word)) and not unicode.trim(after else "").is_empty() {
     return rest.size - unicode.trim(words[first_word.size..]).size
   }
 
@@ -51,7 +52,8 @@ fn words_size(rest: Str) -> Int {
   var size = 0
   for word in line.split(' ') {
     size += word.size
-    if ends_sentence(word, so_far: line[..size], following: line[size..].trim()) { break }
+    (so_far, following) = (unicode.trim(line[..size]), unicode.trim(line[size..]))
+    if ends_sentence(unicode.trim(word), so_far, following) { break }
     size = min(size + 1, line.size)
   }
 
@@ -86,7 +88,7 @@ fn can_open(c: Char) -> Bool {
 fn is_in_spaced_abbreviation(so_far: Str, following: Str) -> Bool {
   (earlier, word) = unicode.split_suffix_where(so_far, c => not c.is_space())
   previous = unicode.split_suffix_where(unicode.trim(earlier), c => not c.is_space()).1
-  next = unicode.split_prefix_where(unicode.trim(following), c => not c.is_space()).0
+  next = unicode.split_prefix_where(following, c => not c.is_space()).0
   are_abbreviation(previous, word) or are_abbreviation(word, next)
 }
 
@@ -106,10 +108,13 @@ const abbreviations: List<Text> = [
 
 const before_numbers: List<Text> = ["bj", "fig", "max", "min", "no", "p", "pos", "pt"]
 
-const brackets: List<Text> = ["(", ")", "[", "]", "\"", "'", "“", "”", "„", "’", "«", "»"]
-
 fn without_brackets(word: Str) -> Text {
-  var bare = Text(word)
-  for bracket in brackets { bare = bare.replace(bracket, "") }
+  var bare = ""
+  for c in word.chars {
+    if not (can_open(c) or c == '>' or unicode.category(c) is :close_punctuation) {
+      bare.push_char(c)
+    }
+  }
+
   bare
 }
