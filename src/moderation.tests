@@ -97,6 +97,21 @@ test "a moderator who asked, wrote the sentence or complained has no say, and se
   })
 }
 
+test "a moderator can't find their disputed sentence by complaining about it themselves" {
+  play(() => {
+    (ann, (mo, _)) = (joined("ann"), invited("mo", :moderator))
+    id = samples.asked(ann)
+    _ = mo.send(Server.threads.reply(id, "Soak it. Use heat."))
+    for call in [pick(id, 1, 0), pick(id, 1, 1)] { ann.send(call) }
+    ann.send(publishing(ann, id))
+    joined("cy").send(complaining(id, 1, 1))
+
+    before = mo.send(Server.moderation.docket())
+    mo.send(complaining(id, 1, each(0, 1)))
+    expect mo.send(Server.moderation.docket()) == before
+  })
+}
+
 test "a member can't see or decide a case" {
   play(() => {
     (id, _, bo, cy) = solved_thread()
