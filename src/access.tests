@@ -96,8 +96,11 @@ test "a moderator who has a part in a case can't tell which it is, or who compla
       () => di.post_call(Server.complaints.make(id, Source { reply: 1, sentence: 1 }, "It's cut.")),
     )
 
-    // Complaining about either of those two would tell the author, by the count (NOTES.md).
-    author.send(samples.complaining(id, 1, 0))
+    for sentence in 0..3 {
+      author.send(samples.complaining(id, 1, sentence))
+      _ = author.send(Server.moderation.docket())
+    }
+
     probe([asker, author], id)
   })
 }
