@@ -1,7 +1,7 @@
 # Notes
 
 ## Open questions
-- A moderator is told how many waiting cases they have a part in. One who wrote several sentences of an answer can therefore find out which is disputed, by complaining about one and seeing whether the count rises. That doesn't show who complained or why, and their own complaint goes to another moderator under their name. Any exact count allows it, so it stays. Should they only be told that there's at least one?
+None.
 
 ## Rules that must always hold
 
@@ -50,7 +50,7 @@
 - A complaint has to be about a published step that isn't struck. A member can have one waiting for each sentence, and can complain again once it's decided.
 - One decision answers all the waiting complaints about a sentence. The moderator leaves the step, adds a note or strikes it, and always gives a reason. Only those who complained read the reason for leaving it.
 - A ruling stays with its sentence through any revision, until another replaces it or a moderator lifts it.
-- A moderator is told how many waiting cases they have a part in, so that they can find someone else to decide them, but not which those are.
+- A moderator is told if they have a part in a waiting case, so that they can find someone else to decide it, but not which or how many.
 - The search finds questions that have all the words, in the car, the question or the published answer. It ignores capitals and accents.
 - An answer has up to 60 steps. A question's text or a reply has up to 6,000 characters, and an added step, a reason or a note has up to 600.
 - Two members may have the same name. Credit goes by account, and a name in a thread links to its member's page.

@@ -54,7 +54,7 @@ Two rules are checked at each save, and not proved: that no sentence is in a dra
 Everything else is only tested. That includes:
 - all that the page draws and sends, such as the warnings, and that Publish and Decide send what's on the screen.
 - the search, the lists of threads, the docket, editing a draft, accounts and roles, and that the other mutations accept what they should.
-- that no mutation's reply gives away a draft or a complaint, and that a moderator who has a part in a case is only told how many there are. NOTES.md says what that count can reveal.
+- that no mutation's reply gives away a draft or a complaint, and that a moderator who has a part in a case is only told that there's at least one.
 - old screens, people acting at once, lost replies and restarts.
 
 ## Finding your way

@@ -30,8 +30,9 @@ pub data Case {
 
 pub data Standing { about: Quotation, ruling: ShownRuling }
 
-// `for_others` counts the cases that this moderator has a part in, so that they can find another.
-pub data Docket { cases: List<Case>, for_others: Int, rulings: List<Standing> }
+// `needs_another` says that this moderator has a part in a waiting case. A count would show them
+// which, by whether it rose when they complained about a sentence themselves.
+pub data Docket { cases: List<Case>, needs_another: Bool, rulings: List<Standing> }
 
 // Gives the case that has waited longest first, and the newest ruling first.
 export query docket(user: User, db: State) -> Docket {
@@ -43,7 +44,7 @@ export query docket(user: User, db: State) -> Docket {
   rulings.sort_by(((_, ruling)) => -ruling.ruled_at.ms())
   Docket {
     cases: mine.map(sentence => case_about(db, user, sentence)),
-    for_others: waiting.size - mine.size,
+    needs_another: mine.size < waiting.size,
     rulings: rulings.map(((sentence, ruling)) => standing(db, sentence, ruling)),
   }
 }

@@ -79,12 +79,13 @@ test "a moderator who asked, wrote the sentence or complained has no say, and se
     parties = [asker, author, objector]
     for party in parties {
       expect party.send(Server.moderation.docket())
-        == Docket { cases: [], for_others: 1, rulings: [] }
+        == Docket { cases: [], needs_another: true, rulings: [] }
       expect party.send(Server.moderation.waiting_count()) == 0
       expect party.send(deciding(other, :dismissed)) fails e
         and e.message.ends_with("so it's for another moderator.")
     }
 
+    expect not other.send(Server.moderation.docket()).needs_another
     other.send(deciding(other, :struck))
     lifting = Server.moderation.lift(Seen.of(other.send(Server.moderation.docket()).rulings[0]))
     for party in parties {
@@ -229,7 +230,7 @@ test "a moderator is told of a case that needs someone else" with test_tabs {
     ((id, ..), admin) = (solved_thread(), signed_in("admin"))
     admin.send(complaining(id, 1, 2))
     tab = admin.open_tab("/moderation")
-    expect tab.has_text(css(".notice"), "You have a part in 1 waiting case,")
+    expect tab.has_text(css(".notice"), "You have a part in at least one waiting case,")
     expect tab.count(css(".case")) == 0
   })
 }

@@ -22,9 +22,9 @@ view ModerationScreen() at "/moderation" in Shell {
       </hgroup>
       <a class="button" href="/people">"People"</a>
     </header>
-    if @docket.for_others > 0 {
+    if @docket.needs_another {
       <Notice icon={icons.users} title="Another moderator is needed.">
-        "You have a part in {@docket.for_others.with_noun("waiting case", "waiting cases")}, which you can't read or decide."
+        "You have a part in at least one waiting case, which you can't read or decide."
       </Notice>
     }
     if @docket.cases.is_empty() {
