@@ -253,6 +253,16 @@ test "a case shows a retraction, and can be decided after the step has gone" wit
   })
 }
 
+test "a case shows that the step before the disputed one is struck" with test_tabs {
+  play(() => {
+    ((id, _, _, cy), admin) = (solved_thread(), signed_in("admin"))
+    cy.send(complaining(id, 1, 1))
+    admin.send(deciding(admin, :struck))
+    cy.send(complaining(id, 1, 2))
+    expect admin.open_tab("/moderation").texts(css(".contexts .struck")) == ["Wait two days."]
+  })
+}
+
 test "a strike counts as a warning but a note doesn't, and no step is counted twice"
     with test_tabs {
   play(() => {
