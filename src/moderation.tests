@@ -263,6 +263,21 @@ test "a case shows that the step before the disputed one is struck" with test_ta
   })
 }
 
+test "a case has each moderator's remark that readers see on the steps round it" with test_tabs {
+  play(() => {
+    ((id, _, _, cy), admin) = (solved_thread(), signed_in("admin"))
+    for sentence in [0, 2] {
+      cy.send(complaining(id, 1, sentence))
+      admin.send(deciding(admin, each(Verdict.all)))
+    }
+
+    cy.send(complaining(id, 1, 1))
+    (desk, reader) = (admin.open_tab("/moderation"), cy.open_tab("/questions/{id}"))
+    expect desk.texts(css(".contexts .notice")) == reader.texts(css(".step .notice"))
+    expect desk.texts(css(".contexts .struck")) == reader.texts(css(".struck .step-words"))
+  })
+}
+
 test "a strike counts as a warning but a note doesn't, and no step is counted twice"
     with test_tabs {
   play(() => {
