@@ -15,7 +15,7 @@ import ./steps { ShownRuling, ShownStep }
 
 pub data Objection { key id: Text, by: Member, reason: Text, made_at: Moment }
 
-pub data Neighbor { key number: Int, words: Text, is_disputed: Bool, is_retracted: Bool }
+pub data Neighbor { key number: Int, step: ShownStep, is_disputed: Bool }
 
 // All that a decision rests on. `reply` is the context that the sentence came from, and `steps` is
 // the one that it's in now, which is empty if the asker has taken it out.
@@ -89,12 +89,7 @@ fn neighbors(answer: [ShownStep], source: Source) -> List<Neighbor> {
   at = answer.find_where(step => step.source == source) else return []
   var found = List<Neighbor>()
   for index in max(0, Int(at) - 2)..min(answer.size, at + 3) {
-    found.push(Neighbor {
-      number: index + 1,
-      words: answer[index].words,
-      is_disputed: index == at,
-      is_retracted: answer[index].retraction is not none,
-    })
+    found.push(Neighbor { number: index + 1, step: answer[index], is_disputed: index == at })
   }
 
   found

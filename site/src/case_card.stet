@@ -46,10 +46,14 @@ view AnswerContext(case: Case) {
     <p class="muted">"It's no longer in the answer. A ruling would still apply if it came back."</p>
   } else {
     <ol>
-      for step in case.steps {
-        <li value={step.number}>
-          <span class="sentence" class.used={step.is_disputed}>{step.words}</span>
-          if step.is_retracted { " " <span class="badge warning">"Retracted"</span> }
+      for neighbor in case.steps {
+        step = neighbor.step
+        <li value={neighbor.number}>
+          <span class="sentence" class.used={neighbor.is_disputed} class.struck={step.ruling?.is_struck == true}>{step.words}</span>
+          if step.retraction is not none { " " <span class="badge warning">"Retracted"</span> }
+
+          // The case shows its own sentence's ruling further down.
+          if step.ruling is some(ruling) and not neighbor.is_disputed { <RulingNotice ruling={ruling}/> }
         </li>
       }
     </ol>
