@@ -1,0 +1,51 @@
+#!/usr/bin/env python3
+"""Has one member pile up replies and complaints on the built server, and checks that everyone else
+can still use the thread and the docket. Nothing that they've saved can ever be deleted."""
+from built_server import invited, running, signed_in
+
+MOST_SENTENCES = "!\n" * 3000
+PROBLEM = {"title": "Roof", "story": "It's stuck.", "make": "bmw", "model": "700", "area": "body"}
+
+
+def publish(asker, question, sentences):
+    for sentence in range(sentences):
+        asker("workbench/borrow", id=question, source={"reply": 1, "sentence": sentence})
+    asker("answers/publish", id=question, seen=asker("workbench/get", id=question)["steps"])
+
+
+def flood_thread(asker, vandal):
+    question = asker("questions/ask", problem=PROBLEM)
+    vandal("threads/reply", id=question, text="Soak the rails.")
+    publish(asker, question, 1)
+    for _ in range(1500):
+        vandal("threads/reply", id=question, text=MOST_SENTENCES)
+
+    answer = asker("threads/get", id=question)["answer"]
+    assert [step["words"] for step in answer["steps"]] == ["Soak the rails."]
+    asker("workbench/add", id=question, text="Open it.")
+
+
+def flood_docket(asker, vandal, moderator):
+    for _ in range(30):
+        question = asker("questions/ask", problem=PROBLEM)
+        vandal("threads/reply", id=question, text=MOST_SENTENCES)
+        publish(asker, question, 60)
+        for sentence in range(60):
+            source = {"reply": 1, "sentence": sentence}
+            vandal("complaints/make", id=question, source=source, reason="No.")
+
+    case = moderator("moderation/docket")["cases"][0]
+    moderator("moderation/decide", seen=case, verdict="dismissed", note="It's fair.")
+    assert moderator("moderation/waiting_count") == 30 * 60 - 1
+
+
+def main():
+    with running():
+        admin = signed_in("admin")
+        asker, vandal = invited(admin, "ann"), invited(admin, "bo")
+        flood_docket(asker, vandal, admin)
+        flood_thread(asker, vandal)
+
+
+if __name__ == "__main__":
+    main()
