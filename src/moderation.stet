@@ -2,6 +2,7 @@
 import calls { Seen }
 import server/backend { Tx, User }
 import server/private_rows { Private }
+import ../share/pages
 import ../share/sentences { Sentence }
 import ./access
 import ./account { Member }
@@ -28,11 +29,13 @@ pub data Case {
   ruling: ShownRuling?,
 }
 
+pub type Cases = List<Case> where it.size <= pages.max_cases
+
 pub data Standing { about: Quotation, ruling: ShownRuling }
 
 // `needs_another` says that this moderator has a part in a waiting case. A count would show them
 // which, by whether it rose when they complained about a sentence themselves.
-pub data Docket { cases: List<Case>, needs_another: Bool, rulings: List<Standing> }
+pub data Docket { cases: Cases, needs_another: Bool, rulings: List<Standing> }
 
 // Gives the case that has waited longest first, and the newest ruling first.
 export query docket(user: User, db: State) -> Docket {

@@ -80,7 +80,9 @@ fn is_typed_out(db: State, id: Str, asker_id: Str, text: Str, before: Int?) -> B
   claim result == is_helpers_text(db, id, asker_id, text, before)
 
   db.replies.all().under(id).to_list().any(((key, reply)) => {
-    is_earlier(key.1, before) and reply.author_id != asker_id and copying.is_passage(text, reply.sentences)
+    is_earlier(key.1, before)
+      and reply.author_id != asker_id
+      and copying.is_passage(text, reply.sentences)
   })
 }
 

@@ -1,6 +1,7 @@
 // A question with its replies, and posting and retracting those.
 import calls
 import server/backend { Tx, User }
+import ../share/pages
 import ../share/sentences { Sentence }
 import ./access
 import ./account { Member }
@@ -18,6 +19,9 @@ pub data Post {
   may_retract: Bool,
 }
 
+pub type Posts = List<Post>
+  where it.size <= pages.max_replies and it.sum(post => post.sentences.size) <= pages.max_sentences
+
 pub data Thread {
   id: Text,
   problem: Problem,
@@ -27,7 +31,7 @@ pub data Thread {
   is_mine: Bool,
   answer: Procedure?,
   complained_of: List<Source>,  // Only the reader's own complaints, and only those that wait.
-  posts: List<Post>,
+  posts: Posts,
 }
 
 export query get(user: User, db: State, id: Text) -> Thread {

@@ -49,11 +49,19 @@ view AnswerContext(case: Case) {
       for neighbor in case.steps {
         step = neighbor.step
         <li value={neighbor.number}>
-          <span class="sentence" class.used={neighbor.is_disputed} class.struck={step.ruling?.is_struck == true}>{step.words}</span>
+          <span
+            class="sentence"
+            class.used={neighbor.is_disputed}
+            class.struck={step.ruling?.is_struck == true}
+          >
+            {step.words}
+          </span>
           if step.retraction is not none { " " <span class="badge warning">"Retracted"</span> }
 
           // The case shows its own sentence's ruling further down.
-          if step.ruling is some(ruling) and not neighbor.is_disputed { <RulingNotice ruling={ruling}/> }
+          if step.ruling is some(ruling) and not neighbor.is_disputed {
+            <RulingNotice ruling={ruling}/>
+          }
         </li>
       }
     </ol>

@@ -1,0 +1,8 @@
+// How much the server sends at once. Any member can pile up replies and complaints, and nobody can
+// delete them, so a screen that asked for them all could be stopped for good.
+
+// Any ordinary thread fits on one page, and so does the longest reply.
+pub const max_replies = 200
+pub const max_sentences = 5_000
+
+pub const max_cases = 10
