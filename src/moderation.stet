@@ -33,20 +33,32 @@ pub type Cases = List<Case> where it.size <= pages.max_cases
 
 pub data Standing { about: Quotation, ruling: ShownRuling }
 
-// `needs_another` says that this moderator has a part in a waiting case. A count would show them
-// which, by whether it rose when they complained about a sentence themselves.
-pub data Docket { cases: Cases, needs_another: Bool, rulings: List<Standing> }
+pub data Docket {
+  cases: Cases,
+  earlier: Size = 0,  // how many cases come before those
+  later: Size = 0,
 
-// Gives the case that has waited longest first, and the newest ruling first.
-export query docket(user: User, db: State) -> Docket {
+  // Whether this moderator has a part in a waiting case. A count would show them which, by whether
+  // it rose when they complained about a sentence themselves.
+  needs_another: Bool,
+  rulings: List<Standing>,
+}
+
+// Gives the case that has waited longest first, and the newest ruling first. It leaves out the
+// first `skip` cases, or starts over if there are none after those.
+export query docket(user: User, db: State, skip: Size = 0) -> Docket {
   access.check_moderator(user)
   waiting = waiting_sentences(db)
   mine = waiting.filter(sentence => access.may_rule(db, user, sentence))
   var rulings = db.rulings.all().to_list()
   rulings.retain(((sentence, _)) => access.may_rule(db, user, sentence))
   rulings.sort_by(((_, ruling)) => -ruling.ruled_at.ms())
+  start = if skip < mine.size { skip } else { 0 }
+  end = min(start + pages.max_cases, mine.size)
   Docket {
-    cases: mine.map(sentence => case_about(db, user, sentence)),
+    cases: mine[start..end].map(sentence => case_about(db, user, sentence)),
+    earlier: start,
+    later: mine.size - end,
     needs_another: mine.size < waiting.size,
     rulings: rulings.map(((sentence, ruling)) => standing(db, sentence, ruling)),
   }

@@ -225,6 +225,31 @@ test "everyone reads a note, and only whoever complained reads a dismissal" with
   })
 }
 
+test "a long docket is read ten cases at a time, and none is missed" with test_tabs {
+  play(() => {
+    ((id, ann, bo, _), admin) = (samples.sunroof_thread(), signed_in("admin"))
+    tips = List.filled_by(11, i => "Try key {i + 1}.")
+    _ = bo.send(Server.threads.reply(id, tips.join(" ")))
+    for sentence in 0..11 { ann.send(pick(id, 3, sentence)) }
+    ann.send(publishing(ann, id))
+    for sentence in 0..11 { bo.send(complaining(id, 3, sentence)) }
+
+    (tab, disputed) = (admin.open_tab("/moderation"), css(".contexts p .used"))
+    expect tab.texts(disputed) == tips[..10]
+    tab.click("1 later case")
+    expect tab.texts(disputed) == ["Try key 11."]
+    tab.click("10 earlier cases")
+    expect tab.texts(disputed) == tips[..10]
+
+    // When the last page is emptied, the first takes its place.
+    tab.click("1 later case")
+    tab.click("Leave it")
+    tab.type("Your note or reason", "It's fair.")
+    tab.click("Decide")
+    expect tab.texts(disputed) == tips[..10] and not tab.is_visible("1 later case")
+  })
+}
+
 test "a moderator is told of a case that needs someone else" with test_tabs {
   play(() => {
     ((id, ..), admin) = (solved_thread(), signed_in("admin"))

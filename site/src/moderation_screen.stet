@@ -2,6 +2,7 @@
 import calls
 import icons
 import widgets/dialog
+import ../../share/pages
 import ../../src/complaints { Quotation }
 import ../../src/moderation { Standing }
 import ./case_card { CaseCard }
@@ -10,11 +11,16 @@ import ./layout { Shell }
 import ./parts { Empty, Notice }
 import ./step_card { RulingNotice }
 
-view ModerationScreen() at "/moderation" in Shell {
-  live docket = await Server.moderation.docket()
+view ModerationScreen(edit skip: Size = 0) at "/moderation" in Shell {
+  live docket = await Server.moderation.docket(skip: @skip)
+
+  fn turn_to(start: Size) {
+    @skip = start
+    Window.scroll_to("top")
+  }
 
   <title>"Moderation"</title>
-  <main class="flow">
+  <main id="top" class="flow">
     <header>
       <hgroup>
         <h1>"Moderation"</h1>
@@ -33,6 +39,20 @@ view ModerationScreen() at "/moderation" in Shell {
       </Empty>
     }
     for case in @docket.cases key key_of(case.about) { <CaseCard case={case}/> }
+    if @docket.earlier + @docket.later > 0 {
+      <div class="row">
+        if @docket.earlier > 0 {
+          <button on.click={turn_to(max(0, Int(@docket.earlier) - pages.max_cases))}>
+            {@docket.earlier.with_noun("earlier case", "earlier cases")}
+          </button>
+        }
+        if @docket.later > 0 {
+          <button class="end" on.click={turn_to(@docket.earlier + @docket.cases.size)}>
+            {@docket.later.with_noun("later case", "later cases")}
+          </button>
+        }
+      </div>
+    }
     if not @docket.rulings.is_empty() {
       <section class="stack">
         <h2>"Rulings in force"</h2>
