@@ -51,6 +51,7 @@ None.
 - One decision answers all the waiting complaints about a sentence. The moderator leaves the step, adds a note or strikes it, and always gives a reason. Only those who complained read the reason for leaving it.
 - A ruling stays with its sentence through any revision, until another replaces it or a moderator lifts it.
 - A moderator is told if they have a part in a waiting case, so that they can find someone else to decide it, but not which or how many.
+- A thread shows up to 200 replies or 5,000 sentences at a time. The question and its answer are on every page.
 - The moderators' screen shows ten cases at a time, with those that have waited longest first.
 - The search finds questions that have all the words, in the car, the question or the published answer. It ignores capitals and accents.
 - An answer has up to 60 steps. A question's text or a reply has up to 6,000 characters, and an added step, a reason or a note has up to 600.

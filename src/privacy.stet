@@ -82,11 +82,12 @@ pub fn draft(db: State, user: User, secret: Secret, id: Text) -> ProofOnly<Bool>
 }
 
 // These two walk the user's own complaints, so each first shows that those are the same.
-pub fn thread(db: State, user: User, secret: Secret, id: Text) -> ProofOnly<Bool> fails nothing {
+pub fn thread(db: State, user: User, secret: Secret, id: Text, showing: Int) -> ProofOnly<Bool>
+    fails nothing {
   claim result
 
   if secret is :draft(..) {
-    return agree(db, changed(db, user, secret), it => threads.get(user, it, id))
+    return agree(db, changed(db, user, secret), it => threads.get(user, it, id, showing: showing))
   }
 
   other = changed(db, user, secret)
@@ -94,7 +95,7 @@ pub fn thread(db: State, user: User, secret: Secret, id: Text) -> ProofOnly<Bool
   proof same_members_sorted(keys, other_keys, (a, b) => a < b)
   (own, other_own) = (access.own_complaints(db, user), access.own_complaints(other, user))
   prove identical(own, other_own)
-  agree(db, other, it => threads.get(user, it, id))
+  agree(db, other, it => threads.get(user, it, id, showing: showing))
 }
 
 pub fn own_complaints(db: State, user: User, secret: Secret) -> ProofOnly<Bool> fails nothing {
@@ -113,11 +114,11 @@ pub fn own_complaints(db: State, user: User, secret: Secret) -> ProofOnly<Bool> 
 }
 
 // These two are meant to tell a moderator about complaints.
-pub fn docket(db: State, user: User, secret: Secret) -> ProofOnly<Bool> fails nothing {
+pub fn docket(db: State, user: User, secret: Secret, skip: Size) -> ProofOnly<Bool> fails nothing {
   claim result
 
   if user.role >= Role.moderator.rank() and secret is :complaint(..) { return proof_only(true) }
-  agree(db, changed(db, user, secret), it => moderation.docket(user, it))
+  agree(db, changed(db, user, secret), it => moderation.docket(user, it, skip: skip))
 }
 
 pub fn waiting_count(db: State, user: User, secret: Secret) -> ProofOnly<Bool> fails nothing {

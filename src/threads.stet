@@ -31,12 +31,13 @@ pub data Thread {
   is_mine: Bool,
   answer: Procedure?,
   complained_of: List<Source>,  // Only the reader's own complaints, and only those that wait.
-  posts: Posts,
+  reply_count: Int,
+  posts: Posts,  // one page of the replies
 }
 
-export query get(user: User, db: State, id: Text) -> Thread {
+// Gives the page of replies that has the one whose number is `showing`.
+export query get(user: User, db: State, id: Text, showing: Int = 1) -> Thread {
   question = access.question(db, id)
-  replies = db.replies.all().under(id).to_list()
   Thread {
     id,
     problem: question.problem,
@@ -46,8 +47,9 @@ export query get(user: User, db: State, id: Text) -> Thread {
     is_mine: access.is_asker(user, question),
     answer: answers.procedure(db, id),
     complained_of: complaints.waiting_in(db, user, id),
-    posts: replies.map(((key, reply)) => Post {
-      number: key.1,
+    reply_count: db.replies.count_under(id),
+    posts: page_with(db, id, showing).map(((number, reply)) => Post {
+      number,
       author: account.member(db, reply.author_id),
       posted_at: reply.posted_at,
       sentences: reply.sentences,
@@ -57,9 +59,29 @@ export query get(user: User, db: State, id: Text) -> Thread {
   }
 }
 
+// Each page takes as many replies as fit. A number that's past the end gets the last page.
+fn page_with(db: State, id: Str, wanted: Int) -> List<(Int, Reply)> {
+  var page = List<(Int, Reply)>(), sentence_count = 0
+  for row in db.replies.all().under(id) {
+    (number, reply) = (row.key().1, row.value())
+    sentence_count += reply.sentences.size
+    if page.size == pages.max_replies or sentence_count > pages.max_sentences {
+      if number > wanted { break }
+      page.clear()
+      sentence_count = reply.sentences.size
+    }
+
+    page.push((number, reply))
+  }
+
+  page
+}
+
 // As a claim on `get` itself, this would stop privacy.stet's proof from looking inside that.
-pub proof fn thread_has_the_answer(user: User, db: State, id: Text) {
-  claim if get(user, db, id) returns thread { answers.is_the_answer(db, id, thread.answer) }
+pub proof fn thread_has_the_answer(user: User, db: State, id: Text, showing: Int) {
+  claim if get(user, db, id, showing: showing) returns thread {
+    answers.is_the_answer(db, id, thread.answer)
+  }
 }
 
 // Returns the reply's number in its thread.

@@ -1,7 +1,9 @@
 import tasks
 import test_tabs { css }
+import server/backend { fake_user }
 import server/scenarios { becomes_true, wait }
 import ./account { joined }
+import ./forum { Question }
 import ./main { play }
 import ./people { invited }
 import ./samples { asked }
@@ -129,5 +131,64 @@ test "neither the asker nor a moderator can retract someone's reply" {
     for other in [ann, invited("mo", :moderator).0] {
       expect other.send(Server.threads.retract(id, 1, "No.")) fails e and e.kind is :forbidden
     }
+  })
+}
+
+// ## Long threads
+
+type ReplyLength = Int where 1 <= it <= 3_000
+type ReplyLengths = List<ReplyLength> where it.size <= 6
+
+test "each reply of a long thread is on just one page, which its number leads to" (
+  lengths: ReplyLengths,
+) {
+  var db = State {}
+  db.questions.insert("roof", Question {
+    asker_id: "ann",
+    asked_at: Moment.epoch(),
+    problem: samples.sunroof(),
+  })
+
+  for index, length in lengths + List.filled(each(0, 201), 1) {
+    pieces = List.filled(length, Sentence { lead: " ", words: "Go!" })
+    db.replies.insert(("roof", index + 1), Reply {
+      author_id: "bo",
+      posted_at: Moment.epoch(),
+      sentences: pieces,
+    })
+  }
+
+  var seen = List<Int>()
+  while seen.size < db.replies.size() {
+    page = get(fake_user("cy"), db, "roof", showing: seen.size + 1).posts
+    expect get(fake_user("cy"), db, "roof", showing: page[page.size - 1].number).posts == page
+    seen += page.map(post => post.number)
+  }
+
+  expect seen == List.filled_by(db.replies.size(), index => index + 1)
+}
+
+test "a step links to its sentence on another page of a long thread" with test_tabs {
+  set_time_limit(3m)
+  play(() => {
+    (ann, bo) = (joined("ann"), joined("bo"))
+    id = asked(ann)
+    for _ in 0..199 { _ = bo.send(Server.threads.reply(id, "Bump.")) }
+    tab = bo.open_tab("/questions/{id}")
+    for (text, shown) in [("Wait.", 200), ("Soak the rails.", 1)] {
+      tab.type("Your reply", text)
+      tab.click("Post reply")
+      expect becomes_true(5s, () => tab.count(css(".post")) == shown)
+    }
+
+    bench = ann.open_tab("/questions/{id}/workbench")
+    bench.click("Later replies")
+    bench.click("Soak the rails.")
+    bench.click("Publish answer")
+    expect bench.is_visible("201 replies") and bench.is_visible("Replies 1 to 200 of 201")
+    bench.click(css("#step-1 a.source"))
+    expect bench.texts(css(".sentence.used .words")) == ["Soak the rails."]
+    bench.click("Earlier replies")
+    expect bench.count(css(".post")) == 200
   })
 }

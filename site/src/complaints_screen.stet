@@ -46,7 +46,7 @@ pub view Quoted(about: Quotation) {
     <p>{about.words}</p>
     <small class="muted">
       "{about.author.name}, in "
-      <a href="/questions/{about.question_id}#sentence-{@source.reply}-{@source.sentence}">
+      <a href="/questions/{about.question_id}?reply={@source.reply}#sentence-{@source.reply}-{@source.sentence}">
         {about.title}
       </a>
     </small>

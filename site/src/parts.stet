@@ -30,12 +30,17 @@ pub view Notice(icon: icons.Drawing, title: Str, children: view(), ...p) {
   <p class="notice" ...><Icon name={icon}/><span><strong>{title}</strong> " " children()</span></p>
 }
 
+pub fn is_on_page(thread: Thread, reply: Int) -> Bool {
+  thread.posts.any(post => post.number == reply)
+}
+
 // Each helper has one of six colors throughout a thread, in the order that they first replied. The
-// asker's is 0, which is gray.
+// asker's is 0, which is gray. In a thread of several pages, the colors go by the page.
 pub fn color_of(thread: Thread, member: Member) -> Int {
   var helpers = List<Text>()
-  for post in thread.posts {
-    id = post.author.id
+  authors = thread.posts.map(post => post.author.id)
+    + (thread.answer?.steps else []).map(step => step.author.id)
+  for id in authors {
     if id != thread.asker.id and not helpers.has(id) { helpers.push(id) }
   }
 

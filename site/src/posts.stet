@@ -55,6 +55,24 @@ pub view PostCard(thread: Thread, post: Post, sentence: view(Source, Text)) {
   </article>
 }
 
+// Leads to the other pages, in a thread that's too long for one.
+pub view OtherReplies(thread: Thread) {
+  live first = thread.posts.first()?.number else 1
+  live last = thread.posts.last()?.number else 0
+
+  if thread.posts.size < thread.reply_count {
+    <nav class="row" aria-label="Other replies">
+      <span class="muted">"Replies {@first} to {@last} of {thread.reply_count}"</span>
+      if @first > 1 {
+        <a class="button small" href="?reply={@first - 1}#replies">"Earlier replies"</a>
+      }
+      if @last < thread.reply_count {
+        <a class="button small" href="?reply={@last + 1}#replies">"Later replies"</a>
+      }
+    </nav>
+  }
+}
+
 view RetractDialog(id: Str, number: Int, on.close) {
   <dialog.Dialog aria-label="Retract your reply" on.close={on.close()}>
     <form

@@ -3,16 +3,17 @@ import ../../share/sentences
 import ../../src/threads
 
 // A reply can't be edited, so its author sees beforehand how it will be cut up.
-pub view ReplyForm(id: Str) {
+pub view ReplyForm(id: Str, on.post: Int) {
   var typed = ""
   live pieces = sentences.split(@typed)
 
   <form
     class="card reply-form"
     on.submit={
-      _ = await Server.threads.reply(id, form)
+      number = await Server.threads.reply(id, form)
       form.reset()
       @typed = ""
+      await on.post(number)
     }
   >
     <div>

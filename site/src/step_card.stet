@@ -3,7 +3,7 @@ import icons { Icon }
 import ../../src/forum { Source }
 import ../../src/steps { ShownRuling, ShownStep }
 import ../../src/threads { Thread }
-import ./parts { Notice, color_of }
+import ./parts { Notice, color_of, is_on_page }
 
 // `children` is for the buttons, which go beside the step's credit.
 pub view StepCard(thread: Thread, step: ShownStep, number: Int, children: view()) {
@@ -28,7 +28,7 @@ pub view StepCard(thread: Thread, step: ShownStep, number: Int, children: view()
       if step.ruling is some(ruling) { <RulingNotice ruling={ruling}/> }
       <div class="row step-credit">
         if step.source is some(source) {
-          <a class="source" href="#sentence-{source.reply}-{source.sentence}">
+          <a class="source" href={link_to(thread, source)}>
             <Icon name={icons.quote}/>
             "{step.author.name}, reply #{source.reply}"
           </a>
@@ -39,6 +39,12 @@ pub view StepCard(thread: Thread, step: ShownStep, number: Int, children: view()
       </div>
     </div>
   </div>
+}
+
+fn link_to(thread: Thread, source: Source) -> Href {
+  Source { reply, sentence } = source
+  if is_on_page(thread, reply) { return "#sentence-{reply}-{sentence}" }
+  "?reply={reply}#sentence-{reply}-{sentence}"
 }
 
 pub view RulingNotice(ruling: ShownRuling) {

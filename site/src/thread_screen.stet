@@ -8,13 +8,13 @@ import ../../src/questions
 import ../../src/threads { Thread }
 import ./answer_panel { AnswerPanel, NoAnswerYet }
 import ./layout { Shell }
-import ./parts { CarTags, MemberLink }
-import ./posts { PostCard }
+import ./parts { CarTags, MemberLink, is_on_page }
+import ./posts { OtherReplies, PostCard }
 import ./reply_form { ReplyForm }
 import ./step_card { step_number }
 
-view ThreadScreen(id: Text) at "/questions/{id}" in Shell {
-  live thread = await Server.threads.get(id)
+view ThreadScreen(id: Text, edit reply: Int = 1) at "/questions/{id}" in Shell {
+  live thread = await Server.threads.get(id, showing: @reply)
 
   <title>{@thread.problem.title}</title>
   <main class="flow">
@@ -24,8 +24,8 @@ view ThreadScreen(id: Text) at "/questions/{id}" in Shell {
     } else {
       <NoAnswerYet thread={@thread}/>
     }
-    <section class="thread stack" aria-label="Replies">
-      <h2>{@thread.posts.size.with_noun("reply", "replies")}</h2>
+    <section id="replies" class="thread stack" aria-label="Replies">
+      <h2>{@thread.reply_count.with_noun("reply", "replies")}</h2>
       for post in @thread.posts {
         <PostCard thread={@thread} post={post}>
           view sentence(source, words) {
@@ -33,7 +33,8 @@ view ThreadScreen(id: Text) at "/questions/{id}" in Shell {
           }
         </PostCard>
       }
-      <ReplyForm id={id}/>
+      <OtherReplies thread={@thread}/>
+      <ReplyForm id={id} on.post={if not is_on_page(@thread, value) { @reply = value }}/>
     </section>
   </main>
 }
@@ -75,7 +76,7 @@ view QuestionButtons(thread: Thread) {
   live decision = calls.deciding_on(thread.problem)
 
   <a class="button ghost small" href="/questions/{thread.id}/edit">"Edit question"</a>
-  if thread.posts.is_empty() {
+  if thread.reply_count == 0 {
     <button
       class="ghost small"
       on.click={

@@ -9,12 +9,12 @@ import ../../src/workbench
 import ./draft_panel { DraftPanel }
 import ./layout { Shell }
 import ./parts { Empty }
-import ./posts { PostCard }
+import ./posts { OtherReplies, PostCard }
 import ./step_card { step_number }
 
-view WorkbenchScreen(id: Text) at "/questions/{id}/workbench" in Shell {
+view WorkbenchScreen(id: Text, reply: Int = 1) at "/questions/{id}/workbench" in Shell {
   live bench = await Server.workbench.get(id)
-  live thread = await Server.threads.get(id)
+  live thread = await Server.threads.get(id, showing: reply)
 
   <title>"Workbench: {@thread.problem.title}"</title>
   <main class="flow">
@@ -26,7 +26,7 @@ view WorkbenchScreen(id: Text) at "/questions/{id}/workbench" in Shell {
       </a>
     </header>
     <div class="workbench">
-      <section class="stack" aria-label="Replies">
+      <section id="replies" class="stack" aria-label="Replies">
         <hgroup>
           <h2>"Pick the sentences that helped"</h2>
           <p>"Each one keeps its exact wording and its author."</p>
@@ -57,6 +57,7 @@ view WorkbenchScreen(id: Text) at "/questions/{id}/workbench" in Shell {
             }
           </PostCard>
         }
+        <OtherReplies thread={@thread}/>
       </section>
       <DraftPanel thread={@thread} bench={@bench}/>
     </div>
