@@ -79,8 +79,9 @@ pub spec fn is_helpers_text(db: State, id: Str, asker_id: Str, text: Str, before
 fn is_typed_out(db: State, id: Str, asker_id: Str, text: Str, before: Int?) -> Bool {
   claim result == is_helpers_text(db, id, asker_id, text, before)
 
-  db.replies.all().under(id).to_list().any(((key, reply)) => {
+  db.replies.all().under(id).keys().any(key => {
     is_earlier(key.1, before)
+      and db.replies.get(key) is some(reply)
       and reply.author_id != asker_id
       and copying.is_passage(text, reply.sentences)
   })

@@ -131,15 +131,15 @@ fn save(edit db: State, user: User, id: Str, draft: List<Step>) {
 fn check_not_copied(db: State, user: User, id: Str, text: Str, before: Int? = none) {
   claim fails == rules.is_helpers_text(db, id, user.id, text, before)
 
-  replies = db.replies.all().under(id).to_list()
-  at = replies.find_where(((key, reply)) => {
-    not (before is some(number) and key.1 >= number)
-      and not access.is_author(user, reply)
-      and copying.is_passage(text, reply.sentences)
+  // A thread may be too long to copy, so this gets one reply at a time.
+  key = db.replies.all().under(id).keys().first_where(other => {
+    not (before is some(number) and other.1 >= number)
+      and db.replies.get(other) is some(written)
+      and not access.is_author(user, written)
+      and copying.is_passage(text, written.sentences)
   }) else return
 
-  (key, reply) = replies[at]
-  prove key.0 == id and db.replies.row(key) is some(saved) and identical(saved, reply)
+  reply = db.replies.get(key) else panic("it was just found")
   author = account.name_of(db, reply.author_id)
   fail calls.invalid("{author} wrote that. Pick it from their reply, or use your own words.")
 }
