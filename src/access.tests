@@ -164,7 +164,7 @@ fn set_up_users(name: Str) -> Customer {
     (invited("clerk-{name}", :moderator), invited("left-{name}", :moderator))
   complain(user, clerk)
   take_part(user, name)
-  moderate(admin)
+  moderate(admin, name)
   Customer {
     people: [user],
     staff: [copy admin, copy clerk],  // They may see every user's data.
@@ -209,7 +209,8 @@ fn complain(user: TestClient, asker: TestClient) {
 }
 
 // A decision only works once, so this comes last, where the test can have the others try it first.
-fn moderate(moderator: TestClient) {
-  case = copy moderator.send(Server.moderation.docket()).cases[0]
+fn moderate(moderator: TestClient, name: Str) {
+  cases = moderator.send(Server.moderation.docket()).cases
+  case = cases.first_where(it => it.about.author.name == name) else panic("they've complained")
   moderator.send(Server.moderation.decide(Seen.of(case), :noted, "Gently."))
 }
