@@ -16,6 +16,7 @@ A reply is cut into sentences once, when it's posted, and keeps those cuts. Its 
 
 No rule can always tell where a sentence ends, and this one has limits:
 - Any other full stop before a capital or a number is a cut. "Am 3. Zylinder" is cut after "3.", and "Add 2 oz. ATF" after "oz.".
+- A number of one or two digits with a full stop, at the start of a sentence, is taken for a list's. So "2. Gang einlegen." is borrowed as "Gang einlegen.".
 - Someone who types without capitals gets longer pieces. "soak it. wait a day." is one, and so is "a) Drain it. b) Flush it.", since letters don't count as list marks.
 - A tab that was opened before a release that changes the rule previews by the old one, until it's reloaded.
 
@@ -49,18 +50,18 @@ Proved of the functions that the screens get their data from:
 
 The proofs say nothing of a call that panics, and take Stet's store and sign-in on trust. Those of privacy don't cover how long a reply takes, or that open pages refresh after every save, so someone who watches their traffic can tell that something was saved.
 
-Two rules are checked at each save, and not proved: that no sentence is in a draft or an answer twice, and that only a moderator sets someone else's name.
+Two rules are checked at each save, and not proved: that no sentence is in a draft or an answer twice, and that only a moderator sets someone else's name. The limits on a page of replies or cases are checked on every call.
 
 Everything else is only tested. That includes:
 - all that the page draws and sends, such as the warnings, and that Publish and Decide send what's on the screen.
-- the search, the lists of threads, the docket, editing a draft, accounts and roles, and that the other mutations accept what they should.
+- the search, the lists of threads, a thread's replies and their pages, the names beside shares and totals, the docket, editing a draft, accounts and roles, and that the other mutations accept what they should.
 - that no mutation's reply gives away a draft or a complaint, and that a moderator who has a part in a case is only told that there's at least one.
 - old screens, people acting at once, lost replies and restarts.
 
 ## Finding your way
 - src/ is the server. Start with forum.stet, which has the saved rows, and then rules.stet, access.stet, steps.stet, credit.stet and totals.stet. privacy.stet and saved_rows.stet are only for proofs, and most other files export what the screens call.
 - site/src/ is the page, and share/ is what both sides use.
-- The .tests files are the tests. `stet test --scripts` also runs the built server, with the largest answer that it allows.
+- The .tests files are the tests. `stet test --scripts` also runs the built server, with the largest answer that it allows, and with a flood of replies and complaints.
 - After changing a saved type, run `stet accept` and commit saved/.
 
 The page uses Stet's look, icons, dialogs, toasts, tabs, sortable list and data table. It leaves out three parts that might have fit. The workbench has no extra/panes, since its two sides have to stack on a phone and the replies scroll with the page. The makes are few enough for a plain select, in place of a combobox. And there are no uploads of photos, since this copy of Stet can't strip the location from one, which would give away where a car is kept.
