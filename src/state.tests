@@ -172,9 +172,11 @@ test "no run of a helper's sentences is the asker's step, unless they add words 
   whole = run.map(sentence => sentence.lead + sentence.words).join("")
   copied = if has_lead { whole[..] } else { whole[run[0].lead.size..] }
   pasted = (if is_shouted { unicode.upper(copied) } else { copied }).replace("\n", " ")
-  expect broken_by_drafting(before, [added(pasted)])
+  step = StepText.of(pasted) else return  // It's too long to be a step at all.
+  expect broken_by_drafting(before, [added(step)])
     == "a draft only takes in sentences that still stand, and none that's typed out"
-  for own in ["Never {pasted}", "{pasted} Gently."] {
+  for text in ["Never {pasted}", "{pasted} Gently."] {
+    own = StepText.of(text) else continue
     expect broken_by_drafting(before, [added(own)]) is none
   }
 }
