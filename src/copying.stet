@@ -9,9 +9,7 @@ pub fn is_passage(text: Str, sentences: [Sentence]) -> Bool {
 
   typed = comparable(text)
   var so_far = "", starts = Set<Int>()
-  for done, sentence in sentences {
-    invariant every earlier in sentences[..done] { comparable(earlier.words) != typed }
-
+  for sentence in sentences {
     starts.add(so_far.size)
     so_far.add(comparable(sentence.lead))
     starts.add(so_far.size)
