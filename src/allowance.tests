@@ -1,0 +1,137 @@
+import calls { Edit, Seen }
+import tasks
+import server/scenarios { TestClient, checkpoint, kill, start, wait }
+import ./account { joined, signed_in }
+import ./answers
+import ./complaints
+import ./forum { Problem }
+import ./main { play }
+import ./moderation
+import ./people { invited }
+import ./questions
+import ./samples { asked, complaining, pick, publishing, sunroof }
+import ./threads
+import ./workbench
+
+with scenarios
+
+fn wait_until(moment: Moment) { wait(moment - Moment.from_ms(checkpoint().at)) }
+
+fn reply_times(member: TestClient, id: Str, count: Int) {
+  for _ in 0..count { _ = member.send(Server.threads.reply(id, "Bump.")) }
+}
+
+// Returns the id of a question whose answer has twelve steps, which are all of its first reply.
+fn twelve_steps(asker: TestClient, helper: TestClient) -> Text {
+  id = asked(asker)
+  _ = helper.send(Server.threads.reply(id, List.filled_by(12, i => "Try key {i + 1}.").join(" ")))
+  for sentence in 0..12 { asker.send(pick(id, 1, sentence)) }
+  asker.send(publishing(asker, id))
+  id
+}
+
+fn dismiss_a_case(moderator: TestClient) {
+  case = copy moderator.send(Server.moderation.docket()).cases[0]
+  moderator.send(Server.moderation.decide(Seen.of(case), :dismissed, "It's fair."))
+}
+
+test "a member's fifty-first reply waits until their first is a day old" {
+  set_time_limit(2m)
+  play(() => {
+    (ann, bo, cy) = (joined("ann"), joined("bo"), joined("cy"))
+    (first, second) = (asked(ann), asked(ann))
+    reply_times(bo, first, 1)
+    nine = bo.send(Server.threads.get(first)).posts[0].posted_at
+    wait_until(nine + 1h)
+    reply_times(bo, first, 24)
+    reply_times(bo, second, 25)
+    ten = bo.send(Server.threads.get(first)).posts[1].posted_at
+    bo.send(Server.threads.retract(first, 1, "It was wrong."))
+
+    one_more = Server.threads.reply(second, "One more.")
+    refusal = "You can post up to 50 replies in any 24 hours. You can write again"
+    expect bo.send(one_more) fails e and e.message == "{refusal} at {nine + 24h}."
+    kill()
+    start([])
+    expect bo.send(one_more) fails e and e.message == "{refusal} at {nine + 24h}."
+    bo.send(Server.threads.retract(second, 1, "So was that."))
+    expect cy.send(one_more) == 26
+
+    wait_until(nine + 24h - 1m)
+    expect bo.send(one_more) fails e and e.message == "{refusal} at {nine + 24h}."
+    wait_until(nine + 24h)
+    expect bo.send(one_more) == 27
+    expect bo.send(one_more) fails e and e.message == "{refusal} at {ten + 24h}."
+    wait_until(ten + 24h)
+    expect bo.send(one_more) == 28
+  })
+}
+
+test "a member has ten questions a day, and deleting one gives it back" {
+  play(() => {
+    ann = joined("ann")
+    ids = List.filled_by(10, _ => asked(ann))
+    refusal = "You can ask up to 10 questions in any 24 hours."
+    expect asked(ann) fails e and e.message.starts_with(refusal)
+
+    change = Edit.of(sunroof(), Problem { ..sunroof(), year: 1971 })
+    _ = ann.send(Server.questions.update(ids[0], change))
+    ann.send(Server.workbench.add(ids[0], "It was the fuse."))
+    ann.send(publishing(ann, ids[0]))
+    ann.send(Server.questions.delete(ids[1], Seen.of(sunroof())))
+    _ = asked(ann)
+    expect asked(ann) fails e and e.message.starts_with(refusal)
+  })
+}
+
+test "a member has ten complaints waiting, and a decision gives one back" {
+  play(() => {
+    (bo, cy, (max, _)) = (joined("bo"), joined("cy"), invited("max", :moderator))
+    id = twelve_steps(joined("ann"), bo)
+    for sentence in 0..10 { cy.send(complaining(id, 1, sentence)) }
+    refusal =
+      "You can have up to 10 complaints waiting. You can complain again once one has been decided."
+    expect cy.send(complaining(id, 1, 10)) fails e and e.message == refusal
+    bo.send(complaining(id, 1, 10))
+
+    dismiss_a_case(max)
+    cy.send(complaining(id, 1, 10))
+    expect cy.send(complaining(id, 1, 11)) fails e and e.message == refusal
+  })
+}
+
+test "moderators and admins have no limits" {
+  set_time_limit(2m)
+  play(() => {
+    staff = invited("mo", each(:moderator, :admin)).0
+    id = twelve_steps(joined("ann"), joined("bo"))
+    for _ in 0..11 { _ = asked(staff) }
+    reply_times(staff, id, 51)
+    for sentence in 0..11 { staff.send(complaining(id, 1, sentence)) }
+  })
+}
+
+test "several tabs at once get only the last of an allowance" {
+  set_time_limit(3m)
+  play(() => {
+    simulate(only: [], () => {
+      bo = joined("bo")
+      id = twelve_steps(signed_in("admin"), bo)
+      reply_times(bo, id, 48)
+      for sentence in 0..9 {
+        _ = asked(bo)
+        bo.send(complaining(id, 1, sentence))
+      }
+
+      statuses = tasks.map_index(6, i => match i / 2 {
+        0 => bo.post_call(Server.questions.ask(sunroof())).status()
+        1 => bo.post_call(Server.threads.reply(id, "Me first.")).status()
+        else => bo.post_call(complaining(id, 1, 9 + i % 2)).status()
+      })
+
+      for pair in statuses.chunks(2) { expect pair.count(status => status == 200) == 1 }
+      expect bo.send(Server.threads.get(id)).reply_count == 50
+      expect bo.send(Server.complaints.mine()).size == 10
+    })
+  })
+}
