@@ -2,7 +2,6 @@ import calls { Edit, Seen }
 import tasks
 import server/scenarios { TestClient, checkpoint, kill, start, wait }
 import ./account { joined, signed_in }
-import ./answers
 import ./complaints
 import ./forum { Problem }
 import ./main { play }

@@ -189,6 +189,30 @@ pub fn is_impartial(db: State, user_id: Str, role: Int, sentence: SentenceKey) -
     and not db.has_complained(user_id, sentence)
 }
 
+// A false date would get round the allowance.
+pub fn writing_is_dated(before: State, after: State, now: Moment) -> Bool {
+  after.questions.all_new_values(before.questions, it => it.asked_at, at => at == now)
+    and after.replies.all_new_values(before.replies, it => it.posted_at, at => at == now)
+}
+
+// Only what a change adds is judged, since a member may be over a limit already, as after being a
+// moderator. Other rules see to it that all of that is in the user's own name.
+pub fn allowance_is_kept(
+  before: State,
+  after: State,
+  user_id: Str,
+  role: Int,
+  now: Moment,
+) -> Bool {
+  if role >= Role.moderator.rank() { return true }
+  questions = after.questions.total_change(before.questions, it => Int(now - it.asked_at < 24h))
+  replies = after.replies.total_change(before.replies, it => Int(now - it.posted_at < 24h))
+  waiting = after.complaints.count_by(it => it.waiting_owner, user_id)
+  (questions <= 0 or before.recent_questions(user_id, now).size <= 10 - questions)
+    and (replies <= 0 or before.recent_replies(user_id, now).size <= 50 - replies)
+    and waiting <= max(10, before.complaints.count_by(it => it.waiting_owner, user_id))
+}
+
 // This takes two tests, since it can be broken by saving a reply or by removing a question.
 pub fn replies_have_a_question(before: State, after: State) -> Bool {
   after.replies.all_changes(before.replies, (key, old_reply, _) => {

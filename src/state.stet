@@ -46,6 +46,40 @@ pub fn State.has_complained(self, user_id: Str, sentence: SentenceKey) -> Bool {
   @complaints.count_by(it => it.sentence_and_owner, (id, reply, index, user_id)) > 0
 }
 
+// These two give what counts against a member's allowance. As above, their claims read the rows,
+// since both allowance.stet and the rules that judge it rely on them.
+pub fn State.recent_questions(self, user_id: Str, now: Moment) -> List<Text> {
+  claim has_each_once(result) and every id: Text {
+    result.has(id)
+      == (@questions.row(id) is some(asked)
+        and asked.asker_id == user_id
+        and now - asked.asked_at < 24h)
+  }
+
+  @questions.all_with_key(it => it.asker, user_id).keys().filter(id => {
+    @questions.read(id, asked => now - asked.asked_at < 24h) == true
+  })
+}
+
+pub fn State.recent_replies(self, user_id: Str, now: Moment) -> List<(Text, Int)> {
+  claim has_each_once(result) and every key: (Text, Int) {
+    result.has(key)
+      == (@replies.row(key) is some(reply)
+        and reply.author_id == user_id
+        and now - reply.posted_at < 24h)
+  }
+
+  @replies.all_with_key(it => it.author, user_id).keys().filter(key => {
+    @replies.read(key, reply => now - reply.posted_at < 24h) == true
+  })
+}
+
+spec fn has_each_once<K: Equal>(keys: [K]) -> Bool {
+  every i, a in keys {
+    every j, b in keys { i == j or a != b }
+  }
+}
+
 pub data QuestionIndexes { asker: store.Index<Text> }
 
 pub QuestionIndexes is store.Indexes<Text, Question> {
@@ -65,13 +99,17 @@ pub data ComplaintIndexes {
   owner: store.Index<Text>,
   sentence_and_owner: store.Index<(Text, Int, Int, Text)>,
   waiting: store.Index<SentenceKey>,
+  waiting_owner: store.Index<Text>,
 }
 
 pub ComplaintIndexes is store.Indexes<ComplaintKey, Private<Complaint>> {
   fn add_keys(edit self, key: ComplaintKey, stored: Private<Complaint>) {
     @owner.add(stored.owner)
     @sentence_and_owner.add((key.question_id, key.reply, key.sentence, stored.owner))
-    if stored.read_for_index(@waiting).decision is none { @waiting.add(key.about()) }
+    if stored.read_for_index(@waiting).decision is none {
+      @waiting.add(key.about())
+      @waiting_owner.add(stored.owner)
+    }
   }
 }
 
@@ -177,6 +215,18 @@ pub State is saved_state.Stored {
       rules.rulings_are_decided(before, after),
     )
     proved require rulings_kept
+
+    dates_kept = tx.keeps_rule(
+      "a question or a reply has the time that it was written",
+      rules.writing_is_dated(before, after, tx.now),
+    )
+    proved require dates_kept
+
+    allowance_kept = tx.keeps_rule(
+      "a member writes no more than their allowance",
+      rules.allowance_is_kept(before, after, tx.user_id, tx.role, tx.now),
+    )
+    proved require allowance_kept
   }
 
   // These run after every change too, and a new release tests them on all the rows it starts with.

@@ -392,3 +392,48 @@ test "an answer doesn't take in a sentence that's struck" {
     db.answers.put("roof", answer_of([borrowed(1, 1)]))
   }) == rule
 }
+
+test "a question or a reply has the time that it was written" {
+  rule = "a question or a reply has the time that it was written"
+  at = Moment.epoch() + each(-24h, 1s)
+  asked = Question { ..question_by("ann"), asked_at: at }
+  expect broken_by("ann", db => db.questions.put(each("new", "quiet"), asked)) == rule
+  expect broken_by("bo", db => db.replies.put(("roof", 3), Reply {
+    ..reply_by("bo"),
+    posted_at: at,
+  })) == rule
+}
+
+table Writing | limit: Int {
+  question    | 10
+  reply       | 50
+  complaint   | 10
+}
+
+// Saves one of these for each number, as the user would have at that time.
+fn write(edit db: State, kind: Writing, user_id: Str, from: Int, count: Int, at: Moment) {
+  for number in from..from + count {
+    match kind {
+      :question => db.questions.put("{number}", Question { ..question_by(user_id), asked_at: at })
+      :reply => db.replies.put(("quiet", number), Reply { ..reply_by(user_id), posted_at: at })
+      :complaint => db.complaints.put(complaint_key("{number}"), complaint_by(user_id))
+    }
+  }
+}
+
+test "a member writes no more than their allowance" {
+  (kind, role) = (each(Writing.all), each(Role.all))
+  (left, count, age) = (each(-5, 0, 1, 2), each(0, 1, 2), each(-1h, 24h - 1ms, 24h))
+  var before = sample_state()
+  write(edit before, kind, "ed", 100, kind.limit - left, Moment.epoch() - age)
+  write(edit before, kind, "flo", 200, kind.limit, Moment.epoch())
+
+  is_over = role is :member and count > max(left, 0) and (age < 24h or kind is :complaint)
+  refusal: Text? = if is_over { "a member writes no more than their allowance" } else { none }
+  expect broken_from(
+    before,
+    "ed",
+    role,
+    db => write(edit db, kind, "ed", 300, count, Moment.epoch()),
+  ) == refusal
+}
