@@ -1,7 +1,6 @@
 # Notes
 
 ## Open questions
-- **Should an account have a quota, and should a moderator be able to remove spam?** Anyone may join, there's no quota, and nothing can be deleted. One member can fill the server's memory, which stops all new writing: 2,000 replies of the worst kind take 8 seconds and 500 MB. Complaints have to be dismissed one case at a time. Until this is settled, an owner who knows the members can turn off joining, in share/joining.stet.
 - **May an added step contain a helper's words?** It may, once it has anything else in it. So "Use heat. Lots.", a sentence in quotation marks, two that weren't next to each other, or a paraphrase earns the helper nothing and shows no warning, even if the original was retracted or struck. Nobody can complain about an added step. Refusing more would also refuse honest steps, so the likelier cure is to allow those complaints.
 - **Should a moderator who has a share in an answer rule on its other steps?** They may, and striking one raises their own share, as from 50% to 100%. Counting that as a part in the case would leave a small forum with nobody to decide more often.
 - **Is the same sentence in two replies one sentence?** It's two. So a helper who repeats another's can get the credit, and the asker can pick a second copy of one that was struck or retracted.
@@ -41,9 +40,14 @@
 14. Nobody can reword or delete a complaint, and it's decided only once. A ruling is the verdict and the note that its moderator gave.
 15. A complaint is seen only by whoever made it, and by moderators who have no part in it.
 
+### Allowances
+16. No member gets a question, a reply or a complaint saved beyond their limit, even from two tabs at once, and nobody else's writing uses up their allowance. README.md gives the limits.
+17. Threads and the docket still work after a flood.
+
 ## Other rules that a user would notice
 - Anyone may join, though only members can read the forum.
 - Nobody can remove spam. A moderator can disable the account, but what it wrote stays.
+- Limits go by a member's role today, and count all that they've saved. Someone who is over one, as a former moderator may be, is told when they'll be under it, or how many of their complaints have to be decided.
 - A retraction needs a reason, which everyone sees. The reply stays readable.
 - Changes to an answer stay in the draft until they're published. Withdrawing an answer takes away its credit, and keeps the draft.
 - A published step that's later retracted or struck stays, marked, until the asker removes it. After that it can't come back while it's retracted or struck.

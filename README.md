@@ -8,6 +8,15 @@ A forum for restorers of old German cars, where the accepted answer is assembled
 
 Those need Node 22.15 or later. To have a moderator, start it with ADMIN_EMAIL and ADMIN_PASSWORD set. That admin moderates, and appoints others under Moderation, People. Appoint at least one more, since nobody can decide a case that they have a part in. Admins can demote or disable each other.
 
+## How much a member may write
+Each account has these limits, over all threads:
+- 10 questions and 50 replies in any 24 hours. One stops counting when it's exactly 24 hours old. A retracted reply still counts, and a deleted question doesn't.
+- 10 complaints waiting at once.
+
+A refusal saves nothing, leaves the typed text in the form, and says when they can write again. A restart doesn't reset the counts. Moderators and admins have no limits. Nothing else is limited, so a member can always retract a reply or work on their answer.
+
+Several accounts get several allowances, and anyone may join. A day's replies of the worst kind take about 13 MB of memory for each account, and nobody can remove them. A moderator can disable an account, and an owner who knows the members can turn off joining, in share/joining.stet.
+
 ## Where a reply is cut
 A reply is cut into sentences once, when it's posted, and keeps those cuts. Its author sees them beforehand, in a preview. A sentence ends at a line break, or at a word that ends in a full stop, a question mark or an exclamation mark, looking past any closing bracket or quotation mark. A tab counts as a space, but a no-break space by itself keeps two words together. A list's numbers and bullets aren't part of it. But a full stop doesn't end one:
 - when the next word on the same line begins with a small letter, such as b or ü, looking past any opening bracket or quotation mark. So "Wait 10 min. (or longer) before you crank it." is one sentence.
@@ -30,6 +39,7 @@ Proved for every mutation, and checked again at each save (src/rules.stet):
 - A step that the asker writes, and that wasn't in their draft or answer before, is never the same as a sentence that a helper has posted in that thread by then, or a run of them. Nor is a sentence that they pick from their own reply, if the helper's came first. Recognizing a run, and what counts as the same, are only tested.
 - A complaint is never reworded or deleted, and is decided once. Only a moderator can do that or change a ruling, and not one who asked, wrote the sentence or has ever complained about it.
 - A ruling is only made by deciding a complaint, and has that decision's verdict, note and moderator. A dismissal leaves the step as it was.
+- No member gets a question, a reply or a complaint saved beyond the limits above, and a question or a reply has the time that it was written.
 
 Those are about changes, so rows that an earlier release saved aren't tested against them. The exception is that each reply, draft and answer has a question, which a new release checks as it starts.
 
@@ -37,8 +47,9 @@ Proved of single mutations:
 - Publishing saves just the steps that the asker's page sent as seen, in that order. It's accepted if those are still the draft, there's at least one, and none is retracted or struck.
 - Deciding gives the moderator's verdict and note to every waiting complaint about that sentence and, unless it's a dismissal, to the step. It touches no other complaint or ruling.
 - Withdrawing removes just that answer and keeps the draft. Lifting removes just that ruling.
-- A member's reply to any question is accepted if it fits the limit, and is saved in the pieces that the preview's splitter gives. Its author can always retract it, once.
-- A complaint is accepted just when NOTES.md allows it, whatever anyone else's complaints say.
+- A valid question, or a valid reply to any question, is accepted just when its author is a moderator or has some allowance left. Only their own writing counts against that. What a refusal says, including its time, is only tested.
+- A reply is saved in the pieces that the preview's splitter gives. Its author can always retract it, once.
+- A complaint is accepted just when NOTES.md and the limit above allow it, whatever anyone else's complaints say.
 
 Proved of the functions that the screens get their data from:
 - Cutting a reply into sentences loses, adds and moves nothing, but for the spaces at its ends. Where the cuts fall is only tested.
@@ -59,7 +70,7 @@ Everything else is only tested. That includes:
 - old screens, people acting at once, lost replies and restarts.
 
 ## Finding your way
-- src/ is the server. Start with forum.stet, which has the saved rows, and then rules.stet, access.stet, steps.stet, credit.stet and totals.stet. privacy.stet and saved_rows.stet are only for proofs, and most other files export what the screens call.
+- src/ is the server. Start with forum.stet, which has the saved rows, and then rules.stet, access.stet, allowance.stet, steps.stet, credit.stet and totals.stet. privacy.stet and saved_rows.stet are only for proofs, and most other files export what the screens call.
 - site/src/ is the page, and share/ is what both sides use.
 - The .tests files are the tests. `stet test --scripts` also runs the built server, with the largest answer that it allows, and with a flood of replies and complaints.
 - After changing a saved type, run `stet accept` and commit saved/.

@@ -184,6 +184,9 @@ fn take_part(user: TestClient, name: Str) {
   for index, make in Make.all {
     edited = Problem { ..problem, year: 1971, make, area: Area.all[index % Area.all.size] }
     problem = user.send(Server.questions.update(id, Edit.of(problem, edited)))
+
+    // The test would use up their allowance before it had asked about every make.
+    user.send(Server.questions.delete(user.send(Server.questions.ask(edited)), Seen.of(edited)))
   }
 
   for _ in 0..2 {

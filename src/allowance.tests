@@ -1,9 +1,12 @@
-import calls { Edit, Seen }
+import calls { CallError, Edit, Seen }
 import tasks
+import time
+import server/backend { fake_user }
+import server/saved_state { fake_tx }
 import server/scenarios { TestClient, checkpoint, kill, start, wait }
 import ./account { joined, signed_in }
 import ./complaints
-import ./forum { Problem }
+import ./forum { Problem, Question, Reply }
 import ./main { play }
 import ./moderation
 import ./people { invited }
@@ -133,4 +136,67 @@ test "several tabs at once get only the last of an allowance" {
       expect bo.send(Server.complaints.mine()).size == 10
     })
   })
+}
+
+test "a former moderator's complaints count, and they're told how many have to be decided" {
+  play(() => {
+    ((mo, mo_id), admin) = (invited("mo", :moderator), signed_in("admin"))
+    (ann, bo) = (joined("ann"), joined("bo"))
+    (first, second) = (twelve_steps(ann, bo), twelve_steps(ann, bo))
+    for sentence in 0..11 { mo.send(complaining(first, 1, sentence)) }
+    admin.send(Server.people.set_role(mo_id, :member))
+
+    member = signed_in("mo")
+    for needed in ["2 have", "one has"] {
+      expect member.send(complaining(second, 1, 0)) fails e
+        and e.message.ends_with("again once {needed} been decided.")
+      dismiss_a_case(admin)
+    }
+
+    member.send(complaining(second, 1, 0))
+  })
+}
+
+type Hours = Int where -1 <= it <= 26
+type Count = Int where 1 <= it <= 30
+type Bursts = List<(Hours, Count)> where it.size <= 8
+
+// Has Bo ask or reply at that time. If he's refused, this gives the time that he's told.
+fn told_to_wait(db: State, is_question: Bool, at: Moment) -> Moment? {
+  var after = copy db, tx = fake_tx("bo", at)
+  {
+    if is_question {
+      _ = questions.ask(fake_user("bo"), edit after, edit tx, sunroof())
+    } else {
+      _ = threads.reply(fake_user("bo"), edit after, edit tx, "roof", "Bump.")
+    }
+  } catch CallError(refusal) {
+    return time.parse((refusal.template else never).values[0].1) else never
+  }
+
+  none
+}
+
+// Each burst is so many hours old. They're in no order, and may be far over the limit.
+test "whatever is saved, a refusal gives the first moment that its member can write" (
+  bursts: Bursts,
+  is_question: Bool,
+) {
+  now = Moment.epoch() + 100h
+  var db = State {}, counted = 0
+  db.questions.insert("roof", Question { asker_id: "ann", asked_at: now, problem: sunroof() })
+  for (age, count) in bursts {
+    if age < 24 { counted += count }
+    for _ in 0..count {
+      (number, at) = (db.replies.size() + 1, now - 1h * age)
+      db.questions.insert("{number}", Question { asker_id: "bo", asked_at: at, problem: sunroof() })
+      db.replies.insert(("roof", number), Reply { author_id: "bo", posted_at: at, sentences: [] })
+    }
+  }
+
+  told = told_to_wait(db, is_question, now)
+  expect (told is none) == (counted < if is_question { 10 } else { 50 })
+  free_at = told else return
+  expect told_to_wait(db, is_question, free_at - 1ms) == told
+  expect told_to_wait(db, is_question, free_at) is none
 }

@@ -4,8 +4,10 @@ import server/backend { Tx, User }
 import server/private_rows { Private }
 import ./access
 import ./account { Member }
+import ./allowance
 import ./answers
 import ./forum { Complaint, ComplaintKey, Reason, SentenceKey, Source, Verdict }
+import ./roles { Role }
 import ./saved_rows
 import ./state { State }
 import ./steps
@@ -72,7 +74,8 @@ export mutation make(
   reason: Reason,
 ) {
   // Other people's complaints have no say in this, so a refusal can't give one away.
-  claim succeeds == may_complain(old db, user.id, id, source)
+  spec has_room = user.role >= Role.moderator.rank() or (old db).complaints_waiting(user.id) < 10
+  claim succeeds == (may_complain(old db, user.id, id, source) and has_room)
 
   access.check_may_complain(db, user, id)
   if not answers.is_published(db, id, source) {
@@ -84,6 +87,7 @@ export mutation make(
     fail calls.invalid("You've already complained about this step. A moderator will look at it.")
   }
 
+  allowance.check_complaint(db, user)
   db.complaints.insert(
     ComplaintKey {
       id: tx.new_id(),

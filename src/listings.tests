@@ -1,7 +1,7 @@
 import test_tabs { css }
 import server/scenarios { TestClient, becomes_true }
-import ./account { joined }
 import ./main { play }
+import ./people { invited }
 import ./questions
 import ./samples { solved_thread }
 import ./threads
@@ -58,7 +58,7 @@ test "the list is narrowed by status, make and words, which a reload keeps" with
 
 test "the second page starts where the first one ends, and a search starts over" with test_tabs {
   play(() => {
-    ann = joined("ann")
+    ann = invited("ann", :moderator).0  // A member would run out of questions.
     for number in 1..=27 { _ = ask(ann, "Job {number}", :bmw) }
     tab = ann.open_tab("/")
     expect tab.texts(css(".listing h2")) == List.filled_by(25, i => "Job {27 - i}")

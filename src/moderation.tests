@@ -227,12 +227,13 @@ test "everyone reads a note, and only whoever complained reads a dismissal" with
 
 test "a long docket is read ten cases at a time, and none is missed" with test_tabs {
   play(() => {
-    ((id, ann, bo, _), admin) = (samples.sunroof_thread(), signed_in("admin"))
+    ((id, ann, bo, cy), admin) = (samples.sunroof_thread(), signed_in("admin"))
     tips = List.filled_by(11, i => "Try key {i + 1}.")
     _ = bo.send(Server.threads.reply(id, tips.join(" ")))
     for sentence in 0..11 { ann.send(pick(id, 3, sentence)) }
     ann.send(publishing(ann, id))
-    for sentence in 0..11 { bo.send(complaining(id, 3, sentence)) }
+    for sentence in 0..10 { bo.send(complaining(id, 3, sentence)) }
+    cy.send(complaining(id, 3, 10))
 
     (tab, disputed) = (admin.open_tab("/moderation"), css(".contexts p .used"))
     expect tab.texts(disputed) == tips[..10]

@@ -2,11 +2,17 @@
 import calls { Edit, Seen }
 import server/backend { Tx, User }
 import ./access
+import ./allowance
 import ./forum { Problem, Question }
+import ./roles { Role }
 import ./state { State }
 
 // Returns the new question's id.
 export mutation ask(user: User, edit db: State, edit tx: Tx, problem: Problem) -> Text {
+  claim succeeds
+    == (user.role >= Role.moderator.rank() or (old db).recent_questions(user.id, tx.now).size < 10)
+
+  allowance.check_question(db, user, tx.now)
   id = tx.new_id()
   db.questions.insert(id, Question { asker_id: user.id, asked_at: tx.now, problem })
   id

@@ -207,10 +207,9 @@ pub fn allowance_is_kept(
   if role >= Role.moderator.rank() { return true }
   questions = after.questions.total_change(before.questions, it => Int(now - it.asked_at < 24h))
   replies = after.replies.total_change(before.replies, it => Int(now - it.posted_at < 24h))
-  waiting = after.complaints.count_by(it => it.waiting_owner, user_id)
   (questions <= 0 or before.recent_questions(user_id, now).size <= 10 - questions)
     and (replies <= 0 or before.recent_replies(user_id, now).size <= 50 - replies)
-    and waiting <= max(10, before.complaints.count_by(it => it.waiting_owner, user_id))
+    and after.complaints_waiting(user_id) <= max(10, before.complaints_waiting(user_id))
 }
 
 // This takes two tests, since it can be broken by saving a reply or by removing a question.

@@ -9,6 +9,7 @@ import ./forum {
 }
 import ./roles { Role }
 import ./rules
+import ./saved_rows
 
 // A form shows the message that follows each `where`.
 pub type UserName = Text
@@ -46,7 +47,7 @@ pub fn State.has_complained(self, user_id: Str, sentence: SentenceKey) -> Bool {
   @complaints.count_by(it => it.sentence_and_owner, (id, reply, index, user_id)) > 0
 }
 
-// These two give what counts against a member's allowance. As above, their claims read the rows,
+// These three give what counts against a member's allowance. As above, their claims read the rows,
 // since both allowance.stet and the rules that judge it rely on them.
 pub fn State.recent_questions(self, user_id: Str, now: Moment) -> List<Text> {
   claim has_each_once(result) and every id: Text {
@@ -72,6 +73,17 @@ pub fn State.recent_replies(self, user_id: Str, now: Moment) -> List<(Text, Int)
   @replies.all_with_key(it => it.author, user_id).keys().filter(key => {
     @replies.read(key, reply => now - reply.posted_at < 24h) == true
   })
+}
+
+pub fn State.complaints_waiting(self, user_id: Str) -> Int {
+  spec counted = @complaints.rows_with(it => it.waiting_owner, user_id)
+  claim result == min(counted.size(), 1 << 50) and every key: ComplaintKey {
+    counted.has(key)
+      == (@complaints.row(key)?.owner == some(user_id)
+        and saved_rows.is_waiting(self, key, key.about()))
+  }
+
+  @complaints.count_by(it => it.waiting_owner, user_id)
 }
 
 spec fn has_each_once<K: Equal>(keys: [K]) -> Bool {

@@ -5,9 +5,11 @@ import ../share/pages
 import ../share/sentences { Sentence }
 import ./access
 import ./account { Member }
+import ./allowance
 import ./answers { Procedure }
 import ./complaints
 import ./forum { Problem, Reason, Reply, ReplyText, Retraction, Source }
+import ./roles { Role }
 import ./state { State }
 
 pub data Post {
@@ -86,14 +88,18 @@ pub proof fn thread_has_the_answer(user: User, db: State, id: Text, showing: Int
 
 // Returns the reply's number in its thread.
 export mutation reply(user: User, edit db: State, edit tx: Tx, id: Text, text: ReplyText) -> Int {
+  spec has_room =
+    user.role >= Role.moderator.rank() or (old db).recent_replies(user.id, (old tx).now).size < 50
+  claim succeeds == (db.questions.row(id) is not none and has_room)
+
   // It's saved in the pieces that the preview showed, since that calls `split` too.
-  claim succeeds == (db.questions.row(id) is not none)
   claim if succeeds {
     db.replies.row((id, result))
       == some(Reply { author_id: user.id, posted_at: tx.now, sentences: sentences.split(text) })
   }
 
   _ = access.question(db, id)
+  allowance.check_reply(db, user, tx.now)
   number = db.replies.count_under(id) + 1
   db.replies.insert((id, number), Reply {
     author_id: user.id,

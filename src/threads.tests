@@ -171,7 +171,7 @@ test "each reply of a long thread is on just one page, which its number leads to
 test "a step links to its sentence on another page of a long thread" with test_tabs {
   set_time_limit(3m)
   play(() => {
-    (ann, bo) = (joined("ann"), joined("bo"))
+    (ann, (bo, _)) = (joined("ann"), invited("bo", :moderator))  // A member would run out.
     id = asked(ann)
     for _ in 0..199 { _ = bo.send(Server.threads.reply(id, "Bump.")) }
     tab = bo.open_tab("/questions/{id}")

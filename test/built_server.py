@@ -6,6 +6,10 @@ PASSWORD = "a-long-password"
 LOG = "server.log"  # The mail is printed here too.
 
 
+class Refusal(Exception):
+    """A call that the server didn't accept."""
+
+
 class Client:
     def __init__(self):
         self.opener = urllib.request.build_opener(
@@ -22,7 +26,7 @@ class Client:
         try:
             return json.loads(self.opener.open(request, timeout=30).read() or "null")
         except urllib.error.HTTPError as refusal:
-            raise SystemExit(f"{export} got {refusal.code}: {refusal.read()[:300]}")
+            raise Refusal(f"{export} got {refusal.code}: {refusal.read()[:300]}") from None
 
 
 def wait_for(what, find):
@@ -56,10 +60,10 @@ def signed_in(name):
     return client
 
 
-def invited(admin, name):
+def invited(admin, name, role="member"):
     with open(LOG) as log:
         log.seek(0, os.SEEK_END)
-        admin("people/invite", name=name, email=f"{name}@example.com", role="member")
+        admin("people/invite", name=name, email=f"{name}@example.com", role=role)
         link = wait_for("the mail", lambda: re.search(r"/reset#([\w.~-]+)", log.read()))
     Client()("reset/set_password", code=link[1], password=PASSWORD)
     return signed_in(name)

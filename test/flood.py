@@ -1,7 +1,8 @@
 #!/usr/bin/env python3
-"""Has one member pile up replies and complaints on the built server, and checks that everyone else
-can still use the thread and the docket. Nothing that they've saved can ever be deleted."""
-from built_server import invited, running, signed_in
+"""Piles up replies and complaints on the built server, and checks that everyone else can still use
+the thread and the docket. None of it can ever be deleted. A member's allowance stops them early, so
+the rest is written by moderators, who stand in for a crowd of accounts."""
+from built_server import Refusal, invited, running, signed_in
 
 MOST_SENTENCES = "!\n" * 3000
 PROBLEM = {"title": "Roof", "story": "It's stuck.", "make": "bmw", "model": "700", "area": "body"}
@@ -11,6 +12,21 @@ def publish(asker, question, sentences):
     for sentence in range(sentences):
         asker("workbench/borrow", id=question, source={"reply": 1, "sentence": sentence})
     asker("answers/publish", id=question, seen=asker("workbench/get", id=question)["steps"])
+
+
+def count_accepted(write):
+    for count in range(2000):
+        try:
+            write()
+        except Refusal as refusal:
+            assert "in any 24 hours" in str(refusal), refusal
+            return count
+
+
+def flood_as_member(member):
+    question = member("questions/ask", problem=PROBLEM)
+    assert count_accepted(lambda: member("questions/ask", problem=PROBLEM)) == 9
+    assert count_accepted(lambda: member("threads/reply", id=question, text=MOST_SENTENCES)) == 50
 
 
 def flood_thread(asker, vandal):
@@ -42,7 +58,8 @@ def flood_docket(asker, vandal, moderator):
 def main():
     with running():
         admin = signed_in("admin")
-        asker, vandal = invited(admin, "ann"), invited(admin, "bo")
+        flood_as_member(invited(admin, "cy"))
+        asker, vandal = invited(admin, "ann", "moderator"), invited(admin, "bo", "moderator")
         flood_docket(asker, vandal, admin)
         flood_thread(asker, vandal)
 
