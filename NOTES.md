@@ -48,6 +48,7 @@
 - Anyone may join, though only members can read the forum.
 - Nobody can remove spam. A moderator can disable the account, but what it wrote stays.
 - Limits go by a member's role today, and count all that they've saved. Someone who is over one, as a former moderator may be, is told when they'll be under it, or how many of their complaints have to be decided.
+- A refusal gives its time in the reader's own time zone, rounded up to the second.
 - A retraction needs a reason, which everyone sees. The reply stays readable.
 - Changes to an answer stay in the draft until they're published. Withdrawing an answer takes away its credit, and keeps the draft.
 - A published step that's later retracted or struck stays, marked, until the asker removes it. After that it can't come back while it's retracted or struck.

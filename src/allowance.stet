@@ -26,11 +26,10 @@ pub fn check_reply(db: State, user: User, now: Moment) {
 }
 
 // Someone who is over the limit, as a former moderator may be, waits for more than their oldest to
-// stop counting. The time is a value of its own, so that the page can show it in the reader's zone.
+// stop counting. The time has to come last, where site/src/refusals.stet looks for it.
 fn used_up(allowed: Str, times: [Moment], limit: Int) -> calls.CallError {
   free_at = times.sorted()[times.size - limit] + 24h
-  calls.invalid("You can {allowed} in any 24 hours. You can write again at \{time}.")
-    .with_value("time", "{free_at}")
+  calls.invalid("You can {allowed} in any 24 hours. You can write again at {free_at}.")
 }
 
 pub fn check_complaint(db: State, user: User) {

@@ -1,5 +1,6 @@
 import calls { CallError, Edit, Seen }
 import tasks
+import test_tabs { BrowserTab, css, open_blank_tab }
 import time
 import server/backend { fake_user }
 import server/saved_state { fake_tx }
@@ -171,7 +172,7 @@ fn told_to_wait(db: State, is_question: Bool, at: Moment) -> Moment? {
       _ = threads.reply(fake_user("bo"), edit after, edit tx, "roof", "Bump.")
     }
   } catch CallError(refusal) {
-    return time.parse((refusal.template else never).values[0].1) else never
+    return time.parse(refusal.message.cut_last(' ').1?.strip_suffix(".") else never) else never
   }
 
   none
@@ -199,4 +200,74 @@ test "whatever is saved, a refusal gives the first moment that its member can wr
   free_at = told else return
   expect told_to_wait(db, is_question, free_at - 1ms) == told
   expect told_to_wait(db, is_question, free_at) is none
+}
+
+// ## Through the page
+
+// Some browsers put a narrow space before "AM".
+fn refusal_in(tab: BrowserTab) -> Text {
+  tab.texts(css(".form-error")).join("").replace("\u{202f}", " ")
+}
+
+test "a refused reply stays in its form, which says in local time when it can be posted"
+    with test_tabs {
+  set_time_limit(2m)
+  play(() => {
+    (id, bo) = (asked(joined("ann")), joined("bo"))
+    half_past_nine = time.parse("2027-03-01T09:30:00.2Z") else never
+    wait_until(half_past_nine)
+    reply_times(bo, id, 50)
+    bo.open_tab("/", browser: "berlin").close()  // This signs that browser in.
+    tab = open_blank_tab(browser: "berlin")
+    tab.set_time_zone("Europe/Berlin")
+    tab.visit("/questions/{id}")
+    tab.type("Your reply", "Soak the rails.")
+
+    // By the second try it's past midnight in Berlin, but not in UTC.
+    for (later, day) in [(1h, "tomorrow"), (14h, "today")] {
+      wait_until(half_past_nine + later)
+      tab.click("Post reply")
+      expect refusal_in(tab)
+        == "You can post up to 50 replies in any 24 hours. You can write again at 10:30:01 AM {day}."
+      expect tab.value("Your reply") == "Soak the rails." and tab.is_visible("50 replies")
+    }
+
+    wait_until(half_past_nine + 24h + 800ms)
+    tab.click("Post reply")
+    expect tab.value("Your reply") == "" and tab.is_visible("51 replies")
+  })
+}
+
+test "a refused question stays in its form" with test_tabs {
+  play(() => {
+    ann = joined("ann")
+    wait_until(time.parse("2027-03-01T09:30:00.2Z") else never)
+    for _ in 0..10 { _ = asked(ann) }
+    tab = ann.open_tab("/ask")
+    typed = [
+      ("Make", "bmw"),
+      ("Model", "700"),
+      ("Part of the car", "engine"),
+      ("The job", "Why does it stall?"),
+      ("What you've found and tried", "It idles well."),
+    ]
+    for (label, text) in typed { tab.type(label, text) }
+    tab.click("Post question")
+    expect refusal_in(tab)
+      == "You can ask up to 10 questions in any 24 hours. You can write again at 9:30:01 AM tomorrow."
+    for (label, text) in typed { expect tab.value(label) == text }
+  })
+}
+
+test "a refused complaint stays in its dialog" with test_tabs {
+  play(() => {
+    (id, cy) = (twelve_steps(joined("ann"), joined("bo")), joined("cy"))
+    for sentence in 0..10 { cy.send(complaining(id, 1, sentence)) }
+    tab = cy.open_tab("/questions/{id}")
+    tab.click("Step 11 is out of context")
+    tab.type("What does the step get wrong?", "It's the wrong key.")
+    tab.click("Send complaint")
+    expect refusal_in(tab).starts_with("You can have up to 10 complaints waiting.")
+    expect tab.value("What does the step get wrong?") == "It's the wrong key."
+  })
 }

@@ -5,6 +5,7 @@ import ../../share/cars { Area, Make }
 import ../../src/forum { Problem }
 import ../../src/questions
 import ./layout { Field, Shell }
+import ./refusals { in_local_time }
 
 view AskScreen() at "/ask" in Shell {
   var draft = Draft<Problem>.blank()
@@ -20,7 +21,7 @@ view AskScreen() at "/ask" in Shell {
       edits={edit @draft}
       key={1}
       on.submit={
-        id = await Server.questions.ask(form)
+        id = await Server.questions.ask(form) catch e { fail in_local_time(e) }
         form.reset()
         router.push("/questions/{id}")
       }

@@ -1,6 +1,7 @@
 // The form at the foot of a thread.
 import ../../share/sentences
 import ../../src/threads
+import ./refusals { in_local_time }
 
 // A reply can't be edited, so its author sees beforehand how it will be cut up.
 pub view ReplyForm(id: Str, on.post: Int) {
@@ -10,7 +11,7 @@ pub view ReplyForm(id: Str, on.post: Int) {
   <form
     class="card reply-form"
     on.submit={
-      number = await Server.threads.reply(id, form)
+      number = await Server.threads.reply(id, form) catch e { fail in_local_time(e) }
       form.reset()
       @typed = ""
       await on.post(number)
