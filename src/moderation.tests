@@ -98,6 +98,77 @@ test "a moderator who asked, wrote the sentence or complained has no say, and se
   })
 }
 
+// Ann's answer has Mo's "Soak the rails." and Bo's "Use heat.", and Cy has complained about Bo's.
+// Returns the question's id, Ann and Mo.
+fn rival_steps() -> (Text, TestClient, TestClient) {
+  (ann, (mo, _), cy) = (joined("ann"), invited("mo", :moderator), joined("cy"))
+  id = samples.asked(ann)
+  _ = mo.send(Server.threads.reply(id, "Soak the rails."))
+  _ = joined("bo").send(Server.threads.reply(id, "Use heat."))
+  for reply in [1, 2] { ann.send(pick(id, reply, 0)) }
+  ann.send(publishing(ann, id))
+  cy.send(complaining(id, 2, 0))
+  (id, ann, mo)
+}
+
+fn is_shut_out(moderator: TestClient) -> Bool {
+  moderator.send(Server.moderation.docket())
+      == Docket { cases: [], needs_another: true, rulings: [] }
+    and moderator.send(Server.moderation.waiting_count()) == 0
+}
+
+test "a moderator who has a step in the answer can't strike a rival's" {
+  play(() => {
+    ((id, ann, mo), (max, _)) = (rival_steps(), invited("max", :moderator))
+    expect is_shut_out(mo)
+    expect mo.send(deciding(max, :struck)) fails e and e.kind is :forbidden
+    expect answer_of(ann, id).shares.map(share => share.percent) == [50, 50]
+
+    // He can still complain, and follow that.
+    mo.send(complaining(id, 2, 0))
+    max.send(deciding(max, :struck))
+    expect verdicts_of(mo) == [some(Verdict.struck)]
+  })
+}
+
+test "a moderator has a part until their step is out of the published answer" {
+  play(() => {
+    (id, ann, mo) = rival_steps()
+    mo.send(Server.threads.retract(id, 1, "It stains."))
+    expect is_shut_out(mo)
+    ann.send(Server.workbench.remove(id, Seen.of(answer_of(ann, id).steps[0])))
+    expect is_shut_out(mo)
+    ann.send(publishing(ann, id))
+    mo.send(deciding(mo, :struck))
+    expect answer_of(ann, id).steps[0].is_struck()
+  })
+}
+
+test "a moderator who has a step in the answer can't lift a ruling on another" {
+  play(() => {
+    ((_, _, mo), (max, _)) = (rival_steps(), invited("max", :moderator))
+    max.send(deciding(max, :struck))
+    expect mo.send(Server.moderation.docket()).rulings.is_empty()
+    standing = copy max.send(Server.moderation.docket()).rulings[0]
+    expect mo.send(Server.moderation.lift(Seen.of(standing))) fails e and e.kind is :forbidden
+  })
+}
+
+test "a step in the draft gives no part, and a ruling stands once it's published" {
+  play(() => {
+    ((id, ann, _, cy), (mo, _)) = (solved_thread(), invited("mo", :moderator))
+    _ = mo.send(Server.threads.reply(id, "Tap the panel."))
+    ann.send(pick(id, 3, 0))
+    for sentence in [2, 1] { cy.send(complaining(id, 1, sentence)) }
+    mo.send(deciding(mo, :struck))
+
+    from_old_screen = deciding(mo, :struck)
+    ann.send(publishing(ann, id))
+    expect mo.send(from_old_screen) fails e and e.kind is :forbidden
+    expect is_shut_out(mo) and answer_of(ann, id).steps[4].is_struck()
+  })
+}
+
 test "a moderator can't find their disputed sentence by complaining about it themselves" {
   play(() => {
     (ann, (mo, _)) = (joined("ann"), invited("mo", :moderator))
