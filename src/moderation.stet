@@ -13,6 +13,7 @@ import ./rules
 import ./saved_rows
 import ./state { Complaints, State }
 import ./steps { ShownRuling, ShownStep }
+import ./totals
 
 pub data Objection { key id: Text, by: Member, reason: Text, made_at: Moment }
 
@@ -141,6 +142,7 @@ export mutation decide(
   claim db.rulings.differs_only_at(old db.rulings, disputed)
 
   claim if succeeds { is_case_closed(old db, db, disputed, given) }
+  claim if succeeds { has_nothing_to_gain(old db, db, about.question_id, user.id) }
 
   sentence = seen.value.about.key()
   access.check_may_rule(db, user, sentence)
@@ -162,6 +164,11 @@ export mutation decide(
     is_struck = verdict is :struck
     db.rulings.put(sentence, Ruling { is_struck, note, moderator_id: user.id, ruled_at: tx.now })
   }
+}
+
+// They had no credit in this answer, and still have none.
+spec fn has_nothing_to_gain(before: State, after: State, id: Str, user_id: Str) -> Bool {
+  totals.earned(before, id, user_id) == 0 and totals.earned(after, id, user_id) == 0
 }
 
 // A complaint was waiting, each one that was has this decision, and no other is touched.
@@ -227,6 +234,7 @@ export mutation lift(user: User, edit db: State, seen: Seen<Standing>) {
   spec disputed = (about.question_id, about.source.reply, about.source.sentence)
   claim if succeeds { db.rulings.row(disputed) is none }
   claim db.rulings.differs_only_at(old db.rulings, disputed)
+  claim if succeeds { has_nothing_to_gain(old db, db, about.question_id, user.id) }
 
   sentence = seen.value.about.key()
   access.check_may_rule(db, user, sentence)

@@ -187,6 +187,7 @@ pub fn is_impartial(db: State, user_id: Str, role: Int, sentence: SentenceKey) -
     and db.questions.get(sentence.0)?.asker_id != user_id
     and db.replies.get((sentence.0, sentence.1))?.author_id != user_id
     and not db.has_complained(user_id, sentence)
+    and not db.is_quoted(user_id, sentence.0)
 }
 
 // A false date would get round the allowance.

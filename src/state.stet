@@ -47,6 +47,21 @@ pub fn State.has_complained(self, user_id: Str, sentence: SentenceKey) -> Bool {
   @complaints.count_by(it => it.sentence_and_owner, (id, reply, index, user_id)) > 0
 }
 
+// Whether this thread's published answer has a sentence of theirs, even a retracted or struck one.
+// It's shared in the same way, and is asked for every case on the docket.
+pub fn State.is_quoted(self, user_id: Str, id: Str) -> Bool {
+  claim result
+    == (@answers.row(id) is some(answer) and any step in answer.steps {
+      step.content is :borrowed(source)
+        and @replies.row((id, source.reply))?.author_id == some(user_id)
+    })
+
+  own = @replies.all_with_key(it => it.author, user_id).under(id).keys()
+  not own.is_empty()
+    and @answers.get(id) is some(answer)
+    and answer.steps.any(step => step.source() is some(source) and own.has((id, source.reply)))
+}
+
 // These three give what counts against a member's allowance. As above, their claims read the rows,
 // since both allowance.stet and the rules that judge it rely on them.
 pub fn State.recent_questions(self, user_id: Str, now: Moment) -> List<Text> {

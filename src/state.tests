@@ -304,8 +304,8 @@ test "a complaint starts undecided, keeps its owner, and is decided once" {
 
 test "only a moderator who has no part in it can decide a complaint or change a ruling" {
   rule = "only a moderator who has no part in it can decide a complaint or change a ruling"
-  (user, role) = (each("ann", "bo", "cy", "di"), each(Role.member, Role.moderator, Role.admin))
-  refusal: Text? = if user == "cy" and role is not :member { none } else { rule }
+  (user, role) = (each("ann", "bo", "cy", "di", "ed"), each(Role.all))
+  refusal: Text? = if user == "ed" and role is not :member { none } else { rule }
   var before = sample_state()
   expect refusal == broken_from(before, user, role, db => {
     db.complaints.put(complaint_key("1"), decided("di", :dismissed, by: user))
@@ -381,6 +381,30 @@ test "a complaint bars its maker from that very sentence, even once it's decided
   before.complaints.put(key, each(complaint_by("mod"), decided("mod", :dismissed)))
 
   refusal: Text? = if (question_id, reply, sentence) == ("roof", 1, 0) { rule } else { none }
+  expect broken_from(before, "mod", :moderator, db => db.rulings.remove(("roof", 1, 0))) == refusal
+}
+
+type Place = unused | in_draft | published | published_and_struck | published_elsewhere
+
+test "a moderator's sentence gives them a part in its whole thread, just while it's published" {
+  rule = "only a moderator who has no part in it can decide a complaint or change a ruling"
+  (place, own) = (each(Place.all), borrowed(3, 1))
+  var before = if place is :in_draft { drafted([own]) } else { sample_state() }
+  before.rulings.put(("roof", 1, 0), strike())
+  for id in ["roof", "quiet"] {
+    before.replies.put((id, 3), each(reply_by("mod"), retracted(reply_by("mod"))))
+  }
+
+  // The disputed sentence needn't be in the answer any more.
+  has_part = place is :published | :published_and_struck
+  if has_part {
+    before.answers.put("roof", answer_of([borrowed(1, each(0, 1)), own]))
+  }
+
+  if place is :published_and_struck { before.rulings.put(("roof", 3, 1), strike()) }
+  if place is :published_elsewhere { before.answers.put("quiet", answer_of([own])) }
+
+  refusal: Text? = if has_part { rule } else { none }
   expect broken_from(before, "mod", :moderator, db => db.rulings.remove(("roof", 1, 0))) == refusal
 }
 
