@@ -2,7 +2,6 @@
 
 ## Open questions
 - **May an added step contain a helper's words?** It may, once it has anything else in it. So "Use heat. Lots.", a sentence in quotation marks, two that weren't next to each other, or a paraphrase earns the helper nothing and shows no warning, even if the original was retracted or struck. Nobody can complain about an added step. Refusing more would also refuse honest steps, so the likelier cure is to allow those complaints.
-- **Should a moderator who has a share in an answer rule on its other steps?** They may, and striking one raises their own share, as from 50% to 100%. Counting that as a part in the case would leave a small forum with nobody to decide more often.
 - **Is the same sentence in two replies one sentence?** It's two. So a helper who repeats another's can get the credit, and the asker can pick a second copy of one that was struck or retracted.
 - **Should an author be able to correct the cuts?** "2. Gang einlegen." looks like a list's second item, so its step is "Gang einlegen.". The preview shows that, but rewording is the only way round it.
 
@@ -36,7 +35,7 @@
 12. Helpers with as many steps get the same share, and more steps never get a smaller one.
 
 ### Complaints
-13. Only a moderator can decide a complaint or change a ruling, and never one who asked the question, wrote the sentence or complained about it.
+13. Only a moderator can decide a complaint or change a ruling, and never one who has a part in it. They have one if they asked the question, wrote the sentence or complained about it. They also have one in all of a thread's cases while its published answer has a sentence of theirs, even a retracted or struck one.
 14. Nobody can reword or delete a complaint, and it's decided only once. A ruling is the verdict and the note that its moderator gave.
 15. A complaint is seen only by whoever made it, and by moderators who have no part in it.
 
@@ -59,6 +58,7 @@
 - A complaint has to be about a published step that isn't struck. A member can have one waiting for each sentence, and can complain again once it's decided.
 - One decision answers all the waiting complaints about a sentence. The moderator leaves the step, adds a note or strikes it, and always gives a reason. Only those who complained read the reason for leaving it.
 - A ruling stays with its sentence through any revision, until another replaces it or a moderator lifts it.
+- Merely replying in a thread, or being in its draft, gives a moderator no part. A ruling stands even if its moderator has a part later.
 - A moderator is told if they have a part in a waiting case, so that they can find someone else to decide it, but not which or how many.
 - A thread shows up to 200 replies or 5,000 sentences at a time. The question and its answer are on every page.
 - The moderators' screen shows ten cases at a time, with those that have waited longest first.

@@ -37,7 +37,7 @@ Proved for every mutation, and checked again at each save (src/rules.stet):
 - What's published is the asker's draft, step for step.
 - An answer only takes in sentences that are in its thread, and aren't retracted or struck. So does a draft, apart from steps that are already published.
 - A step that the asker writes, and that wasn't in their draft or answer before, is never the same as a sentence that a helper has posted in that thread by then, or a run of them. Nor is a sentence that they pick from their own reply, if the helper's came first. Recognizing a run, and what counts as the same, are only tested.
-- A complaint is never reworded or deleted, and is decided once. Only a moderator can do that or change a ruling, and not one who asked, wrote the sentence or has ever complained about it.
+- A complaint is never reworded or deleted, and is decided once. Only a moderator can do that or change a ruling, and not one who asked, wrote the sentence, has ever complained about it, or has any sentence in that thread's published answer.
 - A ruling is only made by deciding a complaint, and has that decision's verdict, note and moderator. A dismissal leaves the step as it was.
 - No member gets a question, a reply or a complaint saved beyond the limits above, and a question or a reply has the time that it was written.
 
@@ -47,6 +47,7 @@ Proved of single mutations:
 - Publishing saves just the steps that the asker's page sent as seen, in that order. It's accepted if those are still the draft, there's at least one, and none is retracted or struck.
 - Deciding gives the moderator's verdict and note to every waiting complaint about that sentence and, unless it's a dismissal, to the step. It touches no other complaint or ruling.
 - Withdrawing removes just that answer and keeps the draft. Lifting removes just that ruling.
+- Whoever decides a case or lifts a ruling has no credit in that thread's answer, just before or just after.
 - A valid question, or a valid reply to any question, is accepted just when its author is a moderator or has some allowance left. Only their own writing counts against that. What a refusal says, including its time, is only tested.
 - A reply is saved in the pieces that the preview's splitter gives. Its author can always retract it, once.
 - A complaint is accepted just when NOTES.md and the limit above allow it, whatever anyone else's complaints say.

@@ -113,6 +113,10 @@ fn ruling_refusal(db: State, user: User, sentence: SentenceKey) -> Str? {
     return "It's your sentence, so it's for another moderator."
   }
 
+  if db.is_quoted(user.id, id) {
+    return "The answer has a sentence of yours, so it's for another moderator."
+  }
+
   if db.has_complained(user.id, sentence) {
     return "You've complained about it, so it's for another moderator."
   }

@@ -332,6 +332,21 @@ test "a moderator is told of a case that needs someone else" with test_tabs {
   })
 }
 
+test "a case leaves an open docket when its moderator's sentence is published" with test_tabs {
+  play(() => {
+    ((id, ann, _, cy), (mo, _)) = (solved_thread(), invited("mo", :moderator))
+    _ = mo.send(Server.threads.reply(id, "Tap the panel."))
+    ann.send(pick(id, 3, 0))
+    cy.send(complaining(id, 1, 2))
+    tab = mo.open_tab("/moderation")
+    expect tab.count(css(".case")) == 1 and not tab.is_visible("Another moderator is needed.")
+
+    ann.send(publishing(ann, id))
+    expect becomes_true(5s, () => tab.is_visible("Another moderator is needed."))
+    expect tab.count(css(".case")) == 0 and tab.count(css("nav .badge")) == 0
+  })
+}
+
 test "a case shows a retraction, and can be decided after the step has gone" with test_tabs {
   play(() => {
     ((id, ann, bo, cy), admin) = (solved_thread(), signed_in("admin"))

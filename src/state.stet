@@ -56,10 +56,10 @@ pub fn State.is_quoted(self, user_id: Str, id: Str) -> Bool {
         and @replies.row((id, source.reply))?.author_id == some(user_id)
     })
 
-  own = @replies.all_with_key(it => it.author, user_id).under(id).keys()
-  not own.is_empty()
-    and @answers.get(id) is some(answer)
-    and answer.steps.any(step => step.source() is some(source) and own.has((id, source.reply)))
+  @answers.get(id) is some(answer) and answer.steps.any(step => {
+    step.source() is some(source)
+      and @replies.read((id, source.reply), reply => reply.author_id == user_id) == true
+  })
 }
 
 // These three give what counts against a member's allowance. As above, their claims read the rows,
