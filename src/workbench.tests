@@ -92,6 +92,49 @@ test "a helper's sentences can't be pasted in as one step, or with their list's 
   })
 }
 
+const numbered = "1. Drain it.\n2. Flush it.\n3. Refill it."
+
+test "a helper's list can't be typed out without its marks, or in quotation marks" {
+  play(() => {
+    (id, ann, bo, _) = sunroof_thread()
+    (reply, typed) = each(
+      (numbered, "Drain it. Flush it."),
+      (numbered, "1. Drain it. Flush it. 3. Refill it."),
+      (numbered, `"Flush it."`),
+      (numbered, "„Flush it. Refill it.“"),
+      ("- Drain it.\n- Flush it.\n- Refill it.", "Drain it. Flush it."),
+    )
+    _ = bo.send(Server.threads.reply(id, reply))
+    expect ann.send(Server.workbench.add(id, typed)) fails e
+      and e.message.starts_with("bo wrote that.")
+
+    ann.send(Server.workbench.add(id, "Open it."))
+    rewording = Server.workbench.reword(id, draft_of(ann, id)[0].id, Edit.of("Open it.", typed))
+    expect ann.send(rewording) fails e and e.message.starts_with("bo wrote that.")
+  })
+}
+
+test "nor can it be picked from the asker's own reply, even if a cut parts the quotation marks" {
+  play(() => {
+    (id, ann, bo, _) = sunroof_thread()
+    _ = bo.send(Server.threads.reply(id, numbered))
+    _ = ann.send(Server.threads.reply(id, `drain it. flush it. "Flush it." „Flush it. Refill it.“`))
+    for sentence in 0..4 {
+      expect ann.send(pick(id, 4, sentence)) fails e and e.message.starts_with("bo wrote that.")
+    }
+  })
+}
+
+test "a step that has other words, or leaves out an item, is the asker's own" {
+  play(() => {
+    (id, ann, bo, _) = sunroof_thread()
+    _ = bo.send(Server.threads.reply(id, numbered))
+    own = ["Flush it twice.", "Drain it. Then flush it.", "Drain it. Refill it."]
+    for text in own { ann.send(Server.workbench.add(id, text)) }
+    expect draft_words(ann, id) == own.map(text => "ann: {text}")
+  })
+}
+
 test "the asker can't take a helper's sentence by repeating it in a reply of their own" {
   play(() => {
     (id, ann, bo, _) = sunroof_thread()
