@@ -153,6 +153,21 @@ table Tip   | text: Str {
   asked     | "Is it 0.4 mm?"
   open      | "Then wait"
   shortened | "Nimm z. B. Öl."
+  quoting   | `Set it to "off".`
+  quoted    | "„Nie“ heißt „nie.“"
+}
+
+table Quotes | open: Str | close: Str {
+  without    | ""        | ""
+  straight   | `"`       | `"`
+  stop_after | `"`       | `".`
+  single     | "'"       | "'"
+  english    | "“"       | "”"
+  british    | "‘"       | "’"
+  german     | "„"       | "“"
+  half       | "‚"       | "‘"
+  printed    | "»"       | "«"
+  spaced     | "› "      | " ‹"
 }
 
 test "no run of a helper's sentences is the asker's step, unless they add words of their own" (
@@ -160,7 +175,8 @@ test "no run of a helper's sentences is the asker's step, unless they add words 
   others: List<(Lead, Tip)>,
   start: u8,
   length: u8,
-  has_lead: Bool,
+  marks_kept: u8,
+  quotes: Quotes,
   is_shouted: Bool,
 ) {
   reply = reply_by("bo", first.text + others.map(((lead, tip)) => lead.text + tip.text).join(""))
@@ -169,8 +185,11 @@ test "no run of a helper's sentences is the asker's step, unless they add words 
 
   from = Int(start) % reply.sentences.size
   run = reply.sentences[from..min(from + 1 + Int(length) % 8, reply.sentences.size)]
-  whole = run.map(sentence => sentence.lead + sentence.words).join("")
-  copied = if has_lead { whole[..] } else { whole[run[0].lead.size..] }
+  pieces = List.filled_by(run.size, i => {
+    (if (marks_kept >> i) & 1 == 1 { run[i].lead[..] } else { " " }) + run[i].words
+  })
+
+  copied = quotes.open + pieces.join("").trim() + quotes.close
   pasted = (if is_shouted { unicode.upper(copied) } else { copied }).replace("\n", " ")
   step = StepText.of(pasted) else return  // It's too long to be a step at all.
   expect broken_by_drafting(before, [added(step)])
