@@ -1,7 +1,6 @@
 # Notes
 
 ## Open questions
-- **May an added step contain a helper's words?** It may, once it has anything else in it. So "Use heat. Lots.", a sentence in quotation marks, two that weren't next to each other, or a paraphrase earns the helper nothing and shows no warning, even if the original was retracted or struck. Nobody can complain about an added step. Refusing more would also refuse honest steps, so the likelier cure is to allow those complaints.
 - **Is the same sentence in two replies one sentence?** It's two. So a helper who repeats another's can get the credit, and the asker can pick a second copy of one that was struck or retracted.
 - **Should an author be able to correct the cuts?** "2. Gang einlegen." looks like a list's second item, so its step is "Gang einlegen.". The preview shows that, but rewording is the only way round it.
 
@@ -51,7 +50,7 @@
 - A retraction needs a reason, which everyone sees. The reply stays readable.
 - Changes to an answer stay in the draft until they're published. Withdrawing an answer takes away its credit, and keeps the draft.
 - A published step that's later retracted or struck stays, marked, until the asker removes it. After that it can't come back while it's retracted or struck.
-- An added step is refused if it's just a helper's sentence typed out, or several in a row, whatever its capitals, spacing, full stops and exclamation marks. So is a sentence from the asker's own reply that a helper had posted first. One that the asker wrote first stays theirs, even if a helper then posts the same words. But an added one then can't be typed in again, or edited only in its capitals.
+- An added step is refused if it's just a helper's sentence typed out, or several in a row, whatever its capitals, spacing, full stops and exclamation marks, and whichever of their list's numbers or bullets it leaves out. Quotation marks at its ends make no difference, English or German, even if one has no partner. The same goes for a reworded step, and for a sentence from the asker's own reply that a helper had posted first. One that the asker wrote first stays theirs, even if a helper then posts the same words. But an added one then can't be typed in again, or edited only in its capitals.
 - A share is measured in steps, and not in words. Each percentage is rounded by itself, so three equal helpers show 33% each.
 - A struck step earns no credit, but one that only has a moderator's note still counts.
 - Any member may complain but the asker, who can simply fix the answer. The moderator is told if it's the sentence's author who complains.

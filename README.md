@@ -29,6 +29,9 @@ No rule can always tell where a sentence ends, and this one has limits:
 - Someone who types without capitals gets longer pieces. "soak it. wait a day." is one, and so is "a) Drain it. b) Flush it.", since letters don't count as list marks.
 - A tab that was opened before a release that changes the rule previews by the old one, until it's reloaded.
 
+## Whose words a step is
+The asker can't type out a helper's sentence, or several in a row, as a step of their own. NOTES.md says what counts as the same. That has a limit: an added step that has other words beside a helper's is the asker's own. So "Use heat. Lots.", a paraphrase, a list with new numbers, or two sentences that weren't next to each other earns the helper nothing and shows no warning, even if the original is retracted or struck. Nobody can complain about an added step.
+
 ## What's proved, and what's only tested
 Proved for every mutation, and checked again at each save (src/rules.stet):
 - Nobody writes a question, a reply or a complaint in someone else's name.
@@ -36,7 +39,7 @@ Proved for every mutation, and checked again at each save (src/rules.stet):
 - Only the asker can change their question, their draft or their answer. A question that has replies stays, and a deleted one leaves no draft or answer behind.
 - What's published is the asker's draft, step for step.
 - An answer only takes in sentences that are in its thread, and aren't retracted or struck. So does a draft, apart from steps that are already published.
-- A step that the asker writes, and that wasn't in their draft or answer before, is never the same as a sentence that a helper has posted in that thread by then, or a run of them. Nor is a sentence that they pick from their own reply, if the helper's came first. Recognizing a run, and what counts as the same, are only tested.
+- A step that the asker writes, and that wasn't in their draft or answer before, is never the same as a sentence that a helper has posted in that thread by then, or a run of them. Nor is a sentence that they pick from their own reply, if the helper's came first. Recognizing a run, its list's marks and quotation marks round it, and what counts as the same, are only tested.
 - A complaint is never reworded or deleted, and is decided once. Only a moderator can do that or change a ruling, and not one who asked, wrote the sentence, has ever complained about it, or has any sentence in that thread's published answer.
 - A ruling is only made by deciding a complaint, and has that decision's verdict, note and moderator. A dismissal leaves the step as it was.
 - No member gets a question, a reply or a complaint saved beyond the limits above, and a question or a reply has the time that it was written.

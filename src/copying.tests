@@ -54,3 +54,18 @@ test "a step is a passage just when it's a run of sentences, with any of their m
   if extra is some(word) { typed.push(word) }
   expect is_passage(spelled(typed), sentences) == passages.has(typed)
 }
+
+// The places in a step are kept 64 to a number.
+test "a long list is recognized without its marks, but not with one word changed" {
+  size = each(63, 64, 65, 128, 300)
+  items = List.filled_by(size, i => Sentence { lead: "\n- ", words: "w{i % 7}" })
+  var typed = items.map(item => item.words)
+  expect is_passage(typed.join(" "), items) and is_passage("„{typed.join(" ")}“", items)
+  typed[each(0, 62, size - 1)] = "other"
+  expect not is_passage(typed.join(" "), items)
+}
+
+test "a number that isn't the item's own, or a mark for inches, makes a step different" {
+  reply = [Sentence { lead: "2. ", words: "Gang einlegen." }, Sentence { lead: " ", words: "Cut 6'." }]
+  expect not is_passage(each("3. Gang einlegen.", `Cut 6".`), reply)
+}

@@ -41,6 +41,16 @@ def flood_thread(asker, vandal):
     asker("workbench/add", id=question, text="Open it.")
 
 
+def flood_with_near_misses(asker, vandal):
+    """Any run of these sentences matches the asker's step up to its last word."""
+    question = asker("questions/ask", problem=PROBLEM)
+    for _ in range(500):
+        vandal("threads/reply", id=question, text="a\n" * 3000)
+
+    own = asker("threads/reply", id=question, text="a " * 2999 + "b")
+    asker("workbench/borrow", id=question, source={"reply": own, "sentence": 0})
+
+
 def flood_docket(asker, vandal, moderator):
     for _ in range(30):
         question = asker("questions/ask", problem=PROBLEM)
@@ -62,6 +72,7 @@ def main():
         asker, vandal = invited(admin, "ann", "moderator"), invited(admin, "bo", "moderator")
         flood_docket(asker, vandal, admin)
         flood_thread(asker, vandal)
+        flood_with_near_misses(asker, vandal)
 
 
 if __name__ == "__main__":
