@@ -3,6 +3,7 @@ import server/backend { fake_user }
 import server/private_rows { Private }
 import server/scenarios { becomes_true, kill, start, wait }
 import ../share/sentences { Sentence }
+import ./account { joined }
 import ./forum { DraftAnswer, Question, Reply }
 import ./main { play }
 import ./people { invited }
@@ -129,6 +130,23 @@ test "an answer that's been revised isn't withdrawn from an old screen" {
     ann.send(publishing(ann, id))
     expect ann.send(Server.answers.withdraw(id, seen)) fails e and e.code == "changed_elsewhere"
     expect bo.send(Server.threads.get(id)).answer?.steps.size == 6
+  })
+}
+
+test "a draft of sixty long sentences of control characters can be published" with test_tabs {
+  set_time_limit(3m)
+  play(() => {
+    (ann, sentence) = (joined("ann"), "\u{1}".repeat(6_000))
+    id = samples.asked(ann)
+    for helper in [joined("bo"), joined("cy")] {
+      for _ in 0..30 {
+        ann.send(pick(id, helper.send(Server.threads.reply(id, sentence)), 0))
+      }
+    }
+
+    tab = ann.open_tab("/questions/{id}/workbench")
+    tab.click("Publish answer")
+    expect tab.address() == "/questions/{id}" and tab.count(css(".step")) == 60
   })
 }
 
