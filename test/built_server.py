@@ -60,10 +60,10 @@ def signed_in(name):
     return client
 
 
-def invited(admin, name, role="member"):
+def invited(admin, name, role="member", shown_as=None):
     with open(LOG) as log:
         log.seek(0, os.SEEK_END)
-        admin("people/invite", name=name, email=f"{name}@example.com", role=role)
+        admin("people/invite", name=shown_as or name, email=f"{name}@example.com", role=role)
         link = wait_for("the mail", lambda: re.search(r"/reset#([\w.~-]+)", log.read()))
     Client()("reset/set_password", code=link[1], password=PASSWORD)
     return signed_in(name)
