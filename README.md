@@ -15,7 +15,7 @@ Each account has these limits, over all threads:
 
 A refusal saves nothing, leaves the typed text in the form, and says when they can write again. A restart doesn't reset the counts. Moderators and admins have no limits. Nothing else is limited, so a member can always retract a reply or work on their answer.
 
-Several accounts get several allowances, and anyone may join. A day's replies of the worst kind take about 13 MB of memory for each account, and nobody can remove them. A moderator can disable an account, and an owner who knows the members can turn off joining, in share/joining.stet.
+Several accounts get several allowances, and anyone may join. A day's replies of the worst kind take up to 13 MB of memory for each account, and nobody can remove them. A moderator can disable an account, and an owner who knows the members can turn off joining, in share/joining.stet.
 
 ## Where a reply is cut
 A reply is cut into sentences once, when it's posted, and keeps those cuts. Its author sees them beforehand, in a preview. A sentence ends at a line break, or at a word that ends in a full stop, a question mark or an exclamation mark, looking past any closing bracket or quotation mark. A tab counts as a space, but a no-break space by itself keeps two words together. A list's numbers and bullets aren't part of it. But a full stop doesn't end one:
@@ -84,7 +84,7 @@ The page uses Stet's look, icons, dialogs, toasts, tabs, sortable list and data 
 ## Putting it online
 Stet's pages are experimental.
 
-For a hosting service, run `stet release --verify --target x86_64-linux-gnu` and then `stet deploy docker`, which adds a Dockerfile and out/backup. Ship everything in out/, and give it these settings. `stet doc DEPLOY BACKUPS` has the rest.
+For a hosting service, run `stet release --verify --target x86_64-linux-gnu` and then `stet deploy docker`, which adds a Dockerfile and out/backup. A proxy in front of it has to let through requests of 3 MB, for the largest answer. Ship everything in out/, and give it these settings. `stet doc DEPLOY BACKUPS` has the rest.
 - HOST=0.0.0.0 serves other machines, and PORT is 8080 by default. HOSTS lists the names that people call it by, separated by commas, such as notes.example.com or a router's nas.lan or nas.fritz.box. The server refuses any other, apart from an address or a local name such as localhost.
 - STET_BEHIND_PROXY=https says that a proxy in front of it handles TLS. With no proxy, as on a local network, set it to `none`. Passwords and cookies then travel unencrypted.
 - DATA is the folder that it saves in, which has to be on a disk that lasts. After the first start, set DATA_THERE=1, so that it won't start empty if that disk is missing. Back it up with `out/backup --from FOLDER --to NEW_FOLDER`, and never with cp.

@@ -133,7 +133,7 @@ test "an answer that's been revised isn't withdrawn from an old screen" {
   })
 }
 
-test "a draft of sixty long sentences of control characters can be published" with test_tabs {
+test "a draft of sixty long sentences of control characters can be published" {
   set_time_limit(3m)
   play(() => {
     (ann, sentence) = (joined("ann"), "\u{1}".repeat(6_000))
@@ -144,9 +144,9 @@ test "a draft of sixty long sentences of control characters can be published" wi
       }
     }
 
-    tab = ann.open_tab("/questions/{id}/workbench")
-    tab.click("Publish answer")
-    expect tab.address() == "/questions/{id}" and tab.count(css(".step")) == 60
+    ann.send(publishing(ann, id))
+    answer = ann.send(Server.threads.get(id)).answer else never
+    expect answer.steps.map(step => step.words) == List.filled(60, sentence)
   })
 }
 

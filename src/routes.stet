@@ -21,10 +21,14 @@ pub fn config() -> http.Config {
   }
 }
 
+// Publishing or discarding a draft sends it back as it was shown. Each of its 60 steps can show
+// 7,400 characters, with its warning, its note and their names, and JSON takes up to six bytes for
+// one. That's 2.7 MB, and other requests are limited to 2.
+const max_draft_bytes = 3_000_000
+
 // A file's add_routes serves its queries and mutations.
 pub fn add(edit router: backend.Router) {
   account.add_routes(edit router)
-  answers.add_routes(edit router)
   complaints.add_routes(edit router)
   helpers.add_routes(edit router)
   listings.add_routes(edit router)
@@ -33,7 +37,11 @@ pub fn add(edit router: backend.Router) {
   questions.add_routes(edit router)
   reset.add_routes(edit router)
   threads.add_routes(edit router)
-  workbench.add_routes(edit router)
+  router.with(http.Options { max_body: max_draft_bytes }, group => {
+    answers.add_routes(edit group)
+    workbench.add_routes(edit group)
+  })
+
   backend.add_sign_out(edit router, database)
   router.background(() => account_mail.send_codes(database))
   router.background(() => account_mail.send_links(database))
