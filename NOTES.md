@@ -1,8 +1,7 @@
 # Notes
 
 ## Open questions
-- **Is the same sentence in two replies one sentence?** It's two. So a helper who repeats another's can get the credit, and the asker can pick a second copy of one that was struck or retracted.
-- **Should an author be able to correct the cuts?** "2. Gang einlegen." looks like a list's second item, so its step is "Gang einlegen.". The preview shows that, but rewording is the only way round it.
+- **Should there be a limit on the complaints in one case?** There's none, but each account adds only one. A decision sends the whole case back, so about 450 accounts, each with the longest complaint and name in control characters, could make one too large to decide.
 
 ## Rules that must always hold
 
@@ -45,6 +44,8 @@
 ## Other rules that a user would notice
 - Anyone may join, though only members can read the forum.
 - Nobody can remove spam. A moderator can disable the account, but what it wrote stays.
+- Nobody can correct where a reply was cut.
+- The same sentence in two replies is two sentences. That's how an author reposts the good part of a retracted reply. So the asker can pick a second copy of one that was struck or retracted, and the credit goes to whoever posted the copy that's picked.
 - Limits go by a member's role today, and count all that they've saved. Someone who is over one, as a former moderator may be, is told when they'll be under it, or how many of their complaints have to be decided.
 - A refusal gives its time in the reader's own time zone, rounded up to the second.
 - A retraction needs a reason, which everyone sees. The reply stays readable.
@@ -62,6 +63,6 @@
 - A thread shows up to 200 replies or 5,000 sentences at a time. The question and its answer are on every page.
 - The moderators' screen shows ten cases at a time, with those that have waited longest first.
 - The search finds questions that have all the words, in the car, the question or the published answer. It ignores capitals and accents.
-- An answer has up to 60 steps. A question's text or a reply has up to 6,000 characters, and an added step, a reason or a note has up to 600.
+- An answer has up to 60 steps, and can be published whatever characters they have. A question's text or a reply has up to 6,000 characters, and an added step, a reason or a note has up to 600.
 - Two members may have the same name. Credit goes by account, and a name in a thread links to its member's page.
 - Nobody is mailed about replies or rulings. Members follow them under Your threads and Complaints.

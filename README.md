@@ -71,6 +71,7 @@ Everything else is only tested. That includes:
 - all that the page draws and sends, such as the warnings, and that Publish and Decide send what's on the screen.
 - the search, the lists of threads, a thread's replies and their pages, the names beside shares and totals, the docket, editing a draft, accounts and roles, and that the other mutations accept what they should.
 - that no mutation's reply gives away a draft or a complaint, and that a moderator who has a part in a case is only told that there's at least one.
+- that the largest answer fits in a request, and that threads and the docket work after a flood.
 - old screens, people acting at once, lost replies and restarts.
 
 ## Finding your way
