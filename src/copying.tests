@@ -66,6 +66,9 @@ test "a long list is recognized without its marks, but not with one word changed
 }
 
 test "a number that isn't the item's own, or a mark for inches, makes a step different" {
-  reply = [Sentence { lead: "2. ", words: "Gang einlegen." }, Sentence { lead: " ", words: "Cut 6'." }]
+  reply = [
+    Sentence { lead: "2. ", words: "Gang einlegen." },
+    Sentence { lead: " ", words: "Cut 6'." },
+  ]
   expect not is_passage(each("3. Gang einlegen.", `Cut 6".`), reply)
 }
