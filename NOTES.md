@@ -1,7 +1,7 @@
 # Notes
 
 ## Open questions
-- **Should there be a limit on the complaints in one case?** There's none, but each account adds only one. A decision sends the whole case back, so about 450 accounts, each with the longest complaint and name in control characters, could make one too large to decide.
+- **Should there be a limit on the complaints in one case?** There's none, but each account adds only one. A decision sends the whole case back, so about 700 accounts, each with the longest complaint and name in control characters, could make one too large to decide.
 
 ## Rules that must always hold
 

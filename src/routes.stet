@@ -18,17 +18,19 @@ import ./workbench
 pub fn config() -> http.Config {
   http.Config {
     logged_params: ["id"],  // The log shows each mutation's id, so it mustn't be a secret.
+
+    // Publishing or discarding a draft sends it back as it was shown. Each of its 60 steps can show
+    // 7,400 characters, with its warning, its note and their names, and JSON takes up to six bytes
+    // for one. That's 2.7 MB. Giving just those routes the limit, in a group, would make an open
+    // workbench poll for changes, and show a retraction late.
+    max_body: 3_000_000,
   }
 }
-
-// Publishing or discarding a draft sends it back as it was shown. Each of its 60 steps can show
-// 7,400 characters, with its warning, its note and their names, and JSON takes up to six bytes for
-// one. That's 2.7 MB, and other requests are limited to 2.
-const max_draft_bytes = 3_000_000
 
 // A file's add_routes serves its queries and mutations.
 pub fn add(edit router: backend.Router) {
   account.add_routes(edit router)
+  answers.add_routes(edit router)
   complaints.add_routes(edit router)
   helpers.add_routes(edit router)
   listings.add_routes(edit router)
@@ -37,11 +39,7 @@ pub fn add(edit router: backend.Router) {
   questions.add_routes(edit router)
   reset.add_routes(edit router)
   threads.add_routes(edit router)
-  router.with(http.Options { max_body: max_draft_bytes }, group => {
-    answers.add_routes(edit group)
-    workbench.add_routes(edit group)
-  })
-
+  workbench.add_routes(edit router)
   backend.add_sign_out(edit router, database)
   router.background(() => account_mail.send_codes(database))
   router.background(() => account_mail.send_links(database))
