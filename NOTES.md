@@ -1,7 +1,7 @@
 # Notes
 
 ## Open questions
-- **Should there be a limit on the complaints in one case?** There's none, but each account adds only one. A decision sends the whole case back, so about 700 accounts, each with the longest complaint and name in control characters, could make one too large to decide.
+None.
 
 ## Rules that must always hold
 
@@ -9,7 +9,7 @@
 | Who | May |
 |-|-|
 | A visitor | Join, sign in and reset their password. They see nothing of the forum |
-| A member | Read every thread, answer and share, ask, reply, retract their own replies, complain about a borrowed step, and follow their own complaints |
+| A member | Read every thread, answer and share, ask, reply, retract their own replies, complain about a borrowed step, follow their own complaints, follow any thread, and read their own news |
 | The asker | Also edit their question, and build, publish, revise and withdraw its answer |
 | A moderator | Also read and decide the complaints that they have no part in, lift a ruling, and invite and disable members |
 | An admin | Also give out roles |
@@ -39,7 +39,22 @@
 
 ### Allowances
 16. No member gets a question, a reply or a complaint saved beyond their limit, even from two tabs at once, and nobody else's writing uses up their allowance. README.md gives the limits.
-17. Threads and the docket still work after a flood.
+17. Threads, the docket and the news still work after a flood.
+
+### News
+18. Just these members are told, and never of their own act. Their news survives a restart.
+
+| Who | Is told |
+|-|-|
+| Followers | How many replies are new, and that the answer was published, revised or withdrawn |
+| A sentence's author | That it came into the published answer, or left it |
+| Followers, the asker and the sentence's author | By an *alert*, that a step which is published at that moment was retracted, or that a ruling on it was made, replaced or lifted |
+| Whoever complained | The verdict and its reason |
+
+19. Nothing that a member hasn't been shown is marked read.
+20. No news, count or mail gives away a draft, someone else's complaint, or who follows a thread.
+21. Only a member can see or change their own news, following and mail setting.
+22. However busy a thread gets, it gives a member one entry and at most two mails until they clear it.
 
 ## Other rules that a user would notice
 - Anyone may join, though only members can read the forum.
@@ -56,6 +71,7 @@
 - A struck step earns no credit, but one that only has a moderator's note still counts.
 - Any member may complain but the asker, who can simply fix the answer. The moderator is told if it's the sentence's author who complains.
 - A complaint has to be about a published step that isn't struck. A member can have one waiting for each sentence, and can complain again once it's decided.
+- A case can have any number of complaints.
 - One decision answers all the waiting complaints about a sentence. The moderator leaves the step, adds a note or strikes it, and always gives a reason. Only those who complained read the reason for leaving it.
 - A ruling stays with its sentence through any revision, until another replaces it or a moderator lifts it.
 - Merely replying in a thread, or being in its draft, gives a moderator no part. A ruling stands even if its moderator has a part later.
@@ -65,4 +81,12 @@
 - The search finds questions that have all the words, in the car, the question or the published answer. It ignores capitals and accents.
 - An answer has up to 60 steps, and can be published whatever characters they have. A question's text or a reply has up to 6,000 characters, and an added step, a reason or a note has up to 600.
 - Two members may have the same name. Credit goes by account, and a name in a thread links to its member's page.
-- Nobody is mailed about replies or rulings. Members follow them under Your threads and Complaints.
+- Whoever has asked or replied follows that thread, unless they've unfollowed it. Following brings no news of the past, and unfollowing keeps what's unread.
+- Publishing the same steps again is no news, but putting them in another order is a revision.
+- An entry keeps only the answer's latest change and, for each sentence, its latest coming or going, ruling and verdict. A retraction is always kept. Only news replaces news, so an unread ruling stays, with its time, if its member isn't told of the next one.
+- News shows 25 entries at a time. Those with alerts come first, and otherwise the latest. The top bar counts the entries. A deleted question takes its news with it.
+- Mark read clears what an entry showed. So does opening its thread, once that tab is in view, and the entry stays at the top for that visit. What arrives during the visit stays unread.
+- After a flood, an entry shows about 100 KB of its news at a time, with alerts first, and says how much more there is. The rest stays unread, and shows next.
+- A member gets a mail when an entry appears, and one more when an entry that has no alert gains one. It has the question's title, a link, whether there's an alert as it's sent, and how to stop these mails.
+- A member can turn those mails off in their account, and a disabled account gets none. Turning them on again brings none for the past.
+- A mail that can't be sent is tried again until it goes, or its entry is cleared.
