@@ -27,6 +27,7 @@ test "each route keeps users apart" with scenarios {
     :shared("/_calls/threads/get"),
     :shared("/_calls/threads/reply"),
     :shared_input("/_calls/complaints/make", "id"),
+    :shared_input("/_calls/following/set", "id"),
   ])
 }
 

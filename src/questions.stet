@@ -41,4 +41,5 @@ export mutation delete(user: User, edit db: State, id: Text, seen: Seen<Problem>
   db.answers.remove(id)
   db.drafts.remove(id)
   db.questions.remove(id)
+  _ = db.following.remove_range(:under(id))
 }

@@ -5,6 +5,7 @@ import ./account
 import ./account_mail
 import ./answers
 import ./complaints
+import ./following
 import ./helpers
 import ./listings
 import ./moderation
@@ -32,6 +33,7 @@ pub fn add(edit router: backend.Router) {
   account.add_routes(edit router)
   answers.add_routes(edit router)
   complaints.add_routes(edit router)
+  following.add_routes(edit router)
   helpers.add_routes(edit router)
   listings.add_routes(edit router)
   moderation.add_routes(edit router)

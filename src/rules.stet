@@ -238,3 +238,10 @@ pub fn answers_have_a_question(before: State, after: State) -> Bool {
       after.questions.has(id) or not (after.answers.has(id) or after.drafts.has(id))
     })
 }
+
+// Deleting a question is the one way to end someone else's following.
+pub fn only_member_changes_following(before: State, after: State, user_id: Str) -> Bool {
+  after.following.all_changes(before.following, (key, _, choice) => {
+    if after.questions.has(key.0) { key.1 == user_id } else { choice is none }
+  })
+}

@@ -31,6 +31,9 @@ pub type State {
 
   pub complaints: Complaints = store.Table(),  // Whoever complained owns the row.
   pub rulings: store.Table<SentenceKey, Ruling> = store.Table(),
+
+  // By the question's id and the member's. It's true for Follow, and false for Unfollow.
+  pub following: store.Table<(Text, Text), Bool> = store.Table(),
 }
 
 pub State is store.Tables
@@ -162,8 +165,16 @@ pub State is saved_state.Stored {
   // nothing is saved, and `stet prove` shows that no mutation gets that far.
   fn rules(before: State, after: State, edit tx: saved_state.Tx) {
     // A new table won't compile until it's listed here, as a reminder to give it a rule.
-    State { names, questions: _, replies: _, drafts: _, answers: _, complaints: _, rulings: _ } =
-      after
+    State {
+      names,
+      questions: _,
+      replies: _,
+      drafts: _,
+      answers: _,
+      complaints: _,
+      rulings: _,
+      following: _,
+    } = after
 
     only_own_name = names.all_changes(before.names, (member_id, _, _) => member_id == tx.user_id)
     tx.guard_rule(
@@ -254,6 +265,12 @@ pub State is saved_state.Stored {
       rules.allowance_is_kept(before, after, tx.user_id, tx.role, tx.now),
     )
     proved require allowance_kept
+
+    choices_kept = tx.keeps_rule(
+      "only a member can change what they follow",
+      rules.only_member_changes_following(before, after, tx.user_id),
+    )
+    proved require choices_kept
   }
 
   // These run after every change too, and a new release tests them on all the rows it starts with.

@@ -480,3 +480,15 @@ test "a member writes no more than their allowance" {
     db => write(edit db, kind, "ed", 300, count, Moment.epoch()),
   ) == refusal
 }
+
+test "only a member can change what they follow" {
+  rule = "only a member can change what they follow"
+  user = each("di", "ann", "mod")
+  refusal: Text? = if user == "di" { none } else { rule }
+  expect broken_by(user, db => db.following.put(("roof", "di"), each(true, false))) == refusal
+  expect broken_by("di", db => db.following.put(("missing", "di"), true)) == rule
+
+  var before = sample_state()
+  before.following.put(("quiet", "di"), true)
+  expect broken_from(before, user, :member, db => db.following.remove(("quiet", "di"))) == refusal
+}

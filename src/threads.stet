@@ -8,6 +8,7 @@ import ./account { Member }
 import ./allowance
 import ./answers { Procedure }
 import ./complaints
+import ./following
 import ./forum { Problem, Reason, Reply, ReplyText, Retraction, Source }
 import ./roles { Role }
 import ./state { State }
@@ -31,6 +32,7 @@ pub data Thread {
   asked_at: Moment,
   is_edited: Bool,
   is_mine: Bool,
+  is_followed: Bool,
   answer: Procedure?,
   complained_of: List<Source>,  // Only the reader's own complaints, and only those that wait.
   reply_count: Int,
@@ -47,6 +49,7 @@ export query get(user: User, db: State, id: Text, showing: Int = 1) -> Thread {
     asked_at: question.asked_at,
     is_edited: question.is_edited,
     is_mine: access.is_asker(user, question),
+    is_followed: following.is_followed(db, user, id),
     answer: answers.procedure(db, id),
     complained_of: complaints.waiting_in(db, user, id),
     reply_count: db.replies.count_under(id),

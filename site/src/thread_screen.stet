@@ -1,8 +1,10 @@
 // A question, its answer, and below that the replies that the answer came from.
 import calls
+import icons { Icon }
 import router
 import widgets/dialog
 import widgets/relative_time { RelativeTime }
+import ../../src/following
 import ../../src/forum { Source }
 import ../../src/questions
 import ../../src/threads { Thread }
@@ -66,10 +68,18 @@ view QuestionHeader(thread: Thread) {
         <RelativeTime at={thread.asked_at} is_past={true}/>
         if thread.is_edited { " (edited)" }
       </p>
+      <FollowButton thread={thread}/>
       if thread.is_mine { <QuestionButtons thread={thread}/> }
     </div>
     <p class="prose">{thread.problem.story.trim()}</p>
   </div>
+}
+
+view FollowButton(thread: Thread) {
+  <button class="small" on.click={await Server.following.set(thread.id, not thread.is_followed)}>
+    <Icon name={if thread.is_followed { icons.bell_off } else { icons.bell }}/>
+    if thread.is_followed { "Unfollow" } else { "Follow" }
+  </button>
 }
 
 view QuestionButtons(thread: Thread) {

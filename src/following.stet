@@ -1,0 +1,31 @@
+// Who follows a thread. Only a press of Follow or Unfollow is saved. Anyone else follows it if they
+// have asked or replied, which also covers the threads from before there was news.
+import server/backend { User }
+import ./access
+import ./state { State }
+
+pub spec fn follows(db: State, member_id: Str, id: Str) -> Bool {
+  db.following.row((id, member_id)) else has_taken_part(db, member_id, id)
+}
+
+spec fn has_taken_part(db: State, member_id: Str, id: Str) -> Bool {
+  db.questions.row(id)?.asker_id == some(member_id) or any key: (Text, Int) {
+    key.0 == id and db.replies.row(key)?.author_id == some(member_id)
+  }
+}
+
+pub fn is_followed(db: State, user: User, id: Str) -> Bool {
+  claim result == follows(db, user.id, id)
+
+  db.following.get((id, user.id))
+    else (db.questions.read(id, asked => access.is_asker(user, asked)) == true
+      or db.replies.all_with_key(it => it.author, user.id).keys().any(key => key.0 == id))
+}
+
+export mutation set(user: User, edit db: State, id: Text, is_followed: Bool) {
+  claim succeeds == (db.questions.row(id) is not none)
+  claim if succeeds { follows(db, user.id, id) == is_followed }
+
+  _ = access.question(db, id)
+  db.following.put((id, user.id), is_followed)
+}

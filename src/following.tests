@@ -1,0 +1,56 @@
+import calls { Seen }
+import test_tabs
+import server/scenarios { TestClient, kill, start, stored_rows }
+import ./account { joined }
+import ./following
+import ./main { play }
+import ./questions
+import ./samples { asked, sunroof_thread }
+import ./threads
+
+with scenarios
+
+fn is_following(member: TestClient, id: Str) -> Bool {
+  member.send(Server.threads.get(id)).is_followed
+}
+
+test "asking or replying follows just that thread, unless the member has unfollowed it" {
+  play(() => {
+    ((id, ann, bo, cy), di) = (sunroof_thread(), joined("di"))
+    expect [ann, bo, cy, di].map(member => is_following(member, id)) == [true, true, true, false]
+    expect not is_following(bo, asked(ann))
+
+    for member in [ann, bo] {
+      member.send(Server.following.set(id, false))
+      _ = member.send(Server.threads.reply(id, "One more thing."))
+    }
+
+    di.send(Server.following.set(id, true))
+    kill()
+    start([])
+    expect [ann, bo, cy, di].map(member => is_following(member, id)) == [false, false, true, true]
+  })
+}
+
+test "a thread has Follow or Unfollow" with test_tabs {
+  play(() => {
+    (id, di) = (asked(joined("ann")), joined("di"))
+    tab = di.open_tab("/questions/{id}")
+    tab.click("Follow")
+    expect is_following(di, id) and not tab.is_visible("Follow")
+    tab.reload()
+    tab.click("Unfollow")
+    expect not is_following(di, id) and tab.is_visible("Follow")
+  })
+}
+
+test "nobody follows a deleted question" {
+  play(() => {
+    (ann, di) = (joined("ann"), joined("di"))
+    (id, other) = (asked(ann), asked(ann))
+    for followed in [id, other] { di.send(Server.following.set(followed, true)) }
+    ann.send(Server.questions.delete(id, Seen.of(samples.sunroof())))
+    expect di.send(Server.following.set(id, true)) fails e and e.kind is :not_found
+    expect stored_rows("following").size == 1 and is_following(di, other)
+  })
+}
