@@ -6,3 +6,4 @@ pub const max_replies = 200
 pub const max_sentences = 5_000
 
 pub const max_cases = 10
+pub const max_entries = 25

@@ -149,6 +149,17 @@ blockquote > p { margin: 0; color: var(--foreground) }
 .verdicts small { display: block }
 .standing > .stack { flex: 1 1 18rem }
 
+/* News */
+.news-link { gap: 0.25rem }
+.news-link[aria-current] { background: var(--selected) }
+.news { --gap: 0.75rem; overflow-wrap: anywhere }
+.news > header { flex-wrap: nowrap; align-items: start; margin: 0 }
+.news > header > button { flex: none }
+.news h2 { font-size: 1.2rem }
+.news h2 a { color: inherit; text-decoration: none }
+.news h2 a:hover { text-decoration: underline }
+.new-replies { display: flex; align-items: center; gap: 0.5rem; margin: 0 }
+
 /* Members */
 .member { color: inherit; text-decoration: none }
 .member:hover { text-decoration: underline }

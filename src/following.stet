@@ -19,7 +19,19 @@ pub fn is_followed(db: State, user: User, id: Str) -> Bool {
 
   db.following.get((id, user.id))
     else (db.questions.read(id, asked => access.is_asker(user, asked)) == true
-      or db.replies.all_with_key(it => it.author, user.id).keys().any(key => key.0 == id))
+      or db.replies.all_with_key(it => it.author, user.id).under(id).keys().size > 0)
+}
+
+// Gives each of them once.
+pub fn followers(db: State, id: Str) -> List<Text> {
+  claim every member_id: Text { result.has(member_id) == follows(db, member_id, id) }
+
+  asker = db.questions.read(id, asked => asked.asker_id)
+  var found = Set<Text>()
+  if asker is some(asker_id) { found.add(asker_id) }
+  for row in db.replies.all().under(id) { found.add(row.value().author_id) }
+  for key in db.following.all().under(id).keys() { found.add(key.1) }
+  found.keys().filter(member_id => db.following.get((id, member_id)) != false)
 }
 
 export mutation set(user: User, edit db: State, id: Text, is_followed: Bool) {

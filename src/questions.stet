@@ -42,4 +42,5 @@ export mutation delete(user: User, edit db: State, id: Text, seen: Seen<Problem>
   db.drafts.remove(id)
   db.questions.remove(id)
   _ = db.following.remove_range(:under(id))
+  db.unread.forget_thread(id)
 }

@@ -9,6 +9,7 @@ import ./following
 import ./helpers
 import ./listings
 import ./moderation
+import ./news
 import ./people
 import ./questions
 import ./reset
@@ -37,6 +38,7 @@ pub fn add(edit router: backend.Router) {
   helpers.add_routes(edit router)
   listings.add_routes(edit router)
   moderation.add_routes(edit router)
+  news.add_routes(edit router)
   people.add_routes(edit router)
   questions.add_routes(edit router)
   reset.add_routes(edit router)

@@ -23,6 +23,10 @@ pub fn sunroof() -> Problem {
 // Has the member ask about the sunroof, and returns the question's id.
 pub fn asked(asker: TestClient) -> Text { asker.send(Server.questions.ask(sunroof())) }
 
+pub fn replied(author: TestClient, id: Str, text: Str = "Try this.") {
+  _ = author.send(Server.threads.reply(id, text))
+}
+
 // Ann asks, and Bo and Cy reply. Returns the question's id, and those three.
 pub fn sunroof_thread() -> (Text, TestClient, TestClient, TestClient) {
   (ann, bo, cy) = (joined("ann"), joined("bo"), joined("cy"))

@@ -28,7 +28,7 @@ test "every screen fits a phone, even with a very long word" with test_tabs {
     cy.send(complaining(id, 3, 0))
 
     for (member, addresses) in [
-      (ann, "/ /ask /questions/{id} /questions/{id}/workbench /helpers /account"),
+      (ann, "/ /ask /questions/{id} /questions/{id}/workbench /helpers /account /news"),
       (cy, "/complaints /members/{cy.send(Server.account.me()).member.id}"),
       (mo, "/moderation /people"),
     ] {

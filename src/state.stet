@@ -10,6 +10,7 @@ import ./forum {
 import ./roles { Role }
 import ./rules
 import ./saved_rows
+import ./unread { Unread }
 
 // A form shows the message that follows each `where`.
 pub type UserName = Text
@@ -34,6 +35,7 @@ pub type State {
 
   // By the question's id and the member's. It's true for Follow, and false for Unfollow.
   pub following: store.Table<(Text, Text), Bool> = store.Table(),
+  pub unread: Unread = Unread {},
 }
 
 pub State is store.Tables
@@ -174,6 +176,7 @@ pub State is saved_state.Stored {
       complaints: _,
       rulings: _,
       following: _,
+      unread: _,
     } = after
 
     only_own_name = names.all_changes(before.names, (member_id, _, _) => member_id == tx.user_id)

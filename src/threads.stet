@@ -12,6 +12,7 @@ import ./following
 import ./forum { Problem, Reason, Reply, ReplyText, Retraction, Source }
 import ./roles { Role }
 import ./state { State }
+import ./telling
 
 pub data Post {
   key number: Int,
@@ -110,6 +111,7 @@ export mutation reply(user: User, edit db: State, edit tx: Tx, id: Text, text: R
     sentences: sentences.split(text),
   })
 
+  telling.of_reply(edit db, edit tx, id, number)
   number
 }
 

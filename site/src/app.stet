@@ -8,6 +8,7 @@ import ./helpers_screen
 import ./layout { Brand, Layout }
 import ./member_screen
 import ./moderation_screen
+import ./news_screen
 import ./people_screen
 import ./questions_screen
 import ./reset_screens

@@ -6,6 +6,7 @@ import widgets/dialog
 import widgets/toasts
 import ../../src/account
 import ../../src/moderation
+import ../../src/news
 import ./sign_in { SignInAgain }
 
 // Goes around every screen, including the sign-in form.
@@ -57,6 +58,7 @@ pub view Shell(children: view()) in Layout {
         }
       </nav>
       <div class="row">
+        <NewsLink is_current={@section == "news"}/>
         <a class="person" href="/account" aria-label="Your account">
           <Avatar name={@me.member.name}/>
           <span class="wide-only">{@me.member.name}</span>
@@ -67,6 +69,23 @@ pub view Shell(children: view()) in Layout {
     </header>
     children()
   </div>
+}
+
+// This isn't with the other links, since a phone has those at the bottom, with no room for more.
+view NewsLink(is_current: Bool) {
+  live fetched = Server.news.count()
+  live count = @fetched else 0
+
+  <a
+    class="button ghost small news-link"
+    href="/news"
+    title="News"
+    aria-label={if @count > 0 { "News, {@count} unread" } else { "News" }}
+    aria-current={if is_current { "page" }}
+  >
+    <Icon name={icons.bell}/>
+    if @count > 0 { <span class="badge primary">{@count}</span> }
+  </a>
 }
 
 view ModerationLink(is_current: Bool) {

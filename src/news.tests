@@ -1,0 +1,107 @@
+import test_tabs { css }
+import server/scenarios { TestClient, becomes_true, kill, start, wait }
+import ./account { joined }
+import ./following
+import ./forum { Problem }
+import ./main { play }
+import ./people { invited }
+import ./questions
+import ./samples { asked, replied }
+import ./threads
+
+with scenarios
+
+// Each of the member's entries, in a few words.
+pub fn news_of(member: TestClient) -> List<Text> {
+  member.send(Server.news.list()).entries.map(summary)
+}
+
+fn summary(entry: ThreadNews) -> Text {
+  entry.replies.map(replies => "{replies.count} from #{replies.first}") else ""
+}
+
+pub fn read_all(members: [TestClient]) {
+  for member in members {
+    for entry in member.send(Server.news.list()).entries {
+      member.send(Server.news.mark_read(entry.id, entry.receipt))
+    }
+  }
+}
+
+test "followers are told how many replies are new, and that outlasts a restart" {
+  play(() => {
+    (ann, bo, cy, di) = (joined("ann"), joined("bo"), joined("cy"), joined("di"))
+    id = asked(ann)
+    di.send(Server.following.set(id, true))
+    for author in [bo, bo, cy] { replied(author, id) }
+    for _ in 0..2 {
+      expect [ann, bo, cy, di].map(news_of) == [["3 from #1"], ["1 from #3"], [], ["3 from #1"]]
+      kill()
+      start([])
+    }
+  })
+}
+
+test "a member's own replies aren't new, nor are those from while they didn't follow" {
+  play(() => {
+    (ann, bo) = (joined("ann"), joined("bo"))
+    id = asked(ann)
+    replied(bo, id)
+    first_look = ann.send(Server.news.list()).entries[0].receipt
+    replied(ann, id)
+    ann.send(Server.following.set(id, false))
+    replied(bo, id)
+    expect news_of(ann) == ["1 from #1"]
+
+    ann.send(Server.following.set(id, true))
+    for _ in 0..2 { replied(bo, id) }
+    expect news_of(ann) == ["3 from #1"]
+    ann.send(Server.news.mark_read(id, first_look))
+    expect news_of(ann) == ["2 from #4"]
+  })
+}
+
+test "the top bar counts the entries without a reload, and Mark read clears one" with test_tabs {
+  play(() => {
+    (ann, bo) = (joined("ann"), joined("bo"))
+    other = ann.send(Server.questions.ask(Problem { ..samples.sunroof(), title: "Rust" }))
+    (id, tab) = (asked(ann), ann.open_tab("/"))
+    tab.click("News")
+    expect tab.is_visible("Nothing new")
+    for thread in [other, id, id] { replied(bo, thread) }
+    expect becomes_true(
+      2s,
+      () => tab.texts(css(".new-replies")) == ["2 new replies", "1 new reply"],
+    )
+    expect tab.texts(css(".news-link .badge")) == ["2"]
+
+    wait(1s)
+    tab.click("Mark read: Rust")
+    expect tab.texts(css(".news h2")) == ["How do I free a seized sunroof?"]
+    expect tab.is_visible("News, 1 unread")
+    tab.click("2 new replies")
+    expect tab.address() == "/questions/{id}?reply=1#reply-1"
+  })
+}
+
+test "News has 25 entries at a time, with the latest first" with test_tabs {
+  play(() => {
+    ((mo, _), bo) = (invited("mo", :moderator), joined("bo"))
+    ids = List.filled_by(27, i => {
+      mo.send(Server.questions.ask(Problem { ..samples.sunroof(), title: "Job {i}" }))
+    })
+
+    for id in ids + [ids[1]] { replied(bo, id) }
+    tab = mo.open_tab("/news")
+    expect tab.texts(css(".news h2")) == ["Job 1"] + List.filled_by(24, i => "Job {26 - i}")
+    expect tab.is_visible("News, 27 unread")
+    tab.click("2 more entries")
+    expect tab.texts(css(".news h2")) == ["Job 2", "Job 0"]
+    tab.click("Previous entries")
+    expect tab.count(css(".news")) == 25
+
+    tab.click("2 more entries")
+    for title in ["Job 2", "Job 0"] { tab.click("Mark read: {title}") }
+    expect tab.count(css(".news")) == 25
+  })
+}
