@@ -86,7 +86,7 @@ None.
 - An entry keeps only the answer's latest change and, for each sentence, its latest coming or going, ruling and verdict. A retraction is always kept. Only news replaces news, so an unread ruling stays, with its time, if its member isn't told of the next one.
 - News shows 25 entries at a time. Those with alerts come first, and otherwise the latest. The top bar counts the entries. A deleted question takes its news with it.
 - Mark read clears what an entry showed. So does opening its thread, once that tab is in view, and the entry stays at the top for that visit. What arrives during the visit stays unread.
-- After a flood, an entry shows about 100 KB of its news at a time, with alerts first, and says how much more there is. The rest stays unread, and shows next.
+- After a flood, an entry shows about 500 KB of quotations at a time, with alerts first, and says how much more there is. The rest stays unread, and shows next.
 - A member gets a mail when an entry appears, and one more when an entry that has no alert gains one. It has the question's title, a link, whether there's an alert as it's sent, and how to stop these mails.
 - A member can turn those mails off in their account, and a disabled account gets none. Turning them on again brings none for the past.
 - A mail that can't be sent is tried again until it goes, or its entry is cleared.

@@ -7,3 +7,6 @@ pub const max_sentences = 5_000
 
 pub const max_cases = 10
 pub const max_entries = 25
+
+// Roughly how much of one entry of news is shown at once. Sixty of the longest sentences fit.
+pub const max_entry_bytes = 500_000

@@ -158,7 +158,15 @@ blockquote > p { margin: 0; color: var(--foreground) }
 .news h2 { font-size: 1.2rem }
 .news h2 a { color: inherit; text-decoration: none }
 .news h2 a:hover { text-decoration: underline }
-.new-replies { display: flex; align-items: center; gap: 0.5rem; margin: 0 }
+.news p { margin: 0 }
+.news-item { display: flex; align-items: baseline; gap: 0.75rem }
+.news-item > .stack { --gap: 0.35rem; flex: 1; min-width: 0 }
+.news-item > time { font-size: 0.8rem }
+.news blockquote { margin-inline-start: 1.5rem }
+.news blockquote a { color: var(--foreground); text-decoration: none }
+.news blockquote a:hover { text-decoration: underline }
+.headline { display: flex; align-items: baseline; gap: 0.5rem }
+.headline > svg { flex: none; translate: 0 0.15em }
 
 /* Members */
 .member { color: inherit; text-decoration: none }

@@ -7,6 +7,7 @@ import ./forum { Answer, Source, Step, Steps }
 import ./saved_rows
 import ./state { State }
 import ./steps { ShownStep }
+import ./telling
 
 pub data Procedure { steps: List<ShownStep>, shares: List<Share>, published_at: Moment }
 
@@ -63,7 +64,9 @@ export mutation publish(
   }
 
   checked = Steps.of(draft) else panic("a draft has no sentence twice")
+  was = db.answers.get(id)?.steps else []
   db.answers.put(id, Answer { steps: checked, published_at: tx.now })
+  telling.of_answer(edit db, edit tx, id, was)
 }
 
 spec fn is_published_as(db: State, id: Str, asker_id: Str, seen: [ShownStep]) -> Bool {
@@ -88,7 +91,7 @@ pub fn is_published(db: State, id: Str, source: Source) -> Bool {
 }
 
 // The question is open again, and the draft stays as it is.
-export mutation withdraw(user: User, edit db: State, id: Text, seen: Seen<Moment>) {
+export mutation withdraw(user: User, edit db: State, edit tx: Tx, id: Text, seen: Seen<Moment>) {
   claim if succeeds { db.answers.row(id) is none }
   claim db.answers.differs_only_at(old db.answers, id) and identical(db.drafts, old db.drafts)
 
@@ -96,4 +99,5 @@ export mutation withdraw(user: User, edit db: State, id: Text, seen: Seen<Moment
   answer = db.answers.get(id) else return
   seen.check_unchanged(answer.published_at)
   db.answers.remove(id)
+  telling.of_answer(edit db, edit tx, id, answer.steps)
 }

@@ -2,13 +2,27 @@
 import server/backend { User }
 import ../share/pages
 import ./access
+import ./forum { Source }
 import ./state { State }
-import ./unread { Entry, Receipt }
+import ./unread { AnswerChange, Entry, Item, Receipt }
 
 pub data NewReplies { count: Int, first: Int }
 
-// All that's new in one thread. `receipt` is what to send back to mark it read.
-pub data ThreadNews { key id: Text, title: Text, replies: NewReplies?, receipt: Receipt }
+pub data Quote { key source: Source, words: Text }
+
+pub type ShownEvent = answer(AnswerChange) | came_in(Quote) | left(Quote)
+
+pub data ShownItem { key serial: Int, at: Moment, event: ShownEvent }
+
+// All that's new in one thread.
+pub data ThreadNews {
+  key id: Text,
+  title: Text,
+  replies: NewReplies?,
+  items: List<ShownItem>,
+  more: Int,         // how many items didn't fit, after a flood
+  receipt: Receipt,  // what to send back to mark it read
+}
 
 pub type Entries = List<ThreadNews> where it.size <= pages.max_entries
 
@@ -28,13 +42,14 @@ export query list(user: User, db: State, skip: Size = 0) -> NewsPage {
   start = if skip < own.size { skip } else { 0 }
   end = min(start + pages.max_entries, own.size)
   NewsPage {
-    entries: own[start..end].map(((id, entry)) => show(db, id, entry)),
+    entries: own[start..end].map(((id, entry)) => show(db, user, id, entry)),
     earlier: start,
     later: own.size - end,
   }
 }
 
-fn show(db: State, id: Str, entry: Entry) -> ThreadNews {
+fn show(db: State, user: User, id: Str, entry: Entry) -> ThreadNews {
+  items = first_items(db, user, id)
   ThreadNews {
     id,
     title: access.question(db, id).problem.title,
@@ -42,8 +57,42 @@ fn show(db: State, id: Str, entry: Entry) -> ThreadNews {
       count: entry.replies.sum(run => run.last - run.first + 1),
       first: oldest.first,
     }),
-    receipt: Receipt { last_reply: entry.replies.last()?.last else 0 },
+    items: items.map(item => show_item(db, id, item)),
+    more: db.unread.items.count_under((id, user.id)) - items.size,
+    receipt: Receipt {
+      last_reply: entry.replies.last()?.last else 0,
+      serials: items.map(item => item.serial),
+    },
   }
+}
+
+// Takes items until the page is full, so there's always room for one.
+fn first_items(db: State, user: User, id: Str) -> List<Item> {
+  var items = List<Item>(), bytes = 0
+  for row in db.unread.items.all().under((id, user.id)) {
+    if bytes >= pages.max_entry_bytes { break }
+    item = row.value()
+    bytes += item.event.sources().sum(source => quote(db, id, source).words.size + 200)
+    items.push(item)
+  }
+
+  items
+}
+
+fn show_item(db: State, id: Str, item: Item) -> ShownItem {
+  event: ShownEvent = match item.event {
+    :answer(change) => :answer(change)
+    :came_in(source) => :came_in(quote(db, id, source))
+    :left(source) => :left(quote(db, id, source))
+  }
+
+  ShownItem { serial: item.serial, at: item.at, event }
+}
+
+// Unlike `steps.look_up`, this doesn't copy the rest of the reply.
+fn quote(db: State, id: Str, source: Source) -> Quote {
+  words = db.replies.read((id, source.reply), reply => reply.sentences[source.sentence].words)
+  Quote { source, words: words else panic("a reply is never removed") }
 }
 
 // Whatever has come since the receipt was made stays unread, so an old one does no harm.

@@ -8,6 +8,8 @@ import ./people { invited }
 import ./questions
 import ./samples { asked, replied }
 import ./threads
+import ./answers
+import ./workbench
 
 with scenarios
 
@@ -17,7 +19,17 @@ pub fn news_of(member: TestClient) -> List<Text> {
 }
 
 fn summary(entry: ThreadNews) -> Text {
-  entry.replies.map(replies => "{replies.count} from #{replies.first}") else ""
+  var parts = entry.items.map(item => describe(item.event))
+  if entry.replies is some(replies) { parts.push("{replies.count} from #{replies.first}") }
+  parts.join(" | ")
+}
+
+fn describe(event: ShownEvent) -> Text {
+  match event {
+    :answer(change) => change.name
+    :came_in(quote) => "in: {quote.words}"
+    :left(quote) => "out: {quote.words}"
+  }
 }
 
 pub fn read_all(members: [TestClient]) {
@@ -26,6 +38,30 @@ pub fn read_all(members: [TestClient]) {
       member.send(Server.news.mark_read(entry.id, entry.receipt))
     }
   }
+}
+
+// Where the ticket's cases start. Ann asked, Bo and Cy replied, and Di pressed Follow. Ann
+// published Bo's two sentences. Mo is a moderator. All news has been read, and all mail sent.
+pub data Cast {
+  id: Text,
+  ann: TestClient,
+  bo: TestClient,
+  cy: TestClient,
+  di: TestClient,
+  mo: TestClient,
+}
+
+pub fn quiet_thread() -> Cast {
+  (ann, bo, cy, di) = (joined("ann"), joined("bo"), joined("cy"), joined("di"))
+  (id, (mo, _)) = (asked(ann), invited("mo", :moderator))
+  replied(bo, id, text: "Soak the rails. Use heat.")
+  replied(cy, id, text: "Pull the fuse.")
+  di.send(Server.following.set(id, true))
+  for sentence in 0..2 { ann.send(samples.pick(id, 1, sentence)) }
+  ann.send(samples.publishing(ann, id))
+  wait(5s)
+  read_all([ann, bo, cy, di])
+  Cast { id, ann, bo, cy, di, mo }
 }
 
 test "followers are told how many replies are new, and that outlasts a restart" {

@@ -45,6 +45,16 @@ pub fn publishing(asker: TestClient, id: Str) -> ExportCall<()> {
   Server.answers.publish(id, Seen.of(asker.send(Server.workbench.get(id)).steps))
 }
 
+pub fn withdrawing(asker: TestClient, id: Str) -> ExportCall<()> {
+  answer = asker.send(Server.threads.get(id)).answer else panic("there's no answer")
+  Server.answers.withdraw(id, Seen.of(answer.published_at))
+}
+
+// The call that takes the step at this index out of the draft.
+pub fn removing(asker: TestClient, id: Str, index: Int) -> ExportCall<()> {
+  Server.workbench.remove(id, Seen.of(asker.send(Server.workbench.get(id)).steps[index]))
+}
+
 // The same thread, with an answer. Step 1 is Cy's, step 3 is Ann's, and the other three are Bo's.
 pub fn solved_thread() -> (Text, TestClient, TestClient, TestClient) {
   (id, ann, bo, cy) = sunroof_thread()

@@ -2,17 +2,52 @@
 // saved along with them. Each `id` is the question's.
 import server/backend { Tx }
 import ./following
+import ./forum { Source, Step }
 import ./state { State }
-import ./unread { Unread }
+import ./unread { AnswerChange, Event, News, Unread }
 
 pub fn of_reply(edit db: State, edit tx: Tx, id: Str, number: Int) {
   followers = following.followers(db, id)
-  tell(edit db.unread, edit tx, id, followers, number)
+  tell(edit db.unread, edit tx, id, followers, :reply(number))
+}
+
+// `was` is the steps that were published before, which is none of them if there was no answer.
+pub fn of_answer(edit db: State, edit tx: Tx, id: Str, was: [Step]) {
+  steps = db.answers.get(id)?.steps else []
+  if steps.map(step => step.content) == was.map(step => step.content) { return }
+  change: AnswerChange = if was.is_empty() {
+    :published
+  } else if steps.is_empty() {
+    :withdrawn
+  } else {
+    :revised
+  }
+
+  followers = following.followers(db, id)
+  tell(edit db.unread, edit tx, id, followers, :event(:answer(change)))
+
+  for source in only_in(steps, was) { tell_author(edit db, edit tx, id, source, :came_in(source)) }
+  for source in only_in(was, steps) { tell_author(edit db, edit tx, id, source, :left(source)) }
+}
+
+fn only_in(these: [Step], those: [Step]) -> List<Source> {
+  these
+    .filter_map(step => step.source())
+    .filter(source => { not those.any(step => step.source() == source) })
+}
+
+fn tell_author(edit db: State, edit tx: Tx, id: Str, source: Source, event: Event) {
+  author_id = author_of(db, id, source.reply)
+  tell(edit db.unread, edit tx, id, [author_id], :event(event))
+}
+
+fn author_of(db: State, id: Str, number: Int) -> Text {
+  db.replies.read((id, number), reply => reply.author_id) else panic("a reply is never removed")
 }
 
 // Nobody is told of their own act.
-fn tell(edit unread: Unread, edit tx: Tx, id: Str, members: [Text], number: Int) {
+fn tell(edit unread: Unread, edit tx: Tx, id: Str, members: [Text], news: News) {
   for member_id in members {
-    if member_id != tx.user_id { unread.add(id, member_id, number) }
+    if member_id != tx.user_id { unread.add(id, member_id, news, tx.now) }
   }
 }

@@ -1,6 +1,38 @@
 // The news that members have been told and haven't read, as it's saved. telling.stet says who is
 // told what, and news.stet shows it.
 import server/store
+import ./forum { Source }
+
+pub type AnswerChange = published | revised | withdrawn
+
+// Something that happened in a thread, other than a reply. A sentence's words stay in its reply.
+pub type Event =
+  | answer(AnswerChange)
+  | came_in(Source)
+  | left(Source)
+
+// The question's id, the member's, the kind of event, and its reply and sentence. Events that have
+// the same key replace each other, so only the latest is kept.
+pub type ItemKey = (Text, Text, Int, Int, Int)
+
+// The kinds are numbered in the order that they're shown. They're saved, so they can't change.
+pub fn Event.key(self, id: Str, member_id: Str) -> ItemKey {
+  match self {
+    :answer(_) => (id, member_id, 30, 0, 0)
+    :came_in(source) | :left(source) => (id, member_id, 50, source.reply, source.sentence)
+  }
+}
+
+pub fn Event.sources(self) -> List<Source> {
+  match self {
+    :answer(_) => []
+    :came_in(source) | :left(source) => [source]
+  }
+}
+
+pub data Item { serial: Int, at: Moment, event: Event }
+
+pub type News = reply(Int) | event(Event)
 
 // Replies whose numbers are next to each other. A member's own reply leaves a gap between two runs,
 // and so does a spell of not following.
@@ -23,6 +55,9 @@ pub EntryIndexes is store.Indexes<EntryKey, Entry> {
 pub type Unread {
   pub entries: store.Table<EntryKey, Entry, store.InMemory, EntryIndexes> = store.Table(),
 
+  // These aren't in the entry's row, which every reply rewrites, since they can pile up.
+  pub items: store.Table<ItemKey, Item> = store.Table(),
+
   // The serial number of each member's latest news. One count for everyone would show them, by its
   // gaps, what others had been told.
   pub serials: store.Table<Text, Int> = store.Table(),
@@ -30,14 +65,18 @@ pub type Unread {
 
 pub Unread is store.Tables
 
-// What a screen has shown of an entry.
-pub data Receipt { last_reply: Int }
+// What a screen has shown of an entry. An item that has been replaced since has another serial.
+pub data Receipt { last_reply: Int, serials: List<Int> }
 
-pub fn Unread.add(edit self, id: Str, member_id: Str, reply: Int) {
+pub fn Unread.add(edit self, id: Str, member_id: Str, news: News, now: Moment) {
   var entry = @entries.get((id, member_id)) else Entry {}
   entry.latest = (@serials.get(member_id) else 0) + 1
   @serials.put(member_id, entry.latest)
-  entry.replies = with_reply(entry.replies, reply)
+  match news {
+    :reply(number) => entry.replies = with_reply(entry.replies, number)
+    :event(event) => @items.put(event.key(id, member_id), Item { serial: entry.latest, at: now, event })
+  }
+
   @entries.put((id, member_id), entry)
 }
 
@@ -53,7 +92,12 @@ fn with_reply(runs: [Run], number: Int) -> List<Run> {
 pub fn Unread.clear(edit self, id: Str, member_id: Str, shown: Receipt) {
   var entry = @entries.get((id, member_id)) else return
   entry.replies = replies_after(entry.replies, shown.last_reply)
-  if entry.replies.is_empty() {
+  serials = Set.of(shown.serials)
+  for key in @items.keys_in(:under((id, member_id))) {
+    if @items.read(key, item => serials.has(item.serial)) == true { @items.remove(key) }
+  }
+
+  if entry.replies.is_empty() and @items.count_under((id, member_id)) == 0 {
     @entries.remove((id, member_id))
   } else {
     @entries.put((id, member_id), entry)
@@ -64,4 +108,7 @@ fn replies_after(runs: [Run], number: Int) -> List<Run> {
   runs.filter(run => run.last > number).map(run => Run { ..run, first: max(run.first, number + 1) })
 }
 
-pub fn Unread.forget_thread(edit self, id: Str) { _ = @entries.remove_range(:under(id)) }
+pub fn Unread.forget_thread(edit self, id: Str) {
+  _ = @entries.remove_range(:under(id))
+  _ = @items.remove_range(:under(id))
+}

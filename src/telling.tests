@@ -1,0 +1,83 @@
+import calls { Seen }
+import test_tabs { css }
+import server/scenarios { stored_rows }
+import ./account { joined }
+import ./following
+import ./main { play }
+import ./news { Cast, news_of, quiet_thread, read_all }
+import ./questions
+import ./samples { asked, pick, publishing, removing, replied, withdrawing }
+import ./threads
+import ./workbench
+
+with scenarios
+
+test "a revision is news to followers and to the authors of what changed, but a draft isn't"
+    with test_tabs {
+  play(() => {
+    Cast { id, ann, bo, cy, di, mo } = quiet_thread()
+    bo.send(Server.following.set(id, false))
+    ann.send(publishing(ann, id))
+    ann.send(removing(ann, id, 1))
+    ann.send(pick(id, 2, 0))
+    expect [ann, bo, cy, di, mo].flat_map(news_of).is_empty()
+
+    ann.send(publishing(ann, id))
+    expect [ann, bo, cy, di, mo].map(news_of)
+      == [[], ["out: Use heat."], ["revised | in: Pull the fuse."], ["revised"], []]
+    expect cy.open_tab("/news").texts(css(".news-item :is(p, blockquote)"))
+      == ["The answer was revised.", "Your sentence came into the answer.", "Pull the fuse."]
+    expect bo.open_tab("/news").texts(css(".news-item :is(p, blockquote)"))
+      == ["Your sentence left the answer.", "Use heat."]
+
+    replied(bo, id)
+    expect not bo.send(Server.threads.get(id)).is_followed
+  })
+}
+
+test "a new order is a revision, but the same steps picked again aren't" {
+  play(() => {
+    Cast { id, ann, bo, .. } = quiet_thread()
+    for (sentence, told) in [(1, List<Text>()), (0, ["revised"])] {
+      ann.send(removing(ann, id, sentence))
+      ann.send(pick(id, 1, sentence))
+      ann.send(publishing(ann, id))
+      expect news_of(bo) == told
+    }
+  })
+}
+
+test "only the latest change to the answer is kept, and Mark read leaves one that it didn't show" {
+  play(() => {
+    Cast { id, ann, bo, di, .. } = quiet_thread()
+    ann.send(withdrawing(ann, id))
+    expect news_of(bo) == ["withdrawn | out: Soak the rails. | out: Use heat."]
+    shown = bo.send(Server.news.list()).entries[0].receipt
+
+    ann.send(removing(ann, id, 1))
+    ann.send(publishing(ann, id))
+    expect news_of(bo) == ["published | in: Soak the rails. | out: Use heat."]
+    expect news_of(di) == ["published"]
+    bo.send(Server.news.mark_read(id, shown))
+    expect news_of(bo) == ["published | in: Soak the rails."]
+
+    // An old tab's receipt clears nothing of a later entry.
+    read_all([bo])
+    ann.send(withdrawing(ann, id))
+    bo.send(Server.news.mark_read(id, shown))
+    expect news_of(bo) == ["withdrawn | out: Soak the rails."]
+  })
+}
+
+test "a deleted question takes its news with it" {
+  play(() => {
+    (ann, di) = (joined("ann"), joined("di"))
+    id = asked(ann)
+    di.send(Server.following.set(id, true))
+    ann.send(Server.workbench.add(id, "Kick it."))
+    ann.send(publishing(ann, id))
+    expect news_of(di) == ["published"]
+    ann.send(Server.questions.delete(id, Seen.of(samples.sunroof())))
+    expect news_of(di).is_empty() and di.send(Server.news.count()) == 0
+  })
+}
