@@ -153,6 +153,7 @@ blockquote > p { margin: 0; color: var(--foreground) }
 .news-link { gap: 0.25rem }
 .news-link[aria-current] { background: var(--selected) }
 .news { --gap: 0.75rem; overflow-wrap: anywhere }
+.news.has-alert { border-color: var(--warning-mark); border-inline-start-width: 5px }
 .news > header { flex-wrap: nowrap; align-items: start; margin: 0 }
 .news > header > button { flex: none }
 .news h2 { font-size: 1.2rem }
@@ -162,7 +163,7 @@ blockquote > p { margin: 0; color: var(--foreground) }
 .news-item { display: flex; align-items: baseline; gap: 0.75rem }
 .news-item > .stack { --gap: 0.35rem; flex: 1; min-width: 0 }
 .news-item > time { font-size: 0.8rem }
-.news blockquote { margin-inline-start: 1.5rem }
+.news-item :is(blockquote, .notice) { margin-inline-start: 1.5rem }
 .news blockquote a { color: var(--foreground); text-decoration: none }
 .news blockquote a:hover { text-decoration: underline }
 .headline { display: flex; align-items: baseline; gap: 0.5rem }

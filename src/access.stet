@@ -3,7 +3,7 @@
 import calls
 import server/backend { User }
 import server/private_rows
-import ./forum { Complaint, ComplaintKey, Question, Reply, SentenceKey, Step }
+import ./forum { Complaint, ComplaintKey, Decision, Question, Reply, SentenceKey, Step }
 import ./roles { Role }
 import ./rules
 import ./saved_rows
@@ -90,6 +90,13 @@ pub fn complaint(db: State, user: User, key: ComplaintKey) -> (Text, Complaint)?
   stored = try db.complaints.get(key)
   if stored.owner != user.id and not may_rule(db, user, key.about()) { return none }
   (stored.owner, try stored.read(private_rows.read_as(stored.owner)))
+}
+
+// The decision that the user has been told of.
+pub fn own_decision(db: State, user: User, key: ComplaintKey) -> Decision {
+  (owner, made) = complaint(db, user, key) else panic("they may read their own complaint")
+  if owner != user.id { panic("only whoever complained is told the verdict") }
+  made.decision else panic("a decision is final")
 }
 
 pub fn may_rule(db: State, user: User, sentence: SentenceKey) -> Bool {

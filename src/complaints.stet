@@ -6,7 +6,7 @@ import ./access
 import ./account { Member }
 import ./allowance
 import ./answers
-import ./forum { Complaint, ComplaintKey, Reason, SentenceKey, Source, Verdict }
+import ./forum { Complaint, ComplaintKey, Decision, Reason, SentenceKey, Source, Verdict }
 import ./roles { Role }
 import ./saved_rows
 import ./state { State }
@@ -31,6 +31,11 @@ pub fn quotation(db: State, sentence: SentenceKey) -> Quotation {
 
 pub data Outcome { verdict: Verdict, note: Text, moderator: Member }
 
+pub fn outcome(db: State, decision: Decision) -> Outcome {
+  Decision { verdict, note, moderator_id, .. } = decision
+  Outcome { verdict, note, moderator: account.member(db, moderator_id) }
+}
+
 pub data OwnComplaint {
   key id: Text,
   about: Quotation,
@@ -46,11 +51,7 @@ export query mine(user: User, db: State) -> List<OwnComplaint> {
     about: quotation(db, key.about()),
     reason: complaint.reason,
     made_at: complaint.made_at,
-    outcome: complaint.decision.map(decision => Outcome {
-      verdict: decision.verdict,
-      note: decision.note,
-      moderator: account.member(db, decision.moderator_id),
-    }),
+    outcome: complaint.decision.map(decision => outcome(db, decision)),
   })
 }
 

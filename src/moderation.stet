@@ -13,6 +13,7 @@ import ./rules
 import ./saved_rows
 import ./state { Complaints, State }
 import ./steps { ShownRuling, ShownStep }
+import ./telling
 import ./totals
 
 pub data Objection { key id: Text, by: Member, reason: Text, made_at: Moment }
@@ -163,7 +164,10 @@ export mutation decide(
   if verdict is not :dismissed {
     is_struck = verdict is :struck
     db.rulings.put(sentence, Ruling { is_struck, note, moderator_id: user.id, ruled_at: tx.now })
+    telling.of_ruling(edit db, edit tx, sentence)
   }
+
+  telling.of_verdicts(edit db, edit tx, keys)
 }
 
 // They had no credit in this answer, and still have none.
@@ -229,7 +233,7 @@ spec fn has_taken_in(rows: [Row], before: Complaints, after: Complaints) -> Bool
 }
 
 // Takes a note off a step, or restores one that was struck, along with its credit.
-export mutation lift(user: User, edit db: State, seen: Seen<Standing>) {
+export mutation lift(user: User, edit db: State, edit tx: Tx, seen: Seen<Standing>) {
   spec about = seen.value.about
   spec disputed = (about.question_id, about.source.reply, about.source.sentence)
   claim if succeeds { db.rulings.row(disputed) is none }
@@ -241,4 +245,5 @@ export mutation lift(user: User, edit db: State, seen: Seen<Standing>) {
   ruling = db.rulings.get(sentence) else return
   seen.check_unchanged(standing(db, sentence, ruling))
   db.rulings.remove(sentence)
+  telling.of_ruling(edit db, edit tx, sentence)
 }

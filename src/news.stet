@@ -2,15 +2,24 @@
 import server/backend { User }
 import ../share/pages
 import ./access
+import ./account { Member }
+import ./complaints { Outcome }
 import ./forum { Source }
 import ./state { State }
+import ./steps { ShownRuling }
 import ./unread { AnswerChange, Entry, Item, Receipt }
 
 pub data NewReplies { count: Int, first: Int }
 
 pub data Quote { key source: Source, words: Text }
 
-pub type ShownEvent = answer(AnswerChange) | came_in(Quote) | left(Quote)
+pub type ShownEvent =
+  | answer(AnswerChange)
+  | came_in(Quote)
+  | left(Quote)
+  | retracted(author: Member, reason: Text, steps: List<Quote>)
+  | ruled(Quote, ShownRuling?)  // none if the ruling was lifted
+  | decided(Quote, Outcome)
 
 pub data ShownItem { key serial: Int, at: Moment, event: ShownEvent }
 
@@ -18,6 +27,7 @@ pub data ShownItem { key serial: Int, at: Moment, event: ShownEvent }
 pub data ThreadNews {
   key id: Text,
   title: Text,
+  has_alert: Bool,
   replies: NewReplies?,
   items: List<ShownItem>,
   more: Int,         // how many items didn't fit, after a flood
@@ -33,12 +43,12 @@ export query count(user: User, db: State) -> Int {
   db.unread.entries.count_by(it => it.member, user.id)
 }
 
-// Gives the latest first. It leaves out the first `skip` entries, or starts over if there are none
-// after those.
+// Gives those with alerts first, and otherwise the latest. It leaves out the first `skip` entries,
+// or starts over if there are none after those.
 export query list(user: User, db: State, skip: Size = 0) -> NewsPage {
   keys = db.unread.entries.all_with_key(it => it.member, user.id).keys()
   var own = keys.map(key => (key.0, db.unread.entries.get(key) else panic("it was just found")))
-  own.sort_by(((_, entry)) => -entry.latest)
+  own.sort_by(((id, entry)) => (not db.unread.has_alert(id, user.id), -entry.latest))
   start = if skip < own.size { skip } else { 0 }
   end = min(start + pages.max_entries, own.size)
   NewsPage {
@@ -53,11 +63,12 @@ fn show(db: State, user: User, id: Str, entry: Entry) -> ThreadNews {
   ThreadNews {
     id,
     title: access.question(db, id).problem.title,
+    has_alert: db.unread.has_alert(id, user.id),
     replies: entry.replies.first().map(oldest => NewReplies {
       count: entry.replies.sum(run => run.last - run.first + 1),
       first: oldest.first,
     }),
-    items: items.map(item => show_item(db, id, item)),
+    items: items.map(item => show_item(db, user, id, item)),
     more: db.unread.items.count_under((id, user.id)) - items.size,
     receipt: Receipt {
       last_reply: entry.replies.last()?.last else 0,
@@ -66,30 +77,47 @@ fn show(db: State, user: User, id: Str, entry: Entry) -> ThreadNews {
   }
 }
 
-// Takes items until the page is full, so there's always room for one.
+// Takes items until the page is full, so there's always room for one. Each quotation is counted
+// with some room for its reason.
 fn first_items(db: State, user: User, id: Str) -> List<Item> {
   var items = List<Item>(), bytes = 0
   for row in db.unread.items.all().under((id, user.id)) {
     if bytes >= pages.max_entry_bytes { break }
     item = row.value()
-    bytes += item.event.sources().sum(source => quote(db, id, source).words.size + 200)
+    bytes += item.event.sources().sum(source => quote(db, id, source).words.size + 600)
     items.push(item)
   }
 
   items
 }
 
-fn show_item(db: State, id: Str, item: Item) -> ShownItem {
+fn show_item(db: State, user: User, id: Str, item: Item) -> ShownItem {
   event: ShownEvent = match item.event {
     :answer(change) => :answer(change)
     :came_in(source) => :came_in(quote(db, id, source))
     :left(source) => :left(quote(db, id, source))
+    :retracted(number, sources) => {
+      (author_id, reason) = retraction_of(db, id, number)
+      :retracted(account.member(db, author_id), reason, sources.map(it => quote(db, id, it)))
+    }
+    :ruled(source, ruling) =>
+      :ruled(quote(db, id, source), ruling.map(made => steps.show_ruling(db, made)))
+    :decided(key) => :decided(
+      quote(db, id, Source.at(key.about())),
+      complaints.outcome(db, access.own_decision(db, user, key)),
+    )
   }
 
   ShownItem { serial: item.serial, at: item.at, event }
 }
 
-// Unlike `steps.look_up`, this doesn't copy the rest of the reply.
+// Unlike `access.reply`, these two don't copy the whole reply.
+fn retraction_of(db: State, id: Str, number: Int) -> (Text, Text) {
+  db.replies.read((id, number), reply => {
+    (reply.author_id, (reply.retraction else panic("a retraction is final")).reason)
+  }) else panic("a reply is never removed")
+}
+
 fn quote(db: State, id: Str, source: Source) -> Quote {
   words = db.replies.read((id, source.reply), reply => reply.sentences[source.sentence].words)
   Quote { source, words: words else panic("a reply is never removed") }

@@ -29,6 +29,12 @@ fn describe(event: ShownEvent) -> Text {
     :answer(change) => change.name
     :came_in(quote) => "in: {quote.words}"
     :left(quote) => "out: {quote.words}"
+    :retracted(author, reason, steps) =>
+      "{author.name} retracted: {steps.map(step => step.words).join(" + ")} ({reason})"
+    :ruled(step, none) => "lifted: {step.words}"
+    :ruled(step, some(ruling)) =>
+      "{if ruling.is_struck { "struck" } else { "noted" }}: {step.words} ({ruling.note})"
+    :decided(quote, outcome) => "verdict {outcome.verdict.name}: {quote.words} ({outcome.note})"
   }
 }
 
@@ -139,5 +145,18 @@ test "News has 25 entries at a time, with the latest first" with test_tabs {
     tab.click("2 more entries")
     for title in ["Job 2", "Job 0"] { tab.click("Mark read: {title}") }
     expect tab.count(css(".news")) == 25
+  })
+}
+
+test "entries with alerts stand out and come first" with test_tabs {
+  play(() => {
+    Cast { id, ann, bo, cy, .. } = quiet_thread()
+    bo.send(Server.threads.retract(id, 1, "Heat warps it."))
+    replied(cy, ann.send(Server.questions.ask(Problem { ..samples.sunroof(), title: "Rust" })))
+    tab = ann.open_tab("/news")
+    expect tab.texts(css(".news h2")) == ["How do I free a seized sunroof?", "Rust"]
+    expect tab.texts(css(".news .badge")) == ["Alert"]
+    expect tab.texts(css(".has-alert :is(p, blockquote)"))
+      == ["2 steps were retracted.", "Soak the rails.", "Use heat.", "bo's reason: Heat warps it."]
   })
 }

@@ -4,7 +4,8 @@ import server/scenarios { TestClient }
 import ./account { joined }
 import ./answers
 import ./complaints
-import ./forum { Problem, Source }
+import ./forum { Problem, Source, Verdict }
+import ./moderation
 import ./questions
 import ./threads
 import ./workbench
@@ -69,4 +70,15 @@ pub fn solved_thread() -> (Text, TestClient, TestClient, TestClient) {
 
 pub fn complaining(id: Str, reply: Int, sentence: Int) -> ExportCall<()> {
   Server.complaints.make(id, Source { reply, sentence }, "That's not what was meant.")
+}
+
+// The call that decides the case that has waited longest.
+pub fn deciding(moderator: TestClient, verdict: Verdict, note: Str) -> ExportCall<()> {
+  case = copy moderator.send(Server.moderation.docket()).cases[0]
+  Server.moderation.decide(Seen.of(case), verdict, note)
+}
+
+// The call that lifts the newest ruling.
+pub fn lifting(moderator: TestClient) -> ExportCall<()> {
+  Server.moderation.lift(Seen.of(moderator.send(Server.moderation.docket()).rulings[0]))
 }

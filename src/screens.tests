@@ -26,6 +26,7 @@ test "every screen fits a phone, even with a very long word" with test_tabs {
     ann.send(pick(id, 3, 0))
     ann.send(publishing(ann, id))
     cy.send(complaining(id, 3, 0))
+    cy.send(Server.threads.retract(id, 3, "Schiebedachführungsschiene".repeat(8)))
 
     for (member, addresses) in [
       (ann, "/ /ask /questions/{id} /questions/{id}/workbench /helpers /account /news"),

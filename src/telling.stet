@@ -1,8 +1,10 @@
 // Who is told what. A mutation calls one of these once it has made its own edits, so the news is
 // saved along with them. Each `id` is the question's.
 import server/backend { Tx }
+import ./access
+import ./answers
 import ./following
-import ./forum { Source, Step }
+import ./forum { ComplaintKey, SentenceKey, Source, Step }
 import ./state { State }
 import ./unread { AnswerChange, Event, News, Unread }
 
@@ -39,6 +41,35 @@ fn only_in(these: [Step], those: [Step]) -> List<Source> {
 fn tell_author(edit db: State, edit tx: Tx, id: Str, source: Source, event: Event) {
   author_id = author_of(db, id, source.reply)
   tell(edit db.unread, edit tx, id, [author_id], :event(event))
+}
+
+pub fn of_retraction(edit db: State, edit tx: Tx, id: Str, number: Int) {
+  published = (db.answers.get(id)?.steps else []).filter_map(step => step.source())
+  steps = published.filter(source => source.reply == number)
+  if not steps.is_empty() {
+    alert(edit db, edit tx, id, number, :retracted(number, steps))
+  }
+}
+
+// For a ruling that has just been made, replaced or lifted.
+pub fn of_ruling(edit db: State, edit tx: Tx, sentence: SentenceKey) {
+  (id, source) = (sentence.0, Source.at(sentence))
+  if not answers.is_published(db, id, source) { return }
+  alert(edit db, edit tx, id, source.reply, :ruled(source, db.rulings.get(sentence)))
+}
+
+// `number` is the reply that the step comes from.
+fn alert(edit db: State, edit tx: Tx, id: Str, number: Int, event: Event) {
+  concerned = [access.question(db, id).asker_id, author_of(db, id, number)]
+  members = Set.of(following.followers(db, id) + concerned).keys()
+  tell(edit db.unread, edit tx, id, members, :event(event))
+}
+
+pub fn of_verdicts(edit db: State, edit tx: Tx, complaints: [ComplaintKey]) {
+  for key in complaints {
+    owner = db.complaints.read(key, row => row.owner) else panic("a complaint is never removed")
+    tell(edit db.unread, edit tx, key.question_id, [owner], :event(:decided(key)))
+  }
 }
 
 fn author_of(db: State, id: Str, number: Int) -> Text {

@@ -137,4 +137,5 @@ export mutation retract(
   if own.retraction is not none { fail calls.invalid("You've already retracted this reply.") }
   own.retraction = Retraction { reason, retracted_at: tx.now }
   db.replies.put((id, number), own)
+  telling.of_retraction(edit db, edit tx, id, number)
 }

@@ -1,7 +1,7 @@
 // The news that members have been told and haven't read, as it's saved. telling.stet says who is
 // told what, and news.stet shows it.
 import server/store
-import ./forum { Source }
+import ./forum { ComplaintKey, Ruling, Source }
 
 pub type AnswerChange = published | revised | withdrawn
 
@@ -10,6 +10,11 @@ pub type Event =
   | answer(AnswerChange)
   | came_in(Source)
   | left(Source)
+  | retracted(reply: Int, steps: List<Source>)  // the reply's steps that were published then
+  | ruled(Source, Ruling?)  // none if the ruling was lifted
+  | decided(ComplaintKey)  // The verdict stays in the complaint's private row.
+
+pub fn Event.is_alert(self) -> Bool { self is :retracted(..) | :ruled(..) }
 
 // The question's id, the member's, the kind of event, and its reply and sentence. Events that have
 // the same key replace each other, so only the latest is kept.
@@ -18,7 +23,10 @@ pub type ItemKey = (Text, Text, Int, Int, Int)
 // The kinds are numbered in the order that they're shown. They're saved, so they can't change.
 pub fn Event.key(self, id: Str, member_id: Str) -> ItemKey {
   match self {
+    :retracted(reply, _) => (id, member_id, 10, reply, 0)
+    :ruled(source, _) => (id, member_id, 20, source.reply, source.sentence)
     :answer(_) => (id, member_id, 30, 0, 0)
+    :decided(complaint) => (id, member_id, 40, complaint.reply, complaint.sentence)
     :came_in(source) | :left(source) => (id, member_id, 50, source.reply, source.sentence)
   }
 }
@@ -26,7 +34,9 @@ pub fn Event.key(self, id: Str, member_id: Str) -> ItemKey {
 pub fn Event.sources(self) -> List<Source> {
   match self {
     :answer(_) => []
-    :came_in(source) | :left(source) => [source]
+    :came_in(source) | :left(source) | :ruled(source, _) => [source]
+    :retracted(_, steps) => steps
+    :decided(complaint) => [Source.at(complaint.about())]
   }
 }
 
@@ -52,11 +62,19 @@ pub EntryIndexes is store.Indexes<EntryKey, Entry> {
   fn add_keys(edit self, key: EntryKey, _entry: Entry) { @member.add(key.1) }
 }
 
+pub data ItemIndexes { alerts: store.Index<EntryKey> }
+
+pub ItemIndexes is store.Indexes<ItemKey, Item> {
+  fn add_keys(edit self, key: ItemKey, item: Item) {
+    if item.event.is_alert() { @alerts.add((key.0, key.1)) }
+  }
+}
+
 pub type Unread {
   pub entries: store.Table<EntryKey, Entry, store.InMemory, EntryIndexes> = store.Table(),
 
   // These aren't in the entry's row, which every reply rewrites, since they can pile up.
-  pub items: store.Table<ItemKey, Item> = store.Table(),
+  pub items: store.Table<ItemKey, Item, store.InMemory, ItemIndexes> = store.Table(),
 
   // The serial number of each member's latest news. One count for everyone would show them, by its
   // gaps, what others had been told.
@@ -67,6 +85,10 @@ pub Unread is store.Tables
 
 // What a screen has shown of an entry. An item that has been replaced since has another serial.
 pub data Receipt { last_reply: Int, serials: List<Int> }
+
+pub fn Unread.has_alert(self, id: Str, member_id: Str) -> Bool {
+  @items.count_by(it => it.alerts, (id, member_id)) > 0
+}
 
 pub fn Unread.add(edit self, id: Str, member_id: Str, news: News, now: Moment) {
   var entry = @entries.get((id, member_id)) else Entry {}

@@ -1,7 +1,8 @@
 // A member's own complaints, and what became of each.
 import icons
 import widgets/relative_time { RelativeTime }
-import ../../src/complaints { OwnComplaint, Quotation }
+import ../../src/complaints { Outcome, OwnComplaint, Quotation }
+import ../../src/forum { Verdict }
 import ./layout { Shell }
 import ./parts { Empty, Notice }
 
@@ -25,18 +26,24 @@ view ComplaintCard(complaint: OwnComplaint) {
     <Quoted about={complaint.about}/>
     <p class="prose">{complaint.reason}</p>
     <div class="row">
-      match complaint.outcome?.verdict {
-        none => <span class="badge warning">"Waiting for a moderator"</span>
-        some(:dismissed) => <span class="badge">"The step was left as it is"</span>
-        some(:noted) => <span class="badge success">"Context was added"</span>
-        some(:struck) => <span class="badge success">"The step was struck"</span>
-      }
+      <VerdictBadge verdict={complaint.outcome?.verdict}/>
       <RelativeTime class="muted end" at={complaint.made_at} is_past={true}/>
     </div>
-    if complaint.outcome is some(outcome) {
-      <Notice icon={icons.scale} title="Moderator {outcome.moderator.name}:">{outcome.note}</Notice>
-    }
+    if complaint.outcome is some(outcome) { <OutcomeNotice outcome={outcome}/> }
   </article>
+}
+
+pub view VerdictBadge(verdict: Verdict?) {
+  match verdict {
+    none => <span class="badge warning">"Waiting for a moderator"</span>
+    some(:dismissed) => <span class="badge">"The step was left as it is"</span>
+    some(:noted) => <span class="badge success">"Context was added"</span>
+    some(:struck) => <span class="badge success">"The step was struck"</span>
+  }
+}
+
+pub view OutcomeNotice(outcome: Outcome) {
+  <Notice icon={icons.scale} title="Moderator {outcome.moderator.name}:">{outcome.note}</Notice>
 }
 
 pub view Quoted(about: Quotation) {

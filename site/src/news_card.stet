@@ -2,10 +2,16 @@
 import icons { Icon }
 import widgets/relative_time { RelativeTime }
 import ../../src/news { Quote, ShownItem, ThreadNews }
+import ./complaints_screen { OutcomeNotice, VerdictBadge }
+import ./parts { Notice }
+import ./step_card { RulingNotice }
 
 // `children` is the card's heading.
 pub view NewsCard(news: ThreadNews, children: view()) {
-  <article class="card stack news">
+  <article class="card stack news" class.has-alert={news.has_alert}>
+    if news.has_alert {
+      <div><span class="badge warning"><Icon name={icons.triangle_alert}/>"Alert"</span></div>
+    }
     <header class="row">children()</header>
     for item in news.items { <NewsItem id={news.id} item={item}/> }
     if news.replies is some(replies) {
@@ -34,6 +40,31 @@ view NewsItem(id: Str, item: ShownItem) {
         :left(quote) => {
           <Headline icon={icons.minus}>"Your sentence left the answer."</Headline>
           <Quoted id={id} quote={quote}/>
+        }
+        :retracted(author, reason, steps) => {
+          <Headline icon={icons.triangle_alert}>
+            if steps.size == 1 { "A step was retracted." } else { "{steps.size} steps were retracted." }
+          </Headline>
+          for step in steps { <Quoted id={id} quote={step}/> }
+          <Notice class="warning" icon={icons.undo_2} title="{author.name}'s reason:">{reason}</Notice>
+        }
+        :ruled(step, some(ruling)) => {
+          <Headline icon={icons.triangle_alert}>
+            if ruling.is_struck { "A step was struck." } else { "A step was given a note." }
+          </Headline>
+          <Quoted id={id} quote={step}/>
+          <RulingNotice ruling={ruling}/>
+        }
+        :ruled(step, none) => {
+          <Headline icon={icons.triangle_alert}>"The ruling on a step was lifted."</Headline>
+          <Quoted id={id} quote={step}/>
+        }
+        :decided(quote, outcome) => {
+          <Headline icon={icons.flag}>
+            "Your complaint was decided. " <VerdictBadge verdict={outcome.verdict}/>
+          </Headline>
+          <Quoted id={id} quote={quote}/>
+          <OutcomeNotice outcome={outcome}/>
         }
       }
     </div>
