@@ -152,7 +152,7 @@ blockquote > p { margin: 0; color: var(--foreground) }
 /* News */
 .news-link { gap: 0.25rem }
 .news-link[aria-current] { background: var(--selected) }
-.news { --gap: 0.75rem; overflow-wrap: anywhere }
+.news { --gap: 0.75rem; max-width: 48rem; overflow-wrap: anywhere }
 .news.has-alert { border-color: var(--warning-mark); border-inline-start-width: 5px }
 .news > header { flex-wrap: nowrap; align-items: start; margin: 0 }
 .news > header > button { flex: none }
@@ -201,7 +201,7 @@ fieldset[name=code] { display: contents }
 
 /* On paper, an answered thread is a sheet for the workshop: the job, the steps and their warnings. */
 @media print {
-  .answer ~ .thread, .reply-form, .complain, .question :is(button, .button), .answer > header > .end { display: none }
+  .news, .answer ~ .thread, .reply-form, .complain, .question :is(button, .button), .answer > header > .end { display: none }
   .flow > .answer { grid-template-columns: minmax(0, 1fr) }
   .steps > li, .credit { break-inside: avoid }
   .notice { border: 1px solid }

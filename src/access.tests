@@ -8,6 +8,7 @@ import ./complaints { Quotation }
 import ./forum { Problem, Source }
 import ./main { play }
 import ./moderation { Case, Standing }
+import ./news
 import ./people { invited }
 import ./questions
 import ./samples
@@ -163,9 +164,14 @@ fn set_up_users(name: Str) -> Customer {
   expect signed_out.post("/_calls/sign_out", "").status() == 204
   ((clerk, _), (leaver, leaver_id)) =
     (invited("clerk-{name}", :moderator), invited("left-{name}", :moderator))
+  joined("new-{name}").send(Server.account.change_password("a-password", "another-password"))
   complain(user, clerk)
   take_part(user, name)
   moderate(admin, name)
+  for entry in user.send(Server.news.list()).entries {
+    _ = user.send(Server.news.in_thread(entry.id))
+  }
+
   Customer {
     people: [user],
     staff: [copy admin, copy clerk],  // They may see every user's data.
@@ -201,6 +207,8 @@ fn take_part(user: TestClient, name: Str) {
   step_id = copy user.send(Server.workbench.get(id)).steps[1].id
   _ = user.send(Server.workbench.reword(id, step_id, Edit.of("Thank {name}.", "Pay {name}.")))
   user.send(samples.publishing(user, id))
+  user.send(samples.withdrawing(user, id))
+  user.send(samples.publishing(user, id))
   user.send(Server.workbench.discard(id, Seen.of(user.send(Server.workbench.get(id)).steps)))
 }
 
@@ -216,5 +224,5 @@ fn complain(user: TestClient, asker: TestClient) {
 fn moderate(moderator: TestClient, name: Str) {
   cases = moderator.send(Server.moderation.docket()).cases
   case = cases.first_where(it => it.about.author.name == name) else panic("they've complained")
-  moderator.send(Server.moderation.decide(Seen.of(case), :noted, "Gently."))
+  moderator.send(Server.moderation.decide(Seen.of(case), :noted, "Gently, {name}."))
 }

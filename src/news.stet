@@ -58,6 +58,10 @@ export query list(user: User, db: State, skip: Size = 0) -> NewsPage {
   }
 }
 
+export query in_thread(user: User, db: State, id: Text) -> ThreadNews? {
+  show(db, user, id, try db.unread.entries.get((id, user.id)))
+}
+
 fn show(db: State, user: User, id: Str, entry: Entry) -> ThreadNews {
   items = first_items(db, user, id)
   ThreadNews {

@@ -8,8 +8,6 @@ import ./people { invited }
 import ./questions
 import ./samples { asked, replied }
 import ./threads
-import ./answers
-import ./workbench
 
 with scenarios
 
@@ -158,5 +156,91 @@ test "entries with alerts stand out and come first" with test_tabs {
     expect tab.texts(css(".news .badge")) == ["Alert"]
     expect tab.texts(css(".has-alert :is(p, blockquote)"))
       == ["2 steps were retracted.", "Soak the rails.", "Use heat.", "bo's reason: Heat warps it."]
+  })
+}
+
+test "Mark read and opening a thread each clear only what was shown" with test_tabs {
+  play(() => {
+    Cast { id, bo, cy, di, .. } = quiet_thread()
+    replied(cy, id)
+    tab = di.open_tab("/news")
+    expect tab.texts(css(".new-replies")) == ["1 new reply"]
+    tab.set_network(:offline)
+    replied(bo, id)
+    expect tab.texts(css(".new-replies")) == ["1 new reply"]
+    tab.click("Mark read: How do I free a seized sunroof?")
+    tab.set_network(:ok)
+    expect becomes_true(20s, () => news_of(di) == ["1 from #4"])
+    wait(1s)
+    expect tab.attribute("1 new reply", "href") == "/questions/{id}?reply=4#reply-4"
+
+    tab.click("How do I free a seized sunroof?")
+    expect becomes_true(2s, () => tab.count(css(".news-link .badge")) == 0)
+    expect tab.texts(css("main > :first-child .new-replies")) == ["1 new reply"]
+    expect news_of(di).is_empty()
+
+    // What comes during the visit waits for the next one.
+    for _ in 0..2 { replied(cy, id) }
+    expect becomes_true(1m, () => tab.is_visible("News, 1 unread"))
+    wait(1s)
+    tab.click("1 new reply")
+    tab.hide()
+    tab.show()
+    expect tab.texts(css(".new-replies")) == ["1 new reply"] and news_of(di) == ["2 from #5"]
+    tab.reload()
+    expect tab.texts(css(".new-replies")) == ["2 new replies"] and news_of(di).is_empty()
+    tab.reload()
+    expect tab.count(css(".news")) == 0
+  })
+}
+
+test "going back to a thread is a new visit, and going on to another doesn't take its news along"
+    with test_tabs {
+  play(() => {
+    Cast { id, ann, cy, di, .. } = quiet_thread()
+    (other, tab) = (asked(ann), di.open_tab("/questions/{id}"))
+    tab.click("Helpers")
+    replied(cy, id)
+    tab.back()
+    expect becomes_true(2s, () => news_of(di).is_empty())
+    expect tab.texts(css(".new-replies")) == ["1 new reply"]
+    tab.visit("/questions/{other}")
+    expect tab.count(css(".news")) == 0
+  })
+}
+
+test "a thread that's opened out of sight is read once it's in view" with test_tabs {
+  play(() => {
+    Cast { id, cy, di, .. } = quiet_thread()
+    replied(cy, id)
+    tab = di.open_tab("/")
+    tab.hide()
+    tab.visit("/questions/{id}")
+    wait(5s)
+    expect news_of(di) == ["1 from #3"]
+    tab.show()
+    expect becomes_true(2s, () => news_of(di).is_empty())
+  })
+}
+
+test "a busy thread makes one entry, whose link opens the page with the first new reply"
+    with test_tabs {
+  set_time_limit(5m)
+  play(() => {
+    Cast { id, ann, bo, di, mo, .. } = quiet_thread()
+    for _ in 0..200 {
+      ann.send(samples.withdrawing(ann, id))
+      ann.send(samples.publishing(ann, id))
+    }
+
+    for _ in 0..300 { replied(mo, id) }
+    expect news_of(di) == ["published | 300 from #3"]
+    expect news_of(bo) == ["published | in: Soak the rails. | in: Use heat. | 300 from #3"]
+
+    read_all([di])
+    replied(mo, id)
+    tab = di.open_tab("/news")
+    tab.click("1 new reply")
+    expect tab.count(css("#reply-303")) == 1 and tab.is_visible("Replies 201 to 303 of 303")
   })
 }

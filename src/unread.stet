@@ -11,8 +11,8 @@ pub type Event =
   | came_in(Source)
   | left(Source)
   | retracted(reply: Int, steps: List<Source>)  // the reply's steps that were published then
-  | ruled(Source, Ruling?)  // none if the ruling was lifted
-  | decided(ComplaintKey)  // The verdict stays in the complaint's private row.
+  | ruled(Source, Ruling?)                      // none if the ruling was lifted
+  | decided(ComplaintKey)                       // The verdict stays in the complaint's private row.
 
 pub fn Event.is_alert(self) -> Bool { self is :retracted(..) | :ruled(..) }
 
@@ -96,7 +96,8 @@ pub fn Unread.add(edit self, id: Str, member_id: Str, news: News, now: Moment) {
   @serials.put(member_id, entry.latest)
   match news {
     :reply(number) => entry.replies = with_reply(entry.replies, number)
-    :event(event) => @items.put(event.key(id, member_id), Item { serial: entry.latest, at: now, event })
+    :event(event) =>
+      @items.put(event.key(id, member_id), Item { serial: entry.latest, at: now, event })
   }
 
   @entries.put((id, member_id), entry)

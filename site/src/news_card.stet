@@ -43,10 +43,16 @@ view NewsItem(id: Str, item: ShownItem) {
         }
         :retracted(author, reason, steps) => {
           <Headline icon={icons.triangle_alert}>
-            if steps.size == 1 { "A step was retracted." } else { "{steps.size} steps were retracted." }
+            if steps.size == 1 {
+              "A step was retracted."
+            } else {
+              "{steps.size} steps were retracted."
+            }
           </Headline>
           for step in steps { <Quoted id={id} quote={step}/> }
-          <Notice class="warning" icon={icons.undo_2} title="{author.name}'s reason:">{reason}</Notice>
+          <Notice class="warning" icon={icons.undo_2} title="{author.name}'s reason:">
+            {reason}
+          </Notice>
         }
         :ruled(step, some(ruling)) => {
           <Headline icon={icons.triangle_alert}>

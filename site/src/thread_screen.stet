@@ -2,14 +2,17 @@
 import calls
 import icons { Icon }
 import router
+import tab
 import widgets/dialog
 import widgets/relative_time { RelativeTime }
 import ../../src/following
 import ../../src/forum { Source }
+import ../../src/news { ThreadNews }
 import ../../src/questions
 import ../../src/threads { Thread }
 import ./answer_panel { AnswerPanel, NoAnswerYet }
 import ./layout { Shell }
+import ./news_card { NewsCard }
 import ./parts { CarTags, MemberLink, is_on_page }
 import ./posts { OtherReplies, PostCard }
 import ./reply_form { ReplyForm }
@@ -17,9 +20,11 @@ import ./step_card { step_number }
 
 view ThreadScreen(id: Text, edit reply: Int = 1) at "/questions/{id}" in Shell {
   live thread = await Server.threads.get(id, showing: @reply)
+  live unread = await Server.news.in_thread(id)
 
   <title>{@thread.problem.title}</title>
   <main class="flow">
+    <NewsOnArrival key={id} unread={@unread}/>
     <QuestionHeader thread={@thread}/>
     if @thread.answer is some(answer) {
       <AnswerPanel thread={@thread} answer={answer}/>
@@ -39,6 +44,26 @@ view ThreadScreen(id: Text, edit reply: Int = 1) at "/questions/{id}" in Shell {
       <ReplyForm id={id} on.post={if not is_on_page(@thread, value) { @reply = value }}/>
     </section>
   </main>
+}
+
+// Shows what was unread when the thread was opened, for the whole visit, and marks just that read.
+view NewsOnArrival(unread: ThreadNews?) {
+  var shown = unread
+  var is_marked = false
+
+  // A tab that's opened in the background hasn't shown anything yet.
+  task mark_read {
+    run while tab.visible
+
+    entry = @shown else return
+    if @is_marked { return }
+    await Server.news.mark_read(entry.id, entry.receipt)
+    @is_marked = true
+  }
+
+  if @shown is some(entry) {
+    <NewsCard news={entry}><h2>"New in this thread"</h2></NewsCard>
+  }
 }
 
 // A sentence that's in the answer is marked with its step's number, which links back to that step.
