@@ -167,6 +167,7 @@ export mutation decide(
     telling.of_ruling(edit db, edit tx, sentence)
   }
 
+  // After the alert, so that someone who gets both has one mail.
   telling.of_verdicts(edit db, edit tx, keys)
 }
 

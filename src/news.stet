@@ -1,10 +1,11 @@
 // A member's own news, and marking it read. Each `id` is a question's.
-import server/backend { User }
+import server/backend { Tx, User }
 import ../share/pages
 import ./access
 import ./account { Member }
 import ./complaints { Outcome }
 import ./forum { Source }
+import ./news_mail
 import ./state { State }
 import ./steps { ShownRuling }
 import ./unread { AnswerChange, Entry, Item, Receipt }
@@ -128,6 +129,7 @@ fn quote(db: State, id: Str, source: Source) -> Quote {
 }
 
 // Whatever has come since the receipt was made stays unread, so an old one does no harm.
-export mutation mark_read(user: User, edit db: State, id: Text, shown: Receipt) {
+export mutation mark_read(user: User, edit db: State, edit tx: Tx, id: Text, shown: Receipt) {
   db.unread.clear(id, user.id, shown)
+  if not db.unread.entries.has((id, user.id)) { news_mail.cancel(edit tx, id, user.id) }
 }

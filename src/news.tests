@@ -1,9 +1,10 @@
 import test_tabs { css }
-import server/scenarios { TestClient, becomes_true, kill, start, wait }
+import server/scenarios { TestClient, becomes_true, checkpoint, kill, start, wait }
 import ./account { joined }
 import ./following
 import ./forum { Problem }
 import ./main { play }
+import ./news_mail { mail_counts }
 import ./people { invited }
 import ./questions
 import ./samples { asked, replied }
@@ -162,6 +163,7 @@ test "entries with alerts stand out and come first" with test_tabs {
 test "Mark read and opening a thread each clear only what was shown" with test_tabs {
   play(() => {
     Cast { id, bo, cy, di, .. } = quiet_thread()
+    since = checkpoint()
     replied(cy, id)
     tab = di.open_tab("/news")
     expect tab.texts(css(".new-replies")) == ["1 new reply"]
@@ -177,12 +179,12 @@ test "Mark read and opening a thread each clear only what was shown" with test_t
     tab.click("How do I free a seized sunroof?")
     expect becomes_true(2s, () => tab.count(css(".news-link .badge")) == 0)
     expect tab.texts(css("main > :first-child .new-replies")) == ["1 new reply"]
-    expect news_of(di).is_empty()
+    expect news_of(di).is_empty() and mail_counts(since)[3] == 1
 
     // What comes during the visit waits for the next one.
     for _ in 0..2 { replied(cy, id) }
     expect becomes_true(1m, () => tab.is_visible("News, 1 unread"))
-    wait(1s)
+    expect mail_counts(since)[3] == 2
     tab.click("1 new reply")
     tab.hide()
     tab.show()
@@ -228,6 +230,7 @@ test "a busy thread makes one entry, whose link opens the page with the first ne
   set_time_limit(5m)
   play(() => {
     Cast { id, ann, bo, di, mo, .. } = quiet_thread()
+    since = checkpoint()
     for _ in 0..200 {
       ann.send(samples.withdrawing(ann, id))
       ann.send(samples.publishing(ann, id))
@@ -236,6 +239,7 @@ test "a busy thread makes one entry, whose link opens the page with the first ne
     for _ in 0..300 { replied(mo, id) }
     expect news_of(di) == ["published | 300 from #3"]
     expect news_of(bo) == ["published | in: Soak the rails. | in: Use heat. | 300 from #3"]
+    expect mail_counts(since) == [1, 1, 1, 1, 0]
 
     read_all([di])
     replied(mo, id)

@@ -4,6 +4,7 @@ import server/backend { Tx, User }
 import ./access
 import ./allowance
 import ./forum { Problem, Question }
+import ./news_mail
 import ./roles { Role }
 import ./state { State }
 
@@ -32,7 +33,7 @@ export mutation update(user: User, edit db: State, id: Text, change: Edit<Proble
   problem
 }
 
-export mutation delete(user: User, edit db: State, id: Text, seen: Seen<Problem>) {
+export mutation delete(user: User, edit db: State, edit tx: Tx, id: Text, seen: Seen<Problem>) {
   seen.check_unchanged(access.own_question(db, user, id).problem)
   if db.replies.count_under(id) > 0 {
     fail calls.invalid("Someone has replied, so the question has to stay.")
@@ -42,5 +43,6 @@ export mutation delete(user: User, edit db: State, id: Text, seen: Seen<Problem>
   db.drafts.remove(id)
   db.questions.remove(id)
   _ = db.following.remove_range(:under(id))
+  for key in db.unread.entries.keys_in(:under(id)) { news_mail.cancel(edit tx, id, key.1) }
   db.unread.forget_thread(id)
 }

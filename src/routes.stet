@@ -10,6 +10,7 @@ import ./helpers
 import ./listings
 import ./moderation
 import ./news
+import ./news_mail
 import ./people
 import ./questions
 import ./reset
@@ -39,6 +40,7 @@ pub fn add(edit router: backend.Router) {
   listings.add_routes(edit router)
   moderation.add_routes(edit router)
   news.add_routes(edit router)
+  news_mail.add_routes(edit router)
   people.add_routes(edit router)
   questions.add_routes(edit router)
   reset.add_routes(edit router)
@@ -47,6 +49,7 @@ pub fn add(edit router: backend.Router) {
   backend.add_sign_out(edit router, database)
   router.background(() => account_mail.send_codes(database))
   router.background(() => account_mail.send_links(database))
+  router.background(() => news_mail.send_queued())
 }
 
 // Says who sent each request.

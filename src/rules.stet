@@ -240,8 +240,8 @@ pub fn answers_have_a_question(before: State, after: State) -> Bool {
 }
 
 // Deleting a question is the one way to end someone else's following.
-pub fn only_member_changes_following(before: State, after: State, user_id: Str) -> Bool {
+pub fn only_member_changes_choices(before: State, after: State, user_id: Str) -> Bool {
   after.following.all_changes(before.following, (key, _, choice) => {
     if after.questions.has(key.0) { key.1 == user_id } else { choice is none }
-  })
+  }) and after.mail_on.all_changes(before.mail_on, (member_id, _, _) => member_id == user_id)
 }

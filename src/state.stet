@@ -36,6 +36,7 @@ pub type State {
   // By the question's id and the member's. It's true for Follow, and false for Unfollow.
   pub following: store.Table<(Text, Text), Bool> = store.Table(),
   pub unread: Unread = Unread {},
+  pub mail_on: store.Table<Text, Bool> = store.Table(),  // By member. It's on if there's no row.
 }
 
 pub State is store.Tables
@@ -177,6 +178,7 @@ pub State is saved_state.Stored {
       rulings: _,
       following: _,
       unread: _,
+      mail_on: _,
     } = after
 
     only_own_name = names.all_changes(before.names, (member_id, _, _) => member_id == tx.user_id)
@@ -270,8 +272,8 @@ pub State is saved_state.Stored {
     proved require allowance_kept
 
     choices_kept = tx.keeps_rule(
-      "only a member can change what they follow",
-      rules.only_member_changes_following(before, after, tx.user_id),
+      "only a member can change what they follow, or turn their mail on or off",
+      rules.only_member_changes_choices(before, after, tx.user_id),
     )
     proved require choices_kept
   }

@@ -481,11 +481,12 @@ test "a member writes no more than their allowance" {
   ) == refusal
 }
 
-test "only a member can change what they follow" {
-  rule = "only a member can change what they follow"
+test "only a member can change what they follow, or turn their mail on or off" {
+  rule = "only a member can change what they follow, or turn their mail on or off"
   user = each("di", "ann", "mod")
   refusal: Text? = if user == "di" { none } else { rule }
   expect broken_by(user, db => db.following.put(("roof", "di"), each(true, false))) == refusal
+  expect broken_by(user, db => db.mail_on.put("di", false)) == refusal
   expect broken_by("di", db => db.following.put(("missing", "di"), true)) == rule
 
   var before = sample_state()

@@ -5,12 +5,13 @@ import ./access
 import ./answers
 import ./following
 import ./forum { ComplaintKey, SentenceKey, Source, Step }
+import ./news_mail
 import ./state { State }
-import ./unread { AnswerChange, Event, News, Unread }
+import ./unread { AnswerChange, Event, News }
 
 pub fn of_reply(edit db: State, edit tx: Tx, id: Str, number: Int) {
   followers = following.followers(db, id)
-  tell(edit db.unread, edit tx, id, followers, :reply(number))
+  tell(edit db, edit tx, id, followers, :reply(number))
 }
 
 // `was` is the steps that were published before, which is none of them if there was no answer.
@@ -26,7 +27,7 @@ pub fn of_answer(edit db: State, edit tx: Tx, id: Str, was: [Step]) {
   }
 
   followers = following.followers(db, id)
-  tell(edit db.unread, edit tx, id, followers, :event(:answer(change)))
+  tell(edit db, edit tx, id, followers, :event(:answer(change)))
 
   for source in only_in(steps, was) { tell_author(edit db, edit tx, id, source, :came_in(source)) }
   for source in only_in(was, steps) { tell_author(edit db, edit tx, id, source, :left(source)) }
@@ -40,7 +41,7 @@ fn only_in(these: [Step], those: [Step]) -> List<Source> {
 
 fn tell_author(edit db: State, edit tx: Tx, id: Str, source: Source, event: Event) {
   author_id = author_of(db, id, source.reply)
-  tell(edit db.unread, edit tx, id, [author_id], :event(event))
+  tell(edit db, edit tx, id, [author_id], :event(event))
 }
 
 pub fn of_retraction(edit db: State, edit tx: Tx, id: Str, number: Int) {
@@ -62,13 +63,13 @@ pub fn of_ruling(edit db: State, edit tx: Tx, sentence: SentenceKey) {
 fn alert(edit db: State, edit tx: Tx, id: Str, number: Int, event: Event) {
   concerned = [access.question(db, id).asker_id, author_of(db, id, number)]
   members = Set.of(following.followers(db, id) + concerned).keys()
-  tell(edit db.unread, edit tx, id, members, :event(event))
+  tell(edit db, edit tx, id, members, :event(event))
 }
 
 pub fn of_verdicts(edit db: State, edit tx: Tx, complaints: [ComplaintKey]) {
   for key in complaints {
     owner = db.complaints.read(key, row => row.owner) else panic("a complaint is never removed")
-    tell(edit db.unread, edit tx, key.question_id, [owner], :event(:decided(key)))
+    tell(edit db, edit tx, key.question_id, [owner], :event(:decided(key)))
   }
 }
 
@@ -77,8 +78,10 @@ fn author_of(db: State, id: Str, number: Int) -> Text {
 }
 
 // Nobody is told of their own act.
-fn tell(edit unread: Unread, edit tx: Tx, id: Str, members: [Text], news: News) {
+fn tell(edit db: State, edit tx: Tx, id: Str, members: [Text], news: News) {
   for member_id in members {
-    if member_id != tx.user_id { unread.add(id, member_id, news, tx.now) }
+    if member_id == tx.user_id { continue }
+    is_mail_due = db.unread.add(id, member_id, news, tx.now)
+    if is_mail_due { news_mail.queue(db.mail_on, edit tx, id, member_id) }
   }
 }

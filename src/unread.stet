@@ -48,10 +48,13 @@ pub type News = reply(Int) | event(Event)
 // and so does a spell of not following.
 pub data Run { first: Int, last: Int }
 
+pub type Mails = Int where 0 <= it <= 2
+
 // A member has one of these for each thread that has unread news.
 pub data Entry {
   latest: Int = 0,  // the serial number of its latest news
   replies: List<Run> = [],
+  mails: Mails = 0,  // how many have been due, whether or not the member takes them
 }
 
 pub type EntryKey = (Text, Text)  // the question's id, and the member's
@@ -90,10 +93,14 @@ pub fn Unread.has_alert(self, id: Str, member_id: Str) -> Bool {
   @items.count_by(it => it.alerts, (id, member_id)) > 0
 }
 
-pub fn Unread.add(edit self, id: Str, member_id: Str, news: News, now: Moment) {
+// Returns whether a mail is due.
+pub fn Unread.add(edit self, id: Str, member_id: Str, news: News, now: Moment) -> Bool {
   var entry = @entries.get((id, member_id)) else Entry {}
   entry.latest = (@serials.get(member_id) else 0) + 1
   @serials.put(member_id, entry.latest)
+  gains_alert = news is :event(event) and event.is_alert() and not @has_alert(id, member_id)
+  is_mail_due = entry.mails == 0 or (gains_alert and entry.mails < 2)
+  if is_mail_due { entry.mails += 1 }
   match news {
     :reply(number) => entry.replies = with_reply(entry.replies, number)
     :event(event) =>
@@ -101,6 +108,7 @@ pub fn Unread.add(edit self, id: Str, member_id: Str, news: News, now: Moment) {
   }
 
   @entries.put((id, member_id), entry)
+  is_mail_due
 }
 
 fn with_reply(runs: [Run], number: Int) -> List<Run> {

@@ -1,9 +1,11 @@
 // A user's own account.
 import ../../src/account
+import ../../src/news_mail
 import ./layout { Field, Shell }
 
 view AccountScreen() at "/account" in Shell {
   live me = await Server.account.me()
+  live is_mail_on = await Server.news_mail.is_on()
   var is_changed = false
 
   <title>"Your account"</title>
@@ -12,6 +14,7 @@ view AccountScreen() at "/account" in Shell {
       <h1>"Your account"</h1>
       if @me.is_moderator { <a class="button" href="/people">"People"</a> }
     </header>
+    <MailSetting is_on={@is_mail_on}/>
     <form
       class="card"
       on.submit={
@@ -41,4 +44,18 @@ view AccountScreen() at "/account" in Shell {
       </p>
     </form>
   </main>
+}
+
+view MailSetting(is_on: Bool) {
+  live is_checked = Server.news_mail.set.pending.last()?.args.is_on else is_on
+
+  <div class="card stack">
+    <label>
+      <input type="checkbox" checked={@is_checked} on.change={Server.news_mail.set(checked)}/>
+      "Mail me when a thread has news"
+    </label>
+    <small class="muted">
+      "You get one mail for a thread, and one more if an alert follows, until you've read its news."
+    </small>
+  </div>
 }

@@ -24,7 +24,7 @@ view ThreadScreen(id: Text, edit reply: Int = 1) at "/questions/{id}" in Shell {
 
   <title>{@thread.problem.title}</title>
   <main class="flow">
-    <NewsOnArrival key={id} unread={@unread}/>
+    <NewsOnArrival key={id} id={id} unread={@unread}/>
     <QuestionHeader thread={@thread}/>
     if @thread.answer is some(answer) {
       <AnswerPanel thread={@thread} answer={answer}/>
@@ -47,18 +47,20 @@ view ThreadScreen(id: Text, edit reply: Int = 1) at "/questions/{id}" in Shell {
 }
 
 // Shows what was unread when the thread was opened, for the whole visit, and marks just that read.
-view NewsOnArrival(unread: ThreadNews?) {
-  var shown = unread
-  var is_marked = false
+view NewsOnArrival(id: Str, unread: ThreadNews?) {
+  var shown = unread  // so that the page doesn't jump once it's drawn
+  var is_settled = false
 
   // A tab that's opened in the background hasn't shown anything yet.
   task mark_read {
     run while tab.visible
 
-    entry = @shown else return
-    if @is_marked { return }
-    await Server.news.mark_read(entry.id, entry.receipt)
-    @is_marked = true
+    if @is_settled { return }
+
+    // This asks again, since Back starts the screen with the last visit's results.
+    @shown = await Server.news.in_thread(id)
+    @is_settled = true
+    if @shown is some(entry) { await Server.news.mark_read(id, entry.receipt) }
   }
 
   if @shown is some(entry) {
