@@ -12,12 +12,22 @@
 .brand { display: inline-flex; align-items: center; gap: 0.5rem; font: 700 1.2rem var(--font-heading); color: var(--primary-text); text-decoration: none }
 .person { display: flex; align-items: center; gap: 0.5rem; color: inherit; text-decoration: none }
 .person > .wide-only { max-width: 8rem; overflow: hidden; text-overflow: ellipsis; white-space: nowrap }
+.shell > header:has([href="/moderation"]) .person > .wide-only { max-width: 4.5rem }
 .narrow > form.card { max-width: none }
 textarea.tall { min-height: 9rem }
 
 /* A tablet has the links in its top bar, which leaves no room for the names. */
-@media (48rem <= width < 72rem) {
+@media (48rem < width < 78rem) {
   .shell > header :is(.brand > span, .wide-only, nav svg) { display: none }
+}
+
+@media (48rem < width < 56rem) {
+  .shell > header nav a { padding-inline: 0.35rem; font-size: 0.82rem }
+}
+
+/* Nor has a phone room for the forum's name beside the count of news. */
+@media (width < 28rem) {
+  .shell > header .brand > span { display: none }
 }
 
 /* Questions */
@@ -151,8 +161,10 @@ blockquote > p { margin: 0; color: var(--foreground) }
 
 /* News */
 .news-link { gap: 0.25rem }
-.news-link[aria-current] { background: var(--selected) }
-.news { --gap: 0.75rem; max-width: 48rem; overflow-wrap: anywhere }
+.news-link[aria-current] { background: var(--secondary) }
+.news-link > .badge { background: var(--primary); color: var(--primary-foreground) }
+.news { --gap: 0.75rem; overflow-wrap: anywhere }
+.news:has(+ .question) { max-width: 48rem; margin-block-end: 1.5rem }
 .news.has-alert { border-color: var(--warning-mark); border-inline-start-width: 5px }
 .news > header { flex-wrap: nowrap; align-items: start; margin: 0 }
 .news > header > button { flex: none }
@@ -160,10 +172,9 @@ blockquote > p { margin: 0; color: var(--foreground) }
 .news h2 a { color: inherit; text-decoration: none }
 .news h2 a:hover { text-decoration: underline }
 .news p { margin: 0 }
-.news-item { display: flex; align-items: baseline; gap: 0.75rem }
-.news-item > .stack { --gap: 0.35rem; flex: 1; min-width: 0 }
-.news-item > time { font-size: 0.8rem }
-.news-item :is(blockquote, .notice) { margin-inline-start: 1.5rem }
+.news-item { display: grid; grid-template-columns: minmax(0, 1fr) auto; align-items: baseline; gap: 0.35rem 0.75rem }
+.news-item > time { grid-area: 1 / 2; font-size: 0.8rem }
+.news-item > :is(blockquote, .notice) { grid-column: 1 / -1; margin-inline-start: 1.5rem }
 .news blockquote a { color: var(--foreground); text-decoration: none }
 .news blockquote a:hover { text-decoration: underline }
 .headline { display: flex; align-items: baseline; gap: 0.5rem }

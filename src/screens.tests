@@ -3,7 +3,7 @@ import test_tabs { css, open_tab }
 import server/scenarios
 import ./main { play }
 import ./people { invited }
-import ./samples { complaining, pick, publishing, solved_thread }
+import ./samples { asked, complaining, pick, publishing, replied, solved_thread }
 import ./threads
 import ./account
 
@@ -43,13 +43,19 @@ test "every screen fits a phone, even with a very long word" with test_tabs {
   })
 }
 
-test "a moderator's top bar fits a window of any width" with test_tabs {
+test "a moderator's top bar fits a window of any width, with its counts" with test_tabs {
   play(() => {
-    tab = invited("mo", :moderator).0.open_tab("/")
-    for width in [360, 640, 700, 768, 820, 1024, 1152] {
+    ((id, _, bo, _), (mo, _)) = (solved_thread(), invited("maximiliane-von-hohenberg", :moderator))
+    bo.send(complaining(id, 1, 0))
+    for _ in 0..12 { replied(bo, asked(mo)) }
+    tab = mo.open_tab("/")
+    for width in [320, 360, 448, 640, 700, 768, 769, 820, 1024, 1152, 1248, 1280] {
       tab.resize(width, 740)
-      button = tab.bounding_box("Sign out")
+      (button, news) = (tab.bounding_box("Sign out"), tab.bounding_box("News, 12 unread"))
       expect button.x + button.width <= F64(width)
+      expect news.y + news.height <= 52.0 and not tab.overflows_horizontally(css(".shell > header"))
+      expect tab.bounding_boxes(css("header :is(nav a, .brand)"))
+        .all(link => not link.overlaps(news))
     }
   })
 }

@@ -84,7 +84,7 @@ view NewsLink(is_current: Bool) {
     aria-current={if is_current { "page" }}
   >
     <Icon name={icons.bell}/>
-    if @count > 0 { <span class="badge primary">{@count}</span> }
+    if @count > 0 { <span class="badge">{@count}</span> }
   </a>
 }
 

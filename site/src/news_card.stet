@@ -30,50 +30,48 @@ pub view NewsCard(news: ThreadNews, children: view()) {
 
 view NewsItem(id: Str, item: ShownItem) {
   <div class="news-item">
-    <div class="stack">
-      match item.event {
-        :answer(change) => <Headline icon={icons.puzzle}>"The answer was {change.name}."</Headline>
-        :came_in(quote) => {
-          <Headline icon={icons.plus}>"Your sentence came into the answer."</Headline>
-          <Quoted id={id} quote={quote}/>
-        }
-        :left(quote) => {
-          <Headline icon={icons.minus}>"Your sentence left the answer."</Headline>
-          <Quoted id={id} quote={quote}/>
-        }
-        :retracted(author, reason, steps) => {
-          <Headline icon={icons.triangle_alert}>
-            if steps.size == 1 {
-              "A step was retracted."
-            } else {
-              "{steps.size} steps were retracted."
-            }
-          </Headline>
-          for step in steps { <Quoted id={id} quote={step}/> }
-          <Notice class="warning" icon={icons.undo_2} title="{author.name}'s reason:">
-            {reason}
-          </Notice>
-        }
-        :ruled(step, some(ruling)) => {
-          <Headline icon={icons.triangle_alert}>
-            if ruling.is_struck { "A step was struck." } else { "A step was given a note." }
-          </Headline>
-          <Quoted id={id} quote={step}/>
-          <RulingNotice ruling={ruling}/>
-        }
-        :ruled(step, none) => {
-          <Headline icon={icons.triangle_alert}>"The ruling on a step was lifted."</Headline>
-          <Quoted id={id} quote={step}/>
-        }
-        :decided(quote, outcome) => {
-          <Headline icon={icons.flag}>
-            "Your complaint was decided. " <VerdictBadge verdict={outcome.verdict}/>
-          </Headline>
-          <Quoted id={id} quote={quote}/>
-          <OutcomeNotice outcome={outcome}/>
-        }
+    match item.event {
+      :answer(change) => <Headline icon={icons.puzzle}>"The answer was {change.name}."</Headline>
+      :came_in(quote) => {
+        <Headline icon={icons.plus}>"Your sentence came into the answer."</Headline>
+        <Quoted id={id} quote={quote}/>
       }
-    </div>
+      :left(quote) => {
+        <Headline icon={icons.minus}>"Your sentence left the answer."</Headline>
+        <Quoted id={id} quote={quote}/>
+      }
+      :retracted(author, reason, steps) => {
+        <Headline icon={icons.triangle_alert}>
+          if steps.size == 1 {
+            "A step was retracted."
+          } else {
+            "{steps.size} steps were retracted."
+          }
+        </Headline>
+        for step in steps { <Quoted id={id} quote={step}/> }
+        <Notice class="warning" icon={icons.undo_2} title="{author.name}'s reason:">
+          {reason}
+        </Notice>
+      }
+      :ruled(step, some(ruling)) => {
+        <Headline icon={icons.triangle_alert}>
+          if ruling.is_struck { "A step was struck." } else { "A step was given a note." }
+        </Headline>
+        <Quoted id={id} quote={step}/>
+        <RulingNotice ruling={ruling}/>
+      }
+      :ruled(step, none) => {
+        <Headline icon={icons.triangle_alert}>"The ruling on a step was lifted."</Headline>
+        <Quoted id={id} quote={step}/>
+      }
+      :decided(quote, outcome) => {
+        <Headline icon={icons.flag}>
+          "Your complaint was decided. " <VerdictBadge verdict={outcome.verdict}/>
+        </Headline>
+        <Quoted id={id} quote={quote}/>
+        <OutcomeNotice outcome={outcome}/>
+      }
+    }
     <RelativeTime class="muted" at={item.at} is_past={true}/>
   </div>
 }
