@@ -130,11 +130,25 @@ a.source:hover { text-decoration: underline }
 .pickable { cursor: pointer; text-decoration: underline dotted var(--input); text-underline-offset: 0.3em }
 .pickable:hover { background: var(--tint); text-decoration: underline solid var(--ink) }
 .pickable.used { text-decoration: none }
-.workbench > .draft { display: flex; flex-direction: column; position: sticky; top: 4.5rem; max-height: max(28rem, 100dvh - 11.5rem); padding: 1.25rem; border: 1px solid var(--border); border-radius: var(--radius); background: var(--muted) }
+.workbench > .draft { display: flex; flex-direction: column; position: sticky; top: 4.5rem; max-height: max(28rem, 100dvh - 11.5rem); padding: 1rem; border: 1px solid var(--border); border-radius: var(--radius); background: var(--muted) }
 .draft > ul { min-height: 6rem; overflow-y: auto }
 .draft .step { padding-block-start: 0.35rem }
 .draft .step-words { font-size: 1rem }
 .step-editor, .add-step > div { flex: 1 }
+
+/* A short step shares one line with its credit and its buttons, so that a whole job is in view. */
+@media (width > 56rem) {
+  .draft.stack { --gap: 0.5rem }
+  .draft > ul { gap: 0.2rem; margin: 0 }
+  .draft > ul > li { margin: 0; padding-block: 0 }
+  .draft .step { gap: 0.6rem; padding: 0 }
+  .draft .step-number { width: 1.5rem; height: 1.5rem; margin-block-start: 0.15rem; font-size: 0.85rem }
+  .draft .step-body { display: flex; flex-wrap: wrap; align-items: baseline; gap: 0 0.75rem }
+  .draft .step-body > .notice { flex-basis: 100%; margin-block: 0.25rem }
+  .draft .step-words { padding-block-start: 0.25rem; line-height: 1.3 }
+  .draft .step-credit { min-height: 0; margin-inline-start: auto }
+  .draft .step-credit button { min-height: 1.5rem; height: auto; padding-block: 0 }
+}
 
 @media (max-width: 56rem) {
   .workbench { grid-template-columns: 1fr }

@@ -5,7 +5,7 @@ import ./main { play }
 import ./people { invited }
 import ./samples { asked, complaining, pick, publishing, replied, solved_thread }
 import ./threads
-import ./account
+import ./account { joined }
 
 with scenarios
 
@@ -69,5 +69,26 @@ test "a printed answer keeps its warnings and its credit, and leaves out the thr
     tab.set_printing(true)
     expect tab.bounding_box(css("#step-1 .notice")).height > 0.0
     expect tab.is_visible("Who helped") and not tab.is_visible("2 replies")
+  })
+}
+
+test "seven short steps of a draft are in view at 1280 by 800" with test_tabs {
+  play(() => {
+    (ann, bo) = (joined("ann"), joined("bartholomew"))
+    id = asked(ann)
+
+    // The second is too long to share its line with its credit.
+    words = each("Oil rail", "Work some penetrating oil into the guide of rail")
+    replied(bo, id, text: List.filled_by(7, i => "{words} {i}!").join(" "))
+    for sentence in 0..7 { ann.send(pick(id, 1, sentence)) }
+    tab = ann.open_tab("/")
+    tab.resize(1280, 800)
+    tab.visit("/questions/{id}/workbench")
+    (list, rows) =
+      (tab.bounding_box(css(".draft > ul")), tab.bounding_boxes(css(".draft > ul > li")))
+    expect rows.size == 7 and rows[0].y >= list.y
+    expect rows[6].y + rows[6].height <= list.y + list.height
+    publish = tab.bounding_box("Publish answer")
+    expect publish.y + publish.height <= 800.0
   })
 }
