@@ -14,13 +14,13 @@ with scenarios
 
 // Each of the member's entries, in a few words.
 pub fn news_of(member: TestClient) -> List<Text> {
-  member.send(Server.news.list()).entries.map(summary)
+  member.send(Server.news.list()).entries.map(entry => lines_of(entry).join(" | "))
 }
 
-fn summary(entry: ThreadNews) -> Text {
+pub fn lines_of(entry: ThreadNews) -> List<Text> {
   var parts = entry.items.map(item => describe(item.event))
   if entry.replies is some(replies) { parts.push("{replies.count} from #{replies.first}") }
-  parts.join(" | ")
+  parts
 }
 
 fn describe(event: ShownEvent) -> Text {
