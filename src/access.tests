@@ -8,7 +8,9 @@ import ./complaints { Quotation }
 import ./forum { Problem, Source }
 import ./main { play }
 import ./moderation { Case, Standing }
-import ./news
+import ./following
+import ./news { read_all }
+import ./news_mail
 import ./people { invited }
 import ./questions
 import ./samples
@@ -119,6 +121,25 @@ test "the asker and other members can't tell that a complaint was dismissed" wit
     })
 
     probe([ann, bo], id)
+  })
+}
+
+test "nobody else can tell who follows a thread, what they've read, or whether they take mail"
+    with scenarios {
+  set_time_limit(5m)
+  two_worlds.run(play, worlds => {
+    ((id, ann, bo, cy), admin) = (samples.solved_thread(), signed_in("admin"))
+    show_rare_writes(id, ann, bo)
+    _ = worlds.secretly(owner: cy, outsiders: [ann, bo, admin], () => {
+      read_all([cy])
+      cy.send(Server.news_mail.set(false))
+      cy.post_call(Server.following.set(id, false))
+    })
+
+    // Cy is told of this in only one world.
+    samples.replied(bo, id)
+    _ = samples.asked(ann)
+    probe([ann, bo, admin], id)
   })
 }
 

@@ -3,6 +3,7 @@ import test_tabs
 import server/scenarios { TestClient, kill, start, stored_rows }
 import ./account { joined }
 import ./following
+import ./forum { Question, Reply }
 import ./main { play }
 import ./questions
 import ./samples { asked, sunroof_thread }
@@ -53,4 +54,23 @@ test "nobody follows a deleted question" {
     expect di.send(Server.following.set(id, true)) fails e and e.kind is :not_found
     expect stored_rows("following").size == 1 and is_following(di, other)
   })
+}
+
+test "in a thread from before there was news, the asker and those who replied follow" {
+  var saved = State {}
+  saved.questions.insert("roof", Question {
+    asker_id: "ann",
+    asked_at: Moment.epoch(),
+    problem: samples.sunroof(),
+  })
+
+  for (id, number, author_id) in [("roof", 1, "bo"), ("roof", 2, "bo"), ("roofs", 1, "cy")] {
+    saved.replies.insert((id, number), Reply {
+      author_id,
+      posted_at: Moment.epoch(),
+      sentences: [],
+    })
+  }
+
+  expect followers(saved, "roof") == ["ann", "bo"]
 }

@@ -1,3 +1,4 @@
+import tasks
 import test_tabs { css }
 import server/scenarios { TestClient, becomes_true, checkpoint, kill, start, wait }
 import ./account { joined }
@@ -246,5 +247,22 @@ test "a busy thread makes one entry, whose link opens the page with the first ne
     tab = di.open_tab("/news")
     tab.click("1 new reply")
     expect tab.count(css("#reply-303")) == 1 and tab.is_visible("Replies 201 to 303 of 303")
+  })
+}
+
+test "replies and Mark read at the same time lose no news, and show none twice" {
+  set_time_limit(3m)
+  play(() => {
+    Cast { id, ann, bo, cy, di, .. } = quiet_thread()
+    replied(bo, id)
+    shown = di.send(Server.news.list()).entries[0].receipt
+    simulate(only: [], () => {
+      _ = tasks.map_index(5, i => match i {
+        0 | 1 => di.send(Server.news.mark_read(id, shown))
+        else => replied([ann, bo, cy][i - 2], id)
+      })
+    })
+
+    expect news_of(di) == ["3 from #4"] and news_of(ann) == ["3 from #3"]
   })
 }

@@ -178,3 +178,24 @@ test "a title with line breaks or control characters is mailed on one line" {
     expect last_mail(since, "ann")[0] == "News: Öl?  Bcc: x@example.com   🚗"
   })
 }
+
+test "whatever fails, a reply is saved together with its news, and its mail is sent" {
+  set_time_limit(5m)
+  play(() => {
+    (ann, bo) = (joined("ann"), joined("bo"))
+    (id, since) = (asked(ann), checkpoint())
+    simulate(() => {
+      _ = bo.post_call(Server.threads.reply(id, "Soak it."))
+      wait(1s)
+    })
+
+    is_saved = ann.send(Server.threads.get(id)).reply_count == 1
+    expect news_of(ann) == if is_saved { ["1 from #1"] } else { [] }
+    if not is_saved { replied(bo, id) }
+    expect becomes_true(30m, () => mail_counts(since)[0] > 0)
+
+    // If the relay's answer is lost, the mail goes again, marked as the same one.
+    ids = since.outgoing_calls("MAIL ann@example.com").map(sent => sent.header("message-id"))
+    expect ids.all(other => other == ids[0])
+  })
+}
