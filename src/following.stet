@@ -19,18 +19,21 @@ pub fn is_followed(db: State, user: User, id: Str) -> Bool {
 
   db.following.get((id, user.id))
     else (db.questions.read(id, asked => access.is_asker(user, asked)) == true
-      or db.replies.all_with_key(it => it.author, user.id).under(id).keys().size > 0)
+      or db.replies.all_with_key(it => it.author, user.id).under(id).count() > 0)
 }
 
 // Gives each of them once.
 pub fn followers(db: State, id: Str) -> List<Text> {
   claim every member_id: Text { result.has(member_id) == follows(db, member_id, id) }
 
-  asker = db.questions.read(id, asked => asked.asker_id)
-  var found = Set<Text>()
-  if asker is some(asker_id) { found.add(asker_id) }
-  for row in db.replies.all().under(id) { found.add(row.value().author_id) }
-  for key in db.following.all().under(id).keys() { found.add(key.1) }
+  // A thread may be too long to copy, so this reads just the authors.
+  repliers = db.replies.all()
+    .under(id)
+    .keys()
+    .filter_map(key => { db.replies.read(key, reply => reply.author_id) })
+
+  var found = Set.of(repliers + db.following.all().under(id).keys().map(key => key.1))
+  if db.questions.read(id, asked => asked.asker_id) is some(asker_id) { found.add(asker_id) }
   found.keys().filter(member_id => db.following.get((id, member_id)) != false)
 }
 

@@ -72,5 +72,5 @@ test "in a thread from before there was news, the asker and those who replied fo
     })
   }
 
-  expect followers(saved, "roof") == ["ann", "bo"]
+  expect followers(saved, "roof").sorted() == ["ann", "bo"]
 }
