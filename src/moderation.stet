@@ -168,7 +168,7 @@ export mutation decide(
   }
 
   // After the alert, so that someone who gets both has one mail.
-  telling.of_verdicts(edit db, edit tx, keys)
+  telling.of_verdicts(edit db, edit tx, sentence.0, keys)
 }
 
 // They had no credit in this answer, and still have none.

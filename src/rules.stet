@@ -245,3 +245,36 @@ pub fn only_member_changes_choices(before: State, after: State, user_id: Str) ->
     if after.questions.has(key.0) { key.1 == user_id } else { choice is none }
   }) and after.mail_on.all_changes(before.mail_on, (member_id, _, _) => member_id == user_id)
 }
+
+// Someone else's change can only add to a member's news or replace an item, unless it deletes the
+// question. Their own can only take from it.
+pub fn only_member_clears_news(before: State, after: State, user_id: Str) -> Bool {
+  after.unread.entries.all_changes(before.unread.entries, (key, old_entry, new_entry) => {
+    entry = new_entry else return key.1 == user_id or not after.questions.has(key.0)
+    key.1 != user_id or old_entry?.latest == some(entry.latest)
+  })
+    and after.unread.items.all_changes(before.unread.items, (key, _, item) => {
+      if item is none {
+        key.1 == user_id or not after.questions.has(key.0)
+      } else {
+        key.1 != user_id
+      }
+    })
+}
+
+pub fn mails_stay_counted(before: State, after: State) -> Bool {
+  after.unread.entries.all_changes(before.unread.entries, (_, old_entry, new_entry) => {
+    (some(earlier), some(entry)) = (old_entry, new_entry) else return true
+    entry.mails >= earlier.mails
+  })
+}
+
+// An entry with no question would stop its member's news from loading.
+pub fn news_goes_with_question(before: State, after: State) -> Bool {
+  after.questions.all_changes(before.questions, (id, _, _) => {
+    after.questions.has(id)
+      or (after.unread.entries.count_under(id) == 0
+        and after.unread.items.count_under(id) == 0
+        and after.following.count_under(id) == 0)
+  })
+}

@@ -276,6 +276,18 @@ pub State is saved_state.Stored {
       rules.only_member_changes_choices(before, after, tx.user_id),
     )
     proved require choices_kept
+
+    news_kept = tx.keeps_rule(
+      "only a member can clear their news, and nobody is told of their own act",
+      rules.only_member_clears_news(before, after, tx.user_id),
+    )
+    proved require news_kept
+
+    mails_kept = tx.keeps_rule(
+      "an entry's count of mails lasts until it's cleared",
+      rules.mails_stay_counted(before, after),
+    )
+    proved require mails_kept
   }
 
   // These run after every change too, and a new release tests them on all the rows it starts with.
@@ -291,5 +303,11 @@ pub State is saved_state.Stored {
       rules.answers_have_a_question(before, after),
     )
     proved require leftovers_kept
+
+    endings_kept = checks.keeps_rule(
+      "a deleted question takes its news and its followers with it",
+      rules.news_goes_with_question(before, after),
+    )
+    proved require endings_kept
   }
 }

@@ -5,6 +5,7 @@ import unicode
 import ../share/sentences
 import ./forum { Decision, Retraction, Source, Step, StepText, Steps }
 import ./samples
+import ./unread { Event, News }
 
 // Ann has asked two questions. Bo and Cy have replied to one, and Cy has retracted his reply. Ann's
 // answer has a sentence from each, and Di has complained about Bo's.
@@ -492,4 +493,45 @@ test "only a member can change what they follow, or turn their mail on or off" {
   var before = sample_state()
   before.following.put(("quiet", "di"), true)
   expect broken_from(before, user, :member, db => db.following.remove(("quiet", "di"))) == refusal
+}
+
+// Di has unread news of the quiet thread, which she follows.
+fn with_news() -> State {
+  var sample = sample_state()
+  sample.following.put(("quiet", "di"), true)
+  _ = sample.unread.add("quiet", "di", :event(:answer(:published)), Moment.epoch())
+  sample
+}
+
+test "only a member can clear their news, and nobody is told of their own act" {
+  rule = "only a member can clear their news, and nobody is told of their own act"
+  (user, item) = (each("di", "ann"), Event.answer(:published).key("quiet", "di"))
+  (if_other, if_own): (Text?, Text?) = if user == "di" { (none, rule) } else { (rule, none) }
+  expect broken_from(with_news(), user, :admin, db => db.unread.items.remove(item)) == if_other
+  expect broken_from(with_news(), user, :admin, db => db.unread.entries.remove(("quiet", "di")))
+    == if_other
+
+  news: News = each(:reply(3), :event(:answer(:revised)))
+  id = each("quiet", "roof")
+  expect broken_from(with_news(), user, :admin, db => {
+    _ = db.unread.add(id, "di", news, Moment.epoch())
+  }) == if_own
+}
+
+test "an entry's count of mails lasts until it's cleared" {
+  expect broken_from(with_news(), each("di", "ann"), :member, db => {
+    _ = db.unread.entries.update(("quiet", "di"), entry => { entry.mails = 0 })
+  }) == "an entry's count of mails lasts until it's cleared"
+}
+
+test "a deleted question takes its news and its followers with it" {
+  rule = "a deleted question takes its news and its followers with it"
+  left = each("nothing", "entry", "item", "follower")
+  refusal: Text? = if left == "nothing" { none } else { rule }
+  expect refusal == broken_from(with_news(), "ann", :member, db => {
+    db.questions.remove("quiet")
+    if left != "entry" { db.unread.entries.clear() }
+    if left != "item" { db.unread.items.clear() }
+    if left != "follower" { db.following.clear() }
+  })
 }

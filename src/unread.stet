@@ -46,7 +46,7 @@ pub type News = reply(Int) | event(Event)
 
 // Replies whose numbers are next to each other. A member's own reply leaves a gap between two runs,
 // and so does a spell of not following.
-pub data Run { first: Int, last: Int }
+pub data Run { first: Int, last: Int } where first <= last
 
 pub type Mails = Int where 0 <= it <= 2
 
@@ -93,13 +93,79 @@ pub fn Unread.has_alert(self, id: Str, member_id: Str) -> Bool {
   @items.count_by(it => it.alerts, (id, member_id)) > 0
 }
 
+pub spec fn Unread.serial(self, member_id: Str) -> Int { @serials.row(member_id) else 0 }
+
+pub spec fn Unread.has_reply(self, id: Str, member_id: Str, number: Int) -> Bool {
+  @entries.row((id, member_id)) is some(entry) and covers(entry.replies, number)
+}
+
+spec fn covers(runs: [Run], number: Int) -> Bool {
+  any run in runs { run.first <= number <= run.last }
+}
+
+// Whether this is that member's latest news.
+pub spec fn Unread.ends_with(self, id: Str, member_id: Str, news: News) -> Bool {
+  @entries.row((id, member_id))?.latest == some(@serial(member_id)) and match news {
+    :reply(number) => @has_reply(id, member_id, number)
+    :event(event) => @items.row(event.key(id, member_id))?.event == some(event)
+  }
+}
+
+pub spec fn is_same_for(before: Unread, after: Unread, member_id: Str) -> Bool {
+  after.serial(member_id) == before.serial(member_id)
+    and (every key: EntryKey {
+      key.1 != member_id or identical(after.entries.row(key), before.entries.row(key))
+    })
+    and every key: ItemKey {
+      key.1 != member_id or identical(after.items.row(key), before.items.row(key))
+    }
+}
+
+// Whether all that has changed is news added to this thread, for anyone but the actor.
+pub spec fn has_only_gained(before: Unread, after: Unread, id: Str, actor_id: Str) -> Bool {
+  (every member_id: Text { after.serial(member_id) >= before.serial(member_id) })
+    and (every key: EntryKey {
+      identical(after.entries.row(key), before.entries.row(key))
+        or (key.0 == id
+          and key.1 != actor_id
+          and after.entries.row(key) is some(entry)
+          and entry.mails >= (before.entries.row(key)?.mails else 0))
+    })
+    and every key: ItemKey {
+      identical(after.items.row(key), before.items.row(key))
+        or (key.0 == id and key.1 != actor_id and after.items.row(key) is not none)
+    }
+}
+
 // Returns whether a mail is due.
 pub fn Unread.add(edit self, id: Str, member_id: Str, news: News, now: Moment) -> Bool {
+  claim @ends_with(id, member_id, news) and @serial(member_id) == (old self).serial(member_id) + 1
+  claim @entries.differs_only_at(old @entries, (id, member_id))
+    and @serials.differs_only_at(old @serials, member_id)
+  claim if news is :event(event) {
+    @items.differs_only_at(old @items, event.key(id, member_id))
+  } else {
+    identical(@items, old @items)
+  }
+
+  claim every number: Int {
+    @has_reply(id, member_id, number)
+      == ((old self).has_reply(id, member_id, number) or news == :reply(number))
+  }
+
+  // Each mail is counted, and the count's type stops at two.
+  spec mails = (old @entries).row((id, member_id))?.mails
+  spec is_first_alert =
+    news is :event(:retracted(..) | :ruled(..)) and not (old self).has_alert(id, member_id)
+  claim result == (mails is none or (is_first_alert and mails != some(2)))
+  claim @entries.row((id, member_id))?.mails == some((mails else 0) + Int(result))
+
+  is_new = not @entries.has((id, member_id))
   var entry = @entries.get((id, member_id)) else Entry {}
   entry.latest = (@serials.get(member_id) else 0) + 1
   @serials.put(member_id, entry.latest)
   gains_alert = news is :event(event) and event.is_alert() and not @has_alert(id, member_id)
-  is_mail_due = entry.mails == 0 or (gains_alert and entry.mails < 2)
+  is_mail_due = is_new or (gains_alert and entry.mails < 2)
   if is_mail_due { entry.mails += 1 }
   match news {
     :reply(number) => entry.replies = with_reply(entry.replies, number)
@@ -112,6 +178,10 @@ pub fn Unread.add(edit self, id: Str, member_id: Str, news: News, now: Moment) -
 }
 
 fn with_reply(runs: [Run], number: Int) -> List<Run> {
+  claim every other: Int {
+    covers(result, other) == (covers(runs, other) or other == number)
+  }
+
   if runs.last() is some(run) and run.last == number - 1 {
     return runs[..runs.size - 1] + [Run { first: run.first, last: number }]
   }
@@ -121,6 +191,26 @@ fn with_reply(runs: [Run], number: Int) -> List<Run> {
 
 // Removes what's on the receipt, and the entry too if that leaves it empty.
 pub fn Unread.clear(edit self, id: Str, member_id: Str, shown: Receipt) {
+  claim every key: ItemKey {
+    identical(@items.row(key), (old @items).row(key))
+      or (@items.row(key) is none and is_on(shown, old self, id, member_id, key))
+  }
+
+  claim @entries.differs_only_at(old @entries, (id, member_id))
+  claim every number: Int {
+    @has_reply(id, member_id, number)
+      == ((old self).has_reply(id, member_id, number) and number > shown.last_reply)
+  }
+
+  // The entry stays while it has an item, and so does its count of mails.
+  spec was = (old @entries).row((id, member_id))
+  claim if @entries.row((id, member_id)) is some(entry) {
+    was?.mails == some(entry.mails) and was?.latest == some(entry.latest)
+  } else {
+    was is none
+      or every key: ItemKey { (key.0, key.1) != (id, member_id) or @items.row(key) is none }
+  }
+
   var entry = @entries.get((id, member_id)) else return
   entry.replies = replies_after(entry.replies, shown.last_reply)
   serials = Set.of(shown.serials)
@@ -135,8 +225,21 @@ pub fn Unread.clear(edit self, id: Str, member_id: Str, shown: Receipt) {
   }
 }
 
+spec fn is_on(shown: Receipt, unread: Unread, id: Str, member_id: Str, key: ItemKey) -> Bool {
+  key.0 == id
+    and key.1 == member_id
+    and unread.items.row(key) is some(item)
+    and shown.serials.has(item.serial)
+}
+
 fn replies_after(runs: [Run], number: Int) -> List<Run> {
-  runs.filter(run => run.last > number).map(run => Run { ..run, first: max(run.first, number + 1) })
+  claim every other: Int {
+    covers(result, other) == (covers(runs, other) and other > number)
+  }
+
+  runs.filter_map(run => {
+    if run.last > number { Run { ..run, first: max(run.first, number + 1) } } else { none }
+  })
 }
 
 pub fn Unread.forget_thread(edit self, id: Str) {
