@@ -6,9 +6,9 @@ import ./account { Member }
 import ./complaints { Outcome }
 import ./forum { Source }
 import ./news_mail
-import ./state { State }
+import ./state { Replies, State }
 import ./steps { ShownRuling }
-import ./unread { AnswerChange, Entry, Item, Receipt }
+import ./unread { AnswerChange, Item, Receipt }
 
 pub data NewReplies { count: Int, first: Int }
 
@@ -47,34 +47,35 @@ export query count(user: User, db: State) -> Int {
 // Gives those with alerts first, and otherwise the latest. It leaves out the first `skip` entries,
 // or starts over if there are none after those.
 export query list(user: User, db: State, skip: Size = 0) -> NewsPage {
-  keys = db.unread.entries.all_with_key(it => it.member, user.id).keys()
-  var own = keys.map(key => (key.0, db.unread.entries.get(key) else panic("it was just found")))
-  own.sort_by(((id, entry)) => (not db.unread.has_alert(id, user.id), -entry.latest))
+  own = db.unread.threads_of(user.id)
   start = if skip < own.size { skip } else { 0 }
   end = min(start + pages.max_entries, own.size)
   NewsPage {
-    entries: own[start..end].map(((id, entry)) => show(db, user, id, entry)),
+    entries: own[start..end].map(id => show(db, user, id)),
     earlier: start,
     later: own.size - end,
   }
 }
 
 export query in_thread(user: User, db: State, id: Text) -> ThreadNews? {
-  show(db, user, id, try db.unread.entries.get((id, user.id)))
+  if db.unread.entries.has((id, user.id)) { show(db, user, id) } else { none }
 }
 
-fn show(db: State, user: User, id: Str, entry: Entry) -> ThreadNews {
-  items = first_items(db, user, id)
+pub fn show(db: State, user: User, id: Str) -> ThreadNews {
+  entry = db.unread.entries.get((id, user.id)) else panic("it was just found")
+  title = db.questions.read(id, asked => asked.problem.title)
+  all_items = db.unread.items_of(id, user.id)
+  items = first_page(db.replies, id, all_items)
   ThreadNews {
     id,
-    title: access.question(db, id).problem.title,
+    title: title else panic("news goes when its question does"),
     has_alert: db.unread.has_alert(id, user.id),
     replies: entry.replies.first().map(oldest => NewReplies {
       count: entry.replies.sum(run => run.last - run.first + 1),
       first: oldest.first,
     }),
     items: items.map(item => show_item(db, user, id, item)),
-    more: db.unread.items.count_under((id, user.id)) - items.size,
+    more: all_items.size - items.size,
     receipt: Receipt {
       last_reply: entry.replies.last()?.last else 0,
       serials: items.map(item => item.serial),
@@ -82,33 +83,44 @@ fn show(db: State, user: User, id: Str, entry: Entry) -> ThreadNews {
   }
 }
 
+// A receipt has just the items that came with it. As a claim on `show` itself, this would stop
+// privacy.stet's proofs from looking inside that.
+pub proof fn receipt_is_for_what_is_shown(db: State, user: User, id: Text) {
+  claim if show(db, user, id) returns shown {
+    shown.receipt.serials == shown.items.map(item => item.serial)
+  }
+}
+
 // Takes items until the page is full, so there's always room for one. Each quotation is counted
 // with some room for its reason.
-fn first_items(db: State, user: User, id: Str) -> List<Item> {
-  var items = List<Item>(), bytes = 0
-  for row in db.unread.items.all().under((id, user.id)) {
+fn first_page(replies: Replies, id: Str, items: [Item]) -> List<Item> {
+  var page = List<Item>(), bytes = 0
+  for item in items {
     if bytes >= pages.max_entry_bytes { break }
-    item = row.value()
-    bytes += item.event.sources().sum(source => quote(db, id, source).words.size + 600)
-    items.push(item)
+    bytes += item.event.sources().sum(source => quote(replies, id, source).words.size + 600)
+    page.push(item)
   }
 
-  items
+  page
 }
 
 fn show_item(db: State, user: User, id: Str, item: Item) -> ShownItem {
   event: ShownEvent = match item.event {
     :answer(change) => :answer(change)
-    :came_in(source) => :came_in(quote(db, id, source))
-    :left(source) => :left(quote(db, id, source))
+    :came_in(source) => :came_in(quote(db.replies, id, source))
+    :left(source) => :left(quote(db.replies, id, source))
     :retracted(number, sources) => {
       (author_id, reason) = retraction_of(db, id, number)
-      :retracted(account.member(db, author_id), reason, sources.map(it => quote(db, id, it)))
+      :retracted(
+        account.member(db, author_id),
+        reason,
+        sources.map(it => quote(db.replies, id, it)),
+      )
     }
     :ruled(source, ruling) =>
-      :ruled(quote(db, id, source), ruling.map(made => steps.show_ruling(db, made)))
+      :ruled(quote(db.replies, id, source), ruling.map(made => steps.show_ruling(db, made)))
     :decided(key) => :decided(
-      quote(db, id, Source.at(key.about())),
+      quote(db.replies, id, Source.at(key.about())),
       complaints.outcome(db, access.own_decision(db, user, key)),
     )
   }
@@ -123,8 +135,8 @@ fn retraction_of(db: State, id: Str, number: Int) -> (Text, Text) {
   }) else panic("a reply is never removed")
 }
 
-fn quote(db: State, id: Str, source: Source) -> Quote {
-  words = db.replies.read((id, source.reply), reply => reply.sentences[source.sentence].words)
+fn quote(replies: Replies, id: Str, source: Source) -> Quote {
+  words = replies.read((id, source.reply), reply => reply.sentences[source.sentence].words)
   Quote { source, words: words else panic("a reply is never removed") }
 }
 

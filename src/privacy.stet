@@ -1,4 +1,5 @@
-// Proves that no query gives away someone else's draft or complaint, or that there is one. Each
+// Proves that no query gives away someone else's draft, complaint, following, mail setting or news,
+// or that there is one. Each
 // proof asks, changes the private row, and asks again. Nothing calls this code.
 import server/backend { User }
 import server/private_rows { Private }
@@ -9,18 +10,26 @@ import ./forum { Complaint, ComplaintKey, DraftAnswer }
 import ./helpers
 import ./listings { Filter }
 import ./moderation
+import ./news
+import ./news_mail
 import ./questions
 import ./roles { Role }
 import ./state { State }
 import ./threads
+import ./unread { Entry, EntryKey, Item, ItemKey, Unread }
 import ./workbench
 
 // A row to save in place of whatever is under its key, or none to remove that.
 pub type Secret =
   | draft(id: Text, row: Private<DraftAnswer>?)
   | complaint(key: ComplaintKey, row: Private<Complaint>?)
+  | following(key: (Text, Text), row: Bool?)
+  | mail_on(member_id: Text, row: Bool?)
+  | entry(key: EntryKey, row: Entry?)
+  | item(key: ItemKey, row: Item?)
+  | serial(member_id: Text, row: Int?)
 
-// Makes that change, unless it's to the user's own draft or complaint.
+// Makes that change, unless it's to a row of the user's own.
 fn changed(db: State, user: User, secret: Secret) -> State {
   var other = copy db
   match secret {
@@ -29,6 +38,33 @@ fn changed(db: State, user: User, secret: Secret) -> State {
     }
     :complaint(key, row) => if db.complaints.get(key)?.owner != user.id and row?.owner != user.id {
       if row is some(made) { other.complaints.put(key, made) } else { other.complaints.remove(key) }
+    }
+    :following(key, row) => if key.1 != user.id {
+      if row is some(choice) {
+        other.following.put(key, choice)
+      } else {
+        other.following.remove(key)
+      }
+    }
+    :mail_on(id, row) => if id != user.id {
+      if row is some(choice) { other.mail_on.put(id, choice) } else { other.mail_on.remove(id) }
+    }
+    :entry(key, row) => if key.1 != user.id {
+      if row is some(it) {
+        other.unread.entries.put(key, it)
+      } else {
+        other.unread.entries.remove(key)
+      }
+    }
+    :item(key, row) => if key.1 != user.id {
+      if row is some(it) { other.unread.items.put(key, it) } else { other.unread.items.remove(key) }
+    }
+    :serial(id, row) => if id != user.id {
+      if row is some(it) {
+        other.unread.serials.put(id, it)
+      } else {
+        other.unread.serials.remove(id)
+      }
     }
   }
 
@@ -81,12 +117,73 @@ pub fn draft(db: State, user: User, secret: Secret, id: Text) -> ProofOnly<Bool>
   agree(db, changed(db, user, secret), it => workbench.get(user, it, id))
 }
 
+pub fn mail_setting(db: State, user: User, secret: Secret) -> ProofOnly<Bool> fails nothing {
+  claim result
+
+  agree(db, changed(db, user, secret), it => news_mail.is_on(user, it))
+}
+
+pub fn news_count(db: State, user: User, secret: Secret) -> ProofOnly<Bool> fails nothing {
+  claim result
+
+  agree(db, changed(db, user, secret), it => news.count(user, it))
+}
+
+pub fn news_in_thread(db: State, user: User, secret: Secret, id: Text) -> ProofOnly<Bool>
+    fails nothing {
+  claim result
+
+  other = changed(db, user, secret)
+  proof same_items(db.unread, other.unread, id, user.id)
+  agree(db, other, it => news.in_thread(user, it, id))
+}
+
+pub fn news_list(db: State, user: User, secret: Secret, skip: Size) -> ProofOnly<Bool>
+    fails nothing {
+  claim result
+
+  other = changed(db, user, secret)
+  (keys, other_keys) = (db.unread.entry_keys(user.id), other.unread.entry_keys(user.id))
+  proof same_members_sorted(keys, other_keys, (a, b) => a < b)
+  prove every id: Text {
+    if db.unread.has_alert(id, user.id) returns one
+        and other.unread.has_alert(id, user.id) returns two {
+      one == two
+    }
+  } by {
+    same_items(db.unread, other.unread, id, user.id)
+  }
+
+  (places, other_places) = (db.unread.places_of(user.id), other.unread.places_of(user.id))
+  prove identical(places, other_places)
+  prove every id: Text {
+    if news.show(db, user, id) returns one and news.show(other, user, id) returns two {
+      identical(one, two)
+    }
+  } by {
+    same_items(db.unread, other.unread, id, user.id)
+  }
+
+  agree(db, other, it => news.list(user, it, skip: skip))
+}
+
+proof fn same_items(one: Unread, other: Unread, id: Str, member_id: Str) {
+  require every key: ItemKey {
+    key.1 != member_id or identical(one.items.row(key), other.items.row(key))
+  }
+
+  claim identical(one.items_of(id, member_id), other.items_of(id, member_id))
+  claim one.has_alert(id, member_id) == other.has_alert(id, member_id)
+
+  same_members_sorted(one.item_keys(id, member_id), other.item_keys(id, member_id), (a, b) => a < b)
+}
+
 // These two walk the user's own complaints, so each first shows that those are the same.
 pub fn thread(db: State, user: User, secret: Secret, id: Text, showing: Int) -> ProofOnly<Bool>
     fails nothing {
   claim result
 
-  if secret is :draft(..) {
+  if secret is not :complaint(..) {
     return agree(db, changed(db, user, secret), it => threads.get(user, it, id, showing: showing))
   }
 
@@ -101,7 +198,7 @@ pub fn thread(db: State, user: User, secret: Secret, id: Text, showing: Int) -> 
 pub fn own_complaints(db: State, user: User, secret: Secret) -> ProofOnly<Bool> fails nothing {
   claim result
 
-  if secret is :draft(..) {
+  if secret is not :complaint(..) {
     return agree(db, changed(db, user, secret), it => complaints.mine(user, it))
   }
 

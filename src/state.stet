@@ -24,7 +24,7 @@ pub type State {
   pub questions: store.Table<Text, Question, store.InMemory, QuestionIndexes> = store.Table(),
 
   // By the question's id, and the reply's number in that thread, which starts at 1.
-  pub replies: store.Table<(Text, Int), Reply, store.InMemory, ReplyIndexes> = store.Table(),
+  pub replies: Replies = store.Table(),
 
   // By the question's id. The asker owns the row.
   pub drafts: store.Table<Text, Private<DraftAnswer>> = store.Table(),
@@ -118,6 +118,8 @@ pub data QuestionIndexes { asker: store.Index<Text> }
 pub QuestionIndexes is store.Indexes<Text, Question> {
   fn add_keys(edit self, _id: Text, question: Question) { @asker.add(question.asker_id) }
 }
+
+pub type Replies = store.Table<(Text, Int), Reply, store.InMemory, ReplyIndexes>
 
 pub data ReplyIndexes { author: store.Index<Text> }
 

@@ -93,6 +93,41 @@ pub fn Unread.has_alert(self, id: Str, member_id: Str) -> Bool {
   @items.count_by(it => it.alerts, (id, member_id)) > 0
 }
 
+// The tables have these two in order already, but privacy.stet's proofs can't tell that.
+pub fn Unread.entry_keys(self, member_id: Str) -> List<EntryKey> {
+  claim result.strictly_sorted((a, b) => a < b)
+  claim every key: EntryKey {
+    result.has(key) == (key.1 == member_id and @entries.row(key) is not none)
+  }
+
+  @entries.all_with_key(it => it.member, member_id).keys().sorted()
+}
+
+pub fn Unread.item_keys(self, id: Str, member_id: Str) -> List<ItemKey> {
+  claim result.strictly_sorted((a, b) => a < b)
+  claim every key: ItemKey {
+    result.has(key) == (key.0 == id and key.1 == member_id and @items.row(key) is not none)
+  }
+
+  @items.keys_in(:under((id, member_id))).sorted()
+}
+
+// The ids of the questions that they have an entry for, in the order that those are shown.
+pub fn Unread.threads_of(self, member_id: Str) -> List<Text> {
+  @places_of(member_id).sorted().map(place => place.2)
+}
+
+pub fn Unread.places_of(self, member_id: Str) -> List<(Bool, Int, Text)> {
+  @entry_keys(member_id).map(key => {
+    latest = @entries.read(key, entry => entry.latest) else panic("it was just found")
+    (not @has_alert(key.0, member_id), -latest, key.0)
+  })
+}
+
+pub fn Unread.items_of(self, id: Str, member_id: Str) -> List<Item> {
+  @item_keys(id, member_id).map(key => @items.get(key) else panic("it was just found"))
+}
+
 pub spec fn Unread.serial(self, member_id: Str) -> Int { @serials.row(member_id) else 0 }
 
 pub spec fn Unread.has_reply(self, id: Str, member_id: Str, number: Int) -> Bool {
