@@ -1,6 +1,6 @@
 # Pieced Together
 
-A forum for restorers of old German cars, where the accepted answer is assembled from sentences in several replies. The asker picks the ones that helped, puts them in working order and adds what's missing. That procedure appears above the thread, with each step linked to its source and each helper's share beside it. Moderators handle complaints that a sentence was taken out of context. NOTES.md has the rules.
+A forum for restorers of old German cars, where the accepted answer is assembled from sentences in several replies. The asker picks the ones that helped, puts them in working order and adds what's missing. That procedure appears above the thread, with each step linked to its source and each helper's share beside it. Moderators handle complaints that a sentence was taken out of context. Members follow threads, and hear what happens in them on the News screen, under the bell, and by mail. NOTES.md has the rules.
 
     stet run --watch    # serves it at http://127.0.0.1:8081, and prints the mail with your code to join
     stet test           # checks the code and runs its tests
@@ -16,6 +16,11 @@ Each account has these limits, over all threads:
 A refusal saves nothing, leaves the typed text in the form, and says when they can write again. A restart doesn't reset the counts. Moderators and admins have no limits. Nothing else is limited, so a member can always retract a reply or work on their answer.
 
 Several accounts get several allowances, and anyone may join. A day's replies of the worst kind take up to 13 MB of memory for each account, and nobody can remove them. A moderator can disable an account, and an owner who knows the members can turn off joining, in share/joining.stet.
+
+## News and mail
+A member has one entry of news for each thread, until they mark it read or open the thread. It brings them at most two mails, which they can turn off in their account. NOTES.md says who is told what.
+
+A mail that the relay doesn't take is tried again, at least every ten minutes, even after a restart. That goes on until it's sent, its entry is cleared, or its member turns mail off or is disabled, so an address that has died stays in the log. If the relay takes a mail and its answer is lost, the mail goes again with the same Message-ID, and some mailboxes show both.
 
 ## Where a reply is cut
 A reply is cut into sentences once, when it's posted, and keeps those cuts. Its author sees them beforehand, in a preview. A sentence ends at a line break, or at a word that ends in a full stop, a question mark or an exclamation mark, looking past any closing bracket or quotation mark. A tab counts as a space, but a no-break space by itself keeps two words together. A list's numbers and bullets aren't part of it. But a full stop doesn't end one:
@@ -43,6 +48,8 @@ Proved for every mutation, and checked again at each save (src/rules.stet):
 - A complaint is never reworded or deleted, and is decided once. Only a moderator can do that or change a ruling, and not one who asked, wrote the sentence, has ever complained about it, or has any sentence in that thread's published answer.
 - A ruling is only made by deciding a complaint, and has that decision's verdict, note and moderator. A dismissal leaves the step as it was.
 - No member gets a question, a reply or a complaint saved beyond the limits above, and a question or a reply has the time that it was written.
+- Only a member can change what they follow or their mail setting, or remove an entry or an item of their news, except that a deleted question takes its news and followers with it. Nobody's own change adds an entry or an item to their news.
+- An entry's count of mails never passes two, and only starts over when the entry is cleared.
 
 Those are about changes, so rows that an earlier release saved aren't tested against them. The exception is that each reply, draft and answer has a question, which a new release checks as it starts.
 
@@ -55,29 +62,36 @@ Proved of single mutations:
 - A reply is saved in the pieces that the preview's splitter gives. Its author can always retract it, once.
 - A complaint is accepted just when NOTES.md and the limit above allow it, whatever anyone else's complaints say.
 
+Proved of the functions that make and clear news (src/telling.stet and src/unread.stet):
+- A thread's followers are just those who last pressed Follow, and those who pressed nothing and have asked or replied.
+- A reply, a change to the answer, a retraction, a ruling and a verdict are each told to just the members that NOTES.md names, and nobody else's news changes. For a reply or a ruling, it's also proved what they're told. That each mutation calls the right one of these, what the other three say, and which news replaces which, are only tested.
+- A mail is due just when an entry appears, or when one that has no alert gains one and hasn't had two mails. Queueing and sending it, and leaving out those who get none, are only tested.
+- Mark read clears only the member's own news in that thread: the items on its receipt, and the replies up to the receipt's last. A receipt has just the items that were sent with it. That its last reply is right, and that an old receipt never matches newer news, are only tested.
+
 Proved of the functions that the screens get their data from:
 - Cutting a reply into sentences loses, adds and moves nothing, but for the spaces at its ends. Where the cuts fall is only tested.
 - A thread's answer has each published step, in order. A borrowed one has its sentence's exact words and its author's account and name, and carries a retraction or a ruling just when there is one.
 - An answer's shares count exactly the steps that are unretracted, unstruck and not the asker's. Nobody who has one is left out or listed twice, each percentage is the nearest whole number, and more steps never get less.
 - The table of helpers lists everyone who has credit, once, with the most steps first. Its numbers of steps and answers, and those on a member's page, are the totals over all the threads.
 - Only the asker can open a draft. Only whoever complained, or a moderator with no part in it, can open a complaint.
-- No query's reply or refusal depends on someone else's draft or complaint, or on whether there is one (src/privacy.stet). That leaves out what a moderator's docket and count of cases tell them of complaints, and the list of people, which only reads names and accounts. A new query needs a proof of its own.
+- No query's reply or refusal depends on someone else's draft, complaint, following, news or mail setting, or on whether there is one (src/privacy.stet). That leaves out what a moderator's docket and count of cases tell them of complaints, and the list of people, which only reads names and accounts. A new query needs a proof of its own.
 
 The proofs say nothing of a call that panics, and take Stet's store and sign-in on trust. Those of privacy don't cover how long a reply takes, or that open pages refresh after every save, so someone who watches their traffic can tell that something was saved.
 
-Two rules are checked at each save, and not proved: that no sentence is in a draft or an answer twice, and that only a moderator sets someone else's name. The limits on a page of replies or cases are checked on every call.
+Two rules are checked at each save, and not proved: that no sentence is in a draft or an answer twice, and that only a moderator sets someone else's name. The limits on a page of replies, cases or entries are checked on every call.
 
 Everything else is only tested. That includes:
 - all that the page draws and sends, such as the warnings, and that Publish and Decide send what's on the screen.
 - the search, the lists of threads, a thread's replies and their pages, the names beside shares and totals, the docket, editing a draft, accounts and roles, and that the other mutations accept what they should.
-- that no mutation's reply gives away a draft or a complaint, and that a moderator who has a part in a case is only told that there's at least one.
-- that the largest answer fits in a request, and that threads and the docket work after a flood.
+- the order, counts and quotations of news, what a mail says, and that opening a thread shows its news before clearing it. News and mail are also compared with a slow model.
+- that no mutation's reply gives away a draft, a complaint or a follower, and that a moderator who has a part in a case is only told that there's at least one.
+- that the largest answer fits in a request, and that threads, the docket and the news work after a flood.
 - old screens, people acting at once, lost replies and restarts.
 
 ## Finding your way
-- src/ is the server. Start with forum.stet, which has the saved rows, and then rules.stet, access.stet, allowance.stet, steps.stet, credit.stet and totals.stet. privacy.stet and saved_rows.stet are only for proofs, and most other files export what the screens call.
+- src/ is the server. Start with forum.stet, which has the saved rows, and then rules.stet, access.stet, allowance.stet, steps.stet, credit.stet and totals.stet. For news, read following.stet, telling.stet and unread.stet. privacy.stet and saved_rows.stet are only for proofs, and most other files export what the screens call.
 - site/src/ is the page, and share/ is what both sides use.
-- The .tests files are the tests. `stet test --scripts` also runs the built server, with the largest answer that it allows, and with a flood of replies and complaints.
+- The .tests files are the tests. `stet test --scripts` also runs the built server, with the largest answer that it allows, and with floods of replies, complaints and news.
 - After changing a saved type, run `stet accept` and commit saved/.
 
 The page uses Stet's look, icons, dialogs, toasts, tabs, sortable list and data table. It leaves out three parts that might have fit. The workbench has no extra/panes, since its two sides have to stack on a phone and the replies scroll with the page. The makes are few enough for a plain select, in place of a combobox. And there are no uploads of photos, since this copy of Stet can't strip the location from one, which would give away where a car is kept.
