@@ -1,7 +1,7 @@
 # Notes
 
 ## Open questions
-None.
+- Should the asker be alerted when an edit takes out a sentence that they've published? The ticket on editing doesn't mention borrowed sentences. SPEC.md says that one keeps its exact wording, and the ticket that an edit is no news. So for now "Tighten to 90 Nm." stays in the answer, with its credit and a warning that its author has edited it out, until the asker notices and picks the new sentence.
 
 ## Rules that must always hold
 
@@ -9,7 +9,7 @@ None.
 | Who | May |
 |-|-|
 | A visitor | Join, sign in and reset their password. They see nothing of the forum |
-| A member | Read every thread, answer and share, ask, reply, retract their own replies, complain about a borrowed step, follow their own complaints, follow any thread, and read their own news |
+| A member | Read every thread, answer and share, ask, reply, edit and retract their own replies, complain about a borrowed step, follow their own complaints, follow any thread, and read their own news |
 | The asker | Also edit their question, and build, publish, revise and withdraw its answer |
 | A moderator | Also read and decide the complaints that they have no part in, lift a ruling, and invite and disable members |
 | An admin | Also give out roles |
@@ -17,15 +17,15 @@ None.
 ### Questions and replies
 1. Nobody writes in someone else's name.
 2. Only its asker can edit or delete a question, and it can't be deleted once someone has replied.
-3. A reply is never reworded, deleted or given to another author, by anyone. It keeps the cuts that it was posted with, so a new rule for cutting never changes a step's wording, author or credit.
+3. A reply is never deleted or given to another author. Only its author can edit it, while it's less than 24 hours old, isn't retracted and has had fewer than three edits, even from two tabs at once or after a restart. An edit never changes its number, its time or any other reply. Neither an edit nor a new rule for cutting ever changes a step's wording, author or credit.
 4. Only its author can retract a reply, and a retraction is final.
 
 ### The answer
 5. Only the asker can build, publish or withdraw the answer, and nobody else sees their draft. What's published is the draft as they saw it.
-6. A borrowed step is one whole sentence of a reply in the same thread, shown in its exact wording and under its author's name. The preview shows that author exactly the pieces that can be borrowed. README.md says where a reply is cut.
+6. A borrowed step is one whole sentence of a reply in the same thread, shown in the exact wording that it was picked with and under its author's name. The preview shows that author exactly the pieces that can be borrowed. README.md says where a reply is cut.
 7. No sentence is in an answer twice.
 8. Every step that's taken from a retracted reply shows a warning.
-9. A sentence that has been retracted or struck can't be newly put in an answer.
+9. A sentence that has been retracted, struck or edited out can't be newly put in an answer.
 
 ### Credit
 10. Credit counts only the published steps that are unretracted, aren't struck, and were written by someone other than the asker.
@@ -59,14 +59,20 @@ None.
 ## Other rules that a user would notice
 - Anyone may join, though only members can read the forum.
 - Nobody can remove spam. A moderator can disable the account, but what it wrote stays.
-- Nobody can correct where a reply was cut.
+- Where a reply was cut can only be corrected by editing its text.
+- An edit is refused if there has been another since its form was opened, even one that was undone. To try again, the author cancels and opens the form afresh.
+- Saving the same text, but for spaces at its ends, changes nothing. An edit is no news, sends no mail and doesn't count as a reply.
+- Edit is shown by the device's clock, but the server's decides whether it's in time.
+- Whether a sentence has been borrowed, complained about or ruled on makes no difference to its author's edit.
+- A sentence whose words an edit leaves exactly as they were is still the same sentence, wherever it moves, and keeps its step, complaints and ruling. So is one that a later edit puts back. If a reply has the same words several times, they're matched in order. Any other sentence is *edited out*, and what replaces it is a new one.
+- A step whose sentence is edited out keeps its words and its credit, shows a warning, and links to the reply. If it's published it may stay, and if it's only in the draft it has to be removed before publishing. News and complaints still quote it, and a moderator sees it in the last version of the reply that had it.
 - The same sentence in two replies is two sentences. That's how an author reposts the good part of a retracted reply. So the asker can pick a second copy of one that was struck or retracted, and the credit goes to whoever posted the copy that's picked.
 - Limits go by a member's role today, and count all that they've saved. Someone who is over one, as a former moderator may be, is told when they'll be under it, or how many of their complaints have to be decided.
 - A refusal gives its time in the reader's own time zone, rounded up to the second.
 - A retraction needs a reason, which everyone sees. The reply stays readable.
 - Changes to an answer stay in the draft until they're published. Withdrawing an answer takes away its credit, and keeps the draft.
 - A published step that's later retracted or struck stays, marked, until the asker removes it. After that it can't come back while it's retracted or struck.
-- An added step is refused if it's just a helper's sentence typed out, or several in a row, whatever its capitals, spacing, full stops and exclamation marks, and whichever of their list's numbers or bullets it leaves out. Quotation marks at its ends make no difference, English or German, even if one has no partner. The same goes for a reworded step, and for a sentence from the asker's own reply that a helper had posted first. One that the asker wrote first stays theirs, even if a helper then posts the same words. But an added one then can't be typed in again, or edited only in its capitals.
+- An added step is refused if it's just a helper's sentence typed out, or several in a row, whatever its capitals, spacing, full stops and exclamation marks, and whichever of their list's numbers or bullets it leaves out. Quotation marks at its ends make no difference, English or German, even if one has no partner. The same goes for a reworded step, and for a sentence from the asker's own reply that a helper had posted first. One that the asker wrote first stays theirs, even if a helper then posts the same words. But an added one then can't be typed in again, or edited only in its capitals. Every version of a helper's reply counts, and words that an edit brings in date from that edit.
 - A share is measured in steps, and not in words. Each percentage is rounded by itself, so three equal helpers show 33% each.
 - A struck step earns no credit, but one that only has a moderator's note still counts.
 - Any member may complain but the asker, who can simply fix the answer. The moderator is told if it's the sentence's author who complains.
@@ -85,6 +91,7 @@ None.
 - Publishing the same steps again is no news, but putting them in another order is a revision.
 - An entry keeps only the answer's latest change and, for each sentence, its latest coming or going, ruling and verdict. A retraction is always kept. Only news replaces news, so an unread ruling stays, with its time, if its member isn't told of the next one.
 - News shows 25 entries at a time. Those with alerts come first, and otherwise the latest. The top bar counts the entries. A deleted question takes its news with it.
+- An entry puts the sentences that came in under one line, with the latest one's time, and then those that left under another. After a flood, each line counts just the quotations below it.
 - Mark read clears what an entry showed. So does opening its thread, once that tab is in view, and the entry stays at the top for that visit. What arrives during the visit stays unread.
 - After a flood, an entry shows about 500 KB of quotations at a time, with alerts first, and says how much more there is. The rest stays unread, and shows next.
 - A member gets a mail when an entry appears, and one more when an entry that has no alert gains one. It has the question's title, a link, whether there's an alert as it's sent, and how to stop these mails.
