@@ -161,6 +161,69 @@ test "entries with alerts stand out and come first" with test_tabs {
   })
 }
 
+test "the sentences that came in share one line, and so do those that left" with test_tabs {
+  play(() => {
+    (id, ann, _, cy) = samples.slip_thread()
+    replied(cy, id, text: "Lift the panel. Clean the channels. Check the drains.")
+    for (reply, sentence) in [(2, 0), (3, 0), (3, 1), (3, 2)] {
+      ann.send(samples.pick(id, reply, sentence))
+    }
+
+    ann.send(samples.publishing(ann, id))
+    (tab, lines) = (cy.open_tab("/news"), css(".news-item :is(p, blockquote)"))
+    expect tab.texts(lines) == [
+      "The answer was published.",
+      "4 of your sentences came into the answer.",
+      "Pull the fuse.",
+      "Lift the panel.",
+      "Clean the channels.",
+      "Check the drains.",
+    ]
+
+    ann.send(samples.removing(ann, id, 3))
+    ann.send(samples.publishing(ann, id))
+    tab.reload()
+    expect tab.texts(lines) == [
+      "The answer was revised.",
+      "3 of your sentences came into the answer.",
+      "Pull the fuse.",
+      "Lift the panel.",
+      "Clean the channels.",
+      "Your sentence left the answer.",
+      "Check the drains.",
+    ]
+  })
+}
+
+test "each of those lines has the time of its latest sentence" with test_tabs {
+  play(() => {
+    (id, ann, bo, _) = samples.slip_thread()
+    replied(bo, id, text: "Lift it. Clean it. Dry it.")
+    for (reply, sentence) in [(1, 0), (1, 1), (3, 0), (3, 2)] {
+      ann.send(samples.pick(id, reply, sentence))
+    }
+
+    ann.send(samples.publishing(ann, id))
+
+    // The latest to come in is shown between the other two.
+    for hour in 1..=3 {
+      wait(1h)
+      ann.send(if hour == 2 { samples.pick(id, 3, 1) } else { samples.removing(ann, id, 0) })
+      ann.send(samples.publishing(ann, id))
+    }
+
+    wait(2h + 1m)
+    expect bo.open_tab("/news").texts(css(".news-item :is(p, time)")) == [
+      "The answer was revised.",
+      "2 hours ago",
+      "3 of your sentences came into the answer.",
+      "3 hours ago",
+      "2 of your sentences left the answer.",
+      "2 hours ago",
+    ]
+  })
+}
+
 test "Mark read and opening a thread each clear only what was shown" with test_tabs {
   play(() => {
     Cast { id, bo, cy, di, .. } = quiet_thread()

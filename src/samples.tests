@@ -1,11 +1,12 @@
 // The questions and replies that tests share.
 import calls { ExportCall, Seen }
-import server/scenarios { TestClient }
+import server/scenarios { TestClient, wait }
 import ./account { joined }
 import ./answers
 import ./complaints
 import ./forum { Problem, Source, Verdict }
 import ./moderation
+import ./news { read_all }
 import ./questions
 import ./threads
 import ./workbench
@@ -34,6 +35,17 @@ pub fn sunroof_thread() -> (Text, TestClient, TestClient, TestClient) {
   id = asked(ann)
   _ = bo.send(Server.threads.reply(id, "Soak the rails. Wait two days. Only then use heat."))
   _ = cy.send(Server.threads.reply(id, "Pull the fuse. Turn the crank by hand."))
+  (id, ann, bo, cy)
+}
+
+// Where the cases on editing start. Bo's reply has two slips. It returns what `sunroof_thread` does.
+pub fn slip_thread() -> (Text, TestClient, TestClient, TestClient) {
+  (ann, bo, cy) = (joined("ann"), joined("bo"), joined("cy"))
+  id = asked(ann)
+  replied(bo, id, text: "Soak the rials. Tighten to 90 Nm.")
+  replied(cy, id, text: "Pull the fuse.")
+  wait(5s)
+  read_all([ann, bo, cy])
   (id, ann, bo, cy)
 }
 

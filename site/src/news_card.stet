@@ -13,7 +13,11 @@ pub view NewsCard(news: ThreadNews, children: view()) {
       <div><span class="badge warning"><Icon name={icons.triangle_alert}/>"Alert"</span></div>
     }
     <header class="row">children()</header>
-    for item in news.items { <NewsItem id={news.id} item={item}/> }
+    for item in news.items if item.event is not :came_in(_) | :left(_) {
+      <NewsItem id={news.id} item={item}/>
+    }
+    <OwnSentences news={news} have_come={true}/>
+    <OwnSentences news={news} have_come={false}/>
     if news.replies is some(replies) {
       <p class="headline new-replies">
         <Icon name={icons.messages_square}/>
@@ -32,14 +36,7 @@ view NewsItem(id: Str, item: ShownItem) {
   <div class="news-item">
     match item.event {
       :answer(change) => <Headline icon={icons.puzzle}>"The answer was {change.name}."</Headline>
-      :came_in(quote) => {
-        <Headline icon={icons.plus}>"Your sentence came into the answer."</Headline>
-        <Quoted id={id} quote={quote}/>
-      }
-      :left(quote) => {
-        <Headline icon={icons.minus}>"Your sentence left the answer."</Headline>
-        <Quoted id={id} quote={quote}/>
-      }
+      :came_in(_) | :left(_) => {}  // OwnSentences draws these.
       :retracted(author, reason, steps) => {
         <Headline icon={icons.triangle_alert}>
           if steps.size == 1 {
@@ -74,6 +71,26 @@ view NewsItem(id: Str, item: ShownItem) {
     }
     <RelativeTime class="muted" at={item.at} is_past={true}/>
   </div>
+}
+
+// Those that came into the answer, or else those that left it, under one line.
+view OwnSentences(news: ThreadNews, have_come: Bool) {
+  live moves = news.items.filter_map(item => match item.event {
+    :came_in(quote) if have_come => some((quote, item.at))
+    :left(quote) if not have_come => some((quote, item.at))
+    else => none
+  })
+
+  if @moves.map(((_, at)) => at).max() is some(latest) {
+    <div class="news-item">
+      <Headline icon={if have_come { icons.plus } else { icons.minus }}>
+        if @moves.size == 1 { "Your sentence" } else { "{@moves.size} of your sentences" }
+        if have_come { " came into the answer." } else { " left the answer." }
+      </Headline>
+      for quote in @moves.map(((quote, _)) => quote) { <Quoted id={news.id} quote={quote}/> }
+      <RelativeTime class="muted" at={latest} is_past={true}/>
+    </div>
+  }
 }
 
 view Headline(icon: icons.Drawing, children: view()) {
