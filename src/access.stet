@@ -33,9 +33,9 @@ pub fn reply(db: State, id: Str, number: Int) -> Reply {
   db.replies.get((id, number)) else fail calls.not_found("There's no such reply.")
 }
 
-pub fn own_reply(db: State, user: User, id: Str, number: Int) -> Reply {
+pub fn own_reply(db: State, user: User, id: Str, number: Int, to: Str) -> Reply {
   found = reply(db, id, number)
-  if not is_author(user, found) { fail calls.forbidden("Only its author can retract a reply.") }
+  if not is_author(user, found) { fail calls.forbidden("Only its author can {to} a reply.") }
   found
 }
 

@@ -221,6 +221,7 @@ fn take_part(user: TestClient, name: Str) {
     _ = user.send(Server.threads.reply(id, "Ask {name}. Then wait. Then push."))
   }
 
+  user.send(samples.editing(user, id, 1, "Ask {name}. Then pull."))
   user.send(Server.threads.retract(id, 2, "It was a slip of {name}."))
 
   user.send(samples.pick(id, 1, 0))

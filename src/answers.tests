@@ -179,7 +179,7 @@ test "a reply that was cut by an earlier rule keeps its pieces, its steps and it
 
   thread = threads.get(fake_user("ann"), db, "roof")
   answer = thread.answer else never
-  expect thread.posts[0].sentences == pieces
+  expect thread.posts[0].sentences.map(it => Sentence { lead: it.lead, words: it.words }) == pieces
   expect answer.steps.map(step => "{step.author.id}: {step.words}") == ["bo: Wait 10 min."]
   expect answer.shares.map(share => "{share.helper.id} {share.percent}%") == ["bo 100%"]
 

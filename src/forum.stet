@@ -31,12 +31,18 @@ pub type Reason = Text
 
 pub data Retraction { reason: Reason, retracted_at: Moment }
 
-// The sentences are saved as they were first cut, so a better splitter can't change any step.
+// One edit of a reply. Its text is the reply's sentences from `start` up to the next edit's. Each of
+// those goes by the index that's given here, which is where the reply first had that sentence.
+pub data Revision { start: Int, indexes: List<Int> }
+
+// The sentences are saved as they were first cut, and an edit only adds its own after them. So
+// neither a better splitter nor an edit can change any step. versions.stet picks out each text.
 pub data Reply {
   author_id: Text,
   posted_at: Moment,
   sentences: List<Sentence>,
   retraction: Retraction? = none,
+  revisions: List<Revision> = [],
 }
 
 // ## Answers

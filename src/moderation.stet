@@ -3,7 +3,6 @@ import calls { Seen }
 import server/backend { Tx, User }
 import server/private_rows { Private }
 import ../share/pages
-import ../share/sentences { Sentence }
 import ./access
 import ./account { Member }
 import ./answers
@@ -15,6 +14,7 @@ import ./state { Complaints, State }
 import ./steps { ShownRuling, ShownStep }
 import ./telling
 import ./totals
+import ./versions { Piece }
 
 pub data Objection { key id: Text, by: Member, reason: Text, made_at: Moment }
 
@@ -26,7 +26,7 @@ pub data Case {
   about: Quotation,
   asker: Member,
   objections: List<Objection>,
-  reply: List<Sentence>,
+  reply: List<Piece>,
   steps: List<Neighbor>,
   ruling: ShownRuling?,
 }
@@ -84,7 +84,8 @@ fn waiting_keys(db: State, sentence: SentenceKey) -> List<ComplaintKey> {
 }
 
 fn case_about(db: State, user: User, sentence: SentenceKey) -> Case {
-  (id, number, _) = sentence
+  (id, number, index) = sentence
+  reply = access.reply(db, id, number)
   asker_id = access.question(db, id).asker_id
   answer = answers.procedure(db, id)?.steps else []
   Case {
@@ -95,7 +96,7 @@ fn case_about(db: State, user: User, sentence: SentenceKey) -> Case {
       by = account.member(db, owner)
       Objection { id: key.id, by, reason: complaint.reason, made_at: complaint.made_at }
     }),
-    reply: access.reply(db, id, number).sentences,
+    reply: versions.pieces_of(reply, versions.last_with(reply, index)),
     steps: neighbors(answer, Source.at(sentence)),
     ruling: db.rulings.get(sentence).map(ruling => steps.show_ruling(db, ruling)),
   }

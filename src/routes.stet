@@ -5,6 +5,7 @@ import ./account
 import ./account_mail
 import ./answers
 import ./complaints
+import ./edits
 import ./following
 import ./helpers
 import ./listings
@@ -35,6 +36,7 @@ pub fn add(edit router: backend.Router) {
   account.add_routes(edit router)
   answers.add_routes(edit router)
   complaints.add_routes(edit router)
+  edits.add_routes(edit router)
   following.add_routes(edit router)
   helpers.add_routes(edit router)
   listings.add_routes(edit router)

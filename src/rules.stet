@@ -17,11 +17,30 @@ pub fn only_author_changes_reply(before: State, after: State, user_id: Str) -> B
     and after.replies.all_new_values(before.replies, reply => reply.author_id, id => id == user_id)
 }
 
+// Steps, complaints, rulings and news all point into a reply's sentences.
 pub fn replies_stay_as_written(before: State, after: State) -> Bool {
   after.replies.all_changes(before.replies, (_, old_reply, new_reply) => {
-    written = old_reply else return true
     reply = new_reply else return false
+    written = old_reply else return reply.revisions.is_empty()
     reply == Reply { ..written, retraction: written.retraction else reply.retraction }
+      or has_one_more_version(written, reply)
+  })
+}
+
+fn has_one_more_version(written: Reply, reply: Reply) -> Bool {
+  (size, count) = (written.sentences.size, written.revisions.size)
+  reply.sentences.size >= size
+    and reply.revisions.size == count + 1
+    and reply.revisions[count].start == size
+    and written
+      == Reply { ..reply, sentences: reply.sentences[..size], revisions: reply.revisions[..count] }
+}
+
+pub fn edits_are_within_limits(before: State, after: State, now: Moment) -> Bool {
+  after.replies.all_changes(before.replies, (_, old_reply, new_reply) => {
+    (some(written), some(reply)) = (old_reply, new_reply) else return true
+    reply.revisions.size == written.revisions.size
+      or (now - written.posted_at < 24h and written.retraction is none and reply.revisions.size <= 3)
   })
 }
 

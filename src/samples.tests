@@ -4,6 +4,7 @@ import server/scenarios { TestClient, wait }
 import ./account { joined }
 import ./answers
 import ./complaints
+import ./edits
 import ./forum { Problem, Source, Verdict }
 import ./moderation
 import ./news { read_all }
@@ -47,6 +48,12 @@ pub fn slip_thread() -> (Text, TestClient, TestClient, TestClient) {
   wait(5s)
   read_all([ann, bo, cy])
   (id, ann, bo, cy)
+}
+
+// The call that saves a form which is opened now.
+pub fn editing(author: TestClient, id: Str, number: Int, text: Str) -> ExportCall<()> {
+  version = author.send(Server.threads.get(id)).posts[number - 1].version
+  Server.edits.save(id, number, version, text)
 }
 
 pub fn pick(id: Str, reply: Int, sentence: Int) -> ExportCall<()> {

@@ -196,16 +196,22 @@ pub State is saved_state.Stored {
     proved require questions_kept
 
     authors_kept = tx.keeps_rule(
-      "only its author can write or retract a reply",
+      "only its author can write, edit or retract a reply",
       rules.only_author_changes_reply(before, after, tx.user_id),
     )
     proved require authors_kept
 
     wording_kept = tx.keeps_rule(
-      "a reply keeps its wording and author, and a retraction is final",
+      "a reply keeps its author and every text that it has had, and a retraction is final",
       rules.replies_stay_as_written(before, after),
     )
     proved require wording_kept
+
+    limits_kept = tx.keeps_rule(
+      "a reply is only edited in its first 24 hours, up to three times, and until it's retracted",
+      rules.edits_are_within_limits(before, after, tx.now),
+    )
+    proved require limits_kept
 
     drafts_kept = tx.keeps_rule(
       "only the asker has a draft, and only they can change it",

@@ -6,6 +6,7 @@ import ../share/sentences
 import ./forum { Decision, Retraction, Source, Step, StepText, Steps }
 import ./samples
 import ./unread { Event, News }
+import ./versions
 
 // Ann has asked two questions. Bo and Cy have replied to one, and Cy has retracted his reply. Ann's
 // answer has a sentence from each, and Di has complained about Bo's.
@@ -30,6 +31,11 @@ fn reply_by(author_id: Str, text: Str = "Soak it. Wait. Push it.") -> Reply {
 
 fn retracted(reply: Reply, reason: Str = "It was wrong.") -> Reply {
   Reply { ..reply, retraction: Retraction { reason, retracted_at: Moment.epoch() } }
+}
+
+fn edited(take reply: Reply, text: Str = "Oil it. Wait.") -> Reply {
+  versions.add(edit reply, sentences.split(text))
+  reply
 }
 
 // Gives the name of the first rule that `user_id` would break by this edit, or none if it's
@@ -62,18 +68,19 @@ test "only its asker can write, edit or delete a question" {
   expect broken_by(other, db => db.questions.remove("quiet")) == rule
 }
 
-test "only its author can write or retract a reply" {
-  rule = "only its author can write or retract a reply"
+test "only its author can write, edit or retract a reply" {
+  rule = "only its author can write, edit or retract a reply"
   other = each("ann", "mod")
   expect broken_by("bo", db => db.replies.put(("roof", each(1, 3)), retracted(reply_by("bo"))))
     is none
   expect broken_by(other, db => db.replies.put(("roof", 3), reply_by("bo"))) == rule
   expect broken_by("bo", db => db.replies.put(("roof", 1), reply_by("cy"))) == rule
   expect broken_by(other, db => db.replies.put(("roof", 1), retracted(reply_by("bo")))) == rule
+  expect broken_by(other, db => db.replies.put(("roof", 1), edited(reply_by("bo")))) == rule
 }
 
-test "a reply keeps its wording and author, and a retraction is final" {
-  rule = "a reply keeps its wording and author, and a retraction is final"
+test "a reply keeps its author and every text that it has had, and a retraction is final" {
+  rule = "a reply keeps its author and every text that it has had, and a retraction is final"
   expect broken_by("bo", db => db.replies.put(("roof", 1), reply_by("bo", "Burn it."))) == rule
   expect broken_by("bo", db => db.replies.remove(("roof", 1))) == rule
   expect broken_by("cy", db => db.replies.put(("roof", 2), reply_by("cy"))) == rule
@@ -84,6 +91,39 @@ test "a reply keeps its wording and author, and a retraction is final" {
   var handed_over = sample_state()
   handed_over.replies.put(("roof", 1), reply_by("cy"))
   expect not rules.replies_stay_as_written(sample_state(), handed_over)
+}
+
+test "an edit adds one version, and leaves the earlier ones as they were" {
+  rule = "a reply keeps its author and every text that it has had, and a retraction is final"
+  var before = sample_state()
+  once = edited(reply_by("bo"))
+  before.replies.put(("roof", 1), once)
+  twice = edited(once, text: "Go.")
+  expect broken_from(before, "bo", :member, db => db.replies.put(("roof", 1), twice)) is none
+  for unfit in [
+    reply_by("bo"),
+    edited(twice),
+    edited(edited(reply_by("bo", "Burn it. Wait. Push it."))),
+    edited(edited(reply_by("bo"), text: "Burn it. Wait.")),
+    Reply { ..twice, revisions: once.revisions },
+    Reply { ..twice, revisions: once.revisions + once.revisions },
+  ] {
+    expect broken_from(before, "bo", :member, db => db.replies.put(("roof", 1), unfit)) == rule
+  }
+
+  expect broken_by("bo", db => db.replies.put(("roof", 3), once)) == rule
+}
+
+test "a reply is only edited in its first 24 hours, up to three times, and until it's retracted" {
+  rule = "a reply is only edited in its first 24 hours, up to three times, and until it's retracted"
+  (age, edits, is_retracted) = (each(24h - 1ms, 24h), each(0, 2, 3), each(false, true))
+  var reply = Reply { ..reply_by("bo"), posted_at: Moment.epoch() - age }, before = sample_state()
+  for _ in 0..edits { reply = edited(reply) }
+  if is_retracted { reply = retracted(reply) }
+  before.replies.put(("roof", 1), reply)
+  refusal: Text? = if age < 24h and edits < 3 and not is_retracted { none } else { rule }
+  expect broken_from(before, "bo", each(Role.all), db => db.replies.put(("roof", 1), edited(reply)))
+    == refusal
 }
 
 test "a question that has replies stays" {

@@ -2,25 +2,31 @@
 import calls
 import server/backend { Tx, User }
 import ../share/pages
-import ../share/sentences { Sentence }
+import ../share/sentences
 import ./access
 import ./account { Member }
 import ./allowance
 import ./answers { Procedure }
 import ./complaints
+import ./edits
 import ./following
 import ./forum { Problem, Reason, Reply, ReplyText, Retraction, Source }
 import ./roles { Role }
 import ./state { State }
 import ./telling
+import ./versions { Piece }
 
 pub data Post {
   key number: Int,
   author: Member,
   posted_at: Moment,
-  sentences: List<Sentence>,
+  version: Int,  // how many times it has been edited
+  sentences: List<Piece>,
   retraction: Retraction?,
   may_retract: Bool,
+
+  // The page compares this with the time. If `get` took that, every open thread would poll.
+  may_edit_until: Moment?,
 }
 
 pub type Posts = List<Post>
@@ -58,9 +64,11 @@ export query get(user: User, db: State, id: Text, showing: Int = 1) -> Thread {
       number,
       author: account.member(db, reply.author_id),
       posted_at: reply.posted_at,
-      sentences: reply.sentences,
+      version: versions.latest(reply),
+      sentences: versions.pieces_of(reply, versions.latest(reply)),
       retraction: reply.retraction,
       may_retract: access.is_author(user, reply) and reply.retraction is none,
+      may_edit_until: edits.deadline(user, reply),
     }),
   }
 }
@@ -70,11 +78,12 @@ fn page_with(db: State, id: Str, wanted: Int) -> List<(Int, Reply)> {
   var page = List<(Int, Reply)>(), sentence_count = 0
   for row in db.replies.all().under(id) {
     (number, reply) = (row.key().1, row.value())
-    sentence_count += reply.sentences.size
+    size = versions.sentences_of(reply, versions.latest(reply)).size
+    sentence_count += size
     if page.size == pages.max_replies or sentence_count > pages.max_sentences {
       if number > wanted { break }
       page.clear()
-      sentence_count = reply.sentences.size
+      sentence_count = size
     }
 
     page.push((number, reply))
@@ -115,7 +124,8 @@ export mutation reply(user: User, edit db: State, edit tx: Tx, id: Text, text: R
   number
 }
 
-// A reply's wording can't have changed since its author saw it, so this needs no `Seen`.
+// This takes back every version of the reply, and only its author can add one, so it needs no
+// `Seen`.
 export mutation retract(
   user: User,
   edit db: State,
@@ -133,7 +143,7 @@ export mutation retract(
 
   claim db.replies.differs_only_at(old db.replies, (id, number))
 
-  var own = access.own_reply(db, user, id, number)
+  var own = access.own_reply(db, user, id, number, "retract")
   if own.retraction is not none { fail calls.invalid("You've already retracted this reply.") }
   own.retraction = Retraction { reason, retracted_at: tx.now }
   db.replies.put((id, number), own)

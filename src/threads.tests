@@ -150,7 +150,7 @@ test "each reply of a long thread is on just one page, which its number leads to
   })
 
   for index, length in lengths + List.filled(each(0, 201), 1) {
-    pieces = List.filled(length, Sentence { lead: " ", words: "Go!" })
+    pieces = List.filled(length, sentences.Sentence { lead: " ", words: "Go!" })
     db.replies.insert(("roof", index + 1), Reply {
       author_id: "bo",
       posted_at: Moment.epoch(),

@@ -15,9 +15,9 @@ pub view CaseCard(case: Case) {
       <div>
         <h3>"As {@about.author.name} wrote it"</h3>
         <p class="prose">
-          for index, piece in case.reply key index {
+          for piece in case.reply {
             {piece.lead}
-            <span class="sentence" class.used={index == @about.source.sentence}>{piece.words}</span>
+            <span class="sentence" class.used={piece.index == @about.source.sentence}>{piece.words}</span>
           }
         </p>
       </div>

@@ -44,9 +44,9 @@ pub view PostCard(thread: Thread, post: Post, sentence: view(Source, Text)) {
       </Notice>
     }
     <p class="prose">
-      for index, piece in post.sentences key index {
+      for piece in post.sentences {
         {piece.lead}
-        sentence(Source { reply: post.number, sentence: index }, piece.words)
+        sentence(Source { reply: post.number, sentence: piece.index }, piece.words)
       }
     </p>
     if @is_retracting {

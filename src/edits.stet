@@ -1,0 +1,54 @@
+// Editing a reply. It's no news, so this doesn't call telling.stet.
+import calls
+import unicode
+import server/backend { Tx, User }
+import ../share/sentences
+import ./access
+import ./forum { Reply, ReplyText }
+import ./state { State }
+import ./versions
+
+const max_edits = 3
+const time_to_edit = 24h
+
+// When it will be too late for this user to edit the reply, or none if they never may.
+pub fn deadline(user: User, reply: Reply) -> Moment? {
+  if not access.is_author(user, reply) or lasting_refusal(reply) is not none { return none }
+  reply.posted_at + time_to_edit
+}
+
+fn lasting_refusal(reply: Reply) -> Str? {
+  if reply.retraction is not none { return "You've retracted this reply, so it can't be edited." }
+  if reply.revisions.size >= max_edits { return "A reply can only be edited three times." }
+  none
+}
+
+// `version` is the one that the form was opened with. A `calls.Edit` compares texts, so it would
+// miss an edit that has been undone.
+export mutation save(
+  user: User,
+  edit db: State,
+  edit tx: Tx,
+  id: Text,
+  number: Int,
+  version: Int,
+  text: ReplyText,
+) {
+  var own = access.own_reply(db, user, id, number, "edit")
+  if lasting_refusal(own) is some(reason) { fail calls.invalid(reason) }
+  if tx.now - own.posted_at >= time_to_edit {
+    fail calls.invalid("A reply can only be edited in its first 24 hours.")
+  }
+
+  if version != versions.latest(own) {
+    fail calls.invalid(
+      "This reply has been edited since you opened the form. "
+        + "To edit it as it is now, press Cancel and then Edit."
+    )
+  }
+
+  // This compares texts and not pieces, since the reply may have been cut by an older rule.
+  if unicode.trim(text) == versions.latest_text(own) { return }
+  versions.add(edit own, sentences.split(text))
+  db.replies.put((id, number), own)
+}

@@ -1,0 +1,65 @@
+// The texts that a reply has had. Version 0 is the one that was posted, and each edit adds the
+// next.
+import ../share/sentences { Sentence }
+import ./forum { Reply, Revision }
+
+// One sentence of a version. `index` is what a Source calls it, which needn't be its position.
+pub data Piece { key index: Int, lead: Text, words: Text }
+
+pub fn latest(reply: Reply) -> Int { reply.revisions.size }
+
+fn start_of(reply: Reply, version: Int) -> Int {
+  if version == 0 { 0 } else { reply.revisions[version - 1].start }
+}
+
+pub fn sentences_of(reply: Reply, version: Int) -> [Sentence] {
+  end = reply.revisions.get(version)?.start else reply.sentences.size
+  reply.sentences[start_of(reply, version)..end]
+}
+
+pub fn pieces_of(reply: Reply, version: Int) -> List<Piece> {
+  written = sentences_of(reply, version)
+  List.filled_by(written.size, at => Piece {
+    index: if version == 0 { at } else { reply.revisions[version - 1].indexes[at] },
+    lead: written[at].lead,
+    words: written[at].words,
+  })
+}
+
+pub fn has(reply: Reply, version: Int, index: Int) -> Bool {
+  if version > 0 { return reply.revisions[version - 1].indexes.has(index) }
+  0 <= index < sentences_of(reply, 0).size
+}
+
+pub fn last_with(reply: Reply, index: Int) -> Int {
+  for version in reverse 0..=latest(reply) {
+    if has(reply, version, index) { return version }
+  }
+
+  panic("a sentence stays in the version that it was picked from")
+}
+
+pub fn latest_text(reply: Reply) -> Text {
+  sentences_of(reply, latest(reply)).map(sentence => sentence.lead + sentence.words).join("")
+}
+
+// A sentence that any earlier version had keeps its index. So an edit can't get it into an answer
+// twice, or shake off its ruling.
+pub fn add(edit reply: Reply, written: [Sentence]) {
+  reply.revisions.push(Revision { start: reply.sentences.size, indexes: [] })
+  reply.sentences.extend(written)
+
+  // By the words, and which of its version's copies of them it is.
+  var firsts = Map<(Text, Int), Int>(), indexes = List<Int>()
+  for version in 0..=latest(reply) {
+    var copies = Map<Text, Int>()
+    indexes.clear()
+    for at, sentence in sentences_of(reply, version) {
+      copies.get_or_insert(sentence.words, 0) += 1
+      key = (sentence.words, copies.get(sentence.words) else panic("it was just counted"))
+      indexes.push(firsts.get_or_insert(key, start_of(reply, version) + at))
+    }
+  }
+
+  reply.revisions[latest(reply) - 1].indexes = indexes
+}
