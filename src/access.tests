@@ -69,6 +69,23 @@ test "nobody else can tell what's in a draft, or that there is one" with scenari
   })
 }
 
+test "an author can't tell by editing that their sentence is in a draft or a complaint"
+    with scenarios {
+  set_time_limit(5m)
+  two_worlds.run(play, worlds => {
+    (id, ann, bo, cy) = samples.solved_thread()
+    samples.replied(bo, id)
+    show_rare_writes(id, ann, bo)
+    _ = worlds.secretly(owner: ann, outsiders: [bo], () => {
+      cy.send(samples.complaining(id, 1, 2))
+      ann.post_call(samples.pick(id, 3, 0))
+    })
+
+    for number in [1, 3] { bo.send(samples.editing(bo, id, number, "Try that.")) }
+    probe([bo], id)
+  })
+}
+
 test "the asker and other members can't tell that someone has complained" with scenarios {
   set_time_limit(5m)
   two_worlds.run(play, worlds => {

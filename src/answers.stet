@@ -50,7 +50,8 @@ export mutation publish(
   claim if succeeds { is_published_as(db, id, user.id, seen.value) }
   claim db.answers.differs_only_at(old db.answers, id)
 
-  // It's accepted if the asker has seen their draft as it is, and no step is retracted or struck.
+  // It's accepted if the asker has seen their draft as it is, and no step is retracted, struck or
+  // edited out.
   claim if db.questions.row(id)?.asker_id == some(user.id)
       and is_ready(old db, id, user.id, seen.value) {
     succeeds
@@ -78,6 +79,7 @@ spec fn is_ready(db: State, id: Str, asker_id: Str, seen: [ShownStep]) -> Bool {
   seen == steps.show_all(db, id, asker_id, draft)
     and seen.size > 0
     and seen.all(step => step.retraction is none and step.ruling?.is_struck != some(true))
+    and seen.all(step => not step.is_edited_out)
 }
 
 // A step that's already published may stay, with its warning, until the asker has a better one.

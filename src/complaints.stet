@@ -11,9 +11,17 @@ import ./roles { Role }
 import ./saved_rows
 import ./state { State }
 import ./steps
+import ./versions
 
 // The sentence that a complaint is about.
-pub data Quotation { question_id: Text, title: Text, source: Source, words: Text, author: Member }
+pub data Quotation {
+  question_id: Text,
+  title: Text,
+  source: Source,
+  words: Text,
+  author: Member,
+  is_edited_out: Bool = false,
+}
 
 pub fn Quotation.key(self) -> SentenceKey { @source.key(@question_id) }
 
@@ -26,6 +34,7 @@ pub fn quotation(db: State, sentence: SentenceKey) -> Quotation {
     source,
     words,
     author: account.member(db, reply.author_id),
+    is_edited_out: versions.is_edited_out(reply, source.sentence),
   }
 }
 

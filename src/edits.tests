@@ -1,4 +1,5 @@
 import tasks
+import test_tabs { css }
 import server/backend { fake_user }
 import server/saved_state { fake_tx }
 import server/scenarios { TestClient, anonymous, checkpoint, kill, start, wait }
@@ -7,8 +8,11 @@ import ./main { play }
 import ./news { news_of }
 import ./news_mail { mail_counts }
 import ./people { invited }
-import ./samples { editing, replied, slip_thread }
+import ./samples {
+  complaining, deciding, editing, pick, publishing, removing, replied, slip_thread,
+}
 import ./threads
+import ./workbench
 
 with scenarios
 
@@ -135,5 +139,112 @@ test "an edit neither uses up the day's replies nor needs one" {
     expect replied(bo, id) fails e and e.message.starts_with("You can post up to 50 replies")
     bo.send(editing(bo, id, 1, "Oil the rails."))
     expect texts_in(bo, id)[0] == "Oil the rails."
+  })
+}
+
+// ## Sentences that have been borrowed
+
+const edited_out = "bo has since edited the reply. This sentence is no longer in it."
+
+// Ann has published both of Bo's sentences, and then Cy's.
+fn published_slips() -> (Text, TestClient, TestClient, TestClient) {
+  (id, ann, bo, cy) = slip_thread()
+  for call in [pick(id, 1, 0), pick(id, 1, 1), pick(id, 2, 0)] { ann.send(call) }
+  ann.send(publishing(ann, id))
+  (id, ann, bo, cy)
+}
+
+test "a published step keeps its words and credit, and warns if they're edited out" with test_tabs {
+  play(() => {
+    (id, ann, bo, cy) = published_slips()
+    bo.send(editing(bo, id, 1, "Wait a day. Tighten to 9 Nm. Soak the rials."))
+    restart()
+    tab = cy.open_tab("/questions/{id}")
+    expect tab.texts(css(".step-words"))
+      == ["Soak the rials.", "Tighten to 90 Nm.", "Pull the fuse."]
+    expect tab.texts(css(".percent")) == ["67%", "33%"]
+    expect tab.texts(css("#step-2 .notice")) == [edited_out] and tab.count(css(".notice")) == 1
+    expect tab.attribute(css("#step-2 a.source"), "href") == "#reply-1"
+    expect tab.attribute(css("#step-1 a.source"), "href") == "#sentence-1-0"
+    expect tab.texts(css("#sentence-1-0.used .words")) == ["Soak the rials."]
+    expect tab.count(css("#reply-1 .used")) == 1
+
+    news = bo.open_tab("/news")
+    expect news.attribute("Tighten to 90 Nm.", "href") == "/questions/{id}?reply=1#reply-1"
+    expect news.attribute("Soak the rials.", "href") == "/questions/{id}?reply=1#sentence-1-0"
+    news.click("Your threads")
+    expect news.texts(css(".quote")) == ["“Soak the rials.”", "“Tighten to 90 Nm.” Edited out"]
+
+    // It may stay through a revision, and a retraction still reaches it.
+    ann.send(removing(ann, id, 2))
+    ann.send(publishing(ann, id))
+    bo.send(Server.threads.retract(id, 1, "No."))
+    tab.reload()
+    expect tab.texts(css("#step-2 .notice")) == ["bo retracted this reply. No.", edited_out]
+    expect tab.count(css(".percent")) == 0
+  })
+}
+
+test "a sentence that's edited out can't be picked or newly published" with test_tabs {
+  play(() => {
+    (id, ann, bo, _) = slip_thread()
+    ann.send(pick(id, 1, 1))
+    old_screen = publishing(ann, id)
+    bo.send(editing(bo, id, 1, "Soak the rails. Tighten to 9 Nm."))
+    expect ann.send(old_screen) fails e and e.code == "changed_elsewhere"
+    expect ann.send(publishing(ann, id)) fails e
+      and e.message == "Step 1 can't be borrowed any more. Remove it, and then publish."
+    expect ann.send(pick(id, 1, 0)) fails e
+      and e.message == "Its author has edited that sentence out of their reply."
+
+    tab = ann.open_tab("/questions/{id}/workbench")
+    expect tab.texts(css(".draft :is(.step-words, .notice)")) == ["Tighten to 90 Nm.", edited_out]
+    tab.click("Remove step 1")
+    tab.click("Tighten to 9 Nm.")
+    tab.click("Publish answer")
+    expect tab.texts(css(".answer :is(.step-words, .notice)")) == ["Tighten to 9 Nm."]
+  })
+}
+
+test "a struck sentence stays struck, though it's moved, or taken out and put back" {
+  play(() => {
+    ((id, ann, bo, cy), (mo, _)) = (published_slips(), invited("mo", :moderator))
+    cy.send(complaining(id, 1, 1))
+    mo.send(deciding(mo, :struck, "Not alone."))
+    ann.send(removing(ann, id, 1))
+    ann.send(publishing(ann, id))
+    if each(false, true) { bo.send(editing(bo, id, 1, "Wait.")) }
+    bo.send(editing(bo, id, 1, "Tighten to 90 Nm. Soak the rials."))
+
+    pieces = ann.send(Server.threads.get(id)).posts[0].sentences
+    expect ann.send(pick(id, 1, pieces[0].index)) fails e
+      and e.message == "A moderator has struck that sentence."
+
+    // Nor can the other one get into the draft twice.
+    ann.send(pick(id, 1, pieces[1].index))
+    expect ann.send(Server.workbench.get(id)).progress is :published
+  })
+}
+
+test "a moderator sees a sentence in the last text that had it" with test_tabs {
+  play(() => {
+    ((id, _, bo, cy), (mo, _)) = (published_slips(), invited("mo", :moderator))
+    cy.send(complaining(id, 1, 1))
+    old_screen = deciding(mo, :dismissed, "It's fair.")
+    bo.send(editing(bo, id, 1, "Tighten to 90 Nm. Only on a lorry."))
+    expect mo.send(old_screen) fails e and e.code == "changed_elsewhere"
+    bo.send(editing(bo, id, 1, "Tighten to 9 Nm."))
+
+    tab = mo.open_tab("/moderation")
+    expect tab.texts(css(".contexts > :first-child > *"))
+      == ["As bo wrote it (edited)", "Tighten to 90 Nm. Only on a lorry."]
+    expect tab.texts(css(".contexts .used")) == ["Tighten to 90 Nm.", "Tighten to 90 Nm."]
+    expect tab.texts(css(".case > .notice")) == [edited_out]
+    expect tab.texts(css(".contexts .badge")) == ["Edited out", "Edited out"]
+
+    mo.send(deciding(mo, :struck, "Not alone."))
+    own = cy.open_tab("/complaints")
+    expect own.texts(css("blockquote p")) == ["Tighten to 90 Nm."]
+    expect own.attribute(css("blockquote a"), "href") == "/questions/{id}?reply=1#reply-1"
   })
 }

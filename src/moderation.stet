@@ -26,7 +26,8 @@ pub data Case {
   about: Quotation,
   asker: Member,
   objections: List<Objection>,
-  reply: List<Piece>,
+  reply: List<Piece>,  // the last version that had the sentence
+  is_edited: Bool = false,  // whether that isn't the one that was posted
   steps: List<Neighbor>,
   ruling: ShownRuling?,
 }
@@ -86,6 +87,7 @@ fn waiting_keys(db: State, sentence: SentenceKey) -> List<ComplaintKey> {
 fn case_about(db: State, user: User, sentence: SentenceKey) -> Case {
   (id, number, index) = sentence
   reply = access.reply(db, id, number)
+  version = versions.last_with(reply, index)
   asker_id = access.question(db, id).asker_id
   answer = answers.procedure(db, id)?.steps else []
   Case {
@@ -96,7 +98,8 @@ fn case_about(db: State, user: User, sentence: SentenceKey) -> Case {
       by = account.member(db, owner)
       Objection { id: key.id, by, reason: complaint.reason, made_at: complaint.made_at }
     }),
-    reply: versions.pieces_of(reply, versions.last_with(reply, index)),
+    reply: versions.pieces_of(reply, version),
+    is_edited: version > 0,
     steps: neighbors(answer, Source.at(sentence)),
     ruling: db.rulings.get(sentence).map(ruling => steps.show_ruling(db, ruling)),
   }

@@ -9,10 +9,11 @@ import ./news_mail
 import ./state { Replies, State }
 import ./steps { ShownRuling }
 import ./unread { AnswerChange, Item, Receipt }
+import ./versions
 
 pub data NewReplies { count: Int, first: Int }
 
-pub data Quote { key source: Source, words: Text }
+pub data Quote { key source: Source, words: Text, is_edited_out: Bool }
 
 pub type ShownEvent =
   | answer(AnswerChange)
@@ -136,8 +137,11 @@ fn retraction_of(db: State, id: Str, number: Int) -> (Text, Text) {
 }
 
 fn quote(replies: Replies, id: Str, source: Source) -> Quote {
-  words = replies.read((id, source.reply), reply => reply.sentences[source.sentence].words)
-  Quote { source, words: words else panic("a reply is never removed") }
+  replies.read((id, source.reply), reply => Quote {
+    source,
+    words: reply.sentences[source.sentence].words,
+    is_edited_out: versions.is_edited_out(reply, source.sentence),
+  }) else panic("a reply is never removed")
 }
 
 // Whatever has come since the receipt was made stays unread, so an old one does no harm.

@@ -135,8 +135,13 @@ pub fn new_steps_stand(before: State, after: State) -> Bool {
 fn stands(db: State, id: Str, source: Source) -> Bool {
   db.replies.get((id, source.reply)) is some(reply)
     and 0 <= source.sentence < reply.sentences.size
+    and is_in_latest_text(reply, source.sentence)
     and reply.retraction is none
     and db.rulings.get((id, source.reply, source.sentence))?.is_struck != true
+}
+
+pub fn is_in_latest_text(reply: Reply, index: Int) -> Bool {
+  reply.revisions.last().map(revision => revision.indexes.has(index)) else true
 }
 
 pub fn complaints_stay_as_made(before: State, after: State, user_id: Str) -> Bool {

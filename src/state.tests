@@ -477,6 +477,26 @@ test "an answer doesn't take in a sentence that's struck" {
   }) == rule
 }
 
+test "neither a draft nor an answer takes in a sentence that has been edited out" {
+  (step, is_fit) = each([
+    (borrowed(1, 0), true),  // It's published already.
+    (borrowed(1, 1), true),
+    (borrowed(1, 2), false),
+    (borrowed(1, 3), true),
+    (borrowed(1, 4), false),  // "Wait." is saved there again, but goes by its first index.
+  ])
+
+  var before = sample_state()
+  before.replies.put(("roof", 1), edited(reply_by("bo")))
+  rule = "a draft only takes in sentences that still stand, and none that's typed out"
+  expect broken_by_drafting(before, [step]) == if is_fit { none } else { some(rule) }
+
+  before.drafts.put("roof", Private("ann", DraftAnswer { steps: [step] }))
+  answer_rule = "an answer only takes in sentences that are in its thread, and still stand"
+  expect broken_from(before, "ann", :member, db => db.answers.put("roof", answer_of([step])))
+    == if is_fit { none } else { some(answer_rule) }
+}
+
 test "a question or a reply has the time that it was written" {
   rule = "a question or a reply has the time that it was written"
   at = Moment.epoch() + each(-24h, 1s)

@@ -2,7 +2,9 @@
 // sentence, so its wording, its author and its warning all come from the reply.
 import ./account { Member }
 import ./forum { Reply, Retraction, Ruling, Source, Step }
+import ./rules
 import ./state { State }
+import ./versions
 
 // `source` is none for a step that the asker added.
 pub data ShownStep {
@@ -12,6 +14,7 @@ pub data ShownStep {
   source: Source? = none,
   retraction: Retraction? = none,
   ruling: ShownRuling? = none,
+  is_edited_out: Bool = false,  // whether its author has since taken it out of their reply
 }
 
 pub fn ShownStep.is_struck(self) -> Bool { @ruling?.is_struck == true }
@@ -24,7 +27,7 @@ pub fn show_ruling(db: State, ruling: Ruling) -> ShownRuling {
 }
 
 // A borrowed step has its sentence's exact words and author, and carries a retraction or a ruling
-// just when there is one. An added step is under the asker's name, and can't pass for borrowed.
+// just when there is one. It says whether it has been edited out. An added step is under the asker's name, and can't pass for borrowed.
 spec fn is_faithful(db: State, id: Str, asker_id: Str, step: Step, shown: ShownStep) -> Bool {
   match step.content {
     :added(text) => shown.words == text
@@ -32,12 +35,14 @@ spec fn is_faithful(db: State, id: Str, asker_id: Str, step: Step, shown: ShownS
       and shown.source is none
       and shown.retraction is none
       and shown.ruling is none
+      and not shown.is_edited_out
     :borrowed(source) => db.replies.row((id, source.reply)) is some(reply)
       and reply.sentences.get(source.sentence)?.words == some(shown.words)
       and shown.author.id == reply.author_id
       and shown.author.name == (db.names.row(reply.author_id) else "")
       and shown.source == some(source)
       and shown.retraction == reply.retraction
+      and shown.is_edited_out != rules.is_in_latest_text(reply, source.sentence)
       and shown.ruling?.is_struck == db.rulings.row((id, source.reply, source.sentence))?.is_struck
       and shown.ruling?.note == db.rulings.row((id, source.reply, source.sentence))?.note
   }
@@ -75,6 +80,7 @@ pub fn show(db: State, id: Str, asker_id: Str, step: Step) -> ShownStep {
         source,
         retraction: reply.retraction,
         ruling: db.rulings.get(source.key(id)).map(ruling => show_ruling(db, ruling)),
+        is_edited_out: versions.is_edited_out(reply, source.sentence),
       }
     }
   }
@@ -83,7 +89,7 @@ pub fn show(db: State, id: Str, asker_id: Str, step: Step) -> ShownStep {
 // The reply and the words at a place that was checked when it was saved.
 pub fn look_up(db: State, id: Str, source: Source) -> (Reply, Text) {
   reply = db.replies.get((id, source.reply)) else panic("a reply is never removed")
-  sentence = reply.sentences.get(source.sentence) else panic("a reply is never reworded")
+  sentence = reply.sentences.get(source.sentence) else panic("an edit removes no sentence")
   (reply, sentence.words)
 }
 
@@ -92,6 +98,10 @@ pub fn borrowing_refusal(db: State, id: Str, source: Source) -> Str? {
   reply = db.replies.get((id, source.reply)) else return "There's no such reply."
   if reply.sentences.get(source.sentence) is none { return "There's no such sentence." }
   if reply.retraction is not none { return "Its author has retracted that reply." }
+  if versions.is_edited_out(reply, source.sentence) {
+    return "Its author has edited that sentence out of their reply."
+  }
+
   if is_struck(db, id, source) { return "A moderator has struck that sentence." }
   none
 }

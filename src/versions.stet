@@ -26,10 +26,12 @@ pub fn pieces_of(reply: Reply, version: Int) -> List<Piece> {
   })
 }
 
-pub fn has(reply: Reply, version: Int, index: Int) -> Bool {
+fn has(reply: Reply, version: Int, index: Int) -> Bool {
   if version > 0 { return reply.revisions[version - 1].indexes.has(index) }
   0 <= index < sentences_of(reply, 0).size
 }
+
+pub fn is_edited_out(reply: Reply, index: Int) -> Bool { not has(reply, latest(reply), index) }
 
 pub fn last_with(reply: Reply, index: Int) -> Int {
   for version in reverse 0..=latest(reply) {

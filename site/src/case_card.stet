@@ -4,7 +4,7 @@ import widgets/relative_time { RelativeTime }
 import widgets/toasts
 import ../../src/forum { Verdict }
 import ../../src/moderation { Case }
-import ./step_card { RulingNotice }
+import ./step_card { EditedOutNotice, RulingNotice }
 
 pub view CaseCard(case: Case) {
   live about = case.about
@@ -13,7 +13,7 @@ pub view CaseCard(case: Case) {
     <h2><a href="/questions/{@about.question_id}">{@about.title}</a></h2>
     <div class="contexts color-2">
       <div>
-        <h3>"As {@about.author.name} wrote it"</h3>
+        <h3>"As {@about.author.name} wrote it" if case.is_edited { " (edited)" }</h3>
         <p class="prose">
           for piece in case.reply {
             {piece.lead}
@@ -26,6 +26,7 @@ pub view CaseCard(case: Case) {
         <AnswerContext case={case}/>
       </div>
     </div>
+    if @about.is_edited_out { <EditedOutNotice author={@about.author.name}/> }
     if case.ruling is some(ruling) { <RulingNotice ruling={ruling}/> }
     for objection in case.objections {
       <div class="objection">
@@ -57,6 +58,7 @@ view AnswerContext(case: Case) {
             {step.words}
           </span>
           if step.retraction is not none { " " <span class="badge warning">"Retracted"</span> }
+          if step.is_edited_out { " " <span class="badge warning">"Edited out"</span> }
 
           // The case shows its own sentence's ruling further down.
           if step.ruling is some(ruling) and not neighbor.is_disputed {

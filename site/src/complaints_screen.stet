@@ -4,7 +4,7 @@ import widgets/relative_time { RelativeTime }
 import ../../src/complaints { Outcome, OwnComplaint, Quotation }
 import ../../src/forum { Verdict }
 import ./layout { Shell }
-import ./parts { Empty, Notice }
+import ./parts { Empty, Notice, anchor_of }
 
 view ComplaintsScreen() at "/complaints" in Shell {
   live mine = await Server.complaints.mine()
@@ -53,7 +53,7 @@ pub view Quoted(about: Quotation) {
     <p>{about.words}</p>
     <small class="muted">
       "{about.author.name}, in "
-      <a href="/questions/{about.question_id}?reply={@source.reply}#sentence-{@source.reply}-{@source.sentence}">
+      <a href="/questions/{about.question_id}?reply={@source.reply}#{anchor_of(@source, about.is_edited_out)}">
         {about.title}
       </a>
     </small>

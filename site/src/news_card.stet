@@ -3,7 +3,7 @@ import icons { Icon }
 import widgets/relative_time { RelativeTime }
 import ../../src/news { Quote, ShownItem, ThreadNews }
 import ./complaints_screen { OutcomeNotice, VerdictBadge }
-import ./parts { Notice }
+import ./parts { Notice, anchor_of }
 import ./step_card { RulingNotice }
 
 // `children` is the card's heading.
@@ -101,7 +101,7 @@ view Quoted(id: Str, quote: Quote) {
   live source = quote.source
 
   <blockquote>
-    <a href="/questions/{id}?reply={@source.reply}#sentence-{@source.reply}-{@source.sentence}">
+    <a href="/questions/{id}?reply={@source.reply}#{anchor_of(@source, quote.is_edited_out)}">
       {quote.words}
     </a>
   </blockquote>

@@ -3,7 +3,7 @@ import icons { Icon }
 import ../../src/forum { Source }
 import ../../src/steps { ShownRuling, ShownStep }
 import ../../src/threads { Thread }
-import ./parts { Notice, color_of, is_on_page }
+import ./parts { Notice, anchor_of, color_of, is_on_page }
 
 // `children` is for the buttons, which go beside the step's credit.
 pub view StepCard(thread: Thread, step: ShownStep, number: Int, children: view()) {
@@ -25,10 +25,11 @@ pub view StepCard(thread: Thread, step: ShownStep, number: Int, children: view()
           {retraction.reason}
         </Notice>
       }
+      if step.is_edited_out { <EditedOutNotice author={step.author.name}/> }
       if step.ruling is some(ruling) { <RulingNotice ruling={ruling}/> }
       <div class="row step-credit">
         if step.source is some(source) {
-          <a class="source" href={link_to(thread, source)}>
+          <a class="source" href={link_to(thread, source, step.is_edited_out)}>
             <Icon name={icons.quote}/>
             "{step.author.name}, reply #{source.reply}"
           </a>
@@ -41,10 +42,16 @@ pub view StepCard(thread: Thread, step: ShownStep, number: Int, children: view()
   </div>
 }
 
-fn link_to(thread: Thread, source: Source) -> Href {
-  Source { reply, sentence } = source
-  if is_on_page(thread, reply) { return "#sentence-{reply}-{sentence}" }
-  "?reply={reply}#sentence-{reply}-{sentence}"
+fn link_to(thread: Thread, source: Source, is_edited_out: Bool) -> Href {
+  anchor = anchor_of(source, is_edited_out)
+  if is_on_page(thread, source.reply) { return "#{anchor}" }
+  "?reply={source.reply}#{anchor}"
+}
+
+pub view EditedOutNotice(author: Str) {
+  <Notice class="warning" icon={icons.pencil} title="{author} has since edited the reply.">
+    "This sentence is no longer in it."
+  </Notice>
 }
 
 pub view RulingNotice(ruling: ShownRuling) {
