@@ -4,7 +4,7 @@ import unicode
 import server/backend { Tx, User }
 import ../share/sentences
 import ./access
-import ./forum { Reply, ReplyText }
+import ./forum { Reply, ReplyText, Turn }
 import ./state { State }
 import ./versions
 
@@ -49,6 +49,16 @@ export mutation save(
 
   // This compares texts and not pieces, since the reply may have been cut by an older rule.
   if unicode.trim(text) == versions.latest_text(own) { return }
-  versions.add(edit own, sentences.split(text))
+  versions.add(edit own, sentences.split(text), next_turn(db, id))
   db.replies.put((id, number), own)
+}
+
+// A thread may be too long to copy, so this reads just the turns.
+fn next_turn(db: State, id: Str) -> Turn {
+  turns = db.replies.all().under(id).keys().flat_map(key => {
+    db.replies.read(key, reply => versions.turns(reply, key.1)) else panic("it was just found")
+  })
+
+  (number, edits) = turns.max() else panic("the thread has the reply that's being edited")
+  (number, edits + 1)
 }

@@ -4,6 +4,7 @@ import server/backend { fake_user }
 import server/saved_state { fake_tx }
 import server/scenarios { TestClient, anonymous, checkpoint, kill, start, wait }
 import ../share/sentences { Sentence }
+import ./forum { Question, Source }
 import ./main { play }
 import ./news { news_of }
 import ./news_mail { mail_counts }
@@ -247,4 +248,65 @@ test "a moderator sees a sentence in the last text that had it" with test_tabs {
     expect own.texts(css("blockquote p")) == ["Tighten to 90 Nm."]
     expect own.attribute(css("blockquote a"), "href") == "/questions/{id}?reply=1#reply-1"
   })
+}
+
+// ## Whose words a step is
+
+test "the asker can't type out a helper's sentence from before or after an edit" {
+  play(() => {
+    (id, ann, bo, _) = slip_thread()
+    bo.send(editing(bo, id, 1, "Tighten to 9 Nm."))
+    for text in ["Tighten to 90 Nm.", "Tighten to 9 Nm."] {
+      expect ann.send(Server.workbench.add(id, text)) fails e
+        and e.message.starts_with("bo wrote that.")
+    }
+  })
+}
+
+table Writer | id: Str {
+  asker      | "ann"
+  helper     | "bo"
+}
+
+table Advice | words: Str {
+  dry        | "Dry it."
+  oil        | "Oil it."
+  push       | "Push it."
+}
+
+// Each is a writer, the reply that they edit if they can, and their text. Otherwise they post it.
+type Writings = List<(Writer, u8, Advice)> where it.size <= 12
+
+test "the asker's sentence is theirs just if they wrote it first, by posting or by editing" (
+  writings: Writings,
+) {
+  // It all happens at the same moment.
+  var db = State {}, history = List<(Writer, Int, Advice)>()
+  question = Question { asker_id: "ann", asked_at: Moment.epoch(), problem: samples.sunroof() }
+  db.questions.insert("roof", question)
+  for (writer, choice, advice) in writings {
+    var tx = fake_tx(writer.id, Moment.epoch()), number = Int(choice) % 4
+    user = fake_user(writer.id)
+    text = ReplyText.of(advice.words) else never
+    if db.replies.get(("roof", number)) is some(reply) and deadline(user, reply) is not none {
+      save(user, edit db, edit tx, "roof", number, reply.revisions.size, text)
+    } else {
+      number = threads.reply(user, edit db, edit tx, "roof", text)
+    }
+
+    history.push((writer, number, advice))
+  }
+
+  for post in threads.get(fake_user("ann"), db, "roof").posts {
+    if post.author.id != "ann" { continue }
+    piece = post.sentences[0]
+    first = history.find_where(it => it.1 == post.number and it.2.words == piece.words) else never
+    var after = copy db, tx = fake_tx("ann", Moment.epoch()), is_refused = false
+    source = Source { reply: post.number, sentence: piece.index }
+    workbench.borrow(fake_user("ann"), edit after, edit tx, "roof", source) catch _ {
+      is_refused = true
+    }
+
+    expect is_refused == history[..first].any(it => it.0 is :helper and it.2.words == piece.words)
+  }
 }

@@ -31,9 +31,13 @@ pub type Reason = Text
 
 pub data Retraction { reason: Reason, retracted_at: Moment }
 
+// Puts all of a thread's writing in order, which times can't, since they may tie. A reply is posted
+// at (its number, 0), and the edits between that and the next reply count on from there.
+pub type Turn = (Int, Int)
+
 // One edit of a reply. Its text is the reply's sentences from `start` up to the next edit's. Each of
 // those goes by the index that's given here, which is where the reply first had that sentence.
-pub data Revision { start: Int, indexes: List<Int> }
+pub data Revision { start: Int, indexes: List<Int>, turn: Turn }
 
 // The sentences are saved as they were first cut, and an edit only adds its own after them. So
 // neither a better splitter nor an edit can change any step. versions.stet picks out each text.

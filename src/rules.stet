@@ -2,10 +2,11 @@
 // state.tests breaks each one on purpose.
 import server/private_rows { Private }
 import ./copying
-import ./forum { Complaint, ComplaintKey, Decision, Reply, Ruling, SentenceKey, Source, Step }
+import ./forum { Complaint, ComplaintKey, Decision, Reply, Ruling, SentenceKey, Source, Step, Turn }
 import ./roles { Role }
 import ./saved_rows
 import ./state { State }
+import ./versions
 
 pub fn only_asker_changes_question(before: State, after: State, user_id: Str) -> Bool {
   after.questions.all_old_rows(before.questions, question => question.asker_id == user_id)
@@ -79,34 +80,46 @@ fn is_repeated(db: State, id: Str, asker_id: Str, source: Source) -> Bool {
   db.replies.get((id, source.reply)) is some(reply)
     and reply.author_id == asker_id
     and reply.sentences.get(source.sentence) is some(sentence)
-    and is_typed_out(db, id, asker_id, sentence.words, source.reply)
+    and is_typed_out(db, id, asker_id, sentence.words, versions.first_written(reply, source.reply, source.sentence))
 }
 
 fn has_like(steps: [Step], step: Step) -> Bool { steps.any(other => other.content == step.content) }
 
-// With `before`, only the replies that have a lower number count.
-pub spec fn is_helpers_text(db: State, id: Str, asker_id: Str, text: Str, before: Int?) -> Bool {
+// Every version of a reply counts. With `before`, only those that were written earlier do.
+pub spec fn is_helpers_text(db: State, id: Str, asker_id: Str, text: Str, before: Turn?) -> Bool {
   any key: (Text, Int) {
     key.0 == id
-      and is_earlier(key.1, before)
+      and is_earlier((key.1, 0), before)
       and db.replies.row(key) is some(reply)
       and reply.author_id != asker_id
-      and copying.is_passage(text, reply.sentences)
+      and any version, turn in versions.turns(reply, key.1) {
+        is_earlier(turn, before) and copying.is_passage(text, versions.sentences_of(reply, version))
+      }
   }
 }
 
-fn is_typed_out(db: State, id: Str, asker_id: Str, text: Str, before: Int?) -> Bool {
+fn is_typed_out(db: State, id: Str, asker_id: Str, text: Str, before: Turn?) -> Bool {
   claim result == is_helpers_text(db, id, asker_id, text, before)
 
   db.replies.all().under(id).keys().any(key => {
-    is_earlier(key.1, before)
+    is_earlier((key.1, 0), before)
       and db.replies.get(key) is some(reply)
       and reply.author_id != asker_id
-      and copying.is_passage(text, reply.sentences)
+      and has_had(reply, key.1, text, before)
   })
 }
 
-fn is_earlier(number: Int, before: Int?) -> Bool { before.map(limit => number < limit) else true }
+fn has_had(reply: Reply, number: Int, text: Str, before: Turn?) -> Bool {
+  for version, turn in versions.turns(reply, number) {
+    if is_earlier(turn, before) and copying.is_passage(text, versions.sentences_of(reply, version)) {
+      return true
+    }
+  }
+
+  false
+}
+
+fn is_earlier(turn: Turn, before: Turn?) -> Bool { before.map(limit => turn < limit) else true }
 
 pub fn only_asker_changes_answer(before: State, after: State, user_id: Str) -> Bool {
   after.answers.all_changes(before.answers, (id, _, _) => {

@@ -3,7 +3,7 @@
 // cover for it.
 import unicode
 import ../share/sentences
-import ./forum { Decision, Retraction, Source, Step, StepText, Steps }
+import ./forum { Decision, Retraction, Source, Step, StepText, Steps, Turn }
 import ./samples
 import ./unread { Event, News }
 import ./versions
@@ -33,8 +33,8 @@ fn retracted(reply: Reply, reason: Str = "It was wrong.") -> Reply {
   Reply { ..reply, retraction: Retraction { reason, retracted_at: Moment.epoch() } }
 }
 
-fn edited(take reply: Reply, text: Str = "Oil it. Wait.") -> Reply {
-  versions.add(edit reply, sentences.split(text))
+fn edited(take reply: Reply, text: Str = "Oil it. Wait.", turn: Turn = (2, 1)) -> Reply {
+  versions.add(edit reply, sentences.split(text), turn)
   reply
 }
 
@@ -178,6 +178,24 @@ test "a draft only takes in sentences that still stand, and none that's typed ou
 
   // What's already in the draft or the answer may stay.
   expect broken_by_drafting(drafted([added("Wait.")]), [borrowed(2, 0), added("Wait.")]) is none
+}
+
+test "a helper's words count in every version of their reply, from when they were written" {
+  rule = "a draft only takes in sentences that still stand, and none that's typed out"
+  var before = sample_state()
+  before.replies.put(("roof", 1), edited(reply_by("bo"), text: "Oil it. Dry it.", turn: (3, 2)))
+  for text in ["Push it.", "Oil it. Dry it."] {
+    expect broken_by_drafting(before, [added(text)]) == rule
+  }
+
+  // No version had these two in a row.
+  expect broken_by_drafting(before, [added("Push it. Oil it.")]) is none
+
+  (turn, refusal) = each<(Turn, Text?)>(((3, 1), none), ((3, 3), rule))
+  own = edited(reply_by("ann", "Oil it."), text: "Oil it. Dry it.", turn: turn)
+  before.replies.put(("roof", 3), own)
+  expect broken_by_drafting(before, [borrowed(3, 0)]) is none
+  expect broken_by_drafting(before, [borrowed(3, 2)]) == refusal
 }
 
 table Lead | text: Str {

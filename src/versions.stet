@@ -1,7 +1,7 @@
 // The texts that a reply has had. Version 0 is the one that was posted, and each edit adds the
 // next.
 import ../share/sentences { Sentence }
-import ./forum { Reply, Revision }
+import ./forum { Reply, Revision, Turn }
 
 // One sentence of a version. `index` is what a Source calls it, which needn't be its position.
 pub data Piece { key index: Int, lead: Text, words: Text }
@@ -41,14 +41,24 @@ pub fn last_with(reply: Reply, index: Int) -> Int {
   panic("a sentence stays in the version that it was picked from")
 }
 
+// The turn of each version. `number` is the reply's.
+pub fn turns(reply: Reply, number: Int) -> List<Turn> {
+  [(number, 0)] + reply.revisions.map(revision => revision.turn)
+}
+
+// The turn of the version that first had this sentence.
+pub fn first_written(reply: Reply, number: Int, index: Int) -> Turn {
+  reply.revisions.last_where(revision => revision.start <= index)?.turn else (number, 0)
+}
+
 pub fn latest_text(reply: Reply) -> Text {
   sentences_of(reply, latest(reply)).map(sentence => sentence.lead + sentence.words).join("")
 }
 
 // A sentence that any earlier version had keeps its index. So an edit can't get it into an answer
 // twice, or shake off its ruling.
-pub fn add(edit reply: Reply, written: [Sentence]) {
-  reply.revisions.push(Revision { start: reply.sentences.size, indexes: [] })
+pub fn add(edit reply: Reply, written: [Sentence], turn: Turn) {
+  reply.revisions.push(Revision { start: reply.sentences.size, indexes: [], turn })
   reply.sentences.extend(written)
 
   // By the words, and which of its version's copies of them it is.

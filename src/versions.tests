@@ -18,7 +18,7 @@ test "a sentence keeps its index through any edits, and no other ever gets it" (
     sentences: sentences.split(typed[0]),
   }
 
-  for text in typed[1..] { add(edit reply, sentences.split(text)) }
+  for count, text in typed[1..] { add(edit reply, sentences.split(text), (1, count + 1)) }
   expect latest_text(reply) == typed[typed.size - 1]
 
   var known = List<Piece>()
@@ -31,6 +31,7 @@ test "a sentence keeps its index through any edits, and no other ever gets it" (
         expect piece.index == same.index
       } else {
         expect not known.any(other => other.index == piece.index)
+        expect first_written(reply, 1, piece.index) == (1, version)
         known.push(piece)
       }
 

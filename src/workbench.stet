@@ -7,11 +7,12 @@ import ./access
 import ./account
 import ./copying
 import ./credit { Share }
-import ./forum { Content, DraftAnswer, Source, Step, StepText, Steps, max_steps }
+import ./forum { Content, DraftAnswer, Reply, Source, Step, StepText, Steps, Turn, max_steps }
 import ./rules
 import ./saved_rows
 import ./state { State }
 import ./steps { ShownStep }
+import ./versions
 
 // How the draft compares with the published answer.
 pub type Progress = unpublished | revised | published
@@ -48,7 +49,11 @@ export mutation borrow(user: User, edit db: State, edit tx: Tx, id: Text, source
   if draft.any(step => step.source() == source) { return }
   if steps.borrowing_refusal(db, id, source) is some(reason) { fail calls.invalid(reason) }
   (reply, words) = steps.look_up(db, id, source)
-  if access.is_author(user, reply) { check_not_copied(db, user, id, words, before: source.reply) }
+  if access.is_author(user, reply) {
+    written = versions.first_written(reply, source.reply, source.sentence)
+    check_not_copied(db, user, id, words, before: written)
+  }
+
   save(edit db, user, id, draft + [Step { id: tx.new_id(), content: :borrowed(source) }])
 }
 
@@ -127,19 +132,30 @@ fn save(edit db: State, user: User, id: Str, draft: List<Step>) {
 }
 
 // Typing out a helper's sentence would lose them their credit, and lose the reader any warning.
-// With `before`, it only looks at the replies that came before that one.
-fn check_not_copied(db: State, user: User, id: Str, text: Str, before: Int? = none) {
+// With `before`, it only looks at what was written before that turn.
+fn check_not_copied(db: State, user: User, id: Str, text: Str, before: Turn? = none) {
   claim fails == rules.is_helpers_text(db, id, user.id, text, before)
 
   // A thread may be too long to copy, so this gets one reply at a time.
   key = db.replies.all().under(id).keys().first_where(other => {
-    not (before is some(number) and other.1 >= number)
+    is_before((other.1, 0), before)
       and db.replies.get(other) is some(written)
       and not access.is_author(user, written)
-      and copying.is_passage(text, written.sentences)
+      and has_said(written, other.1, text, before)
   }) else return
 
   reply = db.replies.get(key) else panic("it was just found")
   author = account.name_of(db, reply.author_id)
   fail calls.invalid("{author} wrote that. Pick it from their reply, or use your own words.")
 }
+
+fn has_said(reply: Reply, number: Int, text: Str, before: Turn?) -> Bool {
+  for version, turn in versions.turns(reply, number) {
+    if not is_before(turn, before) { continue }
+    if copying.is_passage(text, versions.sentences_of(reply, version)) { return true }
+  }
+
+  false
+}
+
+fn is_before(turn: Turn, limit: Turn?) -> Bool { not (limit is some(end) and turn >= end) }
