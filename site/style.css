@@ -60,6 +60,7 @@ textarea.tall { min-height: 9rem }
 .post { display: grid; gap: 0.6rem; padding: 0.9rem 1.25rem 1.1rem; border: 1px solid var(--border); border-radius: var(--radius); background: var(--card); scroll-margin-block: 6rem }
 .post > header { --gap: 0.6rem; margin: 0; font-size: 0.9rem }
 .post > p, .step-body > p { margin: 0 }
+.post > .edit-form { max-width: none; margin: 0; padding-block-start: 0.9rem; border-block-start: 1px solid var(--border) }
 .post.retracted { border-style: dashed; background: none }
 .post.retracted .prose { color: var(--muted-foreground) }
 .notice { display: flex; max-width: none; gap: 0.5rem; padding: 0.5rem 0.75rem; border-radius: 6px; background: var(--secondary); font-size: 0.9rem; overflow-wrap: anywhere }
@@ -226,7 +227,7 @@ fieldset[name=code] { display: contents }
 
 /* On paper, an answered thread is a sheet for the workshop: the job, the steps and their warnings. */
 @media print {
-  .news, .answer ~ .thread, .reply-form, .complain, .question :is(button, .button), .answer > header > .end { display: none }
+  .news, .answer ~ .thread, .reply-form, .edit-form, .complain, .question :is(button, .button), .answer > header > .end { display: none }
   .flow > .answer { grid-template-columns: minmax(0, 1fr) }
   .steps > li, .credit { break-inside: avoid }
   .notice { border: 1px solid }

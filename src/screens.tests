@@ -3,7 +3,7 @@ import test_tabs { css, open_tab }
 import server/scenarios
 import ./main { play }
 import ./people { invited }
-import ./samples { asked, complaining, pick, publishing, replied, solved_thread }
+import ./samples { asked, complaining, editing, pick, publishing, replied, solved_thread }
 import ./threads
 import ./account { joined }
 
@@ -40,6 +40,17 @@ test "every screen fits a phone, even with a very long word" with test_tabs {
         expect not tab.overflows_horizontally(css("main"))
       }
     }
+  })
+}
+
+test "an edited reply and its open form fit a phone" with test_tabs {
+  play(() => {
+    (id, _, bo, _) = solved_thread()
+    bo.send(editing(bo, id, 1, "Schiebedachführungsschiene".repeat(8)))
+    tab = bo.open_tab("/questions/{id}")
+    tab.resize(320, 740)
+    tab.click("Edit reply 1")
+    expect not tab.overflows_horizontally(css("main"))
   })
 }
 

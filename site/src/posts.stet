@@ -1,14 +1,17 @@
 // One reply in a thread.
 import avatar { Avatar }
 import icons
+import tab
 import widgets/dialog
 import widgets/relative_time { RelativeTime }
 import ../../src/forum { Source }
 import ../../src/threads { Post, Thread }
 import ./parts { MemberLink, Notice, color_of }
+import ./reply_form { EditForm }
 
 // `sentence` draws one sentence, given its place and its words.
 pub view PostCard(thread: Thread, post: Post, sentence: view(Source, Text)) {
+  var is_editing = false
   var is_retracting = false
 
   <article
@@ -23,7 +26,11 @@ pub view PostCard(thread: Thread, post: Post, sentence: view(Source, Text)) {
         <span class="badge">"Asker"</span>
       }
       <RelativeTime class="muted" at={post.posted_at} is_past={true}/>
+      if post.version > 0 { <span class="muted">"(edited)"</span> }
       <a class="end muted" href="#reply-{post.number}">"#{post.number}"</a>
+      if post.may_edit_until is some(deadline) {
+        <EditButton number={post.number} deadline={deadline} on.press={@is_editing = true}/>
+      }
       if post.may_retract {
         <button
           class="ghost small"
@@ -49,10 +56,29 @@ pub view PostCard(thread: Thread, post: Post, sentence: view(Source, Text)) {
         sentence(Source { reply: post.number, sentence: piece.index }, piece.words)
       }
     </p>
+
+    // It stays open once the reply can't be edited any more, so that nothing typed is lost.
+    if @is_editing { <EditForm id={thread.id} post={post} on.close={@is_editing = false}/> }
     if @is_retracting {
       <RetractDialog id={thread.id} number={post.number} on.close={@is_retracting = false}/>
     }
   </article>
+}
+
+view EditButton(number: Int, deadline: Moment, on.press) {
+  var is_in_time = Clock.now() < deadline
+
+  // This starts over when the tab comes into view, since a device that sleeps stops its timers.
+  task expire {
+    run while tab.visible and @is_in_time
+
+    await sleep(max(0s, deadline - Clock.now()))
+    @is_in_time = false
+  }
+
+  if @is_in_time {
+    <button class="ghost small" aria-label="Edit reply {number}" on.click={on.press()}>"Edit"</button>
+  }
 }
 
 // Leads to the other pages, in a thread that's too long for one.
