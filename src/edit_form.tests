@@ -1,7 +1,6 @@
 // Editing a reply, through the page.
 import test_tabs { BrowserTab, css }
 import server/scenarios { becomes_true, checkpoint, kill, start, wait }
-import ./edits
 import ./main { play }
 import ./people { invited }
 import ./samples { editing, replied, slip_thread }

@@ -34,6 +34,19 @@ export mutation save(
   version: Int,
   text: ReplyText,
 ) {
+  // Nothing else has a say, so a refusal can't give away a draft or a complaint.
+  spec was = (old db).replies.row((id, number))
+  claim succeeds == (was is some(reply) and may_edit(reply, user.id, version, (old tx).now))
+  claim if succeeds {
+    was is some(reply)
+      and db.replies.row((id, number)) is some(saved)
+      and is_edit(reply, saved, text)
+  }
+
+  // No other row changes, so there's no news, and nor is any mail queued.
+  claim db.replies.differs_only_at(old db.replies, (id, number))
+  claim identical(db, State { ..old db, replies: db.replies }) and identical(tx, old tx)
+
   var own = access.own_reply(db, user, id, number, "edit")
   if lasting_refusal(own) is some(reason) { fail calls.invalid(reason) }
   if tx.now - own.posted_at >= time_to_edit {
@@ -53,8 +66,29 @@ export mutation save(
   db.replies.put((id, number), own)
 }
 
+spec fn may_edit(reply: Reply, user_id: Str, version: Int, now: Moment) -> Bool {
+  reply.author_id == user_id
+    and now - reply.posted_at < 24h
+    and reply.retraction is none
+    and reply.revisions.size < 3
+    and reply.revisions.size == version
+}
+
+// The same text changes nothing. Any other is saved in the pieces that the preview showed.
+spec fn is_edit(was: Reply, saved: Reply, text: Str) -> Bool {
+  if unicode.trim(text) == versions.latest_text(was) { return saved == was }
+  saved.revisions.size == was.revisions.size + 1
+    and versions.sentences_of(saved, saved.revisions.size) == sentences.split(text)
+}
+
 // A thread may be too long to copy, so this reads just the turns.
 fn next_turn(db: State, id: Str) -> Turn {
+  claim every key: (Text, Int) {
+    if key.0 == id and db.replies.row(key) is some(reply) {
+      every turn in versions.turns(reply, key.1) { turn < result }
+    }
+  }
+
   turns = db.replies.all().under(id).keys().flat_map(key => {
     db.replies.read(key, reply => versions.turns(reply, key.1)) else panic("it was just found")
   })

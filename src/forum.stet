@@ -35,8 +35,8 @@ pub data Retraction { reason: Reason, retracted_at: Moment }
 // at (its number, 0), and the edits between that and the next reply count on from there.
 pub type Turn = (Int, Int)
 
-// One edit of a reply. Its text is the reply's sentences from `start` up to the next edit's. Each of
-// those goes by the index that's given here, which is where the reply first had that sentence.
+// One edit of a reply. Its text is the reply's sentences from `start` up to the next edit's. Each
+// of those goes by the index that's given here, which is where the reply first had that sentence.
 pub data Revision { start: Int, indexes: List<Int>, turn: Turn }
 
 // The sentences are saved as they were first cut, and an edit only adds its own after them. So

@@ -26,7 +26,7 @@ pub data Case {
   about: Quotation,
   asker: Member,
   objections: List<Objection>,
-  reply: List<Piece>,  // the last version that had the sentence
+  reply: List<Piece>,       // the last version that had the sentence
   is_edited: Bool = false,  // whether that isn't the one that was posted
   steps: List<Neighbor>,
   ruling: ShownRuling?,

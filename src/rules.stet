@@ -41,7 +41,9 @@ pub fn edits_are_within_limits(before: State, after: State, now: Moment) -> Bool
   after.replies.all_changes(before.replies, (_, old_reply, new_reply) => {
     (some(written), some(reply)) = (old_reply, new_reply) else return true
     reply.revisions.size == written.revisions.size
-      or (now - written.posted_at < 24h and written.retraction is none and reply.revisions.size <= 3)
+      or (now - written.posted_at < 24h
+        and written.retraction is none
+        and reply.revisions.size <= 3)
   })
 }
 
@@ -80,7 +82,13 @@ fn is_repeated(db: State, id: Str, asker_id: Str, source: Source) -> Bool {
   db.replies.get((id, source.reply)) is some(reply)
     and reply.author_id == asker_id
     and reply.sentences.get(source.sentence) is some(sentence)
-    and is_typed_out(db, id, asker_id, sentence.words, versions.first_written(reply, source.reply, source.sentence))
+    and is_typed_out(
+      db,
+      id,
+      asker_id,
+      sentence.words,
+      versions.first_written(reply, source.reply, source.sentence),
+    )
 }
 
 fn has_like(steps: [Step], step: Step) -> Bool { steps.any(other => other.content == step.content) }
@@ -111,7 +119,8 @@ fn is_typed_out(db: State, id: Str, asker_id: Str, text: Str, before: Turn?) -> 
 
 fn has_had(reply: Reply, number: Int, text: Str, before: Turn?) -> Bool {
   for version, turn in versions.turns(reply, number) {
-    if is_earlier(turn, before) and copying.is_passage(text, versions.sentences_of(reply, version)) {
+    if is_earlier(turn, before)
+        and copying.is_passage(text, versions.sentences_of(reply, version)) {
       return true
     }
   }

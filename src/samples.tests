@@ -39,7 +39,8 @@ pub fn sunroof_thread() -> (Text, TestClient, TestClient, TestClient) {
   (id, ann, bo, cy)
 }
 
-// Where the cases on editing start. Bo's reply has two slips. It returns what `sunroof_thread` does.
+// Where the cases on editing start. Bo's reply has two slips. It returns what `sunroof_thread`
+// does.
 pub fn slip_thread() -> (Text, TestClient, TestClient, TestClient) {
   (ann, bo, cy) = (joined("ann"), joined("bo"), joined("cy"))
   id = asked(ann)

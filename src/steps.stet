@@ -27,7 +27,8 @@ pub fn show_ruling(db: State, ruling: Ruling) -> ShownRuling {
 }
 
 // A borrowed step has its sentence's exact words and author, and carries a retraction or a ruling
-// just when there is one. It says whether it has been edited out. An added step is under the asker's name, and can't pass for borrowed.
+// just when there is one. It says whether it has been edited out. An added step is under the
+// asker's name, and can't pass for borrowed.
 spec fn is_faithful(db: State, id: Str, asker_id: Str, step: Step, shown: ShownStep) -> Bool {
   match step.content {
     :added(text) => shown.words == text

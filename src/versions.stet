@@ -58,20 +58,50 @@ pub fn latest_text(reply: Reply) -> Text {
 // A sentence that any earlier version had keeps its index. So an edit can't get it into an answer
 // twice, or shake off its ruling.
 pub fn add(edit reply: Reply, written: [Sentence], turn: Turn) {
+  // Picking a sentence of the new text gets its very words.
+  claim reply.revisions.last() is some(added) and has_words(reply, added.indexes, written)
+
   reply.revisions.push(Revision { start: reply.sentences.size, indexes: [], turn })
   reply.sentences.extend(written)
 
-  // By the words, and which of its version's copies of them it is.
-  var firsts = Map<(Text, Int), Int>(), indexes = List<Int>()
+  var firsts = Firsts(), indexes = List<Int>()
   for version in 0..=latest(reply) {
-    var copies = Map<Text, Int>()
-    indexes.clear()
-    for at, sentence in sentences_of(reply, version) {
-      copies.get_or_insert(sentence.words, 0) += 1
-      key = (sentence.words, copies.get(sentence.words) else panic("it was just counted"))
-      indexes.push(firsts.get_or_insert(key, start_of(reply, version) + at))
-    }
+    invariant point_at_their_words(firsts, reply)
+    invariant version == 0 or has_words(reply, indexes, sentences_of(reply, version - 1))
+
+    indexes = indexes_in(reply, version, edit firsts)
   }
 
   reply.revisions[latest(reply) - 1].indexes = indexes
+}
+
+// Where each sentence first came, by its words and by which of its version's copies of them it is.
+type Firsts = Map<(Text, Int), Int>
+
+// Adds the sentences that are new in this version to `firsts`.
+fn indexes_in(reply: Reply, version: Int, edit firsts: Firsts) -> List<Int> {
+  proved require point_at_their_words(firsts, reply)
+  claim point_at_their_words(firsts, reply)
+  claim has_words(reply, result, sentences_of(reply, version))
+
+  written = sentences_of(reply, version)
+  var copies = Map<Text, Int>(), indexes = List<Int>()
+  for at, sentence in written {
+    invariant point_at_their_words(firsts, reply) and has_words(reply, indexes, written[..at])
+
+    earlier = copies.get(sentence.words) else 0
+    copies[sentence.words] = earlier + 1
+    indexes.push(firsts.get_or_insert((sentence.words, earlier), start_of(reply, version) + at))
+  }
+
+  indexes
+}
+
+spec fn point_at_their_words(firsts: Firsts, reply: Reply) -> Bool {
+  every key, index in firsts { reply.sentences.get(index)?.words == some(key.0) }
+}
+
+spec fn has_words(reply: Reply, indexes: [Int], written: [Sentence]) -> Bool {
+  indexes.size == written.size
+    and every at, index in indexes { reply.sentences.get(index)?.words == some(written[at].words) }
 }

@@ -13,11 +13,15 @@ pub view CaseCard(case: Case) {
     <h2><a href="/questions/{@about.question_id}">{@about.title}</a></h2>
     <div class="contexts color-2">
       <div>
-        <h3>"As {@about.author.name} wrote it" if case.is_edited { " (edited)" }</h3>
+        <h3>
+          "As {@about.author.name} wrote it" if case.is_edited { " (edited)" }
+        </h3>
         <p class="prose">
           for piece in case.reply {
             {piece.lead}
-            <span class="sentence" class.used={piece.index == @about.source.sentence}>{piece.words}</span>
+            <span class="sentence" class.used={piece.index == @about.source.sentence}>
+              {piece.words}
+            </span>
           }
         </p>
       </div>

@@ -58,7 +58,9 @@ pub view PostCard(thread: Thread, post: Post, sentence: view(Source, Text)) {
     </p>
 
     // It stays open once the reply can't be edited any more, so that nothing typed is lost.
-    if @is_editing { <EditForm id={thread.id} post={post} on.close={@is_editing = false}/> }
+    if @is_editing {
+      <EditForm id={thread.id} post={post} on.close={@is_editing = false}/>
+    }
     if @is_retracting {
       <RetractDialog id={thread.id} number={post.number} on.close={@is_retracting = false}/>
     }
@@ -77,7 +79,9 @@ view EditButton(number: Int, deadline: Moment, on.press) {
   }
 
   if @is_in_time {
-    <button class="ghost small" aria-label="Edit reply {number}" on.click={on.press()}>"Edit"</button>
+    <button class="ghost small" aria-label="Edit reply {number}" on.click={on.press()}>
+      "Edit"
+    </button>
   }
 }
 
