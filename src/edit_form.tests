@@ -39,7 +39,7 @@ test "an author fixes a slip, and the asker publishes the new sentence" with tes
     for reader in [tab, bench] {
       reader.reload()
       expect replies_in(reader) == [pieces.join(" "), "Pull the fuse."]
-      expect reader.texts(css(".post > header > .muted"))
+      expect reader.texts(css(".post > header .muted"))
         == ["2 hours ago", "(edited)", "#1", "2 hours ago", "#2"]
     }
 

@@ -50,6 +50,7 @@ test "an edited reply and its open form fit a phone" with test_tabs {
     tab = bo.open_tab("/questions/{id}")
     tab.resize(320, 740)
     tab.click("Edit reply 1")
+    expect tab.bounding_box("Edit reply 1").y == tab.bounding_box("Retract reply 1").y
     expect not tab.overflows_horizontally(css("main"))
   })
 }

@@ -27,19 +27,21 @@ pub view PostCard(thread: Thread, post: Post, sentence: view(Source, Text)) {
       }
       <RelativeTime class="muted" at={post.posted_at} is_past={true}/>
       if post.version > 0 { <span class="muted">"(edited)"</span> }
-      <a class="end muted" href="#reply-{post.number}">"#{post.number}"</a>
-      if post.may_edit_until is some(deadline) {
-        <EditButton number={post.number} deadline={deadline} on.press={@is_editing = true}/>
-      }
-      if post.may_retract {
-        <button
-          class="ghost small"
-          aria-label="Retract reply {post.number}"
-          on.click={@is_retracting = true}
-        >
-          "Retract"
-        </button>
-      }
+      <div class="row end">
+        <a class="muted" href="#reply-{post.number}">"#{post.number}"</a>
+        if post.may_edit_until is some(deadline) {
+          <EditButton number={post.number} deadline={deadline} on.press={@is_editing = true}/>
+        }
+        if post.may_retract {
+          <button
+            class="ghost small"
+            aria-label="Retract reply {post.number}"
+            on.click={@is_retracting = true}
+          >
+            "Retract"
+          </button>
+        }
+      </div>
     </header>
     if post.retraction is some(retraction) {
       <Notice
