@@ -9,7 +9,9 @@ import ./main { play }
 import ./moderation
 import ./news { Cast, news_of, quiet_thread }
 import ./news_mail { mail_counts }
-import ./samples { complaining, deciding, lifting, pick, publishing, removing, withdrawing }
+import ./samples {
+  complaining, deciding, editing, lifting, pick, publishing, removing, withdrawing,
+}
 import ./threads
 import ./workbench
 
@@ -107,6 +109,14 @@ fn Model.reply(edit self, who: Int) {
   @tell(who, (_, follows) => only_if(follows, Told { topic: "", words: "", reply: number }))
 }
 
+// Keeps one sentence of its reply, after a new one. Nobody is told, and what's been said stays.
+fn Model.reword(edit self, kept: Said) {
+  (author, number, words) = (copy @clients[kept.author], kept.source.reply, "Try {@said.size}x.")
+  if is_refused(author, editing(author, @id, number, "{words} {kept.words}")) { return }
+  sentence = author.send(Server.threads.get(@id)).posts[number - 1].sentences[0].index
+  @said.push(Said { source: Source { reply: number, sentence }, author: kept.author, words })
+}
+
 fn Model.retract(edit self, said: Said) {
   number = said.source.reply
   if is_refused(@clients[said.author], Server.threads.retract(@id, number, "No.")) { return }
@@ -198,7 +208,7 @@ fn Model.act(edit self, edit rng: random.Rng) {
   said = copy @said[rng.below(@said.size)]
   step = copy (@published.get(rng.below(max(1, @published.size))) else said)
   client = copy @clients[who]
-  match rng.below(20) {
+  match rng.below(22) {
     0 | 1 => @reply(who)
     2 => @retract(if is_on { step } else { said })
     3..=5 => @revise(said, is_on)
@@ -222,6 +232,7 @@ fn Model.act(edit self, edit rng: random.Rng) {
     }
     15 | 16 => @look(who)
     17 => @mark_read(who)
+    18 | 19 => @reword(if is_on { step } else { said })
     else => {
       @look(who)
       @mark_read(who)
@@ -243,7 +254,7 @@ test "everyone's news and mail match a slow model" with scenarios {
     readers = List.filled_by(names.size, who => Reader { is_following: who != moderator })
     var model = Model { id, clients: [ann, bo, cy, di, mo], readers, said, published: said[..2] }
     since = checkpoint()
-    for _ in 0..120 {
+    for _ in 0..132 {
       model.act(edit rng)
       expect mail_counts(since) == model.readers.map(reader => reader.mails)
       for who, reader in model.readers {

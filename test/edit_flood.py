@@ -1,0 +1,62 @@
+#!/usr/bin/env python3
+"""Makes the largest replies that three edits can, on the built server, and borrows from every version
+of them. Each screen that shows those still has to load after a restart, with the right words."""
+from built_server import invited, running, signed_in
+
+THREADS, REPLIES, MOST_SENTENCES, STEPS_PER_VERSION = 25, 200, 3000, 15
+PROBLEM = {"title": "Roof", "story": "It's stuck.", "make": "bmw", "model": "700", "area": "body"}
+
+# No sentence is in two versions.
+WORDS = ["a", "b", "c", "d"]
+
+
+def write(author, question, after_each=lambda: None):
+    texts = [f"{word}\n" * MOST_SENTENCES for word in WORDS]
+    number = author("threads/reply", id=question, text=texts[0])
+    after_each()
+    for version, text in enumerate(texts[1:]):
+        author("edits/save", id=question, number=number, version=version, text=text)
+        after_each()
+
+
+def answered(asker, vandal):
+    question = asker("questions/ask", problem=PROBLEM)
+
+    def publish_more():
+        for piece in asker("threads/get", id=question)["posts"][0]["sentences"][-STEPS_PER_VERSION:]:
+            asker("workbench/borrow", id=question, source={"reply": 1, "sentence": piece["index"]})
+        asker("answers/publish", id=question, seen=asker("workbench/get", id=question)["steps"])
+
+    write(vandal, question, publish_more)
+    source = {"reply": 1, "sentence": MOST_SENTENCES - 1}
+    vandal("complaints/make", id=question, source=source, reason="No.")
+    return question
+
+
+def main():
+    with running():
+        admin = signed_in("admin")
+        asker, vandal = invited(admin, "ann", "moderator"), invited(admin, "bo", "moderator")
+        question = [answered(asker, vandal) for _ in range(THREADS)][-1]
+        for _ in range(REPLIES):
+            write(vandal, question)
+
+    with running():
+        thread = asker("threads/get", id=question, showing=REPLIES + 1)
+        assert [len(post["sentences"]) for post in thread["posts"]] == [MOST_SENTENCES]
+        steps = [(step["words"], step["is_edited_out"]) for step in thread["answer"]["steps"]]
+        assert steps == [(word, word != "d") for word in WORDS for _ in range(STEPS_PER_VERSION)]
+        assert len(asker("listings/find", filter={})["listings"]) == THREADS
+        assert asker("helpers/ranking")[0]["steps"] == THREADS * len(steps)
+        assert len(vandal("news/list")["entries"]) == THREADS
+        case = admin("moderation/docket")["cases"][0]
+        assert {piece["words"] for piece in case["reply"]} == {"a"}
+        admin("moderation/decide", seen=case, verdict="dismissed", note="It's fair.")
+
+        # Any run of a first version's sentences matches this up to its last word.
+        asker("workbench/remove", id=question, seen=thread["answer"]["steps"][0])
+        asker("workbench/add", id=question, text="a " * 299 + "b")
+
+
+if __name__ == "__main__":
+    main()
