@@ -13,9 +13,14 @@ Each account has these limits, over all threads:
 - 10 questions and 50 replies in any 24 hours. One stops counting when it's exactly 24 hours old. A retracted reply still counts, and a deleted question doesn't.
 - 10 complaints waiting at once.
 
-A refusal saves nothing, leaves the typed text in the form, and says when they can write again. A restart doesn't reset the counts. Moderators and admins have no limits. Nothing else is limited, so a member can always retract a reply or work on their answer.
+A refusal saves nothing, leaves the typed text in the form, and says when they can write again. A restart doesn't reset the counts. Moderators and admins have no limits. Apart from edits, below, nothing else is limited, so a member can always retract a reply or work on their answer.
 
-Several accounts get several allowances, and anyone may join. A day's replies of the worst kind take up to 13 MB of memory for each account, and nobody can remove them. A moderator can disable an account, and an owner who knows the members can turn off joining, in share/joining.stet.
+Several accounts get several allowances, and anyone may join. A day's replies of the worst kind take up to 13 MB of memory for each account, or about 55 MB if each is edited three times, and nobody can remove them. A moderator can disable an account, and an owner who knows the members can turn off joining, in share/joining.stet.
+
+## Editing a reply
+Its author can edit a reply up to three times in its first 24 hours, unless they've retracted it. Moderators have the same limits. An edit is no news, and doesn't count as a reply.
+
+An edit never changes a step. A sentence that it leaves alone keeps its step, its complaints and its ruling. A step whose sentence it changes or removes keeps the old words and its credit, and shows a warning until the asker replaces it. So the server keeps every text that a reply has had, and an edit is no way to unsay something: a moderator sees the earlier text in a case about such a step.
 
 ## News and mail
 A member has one entry of news for each thread, until they mark it read or open the thread. It brings them at most two mails, which they can turn off in their account. NOTES.md says who is told what.
@@ -23,7 +28,7 @@ A member has one entry of news for each thread, until they mark it read or open 
 A mail that the relay doesn't take is tried again, at least every ten minutes, even after a restart. That goes on until it's sent, its entry is cleared, or its member turns mail off or is disabled, so an address that has died stays in the log. If the relay takes a mail and its answer is lost, the mail goes again with the same Message-ID, and some mailboxes show both.
 
 ## Where a reply is cut
-A reply is cut into sentences once, when it's posted, and keeps those cuts. Its author sees them beforehand, in a preview. A sentence ends at a line break, or at a word that ends in a full stop, a question mark or an exclamation mark, looking past any closing bracket or quotation mark. A tab counts as a space, but a no-break space by itself keeps two words together. A list's numbers and bullets aren't part of it. But a full stop doesn't end one:
+A reply is cut into sentences when it's posted or edited, and that text keeps those cuts. Its author sees them beforehand, in a preview. A sentence ends at a line break, or at a word that ends in a full stop, a question mark or an exclamation mark, looking past any closing bracket or quotation mark. A tab counts as a space, but a no-break space by itself keeps two words together. A list's numbers and bullets aren't part of it. But a full stop doesn't end one:
 - when the next word on the same line begins with a small letter, such as b or ü, looking past any opening bracket or quotation mark. So "Wait 10 min. (or longer) before you crank it." is one sentence.
 - in a few common abbreviations, such as "e.g.", "ca.", "z.B." and "d.h.". The last two may also be written "z. B." and "d. h.".
 - in a few more when a number follows, such as "No. 3" and "max. 20".
@@ -40,11 +45,12 @@ The asker can't type out a helper's sentence, or several in a row, as a step of 
 ## What's proved, and what's only tested
 Proved for every mutation, and checked again at each save (src/rules.stet):
 - Nobody writes a question, a reply or a complaint in someone else's name.
-- A reply is never reworded, deleted or given to another author. Only its author can retract it, and that's final.
+- A reply is never deleted or given to another author, and keeps its number, its time and every text that it has had, so a step's words never change. Only its author can retract it, and that's final.
+- Only its author can edit a reply, at most three times, in its first 24 hours and before it's retracted.
 - Only the asker can change their question, their draft or their answer. A question that has replies stays, and a deleted one leaves no draft or answer behind.
 - What's published is the asker's draft, step for step.
-- An answer only takes in sentences that are in its thread, and aren't retracted or struck. So does a draft, apart from steps that are already published.
-- A step that the asker writes, and that wasn't in their draft or answer before, is never the same as a sentence that a helper has posted in that thread by then, or a run of them. Nor is a sentence that they pick from their own reply, if the helper's came first. Recognizing a run, its list's marks and quotation marks round it, and what counts as the same, are only tested.
+- An answer only takes in sentences that are in its thread, and aren't retracted, struck or edited out. So does a draft, apart from steps that are already published.
+- A step that the asker writes, and that wasn't in their draft or answer before, is never the same as a sentence that a helper has posted in that thread by then, in any version of their reply, or a run of them. Nor is a sentence that they pick from their own reply, if the helper's came first. Recognizing a run, its list's marks and quotation marks round it, what counts as the same, and which came first once a reply has been edited, are only tested.
 - A complaint is never reworded or deleted, and is decided once. Only a moderator can do that or change a ruling, and not one who asked, wrote the sentence, has ever complained about it, or has any sentence in that thread's published answer.
 - A ruling is only made by deciding a complaint, and has that decision's verdict, note and moderator. A dismissal leaves the step as it was.
 - No member gets a question, a reply or a complaint saved beyond the limits above, and a question or a reply has the time that it was written.
@@ -54,12 +60,13 @@ Proved for every mutation, and checked again at each save (src/rules.stet):
 Those are about changes, so rows that an earlier release saved aren't tested against them. The exception is that each reply, draft and answer has a question, which a new release checks as it starts.
 
 Proved of single mutations:
-- Publishing saves just the steps that the asker's page sent as seen, in that order. It's accepted if those are still the draft, there's at least one, and none is retracted or struck.
+- Publishing saves just the steps that the asker's page sent as seen, in that order. It's accepted if those are still the draft, there's at least one, and none is retracted, struck or edited out.
 - Deciding gives the moderator's verdict and note to every waiting complaint about that sentence and, unless it's a dismissal, to the step. It touches no other complaint or ruling.
 - Withdrawing removes just that answer and keeps the draft. Lifting removes just that ruling.
 - Whoever decides a case or lifts a ruling has no credit in that thread's answer, just before or just after.
 - A valid question, or a valid reply to any question, is accepted just when its author is a moderator or has some allowance left. Only their own writing counts against that. What a refusal says, including its time, is only tested.
 - A reply is saved in the pieces that the preview's splitter gives. Its author can always retract it, once.
+- A valid edit is accepted just when its author is within those limits and the reply hasn't been edited since the version that they name. It's saved in the pieces that the preview's splitter gives, each of which is picked with its own words, and the same text changes nothing. It touches no other reply, no answer and nobody's news, and queues no mail. That an unchanged sentence is recognized as the same one, and so keeps its step and its ruling, is only tested. So are putting the saved text together to compare it, and that the form names the version that it was opened with.
 - A complaint is accepted just when NOTES.md and the limit above allow it, whatever anyone else's complaints say.
 
 Proved of the functions that make and clear news (src/telling.stet and src/unread.stet):
@@ -70,7 +77,7 @@ Proved of the functions that make and clear news (src/telling.stet and src/unrea
 
 Proved of the functions that the screens get their data from:
 - Cutting a reply into sentences loses, adds and moves nothing, but for the spaces at its ends. Where the cuts fall is only tested.
-- A thread's answer has each published step, in order. A borrowed one has its sentence's exact words and its author's account and name, and carries a retraction or a ruling just when there is one.
+- A thread's answer has each published step, in order. A borrowed one has its sentence's exact words and its author's account and name, and carries a retraction or a ruling just when there is one. It's marked as edited out just when the reply's latest edit doesn't list that sentence.
 - An answer's shares count exactly the steps that are unretracted, unstruck and not the asker's. Nobody who has one is left out or listed twice, each percentage is the nearest whole number, and more steps never get less.
 - The table of helpers lists everyone who has credit, once, with the most steps first. Its numbers of steps and answers, and those on a member's page, are the totals over all the threads.
 - Only the asker can open a draft. Only whoever complained, or a moderator with no part in it, can open a complaint.
@@ -89,9 +96,9 @@ Everything else is only tested. That includes:
 - old screens, people acting at once, lost replies and restarts.
 
 ## Finding your way
-- src/ is the server. Start with forum.stet, which has the saved rows, and then rules.stet, access.stet, allowance.stet, steps.stet, credit.stet and totals.stet. For news, read following.stet, telling.stet and unread.stet. privacy.stet and saved_rows.stet are only for proofs, and most other files export what the screens call.
+- src/ is the server. Start with forum.stet, which has the saved rows, and then rules.stet, access.stet, allowance.stet, steps.stet, credit.stet and totals.stet. For editing a reply, read versions.stet and edits.stet. For news, read following.stet, telling.stet and unread.stet. privacy.stet and saved_rows.stet are only for proofs, and most other files export what the screens call.
 - site/src/ is the page, and share/ is what both sides use.
-- The .tests files are the tests. `stet test --scripts` also runs the built server, with the largest answer that it allows, and with floods of replies, complaints and news.
+- The .tests files are the tests. `stet test --scripts` also runs the built server, with the largest answer that it allows, and with floods of replies, edits, complaints and news.
 - After changing a saved type, run `stet accept` and commit saved/.
 
 The page uses Stet's look, icons, dialogs, toasts, tabs, sortable list and data table. It leaves out three parts that might have fit. The workbench has no extra/panes, since its two sides have to stack on a phone and the replies scroll with the page. The makes are few enough for a plain select, in place of a combobox. And there are no uploads of photos, since this copy of Stet can't strip the location from one, which would give away where a car is kept.
