@@ -72,6 +72,7 @@ test "nobody else sees Edit, and Cancel saves nothing" with test_tabs {
 }
 
 test "there are three real edits, of the same length as a new reply" with test_tabs {
+  set_time_limit(2m)  // It types 12,000 characters, a key at a time.
   play(() => {
     (id, _, bo, _) = slip_thread()
     tab = bo.open_tab("/questions/{id}")
