@@ -43,55 +43,58 @@ No rule can always tell where a sentence ends, and this one has limits:
 The asker can't type out a helper's sentence, or several in a row, as a step of their own. NOTES.md says what counts as the same. That has a limit: an added step that has other words beside a helper's is the asker's own. So "Use heat. Lots.", a paraphrase, a list with new numbers, or two sentences that weren't next to each other earns the helper nothing and shows no warning, even if the original is retracted or struck. Nobody can complain about an added step.
 
 ## What's proved, and what's only tested
-Proved for every mutation, and checked again at each save (src/rules.stet):
+In these rules a sentence is one place in one reply, so the same words somewhere else are another sentence. Telling which sentences an edit has left alone, and which it has edited out, is only tested. So it isn't proved that the right step gets the warning after an edit, or that a struck sentence stays struck. Both can go wrong if a reply has the same words twice (REVIEWS.md).
+
+Proved of every change that the server can make, and checked again at each save (src/rules.stet):
 - Nobody writes a question, a reply or a complaint in someone else's name.
-- A reply is never deleted or given to another author, and keeps its number, its time and every text that it has had, so a step's words never change. Only its author can retract it, and that's final.
+- A reply is never deleted or given to another author, and keeps its number, its time and every text that it has had, so a borrowed step's words never change. Only its author can retract it, and that's final.
 - Only its author can edit a reply, at most three times, in its first 24 hours and before it's retracted.
 - Only the asker can change their question, their draft or their answer. A question that has replies stays, and a deleted one leaves no draft or answer behind.
 - What's published is the asker's draft, step for step.
 - An answer only takes in sentences that are in its thread, and aren't retracted, struck or edited out. So does a draft, apart from steps that are already published.
-- A step that the asker writes, and that wasn't in their draft or answer before, is never the same as a sentence that a helper has posted in that thread by then, in any version of their reply, or a run of them. Nor is a sentence that they pick from their own reply, if the helper's came first. Recognizing a run, its list's marks and quotation marks round it, what counts as the same, and which came first once a reply has been edited, are only tested.
-- A complaint is never reworded or deleted, and is decided once. Only a moderator can do that or change a ruling, and not one who asked, wrote the sentence, has ever complained about it, or has any sentence in that thread's published answer.
+- The asker can't pass off a helper's sentence from that thread as a new step of their own, either by typing it or by repeating it in a reply and picking that. This is proved for an exact copy of one sentence. Catching a near copy or several sentences in a row is only tested, and some get through (REVIEWS.md). Once a reply has been edited, searching its earlier texts and telling who wrote first are only tested too.
+- A complaint is never reworded or deleted, and is decided once. Only a moderator can decide one or change a ruling, and never a moderator who asked, wrote the sentence, has ever complained about it, or has any sentence in that thread's published answer.
 - A ruling is only made by deciding a complaint, and has that decision's verdict, note and moderator. A dismissal leaves the step as it was.
 - No member gets a question, a reply or a complaint saved beyond the limits above, and a question or a reply has the time that it was written.
-- Only a member can change what they follow or their mail setting, or remove an entry or an item of their news, except that a deleted question takes its news and followers with it. Nobody's own change adds an entry or an item to their news.
-- An entry's count of mails never passes two, and only starts over when the entry is cleared.
+- Nobody can change what someone else follows, change their mail setting or remove an entry of their news, except that a deleted question takes its news and followers with it. Nobody gets news of their own act.
+- At most two mails fall due for an entry until it's cleared.
 
 Those are about changes, so rows that an earlier release saved aren't tested against them. The exception is that each reply, draft and answer has a question, which a new release checks as it starts.
 
-Proved of single mutations:
+Proved of single actions:
 - Publishing saves just the steps that the asker's page sent as seen, in that order. It's accepted if those are still the draft, there's at least one, and none is retracted, struck or edited out.
 - Deciding gives the moderator's verdict and note to every waiting complaint about that sentence and, unless it's a dismissal, to the step. It touches no other complaint or ruling.
 - Withdrawing removes just that answer and keeps the draft. Lifting removes just that ruling.
 - Whoever decides a case or lifts a ruling has no credit in that thread's answer, just before or just after.
 - A valid question, or a valid reply to any question, is accepted just when its author is a moderator or has some allowance left. Only their own writing counts against that. What a refusal says, including its time, is only tested.
 - A reply is saved in the pieces that the preview's splitter gives. Its author can always retract it, once.
-- A valid edit is accepted just when its author is within those limits and the reply hasn't been edited since the version that they name. It's saved in the pieces that the preview's splitter gives, each of which is picked with its own words, and the same text changes nothing. It touches no other reply, no answer and nobody's news, and queues no mail. That an unchanged sentence is recognized as the same one, and so keeps its step and its ruling, is only tested. So are putting the saved text together to compare it, and that the form names the version that it was opened with.
+- A valid edit is accepted just when it's the author's, is within the limits on editing, and was made from the reply's latest version. That the form says which version it was opened with is only tested.
+- An edit is saved in the pieces that the preview's splitter gives. It touches no other reply, no answer and nobody's news, and sends no mail. Saving the same text changes nothing, though recognizing it as the same is only tested.
 - A complaint is accepted just when NOTES.md and the limit above allow it, whatever anyone else's complaints say.
 
-Proved of the functions that make and clear news (src/telling.stet and src/unread.stet):
+Proved of the functions that make and clear news (src/telling.stet and src/unread.stet), though it's only tested that each action calls them as it should:
 - A thread's followers are just those who last pressed Follow, and those who pressed nothing and have asked or replied.
-- A reply, a change to the answer, a retraction, a ruling and a verdict are each told to just the members that NOTES.md names, and nobody else's news changes. For a reply or a ruling, it's also proved what they're told. That each mutation calls the right one of these, what the other three say, and which news replaces which, are only tested.
+- A reply, a change to the answer, a retraction, a ruling and a verdict are each told to just the members that NOTES.md names, and nobody else's news changes. For a reply or a ruling, it's also proved what they're told. What the other three say, and which news replaces which, are only tested.
 - A mail is due just when an entry appears, or when one that has no alert gains one and hasn't had two mails. Queueing and sending it, and leaving out those who get none, are only tested.
-- Mark read clears only the member's own news in that thread: the items on its receipt, and the replies up to the receipt's last. A receipt has just the items that were sent with it. That its last reply is right, and that an old receipt never matches newer news, are only tested.
+- Mark read clears only the member's own news in that thread, and only what their page reports as shown. It's only tested that this report is right, so that later news stays unread.
 
 Proved of the functions that the screens get their data from:
-- Cutting a reply into sentences loses, adds and moves nothing, but for the spaces at its ends. Where the cuts fall is only tested.
-- A thread's answer has each published step, in order. A borrowed one has its sentence's exact words and its author's account and name, and carries a retraction or a ruling just when there is one. It's marked as edited out just when the reply's latest edit doesn't list that sentence.
+- Cutting a reply into sentences loses, adds and moves nothing, but for the spaces at its ends. Where the cuts fall, and what's left out of a step as a list's number or bullet, are only tested.
+- A thread's answer has each published step, in order. A borrowed one has its sentence's exact words and its author's account and name, and carries a retraction or a ruling just when there is one.
 - An answer's shares count exactly the steps that are unretracted, unstruck and not the asker's. Nobody who has one is left out or listed twice, each percentage is the nearest whole number, and more steps never get less.
 - The table of helpers lists everyone who has credit, once, with the most steps first. Its numbers of steps and answers, and those on a member's page, are the totals over all the threads.
 - Only the asker can open a draft. Only whoever complained, or a moderator with no part in it, can open a complaint.
-- No query's reply or refusal depends on someone else's draft, complaint, following, news or mail setting, or on whether there is one (src/privacy.stet). That leaves out what a moderator's docket and count of cases tell them of complaints, and the list of people, which only reads names and accounts. A new query needs a proof of its own.
+- Nothing that a screen loads, or is refused, depends on someone else's draft, complaint, following, news or mail setting, or on whether there is one (src/privacy.stet). That leaves out what a moderator's docket and count of cases tell them of complaints, and the list of people, which only reads names and accounts. A new query needs a proof of its own.
 
 The proofs say nothing of a call that panics, and take Stet's store and sign-in on trust. Those of privacy don't cover how long a reply takes, or that open pages refresh after every save, so someone who watches their traffic can tell that something was saved.
 
 Two rules are checked at each save, and not proved: that no sentence is in a draft or an answer twice, and that only a moderator sets someone else's name. The limits on a page of replies, cases or entries are checked on every call.
 
 Everything else is only tested. That includes:
-- all that the page draws and sends, such as the warnings, and that Publish and Decide send what's on the screen.
-- the search, the lists of threads, a thread's replies and their pages, the names beside shares and totals, the docket, editing a draft, accounts and roles, and that the other mutations accept what they should.
+- all that the page draws and sends, such as the warnings, that a click picks the sentence under it, and that Publish and Decide send what's on the screen.
+- the search, the lists of threads and their counts of warnings, a thread's replies and their pages, the names beside shares and totals, the docket, editing a draft, accounts and roles, and that the other actions accept what they should.
 - the order, counts and quotations of news, what a mail says, and that opening a thread shows its news before clearing it. News and mail are also compared with a slow model.
-- that no mutation's reply gives away a draft, a complaint or a follower, and that a moderator who has a part in a case is only told that there's at least one.
+- that no action's result gives away a draft, a complaint or a follower, and that a moderator who has a part in a case is only told that there's at least one.
 - that the largest answer fits in a request, and that threads, the docket and the news work after a flood.
 - old screens, people acting at once, lost replies and restarts.
 
