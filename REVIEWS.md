@@ -31,3 +31,36 @@ These follow the rules as they're written. I tried each, and each could hurt som
 - **A moderator who is only in the draft can raise their own share.** Mo struck one of two published steps, Ann then published Mo's sentence, and he had 50% where he'd have had 33%.
 - **Nothing can be taken down.** Spam, or someone's home address, stays readable after its account is disabled.
 - **One account can slow the search and the table of helpers for good.** With 300 answered threads of the largest edited replies, which is 30 days' allowance, each took 4.4 s. With 1,000 such replies in one thread, adding a step there held up another member's save for 6 s.
+
+## 2027-01-09, a second review, of commit 7b97e9e
+The code is the same as above, so those three bugs still stand. I looked where that review didn't. In Chromium I tried the workbench with unsaved text, double clicks, dragging, a slow line and none, a case that changes while it's being decided, where a thread opens, nine tabs, signing out in another tab, the search, odd addresses and printing. On the built server I tried invitations, roles and password links, data from two earlier releases, going back a release, a data file that's cut short, damaged, linked or in use, a relay that's down, and 850 complaints in one case. `stet release` passed, but this machine lacks the tools for `--verify` and `stet deploy docker`, so I couldn't try those or out/backup. Only what's below went wrong. Ann asks, Bo and Cy reply, and Mo moderates.
+
+### Bugs, worst first
+**1. Publish sends out a step's old words while the screen shows the corrected ones, and the correction is lost.**
+- Input: Ann's draft has Bo's "Soak the rails." and her own "Tighten to 90 Nm.". She presses Edit on hers, changes it to "Tighten to 9 Nm.", and presses Publish answer without pressing Save step. "90" is nowhere on her screen.
+- Right: the answer says 9 Nm, or she's stopped and told that a step isn't saved. NOTES.md's rule 5 says "What's published is the draft as they saw it".
+- Got: it's published with no question or warning, and everyone reads "Tighten to 90 Nm.". Her correction isn't in the draft, and neither Back nor Revise brings it back or quotes it. Publish changes does the same. A step that's typed under "A missing step" but not yet added, such as "Disconnect the battery first.", is also left out with no warning.
+
+**2. An alert is marked read without ever coming on the screen.**
+- Input: Ann publishes Bo's "Use a torch.", and Cy posts ten short replies. He scrolls to the foot of the thread, and then goes to Helpers. Bo retracts, so Cy's bell shows 1. Cy presses Back.
+- Right: the alert is brought into view, or it stays unread. Rule 19 says "Nothing that a member hasn't been shown is marked read". NOTES.md also says that opening a thread clears its entry, but as something that the member is shown.
+- Got: the thread opens where he left it, with the alert 1,100 pixels above the window, and the warned step and the retracted reply out of sight too. The bell is cleared, and News says "Nothing new". A reload at the foot of the thread does the same, at a desktop's size or a phone's, and so does the link to a sentence on Your complaints.
+
+**3. Turning mail off and on again still brings a mail for the past.** This is a small one.
+- Input: the relay is down, and Bo replies to Ann. After 20 seconds she turns mail off, and two seconds later on again. The relay comes back.
+- Right: no mail. README.md says that the tries end when its member turns mail off, and NOTES.md that "Turning them on again brings none for the past".
+- Got: she's mailed about that reply.
+
+### For the owner to decide
+These follow the rules as they're written, and aren't in the list above. I tried each.
+- **The asker can put a published answer under another question.** Ann changed "Wheel nuts" on a Beetle to "Sump plug" on a Golf, and Bo's "Tighten to 130 Nm." stayed under his name. The question is marked "(edited)", but Bo gets no news, and a moderator sees only the new title.
+- **The asker can shut out every moderator who has replied.** With Mo's "Good luck." and the admin's "Welcome." in the answer, nobody could decide its cases until another was appointed. Bo had ten complaints waiting there and can't withdraw one, so he couldn't complain anywhere else.
+- **Staff who have a part in a case can still act on it through accounts.** Mo, as an asker, disabled the helper whose sentence he'd used, who then couldn't complain. An admin who had asked invited a second address as a moderator, and read the complaint through it.
+- **Disabling an admin doesn't end their invitations.** One who had invited a spare address as an admin used that link after being disabled, and was an admin again. A moderator can also enable a member whom an admin has disabled.
+- **A retraction alerts nobody once the answer is withdrawn,** though a follower may have printed the step. And a second alert sends no mail while the first is unread, so a mere note can use up the mail that a retraction would have had.
+- **A second note wipes out the first.** "It's fuse 7." replaced "Battery off first." on a step. The form only says "Your note goes on the step".
+- **Withdraw can lose the asker's own steps for good.** It keeps only the draft, so published steps that Ann had taken out of that, to start afresh, were gone. Its dialog says "You keep your draft".
+- **The search takes punctuation as part of a word.** "schiebedach, close" and "schiebedach?" don't find "Schiebedach schließen: won’t close, Öl?". Nor does "oel", and "280SE" doesn't find a 280 SE.
+- **The asker's words in their question don't count as theirs.** Ann's question says "Pull the fuse.", Bo repeats it, and she's refused that step with "bo wrote that".
+- **After a release that changes the cuts, an edit warns on steps that it didn't touch.** The first release cut "Wait 10 min. before you crank it." in two. Bo added a sentence at the end of that reply, and both steps were marked as edited out. It can only happen in the day after such a release.
+- **A case can be too large to decide.** With 850 accounts' complaints of 600 control characters each, Decide says "the request is too large". The ticket on news settled that a case needs no limit, so this only confirms the cost.
