@@ -1,11 +1,14 @@
 // Publishing from the workbench, while something that's typed there may not be saved.
-import test_tabs { css }
-import server/scenarios { TestClient }
+import calls { Edit }
+import random
+import test_tabs { BrowserTab, css }
+import server/scenarios { TestClient, wait }
 import ./account { joined }
 import ./main { play }
-import ./samples { asked, pick, publishing, replied }
+import ./samples { asked, pick, publishing, removing, replied }
 import ./threads
 import ./workbench
+import ./steps { ShownStep }
 
 with scenarios, test_tabs
 
@@ -79,5 +82,74 @@ test "a missing step that a reload has put back still stops Publish" {
     tab.reload()
     tab.click("Publish answer")
     expect answer_in(ann, id).is_empty() and tab.value(missing) == "Disconnect the battery first."
+  })
+}
+
+// ## Any work at the bench
+
+fn draft_of(asker: TestClient, id: Str) -> List<ShownStep> {
+  asker.send(Server.workbench.get(id)).steps
+}
+
+fn in_step(number: Int, selector: Str) -> Text {
+  css(".draft > ul > li:nth-child({number}) {selector}")
+}
+
+// The steps as the asker reads them, whether they're saved or in a field.
+fn on_screen(tab: BrowserTab) -> List<Text> {
+  steps = List.filled_by(tab.count(css(".draft > ul > li")), at => {
+    tab.texts(in_step(at + 1, ".step-words")).first() else tab.value(in_step(at + 1, "textarea"))
+  })
+
+  if tab.value(missing).is_blank() { steps } else { steps + [tab.value(missing)] }
+}
+
+// Does one thing to one of her own steps, in this tab or as another would.
+fn tinker(tab: BrowserTab, ann: TestClient, id: Str, edit rng: random.Rng) {
+  (draft, text) = (draft_of(ann, id), "Try {rng.below(3)}.")
+  number = 1 + rng.below(draft.size)
+  (step, field) = (draft[number - 1], in_step(number, "textarea"))
+  if step.source is not none {
+    tab.type(missing, [text, text, " ", ""][rng.below(4)])
+    if not tab.value(missing).is_blank() and rng.below(3) > 0 { tab.click("Add step") }
+    return
+  }
+
+  if tab.count(field) == 0 { tab.click("Edit step {number}") }
+  match rng.below(8) {
+    0..=2 => tab.type(field, [text, text, step.words, ""][rng.below(4)])
+    3 => tab.click(in_step(number, "button[type=button]"))
+    4 => if tab.value(field) != "" { tab.click(in_step(number, "footer > :last-child")) }
+    5 | 6 => _ = ann.send(Server.workbench.reword(id, step.id, Edit.of(step.words, text)))
+    else => ann.send(removing(ann, id, number - 1))
+  }
+}
+
+test "Publish gives readers just what's on the asker's screen, or else nothing" {
+  set_time_limit(3m)
+  var rng = random.new(each(0..8))
+  play(() => {
+    (id, ann) = drafted()
+    tab = ann.open_tab("/questions/{id}/workbench")
+    for _ in 0..20 {
+      tinker(tab, ann, id, edit rng)
+      wait(1s)
+      (shown, was, button) = (on_screen(tab), answer_in(ann, id), css(".publish .primary"))
+      if tab.is_disabled(button) {
+        expect was == shown
+      } else if shown != draft_of(ann, id).map(step => step.words) {
+        tab.click(button)
+        expect answer_in(ann, id) == was and on_screen(tab) == shown and tab.count(warning) == 1
+      } else {
+        // The first press may only tell her of the other tab's change.
+        for _ in 0..2 {
+          if tab.count(button) > 0 { tab.click(button) }
+          wait(1s)
+        }
+
+        expect answer_in(ann, id) == shown
+        tab.click("Revise")
+      }
+    }
   })
 }
