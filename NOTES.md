@@ -21,7 +21,7 @@
 4. Only its author can retract a reply, and a retraction is final.
 
 ### The answer
-5. Only the asker can build, publish or withdraw the answer, and nobody else sees their draft. What's published is the draft as they saw it.
+5. Only the asker can build, publish or withdraw the answer, and nobody else sees their draft. What's published is what they saw on their screen.
 6. A borrowed step is one whole sentence of a reply in the same thread, shown in the exact wording that it was picked with and under its author's name. The preview shows that author exactly the pieces that can be borrowed. README.md says where a reply is cut.
 7. No sentence is in an answer twice.
 8. Every step that's taken from a retracted reply shows a warning.
@@ -71,6 +71,7 @@
 - A refusal gives its time in the reader's own time zone, rounded up to the second.
 - A retraction needs a reason, which everyone sees. The reply stays readable.
 - Changes to an answer stay in the draft until they're published. Withdrawing an answer takes away its credit, and keeps the draft.
+- While a step's open editor differs from the saved step, or a missing step is typed but not added, Publish publishes nothing, says which, and keeps the text. Mere spaces aren't a missing step.
 - A published step that's later retracted or struck stays, marked, until the asker removes it. After that it can't come back while it's retracted or struck.
 - An added step is refused if it's just a helper's sentence typed out, or several in a row, whatever its capitals, spacing, full stops and exclamation marks, and whichever of their list's numbers or bullets it leaves out. Quotation marks at its ends make no difference, English or German, even if one has no partner. The same goes for a reworded step, and for a sentence from the asker's own reply that a helper had posted first. One that the asker wrote first stays theirs, even if a helper then posts the same words. But an added one then can't be typed in again, or edited only in its capitals. Every version of a helper's reply counts, and words that an edit brings in date from that edit.
 - A share is measured in steps, and not in words. Each percentage is rounded by itself, so three equal helpers show 33% each.

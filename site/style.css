@@ -136,6 +136,7 @@ a.source:hover { text-decoration: underline }
 .draft .step { padding-block-start: 0.35rem }
 .draft .step-words { font-size: 1rem }
 .step-editor, .add-step > div { flex: 1 }
+.publish > .notice { flex-basis: 100%; margin: 0 }
 
 /* A short step shares one line with its credit and its buttons, so that a whole job is in view. */
 @media (width > 56rem) {

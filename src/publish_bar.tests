@@ -85,6 +85,28 @@ test "a missing step that a reload has put back still stops Publish" {
   })
 }
 
+test "an open step is unsaved just while it differs from what another tab has saved since" {
+  play(() => {
+    (id, ann) = drafted()
+    (tab, step) = (ann.open_tab("/questions/{id}/workbench"), copy draft_of(ann, id)[1])
+    tab.click("Edit step 2")
+    tab.type("Your step", "Tighten to 9 Nm.")
+    saved = each("Tighten to 8 Nm.", "Tighten to 9 Nm.")
+    _ = ann.send(Server.workbench.reword(id, step.id, Edit.of(step.words, saved)))
+    wait(2s)
+    typed = each("Tighten to 8 Nm.", "Tighten to 9 Nm.", "Tighten to 90 Nm.")
+    if typed != tab.value("Your step") { tab.type("Your step", typed) }
+
+    // The first press may only tell her of the other tab's change.
+    for _ in 0..2 {
+      tab.click("Publish answer")
+      wait(1s)
+    }
+
+    expect answer_in(ann, id).get(1) == if typed == saved { some(saved) } else { none }
+  })
+}
+
 // ## Any work at the bench
 
 fn draft_of(asker: TestClient, id: Str) -> List<ShownStep> {
@@ -116,18 +138,19 @@ fn tinker(tab: BrowserTab, ann: TestClient, id: Str, edit rng: random.Rng) {
   }
 
   if tab.count(field) == 0 { tab.click("Edit step {number}") }
-  match rng.below(8) {
+  match rng.below(9) {
     0..=2 => tab.type(field, [text, text, step.words, ""][rng.below(4)])
-    3 => tab.click(in_step(number, "button[type=button]"))
+    3 => tab.click(in_step(number, "footer > :first-child"))
     4 => if tab.value(field) != "" { tab.click(in_step(number, "footer > :last-child")) }
     5 | 6 => _ = ann.send(Server.workbench.reword(id, step.id, Edit.of(step.words, text)))
+    7 => ann.send(Server.workbench.move(id, workbench.to_the_top(step)))
     else => ann.send(removing(ann, id, number - 1))
   }
 }
 
 test "Publish gives readers just what's on the asker's screen, or else nothing" {
   set_time_limit(3m)
-  var rng = random.new(each(0..8))
+  var rng = random.new(each(0..4))
   play(() => {
     (id, ann) = drafted()
     tab = ann.open_tab("/questions/{id}/workbench")

@@ -17,7 +17,7 @@ fn draft_words(asker: TestClient, id: Str) -> List<Text> {
   draft_of(asker, id).map(step => "{step.author.name}: {step.words}")
 }
 
-fn to_the_top(step: ShownStep) -> Move<Text> {
+pub fn to_the_top(step: ShownStep) -> Move<Text> {
   top = Place { list: 0, index: 0 }
   Move { id: step.id, from: top, to: top, before: "a step that has gone" }
 }

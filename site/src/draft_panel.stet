@@ -1,8 +1,10 @@
 // The draft's side of the workbench, where steps are ordered, added, reworded and removed.
 import calls
 import editing { Draft }
+import form_state
 import icons { Icon }
 import router
+import unicode
 import extra/sortable { Sortable }
 import widgets/dialog
 import widgets/toasts
@@ -12,7 +14,7 @@ import ../../src/steps { ShownStep }
 import ../../src/threads { Thread }
 import ../../src/workbench { Workbench }
 import ./credit_panel { ShareLine, colors_of }
-import ./parts { Empty }
+import ./parts { Empty, Notice }
 import ./step_card { StepCard }
 
 pub view DraftPanel(thread: Thread, bench: Workbench) {
@@ -21,6 +23,18 @@ pub view DraftPanel(thread: Thread, bench: Workbench) {
     var steps = copy bench.steps
     for call in Server.workbench.move.pending { call.args.moved.apply(edit steps, step => step.id) }
     steps
+  }
+
+  // A sentence about each field whose text is on the screen but not in the draft.
+  var missing_step = ""
+  live unsaved = {
+    var found = List<Text>()
+    for at, step in @ordered {
+      if form_state.is_dirty(editor_id(step)) { found.push("Step {at + 1} isn't saved.") }
+    }
+
+    if not unicode.trim(@missing_step).is_empty() { found.push("The missing step isn't added.") }
+    found
   }
 
   // The list scrolls to a new step, but stays put when one is removed.
@@ -60,9 +74,9 @@ pub view DraftPanel(thread: Thread, bench: Workbench) {
         }
       </Sortable>
     }
-    <AddStepForm id={thread.id}/>
+    <AddStepForm id={thread.id} on.type={@missing_step = value}/>
     <ShareLine shares={bench.shares} colors={colors_of(thread, bench.shares)}/>
-    <PublishBar id={thread.id} bench={bench}/>
+    <PublishBar id={thread.id} bench={bench} unsaved={@unsaved}/>
   </section>
 }
 
@@ -92,10 +106,13 @@ view DraftStep(thread: Thread, step: ShownStep, number: Int) {
   }
 }
 
+fn editor_id(step: ShownStep) -> HtmlName { "editor-{step.id}" }
+
 view StepEditor(id: Str, step: ShownStep, on.close) {
   var draft = Draft.of(StepText.of(step.words) else panic("an added step is a StepText"))
 
   <form
+    id={editor_id(step)}
     class="step-editor"
     edits={edit @draft}
     key={step.id}
@@ -112,12 +129,13 @@ view StepEditor(id: Str, step: ShownStep, on.close) {
   </form>
 }
 
-view AddStepForm(id: Str) {
+view AddStepForm(id: Str, on.type: Text) {
   <form
     class="row add-step"
     on.submit={
       await Server.workbench.add(id, form)
       form.reset()
+      on.type("")
     }
   >
     <div>
@@ -127,17 +145,38 @@ view AddStepForm(id: Str) {
         placeholder="A missing step, in your own words"
         autocomplete="off"
         required
+        on.input={on.type(value)}
       />
     </div>
     <button><Icon name={icons.plus}/>"Add step"</button>
   </form>
 }
 
-view PublishBar(id: Str, bench: Workbench) {
+view PublishBar(id: Str, bench: Workbench, unsaved: List<Text>) {
   live decision = calls.deciding_on(bench.steps)
+  live is_saved = unsaved.is_empty()
+  var is_stopped = false
+
+  task forget_stop {
+    run while @is_saved
+
+    @is_stopped = false
+  }
 
   <div class="row publish">
-    if bench.progress is :published { <small class="muted">"This is what readers see now."</small> }
+    if @is_stopped and not @is_saved {
+      <Notice
+        class="warning"
+        role="alert"
+        icon={icons.triangle_alert}
+        title="Nothing was published."
+      >
+        {unsaved.join(" ")}
+      </Notice>
+    }
+    if bench.progress is :published and @is_saved {
+      <small class="muted">"This is what readers see now."</small>
+    }
     if bench.progress is :revised {
       <button
         class="ghost"
@@ -156,8 +195,10 @@ view PublishBar(id: Str, bench: Workbench) {
     }
     <button
       class="primary end"
-      disabled={bench.steps.is_empty() or bench.progress is :published}
+      disabled={@is_saved and (bench.steps.is_empty() or bench.progress is :published)}
       on.click={
+        @is_stopped = not @is_saved
+        if @is_stopped { return }
         await Server.answers.publish(id, @decision.seen)
         toasts.show("Your answer is published.", kind: :success)
         router.push("/questions/{id}")
