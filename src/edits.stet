@@ -6,6 +6,7 @@ import ../share/sentences
 import ./access
 import ./forum { Reply, ReplyText, Turn }
 import ./state { State }
+import ./telling
 import ./versions
 
 const max_edits = 3
@@ -43,9 +44,21 @@ export mutation save(
       and is_edit(reply, saved, text)
   }
 
-  // No other row changes, so there's no news, and nor is any mail queued.
+  // No published step gains a warning unless its readers hear. Any other edit is no news, and
+  // queues no mail.
+  claim every member_id: Text {
+    telling.hears_if(
+      old db,
+      db,
+      old tx,
+      member_id,
+      gains_warning(old db, db, id, number) and telling.is_concerned(db, id, number, member_id),
+    )
+  }
+
+  claim gains_warning(old db, db, id, number) or (identical(db.unread, old db.unread) and identical(tx, old tx))
   claim db.replies.differs_only_at(old db.replies, (id, number))
-  claim identical(db, State { ..old db, replies: db.replies }) and identical(tx, old tx)
+  claim identical(db, State { ..old db, replies: db.replies, unread: db.unread })
 
   var own = access.own_reply(db, user, id, number, "edit")
   if lasting_refusal(own) is some(reason) { fail calls.invalid(reason) }
@@ -72,6 +85,18 @@ spec fn may_edit(reply: Reply, user_id: Str, version: Int, now: Moment) -> Bool 
     and reply.retraction is none
     and reply.revisions.size < 3
     and reply.revisions.size == version
+}
+
+spec fn gains_warning(before: State, after: State, id: Str, number: Int) -> Bool {
+  before.answers.row(id) is some(answer)
+    and before.replies.row((id, number)) is some(was)
+    and after.replies.row((id, number)) is some(saved)
+    and any step in answer.steps {
+      step.content is :borrowed(source)
+        and source.reply == number
+        and not versions.is_edited_out(was, source.sentence)
+        and versions.is_edited_out(saved, source.sentence)
+    }
 }
 
 // The same text changes nothing. Any other is saved in the pieces that the preview showed.

@@ -7,6 +7,7 @@ import ./answers
 import ./credit { Share }
 import ./forum { Problem, Question }
 import ./state { State }
+import ./steps { ShownStep }
 
 // `doubtful` counts the steps that are retracted or struck.
 pub data Summary { steps: Int, doubtful: Int, shares: List<Share> }
@@ -33,6 +34,17 @@ pub fn listing(db: State, id: Str, question: Question) -> Listing {
       shares: answer.shares,
     }),
   }
+}
+
+// As a claim on `listing` itself, this would stop privacy.stet's proofs from looking inside that.
+pub proof fn list_counts_each_warned_step(db: State, id: Text, question: Question) {
+  claim if listing(db, id, question) returns row and answers.procedure(db, id) returns answer {
+    row.answer?.doubtful == answer.map(shown => shown.steps.count(step => not is_sound(step)))
+  }
+}
+
+spec fn is_sound(step: ShownStep) -> Bool {
+  step.retraction is none and step.ruling?.is_struck != some(true) and not step.is_edited_out
 }
 
 pub type Status = any_status | open | answered

@@ -137,13 +137,13 @@ pub fn of_ruling(edit db: State, edit tx: Tx, sentence: SentenceKey) {
 }
 
 // `number` is the reply that the step comes from.
-spec fn is_concerned(db: State, id: Str, number: Int, member_id: Str) -> Bool {
+pub spec fn is_concerned(db: State, id: Str, number: Int, member_id: Str) -> Bool {
   following.follows(db, member_id, id)
     or db.questions.row(id)?.asker_id == some(member_id)
     or db.replies.row((id, number))?.author_id == some(member_id)
 }
 
-spec fn hears_if(before: State, after: State, tx: Tx, member_id: Str, is_due: Bool) -> Bool {
+pub spec fn hears_if(before: State, after: State, tx: Tx, member_id: Str, is_due: Bool) -> Bool {
   if is_due and member_id != tx.user_id {
     after.unread.serial(member_id) > before.unread.serial(member_id)
   } else {

@@ -60,6 +60,7 @@ data Model {
   said: List<Said>,
   published: List<Said>,
   complaints: List<(Int, Source)> = [],
+  edited_out: List<Said> = [],
 }
 
 fn Model.find(self, source: Source) -> Said {
@@ -109,12 +110,20 @@ fn Model.reply(edit self, who: Int) {
   @tell(who, (_, follows) => only_if(follows, Told { topic: "", words: "", reply: number }))
 }
 
-// Keeps one sentence of its reply, after a new one. Nobody is told, and what's been said stays.
+// Leaves its reply with a new sentence, and then just this one, which may thus be put back.
 fn Model.reword(edit self, kept: Said) {
   (author, number, words) = (copy @clients[kept.author], kept.source.reply, "Try {@said.size}x.")
   if is_refused(author, editing(author, @id, number, "{words} {kept.words}")) { return }
+  taken = @said.filter(it => it.source.reply == number and it != kept and not @edited_out.has(it))
+  @edited_out = @edited_out.filter(it => it != kept) + taken
   sentence = author.send(Server.threads.get(@id)).posts[number - 1].sentences[0].index
   @said.push(Said { source: Source { reply: number, sentence }, author: kept.author, words })
+
+  steps = @published.filter(step => taken.has(step)).map(step => step.words)
+  if steps.is_empty() { return }
+  quoted: Text = "{names[kept.author]} edited: {steps.join(" + ")}"
+  alert = Told { topic: "edit {words}", words: quoted, is_alert: true }
+  @tell(kept.author, (who, follows) => only_if(follows or who == asker, alert))
 }
 
 fn Model.retract(edit self, said: Said) {
