@@ -1,7 +1,7 @@
 # Notes
 
 ## Open questions
-- Should the asker be alerted when an edit takes out a sentence that they've published? The ticket on editing doesn't mention borrowed sentences. SPEC.md says that one keeps its exact wording, and the ticket that an edit is no news. So for now "Tighten to 90 Nm." stays in the answer, with its credit and a warning that its author has edited it out, until the asker notices and picks the new sentence.
+None.
 
 ## Rules that must always hold
 
@@ -24,7 +24,7 @@
 5. Only the asker can build, publish or withdraw the answer, and nobody else sees their draft. What's published is what they saw on their screen.
 6. A borrowed step is one whole sentence of a reply in the same thread, shown in the exact wording that it was picked with and under its author's name. The preview shows that author exactly the pieces that can be borrowed. README.md says where a reply is cut.
 7. No sentence is in an answer twice.
-8. Every step that's taken from a retracted reply shows a warning.
+8. Every step that's taken from a retracted reply, or whose sentence is edited out, shows a warning.
 9. A sentence that has been retracted, struck or edited out can't be newly put in an answer.
 
 ### Credit
@@ -48,7 +48,7 @@
 |-|-|
 | Followers | How many replies are new, and that the answer was published, revised or withdrawn |
 | A sentence's author | That it came into the published answer, or left it |
-| Followers, the asker and the sentence's author | By an *alert*, that a step which is published at that moment was retracted, or that a ruling on it was made, replaced or lifted |
+| Followers, the asker and the sentence's author | By an *alert*, that a step which is published at that moment was retracted or edited out, or that a ruling on it was made, replaced or lifted |
 | Whoever complained | The verdict and its reason |
 
 19. Nothing that a member hasn't been shown is marked read.
@@ -61,7 +61,7 @@
 - Nobody can remove spam. A moderator can disable the account, but what it wrote stays.
 - Where a reply was cut can only be corrected by editing its text.
 - An edit is refused if there has been another since its form was opened, even one that was undone. To try again, the author cancels and opens the form afresh.
-- Saving the same text, but for spaces at its ends, changes nothing. An edit is no news, sends no mail and doesn't count as a reply.
+- Saving the same text, but for spaces at its ends, changes nothing. An edit doesn't count as a reply, and is no news unless it takes out a published sentence. One that puts a sentence back is no news either, and leaves an unread alert as it is.
 - Edit is shown by the device's clock, but the server's decides whether it's in time.
 - Whether a sentence has been borrowed, complained about or ruled on makes no difference to its author's edit.
 - A sentence whose words an edit leaves exactly as they were is still the same sentence, wherever it moves, and keeps its step, complaints and ruling. So is one that a later edit puts back. If a reply has the same words several times, they're matched in order. Any other sentence is *edited out*, and what replaces it is a new one.
@@ -70,6 +70,7 @@
 - Limits go by a member's role today, and count all that they've saved. Someone who is over one, as a former moderator may be, is told when they'll be under it, or how many of their complaints have to be decided.
 - A refusal gives its time in the reader's own time zone, rounded up to the second.
 - A retraction needs a reason, which everyone sees. The reply stays readable.
+- The list of questions counts each step that's retracted, struck or edited out as one warning.
 - Changes to an answer stay in the draft until they're published. Withdrawing an answer takes away its credit, and keeps the draft.
 - While a step's open editor differs from the saved step, or a missing step is typed but not added, Publish publishes nothing, says which, and keeps the text. Mere spaces aren't a missing step.
 - A published step that's later retracted or struck stays, marked, until the asker removes it. After that it can't come back while it's retracted or struck.
@@ -90,7 +91,7 @@
 - Two members may have the same name. Credit goes by account, and a name in a thread links to its member's page.
 - Whoever has asked or replied follows that thread, unless they've unfollowed it. Following brings no news of the past, and unfollowing keeps what's unread.
 - Publishing the same steps again is no news, but putting them in another order is a revision.
-- An entry keeps only the answer's latest change and, for each sentence, its latest coming or going, ruling and verdict. A retraction is always kept. Only news replaces news, so an unread ruling stays, with its time, if its member isn't told of the next one.
+- An entry keeps only the answer's latest change and, for each sentence, its latest coming or going, ruling and verdict. A retraction is always kept, and so is each edit's alert. Only news replaces news, so an unread ruling stays, with its time, if its member isn't told of the next one.
 - News shows 25 entries at a time. Those with alerts come first, and otherwise the latest. The top bar counts the entries. A deleted question takes its news with it.
 - An entry puts the sentences that came in under one line, with the latest one's time, and then those that left under another. After a flood, each line counts just the quotations below it.
 - Mark read clears what an entry showed. So does opening its thread, once that tab is in view, and the entry stays at the top for that visit. What arrives during the visit stays unread.

@@ -69,3 +69,26 @@ test "the list counts each step that's edited out or retracted, once" with test_
     }
   })
 }
+
+test "each edit's alert is kept, quotes just what it took out, and reaches an asker who doesn't follow"
+    with test_tabs {
+  play(() => {
+    (id, ann, bo, cy) = samples.solved_thread()
+    for member in [ann, cy] { member.send(Server.following.set(id, false)) }
+    read_all([ann, bo, cy])
+    for text in ["Wait two days.", "Wait a week.", "Wait a month."] {
+      bo.send(editing(bo, id, 1, text))
+    }
+
+    expect news_of(cy).is_empty()
+    expect ann.open_tab("/news").texts(css(".news-item :is(p, blockquote)")) == [
+      "2 steps may have been corrected.",
+      "Soak the rails.",
+      "Only then use heat.",
+      "bo edited the reply. Check it before you go on with the job.",
+      "A step may have been corrected.",
+      "Wait two days.",
+      "bo edited the reply. Check it before you go on with the job.",
+    ]
+  })
+}

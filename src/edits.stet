@@ -1,4 +1,4 @@
-// Editing a reply. It's no news, so this doesn't call telling.stet.
+// Editing a reply.
 import calls
 import unicode
 import server/backend { Tx, User }
@@ -56,11 +56,12 @@ export mutation save(
     )
   }
 
-  claim gains_warning(old db, db, id, number) or (identical(db.unread, old db.unread) and identical(tx, old tx))
+  claim gains_warning(old db, db, id, number)
+    or (identical(db.unread, old db.unread) and identical(tx, old tx))
   claim db.replies.differs_only_at(old db.replies, (id, number))
   claim identical(db, State { ..old db, replies: db.replies, unread: db.unread })
 
-  var own = access.own_reply(db, user, id, number, "edit")
+  own = access.own_reply(db, user, id, number, "edit")
   if lasting_refusal(own) is some(reason) { fail calls.invalid(reason) }
   if tx.now - own.posted_at >= time_to_edit {
     fail calls.invalid("A reply can only be edited in its first 24 hours.")
@@ -75,8 +76,10 @@ export mutation save(
 
   // This compares texts and not pieces, since the reply may have been cut by an older rule.
   if unicode.trim(text) == versions.latest_text(own) { return }
-  versions.add(edit own, sentences.split(text), next_turn(db, id))
-  db.replies.put((id, number), own)
+  var edited = copy own
+  versions.add(edit edited, sentences.split(text), next_turn(db, id))
+  db.replies.put((id, number), edited)
+  telling.of_edit(edit db, edit tx, id, number, own)
 }
 
 spec fn may_edit(reply: Reply, user_id: Str, version: Int, now: Moment) -> Bool {
@@ -88,15 +91,7 @@ spec fn may_edit(reply: Reply, user_id: Str, version: Int, now: Moment) -> Bool 
 }
 
 spec fn gains_warning(before: State, after: State, id: Str, number: Int) -> Bool {
-  before.answers.row(id) is some(answer)
-    and before.replies.row((id, number)) is some(was)
-    and after.replies.row((id, number)) is some(saved)
-    and any step in answer.steps {
-      step.content is :borrowed(source)
-        and source.reply == number
-        and not versions.is_edited_out(was, source.sentence)
-        and versions.is_edited_out(saved, source.sentence)
-    }
+  before.replies.row((id, number)) is some(was) and telling.warns_a_step(after, id, number, was)
 }
 
 // The same text changes nothing. Any other is saved in the pieces that the preview showed.

@@ -164,7 +164,8 @@ test "a published step keeps its words and credit, and warns if they're edited o
     expect tab.texts(css(".step-words"))
       == ["Soak the rials.", "Tighten to 90 Nm.", "Pull the fuse."]
     expect tab.texts(css(".percent")) == ["67%", "33%"]
-    expect tab.texts(css("#step-2 .notice")) == [edited_out] and tab.count(css(".notice")) == 1
+    expect tab.texts(css("#step-2 .notice")) == [edited_out]
+    expect tab.count(css(".news .notice")) == 1 and tab.count(css(".notice")) == 2
     expect tab.attribute(css("#step-2 a.source"), "href") == "#reply-1"
     expect tab.attribute(css("#step-1 a.source"), "href") == "#sentence-1-0"
     expect tab.texts(css("#sentence-1-0.used .words")) == ["Soak the rials."]

@@ -9,7 +9,7 @@ import ./forum { Problem, Question }
 import ./state { State }
 import ./steps { ShownStep }
 
-// `doubtful` counts the steps that are retracted or struck.
+// `doubtful` counts the steps that are retracted, struck or edited out.
 pub data Summary { steps: Int, doubtful: Int, shares: List<Share> }
 
 pub data Listing {
@@ -30,7 +30,9 @@ pub fn listing(db: State, id: Str, question: Question) -> Listing {
     replies: db.replies.count_under(id),
     answer: answers.procedure(db, id).map(answer => Summary {
       steps: answer.steps.size,
-      doubtful: answer.steps.count(step => step.retraction is not none or step.is_struck()),
+      doubtful: answer.steps.count(step => {
+        step.retraction is not none or step.is_struck() or step.is_edited_out
+      }),
       shares: answer.shares,
     }),
   }

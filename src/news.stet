@@ -8,6 +8,7 @@ import ./forum { Source }
 import ./news_mail
 import ./state { Replies, State }
 import ./steps { ShownRuling }
+import ./telling
 import ./unread { AnswerChange, Item, Receipt }
 import ./versions
 
@@ -20,6 +21,7 @@ pub type ShownEvent =
   | came_in(Quote)
   | left(Quote)
   | retracted(author: Member, reason: Text, steps: List<Quote>)
+  | edited(author: Member, steps: List<Quote>)
   | ruled(Quote, ShownRuling?)  // none if the ruling was lifted
   | decided(Quote, Outcome)
 
@@ -118,6 +120,10 @@ fn show_item(db: State, user: User, id: Str, item: Item) -> ShownItem {
         sources.map(it => quote(db.replies, id, it)),
       )
     }
+    :edited(number, _, sources) => :edited(
+      account.member(db, telling.author_of(db, id, number)),
+      sources.map(it => quote(db.replies, id, it)),
+    )
     :ruled(source, ruling) =>
       :ruled(quote(db.replies, id, source), ruling.map(made => steps.show_ruling(db, made)))
     :decided(key) => :decided(

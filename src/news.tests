@@ -31,6 +31,7 @@ fn describe(event: ShownEvent) -> Text {
     :left(quote) => "out: {quote.words}"
     :retracted(author, reason, steps) =>
       "{author.name} retracted: {steps.map(step => step.words).join(" + ")} ({reason})"
+    :edited(author, steps) => "{author.name} edited: {steps.map(step => step.words).join(" + ")}"
     :ruled(step, none) => "lifted: {step.words}"
     :ruled(step, some(ruling)) =>
       "{if ruling.is_struck { "struck" } else { "noted" }}: {step.words} ({ruling.note})"

@@ -3,10 +3,11 @@
 import server/backend { Tx }
 import ./answers
 import ./following
-import ./forum { ComplaintKey, SentenceKey, Source, Step }
+import ./forum { ComplaintKey, Reply, SentenceKey, Source, Step }
 import ./news_mail
 import ./state { State }
 import ./unread { AnswerChange, Event, News }
+import ./versions
 
 pub fn of_reply(edit db: State, edit tx: Tx, id: Str, number: Int) {
   claim only_tells(old db, db, old tx, tx, id)
@@ -113,6 +114,41 @@ pub fn of_retraction(edit db: State, edit tx: Tx, id: Str, number: Int) {
   }
 }
 
+// `was` is the reply as it was before the edit.
+pub fn of_edit(edit db: State, edit tx: Tx, id: Str, number: Int, was: Reply) {
+  claim only_tells(old db, db, old tx, tx, id)
+  spec is_alert = warns_a_step(old db, id, number, was)
+  claim every member_id: Text {
+    hears_if(old db, db, tx, member_id, is_alert and is_concerned(old db, id, number, member_id))
+  }
+
+  claim is_alert or (identical(db, old db) and identical(tx, old tx))
+
+  reply = db.replies.get((id, number)) else panic("a reply is never removed")
+  published = (db.answers.get(id)?.steps else []).filter_map(step => step.source())
+  steps = published.filter(source => {
+    source.reply == number
+      and versions.is_edited_out(reply, source.sentence)
+      and not versions.is_edited_out(was, source.sentence)
+  })
+
+  if not steps.is_empty() {
+    alert(edit db, edit tx, id, number, :edited(number, versions.latest(reply), steps))
+  }
+}
+
+// Whether a published step has a warning that it didn't have while the reply was as it `was`.
+pub spec fn warns_a_step(db: State, id: Str, number: Int, was: Reply) -> Bool {
+  db.answers.row(id) is some(answer)
+    and db.replies.row((id, number)) is some(reply)
+    and any step in answer.steps {
+      step.content is :borrowed(source)
+        and source.reply == number
+        and not versions.is_edited_out(was, source.sentence)
+        and versions.is_edited_out(reply, source.sentence)
+    }
+}
+
 // For a ruling that has just been made, replaced or lifted.
 pub fn of_ruling(edit db: State, edit tx: Tx, sentence: SentenceKey) {
   claim only_tells(old db, db, old tx, tx, sentence.0)
@@ -193,7 +229,7 @@ spec fn has_one_of(db: State, member_id: Str, complaints: [ComplaintKey]) -> Boo
   any key in complaints { db.complaints.row(key)?.owner == some(member_id) }
 }
 
-fn author_of(db: State, id: Str, number: Int) -> Text {
+pub fn author_of(db: State, id: Str, number: Int) -> Text {
   db.replies.read((id, number), reply => reply.author_id) else panic("a reply is never removed")
 }
 

@@ -11,19 +11,21 @@ pub type Event =
   | came_in(Source)
   | left(Source)
   | retracted(reply: Int, steps: List<Source>)  // the reply's steps that were published then
-  | ruled(Source, Ruling?)                      // none if the ruling was lifted
-  | decided(ComplaintKey)                       // The verdict stays in the complaint's private row.
+  | ruled(Source, Ruling?)  // none if the ruling was lifted
+  | decided(ComplaintKey)  // The verdict stays in the complaint's private row.
+  | edited(reply: Int, version: Int, steps: List<Source>)  // the published ones that it took out
 
-pub fn Event.is_alert(self) -> Bool { self is :retracted(..) | :ruled(..) }
+pub fn Event.is_alert(self) -> Bool { self is :retracted(..) | :edited(..) | :ruled(..) }
 
-// The question's id, the member's, the kind of event, and its reply and sentence. Events that have
-// the same key replace each other, so only the latest is kept.
+// The question's id, the member's, the kind of event, and its reply and sentence or version. Events
+// that have the same key replace each other, so only the latest is kept.
 pub type ItemKey = (Text, Text, Int, Int, Int)
 
 // The kinds are numbered in the order that they're shown. They're saved, so they can't change.
 pub fn Event.key(self, id: Str, member_id: Str) -> ItemKey {
   match self {
     :retracted(reply, _) => (id, member_id, 10, reply, 0)
+    :edited(reply, version, _) => (id, member_id, 15, reply, version)
     :ruled(source, _) => (id, member_id, 20, source.reply, source.sentence)
     :answer(_) => (id, member_id, 30, 0, 0)
     :decided(complaint) => (id, member_id, 40, complaint.reply, complaint.sentence)
@@ -35,7 +37,7 @@ pub fn Event.sources(self) -> List<Source> {
   match self {
     :answer(_) => []
     :came_in(source) | :left(source) | :ruled(source, _) => [source]
-    :retracted(_, steps) => steps
+    :retracted(_, steps) | :edited(_, _, steps) => steps
     :decided(complaint) => [Source.at(complaint.about())]
   }
 }
@@ -190,8 +192,8 @@ pub fn Unread.add(edit self, id: Str, member_id: Str, news: News, now: Moment) -
 
   // Each mail is counted, and the count's type stops at two.
   spec mails = (old @entries).row((id, member_id))?.mails
-  spec is_first_alert =
-    news is :event(:retracted(..) | :ruled(..)) and not (old self).has_alert(id, member_id)
+  spec is_first_alert = news is :event(:retracted(..) | :edited(..) | :ruled(..))
+    and not (old self).has_alert(id, member_id)
   claim result == (mails is none or (is_first_alert and mails != some(2)))
   claim @entries.row((id, member_id))?.mails == some((mails else 0) + Int(result))
 

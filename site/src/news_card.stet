@@ -50,6 +50,16 @@ view NewsItem(id: Str, item: ShownItem) {
           {reason}
         </Notice>
       }
+      :edited(author, steps) => {
+        <Headline icon={icons.triangle_alert}>
+          if steps.size == 1 { "A step" } else { "{steps.size} steps" }
+          " may have been corrected."
+        </Headline>
+        for step in steps { <Quoted id={id} quote={step}/> }
+        <Notice class="warning" icon={icons.pencil} title="{author.name} edited the reply.">
+          "Check it before you go on with the job."
+        </Notice>
+      }
       :ruled(step, some(ruling)) => {
         <Headline icon={icons.triangle_alert}>
           if ruling.is_struck { "A step was struck." } else { "A step was given a note." }
