@@ -2,12 +2,13 @@
 import test_tabs { css }
 import server/scenarios { TestClient, checkpoint, kill, start, wait }
 import ./account { joined }
+import ./edits
 import ./following
 import ./listings { Filter }
 import ./main { play }
 import ./news { news_of, read_all }
 import ./news_mail { mail_counts }
-import ./samples { editing, pick, publishing, slip_thread }
+import ./samples { asked, editing, pick, publishing, replied, slip_thread }
 import ./threads
 
 with scenarios
@@ -90,5 +91,57 @@ test "each edit's alert is kept, quotes just what it took out, and reaches an as
       "Wait two days.",
       "bo edited the reply. Check it before you go on with the job.",
     ]
+  })
+}
+
+// ## A reply that has the same sentence twice
+
+// Bo has replied, and Ann has published these sentences of his. Her news has been read.
+fn published_from(text: Str, sentences: [Int]) -> (Text, TestClient, TestClient) {
+  (ann, bo) = (joined("ann"), joined("bo"))
+  id = asked(ann)
+  replied(bo, id, text: text)
+  for sentence in sentences { ann.send(pick(id, 1, sentence)) }
+  ann.send(publishing(ann, id))
+  read_all([ann])
+  (id, ann, bo)
+}
+
+fn torques(first: Int) -> Text {
+  "Fit the rail screws. Tighten to {first} Nm. Refit the wheel. Tighten to 90 Nm."
+}
+
+fn warned_in(reader: TestClient, id: Str) -> List<Bool> {
+  (reader.send(Server.threads.get(id)).answer?.steps else []).map(step => step.is_edited_out)
+}
+
+test "changing one copy of a sentence warns of every copy, until it's changed back" with test_tabs {
+  play(() => {
+    (id, ann, bo) = published_from(torques(90), [0, 1, 2, 3])
+    bo.send(editing(bo, id, 1, "Go slowly. {torques(90)}"))
+    expect warned_in(ann, id) == [false, false, false, false] and news_of(ann).is_empty()
+
+    bo.send(editing(bo, id, 1, "Go slowly. {torques(9)}"))
+    expect warned_in(ann, id) == [false, true, false, true] and listed_warnings(ann) == 2
+    expect news_of(ann) == ["bo edited: Tighten to 90 Nm. + Tighten to 90 Nm."]
+
+    // Nothing says that those words have gone, since they haven't.
+    tab = ann.open_tab("/questions/{id}")
+    expect tab.texts(css(".step .notice")) == List.filled(2, Text(edits.edited_out))
+    tab.click(css("#reply-1 .member"))
+    expect tab.texts(css(".quote .badge")) == ["Reply edited", "Reply edited"]
+
+    read_all([ann])
+    bo.send(editing(bo, id, 1, "Go slowly. {torques(90)}"))
+    expect warned_in(ann, id) == [false, false, false, false] and listed_warnings(ann) == 0
+    expect news_of(ann).is_empty()
+  })
+}
+
+test "the copy that's changed is warned of, though the other isn't published" {
+  play(() => {
+    (id, ann, bo) = published_from(torques(90), [0, 1])
+    bo.send(editing(bo, id, 1, torques(9)))
+    expect warned_in(ann, id) == [false, true] and news_of(ann) == ["bo edited: Tighten to 90 Nm."]
   })
 }

@@ -145,7 +145,7 @@ test "an edit neither uses up the day's replies nor needs one" {
 
 // ## Sentences that have been borrowed
 
-const edited_out = "bo has since edited the reply. This sentence is no longer in it."
+pub const edited_out = "bo has since edited the reply. This sentence is no longer in it."
 
 // Ann has published both of Bo's sentences, and then Cy's.
 fn published_slips() -> (Text, TestClient, TestClient, TestClient) {
