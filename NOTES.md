@@ -1,7 +1,7 @@
 # Notes
 
 ## Open questions
-None.
+- Should a step be warned when an edit only puts a copy of its sentence back? Bo changes one of two "Tighten to 90 Nm." to 9, Ann publishes the copy that remains, which is a new sentence, and he changes the 9 back. The ticket has the first two copies come back then, which leaves no place for hers. So for now it's edited out, with a warning and an alert, though it's still right.
 
 ## Rules that must always hold
 
@@ -64,7 +64,9 @@ None.
 - Saving the same text, but for spaces at its ends, changes nothing. An edit doesn't count as a reply, and is no news unless it takes out a published sentence. One that puts a sentence back is no news either, and leaves an unread alert as it is.
 - Edit is shown by the device's clock, but the server's decides whether it's in time.
 - Whether a sentence has been borrowed, complained about or ruled on makes no difference to its author's edit.
-- A sentence whose words an edit leaves exactly as they were is still the same sentence, wherever it moves, and keeps its step, complaints and ruling. So is one that a later edit puts back. If a reply has the same words several times, they're matched in order. Any other sentence is *edited out*, and what replaces it is a new one.
+- A sentence whose words an edit leaves exactly as they were is still the same sentence, wherever it moves, and keeps its step, complaints and ruling. So is one that a later edit puts back. Any other sentence is *edited out*, and what replaces it is a new one.
+- If a reply has the same words several times, they're matched in order, unless an edit leaves fewer copies. Then all the earlier copies are edited out, and those that remain are new sentences. The earlier ones are only put back together, by an edit that has at least as many again, and any of the new ones that there's then no room for is edited out. An edit that was saved before this rule keeps its matching.
+- No warning, alert or refusal says that an edited-out sentence has gone from its reply, since a copy may remain.
 - A step whose sentence is edited out keeps its words and its credit, shows a warning, and links to the reply. If it's published it may stay, and if it's only in the draft it has to be removed before publishing. News and complaints still quote it, and a moderator sees it in the last version of the reply that had it.
 - The same sentence in two replies is two sentences. That's how an author reposts the good part of a retracted reply. So the asker can pick a second copy of one that was struck or retracted, and the credit goes to whoever posted the copy that's picked.
 - Limits go by a member's role today, and count all that they've saved. Someone who is over one, as a former moderator may be, is told when they'll be under it, or how many of their complaints have to be decided.
@@ -74,7 +76,7 @@ None.
 - Changes to an answer stay in the draft until they're published. Withdrawing an answer takes away its credit, and keeps the draft.
 - While a step's open editor differs from the saved step, or a missing step is typed but not added, Publish publishes nothing, says which, and keeps the text. Mere spaces aren't a missing step.
 - A published step that's later retracted or struck stays, marked, until the asker removes it. After that it can't come back while it's retracted or struck.
-- An added step is refused if it's just a helper's sentence typed out, or several in a row, whatever its capitals, spacing, full stops and exclamation marks, and whichever of their list's numbers or bullets it leaves out. Quotation marks at its ends make no difference, English or German, even if one has no partner. The same goes for a reworded step, and for a sentence from the asker's own reply that a helper had posted first. One that the asker wrote first stays theirs, even if a helper then posts the same words. But an added one then can't be typed in again, or edited only in its capitals. Every version of a helper's reply counts, and words that an edit brings in date from that edit.
+- An added step is refused if it's just a helper's sentence typed out, or several in a row, whatever its capitals, spacing, full stops and exclamation marks, and whichever of their list's numbers or bullets it leaves out. Quotation marks at its ends make no difference, English or German, even if one has no partner. The same goes for a reworded step, and for a sentence from the asker's own reply that a helper had posted first. One that the asker wrote first stays theirs, even if a helper then posts the same words. But an added one then can't be typed in again, or edited only in its capitals. Every version of a helper's reply counts, and words date from the first version of their reply that had them.
 - A share is measured in steps, and not in words. Each percentage is rounded by itself, so three equal helpers show 33% each.
 - A struck step earns no credit, but one that only has a moderator's note still counts.
 - Any member may complain but the asker, who can simply fix the answer. The moderator is told if it's the sentence's author who complains.

@@ -18,9 +18,11 @@ A refusal saves nothing, leaves the typed text in the form, and says when they c
 Several accounts get several allowances, and anyone may join. A day's replies of the worst kind take up to 13 MB of memory for each account, or about 55 MB if each is edited three times, and nobody can remove them. A moderator can disable an account, and an owner who knows the members can turn off joining, in share/joining.stet.
 
 ## Editing a reply
-Its author can edit a reply up to three times in its first 24 hours, unless they've retracted it. Moderators have the same limits. An edit is no news, and doesn't count as a reply.
+Its author can edit a reply up to three times in its first 24 hours, unless they've retracted it. Moderators have the same limits. An edit doesn't count as a reply. If it takes out a sentence that's published, the asker and the thread's followers get an alert, and otherwise it's no news.
 
 An edit never changes a step. A sentence that it leaves alone keeps its step, its complaints and its ruling. A step whose sentence it changes or removes keeps the old words and its credit, and shows a warning until the asker replaces it. So the server keeps every text that a reply has had, and an edit is no way to unsay something: a moderator sees the earlier text in a case about such a step.
+
+That has a limit: a step that's still right may be warned. If a reply has the same sentence twice, nobody can always tell which copy an edit changed. So when an edit leaves fewer copies, every step from any of them gets the warning and the alert. The asker can replace it with a copy that remains.
 
 ## News and mail
 A member has one entry of news for each thread, until they mark it read or open the thread. It brings them at most two mails, which they can turn off in their account. NOTES.md says who is told what.

@@ -145,7 +145,7 @@ test "an edit neither uses up the day's replies nor needs one" {
 
 // ## Sentences that have been borrowed
 
-pub const edited_out = "bo has since edited the reply. This sentence is no longer in it."
+pub const edited_out = "bo has since edited the reply. This sentence may have been changed or removed, so check it there."
 
 // Ann has published both of Bo's sentences, and then Cy's.
 fn published_slips() -> (Text, TestClient, TestClient, TestClient) {
@@ -175,7 +175,7 @@ test "a published step keeps its words and credit, and warns if they're edited o
     expect news.attribute("Tighten to 90 Nm.", "href") == "/questions/{id}?reply=1#reply-1"
     expect news.attribute("Soak the rials.", "href") == "/questions/{id}?reply=1#sentence-1-0"
     news.click("Your threads")
-    expect news.texts(css(".quote")) == ["“Soak the rials.”", "“Tighten to 90 Nm.” Edited out"]
+    expect news.texts(css(".quote")) == ["“Soak the rials.”", "“Tighten to 90 Nm.” Reply edited"]
 
     // It may stay through a revision, and a retraction still reaches it.
     ann.send(removing(ann, id, 2))
@@ -197,7 +197,7 @@ test "a sentence that's edited out can't be picked or newly published" with test
     expect ann.send(publishing(ann, id)) fails e
       and e.message == "Step 1 can't be borrowed any more. Remove it, and then publish."
     expect ann.send(pick(id, 1, 0)) fails e
-      and e.message == "Its author has edited that sentence out of their reply."
+      and e.message == "Its author has since edited the reply, and may have changed that sentence."
 
     tab = ann.open_tab("/questions/{id}/workbench")
     expect tab.texts(css(".draft :is(.step-words, .notice)")) == ["Tighten to 90 Nm.", edited_out]
@@ -242,7 +242,7 @@ test "a moderator sees a sentence in the last text that had it" with test_tabs {
       == ["As bo wrote it (edited)", "Tighten to 90 Nm. Only on a lorry."]
     expect tab.texts(css(".contexts .used")) == ["Tighten to 90 Nm.", "Tighten to 90 Nm."]
     expect tab.texts(css(".case > .notice")) == [edited_out]
-    expect tab.texts(css(".contexts .badge")) == ["Edited out", "Edited out"]
+    expect tab.texts(css(".contexts .badge")) == ["Reply edited", "Reply edited"]
 
     mo.send(deciding(mo, :struck, "Not alone."))
     own = cy.open_tab("/complaints")

@@ -14,7 +14,7 @@ pub data ShownStep {
   source: Source? = none,
   retraction: Retraction? = none,
   ruling: ShownRuling? = none,
-  is_edited_out: Bool = false,  // whether its author has since taken it out of their reply
+  is_edited_out: Bool = false,  // whether an edit has taken it, or a copy of it, out of its reply
 }
 
 pub fn ShownStep.is_struck(self) -> Bool { @ruling?.is_struck == true }
@@ -100,7 +100,7 @@ pub fn borrowing_refusal(db: State, id: Str, source: Source) -> Str? {
   if reply.sentences.get(source.sentence) is none { return "There's no such sentence." }
   if reply.retraction is not none { return "Its author has retracted that reply." }
   if versions.is_edited_out(reply, source.sentence) {
-    return "Its author has edited that sentence out of their reply."
+    return "Its author has since edited the reply, and may have changed that sentence."
   }
 
   if is_struck(db, id, source) { return "A moderator has struck that sentence." }

@@ -46,59 +46,83 @@ pub fn turns(reply: Reply, number: Int) -> List<Turn> {
   [(number, 0)] + reply.revisions.map(revision => revision.turn)
 }
 
-// The turn of the version that first had this sentence.
+// The turn of the version that first had this sentence's words.
 pub fn first_written(reply: Reply, number: Int, index: Int) -> Turn {
-  reply.revisions.last_where(revision => revision.start <= index)?.turn else (number, 0)
+  words = reply.sentences[index].words
+  first = reply.sentences.find_where(it => it.words == words) else panic("it has its own words")
+  reply.revisions.last_where(revision => revision.start <= first)?.turn else (number, 0)
 }
 
 pub fn latest_text(reply: Reply) -> Text {
   sentences_of(reply, latest(reply)).map(sentence => sentence.lead + sentence.words).join("")
 }
 
-// A sentence that any earlier version had keeps its index. So an edit can't get it into an answer
+// A sentence that's left alone or put back keeps its index. So an edit can't get it into an answer
 // twice, or shake off its ruling.
 pub fn add(edit reply: Reply, written: [Sentence], turn: Turn) {
   // Picking a sentence of the new text gets its very words.
   claim reply.revisions.last() is some(added) and has_words(reply, added.indexes, written)
 
-  reply.revisions.push(Revision { start: reply.sentences.size, indexes: [], turn })
+  history = List.filled_by(latest(reply) + 1, version => copies_in(reply, version))
+  prove every copies in history { point_at_their_words(copies, reply) }
+  start = reply.sentences.size
   reply.sentences.extend(written)
 
-  var firsts = Firsts(), indexes = List<Int>()
-  for version in 0..=latest(reply) {
-    invariant point_at_their_words(firsts, reply)
-    invariant version == 0 or has_words(reply, indexes, sentences_of(reply, version - 1))
+  var counts = Map<Text, Int>(), kept = Copies()
+  for sentence in written { counts.get_or_insert(sentence.words, 0) += 1 }
+  for words, count in counts {
+    invariant point_at_their_words(kept, reply)
 
-    indexes = indexes_in(reply, version, edit firsts)
+    kept[words] = carried_over(history.map(copies => copies.get(words) else []), count)
   }
 
-  reply.revisions[latest(reply) - 1].indexes = indexes
-}
-
-// Where each sentence first came, by its words and by which of its version's copies of them it is.
-type Firsts = Map<(Text, Int), Int>
-
-// Adds the sentences that are new in this version to `firsts`.
-fn indexes_in(reply: Reply, version: Int, edit firsts: Firsts) -> List<Int> {
-  proved require point_at_their_words(firsts, reply)
-  claim point_at_their_words(firsts, reply)
-  claim has_words(reply, result, sentences_of(reply, version))
-
-  written = sentences_of(reply, version)
-  var copies = Map<Text, Int>(), indexes = List<Int>()
+  var placed = Map<Text, Int>(), indexes = List<Int>()
   for at, sentence in written {
-    invariant point_at_their_words(firsts, reply) and has_words(reply, indexes, written[..at])
+    invariant has_words(reply, indexes, written[..at])
 
-    earlier = copies.get(sentence.words) else 0
-    copies[sentence.words] = earlier + 1
-    indexes.push(firsts.get_or_insert((sentence.words, earlier), start_of(reply, version) + at))
+    earlier = placed.get(sentence.words) else 0
+    placed[sentence.words] = earlier + 1
+    indexes.push(kept.get(sentence.words)?.get(earlier) else start + at)
   }
 
-  indexes
+  reply.revisions.push(Revision { start, indexes, turn })
 }
 
-spec fn point_at_their_words(firsts: Firsts, reply: Reply) -> Bool {
-  every key, index in firsts { reply.sentences.get(index)?.words == some(key.0) }
+// The indexes of each sentence's copies, in order, by its words.
+type Copies = Map<Text, List<Int>>
+
+fn copies_in(reply: Reply, version: Int) -> Copies {
+  claim point_at_their_words(result, reply)
+
+  var copies = Copies()
+  for piece in pieces_of(reply, version) {
+    invariant point_at_their_words(copies, reply)
+
+    copies.get_or_insert(reply.sentences[piece.index].words, []).push(piece.index)
+  }
+
+  copies
+}
+
+// The indexes that go, in order, to `count` copies of a sentence, given its copies in each version
+// so far. Any further ones are new sentences.
+fn carried_over(history: [List<Int>], count: Int) -> List<Int> {
+  claim every index in result {
+    any copies in history { copies.has(index) }
+  }
+
+  // If a version had more, nobody can tell which of them these are. So it counts for nothing, and
+  // nor does any before it. Of the rest, the one that had most is put back, or the latest of
+  // several.
+  from = history.find_last_where(copies => copies.size > count).map(at => at + 1) else 0
+  fullest = history[from..].reversed().max_by(copies => copies.size) else return []
+  Set.of(fullest + history[history.size - 1]).keys()
+}
+
+spec fn point_at_their_words(copies: Copies, reply: Reply) -> Bool {
+  every words, indexes in copies {
+    every index in indexes { reply.sentences.get(index)?.words == some(words) }
+  }
 }
 
 spec fn has_words(reply: Reply, indexes: [Int], written: [Sentence]) -> Bool {

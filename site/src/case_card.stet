@@ -62,7 +62,7 @@ view AnswerContext(case: Case) {
             {step.words}
           </span>
           if step.retraction is not none { " " <span class="badge warning">"Retracted"</span> }
-          if step.is_edited_out { " " <span class="badge warning">"Edited out"</span> }
+          if step.is_edited_out { " " <span class="badge warning">"Reply edited"</span> }
 
           // The case shows its own sentence's ruling further down.
           if step.ruling is some(ruling) and not neighbor.is_disputed {

@@ -53,7 +53,7 @@ view ContributionRow(contribution: Contribution) {
         <p class="quote">
           "“{step.words}” "
           if step.retraction is not none { <span class="badge warning">"Retracted"</span> }
-          if step.is_edited_out { <span class="badge warning">"Edited out"</span> }
+          if step.is_edited_out { <span class="badge warning">"Reply edited"</span> }
           if step.ruling?.is_struck == true { <span class="badge danger">"Struck"</span> }
         </p>
       }

@@ -48,9 +48,10 @@ fn link_to(thread: Thread, source: Source, is_edited_out: Bool) -> Href {
   "?reply={source.reply}#{anchor}"
 }
 
+// The reply may still have these words, if it had them twice.
 pub view EditedOutNotice(author: Str) {
   <Notice class="warning" icon={icons.pencil} title="{author} has since edited the reply.">
-    "This sentence is no longer in it."
+    "This sentence may have been changed or removed, so check it there."
   </Notice>
 }
 
