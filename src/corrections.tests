@@ -8,8 +8,12 @@ import ./listings { Filter }
 import ./main { play }
 import ./news { news_of, read_all }
 import ./news_mail { mail_counts }
-import ./samples { asked, editing, pick, publishing, replied, slip_thread }
+import ./people { invited }
+import ./samples {
+  asked, complaining, deciding, editing, lifting, pick, publishing, removing, replied, slip_thread,
+}
 import ./threads
+import ./workbench
 
 with scenarios
 
@@ -143,5 +147,58 @@ test "the copy that's changed is warned of, though the other isn't published" {
     (id, ann, bo) = published_from(torques(90), [0, 1])
     bo.send(editing(bo, id, 1, torques(9)))
     expect warned_in(ann, id) == [false, true] and news_of(ann) == ["bo edited: Tighten to 90 Nm."]
+  })
+}
+
+const heat_twice = "Use heat. On the panel, strip the paint. Use heat."
+
+// Cy complains of the last sentence of `heat_twice`, and Mo strikes it. Returns Mo.
+fn strike_last(id: Str) -> TestClient {
+  (mo, _) = invited("mo", :moderator)
+  joined("cy").send(complaining(id, 1, 2))
+  mo.send(deciding(mo, :struck, "Not alone."))
+  mo
+}
+
+test "while a sentence is struck, no copy of it in that reply can be picked" with test_tabs {
+  play(() => {
+    (id, ann, bo) = published_from(heat_twice, [2])
+    (mo, tab) = (strike_last(id), ann.open_tab("/questions/{id}/workbench"))
+    refusal = "A moderator has struck those words in that reply."
+    expect ann.send(pick(id, 1, 0)) fails e and e.message == refusal
+    expect tab.texts(css(".pickable")) == ["On the panel, strip the paint."]
+    expect tab.texts(css(".post .badge"))
+      == ["Same words as a struck step", "Struck by a moderator"]
+
+    bo.send(editing(bo, id, 1, "On the panel, strip the paint. Use heat."))
+    thread = ann.send(Server.threads.get(id))
+    expect thread.answer is some(answer)
+      and answer.steps[0].is_struck()
+      and answer.shares.is_empty()
+    expect ann.send(pick(id, 1, thread.posts[0].sentences[1].index)) fails e
+      and e.message == refusal
+    tab.reload()
+    expect tab.texts(css(".pickable")) == ["On the panel, strip the paint."]
+    tab.click("On the panel, strip the paint.")
+
+    mo.send(lifting(mo))
+    tab.reload()
+    tab.click(css(".pickable", text: "Use heat."))
+    expect tab.texts(css(".step-words"))
+      == ["Use heat.", "On the panel, strip the paint.", "Use heat."]
+  })
+}
+
+test "a copy that's in the draft can't be newly published, but one that's published may stay" {
+  play(() => {
+    is_published = each(false, true)
+    (id, ann, _) = published_from(heat_twice, [2])
+    ann.send(pick(id, 1, 0))
+    if is_published { ann.send(publishing(ann, id)) }
+    _ = strike_last(id)
+    ann.send(removing(ann, id, 0))
+    if is_published { return ann.send(publishing(ann, id)) }
+    expect ann.send(publishing(ann, id)) fails e
+      and e.message == "Step 1 can't be borrowed any more. Remove it, and then publish."
   })
 }
