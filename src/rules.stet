@@ -159,7 +159,7 @@ fn stands(db: State, id: Str, source: Source) -> Bool {
     and 0 <= source.sentence < reply.sentences.size
     and is_in_latest_text(reply, source.sentence)
     and reply.retraction is none
-    and db.rulings.get((id, source.reply, source.sentence))?.is_struck != true
+    and not db.has_struck_words(id, source)
 }
 
 pub fn is_in_latest_text(reply: Reply, index: Int) -> Bool {

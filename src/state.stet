@@ -5,7 +5,7 @@ import server/private_rows { Private }
 import server/saved_state
 import server/store
 import ./forum {
-  Answer, Complaint, ComplaintKey, DraftAnswer, Question, Reply, Ruling, SentenceKey,
+  Answer, Complaint, ComplaintKey, DraftAnswer, Question, Reply, Ruling, SentenceKey, Source,
 }
 import ./roles { Role }
 import ./rules
@@ -65,6 +65,24 @@ pub fn State.is_quoted(self, user_id: Str, id: Str) -> Bool {
   @answers.get(id) is some(answer) and answer.steps.any(step => {
     step.source() is some(source)
       and @replies.read((id, source.reply), reply => reply.author_id == user_id) == true
+  })
+}
+
+// Whether this sentence is struck, or another of its reply that has exactly its words. It's shared
+// in the same way.
+pub fn State.has_struck_words(self, id: Str, source: Source) -> Bool {
+  claim result
+    == (@replies.row((id, source.reply)) is some(reply) and any key: SentenceKey {
+      (key.0, key.1) == (id, source.reply)
+        and @rulings.row(key)?.is_struck == some(true)
+        and reply.sentences.get(key.2)?.words == reply.sentences.get(source.sentence)?.words
+    })
+
+  @rulings.keys_in(:under((id, source.reply))).any(key => {
+    @rulings.read(key, ruling => ruling.is_struck) == true
+      and @replies.read((id, source.reply), reply => {
+        reply.sentences.get(key.2)?.words == reply.sentences.get(source.sentence)?.words
+      }) == true
   })
 }
 

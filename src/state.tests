@@ -495,6 +495,27 @@ test "an answer doesn't take in a sentence that's struck" {
   }) == rule
 }
 
+test "neither a draft nor an answer takes in a struck sentence's words from the same reply" {
+  (step, is_fit) = each([
+    (borrowed(3, 0), false),
+    (borrowed(3, 1), true),
+    (borrowed(3, 3), true),  // Its words aren't exactly the same.
+    (borrowed(1, 1), true),  // It's in another reply.
+  ])
+
+  var before = sample_state()
+  before.replies.put(("roof", 3), reply_by("bo", "Wait. Go. Wait. Wait!"))
+  before.rulings.put(("roof", 3, 2), strike())
+  before.rulings.put(("roof", 3, 1), Ruling { ..strike(), is_struck: false })
+  rule = "a draft only takes in sentences that still stand, and none that's typed out"
+  expect broken_by_drafting(before, [step]) == if is_fit { none } else { some(rule) }
+
+  before.drafts.put("roof", Private("ann", DraftAnswer { steps: [step] }))
+  answer_rule = "an answer only takes in sentences that are in its thread, and still stand"
+  expect broken_from(before, "ann", :member, db => db.answers.put("roof", answer_of([step])))
+    == if is_fit { none } else { some(answer_rule) }
+}
+
 test "neither a draft nor an answer takes in a sentence that has been edited out" {
   (step, is_fit) = each([
     (borrowed(1, 0), true),  // It's published already.
