@@ -92,6 +92,10 @@ pub Unread is store.Tables
 pub data Receipt { last_reply: Int, serials: List<Int> }
 
 pub fn Unread.has_alert(self, id: Str, member_id: Str) -> Bool {
+  claim result == any key: ItemKey {
+    key.0 == id and key.1 == member_id and @items.row(key) is some(item) and item.event.is_alert()
+  }
+
   @items.count_by(it => it.alerts, (id, member_id)) > 0
 }
 

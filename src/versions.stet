@@ -63,6 +63,15 @@ pub fn add(edit reply: Reply, written: [Sentence], turn: Turn) {
   // Picking a sentence of the new text gets its very words.
   claim reply.revisions.last() is some(added) and has_words(reply, added.indexes, written)
 
+  // The earlier versions stay as they were.
+  claim reply.revisions.last() is some(added)
+    and added.start == (old reply).sentences.size
+    and reply == Reply {
+      ..old reply,
+      sentences: (old reply).sentences + written,
+      revisions: (old reply).revisions + [added],
+    }
+
   history = List.filled_by(latest(reply) + 1, version => copies_in(reply, version))
   prove every copies in history { point_at_their_words(copies, reply) }
   start = reply.sentences.size
