@@ -25,7 +25,7 @@
 6. A borrowed step is one whole sentence of a reply in the same thread, shown in the exact wording that it was picked with and under its author's name. The preview shows that author exactly the pieces that can be borrowed. README.md says where a reply is cut.
 7. No sentence is in an answer twice.
 8. Every step that's taken from a retracted reply, or whose sentence is edited out, shows a warning.
-9. A sentence that has been retracted, struck or edited out can't be newly put in an answer.
+9. A sentence that has been retracted, struck or edited out can't be newly put in an answer. Nor, while one is struck, can any sentence of that reply that has exactly its words.
 
 ### Credit
 10. Credit counts only the published steps that are unretracted, aren't struck, and were written by someone other than the asker.
@@ -75,6 +75,7 @@
 - The list of questions counts each step that's retracted, struck or edited out as one warning.
 - Changes to an answer stay in the draft until they're published. Withdrawing an answer takes away its credit, and keeps the draft.
 - While a step's open editor differs from the saved step, or a missing step is typed but not added, Publish publishes nothing, says which, and keeps the text. Mere spaces aren't a missing step.
+- A step that has the words of a sentence that's struck in the same reply isn't struck itself. If it's published it may stay, with its credit, and if it's only in the draft it has to be removed before publishing.
 - A published step that's later retracted or struck stays, marked, until the asker removes it. After that it can't come back while it's retracted or struck.
 - An added step is refused if it's just a helper's sentence typed out, or several in a row, whatever its capitals, spacing, full stops and exclamation marks, and whichever of their list's numbers or bullets it leaves out. Quotation marks at its ends make no difference, English or German, even if one has no partner. The same goes for a reworded step, and for a sentence from the asker's own reply that a helper had posted first. One that the asker wrote first stays theirs, even if a helper then posts the same words. But an added one then can't be typed in again, or edited only in its capitals. Every version of a helper's reply counts, and words date from the first version of their reply that had them.
 - A share is measured in steps, and not in words. Each percentage is rounded by itself, so three equal helpers show 33% each.

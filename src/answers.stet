@@ -50,8 +50,8 @@ export mutation publish(
   claim if succeeds { is_published_as(db, id, user.id, seen.value) }
   claim db.answers.differs_only_at(old db.answers, id)
 
-  // It's accepted if the asker has seen their draft as it is, and no step is retracted, struck or
-  // edited out.
+  // It's accepted if the asker has seen their draft as it is, no step is retracted, struck or
+  // edited out, and no new one has the words of a sentence that's struck in its reply.
   claim if db.questions.row(id)?.asker_id == some(user.id)
       and is_ready(old db, id, user.id, seen.value) {
     succeeds
@@ -80,6 +80,11 @@ spec fn is_ready(db: State, id: Str, asker_id: Str, seen: [ShownStep]) -> Bool {
     and seen.size > 0
     and seen.all(step => step.retraction is none and step.ruling?.is_struck != some(true))
     and seen.all(step => not step.is_edited_out)
+    and every step in draft {
+      if step.content is :borrowed(source) {
+        is_published(db, id, source) or not db.has_struck_words(id, source)
+      }
+    }
 }
 
 // A step that's already published may stay, with its warning, until the asker has a better one.

@@ -13,7 +13,6 @@ import ./samples {
   asked, complaining, deciding, editing, lifting, pick, publishing, removing, replied, slip_thread,
 }
 import ./threads
-import ./workbench
 
 with scenarios
 

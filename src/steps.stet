@@ -104,6 +104,7 @@ pub fn borrowing_refusal(db: State, id: Str, source: Source) -> Str? {
   }
 
   if is_struck(db, id, source) { return "A moderator has struck that sentence." }
+  if db.has_struck_words(id, source) { return "A moderator has struck those words in that reply." }
   none
 }
 

@@ -17,11 +17,13 @@ import ./versions
 // How the draft compares with the published answer.
 pub type Progress = unpublished | revised | published
 
+pub data Struck { source: Source, words: Text }
+
 pub data Workbench {
   steps: List<ShownStep>,
   shares: List<Share>,  // the credit that the draft would give if it were published
   progress: Progress,
-  struck: List<Source>,  // the thread's sentences that a moderator has ruled out
+  struck: List<Struck>,  // the thread's sentences that a moderator has ruled out
 }
 
 export query get(user: User, db: State, id: Text) -> Workbench {
@@ -36,7 +38,8 @@ export query get(user: User, db: State, id: Text) -> Workbench {
       some(_) => :revised
     },
     struck: db.rulings.all().under(id).to_list().filter_map(((key, ruling)) => {
-      if ruling.is_struck { Source.at(key) } else { none }
+      if not ruling.is_struck { return none }
+      Struck { source: Source.at(key), words: steps.look_up(db, id, Source.at(key)).1 }
     }),
   }
 }

@@ -39,8 +39,10 @@ view WorkbenchScreen(id: Text, reply: Int = 1) at "/questions/{id}/workbench" in
         for post in @thread.posts {
           <PostCard thread={@thread} post={post}>
             view sentence(source, words) {
-              is_struck = @bench.struck.has(source)
-              if post.retraction is none and not is_struck {
+              alike =
+                @bench.struck.filter(it => it.source.reply == post.number and it.words == words)
+              is_struck = alike.any(it => it.source == source)
+              if post.retraction is none and alike.is_empty() {
                 <Pickable thread={@thread} draft={@bench.steps} source={source} words={words}/>
               } else {
                 <span
@@ -52,6 +54,8 @@ view WorkbenchScreen(id: Text, reply: Int = 1) at "/questions/{id}/workbench" in
                 </span>
                 if is_struck {
                   " " <span class="badge danger">"Struck by a moderator"</span>
+                } else if not alike.is_empty() {
+                  " " <span class="badge warning">"Same words as a struck step"</span>
                 }
               }
             }
