@@ -1,5 +1,8 @@
 // What becomes of an invitation when whoever sent it is disabled or demoted.
+import calls { ExportCall }
+import random
 import tasks
+
 import server/scenarios { TestClient, anonymous, checkpoint, kill, start, wait }
 import ./account { joined, mailed_code, signed_in }
 import ./main { play }
@@ -95,5 +98,92 @@ test "an invitation that's sent as its sender is disabled or demoted doesn't out
 
       expect admin.send(Server.people.list()).map(it => it.name) == ["Admin", "eve"]
     })
+  })
+}
+
+// ## Any goings-on among staff
+
+const names: List<Text> = ["eve", "mo", "flo", "gus", "hal"]
+
+data Account { role: Role, is_disabled: Bool = false }
+data Invitation { sender: Text, role: Role, code: Text }
+
+// A slow model, from the ticket's words. The server says which of the staff's calls it allows.
+data Model {
+  accounts: Map<Text, Account>,
+  unused: Map<Text, Invitation> = Map(),
+  codes: List<Text> = [],  // all that have been mailed
+}
+
+fn is_allowed(staff: TestClient, call: ExportCall<()>) -> Bool {
+  staff.post_call(call).status() == 200
+}
+
+fn Model.act(edit self, edit rng: random.Rng) {
+  able = @accounts.keys().filter(name => {
+    @accounts[name].role is not :member and not @accounts[name].is_disabled
+  })
+
+  (actor, who) = (able[rng.below(able.size)], names[rng.below(names.size)])
+  (staff, role, is_on) = (signed_in(actor), Role.all[rng.below(3)], rng.below(3) > 0)
+  if @accounts.get(who) is some(was) {
+    (id, now) = (
+      id_of(staff, who),
+      if rng.below(2) == 0 {
+        Account { ..was, role }
+      } else {
+        Account { ..was, is_disabled: not is_on }
+      },
+    )
+
+    call = if now.role != was.role {
+      Server.people.set_role(id, now.role)
+    } else {
+      Server.people.set_disabled(id, now.is_disabled)
+    }
+
+    if not is_allowed(staff, call) { return }
+    if now.is_disabled or now.role.rank() < was.role.rank() {
+      @unused.retain((_, invitation) => invitation.sender != who)
+    }
+
+    @accounts[who] = now
+  } else if @unused.has(who) and rng.below(4) == 0 {
+    invitation = @unused.swap_remove(who) else never
+    expect link_works(invitation.code)
+    @accounts[who] = Account { role: invitation.role }
+  } else {
+    since = checkpoint()
+    offered = if @accounts[actor].role is :admin { role } else { :member }
+    if not is_allowed(staff, Server.people.invite(who, "{who}@example.com", offered)) { return }
+    @unused[who] = Invitation { sender: actor, role: offered, code: mailed_code(who, since) }
+    @codes.push(@unused[who].code)
+  }
+}
+
+test "an address gets a role just if its latest inviter hasn't been disabled or demoted since" {
+  set_time_limit(3m)
+  var rng = random.new(each(0..60))
+  play(() => {
+    _ = (invited("eve", :admin), invited("mo", :moderator))
+    first: List<(Text, Role)> = [("admin", :admin), ("eve", :admin), ("mo", :moderator)]
+    var model = Model { accounts: Map.of(first, ((name, role)) => (name, Account { role })) }
+    for _ in 0..12 { model.act(edit rng) }
+
+    // Everyone who isn't in yet tries each way in.
+    for code in model.codes {
+      if not model.unused.any((_, it) => it.code == code) { expect not link_works(code) }
+    }
+
+    for name in names.filter(it => not model.accounts.has(it)) {
+      invitation = model.unused.get(name)
+      code = if rng.below(2) == 0 { invitation?.code } else { reset_code(name) }
+      expect (code is some(mailed) and link_works(mailed)) == (invitation is not none)
+      me = (if invitation is none { joined(name) } else { signed_in(name) }).send(
+        Server.account.me()
+      )
+      role = invitation?.role else :member
+      expect (me.is_moderator, me.is_admin) == (role is not :member, role is :admin)
+    }
   })
 }
