@@ -2,6 +2,7 @@
 
 ## Open questions
 - Should a step be warned when an edit only puts a copy of its sentence back? Bo changes one of two "Tighten to 90 Nm." to 9, Ann publishes the copy that remains, which is a new sentence, and he changes the 9 back. The ticket has the first two copies come back then, which leaves no place for hers. So for now it's edited out, with a warning and an alert, though it's still right.
+- Should a role that an admin has *given* go when they're disabled or demoted? The ticket only ends their own unused invitations. So an account that they promoted keeps its role, even one that somebody else has invited and that hasn't accepted yet.
 
 ## Rules that must always hold
 
@@ -56,7 +57,11 @@
 21. Only a member can see or change their own news, following and mail setting.
 22. However busy a thread gets, it gives a member one entry and at most two mails until they clear it.
 
+### Invitations
+23. Nobody gains a role by an unused invitation from someone who has since been disabled or had their role lowered, even once that's undone. An invitation from before senders were recorded is the exception.
+
 ## Other rules that a user would notice
+- An invitation is from whoever sent it last. Disabling them or lowering their role removes its invitee from People, and frees the address to join or to be invited afresh. An invitation that has been accepted stays.
 - Anyone may join, though only members can read the forum.
 - Nobody can remove spam. A moderator can disable the account, but what it wrote stays.
 - Where a reply was cut can only be corrected by editing its text.

@@ -6,7 +6,7 @@ A forum for restorers of old German cars, where the accepted answer is assembled
     stet test           # checks the code and runs its tests
     stet prove          # proves the claims
 
-Those need Node 22.15 or later. To have a moderator, start it with ADMIN_EMAIL and ADMIN_PASSWORD set. That admin moderates, and appoints others under Moderation, People. Appoint at least one more, since nobody can decide a case that they have a part in. Admins can demote or disable each other.
+Those need Node 22.15 or later. To have a moderator, start it with ADMIN_EMAIL and ADMIN_PASSWORD set. That admin moderates, and appoints others under Moderation, People. Appoint at least one more, since nobody can decide a case that they have a part in. Admins can demote or disable each other. Disabling or demoting someone ends their unused invitations. It can't end one that was sent before the forum recorded senders, so look under People for any that are left, and delete those.
 
 ## How much a member may write
 Each account has these limits, over all threads:

@@ -8,6 +8,12 @@ import ./saved_rows
 import ./state { State }
 import ./versions
 
+pub fn only_staff_invite(before: State, after: State, user_id: Str, role: Int) -> Bool {
+  after.inviters.all_changes(before.inviters, (_, _, inviter_id) => {
+    role >= Role.moderator.rank() and (inviter_id is none or inviter_id == user_id)
+  })
+}
+
 pub fn only_asker_changes_question(before: State, after: State, user_id: Str) -> Bool {
   after.questions.all_old_rows(before.questions, question => question.asker_id == user_id)
     and after.questions.all_new_values(before.questions, it => it.asker_id, id => id == user_id)

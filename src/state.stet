@@ -37,6 +37,10 @@ pub type State {
   pub following: store.Table<(Text, Text), Bool> = store.Table(),
   pub unread: Unread = Unread {},
   pub mail_on: store.Table<Text, Bool> = store.Table(),  // By member. It's on if there's no row.
+
+  // Who last invited each account, by its id. There's no row for an invitation from before this
+  // was recorded, and a row may stay once its invitation has been accepted.
+  pub inviters: store.Table<Text, Text, store.InMemory, InviterIndexes> = store.Table(),
 }
 
 pub State is store.Tables
@@ -131,6 +135,12 @@ spec fn has_each_once<K: Equal>(keys: [K]) -> Bool {
   }
 }
 
+pub data InviterIndexes { inviter: store.Index<Text> }
+
+pub InviterIndexes is store.Indexes<Text, Text> {
+  fn add_keys(edit self, _id: Text, inviter_id: Text) { @inviter.add(inviter_id) }
+}
+
 pub data QuestionIndexes { asker: store.Index<Text> }
 
 pub QuestionIndexes is store.Indexes<Text, Question> {
@@ -199,6 +209,7 @@ pub State is saved_state.Stored {
       following: _,
       unread: _,
       mail_on: _,
+      inviters: _,
     } = after
 
     only_own_name = names.all_changes(before.names, (member_id, _, _) => member_id == tx.user_id)
@@ -206,6 +217,12 @@ pub State is saved_state.Stored {
       "only a moderator can set someone else's name",
       only_own_name or tx.role >= Role.moderator.rank(),
     )
+
+    inviters_kept = tx.keeps_rule(
+      "only staff can send or end an invitation, and it's sent in their own name",
+      rules.only_staff_invite(before, after, tx.user_id, tx.role),
+    )
+    proved require inviters_kept
 
     questions_kept = tx.keeps_rule(
       "only its asker can write, edit or delete a question",

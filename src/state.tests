@@ -58,6 +58,17 @@ test "only a moderator can set someone else's name" {
   expect broken_by("bo", db => db.names.put("ann", "Ann")) == rule
 }
 
+test "only staff can send or end an invitation, and it's sent in their own name" {
+  rule = "only staff can send or end an invitation, and it's sent in their own name"
+  expect broken_by("mod", db => db.inviters.put("flo", "mod")) is none
+  expect broken_by(each("mod2", "bo"), db => db.inviters.put("flo", "bo")) == rule
+
+  var before = sample_state()
+  before.inviters.put("flo", "mod")
+  expect broken_from(before, "eve", :admin, db => db.inviters.remove("flo")) is none
+  expect broken_from(before, "flo", :member, db => db.inviters.remove("flo")) == rule
+}
+
 test "only its asker can write, edit or delete a question" {
   rule = "only its asker can write, edit or delete a question"
   other = each("bo", "mod")
