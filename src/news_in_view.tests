@@ -1,4 +1,5 @@
 // Opening a thread clears just the news that has been in the window. These need a real browser.
+import random
 import test_tabs { BoundingBox, BrowserTab, css }
 import server/scenarios { TestClient, becomes_true, wait }
 import ./account { joined }
@@ -97,5 +98,74 @@ test "an alert that came after News was drawn isn't cleared by its link" {
     wait(30s)
     expect is_in_window(tab, "#reply-13")
     expect news_of(di) == ["bo retracted: Use a torch. (It melts.)"]
+  })
+}
+
+// ## Any way round a thread
+
+const tips: List<Text> = ["Use a torch.", "Wear gloves.", "Oil it.", "Push it."]
+
+// The steps whose alerts lie wholly between the bars of a phone, or else at all between them.
+fn alerts_in_window(tab: BrowserTab, are_whole: Bool) -> List<Text> {
+  (bar, links) = (tab.bounding_box(css(".shell > header")), tab.bounding_box(css("header nav")))
+  (top, bottom) = (bar.y + bar.height, links.y)
+  quotes = tab.texts(css(".news-item blockquote"))
+  var found = List<Text>()
+  for at, box in tab.bounding_boxes(css(".news-item")) {
+    (upper, lower) = if are_whole {
+      (box.y, box.y + box.height)
+    } else {
+      (box.y + box.height, box.y)
+    }
+
+    if upper >= top and lower <= bottom { found.push(quotes[at]) }
+  }
+
+  found
+}
+
+test "however a member moves about, an alert is read once it's in the thread's window, and no sooner" {
+  set_time_limit(3m)
+  var rng = random.new(each(0..6))
+  play(() => {
+    (id, bo, _, di) = long_thread(tips)
+    tab = open(di, 390, 500, "/questions/{id}#reply-9")
+    var retracted = 0, glimpsed = List<Text>()
+    for _ in 0..14 {
+      // New alerts come between two looks at the thread.
+      move = rng.below(8)
+      if move < 4 {
+        tab.click(if move == 0 { "Helpers" } else { css(".news-link") })
+      }
+
+      if move < 5 {
+        for _ in 0..min(rng.below(3), tips.size - retracted) {
+          retracted += 1
+          bo.send(Server.threads.retract(id, retracted, "No."))
+        }
+
+        wait(2s)
+      }
+
+      match move {
+        0 | 1 => tab.back()
+        2 => tab.visit("/questions/{id}#reply-{1 + rng.below(14)}")
+        3 => {
+          shown = alerts_in_window(tab, true)
+          glimpsed += alerts_in_window(tab, false)
+          if shown.first() is some(quote) { tab.click(quote) } else { tab.back() }
+        }
+        4 => tab.reload()
+        else => scroll(tab, [-9_000, -300, 150, 9_000][rng.below(4)])
+      }
+
+      wait(2s)
+      glimpsed += alerts_in_window(tab, false)
+      (unread, whole) = (news_of(di).join(""), alerts_in_window(tab, true))
+      for step in tips[..retracted] {
+        expect unread.contains(step) or glimpsed.has(step)
+        expect not (unread.contains(step) and whole.has(step))
+      }
+    }
   })
 }
