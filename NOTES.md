@@ -3,6 +3,7 @@
 ## Open questions
 - Should a step be warned when an edit only puts a copy of its sentence back? Bo changes one of two "Tighten to 90 Nm." to 9, Ann publishes the copy that remains, which is a new sentence, and he changes the 9 back. The ticket has the first two copies come back then, which leaves no place for hers. So for now it's edited out, with a warning and an alert, though it's still right.
 - Should a role that an admin has *given* go when they're disabled or demoted? The ticket only ends their own unused invitations. So an account that they promoted keeps its role, even one that somebody else has invited and that hasn't accepted yet.
+- Should Mark read also leave an alert that hasn't been in the window? The ticket says that no alert is cleared unseen, but only asks for a change to opening a thread. So for now the button, which is under the entry's Alert badge, clears the whole entry. Otherwise a flood could only be cleared by scrolling through it.
 
 ## Rules that must always hold
 
@@ -52,7 +53,7 @@
 | Followers, the asker and the sentence's author | By an *alert*, that a step which is published at that moment was retracted or edited out, or that a ruling on it was made, replaced or lifted |
 | Whoever complained | The verdict and its reason |
 
-19. Nothing that a member hasn't been shown is marked read.
+19. Nothing that a member hasn't been shown is marked read. Opening a thread clears only news that has been in the window, there or on the News screen whose link they followed.
 20. No news, count or mail gives away a draft, someone else's complaint, or who follows a thread.
 21. Only a member can see or change their own news, following and mail setting.
 22. However busy a thread gets, it gives a member one entry and at most two mails until they clear it.
@@ -102,7 +103,9 @@
 - An entry keeps only the answer's latest change and, for each sentence, its latest coming or going, ruling and verdict. A retraction is always kept, and so is each edit's alert. Only news replaces news, so an unread ruling stays, with its time, if its member isn't told of the next one.
 - News shows 25 entries at a time. Those with alerts come first, and otherwise the latest. The top bar counts the entries. A deleted question takes its news with it.
 - An entry puts the sentences that came in under one line, with the latest one's time, and then those that left under another. After a flood, each line counts just the quotations below it.
-- Mark read clears what an entry showed. So does opening its thread, once that tab is in view, and the entry stays at the top for that visit. What arrives during the visit stays unread.
+- Mark read clears all that an entry shows, wherever the window is scrolled to.
+- An open thread has its entry at the top for the whole visit, and clears each part of it once that part's head and foot have both been in the window, with the tab in view. What's behind the top bar or a phone's bottom bar doesn't count. What arrives during the visit stays unread.
+- A link on News also clears the parts of its entry that had been in the window there, unless it's opened in another tab.
 - After a flood, an entry shows about 500 KB of quotations at a time, with alerts first, and says how much more there is. The rest stays unread, and shows next.
 - A member gets a mail when an entry appears, and one more when an entry that has no alert gains one. It has the question's title, a link, whether there's an alert as it's sent, and how to stop these mails.
 - A member can turn those mails off in their account, and a disabled account gets none. Turning them on again brings none for the past.

@@ -254,7 +254,7 @@ test "Mark read and opening a thread each clear only what was shown" with test_t
     tab.hide()
     tab.show()
     expect tab.texts(css(".new-replies")) == ["1 new reply"] and news_of(di) == ["2 from #5"]
-    tab.reload()
+    tab.visit("/questions/{id}")
     expect tab.texts(css(".new-replies")) == ["2 new replies"] and news_of(di).is_empty()
     tab.reload()
     expect tab.count(css(".news")) == 0

@@ -11,6 +11,8 @@ import ./threads
 
 with scenarios, test_tabs
 
+const tips: List<Text> = ["Use a torch.", "Wear gloves.", "Oil it.", "Push it."]
+
 // Ann has published each of these, which are Bo's replies, and Cy has posted ten more. Di follows.
 // Returns the question's id, Bo, Cy and Di, who have read all their news.
 fn long_thread(steps: [Str]) -> (Text, TestClient, TestClient, TestClient) {
@@ -101,15 +103,60 @@ test "an alert that came after News was drawn isn't cleared by its link" {
   })
 }
 
-// ## Any way round a thread
+test "nor is one that was above the window on News, or seen there without following a link" {
+  play(() => {
+    (id, bo, cy, di) = long_thread(tips)
+    replied(cy, id)
+    for number in 1..=4 { bo.send(Server.threads.retract(id, number, "No.")) }
+    (tab, way) = (open(di, 390, 400, "/questions/{id}#reply-15"), each("back", "reload", "no link"))
+    tab.click(css(".news-link"))
+    scroll(tab, 9_000)
 
-const tips: List<Text> = ["Use a torch.", "Wear gloves.", "Oil it.", "Push it."]
+    // The head of News was in the window at first, but not since it was last opened.
+    tab.click(if way == "no link" { css(".new-replies > svg") } else { "Helpers" })
+    tab.back()
+    if way == "reload" { tab.reload() }
+    if way != "no link" { tab.click("1 new reply") }
+    wait(2s)
+    unread = news_of(di).join("")
+    expect is_in_window(tab, "#reply-15") and unread.contains("Use a torch.")
+    expect unread.contains("Push it.") == (way == "no link")
+    expect unread.contains("1 from #15") == (way == "no link")
+  })
+}
+
+test "an alert that's taller than the window is read once its foot has been in it too" {
+  play(() => {
+    (id, bo, _, di) = long_thread(["Use a torch."])
+    bo.send(Server.threads.retract(id, 1, "It melts. ".repeat(60)))
+    tab = open(di, 390, 400, "/questions/{id}")
+    wait(2s)
+    expect news_of(di).size == 1
+    if each(false, true) { scroll(tab, 350) } else { tab.resize(390, 800) }
+    expect becomes_true(2s, () => news_of(di).is_empty())
+  })
+}
+
+test "printing a thread, which leaves out its news, doesn't clear that" {
+  play(() => {
+    (id, bo, _, di) = long_thread(["Use a torch."])
+    bo.send(Server.threads.retract(id, 1, "It melts."))
+    tab = open(di, 1280, 800, "/questions/{id}#reply-11")
+    tab.set_printing(true)
+    tab.resize(800, 1100)
+    wait(2s)
+    expect news_of(di) == ["bo retracted: Use a torch. (It melts.)"]
+  })
+}
+
+// ## Any way round a thread
 
 // The steps whose alerts lie wholly between the bars of a phone, or else at all between them.
 fn alerts_in_window(tab: BrowserTab, are_whole: Bool) -> List<Text> {
   (bar, links) = (tab.bounding_box(css(".shell > header")), tab.bounding_box(css("header nav")))
   (top, bottom) = (bar.y + bar.height, links.y)
   quotes = tab.texts(css(".news-item blockquote"))
+  if quotes.is_empty() { return [] }
   var found = List<Text>()
   for at, box in tab.bounding_boxes(css(".news-item")) {
     (upper, lower) = if are_whole {

@@ -4,11 +4,12 @@ import widgets/relative_time { RelativeTime }
 import ../../src/news { Quote, ShownItem, ThreadNews }
 import ./complaints_screen { OutcomeNotice, VerdictBadge }
 import ./parts { Notice, anchor_of }
+import ./seen_news { card_id, item_id, replies_id }
 import ./step_card { RulingNotice }
 
 // `children` is the card's heading.
 pub view NewsCard(news: ThreadNews, children: view()) {
-  <article class="card stack news" class.has-alert={news.has_alert}>
+  <article id={card_id(news)} class="card stack news" class.has-alert={news.has_alert}>
     if news.has_alert {
       <div><span class="badge warning"><Icon name={icons.triangle_alert}/>"Alert"</span></div>
     }
@@ -19,7 +20,7 @@ pub view NewsCard(news: ThreadNews, children: view()) {
     <OwnSentences news={news} have_come={true}/>
     <OwnSentences news={news} have_come={false}/>
     if news.replies is some(replies) {
-      <p class="headline new-replies">
+      <p id={replies_id(news)} class="headline new-replies">
         <Icon name={icons.messages_square}/>
         <a href="/questions/{news.id}?reply={replies.first}#reply-{replies.first}">
           {replies.count.with_noun("new reply", "new replies")}
@@ -33,7 +34,7 @@ pub view NewsCard(news: ThreadNews, children: view()) {
 }
 
 view NewsItem(id: Str, item: ShownItem) {
-  <div class="news-item">
+  <div id={item_id(item.serial)} class="news-item">
     match item.event {
       :answer(change) => <Headline icon={icons.puzzle}>"The answer was {change.name}."</Headline>
       :came_in(_) | :left(_) => {}  // OwnSentences draws these.
@@ -45,7 +46,7 @@ view NewsItem(id: Str, item: ShownItem) {
             "{steps.size} steps were retracted."
           }
         </Headline>
-        for step in steps { <Quoted id={id} quote={step}/> }
+        for step in steps { <Quoted thread_id={id} quote={step}/> }
         <Notice class="warning" icon={icons.undo_2} title="{author.name}'s reason:">
           {reason}
         </Notice>
@@ -55,7 +56,7 @@ view NewsItem(id: Str, item: ShownItem) {
           if steps.size == 1 { "A step" } else { "{steps.size} steps" }
           " may have been corrected."
         </Headline>
-        for step in steps { <Quoted id={id} quote={step}/> }
+        for step in steps { <Quoted thread_id={id} quote={step}/> }
         <Notice class="warning" icon={icons.pencil} title="{author.name} edited the reply.">
           "Check it before you go on with the job."
         </Notice>
@@ -64,18 +65,18 @@ view NewsItem(id: Str, item: ShownItem) {
         <Headline icon={icons.triangle_alert}>
           if ruling.is_struck { "A step was struck." } else { "A step was given a note." }
         </Headline>
-        <Quoted id={id} quote={step}/>
+        <Quoted thread_id={id} quote={step}/>
         <RulingNotice ruling={ruling}/>
       }
       :ruled(step, none) => {
         <Headline icon={icons.triangle_alert}>"The ruling on a step was lifted."</Headline>
-        <Quoted id={id} quote={step}/>
+        <Quoted thread_id={id} quote={step}/>
       }
       :decided(quote, outcome) => {
         <Headline icon={icons.flag}>
           "Your complaint was decided. " <VerdictBadge verdict={outcome.verdict}/>
         </Headline>
-        <Quoted id={id} quote={quote}/>
+        <Quoted thread_id={id} quote={quote}/>
         <OutcomeNotice outcome={outcome}/>
       }
     }
@@ -86,18 +87,20 @@ view NewsItem(id: Str, item: ShownItem) {
 // Those that came into the answer, or else those that left it, under one line.
 view OwnSentences(news: ThreadNews, have_come: Bool) {
   live moves = news.items.filter_map(item => match item.event {
-    :came_in(quote) if have_come => some((quote, item.at))
-    :left(quote) if not have_come => some((quote, item.at))
+    :came_in(quote) if have_come => some((quote, item))
+    :left(quote) if not have_come => some((quote, item))
     else => none
   })
 
-  if @moves.map(((_, at)) => at).max() is some(latest) {
+  if @moves.map(((_, item)) => item.at).max() is some(latest) {
     <div class="news-item">
       <Headline icon={if have_come { icons.plus } else { icons.minus }}>
         if @moves.size == 1 { "Your sentence" } else { "{@moves.size} of your sentences" }
         if have_come { " came into the answer." } else { " left the answer." }
       </Headline>
-      for quote in @moves.map(((quote, _)) => quote) { <Quoted id={news.id} quote={quote}/> }
+      for (quote, item) in @moves key item.serial {
+        <Quoted thread_id={news.id} quote={quote} id={item_id(item.serial)}/>
+      }
       <RelativeTime class="muted" at={latest} is_past={true}/>
     </div>
   }
@@ -107,11 +110,11 @@ view Headline(icon: icons.Drawing, children: view()) {
   <p class="headline"><Icon name={icon}/><span>children()</span></p>
 }
 
-view Quoted(id: Str, quote: Quote) {
+view Quoted(thread_id: Str, quote: Quote, ...blockquote) {
   live source = quote.source
 
-  <blockquote>
-    <a href="/questions/{id}?reply={@source.reply}#{anchor_of(@source, quote.is_edited_out)}">
+  <blockquote ...>
+    <a href="/questions/{thread_id}?reply={@source.reply}#{anchor_of(@source, quote.is_edited_out)}">
       {quote.words}
     </a>
   </blockquote>

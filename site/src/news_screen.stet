@@ -1,10 +1,20 @@
 // A member's unread news, with an entry for each thread.
+import browser
 import icons
 import ../../share/pages
-import ../../src/news
+import ../../src/news { ThreadNews }
+import ../../src/unread { Receipt }
 import ./layout { Shell }
 import ./news_card { NewsCard }
 import ./parts { Empty }
+import ./seen_news { nothing_seen, seen_news }
+
+// The thread that a link here last led to, and what of its entry had been in the window by then.
+var followed: (Text, Receipt)? = none
+
+pub fn seen_before_opening(id: Str) -> Receipt {
+  if @followed is some((thread_id, seen)) and thread_id == id { seen } else { nothing_seen }
+}
 
 view NewsScreen(edit skip: Size = 0) at "/news" in Shell {
   live page = await Server.news.list(skip: @skip)
@@ -22,18 +32,7 @@ view NewsScreen(edit skip: Size = 0) at "/news" in Shell {
         "Ask, reply or press Follow in a thread, and you'll hear here what happens in it."
       </Empty>
     }
-    for entry in @page.entries {
-      <NewsCard news={entry}>
-        <h2><a href="/questions/{entry.id}">{entry.title}</a></h2>
-        <button
-          class="small end"
-          aria-label="Mark read: {entry.title}"
-          on.click={await Server.news.mark_read(entry.id, entry.receipt)}
-        >
-          "Mark read"
-        </button>
-      </NewsCard>
-    }
+    for entry in @page.entries { <Entry entry={entry}/> }
     if @page.earlier + @page.later > 0 {
       <div class="row">
         if @page.earlier > 0 {
@@ -49,4 +48,30 @@ view NewsScreen(edit skip: Size = 0) at "/news" in Shell {
       </div>
     }
   </main>
+}
+
+view Entry(entry: ThreadNews) {
+  live seen = seen_news(entry, nothing_seen)
+
+  // This hears of a press on any of the card's links, by key too.
+  <div
+    role="presentation"
+    on.click={
+      if browser.event_of(event.handle)?.target?.as<Element>()?.closest("a") is not none {
+        @seen.look()
+        @followed = (entry.id, @seen.receipt)
+      }
+    }
+  >
+    <NewsCard news={entry}>
+      <h2><a href="/questions/{entry.id}">{entry.title}</a></h2>
+      <button
+        class="small end"
+        aria-label="Mark read: {entry.title}"
+        on.click={await Server.news.mark_read(entry.id, entry.receipt)}
+      >
+        "Mark read"
+      </button>
+    </NewsCard>
+  </div>
 }
