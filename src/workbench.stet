@@ -39,7 +39,8 @@ export query get(user: User, db: State, id: Text) -> Workbench {
     },
     struck: db.rulings.all().under(id).to_list().filter_map(((key, ruling)) => {
       if not ruling.is_struck { return none }
-      Struck { source: Source.at(key), words: steps.look_up(db, id, Source.at(key)).1 }
+      words = db.replies.read((id, key.1), reply => reply.sentences[key.2].words)
+      Struck { source: Source.at(key), words: words else panic("a reply is never removed") }
     }),
   }
 }
