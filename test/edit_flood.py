@@ -49,6 +49,10 @@ def main():
         assert len(asker("listings/find", filter={})["listings"]) == THREADS
         assert asker("helpers/ranking")[0]["steps"] == THREADS * len(steps)
         assert len(vandal("news/list")["entries"]) == THREADS
+        for entry in asker("news/list")["entries"]:
+            alerts = [item["event"]["edited"][1] for item in entry["items"] if "edited" in item["event"]]
+            quoted = [[quote["words"] for quote in alert] for alert in alerts]
+            assert quoted == [[word] * STEPS_PER_VERSION for word in WORDS[:-1]]
         case = admin("moderation/docket")["cases"][0]
         assert {piece["words"] for piece in case["reply"]} == {"a"}
         admin("moderation/decide", seen=case, verdict="dismissed", note="It's fair.")
