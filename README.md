@@ -25,7 +25,7 @@ An edit never changes a step. A sentence that it leaves alone keeps its step, it
 That has a limit: a step that's still right may be warned. If a reply has the same sentence twice, nobody can always tell which copy an edit changed. So when an edit leaves fewer copies, every step from any of them gets the warning and the alert. The asker can replace it with a copy that remains.
 
 ## News and mail
-A member has one entry of news for each thread, until they mark it read or open the thread. It brings them at most two mails, which they can turn off in their account. NOTES.md says who is told what.
+A member has one entry of news for each thread, until they mark it read, or open the thread and have had all of it in their window. It brings them at most two mails, which they can turn off in their account. NOTES.md says who is told what.
 
 A mail that the relay doesn't take is tried again, at least every ten minutes, even after a restart. That goes on until it's sent, its entry is cleared, or its member turns mail off or is disabled, so an address that has died stays in the log. If the relay takes a mail and its answer is lost, the mail goes again with the same Message-ID, and some mailboxes show both.
 
@@ -45,7 +45,7 @@ No rule can always tell where a sentence ends, and this one has limits:
 The asker can't type out a helper's sentence, or several in a row, as a step of their own. NOTES.md says what counts as the same. That has a limit: an added step that has other words beside a helper's is the asker's own. So "Use heat. Lots.", a paraphrase, a list with new numbers, or two sentences that weren't next to each other earns the helper nothing and shows no warning, even if the original is retracted or struck. Nobody can complain about an added step.
 
 ## What's proved, and what's only tested
-In these rules a sentence is one place in one reply, so the same words somewhere else are another sentence. Telling which sentences an edit has left alone, and which it has edited out, is only tested. So it isn't proved that the right step gets the warning after an edit, or that a struck sentence stays struck. Both can go wrong if a reply has the same words twice (REVIEWS.md).
+In these rules a sentence is one place in one reply, so the same words somewhere else are another sentence. Telling which sentences an edit has left alone, and which it has edited out, is only tested. So it isn't proved that the right step gets the warning after an edit.
 
 Proved of every change that the server can make, and checked again at each save (src/rules.stet):
 - Nobody writes a question, a reply or a complaint in someone else's name.
@@ -53,36 +53,39 @@ Proved of every change that the server can make, and checked again at each save 
 - Only its author can edit a reply, at most three times, in its first 24 hours and before it's retracted.
 - Only the asker can change their question, their draft or their answer. A question that has replies stays, and a deleted one leaves no draft or answer behind.
 - What's published is the asker's draft, step for step.
-- An answer only takes in sentences that are in its thread, and aren't retracted, struck or edited out. So does a draft, apart from steps that are already published.
+- An answer only takes in sentences that are in its thread, aren't retracted, struck or edited out, and don't have exactly the words of one that's struck in the same reply. So does a draft, apart from steps that are already published.
 - The asker can't pass off a helper's sentence from that thread as a new step of their own, either by typing it or by repeating it in a reply and picking that. This is proved for an exact copy of one sentence. Catching a near copy or several sentences in a row is only tested, and some get through (REVIEWS.md). Once a reply has been edited, searching its earlier texts and telling who wrote first are only tested too.
 - A complaint is never reworded or deleted, and is decided once. Only a moderator can decide one or change a ruling, and never a moderator who asked, wrote the sentence, has ever complained about it, or has any sentence in that thread's published answer.
 - A ruling is only made by deciding a complaint, and has that decision's verdict, note and moderator. A dismissal leaves the step as it was.
 - No member gets a question, a reply or a complaint saved beyond the limits above, and a question or a reply has the time that it was written.
 - Nobody can change what someone else follows, change their mail setting or remove an entry of their news, except that a deleted question takes its news and followers with it. Nobody gets news of their own act.
+- Only staff can record or remove who sent an invitation, and only in their own name. That each one is recorded, and ends when its sender is disabled or demoted, is only tested.
 - At most two mails fall due for an entry until it's cleared.
 
 Those are about changes, so rows that an earlier release saved aren't tested against them. The exception is that each reply, draft and answer has a question, which a new release checks as it starts.
 
 Proved of single actions:
-- Publishing saves just the steps that the asker's page sent as seen, in that order. It's accepted if those are still the draft, there's at least one, and none is retracted, struck or edited out.
+- Publishing saves just the steps that the asker's page sent as seen, in that order. It's accepted if those are still the draft, there's at least one, none is retracted, struck or edited out, and no new one has the words of a sentence that's struck in its reply. That the page doesn't publish while a step is unsaved is only tested.
 - Deciding gives the moderator's verdict and note to every waiting complaint about that sentence and, unless it's a dismissal, to the step. It touches no other complaint or ruling.
 - Withdrawing removes just that answer and keeps the draft. Lifting removes just that ruling.
 - Whoever decides a case or lifts a ruling has no credit in that thread's answer, just before or just after.
 - A valid question, or a valid reply to any question, is accepted just when its author is a moderator or has some allowance left. Only their own writing counts against that. What a refusal says, including its time, is only tested.
 - A reply is saved in the pieces that the preview's splitter gives. Its author can always retract it, once.
 - A valid edit is accepted just when it's the author's, is within the limits on editing, and was made from the reply's latest version. That the form says which version it was opened with is only tested.
-- An edit is saved in the pieces that the preview's splitter gives. It touches no other reply, no answer and nobody's news, and sends no mail. Saving the same text changes nothing, though recognizing it as the same is only tested.
+- An edit is saved in the pieces that the preview's splitter gives. It touches no other reply and no answer. Saving the same text changes nothing, though recognizing it as the same is only tested.
+- If an edit gives a published step its warning, the asker and the followers get news, except for its author, and nobody else does. That this is an alert which quotes those steps is only tested. Any other edit changes nobody's news, and sends no mail.
 - A complaint is accepted just when NOTES.md and the limit above allow it, whatever anyone else's complaints say.
 
 Proved of the functions that make and clear news (src/telling.stet and src/unread.stet), though it's only tested that each action calls them as it should:
 - A thread's followers are just those who last pressed Follow, and those who pressed nothing and have asked or replied.
-- A reply, a change to the answer, a retraction, a ruling and a verdict are each told to just the members that NOTES.md names, and nobody else's news changes. For a reply or a ruling, it's also proved what they're told. What the other three say, and which news replaces which, are only tested.
+- A reply, a change to the answer, a retraction, an edit, a ruling and a verdict are each told to just the members that NOTES.md names, and nobody else's news changes. For a reply or a ruling, it's also proved what they're told. What the other four say, and which news replaces which, are only tested.
 - A mail is due just when an entry appears, or when one that has no alert gains one and hasn't had two mails. Queueing and sending it, and leaving out those who get none, are only tested.
 - Mark read clears only the member's own news in that thread, and only what their page reports as shown. It's only tested that this report is right, so that later news stays unread.
 
 Proved of the functions that the screens get their data from:
 - Cutting a reply into sentences loses, adds and moves nothing, but for the spaces at its ends. Where the cuts fall, and what's left out of a step as a list's number or bullet, are only tested.
 - A thread's answer has each published step, in order. A borrowed one has its sentence's exact words and its author's account and name, and carries a retraction or a ruling just when there is one.
+- A question's count of warnings in a list is the number of its steps that are retracted, struck or edited out.
 - An answer's shares count exactly the steps that are unretracted, unstruck and not the asker's. Nobody who has one is left out or listed twice, each percentage is the nearest whole number, and more steps never get less.
 - The table of helpers lists everyone who has credit, once, with the most steps first. Its numbers of steps and answers, and those on a member's page, are the totals over all the threads.
 - Only the asker can open a draft. Only whoever complained, or a moderator with no part in it, can open a complaint.
@@ -94,14 +97,14 @@ Two rules are checked at each save, and not proved: that no sentence is in a dra
 
 Everything else is only tested. That includes:
 - all that the page draws and sends, such as the warnings, that a click picks the sentence under it, and that Publish and Decide send what's on the screen.
-- the search, the lists of threads and their counts of warnings, a thread's replies and their pages, the names beside shares and totals, the docket, editing a draft, accounts and roles, and that the other actions accept what they should.
-- the order, counts and quotations of news, what a mail says, and that opening a thread shows its news before clearing it. News and mail are also compared with a slow model.
+- the search, which threads a list has, a thread's replies and their pages, the names beside shares and totals, the docket, editing a draft, accounts and roles, and that the other actions accept what they should.
+- the order, counts and quotations of news, what a mail says, and that opening a thread clears only news that has been in the window. News, mail and invitations are also compared with slow models.
 - that no action's result gives away a draft, a complaint or a follower, and that a moderator who has a part in a case is only told that there's at least one.
 - that the largest answer fits in a request, and that threads, the docket and the news work after a flood.
 - old screens, people acting at once, lost replies and restarts.
 
 ## Finding your way
-- src/ is the server. Start with forum.stet, which has the saved rows, and then rules.stet, access.stet, allowance.stet, steps.stet, credit.stet and totals.stet. For editing a reply, read versions.stet and edits.stet. For news, read following.stet, telling.stet and unread.stet. privacy.stet and saved_rows.stet are only for proofs, and most other files export what the screens call.
+- src/ is the server. Start with forum.stet, which has the saved rows, and then rules.stet, access.stet, allowance.stet, steps.stet, credit.stet and totals.stet. For editing a reply, read versions.stet and edits.stet. For news, read following.stet, telling.stet and unread.stet, and site/src/seen_news.stet for what counts as seen. privacy.stet and saved_rows.stet are only for proofs, and most other files export what the screens call.
 - site/src/ is the page, and share/ is what both sides use.
 - The .tests files are the tests. `stet test --scripts` also runs the built server, with the largest answer that it allows, and with floods of replies, edits, complaints and news.
 - After changing a saved type, run `stet accept` and commit saved/.
