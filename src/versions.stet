@@ -73,7 +73,6 @@ pub fn add(edit reply: Reply, written: [Sentence], turn: Turn) {
     }
 
   history = List.filled_by(latest(reply) + 1, version => copies_in(reply, version))
-  prove every copies in history { point_at_their_words(copies, reply) }
   start = reply.sentences.size
   reply.sentences.extend(written)
 
