@@ -1,10 +1,5 @@
 # Notes
 
-## Open questions
-- Should a step be warned when an edit only puts a copy of its sentence back? Bo changes one of two "Tighten to 90 Nm." to 9, Ann publishes the copy that remains, which is a new sentence, and he changes the 9 back. The ticket has the first two copies come back then, which leaves no place for hers. So for now it's edited out, with a warning and an alert, though it's still right.
-- Should a role that an admin has *given* go when they're disabled or demoted? The ticket only ends their own unused invitations. So an account that they promoted keeps its role, even one that somebody else has invited and that hasn't accepted yet.
-- Should Mark read also leave an alert that hasn't been in the window? The ticket says that no alert is cleared unseen, but only asks for a change to opening a thread. So for now the button, which is under the entry's Alert badge, clears the whole entry. Otherwise a flood could only be cleared by scrolling through it.
-
 ## Rules that must always hold
 
 ### Who may see and do what
@@ -53,7 +48,7 @@
 | Followers, the asker and the sentence's author | By an *alert*, that a step which is published at that moment was retracted or edited out, or that a ruling on it was made, replaced or lifted |
 | Whoever complained | The verdict and its reason |
 
-19. Nothing that a member hasn't been shown is marked read. Opening a thread clears only news that has been in the window, there or on the News screen whose link they followed.
+19. Nothing that a member hasn't been shown is marked read. Mark read clears all that its entry shows, wherever the window is scrolled to. Opening a thread clears only news that has been in the window, there or on the News screen whose link they followed.
 20. No news, count or mail gives away a draft, someone else's complaint, or who follows a thread.
 21. Only a member can see or change their own news, following and mail setting.
 22. However busy a thread gets, it gives a member one entry and at most two mails until they clear it.
@@ -62,51 +57,57 @@
 23. Nobody gains a role by an unused invitation from someone who has since been disabled or had their role lowered, even once that's undone. An invitation from before senders were recorded is the exception.
 
 ## Other rules that a user would notice
-- An invitation is from whoever sent it last. Disabling them or lowering their role removes its invitee from People, and frees the address to join or to be invited afresh. An invitation that has been accepted stays.
-- Anyone may join, though only members can read the forum.
-- Nobody can remove spam. A moderator can disable the account, but what it wrote stays.
-- Where a reply was cut can only be corrected by editing its text.
-- An edit is refused if there has been another since its form was opened, even one that was undone. To try again, the author cancels and opens the form afresh.
-- Saving the same text, but for spaces at its ends, changes nothing. An edit doesn't count as a reply, and is no news unless it takes out a published sentence. One that puts a sentence back is no news either, and leaves an unread alert as it is.
-- Edit is shown by the device's clock, but the server's decides whether it's in time.
-- Whether a sentence has been borrowed, complained about or ruled on makes no difference to its author's edit.
-- A sentence whose words an edit leaves exactly as they were is still the same sentence, wherever it moves, and keeps its step, complaints and ruling. So is one that a later edit puts back. Any other sentence is *edited out*, and what replaces it is a new one.
-- If a reply has the same words several times, they're matched in order, unless an edit leaves fewer copies. Then all the earlier copies are edited out, and those that remain are new sentences. The earlier ones are only put back together, by an edit that has at least as many again, and any of the new ones that there's then no room for is edited out. An edit that was saved before this rule keeps its matching.
-- No warning, alert or refusal says that an edited-out sentence has gone from its reply, since a copy may remain.
-- A step whose sentence is edited out keeps its words and its credit, shows a warning, and links to the reply. If it's published it may stay, and if it's only in the draft it has to be removed before publishing. News and complaints still quote it, and a moderator sees it in the last version of the reply that had it.
-- The same sentence in two replies is two sentences. That's how an author reposts the good part of a retracted reply. So the asker can pick a second copy of one that was struck or retracted, and the credit goes to whoever posted the copy that's picked.
-- Limits go by a member's role today, and count all that they've saved. Someone who is over one, as a former moderator may be, is told when they'll be under it, or how many of their complaints have to be decided.
-- A refusal gives its time in the reader's own time zone, rounded up to the second.
-- A retraction needs a reason, which everyone sees. The reply stays readable.
-- The list of questions counts each step that's retracted, struck or edited out as one warning.
-- Changes to an answer stay in the draft until they're published. Withdrawing an answer takes away its credit, and keeps the draft.
-- While a step's open editor differs from the saved step, or a missing step is typed but not added, Publish publishes nothing, says which, and keeps the text. Mere spaces aren't a missing step.
-- A step that has the words of a sentence that's struck in the same reply isn't struck itself. If it's published it may stay, with its credit, and if it's only in the draft it has to be removed before publishing.
-- A published step that's later retracted or struck stays, marked, until the asker removes it. After that it can't come back while it's retracted or struck.
-- An added step is refused if it's just a helper's sentence typed out, or several in a row, whatever its capitals, spacing, full stops and exclamation marks, and whichever of their list's numbers or bullets it leaves out. Quotation marks at its ends make no difference, English or German, even if one has no partner. The same goes for a reworded step, and for a sentence from the asker's own reply that a helper had posted first. One that the asker wrote first stays theirs, even if a helper then posts the same words. But an added one then can't be typed in again, or edited only in its capitals. Every version of a helper's reply counts, and words date from the first version of their reply that had them.
-- A share is measured in steps, and not in words. Each percentage is rounded by itself, so three equal helpers show 33% each.
-- A struck step earns no credit, but one that only has a moderator's note still counts.
-- Any member may complain but the asker, who can simply fix the answer. The moderator is told if it's the sentence's author who complains.
-- A complaint has to be about a published step that isn't struck. A member can have one waiting for each sentence, and can complain again once it's decided.
-- A case can have any number of complaints.
-- One decision answers all the waiting complaints about a sentence. The moderator leaves the step, adds a note or strikes it, and always gives a reason. Only those who complained read the reason for leaving it.
-- A ruling stays with its sentence through any revision, until another replaces it or a moderator lifts it.
-- Merely replying in a thread, or being in its draft, gives a moderator no part. A ruling stands even if its moderator has a part later.
-- A moderator is told if they have a part in a waiting case, so that they can find someone else to decide it, but not which or how many.
-- A thread shows up to 200 replies or 5,000 sentences at a time. The question and its answer are on every page.
-- The moderators' screen shows ten cases at a time, with those that have waited longest first.
-- The search finds questions that have all the words, in the car, the question or the published answer. It ignores capitals and accents.
-- An answer has up to 60 steps, and can be published whatever characters they have. A question's text or a reply has up to 6,000 characters, and an added step, a reason or a note has up to 600.
+These add to SPEC.md and README.md, and don't repeat them.
+
+### Accounts
+- An invitation is from whoever sent it last. When it ends, its invitee leaves People, and the address is free to join or to be invited afresh.
+- A role that has been given stays when whoever gave it is disabled or demoted.
 - Two members may have the same name. Credit goes by account, and a name in a thread links to its member's page.
-- Whoever has asked or replied follows that thread, unless they've unfollowed it. Following brings no news of the past, and unfollowing keeps what's unread.
-- Publishing the same steps again is no news, but putting them in another order is a revision.
-- An entry keeps only the answer's latest change and, for each sentence, its latest coming or going, ruling and verdict. A retraction is always kept, and so is each edit's alert. Only news replaces news, so an unread ruling stays, with its time, if its member isn't told of the next one.
-- News shows 25 entries at a time. Those with alerts come first, and otherwise the latest. The top bar counts the entries. A deleted question takes its news with it.
-- An entry puts the sentences that came in under one line, with the latest one's time, and then those that left under another. After a flood, each line counts just the quotations below it.
-- Mark read clears all that an entry shows, wherever the window is scrolled to.
-- An open thread has its entry at the top for the whole visit, and clears each part of it once that part's head and foot have both been in the window, with the tab in view. What's behind the top bar or a phone's bottom bar doesn't count. What arrives during the visit stays unread.
-- A link on News also clears the parts of its entry that had been in the window there, unless it's opened in another tab.
-- After a flood, an entry shows about 500 KB of quotations at a time, with alerts first, and says how much more there is. The rest stays unread, and shows next.
-- A member gets a mail when an entry appears, and one more when an entry that has no alert gains one. It has the question's title, a link, whether there's an alert as it's sent, and how to stop these mails.
-- A member can turn those mails off in their account, and a disabled account gets none. Turning them on again brings none for the past.
-- A mail that can't be sent is tried again until it goes, or its entry is cleared.
+
+### Writing
+- A question's text or a reply has up to 6,000 characters, and an added step, a reason or a note has up to 600. An answer has up to 60 steps, whatever characters they have.
+- Allowances go by a member's role today, and count all that they've saved. Someone who is over one, as a former moderator may be, is told when they'll be under it, or how many of their complaints have to be decided. A time is in the reader's own zone, rounded up to the second.
+- A retraction needs a reason, which everyone sees. The reply stays readable.
+
+### Editing a reply
+- An edit is refused if there has been another since its form was opened, even one that was undone. The author then cancels and opens the form afresh. No step, complaint or ruling stands in an edit's way.
+- Edit is shown by the device's clock, but the server's decides whether it's in time. Saving the same text, but for spaces at its ends, changes nothing.
+- A sentence whose exact words an edit leaves, or puts back, is still the same sentence wherever it moves, and keeps its step, complaints and ruling. Any other is *edited out*, and what replaces it is a new sentence.
+- Copies of the same words in one reply are matched in order. But if an edit leaves fewer, all the earlier copies are edited out, and those that remain are new sentences. The earlier ones only come back together, by an edit that has at least as many again. A newer copy that there's then no room for is edited out, with the usual warning and alert.
+- An edited-out sentence is still quoted in news and complaints, and links to its reply. Nothing says that it has gone, since a copy may remain. A moderator sees it in the last version that had it.
+
+### The draft and the answer
+- Changes stay in the draft until they're published. Withdrawing an answer takes away its credit, and keeps the draft.
+- While a step's open editor differs from the saved step, or a missing step is typed but not added, Publish publishes nothing, says which, and keeps the text. Mere spaces aren't a missing step.
+- A published step may stay, though rule 9 would now keep its sentence out. One that's only in the draft has to be removed before publishing.
+- The same words in two replies are two sentences, which is how an author reposts the good part of a retracted reply. The credit goes to whoever posted the one that's picked.
+- A share is measured in steps, and not in words. Each percentage is rounded by itself, so three equal helpers show 33% each. A step still counts if it only has a moderator's note, or only has the words of a struck sentence.
+
+### Typed-out steps
+- An added or reworded step is refused if it's just a helper's sentence from any version of their reply, or several in a row. So is a sentence from the asker's own reply that a helper had written first. Words date from the first version of a reply that had them.
+- That comparison ignores capitals, the kind and amount of space between words, full stops and exclamation marks at the end of a word, any of a list's numbers or bullets that are left out, and English or German quotation marks at either end, paired or not. It doesn't catch a phone's apostrophe in place of a straight one, or a space that's left out.
+- What the asker wrote first stays theirs if a helper then posts the same words. But an added step then can't be typed in again, or edited only in its capitals.
+
+### Complaints
+- Any member but the asker may complain about a published step that isn't struck. They can have one complaint waiting for each sentence, and can complain again once it's decided. The moderator is told if it's the sentence's author who complains.
+- One decision answers all the waiting complaints about a sentence. The moderator leaves the step, adds a note or strikes it, and always gives a reason. Only those who complained read the reason for leaving it.
+- A ruling stays with its sentence through any revision of the answer, until another replaces it or a moderator lifts it. It stands even if its moderator has a part later.
+- Merely replying in a thread, or being in its draft, gives a moderator no part. One who has a part in a waiting case is told so, to find someone else to decide it, but not which or how many.
+
+### Lists and pages
+- A thread shows up to 200 replies or 5,000 sentences at a time, with the question and its answer on every page.
+- The moderators' screen shows ten cases at a time, with those that have waited longest first.
+- News shows 25 entries at a time, with alerts first and otherwise the latest. The top bar counts the entries.
+- The list of questions counts each step that's retracted, struck or edited out as one warning. Its search finds questions that have all the words, in the car, the question or the published answer, and ignores capitals and accents.
+
+### News
+- Whoever has asked or replied follows that thread, unless they've unfollowed it. Following brings no news of the past, unfollowing keeps what's unread, and a deleted question takes its news with it.
+- Publishing the same steps again is no news, but putting them in another order is a revision. An edit that only puts a sentence back is no news, and leaves an unread alert as it is.
+- An entry keeps only the answer's latest change and, for each sentence, its latest coming or going, ruling and verdict. Every retraction's and edit's alert is kept. Only news replaces news, so an unread ruling stays, with its time, if its member isn't told of the next one.
+- An entry puts the sentences that came in under one line, with the latest one's time, and then those that left under another.
+- After a flood, an entry shows about 500 KB of quotations at a time, with alerts first, and its lines count just those. It says how much more there is, which stays unread and shows next.
+- An open thread has its entry at the top for the whole visit, and clears each part once that part's head and foot have both been in the window, with the tab in view. What's behind the top bar or a phone's bottom bar doesn't count, and what arrives during the visit stays unread. A link on News also clears what had been in the window there, unless it's opened in another tab.
+
+### Mail
+- The first mail comes when an entry appears, and the second when an entry that has no alert gains one. Each has the question's title, a link, whether there's an alert as it's sent, and how to stop these mails.
+- No mail is sent while its member has mail off or is disabled. Turning mail on again brings none for the news that came meanwhile, but it can bring one that was already waiting for the relay.
