@@ -4,16 +4,20 @@ import server/scenarios { TestClient, anonymous }
 import server/two_worlds
 import ../share/cars { Area, Make }
 import ./account { Member, joined, signed_in }
+import ./acts {
+  asked, complaining, deciding, editing, pick, publishing, read_all, replied, withdrawing,
+}
 import ./complaints { Quotation }
 import ./forum { Problem, Source }
 import ./main { play }
 import ./moderation { Case, Standing }
 import ./following
-import ./news { read_all }
+import ./news
 import ./news_mail
 import ./people { invited }
 import ./questions
-import ./samples
+import ./readings { cases_of, draft_of }
+import ./samples { solved_thread, sunroof }
 import ./steps { ShownRuling }
 import ./threads
 import ./workbench
@@ -54,18 +58,18 @@ test "only staff can tell what a member's email address is" with scenarios {
 test "nobody else can tell what's in a draft, or that there is one" with scenarios {
   set_time_limit(5m)
   two_worlds.run(play, worlds => {
-    (solved, ann, bo, _) = samples.solved_thread()
-    (id, admin) = (samples.asked(ann), signed_in("admin"))
+    (solved, ann, bo, _) = solved_thread()
+    (id, admin) = (asked(ann), signed_in("admin"))
     _ = bo.send(Server.threads.reply(id, "Soak the rails."))
     show_rare_writes(solved, ann, bo)
     outsiders = [bo, admin]
     _ = worlds.secretly(owner: ann, outsiders: outsiders, () => {
-      ann.send(samples.pick(id, 1, 0))
+      ann.send(pick(id, 1, 0))
       ann.post_call(Server.workbench.add(id, "Swear at it."))
     })
 
     probe(outsiders, id)
-    for outsider in outsiders { _ = outsider.post_call(samples.complaining(id, 1, 0)) }
+    for outsider in outsiders { _ = outsider.post_call(complaining(id, 1, 0)) }
   })
 }
 
@@ -73,15 +77,15 @@ test "an author can't tell by editing that their sentence is in a draft or a com
     with scenarios {
   set_time_limit(5m)
   two_worlds.run(play, worlds => {
-    (id, ann, bo, cy) = samples.solved_thread()
-    samples.replied(bo, id)
+    (id, ann, bo, cy) = solved_thread()
+    replied(bo, id)
     show_rare_writes(id, ann, bo)
     _ = worlds.secretly(owner: ann, outsiders: [bo], () => {
-      cy.send(samples.complaining(id, 1, 2))
-      ann.post_call(samples.pick(id, 3, 0))
+      cy.send(complaining(id, 1, 2))
+      ann.post_call(pick(id, 3, 0))
     })
 
-    for number in [1, 3] { bo.send(samples.editing(bo, id, number, "Try that.")) }
+    for number in [1, 3] { bo.send(editing(bo, id, number, "Try that.")) }
     probe([bo], id)
   })
 }
@@ -89,13 +93,13 @@ test "an author can't tell by editing that their sentence is in a draft or a com
 test "the asker and other members can't tell that someone has complained" with scenarios {
   set_time_limit(5m)
   two_worlds.run(play, worlds => {
-    (id, ann, bo, cy) = samples.solved_thread()
+    (id, ann, bo, cy) = solved_thread()
     show_rare_writes(id, ann, bo)
     _ = worlds.secretly(owner: cy, outsiders: [ann, bo], () => {
-      cy.post_call(samples.complaining(id, 1, 2))
+      cy.post_call(complaining(id, 1, 2))
     })
 
-    bo.send(samples.complaining(id, 1, 2))
+    bo.send(complaining(id, 1, 2))
     probe([ann, bo], id)
   })
 }
@@ -105,20 +109,20 @@ test "a moderator who has a part in a case can't tell which it is, or who compla
   set_time_limit(5m)
   two_worlds.run(play, worlds => {
     (asker, author) = (invited("al", :moderator).0, invited("bo", :moderator).0)
-    (cy, di, id) = (joined("cy"), joined("di"), samples.asked(asker))
+    (cy, di, id) = (joined("cy"), joined("di"), asked(asker))
     _ = author.send(Server.threads.reply(id, "Soak it. Then wait. Push."))
-    for sentence in 0..3 { asker.send(samples.pick(id, 1, sentence)) }
-    asker.send(samples.publishing(asker, id))
+    for sentence in 0..3 { asker.send(pick(id, 1, sentence)) }
+    asker.send(publishing(asker, id))
     show_rare_writes(id, asker, author)
     _ = worlds.secretly_either(
       owner: cy,
       outsiders: [asker, author],
-      () => cy.post_call(samples.complaining(id, 1, 2)),
+      () => cy.post_call(complaining(id, 1, 2)),
       () => di.post_call(Server.complaints.make(id, Source { reply: 1, sentence: 1 }, "It's cut.")),
     )
 
     for sentence in 0..3 {
-      author.send(samples.complaining(id, 1, sentence))
+      author.send(complaining(id, 1, sentence))
       _ = author.send(Server.moderation.docket())
     }
 
@@ -129,14 +133,11 @@ test "a moderator who has a part in a case can't tell which it is, or who compla
 test "the asker and other members can't tell that a complaint was dismissed" with scenarios {
   set_time_limit(5m)
   two_worlds.run(play, worlds => {
-    ((id, ann, bo, cy), admin) = (samples.solved_thread(), signed_in("admin"))
+    ((id, ann, bo, cy), admin) = (solved_thread(), signed_in("admin"))
     show_rare_writes(id, ann, bo)
-    cy.send(samples.complaining(id, 1, 2))
-    case = copy admin.send(Server.moderation.docket()).cases[0]
-    _ = worlds.secretly(owner: admin, outsiders: [ann, bo], () => {
-      admin.post_call(Server.moderation.decide(Seen.of(case), :dismissed, "It's fair."))
-    })
-
+    cy.send(complaining(id, 1, 2))
+    dismissal = deciding(admin, :dismissed, "It's fair.")
+    _ = worlds.secretly(owner: admin, outsiders: [ann, bo], () => admin.post_call(dismissal))
     probe([ann, bo], id)
   })
 }
@@ -145,7 +146,7 @@ test "nobody else can tell who follows a thread, what they've read, or whether t
     with scenarios {
   set_time_limit(5m)
   two_worlds.run(play, worlds => {
-    ((id, ann, bo, cy), admin) = (samples.solved_thread(), signed_in("admin"))
+    ((id, ann, bo, cy), admin) = (solved_thread(), signed_in("admin"))
     show_rare_writes(id, ann, bo)
     _ = worlds.secretly(owner: cy, outsiders: [ann, bo, admin], () => {
       read_all([cy])
@@ -154,8 +155,8 @@ test "nobody else can tell who follows a thread, what they've read, or whether t
     })
 
     // Cy is told of this in only one world.
-    samples.replied(bo, id)
-    _ = samples.asked(ann)
+    replied(bo, id)
+    _ = asked(ann)
     probe([ann, bo, admin], id)
   })
 }
@@ -163,12 +164,10 @@ test "nobody else can tell who follows a thread, what they've read, or whether t
 // Sends a working example of each write that two_worlds can't make up by itself.
 fn show_rare_writes(solved_id: Str, asker: TestClient, helper: TestClient) {
   moderator = invited("mo", :moderator).0
-  helper.send(samples.complaining(solved_id, 1, 0))
-  case = copy moderator.send(Server.moderation.docket()).cases[0]
-  moderator.send(Server.moderation.decide(Seen.of(case), :noted, "Gently."))
-  draft = asker.send(Server.workbench.get(solved_id)).steps
-  asker.send(Server.workbench.discard(solved_id, Seen.of(draft)))
-  asker.send(Server.questions.delete(samples.asked(asker), Seen.of(samples.sunroof())))
+  helper.send(complaining(solved_id, 1, 0))
+  moderator.send(deciding(moderator, :noted, "Gently."))
+  asker.send(Server.workbench.discard(solved_id, Seen.of(draft_of(asker, solved_id))))
+  asker.send(Server.questions.delete(asked(asker), Seen.of(sunroof())))
 }
 
 // Has each outsider send the writes whose inputs have to agree, aimed at the third sentence of
@@ -238,30 +237,30 @@ fn take_part(user: TestClient, name: Str) {
     _ = user.send(Server.threads.reply(id, "Ask {name}. Then wait. Then push."))
   }
 
-  user.send(samples.editing(user, id, 1, "Ask {name}. Then pull."))
+  user.send(editing(user, id, 1, "Ask {name}. Then pull."))
   user.send(Server.threads.retract(id, 2, "It was a slip of {name}."))
 
-  user.send(samples.pick(id, 1, 0))
+  user.send(pick(id, 1, 0))
   user.send(Server.workbench.add(id, "Thank {name}."))
-  step_id = copy user.send(Server.workbench.get(id)).steps[1].id
+  step_id = copy draft_of(user, id)[1].id
   _ = user.send(Server.workbench.reword(id, step_id, Edit.of("Thank {name}.", "Pay {name}.")))
-  user.send(samples.publishing(user, id))
-  user.send(samples.withdrawing(user, id))
-  user.send(samples.publishing(user, id))
-  user.send(Server.workbench.discard(id, Seen.of(user.send(Server.workbench.get(id)).steps)))
+  user.send(publishing(user, id))
+  user.send(withdrawing(user, id))
+  user.send(publishing(user, id))
+  user.send(Server.workbench.discard(id, Seen.of(draft_of(user, id))))
 }
 
 fn complain(user: TestClient, asker: TestClient) {
-  id = samples.asked(asker)
+  id = asked(asker)
   _ = user.send(Server.threads.reply(id, "Soak it. Then wait. Push."))
-  for sentence in 0..3 { asker.send(samples.pick(id, 1, sentence)) }
-  asker.send(samples.publishing(asker, id))
-  for sentence in 0..3 { user.send(samples.complaining(id, 1, sentence)) }
+  for sentence in 0..3 { asker.send(pick(id, 1, sentence)) }
+  asker.send(publishing(asker, id))
+  for sentence in 0..3 { user.send(complaining(id, 1, sentence)) }
 }
 
 // A decision only works once, so this comes last, where the test can have the others try it first.
 fn moderate(moderator: TestClient, name: Str) {
-  cases = moderator.send(Server.moderation.docket()).cases
+  cases = cases_of(moderator)
   case = cases.first_where(it => it.about.author.name == name) else panic("they've complained")
   moderator.send(Server.moderation.decide(Seen.of(case), :noted, "Gently, {name}."))
 }

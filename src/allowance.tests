@@ -4,15 +4,15 @@ import test_tabs { BrowserTab, css, open_blank_tab }
 import time
 import server/backend { fake_user }
 import server/saved_state { fake_tx }
-import server/scenarios { TestClient, checkpoint, kill, start, wait }
+import server/scenarios { TestClient, checkpoint, wait }
 import ./account { joined, signed_in }
+import ./acts { asked, complaining, deciding, pick, publishing, restart }
 import ./complaints
 import ./forum { Problem, Question, Reply }
 import ./main { play }
-import ./moderation
 import ./people { invited }
 import ./questions
-import ./samples { asked, complaining, pick, publishing, sunroof }
+import ./samples { sunroof }
 import ./threads
 import ./workbench
 
@@ -33,11 +33,6 @@ fn twelve_steps(asker: TestClient, helper: TestClient) -> Text {
   id
 }
 
-fn dismiss_a_case(moderator: TestClient) {
-  case = copy moderator.send(Server.moderation.docket()).cases[0]
-  moderator.send(Server.moderation.decide(Seen.of(case), :dismissed, "It's fair."))
-}
-
 test "a member's fifty-first reply waits until their first is a day old" {
   set_time_limit(2m)
   play(() => {
@@ -54,8 +49,7 @@ test "a member's fifty-first reply waits until their first is a day old" {
     one_more = Server.threads.reply(second, "One more.")
     refusal = "You can post up to 50 replies in any 24 hours. You can write again"
     expect bo.send(one_more) fails e and e.message == "{refusal} at {nine + 24h}."
-    kill()
-    start([])
+    restart()
     expect bo.send(one_more) fails e and e.message == "{refusal} at {nine + 24h}."
     bo.send(Server.threads.retract(second, 1, "So was that."))
     expect cy.send(one_more) == 26
@@ -97,7 +91,7 @@ test "a member has ten complaints waiting, and a decision gives one back" {
     expect cy.send(complaining(id, 1, 10)) fails e and e.message == refusal
     bo.send(complaining(id, 1, 10))
 
-    dismiss_a_case(max)
+    max.send(deciding(max, :dismissed))
     cy.send(complaining(id, 1, 10))
     expect cy.send(complaining(id, 1, 11)) fails e and e.message == refusal
   })
@@ -151,7 +145,7 @@ test "a former moderator's complaints count, and they're told how many have to b
     for needed in ["2 have", "one has"] {
       expect member.send(complaining(second, 1, 0)) fails e
         and e.message.ends_with("again once {needed} been decided.")
-      dismiss_a_case(admin)
+      admin.send(deciding(admin, :dismissed))
     }
 
     member.send(complaining(second, 1, 0))

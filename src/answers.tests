@@ -1,13 +1,15 @@
 import test_tabs { css }
 import server/backend { fake_user }
 import server/private_rows { Private }
-import server/scenarios { becomes_true, kill, start, wait }
+import server/scenarios { becomes_true, wait }
 import ../share/sentences { Sentence }
 import ./account { joined }
+import ./acts { asked, pick, publishing, restart, withdrawing }
 import ./forum { DraftAnswer, Question, Reply }
 import ./main { play }
 import ./people { invited }
-import ./samples { pick, publishing, solved_thread, sunroof_thread }
+import ./readings { answer_of, draft_of }
+import ./samples { solved_thread, sunroof, sunroof_thread }
 import ./threads
 import ./workbench
 
@@ -57,8 +59,7 @@ test "a retraction puts a warning on every step from that reply, and no other" w
       expect tab.texts(css("#step-{number} .warning")) == ["bo retracted this reply. It scorches."]
     }
 
-    kill()
-    start([])
+    restart()
     tab.reload()
     expect tab.texts(css(".doubtful .step-words"))
       == ["Soak the rails.", "Wait two days.", "Only then use heat."]
@@ -82,7 +83,7 @@ test "a draft that another tab has changed isn't published unseen" {
     (id, ann, bo, _) = sunroof_thread()
     ann.send(Server.workbench.add(id, "Open it."))
     from_old_screen = publishing(ann, id)
-    step_id = copy ann.send(Server.workbench.get(id)).steps[0].id
+    step_id = copy draft_of(ann, id)[0].id
     _ = ann.send(Server.workbench.reword(id, step_id, calls.Edit.of("Open it.", "Kick it.")))
     expect ann.send(from_old_screen) fails e and e.code == "changed_elsewhere"
     expect bo.send(Server.threads.get(id)).answer is none
@@ -96,8 +97,7 @@ test "a revision is private until it's published, and a warned step keeps its wa
     ann.send(pick(id, 2, 1))
     expect bo.send(Server.threads.get(id)).answer?.steps.size == 5
     ann.send(publishing(ann, id))
-    revised = bo.send(Server.threads.get(id)).answer else never
-    expect revised.steps.map(step => step.retraction is not none)
+    expect answer_of(bo, id).steps.map(step => step.retraction is not none)
       == [false, true, false, true, true, false]
   })
 }
@@ -125,10 +125,10 @@ test "the asker discards a revision, and then withdraws the answer" with test_ta
 test "an answer that's been revised isn't withdrawn from an old screen" {
   play(() => {
     (id, ann, bo, _) = solved_thread()
-    seen = Seen.of((ann.send(Server.threads.get(id)).answer else never).published_at)
+    from_old_screen = withdrawing(ann, id)
     ann.send(pick(id, 2, 1))
     ann.send(publishing(ann, id))
-    expect ann.send(Server.answers.withdraw(id, seen)) fails e and e.code == "changed_elsewhere"
+    expect ann.send(from_old_screen) fails e and e.code == "changed_elsewhere"
     expect bo.send(Server.threads.get(id)).answer?.steps.size == 6
   })
 }
@@ -137,7 +137,7 @@ test "a draft of sixty long sentences of control characters can be published" {
   set_time_limit(3m)
   play(() => {
     (ann, sentence) = (joined("ann"), "\u{1}".repeat(6_000))
-    id = samples.asked(ann)
+    id = asked(ann)
     for helper in [joined("bo"), joined("cy")] {
       for _ in 0..30 {
         ann.send(pick(id, helper.send(Server.threads.reply(id, sentence)), 0))
@@ -145,17 +145,15 @@ test "a draft of sixty long sentences of control characters can be published" {
     }
 
     ann.send(publishing(ann, id))
-    answer = ann.send(Server.threads.get(id)).answer else never
-    expect answer.steps.map(step => step.words) == List.filled(60, sentence)
+    expect answer_of(ann, id).steps.map(step => step.words) == List.filled(60, sentence)
   })
 }
 
 test "nobody else can publish or withdraw the answer" {
   play(() => {
     (id, ann, bo, _) = solved_thread()
-    published_at = (bo.send(Server.threads.get(id)).answer else never).published_at
     for other in [bo, invited("mo", :moderator).0] {
-      for call in [publishing(ann, id), Server.answers.withdraw(id, Seen.of(published_at))] {
+      for call in [publishing(ann, id), withdrawing(ann, id)] {
         expect other.send(call) fails e and e.kind is :forbidden
       }
     }
@@ -171,7 +169,7 @@ test "a reply that was cut by an earlier rule keeps its pieces, its steps and it
   ]
   first = Step { id: "1", content: :borrowed(Source { reply: 1, sentence: 0 }) }
   second = Step { id: "2", content: :borrowed(Source { reply: 1, sentence: 1 }) }
-  question = Question { asker_id: "ann", asked_at: saved_at, problem: samples.sunroof() }
+  question = Question { asker_id: "ann", asked_at: saved_at, problem: sunroof() }
   db.questions.insert("roof", question)
   db.replies.insert(("roof", 1), Reply { author_id: "bo", posted_at: saved_at, sentences: pieces })
   db.answers.insert("roof", Answer { steps: [first], published_at: saved_at })

@@ -1,7 +1,8 @@
 import test_tabs { css }
 import server/scenarios { anonymous }
+import ./acts { asked, complaining, pick, publishing }
 import ./main { play }
-import ./samples { complaining, pick, solved_thread }
+import ./samples { solved_thread }
 import ./threads
 
 with scenarios
@@ -42,10 +43,10 @@ test "the asker can't complain, and nobody can twice or about what isn't publish
 test "a complaint in one thread doesn't stand in the way of one in another" {
   play(() => {
     (first, ann, bo, _) = solved_thread()
-    second = samples.asked(ann)
+    second = asked(ann)
     _ = bo.send(Server.threads.reply(second, "Kick it."))
     ann.send(pick(second, 1, 0))
-    ann.send(samples.publishing(ann, second))
+    ann.send(publishing(ann, second))
     for id in [first, second] { bo.send(complaining(id, 1, 0)) }
     expect bo.send(Server.complaints.mine()).map(complaint => complaint.about.words)
       == ["Kick it.", "Soak the rails."]

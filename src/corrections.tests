@@ -1,25 +1,19 @@
 // What readers are told when an author corrects a sentence that's in the answer.
 import test_tabs { css }
-import server/scenarios { TestClient, checkpoint, kill, start, wait }
+import server/scenarios { TestClient, checkpoint, wait }
 import ./account { joined }
-import ./edits
-import ./following
-import ./listings { Filter }
-import ./main { play }
-import ./news { news_of, read_all }
-import ./news_mail { mail_counts }
-import ./people { invited }
-import ./samples {
-  asked, complaining, deciding, editing, lifting, pick, publishing, removing, replied, slip_thread,
+import ./acts {
+  asked, complaining, deciding, editing, lifting, pick, publishing, read_all, removing, replied,
+  restart,
 }
+import ./following
+import ./main { play }
+import ./people { invited }
+import ./readings { edited_out, listed_warnings, mail_counts, news_of }
+import ./samples { slip_thread, solved_thread }
 import ./threads
 
 with scenarios
-
-// What the list of questions says of the newest one.
-pub fn listed_warnings(reader: TestClient) -> Int {
-  reader.send(Server.listings.find(Filter {}, none)).listings[0].answer?.doubtful else 0
-}
 
 // Ann has published "Tighten to 90 Nm." and Cy's sentence, and has "Soak the rials." in her draft
 // alone. Di follows, and comes last. All news has been read.
@@ -47,8 +41,7 @@ test "an edit that takes out a published sentence is an alert, and any other is 
     for _ in 0..2 {
       expect everyone.map(news_of) == [[alert], [], [alert], [alert]]
       expect mail_counts(since) == [1, 0, 1, 1, 0]
-      kill()
-      start([])
+      restart()
     }
 
     tab = di.open_tab("/news")
@@ -77,7 +70,7 @@ test "the list counts each step that's edited out or retracted, once" with test_
 test "each edit's alert is kept, quotes just what it took out, and reaches an asker who doesn't follow"
     with test_tabs {
   play(() => {
-    (id, ann, bo, cy) = samples.solved_thread()
+    (id, ann, bo, cy) = solved_thread()
     for member in [ann, cy] { member.send(Server.following.set(id, false)) }
     read_all([ann, bo, cy])
     for text in ["Wait two days.", "Wait a week.", "Wait a month."] {
@@ -130,7 +123,7 @@ test "changing one copy of a sentence warns of every copy, until it's changed ba
 
     // Nothing says that those words have gone, since they haven't.
     tab = ann.open_tab("/questions/{id}")
-    expect tab.texts(css(".step .notice")) == List.filled(2, Text(edits.edited_out))
+    expect tab.texts(css(".step .notice")) == List.filled(2, Text(edited_out))
     tab.click(css("#reply-1 .member"))
     expect tab.texts(css(".quote .badge")) == ["Reply edited", "Reply edited"]
 

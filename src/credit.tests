@@ -1,9 +1,10 @@
 import test_tabs { css }
 import server/scenarios { becomes_true }
 import ./account { joined }
+import ./acts { asked, pick, publishing }
 import ./forum { Retraction }
 import ./main { play }
-import ./samples { asked, pick, publishing, solved_thread }
+import ./samples { solved_thread }
 import ./threads
 
 // Each letter is a step's author, and a capital is a step that's retracted. The asker is "a".

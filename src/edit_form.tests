@@ -1,9 +1,10 @@
 // Editing a reply, through the page.
 import test_tabs { BrowserTab, css }
-import server/scenarios { becomes_true, checkpoint, kill, start, wait }
+import server/scenarios { becomes_true, checkpoint, wait }
+import ./acts { editing, replied, restart }
 import ./main { play }
 import ./people { invited }
-import ./samples { editing, replied, slip_thread }
+import ./samples { slip_thread }
 import ./threads
 
 with scenarios
@@ -34,8 +35,7 @@ test "an author fixes a slip, and the asker publishes the new sentence" with tes
     expect tab.count(css(".edit-form")) == 0 and tab.is_visible("2 replies")
     expect becomes_true(2s, () => replies_in(bench)[0] == pieces.join(" "))
 
-    kill()
-    start([])
+    restart()
     for reader in [tab, bench] {
       reader.reload()
       expect replies_in(reader) == [pieces.join(" "), "Pull the fuse."]
@@ -100,8 +100,7 @@ test "there are three real edits, of the same length as a new reply" with test_t
       expect not tab.is_visible("Edit reply 1")
       expect bo.send(editing(bo, id, 1, "Four.")) fails e
         and e.message == "A reply can only be edited three times."
-      kill()
-      start([])
+      restart()
       tab.reload()
     }
 

@@ -2,16 +2,14 @@ import tasks
 import test_tabs { css }
 import server/backend { fake_user }
 import server/saved_state { fake_tx }
-import server/scenarios { TestClient, anonymous, checkpoint, kill, start, wait }
+import server/scenarios { TestClient, anonymous, checkpoint, wait }
 import ../share/sentences { Sentence }
+import ./acts { complaining, deciding, editing, pick, publishing, removing, replied, restart }
 import ./forum { Question, Source }
 import ./main { play }
-import ./news { news_of }
-import ./news_mail { mail_counts }
 import ./people { invited }
-import ./samples {
-  complaining, deciding, editing, pick, publishing, removing, replied, slip_thread,
-}
+import ./readings { edited_out, mail_counts, news_of }
+import ./samples { slip_thread, sunroof }
 import ./threads
 import ./workbench
 
@@ -21,11 +19,6 @@ fn texts_in(reader: TestClient, id: Str) -> List<Text> {
   reader.send(Server.threads.get(id)).posts.map(post => {
     post.sentences.map(piece => piece.lead + piece.words).join("")
   })
-}
-
-fn restart() {
-  kill()
-  start([])
 }
 
 test "an edit changes just the text, is no news, and outlasts a restart" {
@@ -144,8 +137,6 @@ test "an edit neither uses up the day's replies nor needs one" {
 }
 
 // ## Sentences that have been borrowed
-
-pub const edited_out = "bo has since edited the reply. This sentence may have been changed or removed, so check it there."
 
 // Ann has published both of Bo's sentences, and then Cy's.
 fn published_slips() -> (Text, TestClient, TestClient, TestClient) {
@@ -283,7 +274,7 @@ test "the asker's sentence is theirs just if they wrote it first, by posting or 
 ) {
   // It all happens at the same moment.
   var db = State {}, history = List<(Writer, Int, Advice)>()
-  question = Question { asker_id: "ann", asked_at: Moment.epoch(), problem: samples.sunroof() }
+  question = Question { asker_id: "ann", asked_at: Moment.epoch(), problem: sunroof() }
   db.questions.insert("roof", question)
   for (writer, choice, advice) in writings {
     var tx = fake_tx(writer.id, Moment.epoch()), number = Int(choice) % 4

@@ -1,12 +1,13 @@
 import calls { Seen }
 import test_tabs
-import server/scenarios { TestClient, kill, start, stored_rows }
+import server/scenarios { TestClient, stored_rows }
 import ./account { joined }
+import ./acts { asked, restart }
 import ./following
 import ./forum { Question, Reply }
 import ./main { play }
 import ./questions
-import ./samples { asked, sunroof_thread }
+import ./samples { sunroof, sunroof_thread }
 import ./threads
 
 with scenarios
@@ -27,8 +28,7 @@ test "asking or replying follows just that thread, unless the member has unfollo
     }
 
     di.send(Server.following.set(id, true))
-    kill()
-    start([])
+    restart()
     expect [ann, bo, cy, di].map(member => is_following(member, id)) == [false, false, true, true]
   })
 }
@@ -50,7 +50,7 @@ test "nobody follows a deleted question" {
     (ann, di) = (joined("ann"), joined("di"))
     (id, other) = (asked(ann), asked(ann))
     for followed in [id, other] { di.send(Server.following.set(followed, true)) }
-    ann.send(Server.questions.delete(id, Seen.of(samples.sunroof())))
+    ann.send(Server.questions.delete(id, Seen.of(sunroof())))
     expect di.send(Server.following.set(id, true)) fails e and e.kind is :not_found
     expect stored_rows("following").size == 1 and is_following(di, other)
   })
@@ -61,7 +61,7 @@ test "in a thread from before there was news, the asker and those who replied fo
   saved.questions.insert("roof", Question {
     asker_id: "ann",
     asked_at: Moment.epoch(),
-    problem: samples.sunroof(),
+    problem: sunroof(),
   })
 
   for (id, number, author_id) in [("roof", 1, "bo"), ("roof", 2, "bo"), ("roofs", 1, "cy")] {

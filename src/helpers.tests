@@ -1,7 +1,8 @@
 import test_tabs { css }
 import server/scenarios { TestClient, becomes_true }
+import ./acts { asked, pick, publishing }
 import ./main { play }
-import ./samples { asked, pick, publishing, solved_thread }
+import ./samples { solved_thread }
 import ./threads
 
 with scenarios

@@ -2,9 +2,9 @@
 import calls { ExportCall }
 import random
 import tasks
-
-import server/scenarios { TestClient, anonymous, checkpoint, kill, start, wait }
+import server/scenarios { TestClient, anonymous, checkpoint, wait }
 import ./account { joined, mailed_code, signed_in }
+import ./acts { restart }
 import ./main { play }
 import ./people { id_of, invited }
 import ./reset
@@ -57,8 +57,7 @@ test "disabling or demoting an admin ends their unused invitations for good, and
     (spare, gus) = (invite(eve, "spare", :admin), invite(mo, "gus", :member))
     take_down(eve_id, each(Loss.all))
     expect not link_works(spare)
-    kill()
-    start([])
+    restart()
     expect not link_works(spare)
     restore(eve_id)
     expect not link_works(spare) and reset_code("spare") is none

@@ -2,26 +2,16 @@ import tasks
 import test_tabs { css }
 import server/scenarios { TestClient, becomes_true }
 import ./account { joined, signed_in }
+import ./acts { asked, complaining, deciding, lifting, pick, publishing, removing, withdrawing }
 import ./helpers
 import ./main { play }
 import ./people { invited }
-import ./samples { complaining, pick, publishing, solved_thread }
+import ./readings { answer_of, cases_of }
+import ./samples { solved_thread, sunroof_thread }
 import ./threads
 import ./workbench
 
 with scenarios
-
-fn cases_of(moderator: TestClient) -> List<Case> {
-  moderator.send(Server.moderation.docket()).cases
-}
-
-fn deciding(moderator: TestClient, verdict: Verdict) -> calls.ExportCall<()> {
-  Server.moderation.decide(Seen.of(cases_of(moderator)[0]), verdict, "Use a hair dryer.")
-}
-
-fn answer_of(reader: TestClient, id: Str) -> answers.Procedure {
-  reader.send(Server.threads.get(id)).answer else never
-}
 
 fn verdicts_of(member: TestClient) -> List<Verdict?> {
   member.send(Server.complaints.mine()).map(complaint => complaint.outcome?.verdict)
@@ -50,7 +40,7 @@ test "the asker can't shake off a ruling by removing the step and picking it aga
     ((id, ann, bo, _), (mo, _)) = (solved_thread(), invited("mo", :moderator))
     for (sentence, verdict) in [(1, Verdict.noted), (2, Verdict.struck)] {
       bo.send(complaining(id, 1, sentence))
-      mo.send(deciding(mo, verdict))
+      mo.send(deciding(mo, verdict, "Use a hair dryer."))
     }
 
     expect bo.send(complaining(id, 1, 2)) fails e and e.message.contains("already struck")
@@ -70,7 +60,7 @@ test "a moderator who asked, wrote the sentence or complained has no say, and se
   play(() => {
     [asker, author, objector, other] =
       ["al", "bo", "cy", "di"].map(it => invited(it, :moderator).0) else never
-    id = samples.asked(asker)
+    id = asked(asker)
     _ = author.send(Server.threads.reply(id, "Use heat."))
     asker.send(pick(id, 1, 0))
     asker.send(publishing(asker, id))
@@ -87,13 +77,13 @@ test "a moderator who asked, wrote the sentence or complained has no say, and se
 
     expect not other.send(Server.moderation.docket()).needs_another
     other.send(deciding(other, :struck))
-    lifting = Server.moderation.lift(Seen.of(other.send(Server.moderation.docket()).rulings[0]))
+    lift_it = lifting(other)
     for party in parties {
       expect party.send(Server.moderation.docket()).rulings.is_empty()
-      expect party.send(lifting) fails e and e.kind is :forbidden
+      expect party.send(lift_it) fails e and e.kind is :forbidden
     }
 
-    other.send(lifting)
+    other.send(lift_it)
     expect answer_of(other, id).shares.map(share => share.helper.name) == ["bo"]
   })
 }
@@ -102,7 +92,7 @@ test "a moderator who asked, wrote the sentence or complained has no say, and se
 // Returns the question's id, Ann and Mo.
 fn rival_steps() -> (Text, TestClient, TestClient) {
   (ann, (mo, _), cy) = (joined("ann"), invited("mo", :moderator), joined("cy"))
-  id = samples.asked(ann)
+  id = asked(ann)
   _ = mo.send(Server.threads.reply(id, "Soak the rails."))
   _ = joined("bo").send(Server.threads.reply(id, "Use heat."))
   for reply in [1, 2] { ann.send(pick(id, reply, 0)) }
@@ -149,8 +139,7 @@ test "a moderator who has a step in the answer can't lift a ruling on another" {
     ((_, _, mo), (max, _)) = (rival_steps(), invited("max", :moderator))
     max.send(deciding(max, :struck))
     expect mo.send(Server.moderation.docket()).rulings.is_empty()
-    standing = copy max.send(Server.moderation.docket()).rulings[0]
-    expect mo.send(Server.moderation.lift(Seen.of(standing))) fails e and e.kind is :forbidden
+    expect mo.send(lifting(max)) fails e and e.kind is :forbidden
   })
 }
 
@@ -172,7 +161,7 @@ test "a step in the draft gives no part, and a ruling stands once it's published
 test "a moderator can't find their disputed sentence by complaining about it themselves" {
   play(() => {
     (ann, (mo, _)) = (joined("ann"), invited("mo", :moderator))
-    id = samples.asked(ann)
+    id = asked(ann)
     _ = mo.send(Server.threads.reply(id, "Soak it. Use heat."))
     for call in [pick(id, 1, 0), pick(id, 1, 1)] { ann.send(call) }
     ann.send(publishing(ann, id))
@@ -282,8 +271,8 @@ test "everyone reads a note, and only whoever complained reads a dismissal" with
   play(() => {
     ((id, _, bo, cy), (mo, _)) = (solved_thread(), invited("mo", :moderator))
     for sentence in [0, 2] { bo.send(complaining(id, 1, sentence)) }
-    mo.send(Server.moderation.decide(Seen.of(cases_of(mo)[0]), :dismissed, "It's fair."))
-    mo.send(deciding(mo, :noted))
+    mo.send(deciding(mo, :dismissed, "It's fair."))
+    mo.send(deciding(mo, :noted, "Use a hair dryer."))
 
     (reader, own) = (cy.open_tab("/questions/{id}"), bo.open_tab("/complaints"))
     expect reader.texts(css(".step .notice")) == ["Context from moderator mo: Use a hair dryer."]
@@ -298,7 +287,7 @@ test "everyone reads a note, and only whoever complained reads a dismissal" with
 
 test "a long docket is read ten cases at a time, and none is missed" with test_tabs {
   play(() => {
-    ((id, ann, bo, cy), admin) = (samples.sunroof_thread(), signed_in("admin"))
+    ((id, ann, bo, cy), admin) = (sunroof_thread(), signed_in("admin"))
     tips = List.filled_by(11, i => "Try key {i + 1}.")
     _ = bo.send(Server.threads.reply(id, tips.join(" ")))
     for sentence in 0..11 { ann.send(pick(id, 3, sentence)) }
@@ -356,11 +345,11 @@ test "a case shows a retraction, and can be decided after the step has gone" wit
     expect tab.texts(css(".contexts li"))
       == ["Pull the fuse. Retracted", "Soak the rails.", "Cover the seats.", "Wait two days."]
 
-    ann.send(Server.answers.withdraw(id, Seen.of(answer_of(ann, id).published_at)))
+    ann.send(withdrawing(ann, id))
     expect becomes_true(5s, () => tab.has_text(css(".contexts"), "It's no longer in the answer."))
     admin.send(deciding(admin, :struck))
     expect ann.send(publishing(ann, id)) fails e and e.message.starts_with("Step 1 can't be")
-    ann.send(Server.workbench.remove(id, Seen.of(ann.send(Server.workbench.get(id)).steps[0])))
+    ann.send(removing(ann, id, 0))
     expect ann.send(publishing(ann, id)) fails e and e.message.starts_with("Step 1 can't be")
   })
 }

@@ -1,51 +1,18 @@
 import tasks
 import test_tabs { css }
-import server/scenarios { TestClient, becomes_true, checkpoint, kill, start, wait }
+import server/scenarios { TestClient, becomes_true, checkpoint, wait }
 import ./account { joined }
+import ./acts { asked, pick, publishing, read_all, removing, replied, restart, withdrawing }
 import ./following
 import ./forum { Problem }
 import ./main { play }
-import ./news_mail { mail_counts }
 import ./people { invited }
 import ./questions
-import ./samples { asked, replied }
+import ./readings { mail_counts, news_of }
+import ./samples { slip_thread }
 import ./threads
 
 with scenarios
-
-// Each of the member's entries, in a few words.
-pub fn news_of(member: TestClient) -> List<Text> {
-  member.send(Server.news.list()).entries.map(entry => lines_of(entry).join(" | "))
-}
-
-pub fn lines_of(entry: ThreadNews) -> List<Text> {
-  var parts = entry.items.map(item => describe(item.event))
-  if entry.replies is some(replies) { parts.push("{replies.count} from #{replies.first}") }
-  parts
-}
-
-fn describe(event: ShownEvent) -> Text {
-  match event {
-    :answer(change) => change.name
-    :came_in(quote) => "in: {quote.words}"
-    :left(quote) => "out: {quote.words}"
-    :retracted(author, reason, steps) =>
-      "{author.name} retracted: {steps.map(step => step.words).join(" + ")} ({reason})"
-    :edited(author, steps) => "{author.name} edited: {steps.map(step => step.words).join(" + ")}"
-    :ruled(step, none) => "lifted: {step.words}"
-    :ruled(step, some(ruling)) =>
-      "{if ruling.is_struck { "struck" } else { "noted" }}: {step.words} ({ruling.note})"
-    :decided(quote, outcome) => "verdict {outcome.verdict.name}: {quote.words} ({outcome.note})"
-  }
-}
-
-pub fn read_all(members: [TestClient]) {
-  for member in members {
-    for entry in member.send(Server.news.list()).entries {
-      member.send(Server.news.mark_read(entry.id, entry.receipt))
-    }
-  }
-}
 
 // Where the ticket's cases start. Ann asked, Bo and Cy replied, and Di pressed Follow. Ann
 // published Bo's two sentences. Mo is a moderator. All news has been read, and all mail sent.
@@ -64,8 +31,8 @@ pub fn quiet_thread() -> Cast {
   replied(bo, id, text: "Soak the rails. Use heat.")
   replied(cy, id, text: "Pull the fuse.")
   di.send(Server.following.set(id, true))
-  for sentence in 0..2 { ann.send(samples.pick(id, 1, sentence)) }
-  ann.send(samples.publishing(ann, id))
+  for sentence in 0..2 { ann.send(pick(id, 1, sentence)) }
+  ann.send(publishing(ann, id))
   wait(5s)
   read_all([ann, bo, cy, di])
   Cast { id, ann, bo, cy, di, mo }
@@ -79,8 +46,7 @@ test "followers are told how many replies are new, and that outlasts a restart" 
     for author in [bo, bo, cy] { replied(author, id) }
     for _ in 0..2 {
       expect [ann, bo, cy, di].map(news_of) == [["3 from #1"], ["1 from #3"], [], ["3 from #1"]]
-      kill()
-      start([])
+      restart()
     }
   })
 }
@@ -164,13 +130,13 @@ test "entries with alerts stand out and come first" with test_tabs {
 
 test "the sentences that came in share one line, and so do those that left" with test_tabs {
   play(() => {
-    (id, ann, _, cy) = samples.slip_thread()
+    (id, ann, _, cy) = slip_thread()
     replied(cy, id, text: "Lift the panel. Clean the channels. Check the drains.")
     for (reply, sentence) in [(2, 0), (3, 0), (3, 1), (3, 2)] {
-      ann.send(samples.pick(id, reply, sentence))
+      ann.send(pick(id, reply, sentence))
     }
 
-    ann.send(samples.publishing(ann, id))
+    ann.send(publishing(ann, id))
     (tab, lines) = (cy.open_tab("/news"), css(".news-item :is(p, blockquote)"))
     expect tab.texts(lines) == [
       "The answer was published.",
@@ -181,8 +147,8 @@ test "the sentences that came in share one line, and so do those that left" with
       "Check the drains.",
     ]
 
-    ann.send(samples.removing(ann, id, 3))
-    ann.send(samples.publishing(ann, id))
+    ann.send(removing(ann, id, 3))
+    ann.send(publishing(ann, id))
     tab.reload()
     expect tab.texts(lines) == [
       "The answer was revised.",
@@ -198,19 +164,19 @@ test "the sentences that came in share one line, and so do those that left" with
 
 test "each of those lines has the time of its latest sentence" with test_tabs {
   play(() => {
-    (id, ann, bo, _) = samples.slip_thread()
+    (id, ann, bo, _) = slip_thread()
     replied(bo, id, text: "Lift it. Clean it. Dry it.")
     for (reply, sentence) in [(1, 0), (1, 1), (3, 0), (3, 2)] {
-      ann.send(samples.pick(id, reply, sentence))
+      ann.send(pick(id, reply, sentence))
     }
 
-    ann.send(samples.publishing(ann, id))
+    ann.send(publishing(ann, id))
 
     // The latest to come in is shown between the other two.
     for hour in 1..=3 {
       wait(1h)
-      ann.send(if hour == 2 { samples.pick(id, 3, 1) } else { samples.removing(ann, id, 0) })
-      ann.send(samples.publishing(ann, id))
+      ann.send(if hour == 2 { pick(id, 3, 1) } else { removing(ann, id, 0) })
+      ann.send(publishing(ann, id))
     }
 
     wait(2h + 1m)
@@ -297,8 +263,8 @@ test "a busy thread makes one entry, whose link opens the page with the first ne
     Cast { id, ann, bo, di, mo, .. } = quiet_thread()
     since = checkpoint()
     for _ in 0..200 {
-      ann.send(samples.withdrawing(ann, id))
-      ann.send(samples.publishing(ann, id))
+      ann.send(withdrawing(ann, id))
+      ann.send(publishing(ann, id))
     }
 
     for _ in 0..300 { replied(mo, id) }

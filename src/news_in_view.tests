@@ -1,12 +1,12 @@
 // Opening a thread clears just the news that has been in the window. These need a real browser.
 import random
-import test_tabs { BoundingBox, BrowserTab, css }
+import test_tabs { BrowserTab, css }
 import server/scenarios { TestClient, becomes_true, wait }
 import ./account { joined }
+import ./acts { asked, pick, publishing, read_all, replied }
 import ./following
 import ./main { play }
-import ./news { news_of, read_all }
-import ./samples { asked, pick, publishing, replied }
+import ./readings { news_of }
 import ./threads
 
 with scenarios, test_tabs

@@ -1,26 +1,22 @@
 import calls { Seen }
 import test_tabs
-import server/scenarios {
-  Checkpoint, becomes_true, checkpoint, day, kill, last_as_reply, set_peer, start, wait,
-}
+import server/scenarios { Checkpoint, becomes_true, checkpoint, day, last_as_reply, set_peer, wait }
 import ./account { joined }
+import ./acts {
+  asked, complaining, deciding, lifting, pick, publishing, read_all, replied, restart,
+}
 import ./following
 import ./forum { Problem }
 import ./main { play }
-import ./news { Cast, news_of, quiet_thread, read_all }
+import ./news { Cast, quiet_thread }
 import ./people
 import ./questions
-import ./samples { asked, complaining, deciding, lifting, pick, publishing, replied }
+import ./readings { mail_counts, news_of }
+import ./samples { sunroof }
 import ./threads
 import ./workbench
 
 with scenarios
-
-// How many mails Ann, Bo, Cy, Di and Mo have each had, once all have been sent.
-pub fn mail_counts(since: Checkpoint) -> List<Int> {
-  wait(5s)
-  "ann bo cy di mo".words().list().map(name => since.outgoing_calls("MAIL {name}@example.com").size)
-}
 
 // The subject and the text of their latest mail.
 fn last_mail(since: Checkpoint, name: Str) -> List<Text> {
@@ -46,8 +42,7 @@ test "an entry brings one mail, which a restart doesn't send again" {
       "https://app.example/account",
     ]
 
-    kill()
-    start([])
+    restart()
     replied(cy, id)
     expect mail_counts(since) == [1, 1, 0, 1, 0]
   })
@@ -135,8 +130,7 @@ test "mail waits for the relay, and isn't sent to someone who has turned it off 
     tab.close()
 
     wait(day * 4)
-    kill()
-    start([])
+    restart()
     set_peer("smtp", :ok)
     wait(20m)
     expect mail_counts(since) == [1, 0, 0, 0, 0]
@@ -162,7 +156,7 @@ test "an entry that has gone brings no mail after an outage" {
     mo.send(Server.following.set(deleted, true))
     ann.send(Server.workbench.add(deleted, "Kick it."))
     ann.send(publishing(ann, deleted))
-    ann.send(Server.questions.delete(deleted, Seen.of(samples.sunroof())))
+    ann.send(Server.questions.delete(deleted, Seen.of(sunroof())))
     set_peer("smtp", :ok)
     wait(20m)
     expect mail_counts(since) == [0, 0, 1, 1, 0]

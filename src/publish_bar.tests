@@ -4,11 +4,11 @@ import random
 import test_tabs { BrowserTab, css }
 import server/scenarios { TestClient, wait }
 import ./account { joined }
+import ./acts { asked, pick, publishing, removing, replied, to_the_top }
 import ./main { play }
-import ./samples { asked, pick, publishing, removing, replied }
+import ./readings { draft_of }
 import ./threads
 import ./workbench
-import ./steps { ShownStep }
 
 with scenarios, test_tabs
 
@@ -109,10 +109,6 @@ test "an open step is unsaved just while it differs from what another tab has sa
 
 // ## Any work at the bench
 
-fn draft_of(asker: TestClient, id: Str) -> List<ShownStep> {
-  asker.send(Server.workbench.get(id)).steps
-}
-
 fn in_step(number: Int, selector: Str) -> Text {
   css(".draft > ul > li:nth-child({number}) {selector}")
 }
@@ -143,7 +139,7 @@ fn tinker(tab: BrowserTab, ann: TestClient, id: Str, edit rng: random.Rng) {
     3 => tab.click(in_step(number, "footer > :first-child"))
     4 => if tab.value(field) != "" { tab.click(in_step(number, "footer > :last-child")) }
     5 | 6 => _ = ann.send(Server.workbench.reword(id, step.id, Edit.of(step.words, text)))
-    7 => ann.send(Server.workbench.move(id, workbench.to_the_top(step)))
+    7 => ann.send(Server.workbench.move(id, to_the_top(step)))
     else => ann.send(removing(ann, id, number - 1))
   }
 }

@@ -1,10 +1,11 @@
 import test_tabs { css }
-import server/scenarios { anonymous, kill, start }
+import server/scenarios { anonymous }
 import ./account { joined }
+import ./acts { asked, publishing, restart }
 import ./listings { Filter }
 import ./main { play }
 import ./people { invited }
-import ./samples { asked }
+import ./samples { sunroof }
 import ./threads
 import ./workbench
 import ./helpers
@@ -36,10 +37,9 @@ test "a question is asked once, even if it's sent again after a restart" with sc
   play(() => {
     ann = joined("ann")
     same_call = ann.with_header("idempotency-key", "k1")
-    _ = same_call.send(Server.questions.ask(samples.sunroof()))
-    kill()
-    start([])
-    _ = same_call.send(Server.questions.ask(samples.sunroof()))
+    _ = same_call.send(Server.questions.ask(sunroof()))
+    restart()
+    _ = same_call.send(Server.questions.ask(sunroof()))
     expect ann.send(Server.listings.find(Filter {}, none)).listings.size == 1
     expect anonymous().send(Server.listings.find(Filter {}, none)) fails e and e.kind is :signed_out
   })
@@ -67,14 +67,14 @@ test "a question stays if a reply arrives before it's deleted" with scenarios {
     ann = joined("ann")
     id = asked(ann)
     _ = joined("bo").send(Server.threads.reply(id, "Soak the rails."))
-    expect ann.send(Server.questions.delete(id, Seen.of(samples.sunroof()))) fails e
+    expect ann.send(Server.questions.delete(id, Seen.of(sunroof()))) fails e
       and e.message == "Someone has replied, so the question has to stay."
   })
 }
 
 test "nobody else can edit or delete a question" with scenarios, test_tabs {
   play(() => {
-    (id, problem) = (asked(joined("ann")), samples.sunroof())
+    (id, problem) = (asked(joined("ann")), sunroof())
     change = Edit.of(problem, Problem { ..problem, title: "Mine now" })
     for other in [joined("bo"), invited("mo", :moderator).0] {
       expect not other.open_tab("/questions/{id}").is_visible("Edit question")
@@ -90,8 +90,8 @@ test "deleting a question that its asker answered alone takes the answer too" wi
     ann = joined("ann")
     id = asked(ann)
     ann.send(Server.workbench.add(id, "It was the fuse."))
-    ann.send(samples.publishing(ann, id))
-    ann.send(Server.questions.delete(id, Seen.of(samples.sunroof())))
+    ann.send(publishing(ann, id))
+    ann.send(Server.questions.delete(id, Seen.of(sunroof())))
     expect ann.send(Server.helpers.ranking()).is_empty()
     expect ann.send(Server.workbench.get(id)) fails e and e.kind is :not_found
   })

@@ -1,14 +1,8 @@
-// The questions and replies that tests share.
-import calls { ExportCall, Seen }
+// The question that tests share, and the threads that scenes start from.
 import server/scenarios { TestClient, wait }
 import ./account { joined }
-import ./answers
-import ./complaints
-import ./edits
-import ./forum { Problem, Source, Verdict }
-import ./moderation
-import ./news { read_all }
-import ./questions
+import ./acts { asked, pick, publishing, read_all, replied }
+import ./forum { Problem }
 import ./threads
 import ./workbench
 
@@ -21,13 +15,6 @@ pub fn sunroof() -> Problem {
     year: 1970,
     area: :body,
   }
-}
-
-// Has the member ask about the sunroof, and returns the question's id.
-pub fn asked(asker: TestClient) -> Text { asker.send(Server.questions.ask(sunroof())) }
-
-pub fn replied(author: TestClient, id: Str, text: Str = "Try this.") {
-  _ = author.send(Server.threads.reply(id, text))
 }
 
 // Ann asks, and Bo and Cy reply. Returns the question's id, and those three.
@@ -51,31 +38,6 @@ pub fn slip_thread() -> (Text, TestClient, TestClient, TestClient) {
   (id, ann, bo, cy)
 }
 
-// The call that saves a form which is opened now.
-pub fn editing(author: TestClient, id: Str, number: Int, text: Str) -> ExportCall<()> {
-  version = author.send(Server.threads.get(id)).posts[number - 1].version
-  Server.edits.save(id, number, version, text)
-}
-
-pub fn pick(id: Str, reply: Int, sentence: Int) -> ExportCall<()> {
-  Server.workbench.borrow(id, Source { reply, sentence })
-}
-
-// The call that publishes the draft as it is now.
-pub fn publishing(asker: TestClient, id: Str) -> ExportCall<()> {
-  Server.answers.publish(id, Seen.of(asker.send(Server.workbench.get(id)).steps))
-}
-
-pub fn withdrawing(asker: TestClient, id: Str) -> ExportCall<()> {
-  answer = asker.send(Server.threads.get(id)).answer else panic("there's no answer")
-  Server.answers.withdraw(id, Seen.of(answer.published_at))
-}
-
-// The call that takes the step at this index out of the draft.
-pub fn removing(asker: TestClient, id: Str, index: Int) -> ExportCall<()> {
-  Server.workbench.remove(id, Seen.of(asker.send(Server.workbench.get(id)).steps[index]))
-}
-
 // The same thread, with an answer. Step 1 is Cy's, step 3 is Ann's, and the other three are Bo's.
 pub fn solved_thread() -> (Text, TestClient, TestClient, TestClient) {
   (id, ann, bo, cy) = sunroof_thread()
@@ -86,19 +48,4 @@ pub fn solved_thread() -> (Text, TestClient, TestClient, TestClient) {
 
   ann.send(publishing(ann, id))
   (id, ann, bo, cy)
-}
-
-pub fn complaining(id: Str, reply: Int, sentence: Int) -> ExportCall<()> {
-  Server.complaints.make(id, Source { reply, sentence }, "That's not what was meant.")
-}
-
-// The call that decides the case that has waited longest.
-pub fn deciding(moderator: TestClient, verdict: Verdict, note: Str) -> ExportCall<()> {
-  case = copy moderator.send(Server.moderation.docket()).cases[0]
-  Server.moderation.decide(Seen.of(case), verdict, note)
-}
-
-// The call that lifts the newest ruling.
-pub fn lifting(moderator: TestClient) -> ExportCall<()> {
-  Server.moderation.lift(Seen.of(moderator.send(Server.moderation.docket()).rulings[0]))
 }

@@ -1,9 +1,10 @@
 // Looks at whole screens in a real browser.
 import test_tabs { css, open_tab }
 import server/scenarios
+import ./acts { asked, complaining, editing, pick, publishing, replied }
 import ./main { play }
 import ./people { invited }
-import ./samples { asked, complaining, editing, pick, publishing, replied, solved_thread }
+import ./samples { solved_thread }
 import ./threads
 import ./account { joined }
 

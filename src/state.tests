@@ -4,7 +4,7 @@
 import unicode
 import ../share/sentences
 import ./forum { Decision, Retraction, Source, Step, StepText, Steps, Turn }
-import ./samples
+import ./samples { sunroof }
 import ./unread { Event, News }
 import ./versions
 
@@ -22,7 +22,7 @@ fn sample_state() -> State {
 }
 
 fn question_by(asker_id: Str) -> Question {
-  Question { asker_id, asked_at: Moment.epoch(), problem: samples.sunroof() }
+  Question { asker_id, asked_at: Moment.epoch(), problem: sunroof() }
 }
 
 fn reply_by(author_id: Str, text: Str = "Soak it. Wait. Push it.") -> Reply {

@@ -2,13 +2,15 @@ import calls { Seen }
 import test_tabs { css }
 import server/scenarios
 import ./account { joined }
+import ./acts {
+  asked, complaining, deciding, lifting, pick, publishing, read_all, removing, replied, withdrawing,
+}
 import ./following
 import ./main { play }
-import ./news { Cast, news_of, quiet_thread, read_all }
+import ./news { Cast, quiet_thread }
 import ./questions
-import ./samples {
-  asked, complaining, deciding, lifting, pick, publishing, removing, replied, withdrawing,
-}
+import ./readings { news_of }
+import ./samples { sunroof }
 import ./threads
 import ./workbench
 
@@ -79,7 +81,7 @@ test "a deleted question takes its news with it" {
     ann.send(Server.workbench.add(id, "Kick it."))
     ann.send(publishing(ann, id))
     expect news_of(di) == ["published"]
-    ann.send(Server.questions.delete(id, Seen.of(samples.sunroof())))
+    ann.send(Server.questions.delete(id, Seen.of(sunroof())))
     expect news_of(di).is_empty() and di.send(Server.news.count()) == 0
   })
 }

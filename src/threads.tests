@@ -3,10 +3,11 @@ import test_tabs { css }
 import server/backend { fake_user }
 import server/scenarios { becomes_true, wait }
 import ./account { joined }
+import ./acts { asked }
 import ./forum { Question }
 import ./main { play }
 import ./people { invited }
-import ./samples { asked }
+import ./samples { sunroof }
 
 with scenarios
 
@@ -146,7 +147,7 @@ test "each reply of a long thread is on just one page, which its number leads to
   db.questions.insert("roof", Question {
     asker_id: "ann",
     asked_at: Moment.epoch(),
-    problem: samples.sunroof(),
+    problem: sunroof(),
   })
 
   for index, length in lengths + List.filled(each(0, 201), 1) {

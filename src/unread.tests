@@ -2,16 +2,15 @@
 // words. The model keeps all that each member was ever told, and sorts it out as it's shown.
 import calls { ExportCall }
 import random
-import server/scenarios { TestClient, checkpoint, wait }
+import server/scenarios { TestClient, checkpoint }
+import ./acts { complaining, deciding, editing, lifting, pick, publishing, removing, withdrawing }
 import ./following
 import ./forum { Verdict }
 import ./main { play }
 import ./moderation
-import ./news { Cast, news_of, quiet_thread }
-import ./news_mail { mail_counts }
-import ./samples {
-  complaining, deciding, editing, lifting, pick, publishing, removing, withdrawing,
-}
+import ./news { Cast, quiet_thread }
+import ./news_mail
+import ./readings { lines_of, mail_counts }
 import ./threads
 import ./workbench
 
@@ -268,7 +267,7 @@ test "everyone's news and mail match a slow model" with scenarios {
       expect mail_counts(since) == model.readers.map(reader => reader.mails)
       for who, reader in model.readers {
         entry = model.clients[who].send(Server.news.in_thread(id))
-        expect (entry.map(news.lines_of) else []).sorted() == reader.shown()
+        expect (entry.map(lines_of) else []).sorted() == reader.shown()
         expect entry?.has_alert == reader.unread().map(told => told.is_alert).max()
       }
     }

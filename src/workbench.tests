@@ -1,25 +1,17 @@
 import tasks
 import test_tabs { css }
-import extra/sortable/moves { Place }
 import server/scenarios { TestClient, becomes_true }
+import ./acts { asked, pick, publishing, to_the_top }
 import ./main { play }
 import ./people { invited }
-import ./samples { pick, sunroof_thread }
+import ./readings { draft_of }
+import ./samples { solved_thread, sunroof_thread }
 import ./threads
 
 with scenarios
 
-fn draft_of(asker: TestClient, id: Str) -> List<ShownStep> {
-  asker.send(Server.workbench.get(id)).steps
-}
-
 fn draft_words(asker: TestClient, id: Str) -> List<Text> {
   draft_of(asker, id).map(step => "{step.author.name}: {step.words}")
-}
-
-pub fn to_the_top(step: ShownStep) -> Move<Text> {
-  top = Place { list: 0, index: 0 }
-  Move { id: step.id, from: top, to: top, before: "a step that has gone" }
 }
 
 test "the asker borrows, adds, rewords, moves and removes steps" {
@@ -152,7 +144,7 @@ test "a helper can't block the answer by posting the asker's own step afterward"
     ann.send(Server.workbench.add(id, "Open it."))
     _ = bo.send(Server.threads.reply(id, "Open it."))
     ann.send(pick(id, 1, 0))
-    ann.send(samples.publishing(ann, id))
+    ann.send(publishing(ann, id))
     expect draft_words(ann, id) == ["ann: Open it.", "bo: Soak the rails."]
     expect ann.send(Server.workbench.get(id)).progress is :published
   })
@@ -161,7 +153,7 @@ test "a helper can't block the answer by posting the asker's own step afterward"
 test "only a sentence that's in this thread, and isn't retracted, can be borrowed" {
   play(() => {
     (id, ann, bo, _) = sunroof_thread()
-    for call in [pick(id, 3, 0), pick(id, 1, 3), pick(id, 1, -1), pick(samples.asked(ann), 1, 0)] {
+    for call in [pick(id, 3, 0), pick(id, 1, 3), pick(id, 1, -1), pick(asked(ann), 1, 0)] {
       expect ann.send(call) fails e and e.message.starts_with("There's no such")
     }
 
@@ -182,7 +174,7 @@ test "picks from several tabs at once are all kept, and none twice" {
 
 test "an old screen can't reword, remove or discard what another tab has written" {
   play(() => {
-    (id, ann, ..) = samples.solved_thread()
+    (id, ann, ..) = solved_thread()
     seen = draft_of(ann, id)
     own = copy seen[2]
     _ = ann.send(Server.workbench.reword(id, own.id, Edit.of("Cover the seats.", "Cover it all.")))
