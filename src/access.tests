@@ -5,7 +5,8 @@ import server/two_worlds
 import ../share/cars { Area, Make }
 import ./account { Member, joined, signed_in }
 import ./acts {
-  asked, complaining, deciding, editing, pick, publishing, read_all, replied, withdrawing,
+  asked, complaining, deciding, editing, pick, pick_and_publish, publishing, read_all, replied,
+  withdrawing,
 }
 import ./complaints { Quotation }
 import ./forum { Problem, Source }
@@ -17,7 +18,7 @@ import ./news_mail
 import ./people { invited }
 import ./questions
 import ./readings { cases_of, draft_of }
-import ./samples { solved_thread, sunroof }
+import ./samples { Cast, solved_thread, sunroof }
 import ./steps { ShownRuling }
 import ./threads
 import ./workbench
@@ -58,10 +59,10 @@ test "only staff can tell what a member's email address is" with scenarios {
 test "nobody else can tell what's in a draft, or that there is one" with scenarios {
   set_time_limit(5m)
   two_worlds.run(play, worlds => {
-    (solved, ann, bo, _) = solved_thread()
+    Cast { id: solved, ann, bo, mo, .. } = solved_thread()
     (id, admin) = (asked(ann), signed_in("admin"))
     _ = bo.send(Server.threads.reply(id, "Soak the rails."))
-    show_rare_writes(solved, ann, bo)
+    show_rare_writes(solved, ann, bo, mo)
     outsiders = [bo, admin]
     _ = worlds.secretly(owner: ann, outsiders: outsiders, () => {
       ann.send(pick(id, 1, 0))
@@ -77,9 +78,9 @@ test "an author can't tell by editing that their sentence is in a draft or a com
     with scenarios {
   set_time_limit(5m)
   two_worlds.run(play, worlds => {
-    (id, ann, bo, cy) = solved_thread()
+    Cast { id, ann, bo, cy, mo, .. } = solved_thread()
     replied(bo, id)
-    show_rare_writes(id, ann, bo)
+    show_rare_writes(id, ann, bo, mo)
     _ = worlds.secretly(owner: ann, outsiders: [bo], () => {
       cy.send(complaining(id, 1, 2))
       ann.post_call(pick(id, 3, 0))
@@ -93,8 +94,8 @@ test "an author can't tell by editing that their sentence is in a draft or a com
 test "the asker and other members can't tell that someone has complained" with scenarios {
   set_time_limit(5m)
   two_worlds.run(play, worlds => {
-    (id, ann, bo, cy) = solved_thread()
-    show_rare_writes(id, ann, bo)
+    Cast { id, ann, bo, cy, mo, .. } = solved_thread()
+    show_rare_writes(id, ann, bo, mo)
     _ = worlds.secretly(owner: cy, outsiders: [ann, bo], () => {
       cy.post_call(complaining(id, 1, 2))
     })
@@ -111,9 +112,8 @@ test "a moderator who has a part in a case can't tell which it is, or who compla
     (asker, author) = (invited("al", :moderator).0, invited("bo", :moderator).0)
     (cy, di, id) = (joined("cy"), joined("di"), asked(asker))
     _ = author.send(Server.threads.reply(id, "Soak it. Then wait. Push."))
-    for sentence in 0..3 { asker.send(pick(id, 1, sentence)) }
-    asker.send(publishing(asker, id))
-    show_rare_writes(id, asker, author)
+    pick_and_publish(asker, id, [(1, 0), (1, 1), (1, 2)])
+    show_rare_writes(id, asker, author, invited("mo", :moderator).0)
     _ = worlds.secretly_either(
       owner: cy,
       outsiders: [asker, author],
@@ -133,8 +133,9 @@ test "a moderator who has a part in a case can't tell which it is, or who compla
 test "the asker and other members can't tell that a complaint was dismissed" with scenarios {
   set_time_limit(5m)
   two_worlds.run(play, worlds => {
-    ((id, ann, bo, cy), admin) = (solved_thread(), signed_in("admin"))
-    show_rare_writes(id, ann, bo)
+    Cast { id, ann, bo, cy, mo, .. } = solved_thread()
+    admin = signed_in("admin")
+    show_rare_writes(id, ann, bo, mo)
     cy.send(complaining(id, 1, 2))
     dismissal = deciding(admin, :dismissed, "It's fair.")
     _ = worlds.secretly(owner: admin, outsiders: [ann, bo], () => admin.post_call(dismissal))
@@ -146,8 +147,9 @@ test "nobody else can tell who follows a thread, what they've read, or whether t
     with scenarios {
   set_time_limit(5m)
   two_worlds.run(play, worlds => {
-    ((id, ann, bo, cy), admin) = (solved_thread(), signed_in("admin"))
-    show_rare_writes(id, ann, bo)
+    Cast { id, ann, bo, cy, mo, .. } = solved_thread()
+    admin = signed_in("admin")
+    show_rare_writes(id, ann, bo, mo)
     _ = worlds.secretly(owner: cy, outsiders: [ann, bo, admin], () => {
       read_all([cy])
       cy.send(Server.news_mail.set(false))
@@ -162,8 +164,7 @@ test "nobody else can tell who follows a thread, what they've read, or whether t
 }
 
 // Sends a working example of each write that two_worlds can't make up by itself.
-fn show_rare_writes(solved_id: Str, asker: TestClient, helper: TestClient) {
-  moderator = invited("mo", :moderator).0
+fn show_rare_writes(solved_id: Str, asker: TestClient, helper: TestClient, moderator: TestClient) {
   helper.send(complaining(solved_id, 1, 0))
   moderator.send(deciding(moderator, :noted, "Gently."))
   asker.send(Server.workbench.discard(solved_id, Seen.of(draft_of(asker, solved_id))))
@@ -253,8 +254,7 @@ fn take_part(user: TestClient, name: Str) {
 fn complain(user: TestClient, asker: TestClient) {
   id = asked(asker)
   _ = user.send(Server.threads.reply(id, "Soak it. Then wait. Push."))
-  for sentence in 0..3 { asker.send(pick(id, 1, sentence)) }
-  asker.send(publishing(asker, id))
+  pick_and_publish(asker, id, [(1, 0), (1, 1), (1, 2)])
   for sentence in 0..3 { user.send(complaining(id, 1, sentence)) }
 }
 

@@ -24,6 +24,12 @@ pub fn replied(author: TestClient, id: Str, text: Str = "Try this.") {
   _ = author.send(Server.threads.reply(id, text))
 }
 
+// Adds these sentences to the draft, and publishes it. Each is its reply's number and its index.
+pub fn pick_and_publish(asker: TestClient, id: Str, sentences: [(Int, Int)]) {
+  for (reply, sentence) in sentences { asker.send(pick(id, reply, sentence)) }
+  asker.send(publishing(asker, id))
+}
+
 pub fn read_all(members: [TestClient]) {
   for member in members {
     for entry in member.send(Server.news.list()).entries {

@@ -7,9 +7,8 @@ import ./account { joined }
 import ./acts { asked, pick, publishing, restart, withdrawing }
 import ./forum { DraftAnswer, Question, Reply }
 import ./main { play }
-import ./people { invited }
 import ./readings { answer_of, draft_of }
-import ./samples { solved_thread, sunroof, sunroof_thread }
+import ./samples { Cast, solved_thread, sunroof, sunroof_thread }
 import ./threads
 import ./workbench
 
@@ -17,7 +16,7 @@ with scenarios
 
 test "an answer appears above the thread only once it's published" with test_tabs {
   play(() => {
-    (id, ann, bo, _) = sunroof_thread()
+    Cast { id, ann, bo, .. } = sunroof_thread()
     (bench, reader) = (ann.open_tab("/questions/{id}/workbench"), bo.open_tab("/questions/{id}"))
     expect bench.is_disabled("Publish answer")
     bench.click("Pull the fuse.")
@@ -35,7 +34,7 @@ test "an answer appears above the thread only once it's published" with test_tab
 
 test "each step links to its sentence, which links back" with test_tabs {
   play(() => {
-    (id, _, bo, _) = solved_thread()
+    Cast { id, bo, .. } = solved_thread()
     tab = bo.open_tab("/questions/{id}")
     for number in [1, 2, 4, 5] {
       source = tab.attribute(css("#step-{number} a.source"), "href") else never
@@ -50,7 +49,7 @@ test "each step links to its sentence, which links back" with test_tabs {
 
 test "a retraction puts a warning on every step from that reply, and no other" with test_tabs {
   play(() => {
-    (id, ann, bo, _) = solved_thread()
+    Cast { id, ann, bo, .. } = solved_thread()
     tab = ann.open_tab("/questions/{id}")
     expect tab.count(css(".answer .warning")) == 0
     bo.send(Server.threads.retract(id, 1, "It scorches."))
@@ -68,7 +67,7 @@ test "a retraction puts a warning on every step from that reply, and no other" w
 
 test "a sentence that's retracted while it's only in the draft can't be published" {
   play(() => {
-    (id, ann, bo, _) = sunroof_thread()
+    Cast { id, ann, bo, .. } = sunroof_thread()
     expect ann.send(publishing(ann, id)) fails e and e.message == "Add at least one step first."
     for call in [pick(id, 2, 0), pick(id, 1, 0)] { ann.send(call) }
     from_old_screen = publishing(ann, id)
@@ -80,7 +79,7 @@ test "a sentence that's retracted while it's only in the draft can't be publishe
 
 test "a draft that another tab has changed isn't published unseen" {
   play(() => {
-    (id, ann, bo, _) = sunroof_thread()
+    Cast { id, ann, bo, .. } = sunroof_thread()
     ann.send(Server.workbench.add(id, "Open it."))
     from_old_screen = publishing(ann, id)
     step_id = copy draft_of(ann, id)[0].id
@@ -92,7 +91,7 @@ test "a draft that another tab has changed isn't published unseen" {
 
 test "a revision is private until it's published, and a warned step keeps its warning" {
   play(() => {
-    (id, ann, bo, _) = solved_thread()
+    Cast { id, ann, bo, .. } = solved_thread()
     bo.send(Server.threads.retract(id, 1, "It scorches."))
     ann.send(pick(id, 2, 1))
     expect bo.send(Server.threads.get(id)).answer?.steps.size == 5
@@ -104,7 +103,7 @@ test "a revision is private until it's published, and a warned step keeps its wa
 
 test "the asker discards a revision, and then withdraws the answer" with test_tabs {
   play(() => {
-    (id, ann, ..) = solved_thread()
+    Cast { id, ann, .. } = solved_thread()
     tab = ann.open_tab("/questions/{id}")
     tab.click("Revise")
     expect tab.is_disabled("Publish changes") and not tab.is_visible("Discard changes")
@@ -124,7 +123,7 @@ test "the asker discards a revision, and then withdraws the answer" with test_ta
 
 test "an answer that's been revised isn't withdrawn from an old screen" {
   play(() => {
-    (id, ann, bo, _) = solved_thread()
+    Cast { id, ann, bo, .. } = solved_thread()
     from_old_screen = withdrawing(ann, id)
     ann.send(pick(id, 2, 1))
     ann.send(publishing(ann, id))
@@ -151,8 +150,8 @@ test "a draft of sixty long sentences of control characters can be published" {
 
 test "nobody else can publish or withdraw the answer" {
   play(() => {
-    (id, ann, bo, _) = solved_thread()
-    for other in [bo, invited("mo", :moderator).0] {
+    Cast { id, ann, bo, mo, .. } = solved_thread()
+    for other in [bo, mo] {
       for call in [publishing(ann, id), withdrawing(ann, id)] {
         expect other.send(call) fails e and e.kind is :forbidden
       }

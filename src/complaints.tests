@@ -2,14 +2,14 @@ import test_tabs { css }
 import server/scenarios { anonymous }
 import ./acts { asked, complaining, pick, publishing }
 import ./main { play }
-import ./samples { solved_thread }
+import ./samples { Cast, solved_thread }
 import ./threads
 
 with scenarios
 
 test "a helper complains about a step, and follows the complaint" with test_tabs {
   play(() => {
-    (id, _, bo, cy) = solved_thread()
+    Cast { id, bo, cy, .. } = solved_thread()
     tab = bo.open_tab("/questions/{id}")
     expect not tab.is_visible("Step 3 is out of context")  // That's the asker's own.
     tab.click("Step 5 is out of context")
@@ -27,7 +27,7 @@ test "a helper complains about a step, and follows the complaint" with test_tabs
 
 test "the asker can't complain, and nobody can twice or about what isn't published" with test_tabs {
   play(() => {
-    (id, ann, bo, _) = solved_thread()
+    Cast { id, ann, bo, .. } = solved_thread()
     expect ann.open_tab("/questions/{id}").count(css(".complain")) == 0
     expect ann.send(complaining(id, 1, 2)) fails e and e.kind is :forbidden
     expect anonymous().send(complaining(id, 1, 2)) fails e and e.kind is :signed_out
@@ -42,7 +42,7 @@ test "the asker can't complain, and nobody can twice or about what isn't publish
 
 test "a complaint in one thread doesn't stand in the way of one in another" {
   play(() => {
-    (first, ann, bo, _) = solved_thread()
+    Cast { id: first, ann, bo, .. } = solved_thread()
     second = asked(ann)
     _ = bo.send(Server.threads.reply(second, "Kick it."))
     ann.send(pick(second, 1, 0))

@@ -1,38 +1,22 @@
 // What readers are told when an author corrects a sentence that's in the answer.
 import test_tabs { css }
-import server/scenarios { TestClient, checkpoint, wait }
-import ./account { joined }
+import server/scenarios { TestClient, checkpoint }
 import ./acts {
-  asked, complaining, deciding, editing, lifting, pick, publishing, read_all, removing, replied,
-  restart,
+  complaining, deciding, editing, lifting, pick, publishing, read_all, removing, restart,
 }
 import ./following
 import ./main { play }
-import ./people { invited }
 import ./readings { edited_out, listed_warnings, mail_counts, news_of }
-import ./samples { slip_thread, solved_thread }
+import ./samples { Cast, solved_thread, thread_answered_from, torque_thread }
 import ./threads
 
 with scenarios
 
-// Ann has published "Tighten to 90 Nm." and Cy's sentence, and has "Soak the rials." in her draft
-// alone. Di follows, and comes last. All news has been read.
-fn published_slip() -> (Text, List<TestClient>) {
-  ((id, ann, bo, cy), di) = (slip_thread(), joined("di"))
-  di.send(Server.following.set(id, true))
-  for call in [pick(id, 1, 1), pick(id, 2, 0)] { ann.send(call) }
-  ann.send(publishing(ann, id))
-  ann.send(pick(id, 1, 0))
-  wait(5s)
-  read_all([ann, bo, cy, di])
-  (id, [ann, bo, cy, di])
-}
-
 test "an edit that takes out a published sentence is an alert, and any other is no news"
     with test_tabs {
   play(() => {
-    (id, everyone) = published_slip()
-    (bo, di, since) = (everyone[1], everyone[3], checkpoint())
+    Cast { id, ann, bo, cy, di, .. } = torque_thread()
+    (everyone, since) = ([ann, bo, cy, di], checkpoint())
     bo.send(editing(bo, id, 1, "Soak the rails. Tighten to 90 Nm."))
     expect everyone.flat_map(news_of).is_empty() and mail_counts(since) == [0, 0, 0, 0, 0]
 
@@ -56,8 +40,7 @@ test "an edit that takes out a published sentence is an alert, and any other is 
 
 test "the list counts each step that's edited out or retracted, once" with test_tabs {
   play(() => {
-    (id, everyone) = published_slip()
-    (bo, cy) = (everyone[1], everyone[2])
+    Cast { id, bo, cy, .. } = torque_thread()
     bo.send(editing(bo, id, 1, "Soak the rials. Tighten to 9 Nm."))
     expect cy.open_tab("/").texts(css(".outcome .warning")) == ["1 warning"]
     for (author, number) in [(cy, 2), (bo, 1)] {
@@ -70,7 +53,7 @@ test "the list counts each step that's edited out or retracted, once" with test_
 test "each edit's alert is kept, quotes just what it took out, and reaches an asker who doesn't follow"
     with test_tabs {
   play(() => {
-    (id, ann, bo, cy) = solved_thread()
+    Cast { id, ann, bo, cy, .. } = solved_thread()
     for member in [ann, cy] { member.send(Server.following.set(id, false)) }
     read_all([ann, bo, cy])
     for text in ["Wait two days.", "Wait a week.", "Wait a month."] {
@@ -92,17 +75,6 @@ test "each edit's alert is kept, quotes just what it took out, and reaches an as
 
 // ## A reply that has the same sentence twice
 
-// Bo has replied, and Ann has published these sentences of his. Her news has been read.
-fn published_from(text: Str, sentences: [Int]) -> (Text, TestClient, TestClient) {
-  (ann, bo) = (joined("ann"), joined("bo"))
-  id = asked(ann)
-  replied(bo, id, text: text)
-  for sentence in sentences { ann.send(pick(id, 1, sentence)) }
-  ann.send(publishing(ann, id))
-  read_all([ann])
-  (id, ann, bo)
-}
-
 fn torques(first: Int) -> Text {
   "Fit the rail screws. Tighten to {first} Nm. Refit the wheel. Tighten to 90 Nm."
 }
@@ -113,7 +85,7 @@ fn warned_in(reader: TestClient, id: Str) -> List<Bool> {
 
 test "changing one copy of a sentence warns of every copy, until it's changed back" with test_tabs {
   play(() => {
-    (id, ann, bo) = published_from(torques(90), [0, 1, 2, 3])
+    Cast { id, ann, bo, .. } = thread_answered_from(torques(90), [0, 1, 2, 3])
     bo.send(editing(bo, id, 1, "Go slowly. {torques(90)}"))
     expect warned_in(ann, id) == [false, false, false, false] and news_of(ann).is_empty()
 
@@ -136,7 +108,7 @@ test "changing one copy of a sentence warns of every copy, until it's changed ba
 
 test "the copy that's changed is warned of, though the other isn't published" {
   play(() => {
-    (id, ann, bo) = published_from(torques(90), [0, 1])
+    Cast { id, ann, bo, .. } = thread_answered_from(torques(90), [0, 1])
     bo.send(editing(bo, id, 1, torques(9)))
     expect warned_in(ann, id) == [false, true] and news_of(ann) == ["bo edited: Tighten to 90 Nm."]
   })
@@ -144,18 +116,17 @@ test "the copy that's changed is warned of, though the other isn't published" {
 
 const heat_twice = "Use heat. On the panel, strip the paint. Use heat."
 
-// Cy complains of the last sentence of `heat_twice`, and Mo strikes it. Returns Mo.
-fn strike_last(id: Str) -> TestClient {
-  (mo, _) = invited("mo", :moderator)
-  joined("cy").send(complaining(id, 1, 2))
+// Cy complains of the last sentence of `heat_twice`, and Mo strikes it.
+fn strike_last(id: Str, cy: TestClient, mo: TestClient) {
+  cy.send(complaining(id, 1, 2))
   mo.send(deciding(mo, :struck, "Not alone."))
-  mo
 }
 
 test "while a sentence is struck, no copy of it in that reply can be picked" with test_tabs {
   play(() => {
-    (id, ann, bo) = published_from(heat_twice, [2])
-    (mo, tab) = (strike_last(id), ann.open_tab("/questions/{id}/workbench"))
+    Cast { id, ann, bo, cy, mo, .. } = thread_answered_from(heat_twice, [2])
+    strike_last(id, cy, mo)
+    tab = ann.open_tab("/questions/{id}/workbench")
     refusal = "A moderator has struck those words in that reply."
     expect ann.send(pick(id, 1, 0)) fails e and e.message == refusal
     expect tab.texts(css(".pickable")) == ["On the panel, strip the paint."]
@@ -184,10 +155,10 @@ test "while a sentence is struck, no copy of it in that reply can be picked" wit
 test "a copy that's in the draft can't be newly published, but one that's published may stay" {
   play(() => {
     is_published = each(false, true)
-    (id, ann, _) = published_from(heat_twice, [2])
+    Cast { id, ann, cy, mo, .. } = thread_answered_from(heat_twice, [2])
     ann.send(pick(id, 1, 0))
     if is_published { ann.send(publishing(ann, id)) }
-    _ = strike_last(id)
+    strike_last(id, cy, mo)
     ann.send(removing(ann, id, 0))
     if is_published { return ann.send(publishing(ann, id)) }
     expect ann.send(publishing(ann, id)) fails e

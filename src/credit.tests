@@ -4,7 +4,7 @@ import ./account { joined }
 import ./acts { asked, pick, publishing }
 import ./forum { Retraction }
 import ./main { play }
-import ./samples { solved_thread }
+import ./samples { Cast, solved_thread }
 import ./threads
 
 // Each letter is a step's author, and a capital is a step that's retracted. The asker is "a".
@@ -29,7 +29,7 @@ expect shares_of("b c c c c c c c") == ["c 7 88%", "b 1 13%"]
 
 test "the shares follow the answer, its retractions and its revisions" with scenarios, test_tabs {
   play(() => {
-    (id, ann, bo, cy) = solved_thread()
+    Cast { id, ann, bo, cy, .. } = solved_thread()
     tab = cy.open_tab("/questions/{id}")
     expect tab.texts(css(".share strong")) == ["bo", "cy"]
     expect tab.texts(css(".share small")) == ["3 of 4 steps", "1 of 4 steps"]
@@ -69,7 +69,7 @@ test "a sentence counts once, however many abbreviations it has" with scenarios,
 
 test "the workbench shows the shares that the draft would give" with scenarios, test_tabs {
   play(() => {
-    (id, ann, bo, _) = solved_thread()
+    Cast { id, ann, bo, .. } = solved_thread()
     tab = ann.open_tab("/questions/{id}/workbench")
     tab.click("Turn the crank by hand.")
     expect tab.texts(css(".share-line small")) == ["bo 60%, cy 40%"]

@@ -3,8 +3,7 @@ import test_tabs { BrowserTab, css }
 import server/scenarios { becomes_true, checkpoint, wait }
 import ./acts { editing, replied, restart }
 import ./main { play }
-import ./people { invited }
-import ./samples { slip_thread }
+import ./samples { Cast, slip_thread }
 import ./threads
 
 with scenarios
@@ -21,7 +20,7 @@ fn refusals_in(tab: BrowserTab) -> List<Text> { tab.texts(css(".form-error, .fie
 
 test "an author fixes a slip, and the asker publishes the new sentence" with test_tabs {
   play(() => {
-    (id, ann, bo, _) = slip_thread()
+    Cast { id, ann, bo, .. } = slip_thread()
     wait(2h)
     (tab, bench) = (bo.open_tab("/questions/{id}"), ann.open_tab("/questions/{id}/workbench"))
     tab.click("Edit reply 1")
@@ -52,8 +51,8 @@ test "an author fixes a slip, and the asker publishes the new sentence" with tes
 
 test "nobody else sees Edit, and Cancel saves nothing" with test_tabs {
   play(() => {
-    (id, ann, bo, cy) = slip_thread()
-    for other in [ann, cy, invited("mo", :moderator).0] {
+    Cast { id, ann, bo, cy, mo, .. } = slip_thread()
+    for other in [ann, cy, mo] {
       expect not other.open_tab("/questions/{id}").is_visible("Edit reply 1")
     }
 
@@ -74,7 +73,7 @@ test "nobody else sees Edit, and Cancel saves nothing" with test_tabs {
 test "there are three real edits, of the same length as a new reply" with test_tabs {
   set_time_limit(2m)  // It types 12,000 characters, a key at a time.
   play(() => {
-    (id, _, bo, _) = slip_thread()
+    Cast { id, bo, .. } = slip_thread()
     tab = bo.open_tab("/questions/{id}")
     tab.click("Edit reply 1")
     tab.click("Save")
@@ -113,7 +112,7 @@ test "there are three real edits, of the same length as a new reply" with test_t
 
 test "at 24 hours Edit goes, and an open form is refused and keeps its text" with test_tabs {
   play(() => {
-    (id, _, bo, _) = slip_thread()
+    Cast { id, bo, .. } = slip_thread()
     posted_at = bo.send(Server.threads.get(id)).posts[0].posted_at
     wait(posted_at + 23h + 59m - Moment.from_ms(checkpoint().at))
     tab = bo.open_tab("/questions/{id}")
@@ -133,7 +132,7 @@ test "at 24 hours Edit goes, and an open form is refused and keeps its text" wit
 
 test "a form is refused, and keeps its text, once another tab has edited" with test_tabs {
   play(() => {
-    (id, _, bo, _) = slip_thread()
+    Cast { id, bo, .. } = slip_thread()
     (first, second) = (bo.open_tab("/questions/{id}"), bo.open_tab("/questions/{id}"))
     for tab in [first, second] { tab.click("Edit reply 1") }
     save_as(first, "Soak the rails.")
@@ -156,7 +155,7 @@ test "a form is refused, and keeps its text, once another tab has edited" with t
 
 test "a form is refused, and keeps its text, once another tab has retracted" with test_tabs {
   play(() => {
-    (id, _, _, cy) = slip_thread()
+    Cast { id, cy, .. } = slip_thread()
     tab = cy.open_tab("/questions/{id}")
     tab.click("Edit reply 2")
     cy.send(Server.threads.retract(id, 2, "There's no fuse."))
@@ -170,7 +169,7 @@ test "a form is refused, and keeps its text, once another tab has retracted" wit
 
 test "an edit is saved once and its form closes, whatever the network does" with test_tabs {
   play(() => {
-    (id, _, bo, _) = slip_thread()
+    Cast { id, bo, .. } = slip_thread()
     tab = bo.open_tab("/questions/{id}")
     tab.click("Edit reply 1")
     tab.set_network(each(:lost_request(1), :lost_reply(1), :repeat(5s)))

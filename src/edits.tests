@@ -4,12 +4,13 @@ import server/backend { fake_user }
 import server/saved_state { fake_tx }
 import server/scenarios { TestClient, anonymous, checkpoint, wait }
 import ../share/sentences { Sentence }
-import ./acts { complaining, deciding, editing, pick, publishing, removing, replied, restart }
+import ./acts {
+  complaining, deciding, editing, pick, pick_and_publish, publishing, removing, replied, restart,
+}
 import ./forum { Question, Source }
 import ./main { play }
-import ./people { invited }
 import ./readings { edited_out, mail_counts, news_of }
-import ./samples { slip_thread, sunroof }
+import ./samples { Cast, slip_thread, sunroof }
 import ./threads
 import ./workbench
 
@@ -23,7 +24,7 @@ fn texts_in(reader: TestClient, id: Str) -> List<Text> {
 
 test "an edit changes just the text, is no news, and outlasts a restart" {
   play(() => {
-    (id, ann, bo, cy) = slip_thread()
+    Cast { id, ann, bo, cy, .. } = slip_thread()
     (was, since) = (ann.send(Server.threads.get(id)).posts, checkpoint())
     wait(1h)
     bo.send(editing(bo, id, 1, "Soak the rails. Wait a day. Tighten to 9 Nm."))
@@ -40,9 +41,9 @@ test "an edit changes just the text, is no news, and outlasts a restart" {
 
 test "nobody but its author can edit a reply" {
   play(() => {
-    (id, ann, bo, cy) = slip_thread()
+    Cast { id, ann, bo, cy, mo, .. } = slip_thread()
     call = editing(bo, id, 1, "Use a hammer.")
-    for other in [ann, cy, invited("mo", :moderator).0] {
+    for other in [ann, cy, mo] {
       expect other.send(call) fails e
         and e.kind is :forbidden
         and e.message == "Only its author can edit a reply."
@@ -56,7 +57,7 @@ test "nobody but its author can edit a reply" {
 
 test "a moderator has only three edits, and only 24 hours" {
   play(() => {
-    (id, (mo, _)) = (slip_thread().0, invited("mo", :moderator))
+    Cast { id, mo, .. } = slip_thread()
     for _ in 0..2 { replied(mo, id) }
     for count in 1..=3 { mo.send(editing(mo, id, 3, "Try {count}.")) }
     expect mo.send(editing(mo, id, 3, "Try 4.")) fails e
@@ -99,7 +100,7 @@ test "the same text is no edit, even if it would be cut differently today" {
 
 test "an old form is refused even if the edit since has been undone" {
   play(() => {
-    (id, _, _, cy) = slip_thread()
+    Cast { id, cy, .. } = slip_thread()
     old_form = editing(cy, id, 2, "Pull the relay.")
     for text in ["Pull the plug.", "Pull the fuse."] { cy.send(editing(cy, id, 2, text)) }
     expect cy.send(old_form) fails e and e.message.starts_with("This reply has been edited since")
@@ -109,7 +110,7 @@ test "an old form is refused even if the edit since has been undone" {
 test "of several tabs at once, only one gets the last edit" {
   set_time_limit(3m)
   play(() => {
-    (id, _, bo, _) = slip_thread()
+    Cast { id, bo, .. } = slip_thread()
     for text in ["One.", "Two."] { bo.send(editing(bo, id, 1, text)) }
     simulate(only: [], () => {
       // The third guesses at the next version.
@@ -126,7 +127,7 @@ test "of several tabs at once, only one gets the last edit" {
 test "an edit neither uses up the day's replies nor needs one" {
   set_time_limit(2m)
   play(() => {
-    (id, _, bo, _) = slip_thread()
+    Cast { id, bo, .. } = slip_thread()
     for _ in 0..48 { replied(bo, id) }
     bo.send(editing(bo, id, 1, "Soak the rails."))
     replied(bo, id)
@@ -138,17 +139,10 @@ test "an edit neither uses up the day's replies nor needs one" {
 
 // ## Sentences that have been borrowed
 
-// Ann has published both of Bo's sentences, and then Cy's.
-fn published_slips() -> (Text, TestClient, TestClient, TestClient) {
-  (id, ann, bo, cy) = slip_thread()
-  for call in [pick(id, 1, 0), pick(id, 1, 1), pick(id, 2, 0)] { ann.send(call) }
-  ann.send(publishing(ann, id))
-  (id, ann, bo, cy)
-}
-
 test "a published step keeps its words and credit, and warns if they're edited out" with test_tabs {
   play(() => {
-    (id, ann, bo, cy) = published_slips()
+    Cast { id, ann, bo, cy, .. } = slip_thread()
+    pick_and_publish(ann, id, [(1, 0), (1, 1), (2, 0)])
     bo.send(editing(bo, id, 1, "Wait a day. Tighten to 9 Nm. Soak the rials."))
     restart()
     tab = cy.open_tab("/questions/{id}")
@@ -180,7 +174,7 @@ test "a published step keeps its words and credit, and warns if they're edited o
 
 test "a sentence that's edited out can't be picked or newly published" with test_tabs {
   play(() => {
-    (id, ann, bo, _) = slip_thread()
+    Cast { id, ann, bo, .. } = slip_thread()
     ann.send(pick(id, 1, 1))
     old_screen = publishing(ann, id)
     bo.send(editing(bo, id, 1, "Soak the rails. Tighten to 9 Nm."))
@@ -201,7 +195,8 @@ test "a sentence that's edited out can't be picked or newly published" with test
 
 test "a struck sentence stays struck, though it's moved, or taken out and put back" {
   play(() => {
-    ((id, ann, bo, cy), (mo, _)) = (published_slips(), invited("mo", :moderator))
+    Cast { id, ann, bo, cy, mo, .. } = slip_thread()
+    pick_and_publish(ann, id, [(1, 0), (1, 1), (2, 0)])
     cy.send(complaining(id, 1, 1))
     mo.send(deciding(mo, :struck, "Not alone."))
     ann.send(removing(ann, id, 1))
@@ -221,7 +216,8 @@ test "a struck sentence stays struck, though it's moved, or taken out and put ba
 
 test "a moderator sees a sentence in the last text that had it" with test_tabs {
   play(() => {
-    ((id, _, bo, cy), (mo, _)) = (published_slips(), invited("mo", :moderator))
+    Cast { id, ann, bo, cy, mo, .. } = slip_thread()
+    pick_and_publish(ann, id, [(1, 0), (1, 1), (2, 0)])
     cy.send(complaining(id, 1, 1))
     old_screen = deciding(mo, :dismissed, "It's fair.")
     bo.send(editing(bo, id, 1, "Tighten to 90 Nm. Only on a lorry."))
@@ -246,7 +242,7 @@ test "a moderator sees a sentence in the last text that had it" with test_tabs {
 
 test "the asker can't type out a helper's sentence from before or after an edit" {
   play(() => {
-    (id, ann, bo, _) = slip_thread()
+    Cast { id, ann, bo, .. } = slip_thread()
     bo.send(editing(bo, id, 1, "Tighten to 9 Nm."))
     for text in ["Tighten to 90 Nm.", "Tighten to 9 Nm."] {
       expect ann.send(Server.workbench.add(id, text)) fails e

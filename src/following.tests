@@ -7,7 +7,7 @@ import ./following
 import ./forum { Question, Reply }
 import ./main { play }
 import ./questions
-import ./samples { sunroof, sunroof_thread }
+import ./samples { Cast, sunroof, sunroof_thread }
 import ./threads
 
 with scenarios
@@ -18,7 +18,7 @@ fn is_following(member: TestClient, id: Str) -> Bool {
 
 test "asking or replying follows just that thread, unless the member has unfollowed it" {
   play(() => {
-    ((id, ann, bo, cy), di) = (sunroof_thread(), joined("di"))
+    Cast { id, ann, bo, cy, di, .. } = sunroof_thread()
     expect [ann, bo, cy, di].map(member => is_following(member, id)) == [true, true, true, false]
     expect not is_following(bo, asked(ann))
 

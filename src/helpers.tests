@@ -1,33 +1,31 @@
 import test_tabs { css }
 import server/scenarios { TestClient, becomes_true }
-import ./acts { asked, pick, publishing }
+import ./acts { asked, pick_and_publish, replied }
 import ./main { play }
-import ./samples { solved_thread }
+import ./samples { Cast, solved_thread }
 import ./threads
 
 with scenarios
 
-// Bo has three steps in Ann's answer, and Cy has one. Then Bo asks, and borrows one of his own
-// sentences and all three of Cy's.
-fn two_answers() -> (Text, TestClient, TestClient) {
-  (anns, _, bo, cy) = solved_thread()
+// Bo, who has three steps in `solved_thread` beside one of Cy's, asks a question too. He borrows
+// one of his own sentences and all three of Cy's.
+fn answer_another(bo: TestClient, cy: TestClient) {
   id = asked(bo)
-  _ = cy.send(Server.threads.reply(id, "Grease it. Shut it."))
-  _ = cy.send(Server.threads.reply(id, "Good luck."))
-  _ = bo.send(Server.threads.reply(id, "Wipe it."))
-  for call in [pick(id, 1, 0), pick(id, 3, 0), pick(id, 1, 1), pick(id, 2, 0)] { bo.send(call) }
-  bo.send(publishing(bo, id))
-  (anns, bo, cy)
+  replied(cy, id, text: "Grease it. Shut it.")
+  replied(cy, id, text: "Good luck.")
+  replied(bo, id, text: "Wipe it.")
+  pick_and_publish(bo, id, [(1, 0), (3, 0), (1, 1), (2, 0)])
 }
 
 test "the helpers' table adds up each one's credit, and follows a retraction" with test_tabs {
   play(() => {
-    (anns, bo, _) = two_answers()
+    Cast { id, bo, cy, .. } = solved_thread()
+    answer_another(bo, cy)
     tab = bo.open_tab("/helpers")
     expect tab.texts(css("td .person > span:last-child")) == ["cy", "bo"]
     expect tab.texts(css("tbody td:not(:first-child)")) == ["4", "2", "3", "1"]
 
-    bo.send(Server.threads.retract(anns, 1, "It scorches."))
+    bo.send(Server.threads.retract(id, 1, "It scorches."))
     expect becomes_true(5s, () => tab.texts(css("td .person > span:last-child")) == ["cy"])
   })
 }
@@ -35,7 +33,8 @@ test "the helpers' table adds up each one's credit, and follows a retraction" wi
 test "a member's page has their credit, their borrowed sentences and their questions"
     with test_tabs {
   play(() => {
-    (anns, bo, cy) = two_answers()
+    Cast { id, bo, cy, .. } = solved_thread()
+    answer_another(bo, cy)
     tab = cy.open_tab("/")
     tab.click("Your threads")
     expect tab.texts(css(".stats dd")) == ["4", "2", "0"]
@@ -47,8 +46,8 @@ test "a member's page has their credit, their borrowed sentences and their quest
     tab.click("Show older threads")
     expect tab.count(css(".contribution")) == 2
 
-    bo.send(Server.threads.retract(anns, 1, "It scorches."))
-    tab.visit("/questions/{anns}")
+    bo.send(Server.threads.retract(id, 1, "It scorches."))
+    tab.visit("/questions/{id}")
     tab.click(css("#reply-1 header strong a"))
     expect tab.texts(css(".stats dd")) == ["0", "0", "1"]
     expect tab.count(css(".contribution")) == 1 and tab.count(css(".quote .warning")) == 3

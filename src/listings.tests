@@ -3,7 +3,7 @@ import server/scenarios { TestClient, becomes_true }
 import ./main { play }
 import ./people { invited }
 import ./questions
-import ./samples { solved_thread }
+import ./samples { Cast, solved_thread }
 import ./threads
 
 with scenarios
@@ -14,7 +14,7 @@ fn ask(asker: TestClient, title: Str, make: Make) -> Text {
 
 test "the list shows each question's replies, answer, warnings and shares" with test_tabs {
   play(() => {
-    (id, ann, bo, cy) = solved_thread()
+    Cast { id, ann, bo, cy, .. } = solved_thread()
     _ = bo.send(Server.threads.reply(ask(ann, "Dim lamps", :opel), "Clean the earth."))
     _ = ask(cy, "Rattle", :nsu)
     tab = bo.open_tab("/")
@@ -32,7 +32,7 @@ test "the list shows each question's replies, answer, warnings and shares" with 
 
 test "the list is narrowed by status, make and words, which a reload keeps" with test_tabs {
   play(() => {
-    (_, ann, ..) = solved_thread()
+    Cast { ann, .. } = solved_thread()
     _ = (ask(ann, "Tür klemmt", :opel), ask(ann, "Dim lamps", :mercedes))
     (tab, titles) = (ann.open_tab("/"), css(".listing h2"))
     tab.click("Answered")

@@ -2,12 +2,14 @@ import tasks
 import test_tabs { css }
 import server/scenarios { TestClient, becomes_true }
 import ./account { joined, signed_in }
-import ./acts { asked, complaining, deciding, lifting, pick, publishing, removing, withdrawing }
+import ./acts {
+  asked, complaining, deciding, lifting, pick, pick_and_publish, publishing, removing, withdrawing,
+}
 import ./helpers
 import ./main { play }
 import ./people { invited }
 import ./readings { answer_of, cases_of }
-import ./samples { solved_thread, sunroof_thread }
+import ./samples { Cast, rival_thread, solved_thread, sunroof_thread }
 import ./threads
 import ./workbench
 
@@ -19,7 +21,7 @@ fn verdicts_of(member: TestClient) -> List<Verdict?> {
 
 test "a decision answers each complaint about its sentence, and only a strike costs credit" {
   play(() => {
-    ((id, _, bo, cy), (mo, _)) = (solved_thread(), invited("mo", :moderator))
+    Cast { id, bo, cy, mo, .. } = solved_thread()
     for member in [copy bo, copy cy] { member.send(complaining(id, 1, 2)) }
     cy.send(complaining(id, 1, 0))
     expect cases_of(mo).map(case => case.objections.size) == [2, 1]
@@ -37,7 +39,7 @@ test "a decision answers each complaint about its sentence, and only a strike co
 
 test "the asker can't shake off a ruling by removing the step and picking it again" {
   play(() => {
-    ((id, ann, bo, _), (mo, _)) = (solved_thread(), invited("mo", :moderator))
+    Cast { id, ann, bo, mo, .. } = solved_thread()
     for (sentence, verdict) in [(1, Verdict.noted), (2, Verdict.struck)] {
       bo.send(complaining(id, 1, sentence))
       mo.send(deciding(mo, verdict, "Use a hair dryer."))
@@ -88,19 +90,6 @@ test "a moderator who asked, wrote the sentence or complained has no say, and se
   })
 }
 
-// Ann's answer has Mo's "Soak the rails." and Bo's "Use heat.", and Cy has complained about Bo's.
-// Returns the question's id, Ann and Mo.
-fn rival_steps() -> (Text, TestClient, TestClient) {
-  (ann, (mo, _), cy) = (joined("ann"), invited("mo", :moderator), joined("cy"))
-  id = asked(ann)
-  _ = mo.send(Server.threads.reply(id, "Soak the rails."))
-  _ = joined("bo").send(Server.threads.reply(id, "Use heat."))
-  for reply in [1, 2] { ann.send(pick(id, reply, 0)) }
-  ann.send(publishing(ann, id))
-  cy.send(complaining(id, 2, 0))
-  (id, ann, mo)
-}
-
 fn is_shut_out(moderator: TestClient) -> Bool {
   moderator.send(Server.moderation.docket())
       == Docket { cases: [], needs_another: true, rulings: [] }
@@ -109,7 +98,8 @@ fn is_shut_out(moderator: TestClient) -> Bool {
 
 test "a moderator who has a step in the answer can't strike a rival's" {
   play(() => {
-    ((id, ann, mo), (max, _)) = (rival_steps(), invited("max", :moderator))
+    Cast { id, ann, mo, .. } = rival_thread()
+    (max, _) = invited("max", :moderator)
     expect is_shut_out(mo)
     expect mo.send(deciding(max, :struck)) fails e and e.kind is :forbidden
     expect answer_of(ann, id).shares.map(share => share.percent) == [50, 50]
@@ -123,7 +113,7 @@ test "a moderator who has a step in the answer can't strike a rival's" {
 
 test "a moderator has a part until their step is out of the published answer" {
   play(() => {
-    (id, ann, mo) = rival_steps()
+    Cast { id, ann, mo, .. } = rival_thread()
     mo.send(Server.threads.retract(id, 1, "It stains."))
     expect is_shut_out(mo)
     ann.send(Server.workbench.remove(id, Seen.of(answer_of(ann, id).steps[0])))
@@ -136,7 +126,8 @@ test "a moderator has a part until their step is out of the published answer" {
 
 test "a moderator who has a step in the answer can't lift a ruling on another" {
   play(() => {
-    ((_, _, mo), (max, _)) = (rival_steps(), invited("max", :moderator))
+    Cast { mo, .. } = rival_thread()
+    (max, _) = invited("max", :moderator)
     max.send(deciding(max, :struck))
     expect mo.send(Server.moderation.docket()).rulings.is_empty()
     expect mo.send(lifting(max)) fails e and e.kind is :forbidden
@@ -145,7 +136,7 @@ test "a moderator who has a step in the answer can't lift a ruling on another" {
 
 test "a step in the draft gives no part, and a ruling stands once it's published" {
   play(() => {
-    ((id, ann, _, cy), (mo, _)) = (solved_thread(), invited("mo", :moderator))
+    Cast { id, ann, cy, mo, .. } = solved_thread()
     _ = mo.send(Server.threads.reply(id, "Tap the panel."))
     ann.send(pick(id, 3, 0))
     for sentence in [2, 1] { cy.send(complaining(id, 1, sentence)) }
@@ -163,8 +154,7 @@ test "a moderator can't find their disputed sentence by complaining about it the
     (ann, (mo, _)) = (joined("ann"), invited("mo", :moderator))
     id = asked(ann)
     _ = mo.send(Server.threads.reply(id, "Soak it. Use heat."))
-    for call in [pick(id, 1, 0), pick(id, 1, 1)] { ann.send(call) }
-    ann.send(publishing(ann, id))
+    pick_and_publish(ann, id, [(1, 0), (1, 1)])
     joined("cy").send(complaining(id, 1, 1))
 
     before = mo.send(Server.moderation.docket())
@@ -175,7 +165,7 @@ test "a moderator can't find their disputed sentence by complaining about it the
 
 test "a member can't see or decide a case" {
   play(() => {
-    (id, _, bo, cy) = solved_thread()
+    Cast { id, bo, cy, .. } = solved_thread()
     bo.send(complaining(id, 1, 2))
     expect cy.send(Server.moderation.waiting_count()) == 0
     expect cy.send(Server.moderation.docket()) fails e and e.kind is :forbidden
@@ -185,7 +175,8 @@ test "a member can't see or decide a case" {
 
 test "a case isn't decided from a screen that lacks its latest complaint" {
   play(() => {
-    ((id, _, bo, cy), admin) = (solved_thread(), signed_in("admin"))
+    Cast { id, bo, cy, .. } = solved_thread()
+    admin = signed_in("admin")
     cy.send(complaining(id, 1, 2))
     from_old_screen = deciding(admin, :dismissed)
     bo.send(complaining(id, 1, 2))
@@ -195,7 +186,8 @@ test "a case isn't decided from a screen that lacks its latest complaint" {
 
 test "a strike replaces a note, and isn't lifted from a screen that shows the note" {
   play(() => {
-    ((id, _, bo, _), admin) = (solved_thread(), signed_in("admin"))
+    Cast { id, bo, .. } = solved_thread()
+    admin = signed_in("admin")
     for sentence in [2, 0] {
       bo.send(complaining(id, 1, sentence))
       admin.send(deciding(admin, :noted))
@@ -218,9 +210,9 @@ test "a strike replaces a note, and isn't lifted from a screen that shows the no
 test "of two moderators who decide at once, one has the say" {
   play(() => {
     simulate(only: [], () => {
-      (id, _, bo, _) = solved_thread()
+      Cast { id, bo, mo, .. } = solved_thread()
       bo.send(complaining(id, 1, 2))
-      moderators = [signed_in("admin"), invited("mo", :moderator).0]
+      moderators = [signed_in("admin"), mo]
       decisions = [deciding(moderators[0], :struck), deciding(moderators[1], :dismissed)]
       is_taken = tasks.map_index(2, i => moderators[i].post_call(decisions[i]).status() == 200)
       expect is_taken[0] != is_taken[1]
@@ -234,7 +226,7 @@ test "of two moderators who decide at once, one has the say" {
 
 test "a moderator reads a case in both contexts, strikes the step, and lifts that" with test_tabs {
   play(() => {
-    ((id, ann, bo, cy), (mo, _)) = (solved_thread(), invited("mo", :moderator))
+    Cast { id, ann, bo, cy, mo, .. } = solved_thread()
     for member in [copy bo, copy cy] { member.send(complaining(id, 1, 2)) }
     (desk, reader) = (mo.open_tab("/moderation"), cy.open_tab("/questions/{id}"))
     expect desk.texts(css("nav .badge")) == ["1"] and not reader.is_visible("Moderation")
@@ -269,7 +261,7 @@ test "a moderator reads a case in both contexts, strikes the step, and lifts tha
 
 test "everyone reads a note, and only whoever complained reads a dismissal" with test_tabs {
   play(() => {
-    ((id, _, bo, cy), (mo, _)) = (solved_thread(), invited("mo", :moderator))
+    Cast { id, bo, cy, mo, .. } = solved_thread()
     for sentence in [0, 2] { bo.send(complaining(id, 1, sentence)) }
     mo.send(deciding(mo, :dismissed, "It's fair."))
     mo.send(deciding(mo, :noted, "Use a hair dryer."))
@@ -287,7 +279,8 @@ test "everyone reads a note, and only whoever complained reads a dismissal" with
 
 test "a long docket is read ten cases at a time, and none is missed" with test_tabs {
   play(() => {
-    ((id, ann, bo, cy), admin) = (sunroof_thread(), signed_in("admin"))
+    Cast { id, ann, bo, cy, .. } = sunroof_thread()
+    admin = signed_in("admin")
     tips = List.filled_by(11, i => "Try key {i + 1}.")
     _ = bo.send(Server.threads.reply(id, tips.join(" ")))
     for sentence in 0..11 { ann.send(pick(id, 3, sentence)) }
@@ -313,7 +306,8 @@ test "a long docket is read ten cases at a time, and none is missed" with test_t
 
 test "a moderator is told of a case that needs someone else" with test_tabs {
   play(() => {
-    ((id, ..), admin) = (solved_thread(), signed_in("admin"))
+    Cast { id, .. } = solved_thread()
+    admin = signed_in("admin")
     admin.send(complaining(id, 1, 2))
     tab = admin.open_tab("/moderation")
     expect tab.has_text(css(".notice"), "You have a part in at least one waiting case,")
@@ -323,7 +317,7 @@ test "a moderator is told of a case that needs someone else" with test_tabs {
 
 test "a case leaves an open docket when its moderator's sentence is published" with test_tabs {
   play(() => {
-    ((id, ann, _, cy), (mo, _)) = (solved_thread(), invited("mo", :moderator))
+    Cast { id, ann, cy, mo, .. } = solved_thread()
     _ = mo.send(Server.threads.reply(id, "Tap the panel."))
     ann.send(pick(id, 3, 0))
     cy.send(complaining(id, 1, 2))
@@ -338,7 +332,8 @@ test "a case leaves an open docket when its moderator's sentence is published" w
 
 test "a case shows a retraction, and can be decided after the step has gone" with test_tabs {
   play(() => {
-    ((id, ann, bo, cy), admin) = (solved_thread(), signed_in("admin"))
+    Cast { id, ann, bo, cy, .. } = solved_thread()
+    admin = signed_in("admin")
     bo.send(complaining(id, 1, 0))
     cy.send(Server.threads.retract(id, 2, "There's no fuse."))
     tab = admin.open_tab("/moderation")
@@ -356,7 +351,8 @@ test "a case shows a retraction, and can be decided after the step has gone" wit
 
 test "a case shows that the step before the disputed one is struck" with test_tabs {
   play(() => {
-    ((id, _, _, cy), admin) = (solved_thread(), signed_in("admin"))
+    Cast { id, cy, .. } = solved_thread()
+    admin = signed_in("admin")
     cy.send(complaining(id, 1, 1))
     admin.send(deciding(admin, :struck))
     cy.send(complaining(id, 1, 2))
@@ -366,7 +362,8 @@ test "a case shows that the step before the disputed one is struck" with test_ta
 
 test "a case has each moderator's remark that readers see on the steps round it" with test_tabs {
   play(() => {
-    ((id, _, _, cy), admin) = (solved_thread(), signed_in("admin"))
+    Cast { id, cy, .. } = solved_thread()
+    admin = signed_in("admin")
     for sentence in [0, 2] {
       cy.send(complaining(id, 1, sentence))
       admin.send(deciding(admin, each(Verdict.all)))
@@ -382,7 +379,8 @@ test "a case has each moderator's remark that readers see on the steps round it"
 test "a strike counts as a warning but a note doesn't, and no step is counted twice"
     with test_tabs {
   play(() => {
-    ((id, ann, bo, _), admin) = (solved_thread(), signed_in("admin"))
+    Cast { id, ann, bo, .. } = solved_thread()
+    admin = signed_in("admin")
     for (sentence, verdict) in [(1, Verdict.noted), (2, Verdict.struck)] {
       bo.send(complaining(id, 1, sentence))
       admin.send(deciding(admin, verdict))

@@ -1,42 +1,20 @@
 import tasks
 import test_tabs { css }
-import server/scenarios { TestClient, becomes_true, checkpoint, wait }
+import server/scenarios { becomes_true, checkpoint, wait }
 import ./account { joined }
-import ./acts { asked, pick, publishing, read_all, removing, replied, restart, withdrawing }
+import ./acts {
+  asked, pick, pick_and_publish, publishing, read_all, removing, replied, restart, withdrawing,
+}
 import ./following
 import ./forum { Problem }
 import ./main { play }
 import ./people { invited }
 import ./questions
-import ./readings { mail_counts, news_of }
-import ./samples { slip_thread }
+import ./readings { mail_counts, mails_to, news_of }
+import ./samples { Cast, quiet_thread, slip_thread }
 import ./threads
 
 with scenarios
-
-// Where the ticket's cases start. Ann asked, Bo and Cy replied, and Di pressed Follow. Ann
-// published Bo's two sentences. Mo is a moderator. All news has been read, and all mail sent.
-pub data Cast {
-  id: Text,
-  ann: TestClient,
-  bo: TestClient,
-  cy: TestClient,
-  di: TestClient,
-  mo: TestClient,
-}
-
-pub fn quiet_thread() -> Cast {
-  (ann, bo, cy, di) = (joined("ann"), joined("bo"), joined("cy"), joined("di"))
-  (id, (mo, _)) = (asked(ann), invited("mo", :moderator))
-  replied(bo, id, text: "Soak the rails. Use heat.")
-  replied(cy, id, text: "Pull the fuse.")
-  di.send(Server.following.set(id, true))
-  for sentence in 0..2 { ann.send(pick(id, 1, sentence)) }
-  ann.send(publishing(ann, id))
-  wait(5s)
-  read_all([ann, bo, cy, di])
-  Cast { id, ann, bo, cy, di, mo }
-}
 
 test "followers are told how many replies are new, and that outlasts a restart" {
   play(() => {
@@ -130,13 +108,9 @@ test "entries with alerts stand out and come first" with test_tabs {
 
 test "the sentences that came in share one line, and so do those that left" with test_tabs {
   play(() => {
-    (id, ann, _, cy) = slip_thread()
+    Cast { id, ann, cy, .. } = slip_thread()
     replied(cy, id, text: "Lift the panel. Clean the channels. Check the drains.")
-    for (reply, sentence) in [(2, 0), (3, 0), (3, 1), (3, 2)] {
-      ann.send(pick(id, reply, sentence))
-    }
-
-    ann.send(publishing(ann, id))
+    pick_and_publish(ann, id, [(2, 0), (3, 0), (3, 1), (3, 2)])
     (tab, lines) = (cy.open_tab("/news"), css(".news-item :is(p, blockquote)"))
     expect tab.texts(lines) == [
       "The answer was published.",
@@ -164,13 +138,9 @@ test "the sentences that came in share one line, and so do those that left" with
 
 test "each of those lines has the time of its latest sentence" with test_tabs {
   play(() => {
-    (id, ann, bo, _) = slip_thread()
+    Cast { id, ann, bo, .. } = slip_thread()
     replied(bo, id, text: "Lift it. Clean it. Dry it.")
-    for (reply, sentence) in [(1, 0), (1, 1), (3, 0), (3, 2)] {
-      ann.send(pick(id, reply, sentence))
-    }
-
-    ann.send(publishing(ann, id))
+    pick_and_publish(ann, id, [(1, 0), (1, 1), (3, 0), (3, 2)])
 
     // The latest to come in is shown between the other two.
     for hour in 1..=3 {
@@ -210,12 +180,12 @@ test "Mark read and opening a thread each clear only what was shown" with test_t
     tab.click("How do I free a seized sunroof?")
     expect becomes_true(2s, () => tab.count(css(".news-link .badge")) == 0)
     expect tab.texts(css("main > :first-child .new-replies")) == ["1 new reply"]
-    expect news_of(di).is_empty() and mail_counts(since)[3] == 1
+    expect news_of(di).is_empty() and mails_to("di", since) == 1
 
     // What comes during the visit waits for the next one.
     for _ in 0..2 { replied(cy, id) }
     expect becomes_true(1m, () => tab.is_visible("News, 1 unread"))
-    expect mail_counts(since)[3] == 2
+    expect mails_to("di", since) == 2
     tab.click("1 new reply")
     tab.hide()
     tab.show()

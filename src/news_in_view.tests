@@ -2,33 +2,15 @@
 import random
 import test_tabs { BrowserTab, css }
 import server/scenarios { TestClient, becomes_true, wait }
-import ./account { joined }
-import ./acts { asked, pick, publishing, read_all, replied }
-import ./following
+import ./acts { replied }
 import ./main { play }
 import ./readings { news_of }
+import ./samples { Cast, long_thread }
 import ./threads
 
 with scenarios, test_tabs
 
 const tips: List<Text> = ["Use a torch.", "Wear gloves.", "Oil it.", "Push it."]
-
-// Ann has published each of these, which are Bo's replies, and Cy has posted ten more. Di follows.
-// Returns the question's id, Bo, Cy and Di, who have read all their news.
-fn long_thread(steps: [Str]) -> (Text, TestClient, TestClient, TestClient) {
-  (ann, bo, cy, di) = (joined("ann"), joined("bo"), joined("cy"), joined("di"))
-  id = asked(ann)
-  for at, step in steps {
-    replied(bo, id, text: step)
-    ann.send(pick(id, at + 1, 0))
-  }
-
-  ann.send(publishing(ann, id))
-  for _ in 0..10 { replied(cy, id) }
-  di.send(Server.following.set(id, true))
-  read_all([bo, cy, di])
-  (id, bo, cy, di)
-}
 
 fn open(member: TestClient, width: Int, height: Int, address: Str) -> BrowserTab {
   tab = member.open_tab("/helpers")
@@ -52,7 +34,8 @@ type Arrival = back | reload | reply_link | sentence_link
 test "an alert that's above the window stays unread until it's scrolled to" {
   set_time_limit(2m)
   play(() => {
-    ((id, bo, cy, _), arrival) = (long_thread(["Use a torch."]), each(Arrival.all))
+    Cast { id, bo, cy, .. } = long_thread(["Use a torch."])
+    arrival = each(Arrival.all)
     tab = open(cy, each(1280, 390), 800, "/questions/{id}")
     scroll(tab, 9_000)
     if arrival is not :reload { tab.click("Helpers") }
@@ -78,7 +61,7 @@ test "an alert that's above the window stays unread until it's scrolled to" {
 
 test "a link on News leads to its reply, and clears what News had in the window" {
   play(() => {
-    (id, bo, _, di) = long_thread(["Use a torch.", "Wear gloves."])
+    Cast { id, bo, di, .. } = long_thread(["Use a torch.", "Wear gloves."])
     replied(bo, id)
     tab = open(di, each(1280, 390), 800, "/news")
     tab.click("1 new reply")
@@ -90,7 +73,7 @@ test "a link on News leads to its reply, and clears what News had in the window"
 
 test "an alert that came after News was drawn isn't cleared by its link" {
   play(() => {
-    (id, bo, _, di) = long_thread(["Use a torch.", "Wear gloves."])
+    Cast { id, bo, di, .. } = long_thread(["Use a torch.", "Wear gloves."])
     replied(bo, id)
     tab = open(di, 1280, 800, "/news")
     tab.set_network(:offline)
@@ -105,7 +88,7 @@ test "an alert that came after News was drawn isn't cleared by its link" {
 
 test "nor is one that was above the window on News, or seen there without following a link" {
   play(() => {
-    (id, bo, cy, di) = long_thread(tips)
+    Cast { id, bo, cy, di, .. } = long_thread(tips)
     replied(cy, id)
     for number in 1..=4 { bo.send(Server.threads.retract(id, number, "No.")) }
     (tab, way) = (open(di, 390, 400, "/questions/{id}#reply-15"), each("back", "reload", "no link"))
@@ -127,7 +110,7 @@ test "nor is one that was above the window on News, or seen there without follow
 
 test "an alert that's taller than the window is read once its foot has been in it too" {
   play(() => {
-    (id, bo, _, di) = long_thread(["Use a torch."])
+    Cast { id, bo, di, .. } = long_thread(["Use a torch."])
     bo.send(Server.threads.retract(id, 1, "It melts. ".repeat(60)))
     tab = open(di, 390, 400, "/questions/{id}")
     wait(2s)
@@ -139,7 +122,7 @@ test "an alert that's taller than the window is read once its foot has been in i
 
 test "printing a thread, which leaves out its news, doesn't clear that" {
   play(() => {
-    (id, bo, _, di) = long_thread(["Use a torch."])
+    Cast { id, bo, di, .. } = long_thread(["Use a torch."])
     bo.send(Server.threads.retract(id, 1, "It melts."))
     tab = open(di, 1280, 800, "/questions/{id}#reply-11")
     tab.set_printing(true)
@@ -175,7 +158,7 @@ test "however a member moves about, an alert is read once it's in the thread's w
   set_time_limit(3m)
   var rng = random.new(each(0..6))
   play(() => {
-    (id, bo, _, di) = long_thread(tips)
+    Cast { id, bo, di, .. } = long_thread(tips)
     tab = open(di, 390, 500, "/questions/{id}#reply-9")
     var retracted = 0, glimpsed = List<Text>()
     for _ in 0..14 {

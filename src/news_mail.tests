@@ -8,11 +8,11 @@ import ./acts {
 import ./following
 import ./forum { Problem }
 import ./main { play }
-import ./news { Cast, quiet_thread }
+import ./news
 import ./people
 import ./questions
-import ./readings { mail_counts, news_of }
-import ./samples { sunroof }
+import ./readings { mail_counts, mails_to, news_of }
+import ./samples { Cast, quiet_thread, sunroof }
 import ./threads
 import ./workbench
 
@@ -101,13 +101,13 @@ test "no more mail comes until the whole entry is cleared" {
       mo.send(deciding(mo, :noted, "Gently."))
       shown = di.send(Server.news.list()).entries[0].receipt
       replied(bo, id)
-      expect mail_counts(since)[3] == 2
+      expect mails_to("di", since) == 2
       di.send(Server.news.mark_read(id, shown))
     }
 
     read_all([di])
     replied(cy, id)
-    expect mail_counts(since)[3] == 3
+    expect mails_to("di", since) == 3
   })
 }
 
@@ -186,7 +186,7 @@ test "whatever fails, a reply is saved together with its news, and its mail is s
     is_saved = ann.send(Server.threads.get(id)).reply_count == 1
     expect news_of(ann) == if is_saved { ["1 from #1"] } else { [] }
     if not is_saved { replied(bo, id) }
-    expect becomes_true(30m, () => mail_counts(since)[0] > 0)
+    expect becomes_true(30m, () => mails_to("ann", since) > 0)
 
     // If the relay's answer is lost, the mail goes again, marked as the same one.
     ids = since.outgoing_calls("MAIL ann@example.com").map(sent => sent.header("message-id"))

@@ -3,10 +3,10 @@ import calls { Edit }
 import random
 import test_tabs { BrowserTab, css }
 import server/scenarios { TestClient, wait }
-import ./account { joined }
-import ./acts { asked, pick, publishing, removing, replied, to_the_top }
+import ./acts { publishing, removing, to_the_top }
 import ./main { play }
 import ./readings { draft_of }
+import ./samples { Cast, drafted_thread }
 import ./threads
 import ./workbench
 
@@ -15,23 +15,13 @@ with scenarios, test_tabs
 const missing = "A missing step"
 const warning = css(".publish [role=alert]")
 
-// Ann's draft has a sentence of Bo's, and then a step of her own.
-fn drafted() -> (Text, TestClient) {
-  ann = joined("ann")
-  id = asked(ann)
-  replied(joined("bo"), id, text: "Soak the rails.")
-  ann.send(pick(id, 1, 0))
-  ann.send(Server.workbench.add(id, "Tighten to 90 Nm."))
-  (id, ann)
-}
-
 fn answer_in(reader: TestClient, id: Str) -> List<Text> {
   (reader.send(Server.threads.get(id)).answer?.steps else []).map(step => step.words)
 }
 
 test "Publish waits for a corrected step to be saved, and for a missing one to be added" {
   play(() => {
-    (id, ann) = drafted()
+    Cast { id, ann, .. } = drafted_thread()
     button = each("Publish answer", "Publish changes")
     if button == "Publish changes" { ann.send(publishing(ann, id)) }
     (was, tab) = (answer_in(ann, id), ann.open_tab("/questions/{id}/workbench"))
@@ -61,7 +51,7 @@ test "Publish waits for a corrected step to be saved, and for a missing one to b
 
 test "neither an open step that's unchanged nor mere spaces stop Publish" {
   play(() => {
-    (id, ann) = drafted()
+    Cast { id, ann, .. } = drafted_thread()
     tab = ann.open_tab("/questions/{id}/workbench")
     tab.click("Edit step 2")
     if each(false, true) {
@@ -76,7 +66,7 @@ test "neither an open step that's unchanged nor mere spaces stop Publish" {
 
 test "a missing step that a reload has put back still stops Publish" {
   play(() => {
-    (id, ann) = drafted()
+    Cast { id, ann, .. } = drafted_thread()
     tab = ann.open_tab("/questions/{id}/workbench")
     tab.type(missing, "Disconnect the battery first.")
     tab.reload()
@@ -87,7 +77,7 @@ test "a missing step that a reload has put back still stops Publish" {
 
 test "an open step is unsaved just while it differs from what another tab has saved since" {
   play(() => {
-    (id, ann) = drafted()
+    Cast { id, ann, .. } = drafted_thread()
     (tab, step) = (ann.open_tab("/questions/{id}/workbench"), copy draft_of(ann, id)[1])
     tab.click("Edit step 2")
     tab.type("Your step", "Tighten to 9 Nm.")
@@ -148,7 +138,7 @@ test "Publish gives readers just what's on the asker's screen, or else nothing" 
   set_time_limit(3m)
   var rng = random.new(each(0..4))
   play(() => {
-    (id, ann) = drafted()
+    Cast { id, ann, .. } = drafted_thread()
     tab = ann.open_tab("/questions/{id}/workbench")
     for _ in 0..20 {
       tinker(tab, ann, id, edit rng)

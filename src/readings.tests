@@ -56,8 +56,18 @@ fn describe(event: ShownEvent) -> Text {
   }
 }
 
-// How many mails Ann, Bo, Cy, Di and Mo have each had, once all have been sent.
+// How many mails they have had, once all have been sent.
+pub fn mails_to(name: Str, since: Checkpoint) -> Int {
+  wait(5s)
+  sent_to(name, since)
+}
+
+// The same for Ann, Bo, Cy, Di and Mo.
 pub fn mail_counts(since: Checkpoint) -> List<Int> {
   wait(5s)
-  "ann bo cy di mo".words().list().map(name => since.outgoing_calls("MAIL {name}@example.com").size)
+  "ann bo cy di mo".words().list().map(name => sent_to(name, since))
+}
+
+fn sent_to(name: Str, since: Checkpoint) -> Int {
+  since.outgoing_calls("MAIL {name}@example.com").size
 }

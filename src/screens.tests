@@ -4,7 +4,7 @@ import server/scenarios
 import ./acts { asked, complaining, editing, pick, publishing, replied }
 import ./main { play }
 import ./people { invited }
-import ./samples { solved_thread }
+import ./samples { Cast, solved_thread }
 import ./threads
 import ./account { joined }
 
@@ -13,7 +13,7 @@ with scenarios
 test "a visitor who follows a link learns what the forum is, and nothing that's in it"
     with test_tabs {
   play(() => {
-    tab = open_tab("/questions/{solved_thread().0}")
+    tab = open_tab("/questions/{solved_thread().id}")
     expect tab.is_visible("Create an account") and tab.has_text(css("h1"), "the whole answer")
     expect not tab.received_text().contains("Soak the rails.")
   })
@@ -22,7 +22,7 @@ test "a visitor who follows a link learns what the forum is, and nothing that's 
 test "every screen fits a phone, even with a very long word" with test_tabs {
   set_time_limit(3m)
   play(() => {
-    ((id, ann, _, cy), (mo, _)) = (solved_thread(), invited("mo", :moderator))
+    Cast { id, ann, cy, mo, .. } = solved_thread()
     _ = cy.send(Server.threads.reply(id, "Schiebedachführungsschiene".repeat(8)))
     ann.send(pick(id, 3, 0))
     ann.send(publishing(ann, id))
@@ -46,7 +46,7 @@ test "every screen fits a phone, even with a very long word" with test_tabs {
 
 test "an edited reply and its open form fit a phone" with test_tabs {
   play(() => {
-    (id, _, bo, _) = solved_thread()
+    Cast { id, bo, .. } = solved_thread()
     bo.send(editing(bo, id, 1, "Schiebedachführungsschiene".repeat(8)))
     tab = bo.open_tab("/questions/{id}")
     tab.resize(320, 740)
@@ -58,7 +58,8 @@ test "an edited reply and its open form fit a phone" with test_tabs {
 
 test "a moderator's top bar fits a window of any width, with its counts" with test_tabs {
   play(() => {
-    ((id, _, bo, _), (mo, _)) = (solved_thread(), invited("maximiliane-von-hohenberg", :moderator))
+    Cast { id, bo, .. } = solved_thread()
+    (mo, _) = invited("maximiliane-von-hohenberg", :moderator)
     bo.send(complaining(id, 1, 0))
     for _ in 0..12 { replied(bo, asked(mo)) }
     tab = mo.open_tab("/")
@@ -76,7 +77,7 @@ test "a moderator's top bar fits a window of any width, with its counts" with te
 test "a printed answer keeps its warnings and its credit, and leaves out the thread"
     with test_tabs {
   play(() => {
-    (id, _, bo, cy) = solved_thread()
+    Cast { id, bo, cy, .. } = solved_thread()
     cy.send(Server.threads.retract(id, 2, "There's no fuse."))
     tab = bo.open_tab("/questions/{id}")
     tab.set_printing(true)

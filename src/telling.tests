@@ -7,10 +7,10 @@ import ./acts {
 }
 import ./following
 import ./main { play }
-import ./news { Cast, quiet_thread }
+import ./news
 import ./questions
 import ./readings { news_of }
-import ./samples { sunroof }
+import ./samples { Cast, quiet_thread, sunroof }
 import ./threads
 import ./workbench
 

@@ -8,9 +8,10 @@ import ./following
 import ./forum { Verdict }
 import ./main { play }
 import ./moderation
-import ./news { Cast, quiet_thread }
+import ./news
 import ./news_mail
 import ./readings { lines_of, mail_counts }
+import ./samples { Cast, quiet_thread }
 import ./threads
 import ./workbench
 

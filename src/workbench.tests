@@ -3,9 +3,8 @@ import test_tabs { css }
 import server/scenarios { TestClient, becomes_true }
 import ./acts { asked, pick, publishing, to_the_top }
 import ./main { play }
-import ./people { invited }
 import ./readings { draft_of }
-import ./samples { solved_thread, sunroof_thread }
+import ./samples { Cast, solved_thread, sunroof_thread }
 import ./threads
 
 with scenarios
@@ -16,7 +15,7 @@ fn draft_words(asker: TestClient, id: Str) -> List<Text> {
 
 test "the asker borrows, adds, rewords, moves and removes steps" {
   play(() => {
-    (id, ann, ..) = sunroof_thread()
+    Cast { id, ann, .. } = sunroof_thread()
     for call in [pick(id, 1, 1), pick(id, 2, 0), pick(id, 1, 0)] { ann.send(call) }
     ann.send(Server.workbench.add(id, "Open it."))
     draft = draft_of(ann, id)
@@ -30,7 +29,7 @@ test "the asker borrows, adds, rewords, moves and removes steps" {
 
 test "the asker can't rewrite a borrowed sentence, or type one out as their own" {
   play(() => {
-    (id, ann, ..) = sunroof_thread()
+    Cast { id, ann, .. } = sunroof_thread()
     ann.send(pick(id, 1, 1))
     ann.send(Server.workbench.add(id, "Open it."))
     [borrowed, added] = draft_of(ann, id) else never
@@ -47,7 +46,7 @@ test "the asker can't rewrite a borrowed sentence, or type one out as their own"
 
 test "a typed-out sentence is recognized in any capitals and spacing" {
   play(() => {
-    (id, ann, bo, _) = sunroof_thread()
+    Cast { id, ann, bo, .. } = sunroof_thread()
     _ = bo.send(Server.threads.reply(id, "Das Dach schließen. Nimm z.\u{a0}B. Öl."))
     for typed in [
       "DAS DACH SCHLIESSEN.",
@@ -65,7 +64,7 @@ test "a typed-out sentence is recognized in any capitals and spacing" {
 
 test "a helper's sentences can't be pasted in as one step, or with their list's marks" {
   play(() => {
-    (id, ann, bo, _) = sunroof_thread()
+    Cast { id, ann, bo, .. } = sunroof_thread()
     _ = bo.send(Server.threads.reply(id, "1. Drain it\n2. Flush it!"))
     bo.send(Server.threads.retract(id, 1, "It scorches."))
     for pasted in [
@@ -88,7 +87,7 @@ const numbered = "1. Drain it.\n2. Flush it.\n3. Refill it."
 
 test "a helper's list can't be typed out without its marks, or in quotation marks" {
   play(() => {
-    (id, ann, bo, _) = sunroof_thread()
+    Cast { id, ann, bo, .. } = sunroof_thread()
     (reply, typed) = each(
       (numbered, "Drain it. Flush it."),
       (numbered, "1. Drain it. Flush it. 3. Refill it."),
@@ -108,7 +107,7 @@ test "a helper's list can't be typed out without its marks, or in quotation mark
 
 test "nor can it be picked from the asker's own reply, even if a cut parts the quotation marks" {
   play(() => {
-    (id, ann, bo, _) = sunroof_thread()
+    Cast { id, ann, bo, .. } = sunroof_thread()
     _ = bo.send(Server.threads.reply(id, numbered))
     _ = ann.send(Server.threads.reply(id, `drain it. flush it. "Flush it." „Flush it. Refill it.“`))
     for sentence in 0..4 {
@@ -119,7 +118,7 @@ test "nor can it be picked from the asker's own reply, even if a cut parts the q
 
 test "a step that has other words, or leaves out an item, is the asker's own" {
   play(() => {
-    (id, ann, bo, _) = sunroof_thread()
+    Cast { id, ann, bo, .. } = sunroof_thread()
     _ = bo.send(Server.threads.reply(id, numbered))
     own = ["Flush it twice.", "Drain it. Then flush it.", "Drain it. Refill it."]
     for text in own { ann.send(Server.workbench.add(id, text)) }
@@ -129,7 +128,7 @@ test "a step that has other words, or leaves out an item, is the asker's own" {
 
 test "the asker can't take a helper's sentence by repeating it in a reply of their own" {
   play(() => {
-    (id, ann, bo, _) = sunroof_thread()
+    Cast { id, ann, bo, .. } = sunroof_thread()
     _ = ann.send(Server.threads.reply(id, "This worked. Only then use heat. Wipe it."))
     _ = bo.send(Server.threads.reply(id, "Wipe it."))
     expect ann.send(pick(id, 3, 1)) fails e and e.message.starts_with("bo wrote that.")
@@ -140,7 +139,7 @@ test "the asker can't take a helper's sentence by repeating it in a reply of the
 
 test "a helper can't block the answer by posting the asker's own step afterward" {
   play(() => {
-    (id, ann, bo, _) = sunroof_thread()
+    Cast { id, ann, bo, .. } = sunroof_thread()
     ann.send(Server.workbench.add(id, "Open it."))
     _ = bo.send(Server.threads.reply(id, "Open it."))
     ann.send(pick(id, 1, 0))
@@ -152,7 +151,7 @@ test "a helper can't block the answer by posting the asker's own step afterward"
 
 test "only a sentence that's in this thread, and isn't retracted, can be borrowed" {
   play(() => {
-    (id, ann, bo, _) = sunroof_thread()
+    Cast { id, ann, bo, .. } = sunroof_thread()
     for call in [pick(id, 3, 0), pick(id, 1, 3), pick(id, 1, -1), pick(asked(ann), 1, 0)] {
       expect ann.send(call) fails e and e.message.starts_with("There's no such")
     }
@@ -165,7 +164,7 @@ test "only a sentence that's in this thread, and isn't retracted, can be borrowe
 test "picks from several tabs at once are all kept, and none twice" {
   play(() => {
     simulate(only: [], () => {
-      (id, ann, ..) = sunroof_thread()
+      Cast { id, ann, .. } = sunroof_thread()
       _ = tasks.map_index(4, i => ann.send(pick(id, 1, i % 2)))
       expect draft_words(ann, id).sorted() == ["bo: Soak the rails.", "bo: Wait two days."]
     })
@@ -174,7 +173,7 @@ test "picks from several tabs at once are all kept, and none twice" {
 
 test "an old screen can't reword, remove or discard what another tab has written" {
   play(() => {
-    (id, ann, ..) = solved_thread()
+    Cast { id, ann, .. } = solved_thread()
     seen = draft_of(ann, id)
     own = copy seen[2]
     _ = ann.send(Server.workbench.reword(id, own.id, Edit.of("Cover the seats.", "Cover it all.")))
@@ -194,7 +193,7 @@ test "an old screen can't reword, remove or discard what another tab has written
 
 test "a draft holds sixty steps and no more" {
   play(() => {
-    (id, ann, ..) = sunroof_thread()
+    Cast { id, ann, .. } = sunroof_thread()
     for number in 1..=60 { ann.send(Server.workbench.add(id, "Step {number}.")) }
     expect ann.send(pick(id, 1, 0)) fails e and e.message == "An answer can have up to 60 steps."
   })
@@ -202,10 +201,10 @@ test "a draft holds sixty steps and no more" {
 
 test "nobody else can see or change the draft" {
   play(() => {
-    (id, ann, bo, _) = sunroof_thread()
+    Cast { id, ann, bo, mo, .. } = sunroof_thread()
     ann.send(Server.workbench.add(id, "Open it."))
     [step] = draft_of(ann, id) else never
-    for other in [bo, invited("mo", :moderator).0] {
+    for other in [bo, mo] {
       expect other.send(Server.workbench.get(id)) fails e and e.kind is :forbidden
       expect other.send(Server.workbench.reword(id, step.id, Edit.of("Open it.", "No."))) fails e
         and e.kind is :forbidden
@@ -225,7 +224,7 @@ test "nobody else can see or change the draft" {
 
 test "the asker picks sentences, orders them and fills the gaps" with test_tabs {
   play(() => {
-    (id, ann, ..) = sunroof_thread()
+    Cast { id, ann, .. } = sunroof_thread()
     tab = ann.open_tab("/questions/{id}")
     tab.click("Piece the answer together")
     expect tab.is_visible("No steps yet")
@@ -255,7 +254,7 @@ test "the asker picks sentences, orders them and fills the gaps" with test_tabs 
 
 test "a retraction reaches an open workbench, and its sentences can't be picked" with test_tabs {
   play(() => {
-    (id, ann, bo, _) = sunroof_thread()
+    Cast { id, ann, bo, .. } = sunroof_thread()
     tab = ann.open_tab("/questions/{id}/workbench")
     tab.click("Only then use heat.")
     bo.send(Server.threads.retract(id, 1, "Heat blisters paint."))
