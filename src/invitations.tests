@@ -107,7 +107,8 @@ const names: List<Text> = ["eve", "mo", "flo", "gus", "hal"]
 data Account { role: Role, is_disabled: Bool = false }
 data Invitation { sender: Text, role: Role, code: Text }
 
-// A slow model, from the ticket's words. The server says which of the staff's calls it allows.
+// A slow model of NOTES.md's rules on invitations. The server says which of the staff's calls it
+// allows.
 data Model {
   accounts: Map<Text, Account>,
   unused: Map<Text, Invitation> = Map(),

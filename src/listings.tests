@@ -1,9 +1,11 @@
 import test_tabs { css }
 import server/scenarios { TestClient, becomes_true }
+import ./acts { editing }
 import ./main { play }
 import ./people { invited }
 import ./questions
-import ./samples { Cast, solved_thread }
+import ./readings { listed_warnings }
+import ./samples { Cast, solved_thread, torque_thread }
 import ./threads
 
 with scenarios
@@ -27,6 +29,18 @@ test "the list shows each question's replies, answer, warnings and shares" with 
     bo.send(Server.threads.retract(id, 1, "It scorches."))
     expect becomes_true(5s, () => tab.is_visible("3 warnings"))
     expect tab.texts(css(".share-line small")) == ["cy 100%"]
+  })
+}
+
+test "the list counts each step that's edited out or retracted, once" with test_tabs {
+  play(() => {
+    Cast { id, bo, cy, .. } = torque_thread()
+    bo.send(editing(bo, id, 1, "Soak the rials. Tighten to 9 Nm."))
+    expect cy.open_tab("/").texts(css(".outcome .warning")) == ["1 warning"]
+    for (author, number) in [(cy, 2), (bo, 1)] {
+      author.send(Server.threads.retract(id, number, "No."))
+      expect listed_warnings(cy) == 2
+    }
   })
 }
 

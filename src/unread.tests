@@ -1,5 +1,5 @@
-// Plays random goings-on in one thread against a slow model, which is written from the ticket's
-// words. The model keeps all that each member was ever told, and sorts it out as it's shown.
+// Plays random goings-on in one thread against a slow model, which follows NOTES.md's rules on news
+// and mail. The model keeps all that each member was ever told, and sorts it out as it's shown.
 import calls { ExportCall }
 import random
 import server/scenarios { TestClient, checkpoint }
