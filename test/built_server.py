@@ -1,9 +1,10 @@
-"""What the scripts share: running the built server, and calling it as a member."""
+"""What the scripts share: running the built server, calling it as a member, and making an answer."""
 import contextlib, json, os, re, subprocess, time, urllib.error, urllib.request, uuid
 
 URL = os.environ["URL"]
 PASSWORD = "a-long-password"
 LOG = "server.log"  # The mail is printed here too.
+PROBLEM = {"title": "Roof", "story": "It's stuck.", "make": "bmw", "model": "700", "area": "body"}
 
 
 class Refusal(Exception):
@@ -67,3 +68,23 @@ def invited(admin, name, role="member", shown_as=None):
         link = wait_for("the mail", lambda: re.search(r"/reset#([\w.~-]+)", log.read()))
     Client()("reset/set_password", code=link[1], password=PASSWORD)
     return signed_in(name)
+
+
+def ask(asker, **details):
+    """Returns the new question's id."""
+    return asker("questions/ask", problem={**PROBLEM, **details})
+
+
+def source(reply, sentence=0):
+    return {"reply": reply, "sentence": sentence}
+
+
+def draft_of(asker, question):
+    return asker("workbench/get", id=question)["steps"]
+
+
+def publish(asker, question, adding=()):
+    """Publishes the draft, once it has borrowed these sources."""
+    for picked in adding:
+        asker("workbench/borrow", id=question, source=picked)
+    asker("answers/publish", id=question, seen=draft_of(asker, question))

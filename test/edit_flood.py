@@ -1,10 +1,9 @@
 #!/usr/bin/env python3
 """Makes the largest replies that three edits can, on the built server, and borrows from every version
 of them. Each screen that shows those still has to load after a restart, with the right words."""
-from built_server import invited, running, signed_in
+from built_server import ask, invited, publish, running, signed_in, source
 
 THREADS, REPLIES, MOST_SENTENCES, STEPS_PER_VERSION = 25, 200, 3000, 15
-PROBLEM = {"title": "Roof", "story": "It's stuck.", "make": "bmw", "model": "700", "area": "body"}
 
 # No sentence is in two versions.
 WORDS = ["a", "b", "c", "d"]
@@ -20,16 +19,14 @@ def write(author, question, after_each=lambda: None):
 
 
 def answered(asker, vandal):
-    question = asker("questions/ask", problem=PROBLEM)
+    question = ask(asker)
 
     def publish_more():
-        for piece in asker("threads/get", id=question)["posts"][0]["sentences"][-STEPS_PER_VERSION:]:
-            asker("workbench/borrow", id=question, source={"reply": 1, "sentence": piece["index"]})
-        asker("answers/publish", id=question, seen=asker("workbench/get", id=question)["steps"])
+        pieces = asker("threads/get", id=question)["posts"][0]["sentences"][-STEPS_PER_VERSION:]
+        publish(asker, question, [source(1, piece["index"]) for piece in pieces])
 
     write(vandal, question, publish_more)
-    source = {"reply": 1, "sentence": MOST_SENTENCES - 1}
-    vandal("complaints/make", id=question, source=source, reason="No.")
+    vandal("complaints/make", id=question, source=source(1, MOST_SENTENCES - 1), reason="No.")
     return question
 
 

@@ -2,16 +2,9 @@
 """Piles up replies and complaints on the built server, and checks that everyone else can still use
 the thread and the docket. None of it can ever be deleted. A member's allowance stops them early, so
 the rest is written by moderators, who stand in for a crowd of accounts."""
-from built_server import Refusal, invited, running, signed_in
+from built_server import Refusal, ask, invited, publish, running, signed_in, source
 
 MOST_SENTENCES = "!\n" * 3000
-PROBLEM = {"title": "Roof", "story": "It's stuck.", "make": "bmw", "model": "700", "area": "body"}
-
-
-def publish(asker, question, sentences):
-    for sentence in range(sentences):
-        asker("workbench/borrow", id=question, source={"reply": 1, "sentence": sentence})
-    asker("answers/publish", id=question, seen=asker("workbench/get", id=question)["steps"])
 
 
 def count_accepted(write):
@@ -24,15 +17,15 @@ def count_accepted(write):
 
 
 def flood_as_member(member):
-    question = member("questions/ask", problem=PROBLEM)
-    assert count_accepted(lambda: member("questions/ask", problem=PROBLEM)) == 9
+    question = ask(member)
+    assert count_accepted(lambda: ask(member)) == 9
     assert count_accepted(lambda: member("threads/reply", id=question, text=MOST_SENTENCES)) == 50
 
 
 def flood_thread(asker, vandal):
-    question = asker("questions/ask", problem=PROBLEM)
+    question = ask(asker)
     vandal("threads/reply", id=question, text="Soak the rails.")
-    publish(asker, question, 1)
+    publish(asker, question, [source(1)])
     for _ in range(1500):
         vandal("threads/reply", id=question, text=MOST_SENTENCES)
 
@@ -43,22 +36,22 @@ def flood_thread(asker, vandal):
 
 def flood_with_near_misses(asker, vandal):
     """Any run of these sentences matches the asker's step up to its last word."""
-    question = asker("questions/ask", problem=PROBLEM)
+    question = ask(asker)
     for _ in range(500):
         vandal("threads/reply", id=question, text="a\n" * 3000)
 
     own = asker("threads/reply", id=question, text="a " * 2999 + "b")
-    asker("workbench/borrow", id=question, source={"reply": own, "sentence": 0})
+    asker("workbench/borrow", id=question, source=source(own))
 
 
 def flood_docket(asker, vandal, moderator):
     for _ in range(30):
-        question = asker("questions/ask", problem=PROBLEM)
+        question = ask(asker)
         vandal("threads/reply", id=question, text=MOST_SENTENCES)
-        publish(asker, question, 60)
-        for sentence in range(60):
-            source = {"reply": 1, "sentence": sentence}
-            vandal("complaints/make", id=question, source=source, reason="No.")
+        sources = [source(1, sentence) for sentence in range(60)]
+        publish(asker, question, sources)
+        for disputed in sources:
+            vandal("complaints/make", id=question, source=disputed, reason="No.")
 
     case = moderator("moderation/docket")["cases"][0]
     moderator("moderation/decide", seen=case, verdict="dismissed", note="It's fair.")

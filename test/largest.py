@@ -2,7 +2,7 @@
 """Builds the largest answer that the forum allows, on the built server, with every text that a step
 can show at its limit. Each call that sends back what it was shown has to be accepted, and the
 answer has to be there after a restart."""
-from built_server import invited, running, signed_in
+from built_server import ask, draft_of, invited, publish, running, signed_in, source
 
 MAX_STEPS, MAX_REPLY, MAX_REASON, MAX_NAME = 60, 6000, 600, 100
 
@@ -16,26 +16,18 @@ def publish_largest(admin, kind, character):
         invited(admin, f"{who}-{kind}", role, shown_as=character * MAX_NAME)
         for who, role in [("ann", "member"), ("bo", "moderator"), ("mo", "moderator")]
     )
-    problem = {"title": "Big", "story": sentence, "make": "bmw", "model": "700", "area": "body"}
-    question = asker("questions/ask", problem=problem)
-    sources = [{"reply": number + 1, "sentence": 0} for number in range(MAX_STEPS)]
-    for source in sources:
-        helper("threads/reply", id=question, text=sentence)
-        asker("workbench/borrow", id=question, source=source)
-
-    def draft():
-        return asker("workbench/get", id=question)["steps"]
-
-    asker("answers/publish", id=question, seen=draft())
-    for source in sources:
-        helper("threads/retract", id=question, number=source["reply"], reason=reason)
-        helper("complaints/make", id=question, source=source, reason=reason)
+    question = ask(asker, title="Big", story=sentence)
+    numbers = [helper("threads/reply", id=question, text=sentence) for _ in range(MAX_STEPS)]
+    publish(asker, question, map(source, numbers))
+    for number in numbers:
+        helper("threads/retract", id=question, number=number, reason=reason)
+        helper("complaints/make", id=question, source=source(number), reason=reason)
         case = judge("moderation/docket")["cases"][0]
         judge("moderation/decide", seen=case, verdict="noted", note=reason)
 
-    asker("answers/publish", id=question, seen=draft())
-    asker("workbench/discard", id=question, seen=draft())
-    asker("workbench/remove", id=question, seen=draft()[0])
+    publish(asker, question)
+    asker("workbench/discard", id=question, seen=draft_of(asker, question))
+    asker("workbench/remove", id=question, seen=draft_of(asker, question)[0])
     judge("moderation/lift", seen=judge("moderation/docket")["rulings"][0])
 
     # This reply has as many sentences as one can.

@@ -1,10 +1,9 @@
 #!/usr/bin/env python3
 """Gives a follower a whole page of the largest entries, on the built server. Their news and its
 threads still have to load after a restart, and reading an entry has to show each alert once."""
-from built_server import invited, running, signed_in
+from built_server import ask, draft_of, invited, publish, running, signed_in, source
 
 ENTRIES, MAX_STEPS = 25, 60
-PROBLEM = {"title": "Roof", "story": "It's stuck.", "make": "bmw", "model": "700", "area": "body"}
 
 # No character takes more room in JSON.
 SENTENCE, REASON = "\x01" * 6000, "\x01" * 600
@@ -12,13 +11,10 @@ SENTENCE, REASON = "\x01" * 6000, "\x01" * 600
 
 def publish_and_retract(asker, vandal, question, steps):
     numbers = [vandal("threads/reply", id=question, text=SENTENCE) for _ in range(steps)]
-    for number in numbers:
-        asker("workbench/borrow", id=question, source={"reply": number, "sentence": 0})
-    draft = asker("workbench/get", id=question)["steps"]
-    asker("answers/publish", id=question, seen=draft)
+    publish(asker, question, map(source, numbers))
     for number in numbers:
         vandal("threads/retract", id=question, number=number, reason=REASON)
-    for step in asker("workbench/get", id=question)["steps"]:
+    for step in draft_of(asker, question):
         asker("workbench/remove", id=question, seen=step)
 
 
@@ -38,7 +34,7 @@ def main():
         asker, vandal = invited(admin, "ann", "moderator"), invited(admin, "bo", "moderator")
         reader = invited(admin, "di")
         for _ in range(ENTRIES):
-            question = asker("questions/ask", problem=PROBLEM)
+            question = ask(asker)
             reader("following/set", id=question, is_followed=True)
             for steps in [MAX_STEPS, 20]:
                 publish_and_retract(asker, vandal, question, steps)
