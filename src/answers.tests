@@ -4,11 +4,13 @@ import server/private_rows { Private }
 import server/scenarios { becomes_true, wait }
 import ../share/sentences { Sentence }
 import ./account { joined }
-import ./acts { asked, pick, publishing, restart, withdrawing }
+import ./acts {
+  asked, pick, pick_and_publish, publishing, read_all, removing, restart, withdrawing,
+}
 import ./forum { DraftAnswer, Question, Reply }
 import ./main { play }
-import ./readings { answer_of, draft_of }
-import ./samples { Cast, solved_thread, sunroof, sunroof_thread }
+import ./readings { answer_of, draft_of, edited_out, listed_warnings, news_of, shares_in }
+import ./samples { Cast, solved_thread, sunroof, sunroof_thread, thread_with, warned_thread }
 import ./threads
 import ./workbench
 
@@ -65,6 +67,25 @@ test "a retraction puts a warning on every step from that reply, and no other" w
   })
 }
 
+test "a step that's struck, edited out and retracted shows all three, and counts as one"
+    with test_tabs {
+  play(() => {
+    Cast { id, ann, .. } = warned_thread()
+    tab = ann.open_tab("/questions/{id}")
+    expect tab.texts(css("#step-1 :is(.step-words, .notice)")) == [
+      "Use heat.",
+      "bo retracted this reply. It melts.",
+      edited_out,
+      "Struck as out of context by moderator mo. Not alone.",
+    ]
+    expect shares_in(ann, id) == ["cy 100%"] and listed_warnings(ann) == 1
+    expect tab.texts(css(".uncounted li")) == ["1 retracted step"]
+
+    tab.click(css("#reply-1 .member"))
+    expect tab.texts(css(".quote .badge")) == ["Retracted", "Reply edited", "Struck"]
+  })
+}
+
 test "a sentence that's retracted while it's only in the draft can't be published" {
   play(() => {
     Cast { id, ann, bo, .. } = sunroof_thread()
@@ -118,6 +139,23 @@ test "the asker discards a revision, and then withdraws the answer" with test_ta
     expect not tab.is_visible("Accepted answer")
     tab.click("Piece the answer together")
     expect tab.count(css(".step")) == 5 and tab.is_enabled("Publish answer")
+  })
+}
+
+test "a withdrawn answer leaves just the draft, and a retraction then alerts nobody" {
+  play(() => {
+    Cast { id, ann, bo, .. } = thread_with("Use a torch.")
+    ann.send(Server.workbench.add(id, "Cover the seats."))
+    pick_and_publish(ann, id, [(1, 0)])
+    ann.send(removing(ann, id, 0))
+    ann.send(withdrawing(ann, id))
+    expect draft_of(ann, id).map(step => step.words) == ["Use a torch."]
+
+    read_all([ann])
+    bo.send(Server.threads.retract(id, 1, "It melts."))
+    expect news_of(ann).is_empty()
+    expect ann.send(publishing(ann, id)) fails e
+      and e.message == "Step 1 can't be borrowed any more. Remove it, and then publish."
   })
 }
 

@@ -2,6 +2,7 @@
 import calls { ExportCall }
 import random
 import tasks
+import test_tabs { css }
 import server/scenarios { TestClient, anonymous, checkpoint, wait }
 import ./account { joined, mailed_code, signed_in }
 import ./acts { restart }
@@ -70,6 +71,25 @@ test "disabling or demoting an admin ends their unused invitations for good, and
       take_down(eve_id, :disabled)
       expect not link_works(spare) and link_works(afresh) and is_admin(signed_in("spare"))
     }
+  })
+}
+
+test "deleting an invitee ends their link, and frees their address" with test_tabs {
+  play(() => {
+    (mo, _) = invited("mo", :moderator)
+    (code, tab) = (invite(mo, "gus", :member), mo.open_tab("/people"))
+    tab.click("Delete gus@example.com")
+    expect not tab.has_text(css(".list"), "gus") and not link_works(code)
+    expect not joined("gus").send(Server.account.me()).is_moderator
+  })
+}
+
+test "a role that has been given stays when its giver is disabled" {
+  play(() => {
+    ((eve, eve_id), flo) = (invited("eve", :admin), joined("flo"))
+    eve.send(Server.people.set_role(id_of(eve, "flo"), :moderator))
+    take_down(eve_id, :disabled)
+    expect flo.send(Server.account.me()).is_moderator
   })
 }
 

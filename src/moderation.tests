@@ -9,7 +9,7 @@ import ./helpers
 import ./main { play }
 import ./people { invited }
 import ./readings { answer_of, cases_of }
-import ./samples { Cast, rival_thread, solved_thread, sunroof_thread }
+import ./samples { Cast, rival_thread, solved_thread, sunroof_thread, thread_answered_from }
 import ./threads
 import ./workbench
 
@@ -274,6 +274,22 @@ test "everyone reads a note, and only whoever complained reads a dismissal" with
     expect own.texts(css(".notice"))
       == ["Moderator mo: Use a hair dryer.", "Moderator mo: It's fair."]
     expect bo.open_tab("/questions/{id}").is_visible("Step 2 is out of context")
+  })
+}
+
+test "a second note takes the first one's place, and lifting it leaves none" with test_tabs {
+  play(() => {
+    Cast { id, ann, cy, mo, .. } = thread_answered_from("Pull the fuse.", [0])
+    for note in ["Battery off first.", "It's fuse 7."] {
+      cy.send(complaining(id, 1, 0))
+      mo.send(deciding(mo, :noted, note))
+    }
+
+    tab = ann.open_tab("/questions/{id}")
+    expect tab.texts(css(".step .notice")) == ["Context from moderator mo: It's fuse 7."]
+    mo.send(lifting(mo))
+    tab.reload()
+    expect tab.count(css(".step")) == 1 and tab.count(css(".step .notice")) == 0
   })
 }
 

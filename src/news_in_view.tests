@@ -5,7 +5,7 @@ import server/scenarios { TestClient, becomes_true, wait }
 import ./acts { replied }
 import ./main { play }
 import ./readings { news_of }
-import ./samples { Cast, long_thread }
+import ./samples { Cast, long_thread, warned_thread }
 import ./threads
 
 with scenarios, test_tabs
@@ -117,6 +117,18 @@ test "an alert that's taller than the window is read once its foot has been in i
     expect news_of(di).size == 1
     if each(false, true) { scroll(tab, 350) } else { tab.resize(390, 800) }
     expect becomes_true(2s, () => news_of(di).is_empty())
+  })
+}
+
+test "Mark read clears all that its entry shows, even an alert below the window" {
+  play(() => {
+    Cast { ann, .. } = warned_thread()
+    tab = open(ann, 390, 400, "/news")
+    alerts = tab.bounding_boxes(css(".news-item"))
+    expect alerts.size == 3 and alerts[2].y > 400.0
+    expect tab.bounding_box(css(".news button")).y < alerts[0].y
+    tab.click(css(".news button"))
+    expect news_of(ann).is_empty() and tab.is_visible("Nothing new")
   })
 }
 

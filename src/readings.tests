@@ -16,6 +16,10 @@ pub fn answer_of(reader: TestClient, id: Str) -> Procedure {
   reader.send(Server.threads.get(id)).answer else panic("there's no answer")
 }
 
+pub fn shares_in(reader: TestClient, id: Str) -> List<Text> {
+  answer_of(reader, id).shares.map(share => "{share.helper.name} {share.percent}%")
+}
+
 pub fn cases_of(moderator: TestClient) -> List<Case> {
   moderator.send(Server.moderation.docket()).cases
 }

@@ -1,10 +1,11 @@
 // The question that tests share, and the threads that scenes start from.
 import server/scenarios { TestClient, wait }
 import ./account { joined }
-import ./acts { asked, complaining, pick, pick_and_publish, read_all, replied }
+import ./acts { asked, complaining, deciding, editing, pick, pick_and_publish, read_all, replied }
 import ./following
 import ./forum { Problem }
 import ./people { invited }
+import ./threads
 import ./workbench
 
 pub fn sunroof() -> Problem {
@@ -114,6 +115,20 @@ pub fn torque_thread() -> Cast {
   pick_and_publish(cast.ann, cast.id, [(1, 1), (2, 0)])
   cast.ann.send(pick(cast.id, 1, 0))
   settle(cast)
+  cast
+}
+
+// Ann has published Bo's "Use heat." and Cy's sentence. Bo's has since been struck, edited out and
+// retracted, and nobody has read those three alerts.
+pub fn warned_thread() -> Cast {
+  cast = thread_with("Use heat.", by_cy: "Pull the fuse.")
+  Cast { id, ann, bo, cy, mo, .. } = cast
+  pick_and_publish(ann, id, [(1, 0), (2, 0)])
+  settle(cast)
+  cy.send(complaining(id, 1, 0))
+  mo.send(deciding(mo, :struck, "Not alone."))
+  bo.send(editing(bo, id, 1, "Use oil."))
+  bo.send(Server.threads.retract(id, 1, "It melts."))
   cast
 }
 
