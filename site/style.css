@@ -88,7 +88,7 @@ textarea.tall { min-height: 9rem }
 .step-number { display: grid; flex: none; place-items: center; width: 1.9rem; height: 1.9rem; border-radius: 50%; background: var(--tint); color: var(--ink); font-weight: 700 }
 .step-body { display: grid; flex: 1; gap: 0.25rem; min-width: 0 }
 .step-words { padding-block-start: 0.15rem; font-size: 1.05rem; overflow-wrap: anywhere }
-.step.doubtful .step-words { color: var(--muted-foreground) }
+.step.retracted .step-words { color: var(--muted-foreground) }
 .step.struck .step-words, .sentence.struck { color: var(--muted-foreground); text-decoration: line-through }
 .step-credit { --gap: 0.25rem; min-height: 1.75rem; font-size: 0.85rem }
 .source { display: inline-flex; align-items: center; gap: 0.35rem; color: var(--ink); text-decoration: none }

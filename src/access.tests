@@ -8,7 +8,7 @@ import ./acts {
   asked, complaining, deciding, editing, pick, pick_and_publish, publishing, read_all, replied,
   withdrawing,
 }
-import ./complaints { Quotation }
+import ./complaints
 import ./forum { Problem, Source }
 import ./main { play }
 import ./moderation { Case, Standing }
@@ -17,6 +17,7 @@ import ./news
 import ./news_mail
 import ./people { invited }
 import ./questions
+import ./quotes { Citation }
 import ./readings { cases_of, draft_of }
 import ./samples { Cast, solved_thread, sunroof }
 import ./steps { ShownRuling }
@@ -175,7 +176,7 @@ fn show_rare_writes(solved_id: Str, asker: TestClient, helper: TestClient, moder
 // the thread's first reply. They may be refused, as long as that's the same in both worlds.
 fn probe(outsiders: [TestClient], id: Str) {
   (nobody, source) = (Member { id: "", name: "" }, Source { reply: 1, sentence: 2 })
-  about = Quotation { question_id: id, title: "", source, words: "", author: nobody }
+  about = Citation { question_id: id, title: "", source, words: "", author: nobody }
   case = Case { about, asker: nobody, objections: [], reply: [], steps: [], ruling: none }
   ruling = ShownRuling { is_struck: true, note: "", moderator: nobody, ruled_at: Moment.epoch() }
   for outsider in outsiders {

@@ -62,7 +62,7 @@ test "a retraction puts a warning on every step from that reply, and no other" w
 
     restart()
     tab.reload()
-    expect tab.texts(css(".doubtful .step-words"))
+    expect tab.texts(css(".retracted .step-words"))
       == ["Soak the rails.", "Wait two days.", "Only then use heat."]
   })
 }

@@ -7,36 +7,11 @@ import ./account { Member }
 import ./allowance
 import ./answers
 import ./forum { Complaint, ComplaintKey, Decision, Reason, SentenceKey, Source, Verdict }
+import ./quotes { Citation }
 import ./roles { Role }
 import ./saved_rows
 import ./state { State }
 import ./steps
-import ./versions
-
-// The sentence that a complaint is about.
-pub data Quotation {
-  question_id: Text,
-  title: Text,
-  source: Source,
-  words: Text,
-  author: Member,
-  is_edited_out: Bool = false,
-}
-
-pub fn Quotation.key(self) -> SentenceKey { @source.key(@question_id) }
-
-pub fn quotation(db: State, sentence: SentenceKey) -> Quotation {
-  (id, source) = (sentence.0, Source.at(sentence))
-  (reply, words) = steps.look_up(db, id, source)
-  Quotation {
-    question_id: id,
-    title: access.question(db, id).problem.title,
-    source,
-    words,
-    author: account.member(db, reply.author_id),
-    is_edited_out: versions.is_edited_out(reply, source.sentence),
-  }
-}
 
 pub data Outcome { verdict: Verdict, note: Text, moderator: Member }
 
@@ -47,7 +22,7 @@ pub fn outcome(db: State, decision: Decision) -> Outcome {
 
 pub data OwnComplaint {
   key id: Text,
-  about: Quotation,
+  about: Citation,
   reason: Text,
   made_at: Moment,
   outcome: Outcome?,
@@ -57,7 +32,7 @@ pub data OwnComplaint {
 export query mine(user: User, db: State) -> List<OwnComplaint> {
   access.own_complaints(db, user).reversed().map(((key, complaint)) => OwnComplaint {
     id: key.id,
-    about: quotation(db, key.about()),
+    about: quotes.citation(db, key.about()),
     reason: complaint.reason,
     made_at: complaint.made_at,
     outcome: complaint.decision.map(decision => outcome(db, decision)),

@@ -6,8 +6,8 @@ import ../share/pages
 import ./access
 import ./account { Member }
 import ./answers
-import ./complaints { Quotation }
 import ./forum { Complaint, ComplaintKey, Decision, Reason, Ruling, SentenceKey, Source, Verdict }
+import ./quotes { Citation }
 import ./rules
 import ./saved_rows
 import ./state { Complaints, State }
@@ -23,7 +23,7 @@ pub data Neighbor { key number: Int, step: ShownStep, is_disputed: Bool }
 // All that a decision rests on. `reply` is the context that the sentence came from, and `steps` is
 // the one that it's in now, which is empty if the asker has taken it out.
 pub data Case {
-  about: Quotation,
+  about: Citation,
   asker: Member,
   objections: List<Objection>,
   reply: List<Piece>,       // the last version that had the sentence
@@ -34,7 +34,7 @@ pub data Case {
 
 pub type Cases = List<Case> where it.size <= pages.max_cases
 
-pub data Standing { about: Quotation, ruling: ShownRuling }
+pub data Standing { about: Citation, ruling: ShownRuling }
 
 pub data Docket {
   cases: Cases,
@@ -91,7 +91,7 @@ fn case_about(db: State, user: User, sentence: SentenceKey) -> Case {
   asker_id = access.question(db, id).asker_id
   answer = answers.procedure(db, id)?.steps else []
   Case {
-    about: complaints.quotation(db, sentence),
+    about: quotes.citation(db, sentence),
     asker: account.member(db, asker_id),
     objections: waiting_keys(db, sentence).filter_map(key => {
       (owner, complaint) = try access.complaint(db, user, key)
@@ -117,7 +117,7 @@ fn neighbors(answer: [ShownStep], source: Source) -> List<Neighbor> {
 }
 
 fn standing(db: State, sentence: SentenceKey, ruling: Ruling) -> Standing {
-  Standing { about: complaints.quotation(db, sentence), ruling: steps.show_ruling(db, ruling) }
+  Standing { about: quotes.citation(db, sentence), ruling: steps.show_ruling(db, ruling) }
 }
 
 // Answers every complaint in the case. Unless they're dismissed, `note` is also shown on the step,

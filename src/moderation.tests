@@ -5,6 +5,7 @@ import ./account { joined, signed_in }
 import ./acts {
   asked, complaining, deciding, lifting, pick, pick_and_publish, publishing, removing, withdrawing,
 }
+import ./complaints
 import ./helpers
 import ./main { play }
 import ./people { invited }

@@ -6,15 +6,13 @@ import ./account { Member }
 import ./complaints { Outcome }
 import ./forum { Source }
 import ./news_mail
+import ./quotes { Quote, quote }
 import ./state { Replies, State }
 import ./steps { ShownRuling }
 import ./telling
 import ./unread { AnswerChange, Item, Receipt }
-import ./versions
 
 pub data NewReplies { count: Int, first: Int }
-
-pub data Quote { key source: Source, words: Text, is_edited_out: Bool }
 
 pub type ShownEvent =
   | answer(AnswerChange)
@@ -135,18 +133,10 @@ fn show_item(db: State, user: User, id: Str, item: Item) -> ShownItem {
   ShownItem { serial: item.serial, at: item.at, event }
 }
 
-// Unlike `access.reply`, these two don't copy the whole reply.
+// Unlike `access.reply`, this doesn't copy the whole reply.
 fn retraction_of(db: State, id: Str, number: Int) -> (Text, Text) {
   db.replies.read((id, number), reply => {
     (reply.author_id, (reply.retraction else panic("a retraction is final")).reason)
-  }) else panic("a reply is never removed")
-}
-
-fn quote(replies: Replies, id: Str, source: Source) -> Quote {
-  replies.read((id, source.reply), reply => Quote {
-    source,
-    words: reply.sentences[source.sentence].words,
-    is_edited_out: versions.is_edited_out(reply, source.sentence),
   }) else panic("a reply is never removed")
 }
 

@@ -4,7 +4,7 @@ import widgets/relative_time { RelativeTime }
 import widgets/toasts
 import ../../src/forum { Verdict }
 import ../../src/moderation { Case }
-import ./step_card { EditedOutNotice, RulingNotice }
+import ./notices { AuthorBadges, EditedOutNotice, RulingNotice }
 
 pub view CaseCard(case: Case) {
   live about = case.about
@@ -61,8 +61,7 @@ view AnswerContext(case: Case) {
           >
             {step.words}
           </span>
-          if step.retraction is not none { " " <span class="badge warning">"Retracted"</span> }
-          if step.is_edited_out { " " <span class="badge warning">"Reply edited"</span> }
+          <AuthorBadges step={step} lead=" "/>
 
           // The case shows its own sentence's ruling further down.
           if step.ruling is some(ruling) and not neighbor.is_disputed {

@@ -1,10 +1,11 @@
 // A member's own complaints, and what became of each.
 import icons
 import widgets/relative_time { RelativeTime }
-import ../../src/complaints { Outcome, OwnComplaint, Quotation }
-import ../../src/forum { Verdict }
+import ../../src/complaints { OwnComplaint }
 import ./layout { Shell }
-import ./parts { Empty, Notice, anchor_of }
+import ./notices { OutcomeNotice, VerdictBadge }
+import ./parts { Empty }
+import ./quote_blocks { CitationBlock }
 
 view ComplaintsScreen() at "/complaints" in Shell {
   live mine = await Server.complaints.mine()
@@ -23,7 +24,7 @@ view ComplaintsScreen() at "/complaints" in Shell {
 
 view ComplaintCard(complaint: OwnComplaint) {
   <article class="card stack complaint">
-    <Quoted about={complaint.about}/>
+    <CitationBlock about={complaint.about}/>
     <p class="prose">{complaint.reason}</p>
     <div class="row">
       <VerdictBadge verdict={complaint.outcome?.verdict}/>
@@ -31,31 +32,4 @@ view ComplaintCard(complaint: OwnComplaint) {
     </div>
     if complaint.outcome is some(outcome) { <OutcomeNotice outcome={outcome}/> }
   </article>
-}
-
-pub view VerdictBadge(verdict: Verdict?) {
-  match verdict {
-    none => <span class="badge warning">"Waiting for a moderator"</span>
-    some(:dismissed) => <span class="badge">"The step was left as it is"</span>
-    some(:noted) => <span class="badge success">"Context was added"</span>
-    some(:struck) => <span class="badge success">"The step was struck"</span>
-  }
-}
-
-pub view OutcomeNotice(outcome: Outcome) {
-  <Notice icon={icons.scale} title="Moderator {outcome.moderator.name}:">{outcome.note}</Notice>
-}
-
-pub view Quoted(about: Quotation) {
-  live source = about.source
-
-  <blockquote>
-    <p>{about.words}</p>
-    <small class="muted">
-      "{about.author.name}, in "
-      <a href="/questions/{about.question_id}?reply={@source.reply}#{anchor_of(@source, about.is_edited_out)}">
-        {about.title}
-      </a>
-    </small>
-  </blockquote>
 }

@@ -4,6 +4,7 @@ import icons
 import ../../src/helpers { Contribution }
 import ./layout { Shell }
 import ./listing_row { ListingRow }
+import ./notices { AuthorBadges }
 import ./parts { Empty }
 
 view MemberScreen(id: Text, edit limit: Size = 20) at "/members/{id}" in Shell {
@@ -52,8 +53,7 @@ view ContributionRow(contribution: Contribution) {
       for step in contribution.steps {
         <p class="quote">
           "“{step.words}” "
-          if step.retraction is not none { <span class="badge warning">"Retracted"</span> }
-          if step.is_edited_out { <span class="badge warning">"Reply edited"</span> }
+          <AuthorBadges step={step}/>
           if step.ruling?.is_struck == true { <span class="badge danger">"Struck"</span> }
         </p>
       }

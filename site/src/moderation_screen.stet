@@ -3,13 +3,13 @@ import calls
 import icons
 import widgets/dialog
 import ../../share/pages
-import ../../src/complaints { Quotation }
 import ../../src/moderation { Standing }
+import ../../src/quotes { Citation }
 import ./case_card { CaseCard }
-import ./complaints_screen { Quoted }
 import ./layout { Shell }
+import ./notices { RulingNotice }
 import ./parts { Empty, Notice }
-import ./step_card { RulingNotice }
+import ./quote_blocks { CitationBlock }
 
 view ModerationScreen(edit skip: Size = 0) at "/moderation" in Shell {
   live docket = await Server.moderation.docket(skip: @skip)
@@ -64,7 +64,7 @@ view ModerationScreen(edit skip: Size = 0) at "/moderation" in Shell {
   </main>
 }
 
-fn key_of(about: Quotation) -> Text {
+fn key_of(about: Citation) -> Text {
   "{about.question_id} {about.source.reply} {about.source.sentence}"
 }
 
@@ -73,7 +73,7 @@ view StandingCard(standing: Standing) {
 
   <article class="card row standing">
     <div class="stack">
-      <Quoted about={standing.about}/>
+      <CitationBlock about={standing.about}/>
       <RulingNotice ruling={standing.ruling}/>
     </div>
     <button

@@ -1,11 +1,12 @@
 // All that's new in one thread.
 import icons { Icon }
 import widgets/relative_time { RelativeTime }
-import ../../src/news { Quote, ShownItem, ThreadNews }
-import ./complaints_screen { OutcomeNotice, VerdictBadge }
-import ./parts { Notice, anchor_of }
+import ../../src/news { ShownItem, ThreadNews }
+import ./links
+import ./notices { OutcomeNotice, RulingNotice, VerdictBadge }
+import ./parts { Notice }
+import ./quote_blocks { QuoteBlock }
 import ./seen_news { card_id, item_id, replies_id }
-import ./step_card { RulingNotice }
 
 // `children` is the card's heading.
 pub view NewsCard(news: ThreadNews, children: view()) {
@@ -22,7 +23,7 @@ pub view NewsCard(news: ThreadNews, children: view()) {
     if news.replies is some(replies) {
       <p id={replies_id(news)} class="headline new-replies">
         <Icon name={icons.messages_square}/>
-        <a href="/questions/{news.id}?reply={replies.first}#reply-{replies.first}">
+        <a href={links.to_reply(news.id, replies.first)}>
           {replies.count.with_noun("new reply", "new replies")}
         </a>
       </p>
@@ -46,7 +47,7 @@ view NewsItem(id: Str, item: ShownItem) {
             "{steps.size} steps were retracted."
           }
         </Headline>
-        for step in steps { <Quoted thread_id={id} quote={step}/> }
+        for step in steps { <QuoteBlock question_id={id} quote={step}/> }
         <Notice class="warning" icon={icons.undo_2} title="{author.name}'s reason:">
           {reason}
         </Notice>
@@ -56,7 +57,7 @@ view NewsItem(id: Str, item: ShownItem) {
           if steps.size == 1 { "A step" } else { "{steps.size} steps" }
           " may have been corrected."
         </Headline>
-        for step in steps { <Quoted thread_id={id} quote={step}/> }
+        for step in steps { <QuoteBlock question_id={id} quote={step}/> }
         <Notice class="warning" icon={icons.pencil} title="{author.name} edited the reply.">
           "Check it before you go on with the job."
         </Notice>
@@ -65,18 +66,18 @@ view NewsItem(id: Str, item: ShownItem) {
         <Headline icon={icons.triangle_alert}>
           if ruling.is_struck { "A step was struck." } else { "A step was given a note." }
         </Headline>
-        <Quoted thread_id={id} quote={step}/>
+        <QuoteBlock question_id={id} quote={step}/>
         <RulingNotice ruling={ruling}/>
       }
       :ruled(step, none) => {
         <Headline icon={icons.triangle_alert}>"The ruling on a step was lifted."</Headline>
-        <Quoted thread_id={id} quote={step}/>
+        <QuoteBlock question_id={id} quote={step}/>
       }
       :decided(quote, outcome) => {
         <Headline icon={icons.flag}>
           "Your complaint was decided. " <VerdictBadge verdict={outcome.verdict}/>
         </Headline>
-        <Quoted thread_id={id} quote={quote}/>
+        <QuoteBlock question_id={id} quote={quote}/>
         <OutcomeNotice outcome={outcome}/>
       }
     }
@@ -99,7 +100,7 @@ view OwnSentences(news: ThreadNews, have_come: Bool) {
         if have_come { " came into the answer." } else { " left the answer." }
       </Headline>
       for (quote, item) in @moves key item.serial {
-        <Quoted thread_id={news.id} quote={quote} id={item_id(item.serial)}/>
+        <QuoteBlock question_id={news.id} quote={quote} id={item_id(item.serial)}/>
       }
       <RelativeTime class="muted" at={latest} is_past={true}/>
     </div>
@@ -108,14 +109,4 @@ view OwnSentences(news: ThreadNews, have_come: Bool) {
 
 view Headline(icon: icons.Drawing, children: view()) {
   <p class="headline"><Icon name={icon}/><span>children()</span></p>
-}
-
-view Quoted(thread_id: Str, quote: Quote, ...blockquote) {
-  live source = quote.source
-
-  <blockquote ...>
-    <a href="/questions/{thread_id}?reply={@source.reply}#{anchor_of(@source, quote.is_edited_out)}">
-      {quote.words}
-    </a>
-  </blockquote>
 }

@@ -1,7 +1,7 @@
 // Small views that several screens use.
 import icons { Icon }
 import ../../src/account { Member }
-import ../../src/forum { Problem, Source }
+import ../../src/forum { Problem }
 import ../../src/threads { Thread }
 
 pub view MemberLink(member: Member) {
@@ -28,15 +28,6 @@ pub view Empty(icon: icons.Drawing, title: Str, children: view()) {
 // A remark about the reply or the step that it's in.
 pub view Notice(icon: icons.Drawing, title: Str, children: view(), ...p) {
   <p class="notice" ...><Icon name={icon}/><span><strong>{title}</strong> " " children()</span></p>
-}
-
-// The id of the element that a link to this sentence leads to.
-pub fn anchor_of(source: Source, is_edited_out: Bool) -> Text {
-  if is_edited_out { "reply-{source.reply}" } else { "sentence-{source.reply}-{source.sentence}" }
-}
-
-pub fn is_on_page(thread: Thread, reply: Int) -> Bool {
-  thread.posts.any(post => post.number == reply)
 }
 
 // Each helper has one of six colors throughout a thread, in the order that they first replied. The

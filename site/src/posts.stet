@@ -1,12 +1,13 @@
 // One reply in a thread.
 import avatar { Avatar }
-import icons
 import tab
 import widgets/dialog
 import widgets/relative_time { RelativeTime }
 import ../../src/forum { Source }
 import ../../src/threads { Post, Thread }
-import ./parts { MemberLink, Notice, color_of }
+import ./links { reply_id }
+import ./notices { RetractionNotice }
+import ./parts { MemberLink, color_of }
 import ./reply_form { EditForm }
 
 // `sentence` draws one sentence, given its place and its words.
@@ -15,7 +16,7 @@ pub view PostCard(thread: Thread, post: Post, sentence: view(Source, Text)) {
   var is_retracting = false
 
   <article
-    id="reply-{post.number}"
+    id={reply_id(post.number)}
     class="post color-{color_of(thread, post.author)}"
     class.retracted={post.retraction is not none}
   >
@@ -28,7 +29,7 @@ pub view PostCard(thread: Thread, post: Post, sentence: view(Source, Text)) {
       <RelativeTime class="muted" at={post.posted_at} is_past={true}/>
       if post.version > 0 { <span class="muted">"(edited)"</span> }
       <div class="row end">
-        <a class="muted" href="#reply-{post.number}">"#{post.number}"</a>
+        <a class="muted" href="#{reply_id(post.number)}">"#{post.number}"</a>
         if post.may_edit_until is some(deadline) {
           <EditButton number={post.number} deadline={deadline} on.press={@is_editing = true}/>
         }
@@ -44,13 +45,7 @@ pub view PostCard(thread: Thread, post: Post, sentence: view(Source, Text)) {
       </div>
     </header>
     if post.retraction is some(retraction) {
-      <Notice
-        class="warning"
-        icon={icons.triangle_alert}
-        title="{post.author.name} retracted this reply."
-      >
-        {retraction.reason}
-      </Notice>
+      <RetractionNotice author={post.author.name} retraction={retraction}/>
     }
     <p class="prose">
       for piece in post.sentences {

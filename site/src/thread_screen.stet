@@ -12,9 +12,10 @@ import ../../src/questions
 import ../../src/threads { Thread }
 import ./answer_panel { AnswerPanel, NoAnswerYet }
 import ./layout { Shell }
+import ./links { is_on_page, sentence_id }
 import ./news_card { NewsCard }
 import ./news_screen
-import ./parts { CarTags, MemberLink, is_on_page }
+import ./parts { CarTags, MemberLink }
 import ./posts { OtherReplies, PostCard }
 import ./reply_form { ReplyForm }
 import ./seen_news { nothing_seen, seen_news }
@@ -84,11 +85,7 @@ view NewsOnArrival(id: Str, unread: ThreadNews?) {
 view LinkedSentence(thread: Thread, source: Source, words: Str) {
   live number = if thread.answer is some(answer) { step_number(answer.steps, source) } else { none }
 
-  <span
-    id="sentence-{source.reply}-{source.sentence}"
-    class="sentence"
-    class.used={@number is not none}
-  >
+  <span id={sentence_id(source)} class="sentence" class.used={@number is not none}>
     if @number is some(step) {
       <a class="marker" href="#step-{step}" aria-label="Step {step}">{step}</a>
     }

@@ -8,6 +8,7 @@ import ../../src/threads { Thread }
 import ../../src/workbench
 import ./draft_panel { DraftPanel }
 import ./layout { Shell }
+import ./links { sentence_id }
 import ./parts { Empty }
 import ./posts { OtherReplies, PostCard }
 import ./step_card { step_number }
@@ -45,11 +46,7 @@ view WorkbenchScreen(id: Text, reply: Int = 1) at "/questions/{id}/workbench" in
               if post.retraction is none and alike.is_empty() {
                 <Pickable thread={@thread} draft={@bench.steps} source={source} words={words}/>
               } else {
-                <span
-                  id="sentence-{source.reply}-{source.sentence}"
-                  class="sentence"
-                  class.struck={is_struck}
-                >
+                <span id={sentence_id(source)} class="sentence" class.struck={is_struck}>
                   {words}
                 </span>
                 if is_struck {
@@ -82,7 +79,7 @@ view Pickable(thread: Thread, draft: List<ShownStep>, source: Source, words: Str
   }
 
   <span
-    id="sentence-{source.reply}-{source.sentence}"
+    id={sentence_id(source)}
     class="sentence pickable"
     class.used={@number is not none}
     role="button"
