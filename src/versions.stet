@@ -57,6 +57,8 @@ pub fn latest_text(reply: Reply) -> Text {
   sentences_of(reply, latest(reply)).map(sentence => sentence.lead + sentence.words).join("")
 }
 
+// ## Adding a version
+
 // A sentence that's left alone or put back keeps its index. So an edit can't get it into an answer
 // twice, or shake off its ruling.
 pub fn add(edit reply: Reply, written: [Sentence], turn: Turn) {
@@ -72,28 +74,17 @@ pub fn add(edit reply: Reply, written: [Sentence], turn: Turn) {
       revisions: (old reply).revisions + [added],
     }
 
-  history = List.filled_by(latest(reply) + 1, version => copies_in(reply, version))
   start = reply.sentences.size
+  indexes = place(written, carried_over(reply, count_copies(written)), start)
   reply.sentences.extend(written)
-
-  var counts = Map<Text, Int>(), kept = Copies()
-  for sentence in written { counts.get_or_insert(sentence.words, 0) += 1 }
-  for words, count in counts {
-    invariant point_at_their_words(kept, reply)
-
-    kept[words] = carried_over(history.map(copies => copies.get(words) else []), count)
-  }
-
-  var placed = Map<Text, Int>(), indexes = List<Int>()
-  for at, sentence in written {
-    invariant has_words(reply, indexes, written[..at])
-
-    earlier = placed.get(sentence.words) else 0
-    placed[sentence.words] = earlier + 1
-    indexes.push(kept.get(sentence.words)?.get(earlier) else start + at)
-  }
-
   reply.revisions.push(Revision { start, indexes, turn })
+}
+
+// How many times each sentence is there, by its words.
+fn count_copies(written: [Sentence]) -> Map<Text, Size> {
+  var counts = Map<Text, Size>()
+  for sentence in written { counts.get_or_insert(sentence.words, 0) += 1 }
+  counts
 }
 
 // The indexes of each sentence's copies, in order, by its words.
@@ -112,19 +103,67 @@ fn copies_in(reply: Reply, version: Int) -> Copies {
   copies
 }
 
-// The indexes that go, in order, to `count` copies of a sentence, given its copies in each version
-// so far. Any further ones are new sentences.
-fn carried_over(history: [List<Int>], count: Int) -> List<Int> {
+// The reply's sentences that live on in a new version, which has this many copies of each.
+fn carried_over(reply: Reply, counts: Map<Text, Size>) -> Copies {
+  claim point_at_their_words(result, reply)
+
+  history = List.filled_by(latest(reply) + 1, version => copies_in(reply, version))
+  var kept = Copies()
+  for words, count in counts {
+    invariant point_at_their_words(kept, reply)
+
+    kept[words] = match_copies(history.map(copies => copies.get(words) else []), count)
+  }
+
+  kept
+}
+
+// Which of one sentence's earlier copies are among the `count` that it has now, in order.
+// `history` has its copies in each version so far.
+fn match_copies(history: [List<Int>], count: Size) -> List<Int> {
+  claim result.size <= count
   claim every index in result {
     any copies in history { copies.has(index) }
   }
 
   // If a version had more, nobody can tell which of them these are. So it counts for nothing, and
-  // nor does any before it. Of the rest, the one that had most is put back, or the latest of
-  // several.
+  // nor does any before it.
   from = history.find_last_where(copies => copies.size > count).map(at => at + 1) else 0
-  fullest = history[from..].reversed().max_by(copies => copies.size) else return []
-  Set.of(fullest + history[history.size - 1]).keys()
+  since = history[from..]
+  current = since.last() else return []
+
+  // Copies that were edited out together only come back together, so the fullest version goes
+  // first. Of several that are as full, it's the latest.
+  most = since.map(copies => copies.size).max()
+  fullest = since.last_where(copies => copies.size == most) else panic("one of them has the most")
+
+  // The current copies get any room that's left, and the rest of them are edited out.
+  taken = Set.of(fullest)
+  candidates = fullest + current.filter(index => not taken.has(index))
+  candidates[..min(count, candidates.size)]
+}
+
+// Gives each sentence the next index that's kept for its words. Once those run out it's a new
+// sentence, and goes by where it will be saved, counting from `start`.
+fn place(written: [Sentence], kept: Copies, start: Int) -> List<Int> {
+  claim are_kept_or_new(result, written, kept, start)
+
+  var placed = Map<Text, Int>(), indexes = List<Int>()
+  for at, sentence in written {
+    invariant are_kept_or_new(indexes, written[..at], kept, start)
+
+    earlier = placed.get(sentence.words) else 0
+    placed[sentence.words] = earlier + 1
+    indexes.push(kept.get(sentence.words)?.get(earlier) else start + at)
+  }
+
+  indexes
+}
+
+spec fn are_kept_or_new(indexes: [Int], written: [Sentence], kept: Copies, start: Int) -> Bool {
+  indexes.size == written.size and every at, index in indexes {
+    index == start + at or (kept.get(written[at].words) is some(copies) and copies.has(index))
+  }
 }
 
 spec fn point_at_their_words(copies: Copies, reply: Reply) -> Bool {
