@@ -20,7 +20,7 @@ pub fn deadline(user: User, reply: Reply) -> Moment? {
 
 fn lasting_refusal(reply: Reply) -> Str? {
   if reply.retraction is not none { return "You've retracted this reply, so it can't be edited." }
-  if reply.revisions.size >= max_edits { return "A reply can only be edited three times." }
+  if reply.edits.size >= max_edits { return "A reply can only be edited three times." }
   none
 }
 
@@ -86,8 +86,8 @@ spec fn may_edit(reply: Reply, user_id: Str, version: Int, now: Moment) -> Bool 
   reply.author_id == user_id
     and now - reply.posted_at < 24h
     and reply.retraction is none
-    and reply.revisions.size < 3
-    and reply.revisions.size == version
+    and reply.edits.size < 3
+    and reply.edits.size == version
 }
 
 spec fn gains_warning(before: State, after: State, id: Str, number: Int) -> Bool {
@@ -97,8 +97,8 @@ spec fn gains_warning(before: State, after: State, id: Str, number: Int) -> Bool
 // The same text changes nothing. Any other is saved in the pieces that the preview showed.
 spec fn is_edit(was: Reply, saved: Reply, text: Str) -> Bool {
   if unicode.trim(text) == versions.latest_text(was) { return saved == was }
-  saved.revisions.size == was.revisions.size + 1
-    and versions.sentences_of(saved, saved.revisions.size) == sentences.split(text)
+  saved.edits.size == was.edits.size + 1
+    and versions.sentences_of(saved, saved.edits.size) == sentences.split(text)
 }
 
 // A thread may be too long to copy, so this reads just the turns.

@@ -277,7 +277,7 @@ test "the asker's sentence is theirs just if they wrote it first, by posting or 
     user = fake_user(writer.id)
     text = ReplyText.of(advice.words) else never
     if db.replies.get(("roof", number)) is some(reply) and deadline(user, reply) is not none {
-      save(user, edit db, edit tx, "roof", number, reply.revisions.size, text)
+      save(user, edit db, edit tx, "roof", number, reply.edits.size, text)
     } else {
       number = threads.reply(user, edit db, edit tx, "roof", text)
     }

@@ -1,4 +1,5 @@
 // The rows that the forum saves. A form shows the message that follows each `where`.
+import server/store
 import ../share/cars { Area, Make }
 import ../share/sentences { Sentence }
 
@@ -35,9 +36,10 @@ pub data Retraction { reason: Reason, retracted_at: Moment }
 // at (its number, 0), and the edits between that and the next reply count on from there.
 pub type Turn = (Int, Int)
 
-// One edit of a reply. Its text is the reply's sentences from `start` up to the next edit's. Each
-// of those goes by the index that's given here, which is where the reply first had that sentence.
-pub data Revision { start: Int, indexes: List<Int>, turn: Turn }
+// One edit of a reply, which adds a version of its text. That version is the reply's sentences from
+// `start` up to the next edit's. Each of those goes by the index that's given here, which is an
+// earlier one if the edit carried the sentence over, and otherwise its own place.
+pub data ReplyEdit { start: Int, indexes: List<Int>, turn: Turn }
 
 // The sentences are saved as they were first cut, and an edit only adds its own after them. So
 // neither a better splitter nor an edit can change any step. versions.stet picks out each text.
@@ -46,8 +48,10 @@ pub data Reply {
   posted_at: Moment,
   sentences: List<Sentence>,
   retraction: Retraction? = none,
-  revisions: List<Revision> = [],
+  edits: List<ReplyEdit> = [],
 }
+
+pub Reply is store.Row { edits as "revisions" }  // Saved data has the field's first name.
 
 // ## Answers
 

@@ -28,28 +28,26 @@ pub fn only_author_changes_reply(before: State, after: State, user_id: Str) -> B
 pub fn replies_stay_as_written(before: State, after: State) -> Bool {
   after.replies.all_changes(before.replies, (_, old_reply, new_reply) => {
     reply = new_reply else return false
-    written = old_reply else return reply.revisions.is_empty()
+    written = old_reply else return reply.edits.is_empty()
     reply == Reply { ..written, retraction: written.retraction else reply.retraction }
       or has_one_more_version(written, reply)
   })
 }
 
 fn has_one_more_version(written: Reply, reply: Reply) -> Bool {
-  (size, count) = (written.sentences.size, written.revisions.size)
+  (size, count) = (written.sentences.size, written.edits.size)
   reply.sentences.size >= size
-    and reply.revisions.size == count + 1
-    and reply.revisions[count].start == size
+    and reply.edits.size == count + 1
+    and reply.edits[count].start == size
     and written
-      == Reply { ..reply, sentences: reply.sentences[..size], revisions: reply.revisions[..count] }
+      == Reply { ..reply, sentences: reply.sentences[..size], edits: reply.edits[..count] }
 }
 
 pub fn edits_are_within_limits(before: State, after: State, now: Moment) -> Bool {
   after.replies.all_changes(before.replies, (_, old_reply, new_reply) => {
     (some(written), some(reply)) = (old_reply, new_reply) else return true
-    reply.revisions.size == written.revisions.size
-      or (now - written.posted_at < 24h
-        and written.retraction is none
-        and reply.revisions.size <= 3)
+    reply.edits.size == written.edits.size
+      or (now - written.posted_at < 24h and written.retraction is none and reply.edits.size <= 3)
   })
 }
 
@@ -169,7 +167,7 @@ fn stands(db: State, id: Str, source: Source) -> Bool {
 }
 
 pub fn is_in_latest_text(reply: Reply, index: Int) -> Bool {
-  reply.revisions.last().map(revision => revision.indexes.has(index)) else true
+  reply.edits.last().map(it => it.indexes.has(index)) else true
 }
 
 pub fn complaints_stay_as_made(before: State, after: State, user_id: Str) -> Bool {

@@ -116,8 +116,8 @@ test "an edit adds one version, and leaves the earlier ones as they were" {
     edited(twice),
     edited(edited(reply_by("bo", "Burn it. Wait. Push it."))),
     edited(edited(reply_by("bo"), text: "Burn it. Wait.")),
-    Reply { ..twice, revisions: once.revisions },
-    Reply { ..twice, revisions: once.revisions + once.revisions },
+    Reply { ..twice, edits: once.edits },
+    Reply { ..twice, edits: once.edits + once.edits },
   ] {
     expect broken_from(before, "bo", :member, db => db.replies.put(("roof", 1), unfit)) == rule
   }

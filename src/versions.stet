@@ -1,33 +1,33 @@
-// The texts that a reply has had. Version 0 is the one that was posted, and each edit adds the
-// next.
+// The versions of a reply, which are the texts that it has had. Version 0 is the one that was
+// posted, and each edit adds the next. Only an answer is said to be revised.
 import ../share/sentences { Sentence }
-import ./forum { Reply, Revision, Turn }
+import ./forum { Reply, ReplyEdit, Turn }
 
 // One sentence of a version. `index` is what a Source calls it, which needn't be its position.
 pub data Piece { key index: Int, lead: Text, words: Text }
 
-pub fn latest(reply: Reply) -> Int { reply.revisions.size }
+pub fn latest(reply: Reply) -> Int { reply.edits.size }
 
 fn start_of(reply: Reply, version: Int) -> Int {
-  if version == 0 { 0 } else { reply.revisions[version - 1].start }
+  if version == 0 { 0 } else { reply.edits[version - 1].start }
 }
 
 pub fn sentences_of(reply: Reply, version: Int) -> [Sentence] {
-  end = reply.revisions.get(version)?.start else reply.sentences.size
+  end = reply.edits.get(version)?.start else reply.sentences.size
   reply.sentences[start_of(reply, version)..end]
 }
 
 pub fn pieces_of(reply: Reply, version: Int) -> List<Piece> {
   written = sentences_of(reply, version)
   List.filled_by(written.size, at => Piece {
-    index: if version == 0 { at } else { reply.revisions[version - 1].indexes[at] },
+    index: if version == 0 { at } else { reply.edits[version - 1].indexes[at] },
     lead: written[at].lead,
     words: written[at].words,
   })
 }
 
 fn has(reply: Reply, version: Int, index: Int) -> Bool {
-  if version > 0 { return reply.revisions[version - 1].indexes.has(index) }
+  if version > 0 { return reply.edits[version - 1].indexes.has(index) }
   0 <= index < sentences_of(reply, 0).size
 }
 
@@ -43,14 +43,14 @@ pub fn last_with(reply: Reply, index: Int) -> Int {
 
 // The turn of each version. `number` is the reply's.
 pub fn turns(reply: Reply, number: Int) -> List<Turn> {
-  [(number, 0)] + reply.revisions.map(revision => revision.turn)
+  [(number, 0)] + reply.edits.map(it => it.turn)
 }
 
 // The turn of the version that first had this sentence's words.
 pub fn first_written(reply: Reply, number: Int, index: Int) -> Turn {
   words = reply.sentences[index].words
   first = reply.sentences.find_where(it => it.words == words) else panic("it has its own words")
-  reply.revisions.last_where(revision => revision.start <= first)?.turn else (number, 0)
+  reply.edits.last_where(it => it.start <= first)?.turn else (number, 0)
 }
 
 pub fn latest_text(reply: Reply) -> Text {
@@ -63,21 +63,21 @@ pub fn latest_text(reply: Reply) -> Text {
 // twice, or shake off its ruling.
 pub fn add(edit reply: Reply, written: [Sentence], turn: Turn) {
   // Picking a sentence of the new text gets its very words.
-  claim reply.revisions.last() is some(added) and has_words(reply, added.indexes, written)
+  claim reply.edits.last() is some(added) and has_words(reply, added.indexes, written)
 
   // The earlier versions stay as they were.
-  claim reply.revisions.last() is some(added)
+  claim reply.edits.last() is some(added)
     and added.start == (old reply).sentences.size
     and reply == Reply {
       ..old reply,
       sentences: (old reply).sentences + written,
-      revisions: (old reply).revisions + [added],
+      edits: (old reply).edits + [added],
     }
 
   start = reply.sentences.size
   indexes = place(written, carried_over(reply, count_copies(written)), start)
   reply.sentences.extend(written)
-  reply.revisions.push(Revision { start, indexes, turn })
+  reply.edits.push(ReplyEdit { start, indexes, turn })
 }
 
 // How many times each sentence is there, by its words.

@@ -77,7 +77,7 @@ test "a sentence keeps its index while it's left alone, and no other ever gets i
 
 test "an edit that an earlier release matched in order keeps its matching" {
   var reply = written_as(["Wait. Go. Wait.", "Go. Wait."])
-  reply.revisions[0].indexes = [1, 0]
+  reply.edits[0].indexes = [1, 0]
   add(edit reply, sentences.split("Wait. Stop."), (1, 2))
-  expect reply.revisions.map(revision => revision.indexes) == [[1, 0], [0, 6]]
+  expect reply.edits.map(it => it.indexes) == [[1, 0], [0, 6]]
 }
