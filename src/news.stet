@@ -5,11 +5,11 @@ import ./access
 import ./account { Member }
 import ./complaints { Outcome }
 import ./forum { Source }
+import ./look_up
 import ./news_mail
 import ./quotes { Quote, quote }
 import ./state { Replies, State }
 import ./steps { ShownRuling }
-import ./telling
 import ./unread { AnswerChange, Item, Receipt }
 
 pub data NewReplies { count: Int, first: Int }
@@ -110,16 +110,13 @@ fn show_item(db: State, user: User, id: Str, item: Item) -> ShownItem {
     :answer(change) => :answer(change)
     :came_in(source) => :came_in(quote(db.replies, id, source))
     :left(source) => :left(quote(db.replies, id, source))
-    :retracted(number, sources) => {
-      (author_id, reason) = retraction_of(db, id, number)
-      :retracted(
-        account.member(db, author_id),
-        reason,
-        sources.map(it => quote(db.replies, id, it)),
-      )
-    }
+    :retracted(number, sources) => :retracted(
+      account.member(db, look_up.author_id(db.replies, id, number)),
+      look_up.retraction(db.replies, id, number).reason,
+      sources.map(it => quote(db.replies, id, it)),
+    )
     :edited(number, _, sources) => :edited(
-      account.member(db, telling.author_of(db, id, number)),
+      account.member(db, look_up.author_id(db.replies, id, number)),
       sources.map(it => quote(db.replies, id, it)),
     )
     :ruled(source, ruling) =>
@@ -131,13 +128,6 @@ fn show_item(db: State, user: User, id: Str, item: Item) -> ShownItem {
   }
 
   ShownItem { serial: item.serial, at: item.at, event }
-}
-
-// Unlike `access.reply`, this doesn't copy the whole reply.
-fn retraction_of(db: State, id: Str, number: Int) -> (Text, Text) {
-  db.replies.read((id, number), reply => {
-    (reply.author_id, (reply.retraction else panic("a retraction is final")).reason)
-  }) else panic("a reply is never removed")
 }
 
 // Whatever has come since the receipt was made stays unread, so an old one does no harm.

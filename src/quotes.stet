@@ -2,18 +2,15 @@
 import ./access
 import ./account { Member }
 import ./forum { SentenceKey, Source }
+import ./look_up
 import ./state { Replies, State }
-import ./versions
 
 pub data Quote { key source: Source, words: Text, is_edited_out: Bool }
 
 // `id` is the question's.
 pub fn quote(replies: Replies, id: Str, source: Source) -> Quote {
-  replies.read((id, source.reply), reply => Quote {
-    source,
-    words: reply.sentences[source.sentence].words,
-    is_edited_out: versions.is_edited_out(reply, source.sentence),
-  }) else panic("a reply is never removed")
+  found = look_up.sentence(replies, id, source)
+  Quote { source, words: found.words, is_edited_out: found.is_edited_out }
 }
 
 // A quote with who wrote it and where, for a screen that isn't about one thread. It has a Quote's
@@ -33,6 +30,6 @@ pub fn citation(db: State, sentence: SentenceKey) -> Citation {
   id = sentence.0
   Quote { source, words, is_edited_out } = quote(db.replies, id, Source.at(sentence))
   title = access.question(db, id).problem.title
-  author = account.member(db, access.reply(db, id, source.reply).author_id)
+  author = account.member(db, look_up.author_id(db.replies, id, source.reply))
   Citation { question_id: id, title, source, words, author, is_edited_out }
 }

@@ -1,7 +1,8 @@
 // Turns saved steps into what a reader sees. A borrowed step is saved as just the place of its
 // sentence, so its wording, its author and its warning all come from the reply.
 import ./account { Member }
-import ./forum { Reply, Retraction, Ruling, Source, Step }
+import ./forum { Retraction, Ruling, Source, Step }
+import ./look_up
 import ./rules
 import ./state { State }
 import ./versions
@@ -73,25 +74,18 @@ pub fn show(db: State, id: Str, asker_id: Str, step: Step) -> ShownStep {
   match step.content {
     :added(text) => ShownStep { id: step.id, words: text, author: account.member(db, asker_id) }
     :borrowed(source) => {
-      (reply, words) = look_up(db, id, source)
+      found = look_up.sentence(db.replies, id, source)
       ShownStep {
         id: step.id,
-        words,
-        author: account.member(db, reply.author_id),
+        words: found.words,
+        author: account.member(db, found.author_id),
         source,
-        retraction: reply.retraction,
+        retraction: found.retraction,
         ruling: db.rulings.get(source.key(id)).map(ruling => show_ruling(db, ruling)),
-        is_edited_out: versions.is_edited_out(reply, source.sentence),
+        is_edited_out: found.is_edited_out,
       }
     }
   }
-}
-
-// The reply and the words at a place that was checked when it was saved.
-pub fn look_up(db: State, id: Str, source: Source) -> (Reply, Text) {
-  reply = db.replies.get((id, source.reply)) else panic("a reply is never removed")
-  sentence = reply.sentences.get(source.sentence) else panic("an edit removes no sentence")
-  (reply, sentence.words)
 }
 
 // Says why a sentence can't be put in an answer, or gives none if it can.

@@ -4,6 +4,7 @@ import server/backend { Tx }
 import ./answers
 import ./following
 import ./forum { ComplaintKey, Reply, SentenceKey, Source, Step }
+import ./look_up
 import ./news_mail
 import ./state { State }
 import ./unread { AnswerChange, Event, News }
@@ -88,7 +89,7 @@ fn tell_authors(edit db: State, edit tx: Tx, id: Str, sources: [Source], has_com
     }
 
     event: Event = if has_come { :came_in(source) } else { :left(source) }
-    author_id = author_of(db, id, source.reply)
+    author_id = look_up.author_id(db.replies, id, source.reply)
     tell(edit db, edit tx, id, [author_id], :event(event))
   }
 }
@@ -203,7 +204,7 @@ fn alert(edit db: State, edit tx: Tx, id: Str, number: Int, event: Event) {
 
   asker_id =
     db.questions.read(id, it => it.asker_id) else panic("a question that has replies stays")
-  concerned = [asker_id, author_of(db, id, number)]
+  concerned = [asker_id, look_up.author_id(db.replies, id, number)]
   members = Set.of(following.followers(db, id) + concerned).keys()
   tell(edit db, edit tx, id, members, :event(event))
 }
@@ -227,10 +228,6 @@ pub fn of_verdicts(edit db: State, edit tx: Tx, id: Str, complaints: [ComplaintK
 
 spec fn has_one_of(db: State, member_id: Str, complaints: [ComplaintKey]) -> Bool {
   any key in complaints { db.complaints.row(key)?.owner == some(member_id) }
-}
-
-pub fn author_of(db: State, id: Str, number: Int) -> Text {
-  db.replies.read((id, number), reply => reply.author_id) else panic("a reply is never removed")
 }
 
 // Whether they got this news if it concerns them and isn't their own act, and otherwise nothing.

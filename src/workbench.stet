@@ -8,6 +8,7 @@ import ./account
 import ./copying
 import ./credit { Share }
 import ./forum { Content, DraftAnswer, Reply, Source, Step, StepText, Steps, Turn, max_steps }
+import ./look_up
 import ./rules
 import ./saved_rows
 import ./state { State }
@@ -39,8 +40,8 @@ export query get(user: User, db: State, id: Text) -> Workbench {
     },
     struck: db.rulings.all().under(id).to_list().filter_map(((key, ruling)) => {
       if not ruling.is_struck { return none }
-      words = db.replies.read((id, key.1), reply => reply.sentences[key.2].words)
-      Struck { source: Source.at(key), words: words else panic("a reply is never removed") }
+      source = Source.at(key)
+      Struck { source, words: look_up.sentence(db.replies, id, source).words }
     }),
   }
 }
@@ -52,8 +53,9 @@ export mutation borrow(user: User, edit db: State, edit tx: Tx, id: Text, source
   draft = access.draft(db, user, id)
   if draft.any(step => step.source() == source) { return }
   if steps.borrowing_refusal(db, id, source) is some(reason) { fail calls.invalid(reason) }
-  (reply, words) = steps.look_up(db, id, source)
+  reply = access.reply(db, id, source.reply)
   if access.is_author(user, reply) {
+    words = look_up.sentence(db.replies, id, source).words
     written = versions.first_written(reply, source.reply, source.sentence)
     check_not_copied(db, user, id, words, before: written)
   }
@@ -148,8 +150,7 @@ fn check_not_copied(db: State, user: User, id: Str, text: Str, before: Turn? = n
       and has_said(written, other.1, text, before)
   }) else return
 
-  reply = db.replies.get(key) else panic("it was just found")
-  author = account.name_of(db, reply.author_id)
+  author = account.name_of(db, look_up.author_id(db.replies, id, key.1))
   fail calls.invalid("{author} wrote that. Pick it from their reply, or use your own words.")
 }
 
