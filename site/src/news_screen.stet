@@ -1,20 +1,11 @@
 // A member's unread news, with an entry for each thread.
-import browser
 import icons
 import ../../share/pages
 import ../../src/news { ThreadNews }
-import ../../src/unread { Receipt }
 import ./layout { Shell }
 import ./news_card { NewsCard }
 import ./parts { Empty }
-import ./seen_news { nothing_seen, seen_news }
-
-// The thread that a link here last led to, and what of its entry had been in the window by then.
-var followed: (Text, Receipt)? = none
-
-pub fn seen_before_opening(id: Str) -> Receipt {
-  if @followed is some((thread_id, seen)) and thread_id == id { seen } else { nothing_seen }
-}
+import ./seen_news { WatchedEntry }
 
 view NewsScreen(edit skip: Size = 0) at "/news" in Shell {
   live page = await Server.news.list(skip: @skip)
@@ -51,18 +42,7 @@ view NewsScreen(edit skip: Size = 0) at "/news" in Shell {
 }
 
 view Entry(entry: ThreadNews) {
-  live seen = seen_news(entry, nothing_seen)
-
-  // This hears of a press on any of the card's links, by key too.
-  <div
-    role="presentation"
-    on.click={
-      if browser.event_of(event.handle)?.target?.as<Element>()?.closest("a") is not none {
-        @seen.look()
-        @followed = (entry.id, @seen.receipt)
-      }
-    }
-  >
+  <WatchedEntry entry={entry}>
     <NewsCard news={entry}>
       <h2><a href="/questions/{entry.id}">{entry.title}</a></h2>
       <button
@@ -73,5 +53,5 @@ view Entry(entry: ThreadNews) {
         "Mark read"
       </button>
     </NewsCard>
-  </div>
+  </WatchedEntry>
 }

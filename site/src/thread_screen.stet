@@ -2,7 +2,6 @@
 import calls
 import icons { Icon }
 import router
-import tab
 import widgets/dialog
 import widgets/relative_time { RelativeTime }
 import ../../src/following
@@ -14,11 +13,10 @@ import ./answer_panel { AnswerPanel, NoAnswerYet }
 import ./layout { Shell }
 import ./links { is_on_page, sentence_id }
 import ./news_card { NewsCard }
-import ./news_screen
 import ./parts { CarTags, MemberLink }
 import ./posts { OtherReplies, PostCard }
 import ./reply_form { ReplyForm }
-import ./seen_news { nothing_seen, seen_news }
+import ./seen_news { reading_on_arrival }
 import ./step_card { step_number }
 
 view ThreadScreen(id: Text, edit reply: Int = 1) at "/questions/{id}" in Shell {
@@ -49,34 +47,10 @@ view ThreadScreen(id: Text, edit reply: Int = 1) at "/questions/{id}" in Shell {
   </main>
 }
 
-// Shows what was unread when the thread was opened, for the whole visit, and marks each part of
-// that read once it has been in the window.
 view NewsOnArrival(id: Str, unread: ThreadNews?) {
-  var shown = unread  // so that the page doesn't jump once it's drawn
-  var is_settled = false
-  var marked = nothing_seen
-  live seen =
-    seen_news(if @is_settled { @shown } else { none }, news_screen.seen_before_opening(id))
+  live reading = reading_on_arrival(id, unread)
 
-  // A tab that's opened in the background hasn't shown anything yet.
-  task mark_read {
-    run while tab.visible
-
-    // This asks again, since Back starts the screen with the last visit's results.
-    if not @is_settled {
-      @shown = await Server.news.in_thread(id)
-      @is_settled = true
-    }
-
-    while @shown is not none {
-      await until @seen.receipt != @marked
-      receipt = copy @seen.receipt
-      await Server.news.mark_read(id, receipt) catch error { fail error }
-      @marked = receipt
-    }
-  }
-
-  if @shown is some(entry) {
+  if @reading.shown is some(entry) {
     <NewsCard news={entry}><h2>"New in this thread"</h2></NewsCard>
   }
 }
