@@ -47,8 +47,7 @@ pub data Docket {
   rulings: List<Standing>,
 }
 
-// Gives the case that has waited longest first, and the newest ruling first. It leaves out the
-// first `skip` cases, or starts over if there are none after those.
+// Gives the case that has waited longest first, and the newest ruling first.
 export query docket(user: User, db: State, skip: Size = 0) -> Docket {
   access.check_moderator(user)
   waiting = waiting_sentences(db)
@@ -56,12 +55,11 @@ export query docket(user: User, db: State, skip: Size = 0) -> Docket {
   var rulings = db.rulings.all().to_list()
   rulings.retain(((sentence, _)) => access.may_rule(db, user, sentence))
   rulings.sort_by(((_, ruling)) => -ruling.ruled_at.ms())
-  start = if skip < mine.size { skip } else { 0 }
-  end = min(start + pages.max_cases, mine.size)
+  page = pages.page_of(mine, skip, pages.max_cases)
   Docket {
-    cases: mine[start..end].map(sentence => case_about(db, user, sentence)),
-    earlier: start,
-    later: mine.size - end,
+    cases: page.items.map(sentence => case_about(db, user, sentence)),
+    earlier: page.earlier,
+    later: page.later,
     needs_another: mine.size < waiting.size,
     rulings: rulings.map(((sentence, ruling)) => standing(db, sentence, ruling)),
   }

@@ -45,16 +45,14 @@ export query count(user: User, db: State) -> Int {
   db.unread.entries.count_by(it => it.member, user.id)
 }
 
-// Gives those with alerts first, and otherwise the latest. It leaves out the first `skip` entries,
-// or starts over if there are none after those.
+// Gives those with alerts first, and otherwise the latest.
 export query list(user: User, db: State, skip: Size = 0) -> NewsPage {
   own = db.unread.threads_of(user.id)
-  start = if skip < own.size { skip } else { 0 }
-  end = min(start + pages.max_entries, own.size)
+  page = pages.page_of(own, skip, pages.max_entries)
   NewsPage {
-    entries: own[start..end].map(id => show(db, user, id)),
-    earlier: start,
-    later: own.size - end,
+    entries: page.items.map(id => show(db, user, id)),
+    earlier: page.earlier,
+    later: page.later,
   }
 }
 

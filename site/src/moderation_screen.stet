@@ -8,16 +8,11 @@ import ../../src/quotes { Citation }
 import ./case_card { CaseCard }
 import ./layout { Shell }
 import ./notices { RulingNotice }
-import ./parts { Empty, Notice }
+import ./parts { Empty, Notice, PageButtons }
 import ./quote_blocks { CitationBlock }
 
 view ModerationScreen(edit skip: Size = 0) at "/moderation" in Shell {
   live docket = await Server.moderation.docket(skip: @skip)
-
-  fn turn_to(start: Size) {
-    @skip = start
-    Window.scroll_to("top")
-  }
 
   <title>"Moderation"</title>
   <main id="top" class="flow">
@@ -39,20 +34,14 @@ view ModerationScreen(edit skip: Size = 0) at "/moderation" in Shell {
       </Empty>
     }
     for case in @docket.cases key key_of(case.about) { <CaseCard case={case}/> }
-    if @docket.earlier + @docket.later > 0 {
-      <div class="row">
-        if @docket.earlier > 0 {
-          <button on.click={turn_to(max(0, Int(@docket.earlier) - pages.max_cases))}>
-            {@docket.earlier.with_noun("earlier case", "earlier cases")}
-          </button>
-        }
-        if @docket.later > 0 {
-          <button class="end" on.click={turn_to(@docket.earlier + @docket.cases.size)}>
-            {@docket.later.with_noun("later case", "later cases")}
-          </button>
-        }
-      </div>
-    }
+    <PageButtons
+      skip={edit @skip}
+      per_page={pages.max_cases}
+      earlier={@docket.earlier}
+      later={@docket.later}
+      earlier_label={@docket.earlier.with_noun("earlier case", "earlier cases")}
+      later_label={@docket.later.with_noun("later case", "later cases")}
+    />
     if not @docket.rulings.is_empty() {
       <section class="stack">
         <h2>"Rulings in force"</h2>

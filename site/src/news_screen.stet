@@ -4,16 +4,11 @@ import ../../share/pages
 import ../../src/news { ThreadNews }
 import ./layout { Shell }
 import ./news_card { NewsCard }
-import ./parts { Empty }
+import ./parts { Empty, PageButtons }
 import ./seen_news { WatchedEntry }
 
 view NewsScreen(edit skip: Size = 0) at "/news" in Shell {
   live page = await Server.news.list(skip: @skip)
-
-  fn turn_to(start: Size) {
-    @skip = start
-    Window.scroll_to("top")
-  }
 
   <title>"News"</title>
   <main id="top" class="flow narrow">
@@ -24,20 +19,14 @@ view NewsScreen(edit skip: Size = 0) at "/news" in Shell {
       </Empty>
     }
     for entry in @page.entries { <Entry entry={entry}/> }
-    if @page.earlier + @page.later > 0 {
-      <div class="row">
-        if @page.earlier > 0 {
-          <button on.click={turn_to(max(0, Int(@page.earlier) - pages.max_entries))}>
-            "Previous entries"
-          </button>
-        }
-        if @page.later > 0 {
-          <button class="end" on.click={turn_to(@page.earlier + @page.entries.size)}>
-            {@page.later.with_noun("more entry", "more entries")}
-          </button>
-        }
-      </div>
-    }
+    <PageButtons
+      skip={edit @skip}
+      per_page={pages.max_entries}
+      earlier={@page.earlier}
+      later={@page.later}
+      earlier_label="Previous entries"
+      later_label={@page.later.with_noun("more entry", "more entries")}
+    />
   </main>
 }
 

@@ -30,6 +30,33 @@ pub view Notice(icon: icons.Drawing, title: Str, children: view(), ...p) {
   <p class="notice" ...><Icon name={icon}/><span><strong>{title}</strong> " " children()</span></p>
 }
 
+// Leads to the other pages of a list, on a screen whose head has the id "top". `earlier` and
+// `later` count the items on those.
+pub view PageButtons(
+  edit skip: Size,
+  per_page: Size,
+  earlier: Size,
+  later: Size,
+  earlier_label: Str,
+  later_label: Str,
+) {
+  fn turn_to(start: Size) {
+    @skip = start
+    Window.scroll_to("top")
+  }
+
+  if earlier + later > 0 {
+    <div class="row">
+      if earlier > 0 {
+        <button on.click={turn_to(max(0, Int(earlier) - per_page))}>{earlier_label}</button>
+      }
+      if later > 0 {
+        <button class="end" on.click={turn_to(earlier + per_page)}>{later_label}</button>
+      }
+    </div>
+  }
+}
+
 // Each helper has one of six colors throughout a thread, in the order that they first replied. The
 // asker's is 0, which is gray. In a thread of several pages, the colors go by the page.
 pub fn color_of(thread: Thread, member: Member) -> Int {
