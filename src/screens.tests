@@ -1,11 +1,12 @@
 // Looks at whole screens in a real browser.
-import test_tabs { css, open_tab }
-import server/scenarios
+import test_tabs { BrowserTab, css, open_tab }
+import server/scenarios { becomes_true, wait }
 import ./acts { asked, complaining, editing, pick, publishing, replied }
 import ./main { play }
 import ./people { invited }
-import ./samples { Cast, solved_thread }
+import ./samples { Cast, solved_thread, thread_with }
 import ./threads
+import ./workbench
 import ./account { joined }
 
 with scenarios
@@ -105,4 +106,24 @@ test "seven short steps of a draft are in view at 1280 by 800" with test_tabs {
     publish = tab.bounding_box("Publish answer")
     expect publish.y + publish.height <= 800.0
   })
+}
+
+test "a long draft scrolls to a step that's added, but stays put when one is removed"
+    with test_tabs {
+  play(() => {
+    Cast { id, ann, .. } = thread_with("Soak the rails.")
+    for number in 1..=20 { ann.send(Server.workbench.add(id, "Turn screw {number}.")) }
+    tab = ann.open_tab("/")
+    tab.resize(1280, 800)
+    tab.visit("/questions/{id}/workbench")
+    tab.click("Remove step 2")
+    wait(2s)
+    expect is_in_draft_window(tab, 1) and not is_in_draft_window(tab, 19)
+    tab.click("Soak the rails.")
+    expect becomes_true(2s, () => is_in_draft_window(tab, 20))
+  })
+}
+
+fn is_in_draft_window(tab: BrowserTab, step: Int) -> Bool {
+  tab.bounding_box(css("#step-{step}")).overlaps(tab.bounding_box(css(".draft > ul")))
 }

@@ -1,20 +1,15 @@
 // The draft's side of the workbench, where steps are ordered, added, reworded and removed.
 import calls
 import editing { Draft }
-import form_state
 import icons { Icon }
-import router
-import unicode
 import extra/sortable { Sortable }
-import widgets/dialog
-import widgets/toasts
-import ../../src/answers
 import ../../src/forum { StepText }
 import ../../src/steps { ShownStep }
 import ../../src/threads { Thread }
 import ../../src/workbench { Workbench }
 import ./credit_panel { ShareLine, colors_of }
-import ./parts { Empty, Notice }
+import ./parts { Empty }
+import ./publish_bar { PublishBar, editor_id, unsaved_text }
 import ./step_card { StepCard }
 
 pub view DraftPanel(thread: Thread, bench: Workbench) {
@@ -25,29 +20,8 @@ pub view DraftPanel(thread: Thread, bench: Workbench) {
     steps
   }
 
-  // A sentence about each field whose text is on the screen but not in the draft.
-  var missing_step = ""
-  live unsaved = {
-    var found = List<Text>()
-    for at, step in @ordered {
-      if form_state.is_dirty(editor_id(step)) { found.push("Step {at + 1} isn't saved.") }
-    }
-
-    if not unicode.trim(@missing_step).is_empty() { found.push("The missing step isn't added.") }
-    found
-  }
-
-  // The list scrolls to a new step, but stays put when one is removed.
-  live size = bench.steps.size
-  var last_size = bench.steps.size
-  var additions = 0
-
-  task count_additions {
-    restart on @size
-
-    if @size > @last_size { @additions += 1 }
-    @last_size = @size
-  }
+  live unsaved = unsaved_text(@ordered)
+  live additions = times_grown(bench.steps.size)
 
   <section class="draft stack" aria-label="Your draft">
     <hgroup>
@@ -65,7 +39,7 @@ pub view DraftPanel(thread: Thread, bench: Workbench) {
         name={step => step.words}
         label="Steps"
         by_handle_only
-        follow={@additions}
+        follow={@additions.count}
         on.move={Server.workbench.move(thread.id, value)}
       >
         view row(step) {
@@ -74,10 +48,24 @@ pub view DraftPanel(thread: Thread, bench: Workbench) {
         }
       </Sortable>
     }
-    <AddStepForm id={thread.id} on.type={@missing_step = value}/>
+    <AddStepForm id={thread.id} on.type={@unsaved.set_missing_step(value)}/>
     <ShareLine shares={bench.shares} colors={colors_of(thread, bench.shares)}/>
-    <PublishBar id={thread.id} bench={bench} unsaved={@unsaved}/>
+    <PublishBar id={thread.id} bench={bench} unsaved={@unsaved.reminders}/>
   </section>
+}
+
+// The list scrolls to its end whenever what it follows changes. Following this, and not its size,
+// brings a new step into view but leaves the list where it is when one is removed.
+helper times_grown(size: Size) {
+  pub var count = 0
+  var last_size = size
+
+  task watch {
+    restart on size
+
+    if size > @last_size { @count += 1 }
+    @last_size = size
+  }
 }
 
 view DraftStep(thread: Thread, step: ShownStep, number: Int) {
@@ -105,8 +93,6 @@ view DraftStep(thread: Thread, step: ShownStep, number: Int) {
     </StepCard>
   }
 }
-
-fn editor_id(step: ShownStep) -> HtmlName { "editor-{step.id}" }
 
 view StepEditor(id: Str, step: ShownStep, on.close) {
   var draft = Draft.of(StepText.of(step.words) else panic("an added step is a StepText"))
@@ -150,61 +136,4 @@ view AddStepForm(id: Str, on.type: Text) {
     </div>
     <button><Icon name={icons.plus}/>"Add step"</button>
   </form>
-}
-
-view PublishBar(id: Str, bench: Workbench, unsaved: List<Text>) {
-  live decision = calls.deciding_on(bench.steps)
-  live is_saved = unsaved.is_empty()
-  var is_stopped = false
-
-  task forget_stop {
-    run while @is_saved
-
-    @is_stopped = false
-  }
-
-  <div class="row publish">
-    if @is_stopped and not @is_saved {
-      <Notice
-        class="warning"
-        role="alert"
-        icon={icons.triangle_alert}
-        title="Nothing was published."
-      >
-        {unsaved.join(" ")}
-      </Notice>
-    }
-    if bench.progress is :published and @is_saved {
-      <small class="muted">"This is what readers see now."</small>
-    }
-    if bench.progress is :revised {
-      <button
-        class="ghost"
-        on.click={
-          if await dialog.confirm(
-            "Discard your changes?",
-            accept: "Discard them",
-            is_destructive: true,
-          ) {
-            await Server.workbench.discard(id, @decision.seen)
-          }
-        }
-      >
-        "Discard changes"
-      </button>
-    }
-    <button
-      class="primary end"
-      disabled={@is_saved and (bench.steps.is_empty() or bench.progress is :published)}
-      on.click={
-        @is_stopped = not @is_saved
-        if @is_stopped { return }
-        await Server.answers.publish(id, @decision.seen)
-        toasts.show("Your answer is published.", kind: :success)
-        router.push("/questions/{id}")
-      }
-    >
-      if bench.progress is :unpublished { "Publish answer" } else { "Publish changes" }
-    </button>
-  </div>
 }

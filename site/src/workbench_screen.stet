@@ -4,8 +4,8 @@ import calls { Seen }
 import icons { Icon }
 import ../../src/forum { Source }
 import ../../src/steps { ShownStep }
-import ../../src/threads { Thread }
-import ../../src/workbench
+import ../../src/threads { Post, Thread }
+import ../../src/workbench { Struck }
 import ./draft_panel { DraftPanel }
 import ./layout { Shell }
 import ./links { sentence_id }
@@ -40,20 +40,10 @@ view WorkbenchScreen(id: Text, reply: Int = 1) at "/questions/{id}/workbench" in
         for post in @thread.posts {
           <PostCard thread={@thread} post={post}>
             view sentence(source, words) {
-              alike =
-                @bench.struck.filter(it => it.source.reply == post.number and it.words == words)
-              is_struck = alike.any(it => it.source == source)
-              if post.retraction is none and alike.is_empty() {
-                <Pickable thread={@thread} draft={@bench.steps} source={source} words={words}/>
+              if obstacle_to(source, words, post, @bench.struck) is some(obstacle) {
+                <Unpickable source={source} words={words} obstacle={obstacle}/>
               } else {
-                <span id={sentence_id(source)} class="sentence" class.struck={is_struck}>
-                  {words}
-                </span>
-                if is_struck {
-                  " " <span class="badge danger">"Struck by a moderator"</span>
-                } else if not alike.is_empty() {
-                  " " <span class="badge warning">"Same words as a struck step"</span>
-                }
+                <Pickable thread={@thread} draft={@bench.steps} source={source} words={words}/>
               }
             }
           </PostCard>
@@ -63,6 +53,32 @@ view WorkbenchScreen(id: Text, reply: Int = 1) at "/questions/{id}/workbench" in
       <DraftPanel thread={@thread} bench={@bench}/>
     </div>
   </main>
+}
+
+// Why a sentence can't be picked. Its words are struck if another copy in the same reply is.
+type Obstacle = struck | words_struck | retracted
+
+// A retraction comes last, since the reply already says that above its text.
+fn obstacle_to(source: Source, words: Str, post: Post, struck: [Struck]) -> Obstacle? {
+  if struck.any(it => it.source == source) { return :struck }
+  if struck.any(it => it.source.reply == source.reply and it.words == words) {
+    return :words_struck
+  }
+
+  if post.retraction is not none { :retracted } else { none }
+}
+
+view Unpickable(source: Source, words: Str, obstacle: Obstacle) {
+  <span id={sentence_id(source)} class="sentence" class.struck={obstacle is :struck}>{words}</span>
+  match obstacle {
+    :struck => {
+      " " <span class="badge danger">"Struck by a moderator"</span>
+    }
+    :words_struck => {
+      " " <span class="badge warning">"Same words as a struck step"</span>
+    }
+    :retracted => {}
+  }
 }
 
 // A <button> can't wrap along with the text round it, so this is a span that acts as one.
