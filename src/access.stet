@@ -3,6 +3,7 @@
 import calls
 import server/backend { User }
 import server/private_rows
+import ./facts
 import ./forum { Complaint, ComplaintKey, Decision, Question, Reply, SentenceKey, Step }
 import ./roles { Role }
 import ./rules
@@ -120,11 +121,11 @@ fn ruling_refusal(db: State, user: User, sentence: SentenceKey) -> Str? {
     return "It's your sentence, so it's for another moderator."
   }
 
-  if db.is_quoted(user.id, id) {
+  if facts.is_quoted(db, user.id, id) {
     return "The answer has a sentence of yours, so it's for another moderator."
   }
 
-  if db.has_complained(user.id, sentence) {
+  if facts.has_complained(db, user.id, sentence) {
     return "You've complained about it, so it's for another moderator."
   }
 

@@ -3,6 +3,7 @@
 import calls
 import server/backend { User }
 import ./access
+import ./facts
 import ./state { State }
 
 const max_questions = 10
@@ -11,7 +12,7 @@ const max_waiting_complaints = 10
 
 pub fn check_question(db: State, user: User, now: Moment) {
   if access.is_moderator(user) { return }
-  recent = db.recent_questions(user.id, now)
+  recent = facts.recent_questions(db, user.id, now)
   if recent.size < max_questions { return }
   times = recent.map(id => db.questions.read(id, it => it.asked_at) else panic("just found"))
   fail used_up("ask up to {max_questions} questions", times, max_questions)
@@ -19,7 +20,7 @@ pub fn check_question(db: State, user: User, now: Moment) {
 
 pub fn check_reply(db: State, user: User, now: Moment) {
   if access.is_moderator(user) { return }
-  recent = db.recent_replies(user.id, now)
+  recent = facts.recent_replies(db, user.id, now)
   if recent.size < max_replies { return }
   times = recent.map(key => db.replies.read(key, it => it.posted_at) else panic("just found"))
   fail used_up("post up to {max_replies} replies", times, max_replies)
@@ -33,7 +34,7 @@ fn used_up(allowed: Str, times: [Moment], limit: Int) -> calls.CallError {
 }
 
 pub fn check_complaint(db: State, user: User) {
-  waiting = db.complaints_waiting(user.id)
+  waiting = facts.complaints_waiting(db, user.id)
   if access.is_moderator(user) or waiting < max_waiting_complaints { return }
   needed = waiting - max_waiting_complaints + 1
   decided = if needed == 1 { "one has" } else { "{needed} have" }

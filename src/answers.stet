@@ -3,6 +3,7 @@ import calls { Seen }
 import server/backend { Tx, User }
 import ./access
 import ./credit { Share }
+import ./facts
 import ./forum { Answer, Source, Step, Steps }
 import ./saved_rows
 import ./state { State }
@@ -82,7 +83,7 @@ spec fn is_ready(db: State, id: Str, asker_id: Str, seen: [ShownStep]) -> Bool {
     and seen.all(step => not step.is_edited_out)
     and every step in draft {
       if step.content is :borrowed(source) {
-        is_published(db, id, source) or not db.has_struck_words(id, source)
+        is_published(db, id, source) or not facts.has_struck_words(db, id, source)
       }
     }
 }

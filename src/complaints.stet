@@ -6,6 +6,7 @@ import ./access
 import ./account { Member }
 import ./allowance
 import ./answers
+import ./facts
 import ./forum { Complaint, ComplaintKey, Decision, Reason, SentenceKey, Source, Verdict }
 import ./quotes { Citation }
 import ./roles { Role }
@@ -59,7 +60,8 @@ export mutation make(
   reason: Reason,
 ) {
   // Other people's complaints have no say in this, so a refusal can't give one away.
-  spec has_room = user.role >= Role.moderator.rank() or (old db).complaints_waiting(user.id) < 10
+  spec has_room =
+    user.role >= Role.moderator.rank() or facts.complaints_waiting(old db, user.id) < 10
   claim succeeds == (may_complain(old db, user.id, id, source) and has_room)
 
   access.check_may_complain(db, user, id)

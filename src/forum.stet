@@ -3,6 +3,11 @@ import server/store
 import ../share/cars { Area, Make }
 import ../share/sentences { Sentence }
 
+// ## Members
+
+pub type UserName = Text
+  where not it.is_blank() and it.char_count() <= 100, "Enter a name of up to 100 characters."
+
 // ## Questions
 
 pub type Title = Text

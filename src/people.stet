@@ -8,9 +8,8 @@ import server/backend { After, Staff, Tx }
 import server/members
 import server/password_reset
 import ./account
-import ./account { UserName }
 import ./account_mail
-import ./roles
+import ./forum { UserName }
 import ./roles { Role }
 import ./state { database, State }
 

@@ -3,6 +3,7 @@ import calls { Edit, Seen }
 import server/backend { Tx, User }
 import ./access
 import ./allowance
+import ./facts
 import ./forum { Problem, Question }
 import ./news_mail
 import ./roles { Role }
@@ -11,7 +12,8 @@ import ./state { State }
 // Returns the new question's id.
 export mutation ask(user: User, edit db: State, edit tx: Tx, problem: Problem) -> Text {
   claim succeeds
-    == (user.role >= Role.moderator.rank() or (old db).recent_questions(user.id, tx.now).size < 10)
+    == (user.role >= Role.moderator.rank()
+      or facts.recent_questions(old db, user.id, tx.now).size < 10)
 
   allowance.check_question(db, user, tx.now)
   id = tx.new_id()

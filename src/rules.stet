@@ -2,6 +2,7 @@
 // state.tests breaks each one on purpose.
 import server/private_rows { Private }
 import ./copying
+import ./facts
 import ./forum { Complaint, ComplaintKey, Decision, Reply, Ruling, SentenceKey, Source, Step, Turn }
 import ./roles { Role }
 import ./saved_rows
@@ -163,7 +164,7 @@ fn stands(db: State, id: Str, source: Source) -> Bool {
     and 0 <= source.sentence < reply.sentences.size
     and is_in_latest_text(reply, source.sentence)
     and reply.retraction is none
-    and not db.has_struck_words(id, source)
+    and not facts.has_struck_words(db, id, source)
 }
 
 pub fn is_in_latest_text(reply: Reply, index: Int) -> Bool {
@@ -236,8 +237,8 @@ pub fn is_impartial(db: State, user_id: Str, role: Int, sentence: SentenceKey) -
   role >= Role.moderator.rank()
     and db.questions.get(sentence.0)?.asker_id != user_id
     and db.replies.get((sentence.0, sentence.1))?.author_id != user_id
-    and not db.has_complained(user_id, sentence)
-    and not db.is_quoted(user_id, sentence.0)
+    and not facts.has_complained(db, user_id, sentence)
+    and not facts.is_quoted(db, user_id, sentence.0)
 }
 
 // A false date would get round the allowance.
@@ -258,9 +259,10 @@ pub fn allowance_is_kept(
   if role >= Role.moderator.rank() { return true }
   questions = after.questions.total_change(before.questions, it => Int(now - it.asked_at < 24h))
   replies = after.replies.total_change(before.replies, it => Int(now - it.posted_at < 24h))
-  (questions <= 0 or before.recent_questions(user_id, now).size <= 10 - questions)
-    and (replies <= 0 or before.recent_replies(user_id, now).size <= 50 - replies)
-    and after.complaints_waiting(user_id) <= max(10, before.complaints_waiting(user_id))
+  (questions <= 0 or facts.recent_questions(before, user_id, now).size <= 10 - questions)
+    and (replies <= 0 or facts.recent_replies(before, user_id, now).size <= 50 - replies)
+    and facts.complaints_waiting(after, user_id)
+      <= max(10, facts.complaints_waiting(before, user_id))
 }
 
 // This takes two tests, since it can be broken by saving a reply or by removing a question.

@@ -1,20 +1,16 @@
-// What the server saves, and the rules that it follows. Rows are held in memory, and each change is
-// synced to a log on disk before the reply is sent.
+// The tables that the server saves, and the list of rules that they follow. Rows are held in
+// memory, and each change is synced to a log on disk before the reply is sent.
 import server/members
 import server/private_rows { Private }
 import server/saved_state
 import server/store
 import ./forum {
-  Answer, Complaint, ComplaintKey, DraftAnswer, Question, Reply, Ruling, SentenceKey, Source,
+  Answer, Complaint, ComplaintKey, DraftAnswer, Question, Reply, Ruling, SentenceKey, UserName,
 }
+import ./indexes { ComplaintIndexes, InviterIndexes, QuestionIndexes, ReplyIndexes }
 import ./roles { Role }
 import ./rules
-import ./saved_rows
 import ./unread { Unread }
-
-// A form shows the message that follows each `where`.
-pub type UserName = Text
-  where not it.is_blank() and it.char_count() <= 100, "Enter a name of up to 100 characters."
 
 pub type State {
   // By user id. Show these to others, and not email addresses.
@@ -45,136 +41,10 @@ pub type State {
 
 pub State is store.Tables
 
-// Whether they have ever complained about this sentence. Both access.stet and the rule that judges
-// it rely on this, so its claim reads the rows themselves, and not the index.
-pub fn State.has_complained(self, user_id: Str, sentence: SentenceKey) -> Bool {
-  claim result == any key: ComplaintKey {
-    (key.question_id, key.reply, key.sentence) == sentence
-      and @complaints.row(key)?.owner == some(user_id)
-  }
-
-  (id, reply, index) = sentence
-  @complaints.count_by(it => it.sentence_and_owner, (id, reply, index, user_id)) > 0
-}
-
-// Whether this thread's published answer has a sentence of theirs, even a retracted or struck one.
-// It's shared in the same way, and is asked for every case on the docket.
-pub fn State.is_quoted(self, user_id: Str, id: Str) -> Bool {
-  claim result
-    == (@answers.row(id) is some(answer) and any step in answer.steps {
-      step.content is :borrowed(source)
-        and @replies.row((id, source.reply))?.author_id == some(user_id)
-    })
-
-  @answers.get(id) is some(answer) and answer.steps.any(step => {
-    step.source() is some(source)
-      and @replies.read((id, source.reply), reply => reply.author_id == user_id) == true
-  })
-}
-
-// Whether this sentence is struck, or another of its reply that has exactly its words. It's shared
-// in the same way.
-pub fn State.has_struck_words(self, id: Str, source: Source) -> Bool {
-  claim result
-    == (@replies.row((id, source.reply)) is some(reply) and any key: SentenceKey {
-      (key.0, key.1) == (id, source.reply)
-        and @rulings.row(key)?.is_struck == some(true)
-        and reply.sentences.get(key.2)?.words == reply.sentences.get(source.sentence)?.words
-    })
-
-  @rulings.keys_in(:under((id, source.reply))).any(key => {
-    @rulings.read(key, ruling => ruling.is_struck) == true
-      and @replies.read((id, source.reply), reply => {
-        reply.sentences.get(key.2)?.words == reply.sentences.get(source.sentence)?.words
-      }) == true
-  })
-}
-
-// These three give what counts against a member's allowance. As above, their claims read the rows,
-// since both allowance.stet and the rules that judge it rely on them.
-pub fn State.recent_questions(self, user_id: Str, now: Moment) -> List<Text> {
-  claim has_each_once(result) and every id: Text {
-    result.has(id)
-      == (@questions.row(id) is some(asked)
-        and asked.asker_id == user_id
-        and now - asked.asked_at < 24h)
-  }
-
-  @questions.all_with_key(it => it.asker, user_id).keys().filter(id => {
-    @questions.read(id, asked => now - asked.asked_at < 24h) == true
-  })
-}
-
-pub fn State.recent_replies(self, user_id: Str, now: Moment) -> List<(Text, Int)> {
-  claim has_each_once(result) and every key: (Text, Int) {
-    result.has(key)
-      == (@replies.row(key) is some(reply)
-        and reply.author_id == user_id
-        and now - reply.posted_at < 24h)
-  }
-
-  @replies.all_with_key(it => it.author, user_id).keys().filter(key => {
-    @replies.read(key, reply => now - reply.posted_at < 24h) == true
-  })
-}
-
-pub fn State.complaints_waiting(self, user_id: Str) -> Int {
-  spec counted = @complaints.rows_with(it => it.waiting_owner, user_id)
-  claim result == min(counted.size(), 1 << 50) and every key: ComplaintKey {
-    counted.has(key)
-      == (@complaints.row(key)?.owner == some(user_id)
-        and saved_rows.is_waiting(self, key, key.about()))
-  }
-
-  @complaints.count_by(it => it.waiting_owner, user_id)
-}
-
-spec fn has_each_once<K: Equal>(keys: [K]) -> Bool {
-  every i, a in keys {
-    every j, b in keys { i == j or a != b }
-  }
-}
-
-pub data InviterIndexes { inviter: store.Index<Text> }
-
-pub InviterIndexes is store.Indexes<Text, Text> {
-  fn add_keys(edit self, _id: Text, inviter_id: Text) { @inviter.add(inviter_id) }
-}
-
-pub data QuestionIndexes { asker: store.Index<Text> }
-
-pub QuestionIndexes is store.Indexes<Text, Question> {
-  fn add_keys(edit self, _id: Text, question: Question) { @asker.add(question.asker_id) }
-}
-
 pub type Replies = store.Table<(Text, Int), Reply, store.InMemory, ReplyIndexes>
-
-pub data ReplyIndexes { author: store.Index<Text> }
-
-pub ReplyIndexes is store.Indexes<(Text, Int), Reply> {
-  fn add_keys(edit self, _key: (Text, Int), reply: Reply) { @author.add(reply.author_id) }
-}
 
 pub type Complaints =
   store.Table<ComplaintKey, Private<Complaint>, store.InMemory, ComplaintIndexes>
-
-pub data ComplaintIndexes {
-  owner: store.Index<Text>,
-  sentence_and_owner: store.Index<(Text, Int, Int, Text)>,
-  waiting: store.Index<SentenceKey>,
-  waiting_owner: store.Index<Text>,
-}
-
-pub ComplaintIndexes is store.Indexes<ComplaintKey, Private<Complaint>> {
-  fn add_keys(edit self, key: ComplaintKey, stored: Private<Complaint>) {
-    @owner.add(stored.owner)
-    @sentence_and_owner.add((key.question_id, key.reply, key.sentence, stored.owner))
-    if stored.read_for_index(@waiting).decision is none {
-      @waiting.add(key.about())
-      @waiting_owner.add(stored.owner)
-    }
-  }
-}
 
 pub const database = saved_state.Database<State>.new()
 
@@ -189,6 +59,8 @@ pub const store_options: saved_state.Options = saved_state.Options {
   },
 }
 
+// Stet has to find this list in State's own file, and only proves a rule that's named in it.
+// rules.stet says what each one means.
 pub State is saved_state.Stored {
   keeps_members = true
   keeps_jobs = true

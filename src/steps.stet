@@ -1,6 +1,7 @@
 // Turns saved steps into what a reader sees. A borrowed step is saved as just the place of its
 // sentence, so its wording, its author and its warning all come from the reply.
 import ./account { Member }
+import ./facts
 import ./forum { Retraction, Ruling, Source, Step }
 import ./look_up
 import ./rules
@@ -98,7 +99,10 @@ pub fn borrowing_refusal(db: State, id: Str, source: Source) -> Str? {
   }
 
   if is_struck(db, id, source) { return "A moderator has struck that sentence." }
-  if db.has_struck_words(id, source) { return "A moderator has struck those words in that reply." }
+  if facts.has_struck_words(db, id, source) {
+    return "A moderator has struck those words in that reply."
+  }
+
   none
 }
 

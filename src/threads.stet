@@ -9,6 +9,7 @@ import ./allowance
 import ./answers { Procedure }
 import ./complaints
 import ./edits
+import ./facts
 import ./following
 import ./forum { Problem, Reason, Reply, ReplyText, Retraction, Source }
 import ./roles { Role }
@@ -101,8 +102,8 @@ pub proof fn thread_has_the_answer(user: User, db: State, id: Text, showing: Int
 
 // Returns the reply's number in its thread.
 export mutation reply(user: User, edit db: State, edit tx: Tx, id: Text, text: ReplyText) -> Int {
-  spec has_room =
-    user.role >= Role.moderator.rank() or (old db).recent_replies(user.id, (old tx).now).size < 50
+  spec has_room = user.role >= Role.moderator.rank()
+    or facts.recent_replies(old db, user.id, (old tx).now).size < 50
   claim succeeds == (db.questions.row(id) is not none and has_room)
 
   // It's saved in the pieces that the preview showed, since that calls `split` too.

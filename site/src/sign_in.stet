@@ -2,6 +2,7 @@
 import calls
 import ../../share/joining { anyone_may_join }
 import ../../src/account
+import ../../src/forum { UserName }
 import ./layout { Field }
 
 pub view SignInForm() {
@@ -40,7 +41,7 @@ pub view SignInForm() {
 view JoinForm() {
   var needs_code = false
 
-  action join(name: account.UserName, email: Text, password: Text, code: Text?) {
+  action join(name: UserName, email: Text, password: Text, code: Text?) {
     skip if running
 
     await Server.account.join(name, email, password, code) catch error {
