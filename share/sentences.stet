@@ -1,5 +1,6 @@
-// Cuts a reply into the sentences that an asker can borrow. The server does that once, when the
-// reply is posted, and the page does the same to show its author where the cuts will fall.
+// Cuts a reply into the sentences that an asker can borrow. The server does that whenever a reply
+// is posted or edited, and saves the pieces. The page does the same to show its author beforehand
+// where the cuts will fall.
 import unicode
 
 // `lead` is what comes before the words, such as a space, a line break or a list's "2. ". It's

@@ -1,6 +1,6 @@
 // Proves that no query gives away someone else's draft, complaint, following, mail setting or news,
-// or that there is one. Each
-// proof asks, changes the private row, and asks again. Nothing calls this code.
+// or that there is one. Each proof asks, changes the private row, and asks again. Nothing calls
+// this code.
 import server/backend { User }
 import server/private_rows { Private }
 import ./access
