@@ -57,7 +57,7 @@
 23. Nobody gains a role by an unused invitation from someone who has since been disabled or had their role lowered, even once that's undone. An invitation from before senders were recorded is the exception.
 
 ## Other rules that a user would notice
-These add to SPEC.md and README.md, and don't repeat them.
+These add to what SPEC.md and README.md say.
 
 ### Accounts
 - An invitation is from whoever sent it last. When it ends, its invitee leaves People, and the address is free to join or to be invited afresh.

@@ -1,113 +1,92 @@
 # Pieced Together
 
-A forum for restorers of old German cars, where the accepted answer is assembled from sentences in several replies. The asker picks the ones that helped, puts them in working order and adds what's missing. That procedure appears above the thread, with each step linked to its source and each helper's share beside it. Moderators handle complaints that a sentence was taken out of context. Members follow threads, and hear what happens in them on the News screen, under the bell, and by mail. NOTES.md has the rules.
+Pieced Together is a forum for restorers of old German cars, where the solution to a job usually turns up in pieces. Whoever asked picks the sentences that helped from several replies, puts them in working order and adds what's missing. That answer appears above the thread, with each step linked to its source and each helper's share beside it. A borrowed sentence keeps its exact words, and shows a warning if its author retracts it. Moderators handle complaints that a sentence was taken out of context.
 
-    stet run --watch    # serves it at http://127.0.0.1:8081, and prints the mail with your code to join
-    stet test           # checks the code and runs its tests
-    stet prove          # proves the claims
+## Try it
+You need Stet, and Node 22.15 or later. Start the server from this folder:
 
-Those need Node 22.15 or later. To have a moderator, start it with ADMIN_EMAIL and ADMIN_PASSWORD set. That admin moderates, and appoints others under Moderation, People. Appoint at least one more, since nobody can decide a case that they have a part in. Admins can demote or disable each other. Disabling or demoting someone ends their unused invitations. It can't end one that was sent before the forum recorded senders, so look under People for any that are left, and delete those.
+    stet run --watch
 
-## How much a member may write
-Each account has these limits, over all threads:
-- 10 questions and 50 replies in any 24 hours. One stops counting when it's exactly 24 hours old. A retracted reply still counts, and a deleted question doesn't.
-- 10 complaints waiting at once.
+It saves in data/, and prints its mail in the terminal in place of sending it. Once it's built, open http://127.0.0.1:8081. You'll play three members in turn.
 
-A refusal saves nothing, leaves the typed text in the form, and says when they can write again. A restart doesn't reset the counts. Moderators and admins have no limits. Apart from edits, below, nothing else is limited, so a member can always retract a reply or work on their answer.
+1. Press **Create an account**. Enter `ann@example.com`, the name `Ann` and the password `sunroof-1970`, and press **Join**. The terminal prints a code under "Your code to join". Enter that, and press **Join** again.
+2. Press **Ask a question**. Choose Mercedes-Benz, enter the model `280 SE`, and choose Body and paint. Give the job as `How do I free a seized sunroof?`, and what you've found as `The motor only clicks.` Press **Post question**, and then **Sign out**.
+3. Join in the same way as `bo@example.com`, named `Bo`. Open the question, type `Soak the rails. Wait two days. Good luck!` and press **Post reply**. Sign out.
+4. Join as `cy@example.com`, named `Cy`, and reply `Pull the fuse. Mine did that too.` Sign out.
+5. Sign in as Ann, open the question and press **Piece the answer together**. Click "Pull the fuse.", "Soak the rails." and "Wait two days.". Type the missing step `Turn the crank by hand.`, press **Add step**, and then **Publish answer**.
 
-Several accounts get several allowances, and anyone may join. A day's replies of the worst kind take up to 13 MB of memory for each account, or about 55 MB if each is edited three times, and nobody can remove them. A moderator can disable an account, and an owner who knows the members can turn off joining, in share/joining.stet.
+The thread now has this answer above it:
 
-## Editing a reply
-Its author can edit a reply up to three times in its first 24 hours, unless they've retracted it. Moderators have the same limits. An edit doesn't count as a reply. If it takes out a sentence that's published, the asker and the thread's followers get an alert, and otherwise it's no news.
+| Step | Words | Source |
+|-|-|-|
+| 1 | Pull the fuse. | Cy, reply #2 |
+| 2 | Soak the rails. | Bo, reply #1 |
+| 3 | Wait two days. | Bo, reply #1 |
+| 4 | Turn the crank by hand. | Added by Ann |
 
-An edit never changes a step. A sentence that it leaves alone keeps its step, its complaints and its ruling. A step whose sentence it changes or removes keeps the old words and its credit, and shows a warning until the asker replaces it. So the server keeps every text that a reply has had, and an edit is no way to unsay something: a moderator sees the earlier text in a case about such a step.
+Under "Who helped", Bo has 67% and Cy has 33%. Ann's step isn't counted, since she asked.
 
-That has a limit: a step that's still right may be warned. If a reply has the same sentence twice, nobody can always tell which copy an edit changed. So when an edit leaves fewer copies, every step from any of them gets the warning and the alert. The asker can replace it with a copy that remains.
+To have a moderator, start the server with ADMIN_EMAIL and ADMIN_PASSWORD set. That admin moderates, and appoints others under Moderation, People. Appoint at least one more, since nobody can decide a case that they have a part in. Admins can demote or disable each other.
 
-## News and mail
-A member has one entry of news for each thread, until they mark it read, or open the thread and have had all of it in their window. It brings them at most two mails, which they can turn off in their account. NOTES.md says who is told what.
+## How it works
+NOTES.md has the rules that must always hold, and the finer ones that aren't here.
 
-A mail that the relay doesn't take is tried again, at least every ten minutes, even after a restart. That goes on until it's sent, its entry is cleared, or its member turns mail off or is disabled, so an address that has died stays in the log. If the relay takes a mail and its answer is lost, the mail goes again with the same Message-ID, and some mailboxes show both.
+**Allowances.** A member may write 10 questions and 50 replies in any 24 hours, and have 10 complaints waiting. A question or a reply stops counting when it's exactly 24 hours old. A retracted reply still counts, but an edit or a deleted question doesn't. A refusal saves nothing, keeps the typed text and says when they can write again, and a restart doesn't reset the counts. Moderators and admins have no such limits, and a member can always retract a reply or work on their answer.
 
-## Where a reply is cut
-A reply is cut into sentences when it's posted or edited, and that text keeps those cuts. Its author sees them beforehand, in a preview. A sentence ends at a line break, or at a word that ends in a full stop, a question mark or an exclamation mark, looking past any closing bracket or quotation mark. A tab counts as a space, but a no-break space by itself keeps two words together. A list's numbers and bullets aren't part of it. But a full stop doesn't end one:
+**Editing.** Its author can edit a reply three times in its first 24 hours, unless they've retracted it, and that goes for moderators too. An edit never changes a step. A published step whose sentence it changes or removes keeps the old words and its credit, and shows a warning until the asker replaces it. The asker and the thread's followers then get an alert, and any other edit is no news. The server keeps every text that a reply has had, so an edit is no way to unsay something.
+
+**News and mail.** Members follow threads, and hear what happens in them on the News screen, under the bell. Each thread has one entry there until it's read. An entry brings at most two mails, which a member can turn off in their account. A mail that the relay doesn't take is tried again at least every ten minutes, even after a restart. That ends when it's sent, when its entry is cleared, or when a try finds that its member has mail off or is disabled.
+
+**Sentences.** A reply is cut into sentences when it's posted or edited, and that text keeps those cuts. Its author sees them beforehand, in a preview. A sentence ends at a line break, or at a word that ends in a full stop, a question mark or an exclamation mark, looking past any closing bracket or quotation mark. A tab counts as a space, but a no-break space by itself keeps two words together. A list's numbers and bullets aren't part of it. But a full stop doesn't end one:
 - when the next word on the same line begins with a small letter, such as b or ü, looking past any opening bracket or quotation mark. So "Wait 10 min. (or longer) before you crank it." is one sentence.
 - in a few common abbreviations, such as "e.g.", "ca.", "z.B." and "d.h.". The last two may also be written "z. B." and "d. h.".
 - in a few more when a number follows, such as "No. 3" and "max. 20".
 
-No rule can always tell where a sentence ends, and this one has limits:
-- Any other full stop before a capital or a number is a cut. "Am 3. Zylinder" is cut after "3.", and "Add 2 oz. ATF" after "oz.".
-- A number of one or two digits with a full stop, at the start of a sentence, is taken for a list's. So "2. Gang einlegen." is borrowed as "Gang einlegen.".
-- Someone who types without capitals gets longer pieces. "soak it. wait a day." is one, and so is "a) Drain it. b) Flush it.", since letters don't count as list marks.
-- A tab that was opened before a release that changes the rule previews by the old one, until it's reloaded.
-
-## Whose words a step is
-The asker can't type out a helper's sentence, or several in a row, as a step of their own. NOTES.md says what counts as the same. That has a limit: an added step that has other words beside a helper's is the asker's own. So "Use heat. Lots.", a paraphrase, a list with new numbers, or two sentences that weren't next to each other earns the helper nothing and shows no warning, even if the original is retracted or struck. Nobody can complain about an added step.
+## Limits
+- **A cut can fall in the wrong place.** "Am 3. Zylinder" is cut after "3.", and "Don't (ever!) use heat on it." offers "use heat on it.". "2. Gang einlegen." and "- 5 degrees." lose their starts as a list's marks, while "soak it. wait a day." and "a) Drain it. b) Flush it." aren't cut at all. After a release that changes the cuts, an open tab previews by the old ones, and an edit can warn of steps that it didn't touch.
+- **A near copy passes as the asker's own,** so it earns the helper nothing, shows no warning and can't be complained about. One more word is enough, and so is a new list number, a phone's apostrophe or a space left out. On the other hand, words from the asker's own question are refused once a helper repeats them.
+- **Warnings go by exact words.** Changing "Do this:" to "Never do this:" above a step gives it no warning. Changing one character gets round a strike, and so does posting the sentence in another reply. If a reply has a sentence twice, an edit can warn of a step that's still right.
+- **Credit can be gamed.** A sentence and its correction can both earn, and a helper can edit someone else's sentence into an earlier reply. A moderator whose sentence is only in the draft can still strike a rival's.
+- **The asker has a free hand.** They can rewrite the question under a published answer, and nobody gets news of that. They can shut out every moderator who has replied, by publishing a sentence of each, and a waiting complaint can't be withdrawn.
+- **Some things go without a warning.** A moderator's second note replaces the first. Withdrawing an answer loses any of the asker's own steps that are no longer in the draft, and a retraction then alerts nobody.
+- **Staff can act through accounts,** even in a case that they have a part in, as by disabling a helper or inviting a second address. A moderator can enable a member whom an admin has disabled. An invitation from before senders were recorded outlasts its sender, so look under People for any that are left.
+- **Mail can be missing or extra.** A second alert brings none while the first is unread. Turning mail off and on again during an outage can still bring the old mail. If the relay's answer is lost, a mail goes again with the same Message-ID, and an address that has died stays in the log.
+- **The search takes punctuation and spaces literally.** "schiebedach?" doesn't find "Schiebedach", "280SE" doesn't find a 280 SE, and "oel" doesn't find "Öl".
+- **Nothing can be taken down,** not even spam or someone's home address. Anyone may join, and each account can add about 55 MB of memory a day. Adding a step in a thread of a thousand huge replies can hold up everyone's saves for seconds, and a case with some 850 of the largest complaints is too large to decide. A moderator can disable an account, and an owner can turn off joining in share/joining.stet.
 
 ## What's proved, and what's only tested
-In these rules a sentence is one place in one reply, so the same words somewhere else are another sentence. Telling which sentences an edit has left alone, and which it has edited out, is only tested. So it isn't proved that the right step gets the warning after an edit.
+`stet prove` proves the claims, and `stet test` runs the tests. The two lists below have the same headings. In both, a sentence is one place in one reply.
 
-Proved of every change that the server can make, and checked again at each save (src/rules.stet):
-- Nobody writes a question, a reply or a complaint in someone else's name.
-- A reply is never deleted or given to another author, and keeps its number, its time and every text that it has had, so a borrowed step's words never change. Only its author can retract it, and that's final.
-- Only its author can edit a reply, at most three times, in its first 24 hours and before it's retracted.
-- Only the asker can change their question, their draft or their answer. A question that has replies stays, and a deleted one leaves no draft or answer behind.
-- What's published is the asker's draft, step for step.
-- An answer only takes in sentences that are in its thread, aren't retracted, struck or edited out, and don't have exactly the words of one that's struck in the same reply. So does a draft, apart from steps that are already published.
-- The asker can't pass off a helper's sentence from that thread as a new step of their own, either by typing it or by repeating it in a reply and picking that. This is proved for an exact copy of one sentence. Catching a near copy or several sentences in a row is only tested, and some get through (REVIEWS.md). Once a reply has been edited, searching its earlier texts and telling who wrote first are only tested too.
-- A complaint is never reworded or deleted, and is decided once. Only a moderator can decide one or change a ruling, and never a moderator who asked, wrote the sentence, has ever complained about it, or has any sentence in that thread's published answer.
-- A ruling is only made by deciding a complaint, and has that decision's verdict, note and moderator. A dismissal leaves the step as it was.
-- No member gets a question, a reply or a complaint saved beyond the limits above, and a question or a reply has the time that it was written.
-- Nobody can change what someone else follows, change their mail setting or remove an entry of their news, except that a deleted question takes its news and followers with it. Nobody gets news of their own act.
-- Only staff can record or remove who sent an invitation, and only in their own name. That each one is recorded, and ends when its sender is disabled or demoted, is only tested.
-- At most two mails fall due for an entry until it's cleared.
+### Proved
+- **Ownership.** Nobody writes a question, a reply or a complaint in someone else's name. Only its author can edit or retract a reply, and only the asker can change their question, draft or answer. A question that has replies stays.
+- **Wording.** A reply is never deleted, keeps every text that it has had, and stays retracted. Cutting it loses nothing but the spaces at its ends. A published step has its sentence's exact words and author, and has a retraction or a ruling just when there is one.
+- **Publishing.** What's published is the draft that the asker's page sent as seen. No sentence comes into an answer while it's retracted, struck or edited out, or has the words of a struck one in its reply. The asker can't pass off an exact copy of a helper's sentence from an unedited reply as a new step of their own.
+- **Credit.** Shares count exactly the steps that are unretracted, unstruck and not the asker's, to the nearest percent. The totals for each helper add up all the threads.
+- **Editing.** A valid edit is accepted just when it's the author's, is within the limits, and was made from the latest version. If it gives a published step a warning, the asker and the followers get news, unless it's their own edit. The list of questions counts each retracted, struck or edited-out step once.
+- **Complaints.** A complaint is never reworded or deleted, and is decided once. Only a moderator who has no part in it can decide it or lift a ruling. A ruling is only made by deciding a complaint, and has the verdict and note that were given.
+- **Allowances.** No member gets more saved than their allowance, and a valid question or reply is accepted while they have some left.
+- **News.** The functions that make news tell just the members that NOTES.md names, and at most two mails fall due for an entry. Only a member can change their following or mail setting, or clear their news, unless its question is deleted. Mark read clears only what their page reports as shown.
+- **Privacy.** Nothing that a screen loads depends on someone else's draft, complaint, following, news or mail setting. That leaves out the list of people, and what moderators are told of complaints. Only whoever complained, or a moderator with no part in it, can open a complaint.
 
-Those are about changes, so rows that an earlier release saved aren't tested against them. The exception is that each reply, draft and answer has a question, which a new release checks as it starts.
+### Only tested
+- **Ownership.** Accounts, roles and invitations are tested, including that invitations end when their sender is disabled or demoted.
+- **Wording.** Tests cover where the cuts fall, and what's left out as a list's mark.
+- **Publishing.** Tests cover editing a draft, waiting for unsaved text, and catching near copies, several sentences in a row or copies from an edited reply.
+- **Credit.** The names beside the shares and totals are tested.
+- **Editing.** Which sentences an edit leaves alone is tested, so it isn't proved that the right step gets the warning.
+- **Complaints.** What the docket lists, and in which order, is tested.
+- **Allowances.** Tests cover what a refusal says, including its time.
+- **News.** Tests cover that each action makes its news, what entries and mails say, sending mail, and what counts as having been in the window.
+- **Privacy.** It's tested that no action's result gives away a draft, a complaint or a follower.
+- **Everything else** is only tested too. That includes all that the page draws and sends, the search, paging, floods, restarts and people acting at once.
 
-Proved of single actions:
-- Publishing saves just the steps that the asker's page sent as seen, in that order. It's accepted if those are still the draft, there's at least one, none is retracted, struck or edited out, and no new one has the words of a sentence that's struck in its reply. That the page doesn't publish while a step is unsaved is only tested.
-- Deciding gives the moderator's verdict and note to every waiting complaint about that sentence and, unless it's a dismissal, to the step. It touches no other complaint or ruling.
-- Withdrawing removes just that answer and keeps the draft. Lifting removes just that ruling.
-- Whoever decides a case or lifts a ruling has no credit in that thread's answer, just before or just after.
-- A valid question, or a valid reply to any question, is accepted just when its author is a moderator or has some allowance left. Only their own writing counts against that. What a refusal says, including its time, is only tested.
-- A reply is saved in the pieces that the preview's splitter gives. Its author can always retract it, once.
-- A valid edit is accepted just when it's the author's, is within the limits on editing, and was made from the reply's latest version. That the form says which version it was opened with is only tested.
-- An edit is saved in the pieces that the preview's splitter gives. It touches no other reply and no answer. Saving the same text changes nothing, though recognizing it as the same is only tested.
-- If an edit gives a published step its warning, the asker and the followers get news, except for its author, and nobody else does. That this is an alert which quotes those steps is only tested. Any other edit changes nobody's news, and sends no mail.
-- A complaint is accepted just when NOTES.md and the limit above allow it, whatever anyone else's complaints say.
-
-Proved of the functions that make and clear news (src/telling.stet and src/unread.stet), though it's only tested that each action calls them as it should:
-- A thread's followers are just those who last pressed Follow, and those who pressed nothing and have asked or replied.
-- A reply, a change to the answer, a retraction, an edit, a ruling and a verdict are each told to just the members that NOTES.md names, and nobody else's news changes. For a reply or a ruling, it's also proved what they're told. What the other four say, and which news replaces which, are only tested.
-- A mail is due just when an entry appears, or when one that has no alert gains one and hasn't had two mails. Queueing and sending it, and leaving out those who get none, are only tested.
-- Mark read clears only the member's own news in that thread, and only what their page reports as shown. It's only tested that this report is right, so that later news stays unread.
-
-Proved of the functions that the screens get their data from:
-- Cutting a reply into sentences loses, adds and moves nothing, but for the spaces at its ends. Where the cuts fall, and what's left out of a step as a list's number or bullet, are only tested.
-- A thread's answer has each published step, in order. A borrowed one has its sentence's exact words and its author's account and name, and carries a retraction or a ruling just when there is one.
-- A question's count of warnings in a list is the number of its steps that are retracted, struck or edited out.
-- An answer's shares count exactly the steps that are unretracted, unstruck and not the asker's. Nobody who has one is left out or listed twice, each percentage is the nearest whole number, and more steps never get less.
-- The table of helpers lists everyone who has credit, once, with the most steps first. Its numbers of steps and answers, and those on a member's page, are the totals over all the threads.
-- Only the asker can open a draft. Only whoever complained, or a moderator with no part in it, can open a complaint.
-- Nothing that a screen loads, or is refused, depends on someone else's draft, complaint, following, news or mail setting, or on whether there is one (src/privacy.stet). That leaves out what a moderator's docket and count of cases tell them of complaints, and the list of people, which only reads names and accounts. A new query needs a proof of its own.
-
-The proofs say nothing of a call that panics, and take Stet's store and sign-in on trust. Those of privacy don't cover how long a reply takes, or that open pages refresh after every save, so someone who watches their traffic can tell that something was saved.
-
-Two rules are checked at each save, and not proved: that no sentence is in a draft or an answer twice, and that only a moderator sets someone else's name. The limits on a page of replies, cases or entries are checked on every call.
-
-Everything else is only tested. That includes:
-- all that the page draws and sends, such as the warnings, that a click picks the sentence under it, and that Publish and Decide send what's on the screen.
-- the search, which threads a list has, a thread's replies and their pages, the names beside shares and totals, the docket, editing a draft, accounts and roles, and that the other actions accept what they should.
-- the order, counts and quotations of news, what a mail says, and that opening a thread clears only news that has been in the window. News, mail and invitations are also compared with slow models.
-- that no action's result gives away a draft, a complaint or a follower, and that a moderator who has a part in a case is only told that there's at least one.
-- that the largest answer fits in a request, and that threads, the docket and the news work after a flood.
-- old screens, people acting at once, lost replies and restarts.
+That no sentence is in an answer twice, and that only a moderator sets someone else's name, are checked at each save and not proved. The proofs take Stet's store and sign-in on trust, and say nothing of a call that panics, or of whether rows from an earlier release followed the rules. Those of privacy don't cover timing, so someone who watches an open page's traffic can tell that something was saved.
 
 ## Finding your way
-- src/ is the server. Start with forum.stet, which has the saved rows, and then rules.stet, access.stet, allowance.stet, steps.stet, credit.stet and totals.stet. For editing a reply, read versions.stet and edits.stet. For news, read following.stet, telling.stet and unread.stet, and site/src/seen_news.stet for what counts as seen. privacy.stet and saved_rows.stet are only for proofs, and most other files export what the screens call.
+- src/ is the server. Start with forum.stet, which has the saved rows, and state.stet, which has their tables. Then read rules.stet, access.stet, steps.stet and credit.stet. For editing a reply, read versions.stet and edits.stet, and for news, following.stet, telling.stet and unread.stet. Most other files export what the screens call.
 - site/src/ is the page, and share/ is what both sides use.
-- The .tests files are the tests. `stet test --scripts` also runs the built server, with the largest answer that it allows, and with floods of replies, edits, complaints and news.
-- After changing a saved type, run `stet accept` and commit saved/.
+- The .tests files are the tests, and src/walkthrough.tests plays the example above. `stet test --scripts` also runs the built server, with the largest answer that it allows and with floods.
+- AGENTS.md says where things go when you change the code.
 
 The page uses Stet's look, icons, dialogs, toasts, tabs, sortable list and data table. It leaves out three parts that might have fit. The workbench has no extra/panes, since its two sides have to stack on a phone and the replies scroll with the page. The makes are few enough for a plain select, in place of a combobox. And there are no uploads of photos, since this copy of Stet can't strip the location from one, which would give away where a car is kept.
 
