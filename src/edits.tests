@@ -4,8 +4,10 @@ import server/backend { fake_user }
 import server/saved_state { fake_tx }
 import server/scenarios { TestClient, anonymous, checkpoint, wait }
 import ../share/sentences { Sentence }
+import ./account { joined }
 import ./acts {
-  complaining, deciding, editing, pick, pick_and_publish, publishing, removing, replied, restart,
+  asked, complaining, deciding, editing, pick, pick_and_publish, publishing, removing, replied,
+  restart,
 }
 import ./forum { Question, Source }
 import ./main { play }
@@ -110,7 +112,8 @@ test "an old form is refused even if the edit since has been undone" {
 test "of several tabs at once, only one gets the last edit" {
   set_time_limit(3m)
   play(() => {
-    Cast { id, bo, .. } = slip_thread()
+    (id, bo) = (asked(joined("ann")), joined("bo"))
+    replied(bo, id)
     for text in ["One.", "Two."] { bo.send(editing(bo, id, 1, text)) }
     simulate(only: [], () => {
       // The third guesses at the next version.

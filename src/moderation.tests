@@ -3,7 +3,8 @@ import test_tabs { css }
 import server/scenarios { TestClient, becomes_true }
 import ./account { joined, signed_in }
 import ./acts {
-  asked, complaining, deciding, lifting, pick, pick_and_publish, publishing, removing, withdrawing,
+  asked, complaining, deciding, lifting, pick, pick_and_publish, publishing, removing, replied,
+  withdrawing,
 }
 import ./complaints
 import ./helpers
@@ -211,14 +212,17 @@ test "a strike replaces a note, and isn't lifted from a screen that shows the no
 test "of two moderators who decide at once, one has the say" {
   play(() => {
     simulate(only: [], () => {
-      Cast { id, bo, mo, .. } = solved_thread()
-      bo.send(complaining(id, 1, 2))
-      moderators = [signed_in("admin"), mo]
+      (ann, bo) = (joined("ann"), joined("bo"))
+      id = asked(ann)
+      replied(bo, id)
+      pick_and_publish(ann, id, [(1, 0)])
+      bo.send(complaining(id, 1, 0))
+      moderators = [signed_in("admin"), invited("mo", :moderator).0]
       decisions = [deciding(moderators[0], :struck), deciding(moderators[1], :dismissed)]
       is_taken = tasks.map_index(2, i => moderators[i].post_call(decisions[i]).status() == 200)
       expect is_taken[0] != is_taken[1]
       expect verdicts_of(bo) == [some(if is_taken[0] { Verdict.struck } else { Verdict.dismissed })]
-      expect answer_of(bo, id).steps[4].is_struck() == is_taken[0]
+      expect answer_of(bo, id).steps[0].is_struck() == is_taken[0]
     })
   })
 }

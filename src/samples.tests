@@ -21,7 +21,8 @@ pub fn sunroof() -> Problem {
 
 // A thread's id, and everyone whom a scene may need. Ann asked, Bo and Cy are her helpers, Di is
 // another member, and Mo is a moderator. A scene names those that it uses, as in
-// `Cast { id, ann, bo, .. } = solved_thread()`.
+// `Cast { id, ann, bo, .. } = solved_thread()`. A test of a race may do better to join just
+// those that it needs, since a shorter scene is tried in more orders.
 pub data Cast {
   id: Text,
   ann: TestClient,

@@ -1,7 +1,8 @@
 import tasks
 import test_tabs { css }
 import server/scenarios { TestClient, becomes_true }
-import ./acts { asked, pick, publishing, to_the_top }
+import ./account { joined }
+import ./acts { asked, pick, publishing, replied, to_the_top }
 import ./main { play }
 import ./readings { draft_of }
 import ./samples { Cast, solved_thread, sunroof_thread }
@@ -164,7 +165,9 @@ test "only a sentence that's in this thread, and isn't retracted, can be borrowe
 test "picks from several tabs at once are all kept, and none twice" {
   play(() => {
     simulate(only: [], () => {
-      Cast { id, ann, .. } = sunroof_thread()
+      ann = joined("ann")
+      id = asked(ann)
+      replied(joined("bo"), id, text: "Soak the rails. Wait two days.")
       _ = tasks.map_index(4, i => ann.send(pick(id, 1, i % 2)))
       expect draft_words(ann, id).sorted() == ["bo: Soak the rails.", "bo: Wait two days."]
     })
